@@ -12,3 +12,38 @@ pub const fraction_bits = 23
 // The exponents of the smallest and the largest normal floats.
 pub const min_exponent = -126
 pub const max_exponent = 127
+
+// The positive number significand * 2^(exponent - 23). Subnormal floats get a leading bit too.
+pub data Unpacked {
+  significand: Int where 1 << 23 <= it < 1 << 24,
+  exponent: Int where -149 <= it <= max_exponent,
+}
+
+pub inline fn unpack(magnitude: u32) -> Unpacked {
+  require 0 < magnitude < infinity
+
+  field = Int(magnitude >> fraction_bits)
+  fraction = Int(magnitude & 0x7f_ffff)
+  if field == 0 {
+    shift = 24 - fraction.bit_width()
+    return Unpacked { significand: fraction << shift, exponent: min_exponent - shift }
+  }
+
+  Unpacked { significand: fraction + (1 << fraction_bits), exponent: field - 127 }
+}
+
+// Returns `(odd, twos)`, where the number is odd * 2^twos.
+pub inline fn Unpacked.factor_twos(self) -> (Int, Int) {
+  zeros = @significand.trailing_zeros()
+  (@significand >> zeros, @exponent - fraction_bits + zeros)
+}
+
+// The y of x^y, when it's nearer to zero than 2^32. With any larger one, the power of every x but
+// ±1 is far outside the range of floats.
+pub data Degree { size: Unpacked, is_negative: Bool } where size.exponent < degree_bits
+
+pub const degree_bits = 32
+
+pub inline fn Degree.signed_significand(self) -> Int {
+  if @is_negative { -@size.significand } else { @size.significand }
+}
