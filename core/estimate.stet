@@ -1,0 +1,18 @@
+// The one test that every estimate of a power has to pass, whether it's quick or refined.
+
+import ./rounding { Truncated }
+
+// The binary places of an estimate's ends.
+pub const places = 61
+
+// A number that lies strictly between low * 2^(exponent - 61) and high * 2^(exponent - 61).
+// Its maker picks the exponent that puts the ends at about 2^61 to 2^62.
+pub data Estimate { low: Int, high: Int, exponent: Int where -200 <= it <= 200 } where low < high
+
+// Returns the number's first 25 bits, if the whole range agrees on them. It's none if the range has
+// a boundary in it, or lies outside 2^61 to 2^62.
+pub inline fn Estimate.settle(self) -> Truncated? {
+  significand = @low >> (places - 24)
+  if significand != (@high - 1) >> (places - 24) or significand >> 24 != 1 { return none }
+  Truncated { significand, exponent: @exponent, is_boundary: false }
+}
