@@ -1,7 +1,28 @@
-// Builds the core's operands from ordinary floats.
+// Operands for the tests of several modules.
 
+import random { Rng }
 import /core/binary32 { Degree, Unpacked }
 
 pub fn base(x: F32) -> Unpacked { binary32.unpack(x.bits()) }
 
 pub fn degree(y: F32) -> Degree { Degree { size: base(y.abs()), is_negative: y < 0.0 } }
+
+// A positive x that isn't 1. It's any float, or one near 1, or one between two rows of the tables.
+pub fn random_base(edit rng: Rng) -> F32 {
+  bits = match rng.below(4) {
+    0 => binary32.one + rng.between(1, 2 << rng.below(24))
+    1 => binary32.one - rng.between(1, 2 << rng.below(24))
+    2 => 0x3f00_4000 + rng.below(512) * 0x8000 - rng.below(2)
+    else => 1 + rng.below(binary32.largest)
+  }
+
+  F32.from_bits(u32(bits))
+}
+
+// An x and a y whose power is anywhere among the floats, or a little past either end.
+pub fn random_pair(edit rng: Rng) -> (F32, F32) {
+  x = random_base(edit rng)
+  size = (1.0 - rng.float()) * if rng.chance(0.5) { 155.0 } else { 2.0 }
+  y = F32(size / F64(x).log2())
+  (x, if rng.chance(0.5) { y } else { -y })
+}
