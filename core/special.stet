@@ -1,0 +1,39 @@
+// IEEE 754's rules for signs, zeros, infinities and NaNs, none of which needs an estimate.
+
+import ./binary32 { infinity, nan, one, sign_bit }
+
+// Returns the bits of x^y, if a rule gives them. Otherwise x and y are finite and aren't zero, x
+// isn't ±1, and the power is a real number.
+pub fn power(x: u32, y: u32) -> u32? {
+  (x_size, y_size) = (x & ~sign_bit, y & ~sign_bit)
+  if y_size == 0 or x == one { return one }
+  if x_size > infinity or y_size > infinity { return nan }
+
+  is_extreme = x_size == 0 or x_size == infinity
+  if x >= sign_bit and not is_extreme and parity(y_size) is :fractional { return nan }
+
+  sign: u32 = if is_negative(x, y) { sign_bit } else { 0 }
+  if x_size == one { return sign | one }
+  if is_extreme or y_size == infinity {
+    return if grows(x, y) { sign | infinity } else { sign }
+  }
+
+  none
+}
+
+// Whether x^y has a minus sign.
+pub inline fn is_negative(x: u32, y: u32) -> Bool {
+  x >= sign_bit and parity(y & ~sign_bit) is :odd
+}
+
+// Whether x^y is further from zero than 1 is, given that x isn't ±1 and y isn't zero.
+pub fn grows(x: u32, y: u32) -> Bool { ((x & ~sign_bit) > one) == (y < sign_bit) }
+
+type Parity = even | odd | fractional
+
+// Infinity counts as even, like every float from 2^24 up.
+inline fn parity(magnitude: u32) -> Parity {
+  if magnitude == 0 or magnitude >= infinity { return :even }
+  (_, twos) = binary32.unpack(magnitude).factor_twos()
+  if twos < 0 { :fractional } else if twos == 0 { :odd } else { :even }
+}
