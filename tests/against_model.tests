@@ -1,0 +1,58 @@
+import crpow { Rounding }
+import random
+import ./model
+import ./operands { random_base, random_pair }
+
+fn expect_as_model(x: F32, y: F32) {
+  for direction in Rounding.all {
+    // The operands are repeated on both sides so that a failure shows them.
+    expect (x, y, direction, crpow.pow(x, y, direction))
+      == (x, y, direction, model.pow(x, y, direction))
+  }
+}
+
+type Magnitude = u32 where 0 < it < 0x7f80_0000
+
+test "any two finite floats" (x: Magnitude, y: Magnitude, is_inverse: Bool) {
+  size = F32.from_bits(y)
+  expect_as_model(F32.from_bits(x), if is_inverse { -size } else { size })
+}
+
+test "powers all through the range of floats" {
+  var rng = random.new(2)
+  for _ in 0..1000 {
+    (x, y) = random_pair(edit rng)
+    expect_as_model(x, y)
+    if y.round() != 0.0 { expect_as_model(-x, y.round()) }
+  }
+}
+
+test "a y of every size" {
+  var rng = random.new(3)
+  for twos in -149..=127 {
+    y = F32.from_bits(u32(0x3f80_0000 + rng.below(1 << 23))).ldexp(twos)
+    for x in [random_base(edit rng), 0.99999994, F32.from_bits(1)] {
+      expect_as_model(x, if rng.chance(0.5) { y } else { -y })
+    }
+  }
+}
+
+test "short operands, whose powers are often exact or halfway" {
+  x = F32(each(1, 3, 9, 25, 81, 625, 6561, 66_049)).ldexp(each(-104, -17, -16, 0, 64))
+  for eighths in [-16, -8, -4, -1, 1, 2, 3, 4, 8, 10, 12, 15, 16, 44, 120, 128] {
+    expect_as_model(x, F32(eighths) / 8.0)
+  }
+}
+
+test "exact and halfway powers among the subnormals" {
+  x = F32(each(1, 3, 5, 255, 4095, 4097))
+  expect_as_model(x.ldexp(each(-76..=-74)), 2.0)
+  expect_as_model(-x.ldexp(-50), 3.0)
+}
+
+test "powers next to each end of the floats" {
+  edge = each(-150.0, -149.0, -126.0, 128.0)
+  y = each(1.0078125, 1.5, -2.0, 3.0)
+  middle = F32((edge / y).exp2()).bits()
+  for bits in max(middle, 4) - 3..=middle + 3 { expect_as_model(F32.from_bits(bits), F32(y)) }
+}
