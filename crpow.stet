@@ -27,6 +27,13 @@ pub fn pow(x: F32, y: F32, direction: Rounding = :nearest_even) -> Rounded {
 
 // The same as `pow`, for floats that are given by their bits.
 pub fn pow_bits(x: u32, y: u32, direction: Rounding = :nearest_even) -> Rounded {
+  if not special.is_ordinary(x, y) { return any_power(x, y, direction) }
+  truncated_power(x, y).round(false, direction)
+}
+
+// This handles all operands. It's kept out of line so that the usual case stays short.
+fn any_power(x: u32, y: u32, direction: Rounding) -> Rounded {
+  hint.no_inline()
   if special.power(x, y) is some(bits) { return Rounded { bits } }
   truncated_power(x, y).round(special.is_negative(x, y), direction)
 }

@@ -2,6 +2,7 @@
 // sign. Magnitudes are in the same order as the numbers that they stand for.
 
 pub const sign_bit: u32 = 0x8000_0000
+pub const smallest_normal: u32 = 0x0080_0000
 pub const one: u32 = 0x3f80_0000
 pub const largest: u32 = 0x7f7f_ffff
 pub const infinity: u32 = 0x7f80_0000
@@ -45,5 +46,6 @@ pub data Degree { size: Unpacked, is_negative: Bool } where size.exponent < degr
 pub const degree_bits = 32
 
 pub inline fn Degree.signed_significand(self) -> Int {
-  if @is_negative { -@size.significand } else { @size.significand }
+  // An `if` would be a branch, and often a hard one to predict.
+  @size.significand * (1 - 2 * Int(@is_negative))
 }

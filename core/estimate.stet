@@ -13,6 +13,9 @@ pub data Estimate { low: Int, high: Int, exponent: Int where -200 <= it <= 200 }
 // a boundary in it, or lies outside 2^61 to 2^62.
 pub inline fn Estimate.settle(self) -> Truncated? {
   significand = @low >> (places - 24)
-  if significand != (@high - 1) >> (places - 24) or significand >> 24 != 1 { return none }
+  if significand != (@high - 1) >> (places - 24) or not (1 << 24 <= significand < 1 << 25) {
+    return none
+  }
+
   Truncated { significand, exponent: @exponent, is_boundary: false }
 }

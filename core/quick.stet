@@ -13,21 +13,23 @@ pub const tiny = Truncated { significand: 1 << 24, exponent: -160, is_boundary: 
 const just_over_one = Truncated { significand: 1 << 24, exponent: 0, is_boundary: false }
 const just_under_one = Truncated { significand: (1 << 25) - 1, exponent: -1, is_boundary: false }
 
-// The base-2 logarithm of a power that's neither huge nor tiny, in Q55.
+// The base-2 logarithm of a power that's neither huge nor tiny, in Q53.
 type Logarithm = Int where -max_logarithm <= it <= max_logarithm
 
-const log_places = 55
+// The z of `log2`, in Q54. The series is only accurate enough within this range.
+type Shortfall = Int where -(1 << 45) <= it <= 1 << 45
+
+const log_places = 53
 const max_logarithm = 160 << log_places
 
 // Returns x^y, or none if it's on a boundary or too near one to tell. x can't be 1.
 pub inline fn truncated_power(x: Unpacked, y: Degree) -> Truncated? {
-  wide = log2_power(x, y)
-  if wide > max_logarithm { return huge }
-  if wide < -max_logarithm { return tiny }
+  t = log2_power(x, y)
+  if t > max_logarithm { return huge }
+  if t < -max_logarithm { return tiny }
 
   // A tiny y brings the power nearer to 1 than any estimate could tell, but the sign of its
   // logarithm is always right, and the next boundary is at least 2^-25 away.
-  t = Int(wide)
   if t.abs() < 1 << (log_places - 26) {
     return if t < 0 { just_under_one } else { just_over_one }
   }
@@ -35,33 +37,48 @@ pub inline fn truncated_power(x: Unpacked, y: Degree) -> Truncated? {
   exp2(t).settle()
 }
 
-// Returns y log2 x in Q55. It's off by at most 2^-56 of itself, plus one unit.
-inline fn log2_power(x: Unpacked, y: Degree) -> i128 {
-  shift = 94 - log_places + fraction_bits - y.size.exponent
+// Returns y log2 x in Q53. It's off by at most 2^-56 of itself, plus one unit, except that for a
+// value past ±256 it may return any other that's past the same end.
+inline fn log2_power(x: Unpacked, y: Degree) -> Int {
+  // Each factor is scaled to fill a word, so the size of the product is from 2^60 to 2^62.
+  (log2_x, x_places) = leading_word(log2(x), 94)
+  y_places = 62 - y.size.exponent
+  product = mul_high(log2_x, y.signed_significand() * (1 << (62 - fraction_bits)))
 
-  // A shift of 127 leaves only the sign, as any longer one would.
-  (log2(x) * y.signed_significand()) >> min(shift, 127)
+  // A shift of 63 leaves only the sign, as any longer one would.
+  shift = x_places + y_places - 64 - log_places
+  if shift < 0 { product.sign() * (256 << log_places) } else { product >> min(shift, 63) }
 }
 
-// Returns log2 x in Q94, to within 2^-56 of itself.
+// Returns the sign and first 63 significant bits of a number that's too large for one word, and how
+// many binary places that leaves. It loses at most 2^-62 of the number.
+inline fn leading_word(wide: i128, places: Int) -> (Int, Int) {
+  high = Int(wide >> 64)
+  spare = (high ^ (high >> 63)).leading_zeros() - 1
+  ((high <<% spare) | Int((u64.wrap(wide) >> 1) >> (63 - spare)), places - 64 + spare)
+}
+
+// Returns log2 x in Q94, to within 3 * 2^-58 of itself.
 //
-// The significand times a reciprocal from the table is exactly 1 + z, with |z| <= 2^-9. The series
-// for log2(1 + z) leaves out z^6/7 of it, which is 2^-56.8, and its arithmetic loses under 2^-60.
+// The significand times a reciprocal from the table is exactly 1 - z, with |z| <= 2^-9. The series
+// for log2(1 - z) leaves out z^6/7 of it, which is 2^-56.8, and its arithmetic loses under 2^-60.
 // Near x = 1, the exponent and the table cancel exactly. Elsewhere, |log2 x| is at least
-// 0.99 |log2(1 + z)|. So the relative error holds however small log2 x is, as a large y needs.
-inline fn log2(x: Unpacked) -> i128 {
+// 0.99 |log2(1 - z)|. So the relative error holds however small log2 x is, as a large y needs.
+pub inline fn log2(x: Unpacked) -> i128 {
   half_step = 1 << (fraction_bits - step_bits - 1)
   row = ((x.significand + half_step) >> (fraction_bits - step_bits)) - steps
 
   // Q23 times Q31 is Q54, and z is in Q64.
-  z = (x.significand * tables.reciprocals[row] - (1 << 54)) * (1 << 10)
-  log2_rest = (i128(z) * polynomial(tables.log2_terms, z)) >> 32
-  i128(x.exponent) * (1 << 94) + tables.logarithms[row] + log2_rest
+  z = Shortfall((1 << 54) - x.significand * tables.reciprocals[row]) * (1 << 10)
+  square = mul_high(z, z)
+  slope = cubic(tables.log2_terms, z)
+    + mul_high(mul_high(square, square), linear(tables.log2_terms[4..], z))
+  excess = (i128(z) * slope) >> 32
+  i128(x.exponent) * (1 << 94) + tables.logarithms[row] - excess
 }
 
-// Estimates the power whose logarithm `log2_power` gave as t. It's 2^whole * powers[row] * 2^r,
-// with
-// |r| <= 2^-9.
+// Estimates the power whose logarithm `log2_power` gave as t.
+// It's 2^whole * powers[row] * 2^r, with |r| <= 2^-9.
 inline fn exp2(t: Logarithm) -> Estimate {
   step = 1 << (log_places - step_bits)
   whole = t >> log_places
@@ -70,22 +87,24 @@ inline fn exp2(t: Logarithm) -> Estimate {
 
   // Q61 times Q62 leaves Q59 in the high word.
   start = tables.powers[row]
-  middle = start + 4 * mul_high(mul_high(start, r), polynomial(tables.exp2_terms, r))
+  middle = start + 4 * mul_high(mul_high(start, r), cubic(tables.exp2_terms, r))
 
   // In units of the middle, which is at most about 2^62, the errors are less than:
   //   175                 for the terms that the series leaves out, (r ln 2)^5 / 5!
   //   6                   for the table and the arithmetic here
-  //   89                  for t's last unit, 2^-55 ln 2
+  //   355                 for t's last unit, 2^-53 ln 2
   //   45 (|whole| + 1)    for t's relative error, 2^-56 |t| ln 2
-  error = 384 + 64 * whole.abs()
+  error = 640 + 64 * whole.abs()
   Estimate { low: middle - error, high: middle + error, exponent: whole }
 }
 
-// Horner's rule, for a z in Q64. The result has as many places as the terms.
-inline fn polynomial<n>(terms: [Int; n], z: Int) -> Int {
-  var sum = 0
-  for term in reverse terms { sum = term + mul_high(sum, z) }
-  sum
+// Sums four terms of a series in z, which is in Q64. It takes them in pairs (Estrin's scheme), so
+// that fewer multiplications wait for each other.
+inline fn cubic(terms: [Int], z: Int) -> Int {
+  linear(terms, z) + mul_high(mul_high(z, z), linear(terms[2..], z))
 }
 
-inline fn mul_high(a: Int, b: Int) -> Int { Int((i128(a) * b) >> 64) }
+inline fn linear(terms: [Int], z: Int) -> Int { terms[0] + mul_high(terms[1], z) }
+
+// The high word of a product always fits, so `wrap` only drops its sign extension.
+inline fn mul_high(a: Int, b: Int) -> Int { Int.wrap((i128(a) * b) >> 64) }

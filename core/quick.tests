@@ -8,7 +8,7 @@ fn quickly(x: F32, y: F32) -> Truncated? { truncated_power(base(x), degree(y)) }
 fn expect_accurate_log2(x: Unpacked) {
   precise = series.ln_ratio(x.significand, 1 << 23, 128).div(series.ln_2(128)).add_int(x.exponent)
   truth = precise.low.shr(128 - 94).to_i128() else panic("too large")
-  expect (log2(x) - truth).abs() < truth.abs() >> 56
+  expect (log2(x) - truth).abs() < (3 * truth.abs()) >> 58
 }
 
 // The series is at its worst at the ends of a row, and the logarithm is smallest from 1/2 to 2.
@@ -30,7 +30,7 @@ test "the true power is inside the quick estimate's range" {
   for _ in 0..3000 {
     pair = random_pair(edit rng)
     (x, y) = (base(pair.0), degree(pair.1))
-    rough = exp2(Int(log2_power(x, y)))
+    rough = exp2(log2_power(x, y))
     fine = refine.estimate_power(x, y, 2)
 
     // Next to a power of two, the exponents can differ by one.

@@ -1,6 +1,6 @@
 // IEEE 754's rules for signs, zeros, infinities and NaNs, none of which needs an estimate.
 
-import ./binary32 { infinity, nan, one, sign_bit }
+import ./binary32 { infinity, nan, one, sign_bit, smallest_normal }
 
 // Returns the bits of x^y, if a rule gives them. Otherwise x and y are finite and aren't zero, x
 // isn't ±1, and the power is a real number.
@@ -36,4 +36,10 @@ inline fn parity(magnitude: u32) -> Parity {
   if magnitude == 0 or magnitude >= infinity { return :even }
   (_, twos) = binary32.unpack(magnitude).factor_twos()
   if twos < 0 { :fractional } else if twos == 0 { :odd } else { :even }
+}
+
+// A quick test for the usual case, which no rule covers: x and y are normal floats, and x is
+// positive and isn't 1.
+pub inline fn is_ordinary(x: u32, y: u32) -> Bool {
+  smallest_normal <= x < infinity and smallest_normal <= (y & ~sign_bit) < infinity and x != one
 }

@@ -19,7 +19,7 @@ pub const logarithms: [i128; steps + 1] = arrays.filled_by(i => logarithm(i))
 // 2^((i + 1/2) / 256), in Q61.
 pub const powers: [Int; steps] = arrays.filled_by(i => power(i))
 
-// Taylor's series for log2(1 + z) / z, in Q62.
+// Taylor's series for -log2(1 - z) / z, in Q62.
 pub const log2_terms: [Int; 6] = arrays.filled_by(i => log2_term(i + 1))
 
 // Taylor's series for (2^r - 1) / r, in Q62.
@@ -39,8 +39,7 @@ fn power(i: Int) -> Int {
 }
 
 fn log2_term(n: Int) -> Int {
-  size = Int(nearest(interval.whole(1, working_places).div(ln_2).div_int(n), 62))
-  if n % 2 == 0 { -size } else { size }
+  Int(nearest(interval.whole(1, working_places).div(ln_2).div_int(n), 62))
 }
 
 fn exp2_term(n: Int) -> Int {

@@ -1,8 +1,8 @@
 // The expected numbers here were computed with mpmath.
 
 expect log2_terms == [
-  6_653_256_548_922_161_246, -3_326_628_274_461_080_623, 2_217_752_182_974_053_749,
-  -1_663_314_137_230_540_311, 1_330_651_309_784_432_249, -1_108_876_091_487_026_874,
+  6_653_256_548_922_161_246, 3_326_628_274_461_080_623, 2_217_752_182_974_053_749,
+  1_663_314_137_230_540_311, 1_330_651_309_784_432_249, 1_108_876_091_487_026_874,
 ]
 
 expect exp2_terms == [
