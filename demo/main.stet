@@ -1,0 +1,42 @@
+// Prints a power in every rounding direction. Give it x and y, or nothing to see some examples.
+
+import crpow { Rounded, Rounding }
+
+const examples: List<(F32, F32)> = [
+  (9.0, 0.5),
+  (2.0, 0.5),
+  (-257.0, 3.0),
+  (10.0, 39.0),
+  (2.0, -150.0),
+]
+
+fn flags(power: Rounded) -> Str {
+  if power.overflow { return "inexact, overflow" }
+  if power.underflow { return "inexact, underflow" }
+  if power.inexact { "inexact" } else { "no flags" }
+}
+
+fn show(x: F32, y: F32) {
+  Console.print("{x} to the power {y}")
+  for direction in Rounding.all {
+    power = crpow.pow(x, y, direction)
+    value = "{power.value()}"
+    Console.print(
+      "  {direction.name.pad_end(13)} {power.bits.hex(8)}  {value.pad_end(15)} {flags(power)}"
+    )
+  }
+}
+
+fn main() -> u8 {
+  args = Env.args()
+  if args.is_empty() {
+    for (x, y) in examples { show(x, y) }
+  } else if args is [first, second] and first.to_f32() is some(x) and second.to_f32() is some(y) {
+    show(x, y)
+  } else {
+    Log.line("usage: demo [X Y], where X and Y are numbers")
+    return 2
+  }
+
+  0
+}
