@@ -1,0 +1,110 @@
+#!/usr/bin/env python3
+"""Compares an optimized build's bits and flags with GNU MPFR's.
+
+Usage, from the project's top: test/against_mpfr.py [ROUNDS [SEED]]
+"""
+
+import ctypes
+import ctypes.util
+import itertools
+import math
+import os
+import random
+import struct
+import subprocess
+import sys
+import tempfile
+
+SIGN, ONE, INFINITY, NAN = 0x80000000, 0x3F800000, 0x7F800000, 0x7FC00000
+SMALLEST_NORMAL = 0x00800000
+NEAREST, TOWARD_ZERO, UPWARD, DOWNWARD = range(4)
+
+
+def bits_of(value):
+    return NAN if math.isnan(value) else struct.unpack("I", struct.pack("f", value))[0]
+
+
+def value_of(bits):
+    return struct.unpack("f", struct.pack("I", bits))[0]
+
+
+class Mpfr:
+    """MPFR, set to the precision and range of a 32-bit float."""
+
+    def __init__(self, library):
+        self.lib = ctypes.CDLL(library)
+        self.lib.mpfr_get_d.restype = ctypes.c_double
+        self.lib.mpfr_set_emin(ctypes.c_long(-148))
+        self.lib.mpfr_set_emax(ctypes.c_long(128))
+        # An mpfr_t takes at most four words.
+        self.x, self.y, self.power = [(ctypes.c_uint64 * 4)() for _ in range(3)]
+        for number in self.x, self.y, self.power:
+            self.lib.mpfr_init2(number, ctypes.c_long(24))
+
+    def rounded(self, direction):
+        self.lib.mpfr_clear_flags()
+        side = self.lib.mpfr_pow(self.power, self.x, self.y, direction)
+        side = self.lib.mpfr_subnormalize(self.power, side, direction)
+        bits = bits_of(self.lib.mpfr_get_d(self.power, NEAREST))
+        return bits, side != 0, self.lib.mpfr_overflow_p() != 0
+
+    def line(self, x, y):
+        self.lib.mpfr_set_d(self.x, ctypes.c_double(value_of(x)), NEAREST)
+        self.lib.mpfr_set_d(self.y, ctypes.c_double(value_of(y)), NEAREST)
+        answers = [self.rounded(way) for way in (NEAREST, TOWARD_ZERO, UPWARD, DOWNWARD)]
+        is_tiny = answers[TOWARD_ZERO][0] & ~SIGN < SMALLEST_NORMAL
+        return " ".join(
+            f"{bits:08x}:{inexact:d}{overflow:d}{inexact and is_tiny:d}"
+            for bits, inexact, overflow in answers
+        )
+
+
+def edge_pairs():
+    landmarks = [0, 2**-126, 2**-33, 0.5, 1, 2, 3, 128, 149, 150, 2**23, 2**24, 2**31, 2**32, math.inf]
+    sizes = {max(bits_of(value) + step, 0) for value in landmarks for step in (-1, 0, 1)}
+    return itertools.product([size | sign for size in sorted(sizes) for sign in (0, SIGN)], repeat=2)
+
+
+def random_pairs(rng):
+    yield rng.getrandbits(32), rng.getrandbits(32)
+
+    # Powers that are in range, or very near 1.
+    near_one = ONE + rng.choice((-1, 1)) * rng.randint(1, 2 << rng.randrange(24))
+    for x in rng.randrange(1, ONE), rng.randrange(ONE + 1, INFINITY), near_one:
+        for log2_power in rng.uniform(-165, 165), rng.uniform(-1, 1) / 2 ** rng.randrange(32):
+            yield x, bits_of(log2_power / math.log2(value_of(x)))
+
+    # Powers that are often exact or halfway.
+    roots = 2 ** rng.randrange(4)
+    root = rng.randint(1, 2 ** (24 // roots)) * 2.0 ** rng.randint(-149 // roots, 100 // roots)
+    yield bits_of(root**roots), bits_of(rng.randint(-2, 9) / roots)
+    yield bits_of(-rng.randint(1, 2 << rng.randrange(13)) / 16), bits_of(rng.randint(-3, 12))
+
+
+def run_package(pairs):
+    with tempfile.TemporaryDirectory() as folder:
+        driver = os.path.join(folder, "driver")
+        subprocess.run(["stet", "build", "tests/driver.stet", "-o", driver], check=True)
+        questions = "".join(f"{x} {y}\n" for x, y in pairs)
+        return subprocess.check_output([driver], input=questions, text=True).splitlines()
+
+
+def main(rounds=10_000, seed=1):
+    library = ctypes.util.find_library("mpfr")
+    if library is None:
+        with open(os.environ.get("SKIP_FILE", "/dev/stderr"), "w") as reason:
+            print("MPFR isn't installed", file=reason)
+        return
+
+    rng = random.Random(seed)
+    pairs = list(edge_pairs()) + [pair for _ in range(rounds) for pair in random_pairs(rng)]
+    mpfr = Mpfr(library)
+    for (x, y), found in zip(pairs, run_package(pairs), strict=True):
+        expected = mpfr.line(x, y)
+        if found != expected:
+            sys.exit(f"x = {x:08x}, y = {y:08x}\n  crpow: {found}\n  MPFR:  {expected}")
+    print(f"{len(pairs)} pairs agree with MPFR")
+
+
+if __name__ == "__main__":
+    main(*map(int, sys.argv[1:]))
