@@ -1,0 +1,91 @@
+// The package's laws. This file is only here for its proofs, and users can't import it.
+//
+// A number here is a whole count of 2^-225. That's fine enough for every boundary to be one, with
+// at least one more between each boundary and the next.
+
+import ./core/estimate { Estimate }
+import ./core/rounding { Rounded, Rounding, Truncated }
+
+const infinity = 0x7f80_0000
+
+// The value of a float's bits without the sign, where infinity counts as 2^128.
+spec fn value_of(magnitude: Int) -> Int {
+  (field, fraction) = (magnitude / (1 << 23), magnitude % (1 << 23))
+  if field <= 0 { fraction << (225 - 149) } else { ((1 << 23) + fraction) << (225 - 150 + field) }
+}
+
+spec fn stands_for(truncated: Truncated, number: Int) -> Bool {
+  below = truncated.significand << (225 - 24 + truncated.exponent)
+  above = (truncated.significand + 1) << (225 - 24 + truncated.exponent)
+  if truncated.is_boundary { number == below } else { below < number < above }
+}
+
+// IEEE 754's definition of rounding, in terms of the floats on either side of the answer.
+spec fn is_rounding(magnitude: Int, number: Int, is_negative: Bool, direction: Rounding) -> Bool {
+  value = value_of(magnitude)
+  is_outward = direction == (if is_negative { Rounding.downward } else { Rounding.upward })
+  if magnitude > infinity { return false }
+  if value > number {
+    before = value_of(magnitude - 1)
+    match direction {
+      :nearest_even => value - number < number - before
+        or (value - number == number - before and magnitude % 2 == 0)
+      :nearest_away => value - number <= number - before
+      else => is_outward and before < number
+    }
+  } else if magnitude == infinity {
+    is_outward or direction is :nearest_even | :nearest_away
+  } else {
+    after = value_of(magnitude + 1)
+    match direction {
+      :nearest_even =>
+        number - value < after - number or (number - value == after - number and magnitude % 2 == 0)
+      :nearest_away => number - value < after - number
+      else => if is_outward { number == value } else { number < after or magnitude + 1 == infinity }
+    }
+  }
+}
+
+spec fn is_correct(answer: Rounded, number: Int, is_negative: Bool, direction: Rounding) -> Bool {
+  magnitude = Int(answer.bits) % (1 << 31)
+  (answer.bits >= 1 << 31) == is_negative
+    and is_rounding(magnitude, number, is_negative, direction)
+    and answer.inexact == (magnitude == infinity or value_of(magnitude) != number)
+    and answer.overflow == (magnitude == infinity or number >= 1 << (225 + 128))
+    and answer.underflow == (answer.inexact and number < 1 << (225 - 126))
+}
+
+// Rounding a number's first 25 bits gives the bits and flags that rounding the number itself would.
+pub proof fn rounds_once(
+  truncated: Truncated,
+  number: Int,
+  is_negative: Bool,
+  direction: Rounding,
+) {
+  require stands_for(truncated, number)
+  claim is_correct(truncated.round(is_negative, direction), number, is_negative, direction)
+}
+
+// When an estimate is accepted, its one answer is right for every number in its error range.
+pub proof fn whole_range_agrees(
+  range: Estimate,
+  number: Int,
+  is_negative: Bool,
+  direction: Rounding,
+) {
+  require is_inside(range, number)
+
+  claim if range.settle() is some(truncated) {
+    is_correct(truncated.round(is_negative, direction), number, is_negative, direction)
+  }
+
+  if range.settle() is some(truncated) {
+    // This isn't needed, but it makes the proof several times quicker.
+    shift_of_sum(24, 225 - 24 + range.exponent)
+    rounds_once(truncated, number, is_negative, direction)
+  }
+}
+
+spec fn is_inside(range: Estimate, number: Int) -> Bool {
+  (range.low << (225 + range.exponent)) < (number << 61) < (range.high << (225 + range.exponent))
+}
