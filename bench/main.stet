@@ -3,6 +3,7 @@
 import crpow
 import random { Rng }
 import extra/timing
+import /tests/hard_cases
 
 const batch_size = 100_000
 
@@ -33,4 +34,5 @@ fn main() {
   compare("negative x", batch((edit rng) => (F32(rng.float() * -100.0), F32(rng.between(2, 9)))))
   compare("any floats", batch((edit rng) => (positive_float(edit rng), positive_float(edit rng))))
   compare("exact", batch((edit rng) => (F32(rng.between(2, 4000).pow(2)), 0.5)))
+  compare("refined", hard_cases.pairs.map(((x, y)) => (F32.from_bits(x), F32.from_bits(y))))
 }

@@ -1,4 +1,5 @@
 import random
+import /tests/hard_cases
 import /tests/operands { base, degree, random_pair }
 import ./refine
 import ./series
@@ -54,4 +55,8 @@ test "powers that are out of range or next to 1 need no refining" {
   expect quickly(1.0000001, F32.from_bits(1)) == just_over_one
   expect quickly(0.99999994, F32.from_bits(1)) == just_under_one
   expect quickly(each(0.99999994, 1.0000001), each(0.5, 2.0, -1.0)) is not none
+}
+
+test "a power that's very near a boundary is left to be refined" {
+  for (x, y) in hard_cases.pairs { expect quickly(F32.from_bits(x), F32.from_bits(y)) is none }
 }

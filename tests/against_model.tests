@@ -1,5 +1,6 @@
 import crpow { Rounding }
 import random
+import ./hard_cases
 import ./model
 import ./operands { random_base, random_pair }
 
@@ -55,4 +56,8 @@ test "powers next to each end of the floats" {
   y = each(1.0078125, 1.5, -2.0, 3.0)
   middle = F32((edge / y).exp2()).bits()
   for bits in max(middle, 4) - 3..=middle + 3 { expect_as_model(F32.from_bits(bits), F32(y)) }
+}
+
+test "powers that have to be refined" {
+  for (x, y) in hard_cases.pairs { expect_as_model(F32.from_bits(x), F32.from_bits(y)) }
 }
