@@ -7,6 +7,8 @@ import ./rounding { Truncated }
 // Returns x^y if it has at most 25 significant bits, and otherwise none.
 // The power has to be between 2^-200 and 2^200.
 pub fn boundary_power(x: Unpacked, y: Degree) -> Truncated? {
+  claim never allocates
+
   (y_odd, y_twos) = y.size.factor_twos()
 
   // For an odd n, x^(n / 2^k) is rational only if k square roots of x all come out exactly.

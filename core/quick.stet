@@ -24,6 +24,9 @@ const max_logarithm = 160 << log_places
 
 // Returns x^y, or none if it's on a boundary or too near one to tell. x can't be 1.
 pub inline fn truncated_power(x: Unpacked, y: Degree) -> Truncated? {
+  proved require x.significand != 1 << fraction_bits or x.exponent != 0
+  claim never allocates
+
   t = log2_power(x, y)
   if t > max_logarithm { return huge }
   if t < -max_logarithm { return tiny }
@@ -107,4 +110,8 @@ inline fn cubic(terms: [Int], z: Int) -> Int {
 inline fn linear(terms: [Int], z: Int) -> Int { terms[0] + mul_high(terms[1], z) }
 
 // The high word of a product always fits, so `wrap` only drops its sign extension.
-inline fn mul_high(a: Int, b: Int) -> Int { Int.wrap((i128(a) * b) >> 64) }
+inline fn mul_high(a: Int, b: Int) -> Int {
+  claim result == (a * b) >> 64
+
+  Int.wrap((i128(a) * b) >> 64)
+}

@@ -32,6 +32,8 @@ pub data Truncated {
 
 // Rounds the number, or its negative.
 pub inline fn Truncated.round(self, is_negative: Bool, rounding: Rounding) -> Rounded {
+  claim never panics
+
   sign: u32 = if is_negative { binary32.sign_bit } else { 0 }
   if @exponent > max_exponent {
     stops_short = bias(rounding, is_negative, 4, false) == 0

@@ -5,6 +5,12 @@ import ./binary32 { infinity, nan, one, sign_bit, smallest_normal }
 // Returns the bits of x^y, if a rule gives them. Otherwise x and y are finite and aren't zero, x
 // isn't ±1, and the power is a real number.
 pub fn power(x: u32, y: u32) -> u32? {
+  claim never panics
+  claim if is_ordinary(x, y) { result is none }
+  claim if result is none {
+    0 < (x & ~sign_bit) < infinity and 0 < (y & ~sign_bit) < infinity and (x & ~sign_bit) != one
+  }
+
   (x_size, y_size) = (x & ~sign_bit, y & ~sign_bit)
   if y_size == 0 or x == one { return one }
   if x_size > infinity or y_size > infinity { return nan }
