@@ -5,7 +5,6 @@
 
 pub module
 
-import hint
 import ./core/binary32 { Degree, Unpacked, degree_bits, sign_bit }
 import ./core/exact
 import ./core/quick
@@ -31,9 +30,8 @@ pub fn pow_bits(x: u32, y: u32, direction: Rounding = :nearest_even) -> Rounded 
   truncated_power(x, y).round(false, direction)
 }
 
-// This handles all operands. It's kept out of line so that the usual case stays short.
+// This handles all operands, a little more slowly.
 fn any_power(x: u32, y: u32, direction: Rounding) -> Rounded {
-  hint.no_inline()
   if special.power(x, y) is some(bits) { return Rounded { bits } }
   truncated_power(x, y).round(special.is_negative(x, y), direction)
 }
@@ -53,6 +51,5 @@ inline fn truncated_power(x: u32, y: u32) -> Truncated {
 }
 
 fn near_boundary(x: Unpacked, y: Degree) -> Truncated {
-  hint.no_inline()
   exact.boundary_power(x, y) else refine.truncated_power(x, y)
 }

@@ -1,8 +1,6 @@
-// The quick estimate's constants. The compiler works them out with the slow path's series, so none
-// is typed in. "Qn" means an integer that counts units of 2^-n. Each is rounded to the nearest
-// unit.
+// The quick estimate's constants, each rounded to the nearest unit. The compiler works them out
+// with the slow path's series. "Qn" means an integer that counts units of 2^-n.
 
-import arrays
 import ./interval { Interval }
 import ./series
 
@@ -11,22 +9,28 @@ pub const step_bits = 8
 pub const steps = 1 << step_bits
 
 // About 1 / (1 + i/256), in Q31. The first is exactly 1, and the last is exactly 1/2.
-pub const reciprocals: [u32; steps + 1] = arrays.filled_by(i => u32(reciprocal(i)))
+pub const reciprocals: [u32; steps + 1] = tabulate(i => u32(reciprocal(i)))
 
 // -log2(reciprocals[i]), in Q94. The first is exactly 0, and the last is exactly 1.
-pub const logarithms: [i128; steps + 1] = arrays.filled_by(i => logarithm(i))
+pub const logarithms: [i128; steps + 1] = tabulate(i => logarithm(i))
 
 // 2^((i + 1/2) / 256), in Q61.
-pub const powers: [Int; steps] = arrays.filled_by(i => power(i))
+pub const powers: [Int; steps] = tabulate(i => power(i))
 
 // Taylor's series for -log2(1 - z) / z, in Q62.
-pub const log2_terms: [Int; 6] = arrays.filled_by(i => log2_term(i + 1))
+pub const log2_terms: [Int; 6] = tabulate(i => log2_term(i + 1))
 
 // Taylor's series for (2^r - 1) / r, in Q62.
-pub const exp2_terms: [Int; 4] = arrays.filled_by(i => exp2_term(i + 1))
+pub const exp2_terms: [Int; 4] = tabulate(i => exp2_term(i + 1))
 
 const working_places = 128
 const ln_2: Interval = series.ln_2(working_places)
+
+fn tabulate<T: Plain, n>(entry: fn(Int) -> T) -> [T; n] {
+  var entries = [entry(0); n]
+  for i in 1..n { entries[i] = entry(i) }
+  entries
+}
 
 fn reciprocal(i: Int) -> Int { ((steps << 32) / (steps + i) + 1) / 2 }
 
