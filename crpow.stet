@@ -6,6 +6,7 @@
 pub module
 
 import ./core/careful
+import ./core/rough
 import ./core/rounding
 
 // One of :nearest_even, :nearest_away, :toward_zero, :upward and :downward.
@@ -16,11 +17,14 @@ pub type Rounded = rounding.Rounded
 
 // Returns the true value of x^y, rounded once. Zeros, infinities, NaNs and a negative x follow
 // IEEE 754's rules for `pow`.
-pub fn pow(x: F32, y: F32, direction: Rounding = :nearest_even) -> Rounded {
+pub inline fn pow(x: F32, y: F32, direction: Rounding = :nearest_even) -> Rounded {
   pow_bits(x.bits(), y.bits(), direction)
 }
 
 // The same as `pow`, for floats that are given by their bits.
-pub fn pow_bits(x: u32, y: u32, direction: Rounding = :nearest_even) -> Rounded {
+pub inline fn pow_bits(x: u32, y: u32, direction: Rounding = :nearest_even) -> Rounded {
+  tested claim same as careful.power
+
+  if rough.power(x, y, direction) is some(bits) { return Rounded { bits, inexact: true } }
   careful.power(x, y, direction)
 }

@@ -5,6 +5,7 @@ import ./binary32 { Degree, Unpacked, fraction_bits }
 import ./estimate { Estimate }
 import ./rounding { Truncated }
 import ./tables { step_bits, steps }
+import ./words { mul_high }
 
 // These stand for all the powers above 2^159 and below 2^-159, which round just as they do.
 pub const huge = Truncated { significand: 1 << 24, exponent: 160, is_boundary: false }
@@ -108,10 +109,3 @@ inline fn cubic(terms: [Int], z: Int) -> Int {
 }
 
 inline fn linear(terms: [Int], z: Int) -> Int { terms[0] + mul_high(terms[1], z) }
-
-// The high word of a product always fits, so `wrap` only drops its sign extension.
-inline fn mul_high(a: Int, b: Int) -> Int {
-  claim result == (a * b) >> 64
-
-  Int.wrap((i128(a) * b) >> 64)
-}

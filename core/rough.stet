@@ -1,0 +1,76 @@
+// The first estimate: x^y as 2^(y log2 x), to about 2^-34, which settles 511 powers in 512.
+// "Qn" means an integer that counts units of 2^-n.
+//
+// A number's "position" is the bits that it would have as a float, with 18 more on the end. So the
+// floats are at the multiples of 2^18, and the boundaries at the multiples of 2^17.
+//
+// A caller's loop runs at the speed of this code's longest chain of operations, so each sum is
+// grouped to add its slowest part last.
+
+import ./binary32 { fraction_bits, infinity, smallest_normal }
+import ./rough_tables { curve_places, offset_bits, power_places, rows, tables }
+import ./rounding { Rounding }
+import ./words { mul_high }
+
+const spare_bits = power_places - fraction_bits
+const unit = 1 << spare_bits
+const one = Int(binary32.one) << spare_bits
+
+// A power's true position is less than this far from its estimate. The errors are less than:
+//   60   for `excess`, of which 57 is for the cubic term that it leaves out
+//   2    for the last unit of t, since a position grows at most 2 ln 2 times as fast as t does
+//   45   for the error of `log2` times y, which is 32 units of t
+pub const error = 128
+
+// Returns the bits of x^y, if this estimate settles them. They're then a normal float, which is
+// inexact and has no other flag. It never settles a power whose x isn't positive and normal.
+pub inline fn power(x: u32, y: u32, direction: Rounding) -> u32? {
+  t = try log2_power(x, y)
+  settle(t, excess(t), direction)
+}
+
+// Returns y log2 x in Q41.
+inline fn log2_power(x: u32, y: u32) -> Int? {
+  fixed_y = Int((y & 0x7f_ffff) | smallest_normal) * tables.y_scales[Int(y >> fraction_bits)]
+  if not (smallest_normal <= x < infinity) { return none }
+  mul_high(log2(x), fixed_y)
+}
+
+// Returns log2 x in Q55, to within 2^-42.
+pub inline fn log2(x: u32) -> Int {
+  require smallest_normal <= x < infinity
+
+  (row, d) = split_fraction(x)
+  start = tables.log2.c0[row] + tables.exponents[Int(x >> fraction_bits)]
+  curve = (tables.log2.c3[row] * d + tables.log2.c2[row]) * (d * d)
+  (curve >> curve_places) + (tables.log2.c1[row] * d + start)
+}
+
+inline fn split_fraction(x: u32) -> (Int, Int) {
+  (Int(x >> offset_bits) & (rows - 1), Int(x) & ((1 << offset_bits) - 1))
+}
+
+// A float's bits are nearly its logarithm. For a t in Q41, the position of 2^t is that of 1, plus
+// t, plus what this returns.
+inline fn excess(t: Int) -> Int {
+  (row, r) = ((t >> 32) & (rows - 1), t & 0xffff_ffff)
+  mul_high(tables.exp2.c2[row] * r + tables.exp2.c1[row], r) + tables.exp2.c0[row]
+}
+
+// Rounds the estimate whose position is that of 1 plus t plus `excess`, if its error range has no
+// boundary in it and is well inside the normal floats.
+inline fn settle(t: Int, excess: Int, direction: Rounding) -> u32? {
+  if not (-125 << power_places <= t < 127 << power_places) { return none }
+
+  top = (t + lift(direction)) + excess
+  if top & (unit / 2 - 2 * error) == 0 { return none }
+  u32(top >> spare_bits)
+}
+
+// What moves t to the top of the error range, and then on so that cutting off bits rounds them.
+// It's one lookup, so that a caller's loop has one addition for all three.
+table lift(direction: Rounding) -> Int {
+  :nearest_even or :nearest_away => one + error + unit / 2
+  :toward_zero or :downward      => one + error
+  :upward                        => one + error + unit
+}

@@ -1,0 +1,44 @@
+// Compares whole calls with core/careful.stet, which takes none of the fast paths. It's much
+// quicker than the model, so these tests can try many more operands.
+
+import crpow { Rounding }
+import random
+import /core/careful
+import ./operands { random_pair }
+
+fn expect_as_careful(x: u32, y: u32) {
+  for direction in Rounding.all {
+    // The operands are repeated on both sides so that a failure shows them.
+    expect (x, y, direction, crpow.pow_bits(x, y, direction))
+      == (x, y, direction, careful.power(x, y, direction))
+  }
+}
+
+test "any bits" (x: u32, y: u32) { expect_as_careful(x, y) }
+
+test "powers all through the range of floats" {
+  var rng = random.new(6)
+  for _ in 0..20_000 {
+    (x, y) = random_pair(edit rng)
+    expect_as_careful(x.bits(), y.bits())
+  }
+}
+
+test "every sign and exponent of x and of y" {
+  var rng = random.new(7)
+  for x_top in 0..512 {
+    for y_top in 0..512 {
+      x = u32((x_top << 23) + rng.below(1 << 23))
+      y = u32((y_top << 23) + rng.below(1 << 23))
+      expect (x, y, crpow.pow_bits(x, y)) == (x, y, careful.power(x, y, :nearest_even))
+    }
+  }
+}
+
+test "zeros, ones, infinities and NaNs, with every power of two" {
+  special: u32 = each(0, 0x3f80_0000, 0x7f80_0000, 0x7fc0_0000) | each(0, 0x8000_0000)
+  for top in 0..512 {
+    expect_as_careful(special, u32(top << 23))
+    expect_as_careful(u32(top << 23), special)
+  }
+}
