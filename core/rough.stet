@@ -8,7 +8,7 @@
 // grouped to add its slowest part last.
 
 import ./binary32 { fraction_bits, infinity, smallest_normal }
-import ./rough_tables { curve_places, offset_bits, power_places, rows, tables }
+import ./rough_tables { curve_places, fine_places, offset_bits, power_places, rows, tables }
 import ./rounding { Rounding }
 import ./words { mul_high }
 
@@ -16,10 +16,13 @@ const spare_bits = power_places - fraction_bits
 const unit = 1 << spare_bits
 const one = Int(binary32.one) << spare_bits
 
+const quarter: u32 = 0x3e80_0000
+const four: u32 = 0x4080_0000
+
 // A power's true position is less than this far from its estimate. The errors are less than:
 //   60   for `excess`, of which 57 is for the cubic term that it leaves out
 //   2    for the last unit of t, since a position grows at most 2 ln 2 times as fast as t does
-//   45   for the error of `log2` times y, which is 32 units of t
+//   45   for the error of either logarithm times y, which is 32 units of t
 pub const error = 128
 
 // Returns the bits of x^y, if this estimate settles them. They're then a normal float, which is
@@ -32,8 +35,14 @@ pub inline fn power(x: u32, y: u32, direction: Rounding) -> u32? {
 // Returns y log2 x in Q41.
 inline fn log2_power(x: u32, y: u32) -> Int? {
   fixed_y = Int((y & 0x7f_ffff) | smallest_normal) * tables.y_scales[Int(y >> fraction_bits)]
-  if not (smallest_normal <= x < infinity) { return none }
-  mul_high(log2(x), fixed_y)
+  if (y >> fraction_bits) & 0xff < 127 + rough_tables.large_y_exponent {
+    if not (smallest_normal <= x < infinity) { return none }
+    return mul_high(log2(x), fixed_y)
+  }
+
+  // With any other x, a large y's power is outside the normal floats.
+  if not (quarter <= x < four) { return none }
+  mul_high(fine_log2(x), fixed_y)
 }
 
 // Returns log2 x in Q55, to within 2^-42.
@@ -44,6 +53,17 @@ pub inline fn log2(x: u32) -> Int {
   start = tables.log2.c0[row] + tables.exponents[Int(x >> fraction_bits)]
   curve = (tables.log2.c3[row] * d + tables.log2.c2[row]) * (d * d)
   (curve >> curve_places) + (tables.log2.c1[row] * d + start)
+}
+
+// Returns log2 x in Q61, to within 2^-55.
+pub inline fn fine_log2(x: u32) -> Int {
+  require quarter <= x < four
+
+  (row, d) = split_fraction(x)
+  start = tables.fine_log2.c0[row] + ((Int(x >> fraction_bits) - 127) << fine_places)
+  slope = tables.fine_log2.c2[row] * d + tables.fine_log2.c1[row]
+  curve = tables.fine_log2.c4[row] * d + tables.fine_log2.c3[row]
+  (mul_high(slope, d << (64 - fraction_bits)) + start) + mul_high(curve, d * d * d)
 }
 
 inline fn split_fraction(x: u32) -> (Int, Int) {

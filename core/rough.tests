@@ -8,11 +8,12 @@ const gap = unit / 2
 
 fn roughly(x: F32, y: F32) -> u32? { power(x.bits(), y.bits(), :nearest_even) }
 
-test "log2 keeps its error bound all along every row" {
+test "both logarithms keep their error bounds all along every row" {
   for step in 0..1 << 14 {
     for x in [binary32.one + u32(step << 9), binary32.one + u32(step << 9) + 511] {
-      truth = Int(quick.log2(binary32.unpack(x)) >> (94 - 55))
-      expect (log2(x) - truth).abs() < 1 << (55 - 42)
+      truth = quick.log2(binary32.unpack(x))
+      expect (log2(x) - Int(truth >> (94 - 55))).abs() < 1 << (55 - 42)
+      expect (fine_log2(x) - Int(truth >> (94 - 61))).abs() < 1 << (61 - 55)
     }
   }
 }
@@ -20,6 +21,11 @@ test "log2 keeps its error bound all along every row" {
 test "log2 adds the exponent exactly" {
   exponent = each(-126..=127)
   expect log2(F32(1.7).ldexp(exponent).bits()) == log2(F32(1.7).bits()) + (exponent << 55)
+}
+
+test "fine_log2 adds the exponent exactly" {
+  exponent = each(-2..=1)
+  expect fine_log2(F32(1.7).ldexp(exponent).bits()) == fine_log2(F32(1.7).bits()) + (exponent << 61)
 }
 
 // A fitted quadratic is at its worst at the ends of its row, and a quarter of the way in from each.
@@ -83,4 +89,15 @@ test "nearly every ordinary power is settled" {
 
   // About 40 are expected.
   expect missed < 80
+}
+
+test "so is nearly every compounded factor" {
+  var rng = random.new(8), missed = 0
+  for _ in 0..20_000 {
+    factor = F32(0.9999 + 0.0002 * rng.float())
+    if roughly(factor, F32(rng.between(-500_000, 500_000))) is none { missed += 1 }
+  }
+
+  // About 50 are expected, since a few of the factors are 1.
+  expect missed < 100
 }

@@ -24,6 +24,15 @@ test "powers all through the range of floats" {
   }
 }
 
+test "a y of every size, with an x that keeps the power near the range of floats" {
+  var rng = random.new(9)
+  for _ in 0..20_000 {
+    y = (64.0 * rng.float() - 32.0).exp2() * F64(2 * rng.below(2) - 1)
+    x = ((140.0 * rng.float() / y.abs()).clamp(0.0, 127.0) * F64(2 * rng.below(2) - 1)).exp2()
+    expect_as_careful(F32(x).bits(), F32(y).bits())
+  }
+}
+
 test "every sign and exponent of x and of y" {
   var rng = random.new(7)
   for x_top in 0..512 {
