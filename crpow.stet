@@ -8,6 +8,7 @@ pub module
 import ./core/careful
 import ./core/rough
 import ./core/rounding
+import ./core/whole
 
 // One of :nearest_even, :nearest_away, :toward_zero, :upward and :downward.
 pub type Rounding = rounding.Rounding
@@ -25,6 +26,7 @@ pub inline fn pow(x: F32, y: F32, direction: Rounding = :nearest_even) -> Rounde
 pub inline fn pow_bits(x: u32, y: u32, direction: Rounding = :nearest_even) -> Rounded {
   tested claim same as careful.power
 
+  if whole.power(x, y, direction) is some(rounded) { return rounded }
   if rough.power(x, y, direction) is some(bits) { return Rounded { bits, inexact: true } }
   careful.power(x, y, direction)
 }

@@ -1,4 +1,4 @@
-// The one place where a power is rounded.
+// Rounds a power of any size, and sets its flags.
 
 import ./binary32 { fraction_bits, max_exponent, min_exponent }
 
