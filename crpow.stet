@@ -6,6 +6,7 @@
 pub module
 
 import ./core/careful
+import ./core/negative
 import ./core/rough
 import ./core/rounding
 import ./core/whole
@@ -28,5 +29,11 @@ pub inline fn pow_bits(x: u32, y: u32, direction: Rounding = :nearest_even) -> R
 
   if whole.power(x, y, direction) is some(rounded) { return rounded }
   if rough.power(x, y, direction) is some(bits) { return Rounded { bits, inexact: true } }
+  uncommon_power(x, y, direction)
+}
+
+// This part stays out of the caller's loop.
+fn uncommon_power(x: u32, y: u32, direction: Rounding) -> Rounded {
+  if negative.power(x, y, direction) is some(bits) { return Rounded { bits, inexact: true } }
   careful.power(x, y, direction)
 }

@@ -75,3 +75,9 @@ test "the powers of -1 alternate" {
   expect_exact(-1.0, each(3.0, -16_777_215.0), -1.0)
   expect_exact(-1.0, each(-2.0, 1.0e30), 1.0)
 }
+
+test "a negative power is rounded by its value, and not by its size" {
+  // (-3)^17 is -129140163, and floats of that size are 8 apart.
+  expect pow(-3.0, 17.0, :upward).value() == -129140160.0
+  expect pow(-3.0, 17.0, :downward).value() == -129140168.0
+}

@@ -35,10 +35,10 @@ pub inline fn is_negative(x: u32, y: u32) -> Bool {
 // Whether x^y is further from zero than 1 is, given that x isn't ±1 and y isn't zero.
 pub fn grows(x: u32, y: u32) -> Bool { ((x & ~sign_bit) > one) == (y < sign_bit) }
 
-type Parity = even | odd | fractional
+pub type Parity = even | odd | fractional
 
 // Infinity counts as even, like every float from 2^24 up.
-inline fn parity(magnitude: u32) -> Parity {
+pub inline fn parity(magnitude: u32) -> Parity {
   if magnitude == 0 or magnitude >= infinity { return :even }
   (_, twos) = binary32.unpack(magnitude).factor_twos()
   if twos < 0 { :fractional } else if twos == 0 { :odd } else { :even }

@@ -33,6 +33,14 @@ test "a y of every size, with an x that keeps the power near the range of floats
   }
 }
 
+test "a negative x with a whole y" {
+  var rng = random.new(11)
+  for _ in 0..20_000 {
+    (x, y) = random_pair(edit rng)
+    expect_as_careful((-x).bits(), y.round().bits())
+  }
+}
+
 test "every sign and exponent of x and of y" {
   var rng = random.new(7)
   for x_top in 0..512 {

@@ -1,0 +1,28 @@
+// Gets the power of a negative x from the rough estimate of |x|^y.
+
+import ./binary32 { sign_bit }
+import ./rough
+import ./rounding { Rounding }
+import ./special
+
+// Returns the bits of x^y, if x is negative, y is whole and the estimate settles them. They're then
+// a normal float, which is inexact and has no other flag.
+pub inline fn power(x: u32, y: u32, direction: Rounding) -> u32? {
+  if x < sign_bit { return none }
+
+  parity = special.parity(y & ~sign_bit)
+  if parity is :fractional { return none }
+
+  is_odd = parity is :odd
+  size = try rough.power(x & ~sign_bit, y, if is_odd { mirrored(direction) } else { direction })
+  size | (u32(is_odd) << 31)
+}
+
+// The direction that does to a number's size what this one does to its negative.
+table mirrored(direction: Rounding) -> Rounding {
+  :nearest_even => :nearest_even
+  :nearest_away => :nearest_away
+  :toward_zero  => :toward_zero
+  :upward       => :downward
+  :downward     => :upward
+}
