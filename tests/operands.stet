@@ -1,4 +1,4 @@
-// Operands for the tests of several modules.
+// Operands for the tests of several modules, and for slow/against_careful.stet.
 
 import random { Rng }
 import /core/binary32 { Degree, Unpacked }

@@ -1,0 +1,51 @@
+// Compares billions of whole calls with core/careful.stet, which takes none of the fast paths:
+// every float to each of several powers, and then random pairs. The directions take turns.
+
+import crpow { Rounding }
+import parallel
+import random
+import /core/careful
+import /tests/operands { random_pair }
+
+const degrees: List<F32> = [
+  1.0, 2.0, 3.0, 4.0, -1.0, 7.0, 0.5, 1.5, 0.2857, -5.255, 63.9, 500_000.0,
+]
+
+const batches = 512
+const batch_size = 1 << 23
+
+// Describes the first of a batch of pairs on which the two differ.
+fn first_failure(batch: Int, pair: fn(Int) -> (u32, u32)) -> Text? {
+  for i in 0..batch_size {
+    (x, y) = pair(i)
+    direction = Rounding.all[(batch + i) % 5]
+    if crpow.pow_bits(x, y, direction) != careful.power(x, y, direction) {
+      return "Wrong for the bits {x.hex(8)} and {y.hex(8)}, rounded {direction}."
+    }
+  }
+
+  none
+}
+
+fn random_failure(batch: Int) -> Text? {
+  var rng = random.new(batch)
+  first_failure(batch, _ => {
+    (x, y) = random_pair(edit rng)
+    (x.bits(), y.bits())
+  })
+}
+
+fn main() -> u8 {
+  var outcomes = parallel.filled_by(batches, random_failure)
+  for y in degrees {
+    outcomes += parallel.filled_by(batches, batch => {
+      first_failure(batch, i => (u32(batch * batch_size + i), y.bits()))
+    })
+  }
+
+  failures = outcomes.filter_map(failure => failure)
+  for failure in failures { Console.print(failure) }
+  if not failures.is_empty() { return 1 }
+  Console.print("Every power agrees.")
+  0
+}
