@@ -3,10 +3,15 @@
 // A number here is a whole count of 2^-225. That's fine enough for every boundary to be one, with
 // at least one more between each boundary and the next.
 
+part proved_steps
+
 import ./core/estimate { Estimate }
 import ./core/rounding { Rounded, Rounding, Truncated }
 
 const infinity = 0x7f80_0000
+
+// A law takes one of these and not a plain Int, which the prover may limit to 64 bits.
+pub spec data Number { units: Int }
 
 // The value of a float's bits without the sign, where infinity counts as 2^128.
 spec fn value_of(magnitude: Int) -> Int {
@@ -58,25 +63,33 @@ spec fn is_correct(answer: Rounded, number: Int, is_negative: Bool, direction: R
 // Rounding a number's first 25 bits gives the bits and flags that rounding the number itself would.
 pub proof fn rounds_once(
   truncated: Truncated,
-  number: Int,
+  number: Number,
   is_negative: Bool,
   direction: Rounding,
 ) {
-  require stands_for(truncated, number)
-  claim is_correct(truncated.round(is_negative, direction), number, is_negative, direction)
+  require stands_for(truncated, number.units)
+  claim is_correct(truncated.round(is_negative, direction), number.units, is_negative, direction)
+
+  if truncated.exponent > 127 {
+    rounds_huge(truncated, number, is_negative, direction)
+  } else if truncated.exponent >= -126 {
+    rounds_normal(truncated, number, is_negative, direction)
+  } else {
+    rounds_tiny(truncated, number, is_negative, direction)
+  }
 }
 
 // When an estimate is accepted, its one answer is right for every number in its error range.
 pub proof fn whole_range_agrees(
   range: Estimate,
-  number: Int,
+  number: Number,
   is_negative: Bool,
   direction: Rounding,
 ) {
-  require is_inside(range, number)
+  require is_inside(range, number.units)
 
   claim if range.settle() is some(truncated) {
-    is_correct(truncated.round(is_negative, direction), number, is_negative, direction)
+    is_correct(truncated.round(is_negative, direction), number.units, is_negative, direction)
   }
 
   if range.settle() is some(truncated) {
