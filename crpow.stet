@@ -9,6 +9,7 @@ import ./core/careful
 import ./core/negative
 import ./core/rough
 import ./core/rounding
+import ./core/special
 import ./core/whole
 
 // One of :nearest_even, :nearest_away, :toward_zero, :upward and :downward.
@@ -26,6 +27,9 @@ pub inline fn pow(x: F32, y: F32, direction: Rounding = :nearest_even) -> Rounde
 // The same as `pow`, for floats that are given by their bits.
 pub inline fn pow_bits(x: u32, y: u32, direction: Rounding = :nearest_even) -> Rounded {
   tested claim same as careful.power
+
+  // No fast path skips a special rule.
+  claim if special.power(x, y) is some(bits) { result == Rounded { bits } }
 
   if whole.power(x, y, direction) is some(rounded) { return rounded }
   if rough.power(x, y, direction) is some(bits) { return Rounded { bits, inexact: true } }

@@ -6,7 +6,10 @@
 part proved_steps
 
 import ./core/estimate { Estimate }
+import ./core/negative
+import ./core/rough
 import ./core/rounding { Rounded, Rounding, Truncated }
+import ./core/special
 
 const infinity = 0x7f80_0000
 
@@ -101,4 +104,59 @@ pub proof fn whole_range_agrees(
 
 spec fn is_inside(range: Estimate, number: Int) -> Bool {
   (range.low << (225 + range.exponent)) < (number << 61) < (range.high << (225 + range.exponent))
+}
+
+// The same goes for the rough estimate, which does its own rounding.
+pub proof fn rough_range_agrees(t: Int, excess: Int, number: Number, direction: Rounding) {
+  require -(1 << 63) <= t < 1 << 63, -(1 << 39) <= excess <= 1 << 39
+
+  spec position = (127 << 41) + t + excess
+
+  claim if rough.settle(t, excess, direction) is some(bits) and is_near(position, number.units) {
+    is_correct(Rounded { bits, inexact: true }, number.units, false, direction)
+  }
+
+  if rough.settle(t, excess, direction) is some(bits) and is_near(position, number.units) {
+    truncated = Truncated {
+      significand: (1 << 24) + (position >> 17) % (1 << 24),
+      exponent: (position >> 41) - 127,
+      is_boundary: false,
+    }
+
+    prove truncated.round(false, direction) == Rounded { bits, inexact: true }
+    prove (position - rough.error) >> 17 == position >> 17
+    prove (position + rough.error) >> 17 == position >> 17
+    prove (position - rough.error) >> 41 == position >> 41
+    prove (position + rough.error) >> 41 == position >> 41
+    shift_of_sum(17, 225 - 41 + truncated.exponent)
+    prove stands_for(truncated, number.units)
+    rounds_once(truncated, number, false, direction)
+  }
+}
+
+spec fn is_near(position: Int, number: Int) -> Bool {
+  value_at(position - rough.error) < number < value_at(position + rough.error)
+}
+
+// The value of a position, which is a float's bits with 18 more on the end.
+spec fn value_at(position: Int) -> Int {
+  (field, fraction) = (position >> 41, position % (1 << 41))
+  if field <= 0 {
+    position << (225 - 149 - 18)
+  } else {
+    ((1 << 41) + fraction) << (225 - 150 - 18 + field)
+  }
+}
+
+// If the rough estimate is right about |x|^y, it's right about the power of a negative x.
+pub proof fn negative_agrees(x: u32, y: u32, number: Number, direction: Rounding) {
+  require every way: Rounding {
+    if rough.power(x & 0x7fff_ffff, y, way) is some(bits) {
+      is_correct(Rounded { bits, inexact: true }, number.units, false, way)
+    }
+  }
+
+  claim if negative.power(x, y, direction) is some(bits) {
+    is_correct(Rounded { bits, inexact: true }, number.units, special.is_negative(x, y), direction)
+  }
 }

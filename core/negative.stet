@@ -8,6 +8,9 @@ import ./special
 // Returns the bits of x^y, if x is negative, y is whole and the estimate settles them. They're then
 // a normal float, which is inexact and has no other flag.
 pub inline fn power(x: u32, y: u32, direction: Rounding) -> u32? {
+  claim never allocates
+  claim never panics
+
   if x < sign_bit { return none }
 
   parity = special.parity(y & ~sign_bit)

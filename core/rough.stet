@@ -10,6 +10,7 @@
 import ./binary32 { fraction_bits, infinity, smallest_normal }
 import ./rough_tables { curve_places, fine_places, offset_bits, power_places, rows, tables }
 import ./rounding { Rounding }
+import ./special
 import ./words { mul_high }
 
 const spare_bits = power_places - fraction_bits
@@ -26,9 +27,14 @@ const four: u32 = 0x4080_0000
 pub const error = 128
 
 // Returns the bits of x^y, if this estimate settles them. They're then a normal float, which is
-// inexact and has no other flag. It never settles a power whose x isn't positive and normal.
+// inexact and has no other flag.
 pub inline fn power(x: u32, y: u32, direction: Rounding) -> u32? {
+  claim never allocates
+  claim never panics
+  claim if result is not none { special.is_ordinary(x, y) }
+
   t = try log2_power(x, y)
+  proof if not special.is_ordinary(x, y) { estimate_is_near_one(x, y, t) }
   settle(t, excess(t), direction)
 }
 
@@ -79,7 +85,7 @@ inline fn excess(t: Int) -> Int {
 
 // Rounds the estimate whose position is that of 1 plus t plus `excess`, if its error range has no
 // boundary in it and is well inside the normal floats.
-inline fn settle(t: Int, excess: Int, direction: Rounding) -> u32? {
+pub inline fn settle(t: Int, excess: Int, direction: Rounding) -> u32? {
   if not (-125 << power_places <= t < 127 << power_places) { return none }
 
   top = (t + lift(direction)) + excess
@@ -93,4 +99,18 @@ table lift(direction: Rounding) -> Int {
   :nearest_even or :nearest_away => one + error + unit / 2
   :toward_zero or :downward      => one + error
   :upward                        => one + error + unit
+}
+
+// Operands that aren't ordinary need no test of their own. Any that `log2_power` lets through have
+// an estimate that's too near 1 to be settled.
+proof fn estimate_is_near_one(x: u32, y: u32, t: Int) {
+  require not special.is_ordinary(x, y), log2_power(x, y) == t
+  claim -error < t + excess(t) < error
+
+  prove -8192 <= log2(binary32.one) <= 8192
+  prove -64 <= fine_log2(binary32.one) <= 64
+  prove if x == binary32.one { -32 <= t <= 32 }
+  prove tables.y_scales[0] == 0 and tables.y_scales[255] == 0
+  prove tables.y_scales[256] == 0 and tables.y_scales[511] == 0
+  prove -32 <= t <= 32
 }

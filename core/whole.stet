@@ -29,6 +29,9 @@ type Position = Int where 0 <= it <= Int(binary32.largest) << spare_bits
 // Returns x^y if y is one of these powers, unless x or the result is near the ends of the normal
 // floats or past them.
 pub inline fn power(x: u32, y: u32, direction: Rounding) -> Rounded? {
+  claim never allocates
+  claim never panics
+
   // Nearly every other y leaves here.
   if y & 0x3f_ffff != 0 { return none }
 
