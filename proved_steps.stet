@@ -138,3 +138,194 @@ proof fn floats_grow(low: Int, high: Int) {
     floats_grow(low + 1, high)
   }
 }
+
+// The first 25 bits of the number at one of core/whole.stet's positions.
+spec fn truncation(position: whole.Position) -> Truncated {
+  Truncated {
+    significand: (1 << 24) + (position >> 31) % (1 << 24),
+    exponent: (position >> 55) - 127,
+    is_boundary: position % (1 << 31) == 0,
+  }
+}
+
+proof fn position_rounds(position: whole.Position, sign: u32, number: Number, direction: Rounding) {
+  require position >= 1 << 55, position % 2 == 0, sign is 0 | 0x8000_0000
+  require stands_for(truncation(position), number.units)
+  claim is_correct(whole.round(position, sign, direction), number.units, sign != 0, direction)
+
+  prove whole.round(position, sign, direction)
+      == truncation(position).round(sign != 0, direction) by {
+    cases direction, sign == 0
+  }
+
+  rounds_once(truncation(position), number, sign != 0, direction)
+}
+
+// The product has the first 44 bits of `exact`, which has 92 places, and shows whether any follow.
+spec fn is_cut_short(product: Int, exact: Int) -> Bool {
+  product / (1 << 11) == exact / (1 << 52)
+    and (product % (1 << 11) == 0) == (exact % (1 << 52) == 0)
+}
+
+proof fn product_rounds(
+  product: whole.Product,
+  exact: Number,
+  twos: Int,
+  sign: u32,
+  number: Number,
+  direction: Rounding,
+) {
+  require is_cut_short(product, exact.units), -126 <= twos <= 123, sign is 0 | 0x8000_0000
+  require number.units == exact.units << (225 - 92 + twos)
+  claim if whole.scale(product, twos) is some(position) {
+    is_correct(whole.round(position, sign, direction), number.units, sign != 0, direction)
+  }
+
+  if whole.scale(product, twos) is some(position) {
+    extra = Int(product >= 2 << 51) + Int(product >= 4 << 51) + Int(product >= 8 << 51)
+    prove position == (product << (4 - extra)) + ((126 + extra + twos) << 55) by {
+      cases product >> 51
+    }
+
+    truncated = truncation(position)
+    prove truncated.exponent == twos + extra by { cases extra }
+    (below, above) =
+      (truncated.significand << (68 + extra), (truncated.significand + 1) << (68 + extra))
+    prove below <= exact.units < above and truncated.is_boundary == (exact.units == below) by {
+      cases extra
+    }
+
+    scale = 1 << (225 - 92 + twos)
+    shift_of_sum(68 + extra, 225 - 92 + twos)
+    prove truncated.significand << (225 - 24 + truncated.exponent) == below * scale by {
+      cases extra
+    }
+
+    prove (truncated.significand + 1) << (225 - 24 + truncated.exponent) == above * scale by {
+      cases extra
+    }
+
+    scaling_keeps_order(below, exact.units, scale)
+    scaling_keeps_order(exact.units, above, scale)
+    prove stands_for(truncated, number.units)
+    prove position % 2 == 0 by { cases extra }
+    position_rounds(position, sign, number, direction)
+  }
+}
+
+proof fn cube_is_cut_short(m: whole.Significand) {
+  claim is_cut_short(whole.cube(m), (m * m * m) << 23)
+
+  product_grows(1 << 23, 1 << 23, m, m)
+  product_grows(1 << 46, 1 << 23, m * m, m)
+  twos_add(m, m)
+  twos_add(m * m, m)
+  twos_divide(m, 6)
+  twos_divide(m * m * m, 18)
+  prove (m % 64 == 0) == (m * m * m % (1 << 18) == 0)
+  prove whole.cube(m) == (m * m * m / (1 << 18)) | (m % 64)
+  or_marks(m * m * m / (1 << 18), m % 64)
+}
+
+proof fn fourth_power_is_cut_short(m: whole.Significand) {
+  claim is_cut_short(whole.fourth_power(m), m * m * m * m)
+
+  product_grows(1 << 23, 1 << 23, m, m)
+  product_grows(1 << 46, 1 << 46, m * m, m * m)
+  prove m * m * m * m == (m * m) * (m * m)
+  twos_add(m, m)
+  twos_add(m * m, m * m)
+  twos_divide(m, 11)
+  twos_divide(m * m * m * m, 41)
+  prove (m % 2048 == 0) == (m * m * m * m % (1 << 41) == 0)
+  prove whole.fourth_power(m) == (m * m * m * m / (1 << 41)) | (m % 2048)
+  or_marks(m * m * m * m / (1 << 41), m % 2048)
+}
+
+proof fn or_marks(word: Int, mark: Int) {
+  require 0 <= word < 1 << 55, 0 <= mark < 2048
+  claim (word | mark) / 2048 == word / 2048
+  claim ((word | mark) % 2048 == 0) == (word % 2048 == 0 and mark == 0)
+}
+
+proof fn quotient_stands_for(
+  m: whole.Significand,
+  exponent: Int,
+  position: whole.Position,
+  number: Number,
+) {
+  spec count = number.units
+
+  require -126 <= exponent <= 125, whole.reciprocal(m, exponent) == position
+
+  spec dividend = 1 << (225 + 23 - exponent)
+
+  require count * m == dividend or (count % 2 == 1 and (count - 1) * m < dividend < (count + 1) * m)
+
+  claim position >= 1 << 55 and position % 2 == 0 and stands_for(truncation(position), count)
+
+  (quotient, scale) = ((1 << 54) / m, 1 << (194 - exponent))
+  shift_of_sum(54, 194 - exponent)
+  shift_of_sum(6, 194 - exponent)
+  shift_of_sum(7, 194 - exponent)
+  shift_of_sum(1, 193 - exponent)
+  truncated = truncation(position)
+  if m == 1 << 23 {
+    prove count == scale << 31
+    prove truncated == Truncated { significand: 1 << 24, exponent: -exponent, is_boundary: true }
+  } else {
+    prove 1 << 30 < quotient < 1 << 31
+    twos_add(quotient, m)
+    twos_divide(quotient, 30)
+    twos_divide(m, 23)
+    twos_divide(quotient * m, 54)
+    prove quotient * m < 1 << 54 < (quotient + 1) * m
+    scaling_keeps_order(quotient * m, 1 << 54, scale)
+    scaling_keeps_order(1 << 54, (quotient + 1) * m, scale)
+    (low, high) = (quotient * scale, (quotient + 1) * scale)
+    prove low * m < dividend < high * m
+    prove low == 2 * (quotient << (193 - exponent))
+      and high == 2 * ((quotient + 1) << (193 - exponent))
+    scaling_keeps_order(low, count, m)
+    scaling_keeps_order(count, high, m)
+    scaling_keeps_order(low, count + 1, m)
+    scaling_keeps_order(count - 1, high, m)
+    prove low < count < high
+    prove truncated
+      == Truncated { significand: quotient / 64, exponent: -exponent - 1, is_boundary: false }
+    mul_monotonic(64 * (quotient / 64), quotient, scale)
+    mul_monotonic(quotient + 1, 64 * (quotient / 64 + 1), scale)
+  }
+}
+
+// How many times 2 divides n.
+spec fn twos_in(n: Int) -> Int {
+  decreases n
+  claim result >= 0
+
+  if n <= 0 or n % 2 == 1 { 0 } else { 1 + twos_in(n / 2) }
+}
+
+proof fn twos_divide(n: Int, count: Int) {
+  require n > 0, 0 <= count <= 54
+  decreases count
+  claim (n % (1 << count) == 0) == (twos_in(n) >= count) by { cases count }
+
+  if count > 0 and n % 2 == 0 { twos_divide(n / 2, count - 1) }
+}
+
+proof fn twos_add(a: Int, b: Int) {
+  require a > 0, b > 0
+  decreases a + b
+  claim twos_in(a * b) == twos_in(a) + twos_in(b)
+
+  if a % 2 == 0 {
+    prove a * b == 2 * ((a / 2) * b)
+    twos_add(a / 2, b)
+  } else if b % 2 == 0 {
+    prove a * b == 2 * (a * (b / 2))
+    twos_add(a, b / 2)
+  } else {
+    prove a * b == 2 * (a * (b / 2) + a / 2) + 1
+  }
+}

@@ -17,20 +17,24 @@ const spare_bits = 32
 const unit = 1 << spare_bits
 const position_places = fraction_bits + spare_bits
 
-type Significand = Int where 1 << fraction_bits <= it < 2 << fraction_bits
+pub type Significand = Int where 1 << fraction_bits <= it < 2 << fraction_bits
 
 // A power of a significand, from 1 up to 16, in Q51. If bits were cut off it and they weren't all
 // zeros, one of its last 11 is set.
 const product_places = 51
-type Product = Int where 1 << product_places <= it < 16 << product_places
+pub type Product = Int where 1 << product_places <= it < 16 << product_places
 
-type Position = Int where 0 <= it <= Int(binary32.largest) << spare_bits
+pub type Position = Int where 0 <= it <= Int(binary32.largest) << spare_bits
 
 // Returns x^y if y is one of these powers, unless x or the result is near the ends of the normal
 // floats or past them.
 pub inline fn power(x: u32, y: u32, direction: Rounding) -> Rounded? {
   claim never allocates
   claim never panics
+  claim if result is not none {
+    binary32.smallest_normal <= (x & ~sign_bit) < binary32.infinity
+      and (y == one or y == two or y == three or y == four or y == minus_one)
+  }
 
   // Nearly every other y leaves here.
   if y & 0x3f_ffff != 0 { return none }
@@ -56,17 +60,17 @@ pub inline fn power(x: u32, y: u32, direction: Rounding) -> Rounded? {
 }
 
 // The 18 bits that are cut off are all zeros just when the last 6 of m are.
-inline fn cube(m: Significand) -> Product {
+pub inline fn cube(m: Significand) -> Product {
   Int(u64((m * m) << 6).mul_high(u64(m) << 40)) | (m & 0x3f)
 }
 
 // The 41 bits that are cut off are all zeros just when the last 11 of m are.
-inline fn fourth_power(m: Significand) -> Product {
+pub inline fn fourth_power(m: Significand) -> Product {
   Int(u64((m * m) << 11).mul_high(u64((m * m) << 12))) | (m & 0x7ff)
 }
 
 // Returns the position of product * 2^twos.
-inline fn scale(product: Product, twos: Int) -> Position? {
+pub inline fn scale(product: Product, twos: Int) -> Position? {
   if not (min_exponent <= twos <= max_exponent - 4) { return none }
 
   // The leading bit adds 1 to the exponent's field.
@@ -94,14 +98,14 @@ fn shifts_by_whole_part() -> Shifts {
 }
 
 // Returns the position of 1 / x. Only a power of two has a reciprocal that ends in binary.
-inline fn reciprocal(m: Significand, exponent: Int) -> Position? {
+pub inline fn reciprocal(m: Significand, exponent: Int) -> Position? {
   if not (min_exponent <= exponent < -min_exponent) { return none }
 
   quotient = (((1 << 54) / m) << 25) + 2 * Int(m != 1 << fraction_bits)
   quotient + ((125 - exponent) << position_places)
 }
 
-inline fn round(position: Position, sign: u32, direction: Rounding) -> Rounded {
+pub inline fn round(position: Position, sign: u32, direction: Rounding) -> Rounded {
   // A position is even, so adding this only matters where it breaks a tie.
   last_bit = (position >> spare_bits) & 1
   rounded = (position + biases[Int(direction)][Int(sign >> 31)] + last_bit) >> spare_bits
