@@ -125,12 +125,7 @@ pub proof fn rough_range_agrees(t: Int, excess: Int, number: Number, direction: 
     }
 
     prove truncated.round(false, direction) == Rounded { bits, inexact: true }
-    prove (position - rough.error) >> 17 == position >> 17
-    prove (position + rough.error) >> 17 == position >> 17
-    prove (position - rough.error) >> 41 == position >> 41
-    prove (position + rough.error) >> 41 == position >> 41
-    shift_of_sum(17, 225 - 41 + truncated.exponent)
-    prove stands_for(truncated, number.units)
+    range_stands_for(position, truncated, number)
     rounds_once(truncated, number, false, direction)
   }
 }
@@ -179,13 +174,10 @@ pub proof fn products_are_correct(x: u32, y: u32, number: Number, direction: Rou
   (exponent, sign) = (exponent_of(x), x & 0x8000_0000)
   prove m == Int(x & 0x7f_ffff) | (1 << 23) and exponent == (Int(x >> 23) & 0xff) - 127
   if whole.power(x, y, direction) is none { return }
-  product_grows(1 << 23, 1 << 23, m, m)
-  product_grows(m, m, (1 << 24) - 1, (1 << 24) - 1)
   if y == 0x3f80_0000 {
     shift_of_sum(69, 133 + exponent)
     product_rounds(m << 28, Number { units: m << 69 }, exponent, sign, number, direction)
   } else if y == 0x4000_0000 {
-    shift_of_sum(46, 133 + 2 * exponent)
     product_rounds(
       (m * m) << 5,
       Number { units: (m * m) << 46 },
@@ -234,7 +226,6 @@ pub proof fn reciprocal_is_correct(x: u32, number: Number, direction: Rounding) 
   }
 
   (exponent, sign) = (exponent_of(x), x & 0x8000_0000)
-  prove m == Int(x & 0x7f_ffff) | (1 << 23) and exponent == (Int(x >> 23) & 0xff) - 127
   if whole.reciprocal(m, exponent) is some(position) {
     quotient_stands_for(m, exponent, position, number)
     position_rounds(position, sign, number, direction)

@@ -8,10 +8,7 @@ proof fn rounds_huge(truncated: Truncated, number: Number, is_negative: Bool, di
 
   shift_of_sum(225 - 24 + 128, truncated.exponent - 128)
   half = 1 << (225 - 24 + truncated.exponent)
-  mul_monotonic(1, 1 << (truncated.exponent - 128), 1 << (225 - 24 + 128))
-  prove half >= 1 << (225 - 24 + 128)
   mul_monotonic(1 << 24, truncated.significand, half)
-  prove number.units >= truncated.significand * half
   prove number.units >= 1 << (225 + 128)
   prove value_of(infinity) == 1 << (225 + 128)
   next_float(infinity - 1)
@@ -28,20 +25,9 @@ proof fn rounds_normal(
 
   floor = ((truncated.exponent + 126) << 23) + truncated.significand / 2
   quarters = 2 * (truncated.significand % 2) + Int(not truncated.is_boundary)
-  half = 1 << (225 - 24 + truncated.exponent)
-  shift_of_sum(1, 225 - 24 + truncated.exponent)
   shift_of_sum(225 - 24 - 126, truncated.exponent + 126)
   next_float(floor)
-  prove floor / (1 << 23) == truncated.exponent + 127
-  prove floor % (1 << 23) == truncated.significand / 2 - (1 << 23)
-  prove value_of(floor) == 2 * (truncated.significand / 2) * half
-  prove value_of(floor + 1) == value_of(floor) + 2 * half
-  prove truncated.significand * half
-    == value_of(floor) + (if truncated.significand % 2 == 1 { half } else { 0 })
-  prove is_between(number.units, floor, quarters)
-  prove number.units >= 1 << (225 - 126)
   answer = truncated.round(is_negative, direction)
-  prove is_choice(answer, floor, quarters, is_negative, direction)
   choice_is_correct(answer, floor, quarters, number, is_negative, direction)
 }
 
@@ -55,16 +41,12 @@ proof fn rounds_tiny(truncated: Truncated, number: Number, is_negative: Bool, di
   quarters = Int(twice_rest > 0) + Int(twice_rest >= 1 << count) + Int(twice_rest > 1 << count)
   prove 0 <= floor < 1 << 23
   prove value_of(floor) == floor << 76 and value_of(floor + 1) == (floor + 1) << 76
-  if truncated.exponent <= -151 {
-    shift_of_sum(225 - 24 + truncated.exponent, -151 - truncated.exponent)
-    prove 0 < number.units < 1 << 75
-    prove is_between(number.units, floor, quarters)
-  } else {
-    prove is_between(number.units, floor, quarters) by { cases count }
-  }
-
+  prove if truncated.exponent <= -151 { 0 < number.units < 1 << 75 }
+  prove is_between(number.units, floor, quarters) by { cases count }
   answer = truncated.round(is_negative, direction)
-  prove is_choice(answer, floor, quarters, is_negative, direction) by { cases count }
+  prove is_choice(answer, floor, quarters, is_negative, direction)
+
+  // The prover can do without this, but it's why those facts are enough.
   choice_is_correct(answer, floor, quarters, number, is_negative, direction)
 }
 
@@ -114,18 +96,13 @@ proof fn choice_is_correct(
   claim is_correct(answer, number.units, is_negative, direction)
 
   next_float(floor)
-  next_float(floor + 1)
   floats_grow(floor + 1, infinity)
   if floor < 1 << 23 { floats_grow(floor + 1, 1 << 23) } else { floats_grow(1 << 23, floor) }
-  prove value_of(infinity) == 1 << (225 + 128) and value_of(1 << 23) == 1 << (225 - 126)
-  prove value_of(floor) < value_of(floor + 1) < value_of(floor + 2)
 }
 
 proof fn next_float(magnitude: Int) {
   require magnitude >= 0
   claim value_of(magnitude + 1) == value_of(magnitude) + (1 << (75 + max(magnitude / (1 << 23), 1)))
-
-  shift_of_sum(1, 75 + magnitude / (1 << 23))
 }
 
 proof fn floats_grow(low: Int, high: Int) {
@@ -133,10 +110,23 @@ proof fn floats_grow(low: Int, high: Int) {
   decreases high - low
   claim value_of(low) <= value_of(high)
 
-  if low < high {
-    next_float(low)
-    floats_grow(low + 1, high)
-  }
+  if low < high { floats_grow(low + 1, high) }
+}
+
+// A rough estimate's range that has no boundary in it lies between two that are next to each other.
+proof fn range_stands_for(position: Int, truncated: Truncated, number: Number) {
+  require 1 << 41 <= position < 255 << 41, is_near(position, number.units)
+  require rough.error <= position % (1 << 17) < (1 << 17) - rough.error
+  require truncated.significand == (1 << 24) + (position >> 17) % (1 << 24)
+  require truncated.exponent == (position >> 41) - 127, not truncated.is_boundary
+  claim stands_for(truncated, number.units)
+
+  (digits, scale) = ((1 << 41) + position % (1 << 41), 1 << (225 - 41 + truncated.exponent))
+  prove value_at(position - rough.error) == (digits - rough.error) * scale
+  prove value_at(position + rough.error) == (digits + rough.error) * scale
+  shift_of_sum(17, 225 - 41 + truncated.exponent)
+  mul_monotonic(truncated.significand << 17, digits - rough.error, scale)
+  mul_monotonic(digits + rough.error, (truncated.significand + 1) << 17, scale)
 }
 
 // The first 25 bits of the number at one of core/whole.stet's positions.
@@ -153,10 +143,7 @@ proof fn position_rounds(position: whole.Position, sign: u32, number: Number, di
   require stands_for(truncation(position), number.units)
   claim is_correct(whole.round(position, sign, direction), number.units, sign != 0, direction)
 
-  prove whole.round(position, sign, direction)
-      == truncation(position).round(sign != 0, direction) by {
-    cases direction, sign == 0
-  }
+  prove whole.round(position, sign, direction) == truncation(position).round(sign != 0, direction)
 
   rounds_once(truncation(position), number, sign != 0, direction)
 }
@@ -183,32 +170,16 @@ proof fn product_rounds(
 
   if whole.scale(product, twos) is some(position) {
     extra = Int(product >= 2 << 51) + Int(product >= 4 << 51) + Int(product >= 8 << 51)
-    prove position == (product << (4 - extra)) + ((126 + extra + twos) << 55) by {
-      cases product >> 51
-    }
-
     truncated = truncation(position)
-    prove truncated.exponent == twos + extra by { cases extra }
+    prove truncated.exponent == twos + extra
     (below, above) =
       (truncated.significand << (68 + extra), (truncated.significand + 1) << (68 + extra))
-    prove below <= exact.units < above and truncated.is_boundary == (exact.units == below) by {
-      cases extra
-    }
+    prove below <= exact.units < above and truncated.is_boundary == (exact.units == below)
 
     scale = 1 << (225 - 92 + twos)
     shift_of_sum(68 + extra, 225 - 92 + twos)
-    prove truncated.significand << (225 - 24 + truncated.exponent) == below * scale by {
-      cases extra
-    }
-
-    prove (truncated.significand + 1) << (225 - 24 + truncated.exponent) == above * scale by {
-      cases extra
-    }
-
-    scaling_keeps_order(below, exact.units, scale)
-    scaling_keeps_order(exact.units, above, scale)
-    prove stands_for(truncated, number.units)
-    prove position % 2 == 0 by { cases extra }
+    prove truncated.significand << (225 - 24 + truncated.exponent) == below * scale
+    prove (truncated.significand + 1) << (225 - 24 + truncated.exponent) == above * scale
     position_rounds(position, sign, number, direction)
   }
 }
@@ -216,36 +187,22 @@ proof fn product_rounds(
 proof fn cube_is_cut_short(m: whole.Significand) {
   claim is_cut_short(whole.cube(m), (m * m * m) << 23)
 
-  product_grows(1 << 23, 1 << 23, m, m)
-  product_grows(1 << 46, 1 << 23, m * m, m)
   twos_add(m, m)
   twos_add(m * m, m)
   twos_divide(m, 6)
   twos_divide(m * m * m, 18)
-  prove (m % 64 == 0) == (m * m * m % (1 << 18) == 0)
   prove whole.cube(m) == (m * m * m / (1 << 18)) | (m % 64)
-  or_marks(m * m * m / (1 << 18), m % 64)
 }
 
 proof fn fourth_power_is_cut_short(m: whole.Significand) {
   claim is_cut_short(whole.fourth_power(m), m * m * m * m)
 
-  product_grows(1 << 23, 1 << 23, m, m)
-  product_grows(1 << 46, 1 << 46, m * m, m * m)
-  prove m * m * m * m == (m * m) * (m * m)
   twos_add(m, m)
   twos_add(m * m, m * m)
   twos_divide(m, 11)
   twos_divide(m * m * m * m, 41)
   prove (m % 2048 == 0) == (m * m * m * m % (1 << 41) == 0)
   prove whole.fourth_power(m) == (m * m * m * m / (1 << 41)) | (m % 2048)
-  or_marks(m * m * m * m / (1 << 41), m % 2048)
-}
-
-proof fn or_marks(word: Int, mark: Int) {
-  require 0 <= word < 1 << 55, 0 <= mark < 2048
-  claim (word | mark) / 2048 == word / 2048
-  claim ((word | mark) % 2048 == 0) == (word % 2048 == 0 and mark == 0)
 }
 
 proof fn quotient_stands_for(
@@ -267,13 +224,9 @@ proof fn quotient_stands_for(
   (quotient, scale) = ((1 << 54) / m, 1 << (194 - exponent))
   shift_of_sum(54, 194 - exponent)
   shift_of_sum(6, 194 - exponent)
-  shift_of_sum(7, 194 - exponent)
   shift_of_sum(1, 193 - exponent)
   truncated = truncation(position)
-  if m == 1 << 23 {
-    prove count == scale << 31
-    prove truncated == Truncated { significand: 1 << 24, exponent: -exponent, is_boundary: true }
-  } else {
+  if m != 1 << 23 {
     prove 1 << 30 < quotient < 1 << 31
     twos_add(quotient, m)
     twos_divide(quotient, 30)
@@ -283,18 +236,12 @@ proof fn quotient_stands_for(
     scaling_keeps_order(quotient * m, 1 << 54, scale)
     scaling_keeps_order(1 << 54, (quotient + 1) * m, scale)
     (low, high) = (quotient * scale, (quotient + 1) * scale)
-    prove low * m < dividend < high * m
     prove low == 2 * (quotient << (193 - exponent))
       and high == 2 * ((quotient + 1) << (193 - exponent))
-    scaling_keeps_order(low, count, m)
-    scaling_keeps_order(count, high, m)
-    scaling_keeps_order(low, count + 1, m)
-    scaling_keeps_order(count - 1, high, m)
     prove low < count < high
     prove truncated
       == Truncated { significand: quotient / 64, exponent: -exponent - 1, is_boundary: false }
     mul_monotonic(64 * (quotient / 64), quotient, scale)
-    mul_monotonic(quotient + 1, 64 * (quotient / 64 + 1), scale)
   }
 }
 
@@ -309,7 +256,7 @@ spec fn twos_in(n: Int) -> Int {
 proof fn twos_divide(n: Int, count: Int) {
   require n > 0, 0 <= count <= 54
   decreases count
-  claim (n % (1 << count) == 0) == (twos_in(n) >= count) by { cases count }
+  claim (n % (1 << count) == 0) == (twos_in(n) >= count)
 
   if count > 0 and n % 2 == 0 { twos_divide(n / 2, count - 1) }
 }
@@ -319,13 +266,5 @@ proof fn twos_add(a: Int, b: Int) {
   decreases a + b
   claim twos_in(a * b) == twos_in(a) + twos_in(b)
 
-  if a % 2 == 0 {
-    prove a * b == 2 * ((a / 2) * b)
-    twos_add(a / 2, b)
-  } else if b % 2 == 0 {
-    prove a * b == 2 * (a * (b / 2))
-    twos_add(a, b / 2)
-  } else {
-    prove a * b == 2 * (a * (b / 2) + a / 2) + 1
-  }
+  if a % 2 == 0 { twos_add(a / 2, b) } else if b % 2 == 0 { twos_add(a, b / 2) }
 }

@@ -108,9 +108,6 @@ proof fn estimate_is_near_one(x: u32, y: u32, t: Int) {
   claim -error < t + excess(t) < error
 
   prove -8192 <= log2(binary32.one) <= 8192
-  prove -64 <= fine_log2(binary32.one) <= 64
   prove if x == binary32.one { -32 <= t <= 32 }
-  prove tables.y_scales[0] == 0 and tables.y_scales[255] == 0
-  prove tables.y_scales[256] == 0 and tables.y_scales[511] == 0
   prove -32 <= t <= 32
 }
