@@ -39,25 +39,49 @@ To see a power in all five directions, build the demo:
 
 Rounding can only change at a float, or halfway between two. Call those points *boundaries*. The job is to find the boundary that the power is on, or the two that it's between.
 
-1. core/quick.stet estimates 2^(y log2 x) in fixed point, from 7 KB of integer tables and two short series. The estimate is accepted if its error range has no boundary in it (core/estimate.stet).
+Nearly every call ends in one of two fast paths, which are inlined in the caller:
+
+- core/whole.stet works out the powers 1, 2, 3, 4 and -1 as a product or a quotient of integers.
+- core/rough.stet estimates 2^(y log2 x) in fixed point to about 2^-34, from 54 KB of integer tables and two short polynomials. The estimate is accepted if its error range has no boundary in it, which is so 511 times in 512. core/negative.stet uses it for a negative x too.
+
+The rest go through core/careful.stet, which can answer any call. They include special values, exact roots, results at or past the ends of the normal floats, and any y under 2^-27 or from 2^19 up in size.
+
+1. core/quick.stet estimates the power to about 2^-52, from 7 KB of tables and two short series. That estimate has to pass the same test (core/estimate.stet).
 2. Otherwise core/exact.stet tests, with integer roots and powers, whether the power is exactly a boundary.
 3. If it isn't, core/refine.stet estimates again with two 64-bit words, then four, and so on, until the range is clear of boundaries. About one random pair in 14 million gets this far, among those whose power is in range.
 4. core/rounding.stet rounds once, and sets the flags.
 
-On a shared 2.7 GHz Xeon, bench/main.stet measures about 35 ns for a typical call, 50 ns for an exact power and 25 µs for a refined one. The standard `F32.pow` takes 20 to 25 ns there.
+## Speed
+
+On one core of a shared AMD EPYC, the 200 million calls of bench/model_run.stet take about 0.9 s, or 4 to 5 ns each. Its 31 MB are almost all its own grids. bench/main.stet times other operands there:
+
+| Operands | `crpow.pow` | The standard `F32.pow` |
+|-|-|-|
+| x from 0 to 100, y from -10 to 10 | 5.5 ns | 10 ns |
+| A negative x, a whole y from 2 to 9 | 13 ns | 14 ns |
+| Any positive floats, whose power is mostly out of range or next to 1 | 20 ns | 17 ns |
+| An exact square root | 29 ns | 10 ns |
+| A power that has to be refined | 12 µs | 13 ns |
+
+Each call in your source gets its own copy of the fast paths. If you have very many, and size matters more than speed, call `pow` from one function of your own.
 
 ## What's proved
 
-- Given a number's first 25 bits, and whether any follow, the last step returns that number correctly rounded in each direction, with all three flags right. That covers ties, subnormals and overflow, for sizes from 2^-200 to 2^200 (proved.stet).
-- When an estimate is accepted, whether quick or refined, its one answer has the right bits and flags for every number in its error range (proved.stet).
-- The shortcut for ordinary operands never skips one of the special rules.
-- The quick estimate and the test for exactness never allocate.
+The laws about rounding are in proved.stet.
+
+- Any answer that core/whole.stet gives is the true power, correctly rounded in each direction, with all three flags right.
+- When an estimate is accepted, whether rough, quick or refined, its one answer has the right bits and flags for every number in its error range.
+- If the rough estimate is right about |x|^y, then the power of a negative x is rounded the right way for the sign that the special rules give it.
+- Given a number's first 25 bits, and whether any follow, the careful way's last step returns that number correctly rounded in each direction, with all three flags right. That covers ties, subnormals and overflow, for sizes from 2^-200 to 2^200.
+- No fast path or shortcut skips one of the special rules.
+- The fast paths never panic or allocate. The quick estimate and the test for exactness never allocate.
 
 ## What's only tested
 
-- **That the true power is inside each estimate's error range.** The quick estimate's bound is worked out by hand in core/quick.stet, and tested on samples. slow/every_logarithm.stet checks the logarithm's share of it for every significand. Refining uses interval arithmetic.
-- **That exact and halfway powers are all found, and found correctly.**
+- **That the true power is inside each estimate's error range.** The bounds are worked out by hand in core/rough.stet and core/quick.stet, and tested on samples. slow/every_logarithm.stet checks each logarithm's share of them for every significand. Refining uses interval arithmetic.
+- **That `pow` as a whole agrees with the careful way,** since that depends on those bounds.
+- **That the careful way finds all exact and halfway powers, and finds them correctly.**
 - **The special rules themselves,** and the shortcuts for powers that are far out of range or next to 1.
-- **That every call returns.** The ranges of some intermediate numbers are checked at run time, where a bug would panic.
+- **That every call returns.** In the careful way, the ranges of some intermediate numbers are checked at run time, where a bug would panic.
 
-The tests compare whole calls with a plain model that uses no logarithms (tests/model.tests), and with GNU MPFR if it's installed (test/against_mpfr.py). slow/every_base.stet checks x^0.5, x^2 and x^-1, rounded to nearest, for every positive float. Build the programs in slow/ and bench/ as you would the demo.
+The tests compare whole calls with the careful way (tests/against_careful.tests), with a plain model that uses no logarithms (tests/model.tests), and with GNU MPFR if it's installed (test/against_mpfr.py). slow/every_base.stet checks x^0.5, x^2 and x^-1, rounded to nearest, for every positive float. slow/against_careful.stet tries every float with twelve powers, and four billion random pairs. Build the programs in slow/ and bench/ as you would the demo.
