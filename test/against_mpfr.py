@@ -17,7 +17,8 @@ import tempfile
 
 SIGN, ONE, INFINITY, NAN = 0x80000000, 0x3F800000, 0x7F800000, 0x7FC00000
 SMALLEST_NORMAL = 0x00800000
-NEAREST, TOWARD_ZERO, UPWARD, DOWNWARD = range(4)
+DIRECTIONS = NEAREST, TOWARD_ZERO, UPWARD, DOWNWARD, OUTWARD = range(5)
+MIN_EXPONENT = -148
 
 
 def bits_of(value):
@@ -34,12 +35,13 @@ class Mpfr:
     def __init__(self, library):
         self.lib = ctypes.CDLL(library)
         self.lib.mpfr_get_d.restype = ctypes.c_double
-        self.lib.mpfr_set_emin(ctypes.c_long(-148))
+        self.lib.mpfr_set_emin(ctypes.c_long(MIN_EXPONENT))
         self.lib.mpfr_set_emax(ctypes.c_long(128))
         # An mpfr_t takes at most four words.
-        self.x, self.y, self.power = [(ctypes.c_uint64 * 4)() for _ in range(3)]
+        self.x, self.y, self.power, self.boundary = [(ctypes.c_uint64 * 4)() for _ in range(4)]
         for number in self.x, self.y, self.power:
             self.lib.mpfr_init2(number, ctypes.c_long(24))
+        self.lib.mpfr_init2(self.boundary, ctypes.c_long(25))
 
     def rounded(self, direction):
         self.lib.mpfr_clear_flags()
@@ -48,21 +50,46 @@ class Mpfr:
         bits = bits_of(self.lib.mpfr_get_d(self.power, NEAREST))
         return bits, side != 0, self.lib.mpfr_overflow_p() != 0
 
+    def is_tie(self, inner, outer):
+        """Whether the power is exactly halfway between these two floats."""
+        # The least tie is half the least float, so it needs one more exponent.
+        self.lib.mpfr_set_emin(ctypes.c_long(MIN_EXPONENT - 1))
+        is_exact = self.lib.mpfr_pow(self.boundary, self.x, self.y, NEAREST) == 0
+        power = self.lib.mpfr_get_d(self.boundary, NEAREST)
+        self.lib.mpfr_set_emin(ctypes.c_long(MIN_EXPONENT))
+        return is_exact and 2 * power == value_of(inner) + value_of(outer)
+
     def line(self, x, y):
         self.lib.mpfr_set_d(self.x, ctypes.c_double(value_of(x)), NEAREST)
         self.lib.mpfr_set_d(self.y, ctypes.c_double(value_of(y)), NEAREST)
-        answers = [self.rounded(way) for way in (NEAREST, TOWARD_ZERO, UPWARD, DOWNWARD)]
-        is_tiny = answers[TOWARD_ZERO][0] & ~SIGN < SMALLEST_NORMAL
+        even, inner, upward, downward, outer = map(self.rounded, DIRECTIONS)
+
+        # mpfr_pow has no nearest_away, which differs from nearest_even only for a tie.
+        away = outer if self.is_tie(inner[0], outer[0]) else even
+        is_tiny = inner[0] & ~SIGN < SMALLEST_NORMAL
         return " ".join(
             f"{bits:08x}:{inexact:d}{overflow:d}{inexact and is_tiny:d}"
-            for bits, inexact, overflow in answers
+            for bits, inexact, overflow in (even, away, inner, upward, downward)
         )
 
 
 def edge_pairs():
     landmarks = [0, 2**-126, 2**-33, 0.5, 1, 2, 3, 128, 149, 150, 2**23, 2**24, 2**31, 2**32, math.inf]
+    # The limits of the fast paths.
+    landmarks += [2**-27, 0.25, 4, 64, 2**19]
     sizes = {max(bits_of(value) + step, 0) for value in landmarks for step in (-1, 0, 1)}
     return itertools.product([size | sign for size in sorted(sizes) for sign in (0, SIGN)], repeat=2)
+
+
+def limit_pairs(rng):
+    """Pairs at a limit of the fast paths, whose power is in range or just past it."""
+    step, sign = rng.randint(-1, 1), rng.choice((0, SIGN))
+    y = bits_of(rng.choice((2**-27, 4, 64, 2**19))) + step
+    reach = min(130 / value_of(y), 127)
+    x = bits_of(2 ** rng.uniform(-reach, reach))
+    yield x, y | sign
+    yield x | SIGN, y | sign
+    yield bits_of(rng.choice((0.25, 4))) + step, bits_of(rng.uniform(60, 66)) | sign
 
 
 def random_pairs(rng):
@@ -79,6 +106,8 @@ def random_pairs(rng):
     root = rng.randint(1, 2 ** (24 // roots)) * 2.0 ** rng.randint(-149 // roots, 100 // roots)
     yield bits_of(root**roots), bits_of(rng.randint(-2, 9) / roots)
     yield bits_of(-rng.randint(1, 2 << rng.randrange(13)) / 16), bits_of(rng.randint(-3, 12))
+
+    yield from limit_pairs(rng)
 
 
 def run_package(pairs):

@@ -1,15 +1,13 @@
 // Lets test/against_mpfr.py call the package. A line of input has the bits of x and y. A line of
-// output has the bits and flags of x^y in the four directions that MPFR has.
+// output has the bits and flags of x^y in each direction.
 
 import crpow { Rounding }
 import io
 
-const directions: List<Rounding> = [:nearest_even, :toward_zero, :upward, :downward]
-
 fn main() {
   io.each_stdin_line(line => {
     [x, y] = line.words().filter_map(word => word.to_int()) else panic("expected two numbers")
-    answers = directions.map(direction => {
+    answers = Rounding.all.map(direction => {
       power = crpow.pow_bits(u32(x), u32(y), direction)
       "{power.bits.hex(8)}:{Int(power.inexact)}{Int(power.overflow)}{Int(power.underflow)}"
     })
