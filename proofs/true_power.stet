@@ -1,0 +1,40 @@
+// What x^y means, in integers alone. The laws in proved.stet are stated in these terms.
+//
+// A number here is a whole count of 2^-225. Every float is one, and so is every boundary.
+
+part true_power_steps
+
+import ./logarithm { ln, ln_grows, ln_of_power, ln_of_product }
+
+pub spec fn one() -> Int { 1 << 225 }
+
+// Returns -1, 0 or 1, as x^y is less than, equal to or more than `number`. Raising both to the
+// power 2^225 keeps their order and makes the exponent whole, and the rest clears the fractions.
+pub spec fn compare_power(x: Int, y: Int, number: Int) -> Int {
+  opaque
+
+  claim -1 <= result <= 1
+
+  compare_root(x, y, number, one())
+}
+
+// The same for (x / unit)^(y / unit) and number / unit.
+spec fn compare_root(x: Int, y: Int, number: Int, unit: Int) -> Int {
+  opaque
+
+  claim -1 <= result <= 1
+
+  (over, under) = if y >= 0 { (x.power(y), unit.power(y)) } else { (unit.power(-y), x.power(-y)) }
+  (left, right) = (over * unit.power(unit), number.power(unit) * under)
+  if left < right { -1 } else if left == right { 0 } else { 1 }
+}
+
+// The number is x^y. If that isn't a whole count, the nearest odd one stands in for it, which
+// rounds the same way, since every boundary is even.
+pub spec fn is_power(x: Int, y: Int, number: Int) -> Bool {
+  number >= 1
+    and (compare_power(x, y, number) == 0
+      or (number % 2 == 1
+        and compare_power(x, y, number - 1) > 0
+        and compare_power(x, y, number + 1) < 0))
+}

@@ -1,0 +1,141 @@
+// Lemmas about the true power. Its definition can be read without them.
+
+part of true_power
+
+// Every power has such a number, so a law about it always says something.
+pub spec fn power_of(x: Int, y: Int) -> Int {
+  opaque
+
+  require x >= 1
+  claim is_power(x, y, result)
+
+  limit = x.power(y.abs()) * one().power(y.abs()) * one() + 1
+  proof power_has_limits(x, y, one(), limit)
+  prove compare_power(x, y, 0) > 0 by { unfold compare_power(x, y, 0) }
+  prove compare_power(x, y, limit) < 0 by { unfold compare_power(x, y, limit) }
+  floor = whole_part(x, y, limit)
+  proof orders_agree(x, y, max(floor - 1, 0), floor)
+  proof orders_agree(x, y, floor + 1, floor + 2)
+  if compare_power(x, y, floor) == 0 or floor % 2 == 1 { floor } else { floor + 1 }
+}
+
+spec fn whole_part(x: Int, y: Int, limit: Int) -> Int {
+  require limit >= 0, compare_power(x, y, 0) > 0, compare_power(x, y, limit) < 0
+  decreases limit
+  claim result >= 0 and compare_power(x, y, result) >= 0 and compare_power(x, y, result + 1) < 0
+
+  if compare_power(x, y, limit - 1) >= 0 { limit - 1 } else { whole_part(x, y, limit - 1) }
+}
+
+proof fn power_has_limits(x: Int, y: Int, unit: Int, limit: Int) {
+  require x >= 1, unit >= 1, limit == x.power(y.abs()) * unit.power(y.abs()) * unit + 1
+  claim limit >= 1 and compare_root(x, y, 0, unit) > 0 and compare_root(x, y, limit, unit) < 0
+
+  unfold compare_root(x, y, 0, unit)
+  unfold compare_root(x, y, limit, unit)
+  (a, b, scale) = (x.power(y.abs()), unit.power(y.abs()), unit.power(unit))
+  product_grows(1, 1, a, b)
+  product_grows(1, 1, a * b, unit)
+  product_grows(1, 1, a, scale)
+  product_grows(1, 1, b, scale)
+  powers_keep_order(a * b * unit, limit, unit)
+  power_of_product(a * b, unit, unit)
+  power_grows_with_exponent(a * b, 1, unit)
+  mul_monotonic(a * b, (a * b).power(unit), scale)
+  mul_monotonic(1, a, b * scale)
+  mul_monotonic(1, b, a * scale)
+  mul_monotonic(1, a, limit.power(unit))
+  mul_monotonic(1, b, limit.power(unit))
+}
+
+// The number is on the same side of each boundary as the power is.
+pub proof fn same_side(x: Int, y: Int, number: Int, boundary: Int) {
+  require x >= 1, is_power(x, y, number), boundary >= 0, boundary % 2 == 0
+  claim (compare_power(x, y, boundary) > 0) == (number > boundary)
+  claim (compare_power(x, y, boundary) < 0) == (number < boundary)
+
+  orders_agree(x, y, number, boundary)
+  orders_agree(x, y, number - 1, boundary)
+  orders_agree(x, y, number + 1, boundary)
+}
+
+pub proof fn orders_agree(x: Int, y: Int, a: Int, b: Int) {
+  require x >= 1, a >= 0, b >= 0
+  claim if a < b { compare_power(x, y, a) > 0 or compare_power(x, y, b) < 0 }
+  claim if b < a { compare_power(x, y, b) > 0 or compare_power(x, y, a) < 0 }
+
+  unfold compare_power(x, y, a)
+  unfold compare_power(x, y, b)
+  if a < b { roots_agree(x, y, a, b, one()) }
+  if b < a { roots_agree(x, y, b, a, one()) }
+}
+
+proof fn roots_agree(x: Int, y: Int, low: Int, high: Int, unit: Int) {
+  require x >= 1, 0 <= low < high, unit >= 1
+  claim compare_root(x, y, low, unit) > 0 or compare_root(x, y, high, unit) < 0
+
+  unfold compare_root(x, y, low, unit)
+  unfold compare_root(x, y, high, unit)
+  powers_keep_order(low, high, unit)
+  scaling_keeps_order(low.power(unit), high.power(unit), unit.power(y))
+  scaling_keeps_order(low.power(unit), high.power(unit), x.power(-y))
+}
+
+pub proof fn powers_keep_order(low: Int, high: Int, n: Int) {
+  require 0 <= low < high, n >= 1
+  claim 0 <= low.power(n) < high.power(n)
+
+  power_grows_with_base(low, high, n - 1)
+  product_grows(low, low.power(n - 1), high - 1, high.power(n - 1))
+}
+
+// If y ln x and the number's logarithm differ by more than their rounding, they give the order.
+pub proof fn logarithms_give_order(x: Int, y: Int, number: Int, grain: Int) {
+  require x >= 1, number >= 1, grain >= 1
+
+  spec start = ln(one(), grain)
+  spec gap = y * (ln(x, grain) - start) - one() * (ln(number, grain) - start)
+
+  claim if gap > y.abs() + one() + 1 { compare_power(x, y, number) > 0 }
+  claim if -gap > y.abs() + one() + 1 { compare_power(x, y, number) < 0 }
+
+  unfold compare_power(x, y, number)
+  logarithms_order_roots(x, y, number, one(), grain)
+}
+
+proof fn logarithms_order_roots(x: Int, y: Int, number: Int, unit: Int, grain: Int) {
+  require x >= 1, number >= 1, unit >= 1, grain >= 1
+
+  spec start = ln(unit, grain)
+  spec gap = y * (ln(x, grain) - start) - unit * (ln(number, grain) - start)
+
+  claim if gap > y.abs() + unit + 1 { compare_root(x, y, number, unit) > 0 }
+  claim if -gap > y.abs() + unit + 1 { compare_root(x, y, number, unit) < 0 }
+
+  unfold compare_root(x, y, number, unit)
+  if y >= 0 {
+    products_have_order(x, unit, number, y, unit, grain)
+  } else {
+    products_have_order(unit, x, number, -y, unit, grain)
+  }
+}
+
+proof fn products_have_order(over: Int, under: Int, number: Int, n: Int, unit: Int, grain: Int) {
+  require over >= 1, under >= 1, number >= 1, n >= 0, unit >= 1, grain >= 1
+
+  spec (left, right) = (over.power(n) * unit.power(unit), number.power(unit) * under.power(n))
+  spec gap = n * (ln(over, grain) - ln(under, grain)) - unit * (ln(number, grain) - ln(unit, grain))
+
+  claim if gap > n + unit + 1 { left > right }
+  claim if -gap > n + unit + 1 { left < right }
+
+  ln_of_power(over, n, grain)
+  ln_of_power(under, n, grain)
+  ln_of_power(number, unit, grain)
+  ln_of_power(unit, unit, grain)
+  ln_of_product(over.power(n), unit.power(unit), grain)
+  ln_of_product(number.power(unit), under.power(n), grain)
+  product_grows(1, 1, over.power(n), unit.power(unit))
+  product_grows(1, 1, number.power(unit), under.power(n))
+  ln_grows(min(left, right), max(left, right), grain)
+}
