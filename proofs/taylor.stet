@@ -202,6 +202,154 @@ proof fn same_odd_series(s: Point, fine: Point, steps: Int, count: Int) {
   }
 }
 
+pub spec fn factorial(n: Int) -> Int {
+  decreases n
+  claim result >= 1
+
+  if n <= 0 { 1 } else { n * factorial(n - 1) }
+}
+
+// 1 + u + u^2/2! + ...
+pub spec fn Point.exp_series(self, count: Int) -> Int {
+  decreases count
+  claim result >= 0
+
+  if count <= 0 {
+    0
+  } else {
+    @exp_series(count - 1) + @term(count - 1, factorial(count - 1))
+  }
+}
+
+// The same, with twice the next term in place of all the rest.
+pub spec fn Point.exp_series_and_tail(self, count: Int) -> Int {
+  @exp_series(count) + 2 * @term(count, factorial(count))
+}
+
+// The logarithm of the series is u. The tail is only enough if each later term at least halves.
+pub proof fn exp_series_brackets(u: Point, count: Int, steps: Int) {
+  spec bottom = u.bottom * steps
+
+  require count >= 1, steps >= 1, u.grain == bottom * bottom, 8 * count + 16 <= bottom
+  require 2 * u.top <= count * u.bottom
+
+  spec (top, start) = (u.top * steps, ln(u.grain, u.grain))
+  spec slack = top * (2 * count + 16)
+
+  claim u.exp_series(count) >= u.grain
+  claim ln(u.exp_series(count), u.grain) - start <= top * bottom + slack
+  claim ln(u.exp_series_and_tail(count), u.grain) - start >= top * bottom - slack
+
+  mul_monotonic(0, u.top, steps)
+  mul_monotonic(2 * u.top, count * u.bottom, steps)
+  fine = Point { top, bottom, grain: u.grain }
+  exp_walk(fine, count)
+  same_exp_series(u, fine, steps, count)
+  same_term(u, fine, steps, count, factorial(count))
+  exp_series_start(u, count)
+}
+
+proof fn exp_walk(u: Point, count: Int) {
+  require count >= 1, u.grain == u.bottom * u.bottom, 8 * count + 16 <= u.bottom
+  require 2 * u.top <= count * u.bottom
+  decreases u.top
+
+  spec (start, slack) = (ln(u.grain, u.grain), u.top * (2 * count + 16))
+
+  claim ln(u.exp_series(count), u.grain) - start <= u.top * u.bottom + slack
+  claim ln(u.exp_series_and_tail(count), u.grain) - start >= u.top * u.bottom - slack
+
+  exp_series_start(u, count)
+  exp_series_start(u, count + 1)
+  if u.top > 0 {
+    before = Point { ..u, top: u.top - 1 }
+    exp_walk(before, count)
+    exp_low_step(before, count)
+    exp_high_step(before, count)
+  }
+}
+
+proof fn exp_low_step(u: Point, count: Int) {
+  require count >= 1, u.grain == u.bottom * u.bottom, 8 * count + 16 <= u.bottom
+
+  spec (before, after) = (u.exp_series(count), u.next().exp_series(count))
+
+  claim ln(after, u.grain) - ln(before, u.grain) <= u.bottom + 2 * count + 16
+
+  exp_series_start(u, count)
+  exp_series_start(u.next(), count)
+  exp_series_slope(u, count)
+  mul_monotonic(u.bottom * (after - before), after + 2 * count * u.bottom, u.bottom)
+  mul_monotonic(u.grain, after, count)
+  product_grows(u.bottom + 2 * count, u.bottom + 2 * count, 2 * u.bottom, 2 * u.bottom)
+  mul_monotonic(8, u.bottom, u.bottom)
+  ln_of_growth(after, before, -u.bottom - 2 * count, u.grain)
+}
+
+proof fn exp_high_step(u: Point, count: Int) {
+  require count >= 1, u.grain == u.bottom * u.bottom, 8 * count + 16 <= u.bottom
+  require 2 * u.top <= count * u.bottom
+
+  spec (before, after) = (u.exp_series_and_tail(count), u.next().exp_series_and_tail(count))
+
+  claim ln(after, u.grain) - ln(before, u.grain) >= u.bottom - 2 * count - 16
+
+  exp_series_start(u, count)
+  exp_series_start(u.next(), count)
+  exp_series_slope(u, count)
+  term_slope(u, count, factorial(count - 1))
+  (last, next) = (u.term(count - 1, factorial(count - 1)), u.term(count, factorial(count)))
+  prove 2 * next <= last + 1 by {
+    later_term(u, count - 1, factorial(count - 1), 1, count)
+    mul_monotonic(2 * u.top, count * u.bottom, last + 1)
+    scaling_keeps_order(2 * next, last + 1, count * u.bottom)
+  }
+
+  mul_monotonic(before - (count + 3) * u.bottom, u.bottom * (after - before), u.bottom)
+  mul_monotonic(u.grain, before, count + 3)
+  product_grows(u.bottom - count - 3, u.bottom - count - 3, u.bottom, u.bottom)
+  mul_monotonic(8, u.bottom, u.bottom)
+  ln_of_growth(before, after, u.bottom - count - 3, u.grain)
+}
+
+// The series is its own slope, but for one term.
+proof fn exp_series_slope(u: Point, count: Int) {
+  require count >= 1
+  decreases count
+
+  spec rise = u.bottom * (u.next().exp_series(count) - u.exp_series(count))
+
+  claim u.exp_series(count - 1) - count * u.bottom <= rise
+  claim rise <= u.next().exp_series(count - 1) + 2 * count * u.bottom
+
+  if count > 1 {
+    exp_series_slope(u, count - 1)
+    term_slope(u, count - 1, factorial(count - 2))
+  } else {
+    prove u.exp_series(1) == u.grain and u.next().exp_series(1) == u.grain
+  }
+}
+
+proof fn exp_series_start(u: Point, count: Int) {
+  require count >= 1
+  decreases count
+  claim u.exp_series(count) >= u.grain
+  claim if u.top == 0 { u.exp_series(count) == u.grain }
+
+  if count > 1 { exp_series_start(u, count - 1) }
+}
+
+proof fn same_exp_series(u: Point, fine: Point, steps: Int, count: Int) {
+  require is_refined(u, fine, steps)
+  decreases count
+  claim u.exp_series(count) == fine.exp_series(count)
+
+  if count > 0 {
+    same_exp_series(u, fine, steps, count - 1)
+    same_term(u, fine, steps, count - 1, factorial(count - 1))
+  }
+}
+
 // The two points are the same number.
 spec fn is_refined(s: Point, fine: Point, steps: Int) -> Bool {
   steps >= 1
