@@ -7,21 +7,52 @@ import big { Integer }
 // same number of places.
 pub data Interval { low: Integer, high: Integer, places: Size }
 
+// The ends and the number 1, in units of the last place.
+pub spec fn Interval.least(self) -> Int { @low.value() }
+pub spec fn Interval.most(self) -> Int { @high.value() }
+pub spec fn Interval.one(self) -> Int { big.power(2, @places) }
+
+// The interval has top / bottom in it.
+pub spec fn Interval.holds(self, top: Int, bottom: Int) -> Bool {
+  bottom >= 1 and @least() * bottom <= top * @one() <= @most() * bottom
+}
+
+pub spec fn is_floor(quotient: Int, n: Int, divisor: Int) -> Bool {
+  quotient * divisor <= n < (quotient + 1) * divisor
+}
+
+pub spec fn is_ceiling(quotient: Int, n: Int, divisor: Int) -> Bool {
+  is_floor(-quotient, -n, divisor)
+}
+
 pub fn whole(n: Int, places: Size) -> Interval {
+  claim result.places == places and result.least() == n * result.one()
+  claim result.most() == result.least()
+
   scaled = Integer.from_int(n).shl(places)
   Interval { low: scaled, high: scaled, places }
 }
 
 pub fn Interval.add(self, other: Interval) -> Interval {
   require @places == other.places
+  claim result.places == @places
+  claim result.least() == @least() + other.least() and result.most() == @most() + other.most()
 
   Interval { low: @low.add(other.low), high: @high.add(other.high), places: @places }
 }
 
-pub fn Interval.add_int(self, n: Int) -> Interval { @add(whole(n, @places)) }
+pub fn Interval.add_int(self, n: Int) -> Interval {
+  claim result.places == @places
+  claim result.least() == @least() + n * @one() and result.most() == @most() + n * @one()
+
+  @add(whole(n, @places))
+}
 
 pub fn Interval.mul(self, other: Interval) -> Interval {
   require @places == other.places, not @low.negative, not other.low.negative
+  claim result.places == @places
+  claim is_floor(result.least(), @least() * other.least(), @one())
+  claim is_ceiling(result.most(), @most() * other.most(), @one())
 
   Interval { low: @low.mul(other.low), high: @high.mul(other.high), places: @places }.scale(
     -@places
@@ -29,6 +60,10 @@ pub fn Interval.mul(self, other: Interval) -> Interval {
 }
 
 pub fn Interval.mul_int(self, n: Int) -> Interval {
+  claim result.places == @places
+  claim result.least() == n * if n < 0 { @most() } else { @least() }
+  claim result.most() == n * if n < 0 { @least() } else { @most() }
+
   if n < 0 {
     return Interval { low: @high.mul_int(n), high: @low.mul_int(n), places: @places }
   }
@@ -38,6 +73,9 @@ pub fn Interval.mul_int(self, n: Int) -> Interval {
 
 pub fn Interval.div(self, other: Interval) -> Interval {
   require @places == other.places, not @low.negative, other.low.sign() > 0
+  claim result.places == @places
+  claim if other.most() > 0 { is_floor(result.least(), @least() * @one(), other.most()) }
+  claim is_ceiling(result.most(), @most() * @one(), other.least())
 
   Interval {
     low: floor_div(@low.shl(@places), other.high),
@@ -48,6 +86,8 @@ pub fn Interval.div(self, other: Interval) -> Interval {
 
 pub fn Interval.div_int(self, n: Int) -> Interval {
   require n > 0
+  claim result.places == @places
+  claim is_floor(result.least(), @least(), n) and is_ceiling(result.most(), @most(), n)
 
   divisor = Integer.from_int(n)
   Interval { low: floor_div(@low, divisor), high: ceil_div(@high, divisor), places: @places }
@@ -55,6 +95,14 @@ pub fn Interval.div_int(self, n: Int) -> Interval {
 
 // Multiplies by 2^twos.
 pub fn Interval.scale(self, twos: Int) -> Interval {
+  // One of these is 1.
+  spec up = big.power(2, twos)
+  spec down = big.power(2, -twos)
+
+  claim result.places == @places
+  claim is_floor(result.least(), @least() * up, down)
+  claim is_ceiling(result.most(), @most() * up, down)
+
   if twos >= 0 {
     return Interval { low: @low.shl(twos), high: @high.shl(twos), places: @places }
   }
@@ -63,6 +111,8 @@ pub fn Interval.scale(self, twos: Int) -> Interval {
 }
 
 fn floor_div(n: Integer, divisor: Integer) -> Integer {
+  claim if divisor.value() > 0 { is_floor(result.value(), n.value(), divisor.value()) }
+
   division = n.div_rem_floor(divisor) else panic("every divisor is required to be positive")
   division.quotient
 }
