@@ -8,7 +8,14 @@ import big { Integer }
 pub data Interval { low: Integer, high: Integer, places: Size }
 
 // The ends and the number 1, in units of the last place.
-pub spec fn Interval.least(self) -> Int { @low.value() }
+pub spec fn Interval.least(self) -> Int {
+  claim (result < 0) == @low.negative and (result == 0) == (@low.magnitude.limbs.size == 0)
+
+  proof @low.magnitude.equals_by_value(big.Nat { limbs: [] })
+
+  @low.value()
+}
+
 pub spec fn Interval.most(self) -> Int { @high.value() }
 pub spec fn Interval.one(self) -> Int { big.power(2, @places) }
 

@@ -1,0 +1,177 @@
+// What the loops of core/series.stet keep true, and why.
+
+part of series
+
+// The range has this many units of 1 / grain in it.
+spec fn holds_units(range: Interval, units: Int) -> Bool {
+  range.least() * last_place(range.places) <= units <= range.most() * last_place(range.places)
+}
+
+// The term has at least halved each time, so there are no more terms than places.
+spec fn has_shrunk(term: Interval, count: Int) -> Bool {
+  0 <= count <= term.places
+    and 0 <= term.least() <= term.most() <= big.power(2, term.places - count)
+}
+
+// `sum` holds `count` terms of the series, and `power` holds the power of s in the next one.
+spec fn is_odd_sum(s: Point, sum: Interval, power: Interval, count: Int) -> Bool {
+  power.places == sum.places
+    and holds_units(sum, s.odd_series(count))
+    and power.holds(s.top.power(2 * count + 1), s.bottom.power(2 * count + 1))
+    and has_shrunk(power, count)
+    and power.most() <= power.least() + 7
+    and 0 <= sum.least() <= sum.most() <= sum.least() + 7 * count
+}
+
+spec fn is_square(s: Point, square: Interval) -> Bool {
+  square.holds(s.top * s.top, s.bottom * s.bottom)
+    and 0 <= square.least() <= square.most() <= square.least() + 2
+    and 4 * square.most() <= square.one()
+}
+
+spec fn is_product(product: Interval, a: Interval, b: Interval) -> Bool {
+  product.places == a.places
+    and b.places == a.places
+    and is_floor(product.least(), a.least() * b.least(), a.one())
+    and is_ceiling(product.most(), a.most() * b.most(), a.one())
+}
+
+proof fn odd_sum_starts(s: Point, power: Interval, square: Interval) {
+  require 3 * s.top <= s.bottom, power.places >= min_places, is_product(square, power, power)
+  require is_floor(power.least(), s.top * power.one(), s.bottom)
+  require is_ceiling(power.most(), s.top * power.one(), s.bottom)
+  claim is_square(s, square) and power.holds(s.top.power(1), s.bottom.power(1))
+  claim has_shrunk(power, 0) and power.most() <= power.least() + 1
+
+  (low, high, one) = (power.least(), power.most(), power.one())
+  big.power_of_two_is_monotonic(8, power.places)
+  big.power_of_two_is_shift(8)
+  mul_nonnegative(s.top, one)
+  scaling_keeps_order(0, low + 1, s.bottom)
+  scaling_keeps_order(low, high, s.bottom)
+  scaling_keeps_order(high - 1, low + 1, s.bottom)
+  mul_monotonic(3 * s.top, s.bottom, one)
+  scaling_keeps_order(3 * (high - 1), one, s.bottom)
+  product_holds(square, power, s.top, s.bottom, power, s.top, s.bottom)
+  product_grows(high, high, low + 1, low + 1)
+  scaling_keeps_order(square.most(), square.least() + 3, one)
+  product_grows(5 * high, 5 * high, 2 * one, 2 * one)
+  scaling_keeps_order(25 * (square.most() - 1), 4 * one, one)
+}
+
+proof fn odd_sum_goes_on(s: Point, sum: Interval, power: Interval, square: Interval, n: Int) {
+  require 0 < n < 1 << 62, n % 2 == 1, is_odd_sum(s, sum, power, n / 2), power.most() > 1
+  require s.grain == grain(sum.places), square.places == sum.places, is_square(s, square)
+  claim is_odd_sum(s, sum.add(power.div_int(n)), power.mul(square), n / 2 + 1)
+
+  (term, next, one) = (power.div_int(n), power.mul(square), power.one())
+  term_is_held(s, term, power, n)
+  product_holds(
+    next,
+    power,
+    s.top.power(n),
+    s.bottom.power(n),
+    square,
+    s.top * s.top,
+    s.bottom * s.bottom,
+  )
+  prove s.top.power(n + 2) == s.top.power(n) * s.top * s.top
+  prove s.bottom.power(n + 2) == s.bottom.power(n) * s.bottom * s.bottom
+
+  mul_monotonic(4 * square.most(), one, power.most())
+  scaling_keeps_order(4 * (next.most() - 1), power.most(), one)
+  prove has_shrunk(next, n / 2 + 1)
+
+  big.power_of_two_is_monotonic(power.places - n / 2, power.places)
+  mul_monotonic(power.most() - power.least(), 7, square.most())
+  mul_monotonic(square.most() - square.least(), 2, power.least())
+  scaling_keeps_order(next.most(), next.least() + 7, one)
+
+  mul_monotonic(1, n, 6)
+  scaling_keeps_order(term.most(), term.least() + 8, n)
+  scaling_keeps_order(term.least(), term.most(), n)
+  scaling_keeps_order(0, term.least() + 1, n)
+}
+
+proof fn odd_sum_ends(a: Int, b: Int, sum: Interval, power: Interval, count: Int) {
+  require 0 < b <= a <= 2 * b, a < 1 << 62
+
+  spec s = Point { top: a - b, bottom: a + b, grain: grain(sum.places) }
+
+  require is_odd_sum(s, sum, power, count)
+
+  spec place = last_place(sum.places)
+
+  claim 2 * sum.least() * place - slack(sum.places) <= ln_of(a, b, sum.places)
+  claim ln_of(a, b, sum.places) <= 2 * (sum.most() + 2 * power.most()) * place + slack(sum.places)
+
+  n = 2 * count + 1
+  mul_nonnegative(power.most(), s.bottom.power(n))
+  mul_monotonic(1, n, power.most() * s.bottom.power(n))
+  high_end_holds(s, n, n, power)
+  taylor.odd_series_brackets(a, b, count, sum.one() << 200, s.grain)
+  product_grows(a - b, 8 * count + 20, 1 << 62, 1 << 60)
+  mul_monotonic((a - b) * (8 * count + 20), 1 << 122, sum.one())
+}
+
+proof fn term_is_held(s: Point, term: Interval, power: Interval, n: Int) {
+  require n >= 1, s.grain == grain(term.places), power.places == term.places
+  require power.holds(s.top.power(n), s.bottom.power(n))
+  require is_floor(term.least(), power.least(), n), is_ceiling(term.most(), power.most(), n)
+  claim holds_units(term, s.term(n, n))
+
+  mul_monotonic(term.least() * n, power.least(), s.bottom.power(n))
+  mul_monotonic(power.most(), term.most() * n, s.bottom.power(n))
+  low_end_holds(s, n, n, term)
+  high_end_holds(s, n, n, term)
+}
+
+proof fn low_end_holds(s: Point, n: Int, divisor: Int, term: Interval) {
+  require divisor >= 1, s.grain == grain(term.places)
+  require term.least() * s.bottom.power(n) * divisor <= s.top.power(n) * term.one()
+  claim term.least() * last_place(term.places) <= s.term(n, divisor)
+
+  (place, under) = (last_place(term.places), s.bottom.power(n) * divisor)
+  taylor.term_is_floor(s, n, divisor)
+  mul_monotonic(term.least() * under, s.top.power(n) * term.one(), place)
+  scaling_keeps_order(term.least() * place, s.term(n, divisor) + 1, under)
+}
+
+proof fn high_end_holds(s: Point, n: Int, divisor: Int, term: Interval) {
+  require divisor >= 1, s.grain == grain(term.places)
+  require s.top.power(n) * term.one() <= term.most() * s.bottom.power(n) * divisor
+  claim s.term(n, divisor) <= term.most() * last_place(term.places)
+
+  (place, under) = (last_place(term.places), s.bottom.power(n) * divisor)
+  taylor.term_is_floor(s, n, divisor)
+  mul_monotonic(s.top.power(n) * term.one(), term.most() * under, place)
+  scaling_keeps_order(s.term(n, divisor), term.most() * place, under)
+}
+
+pub proof fn product_holds(
+  product: Interval,
+  a: Interval,
+  a_top: Int,
+  a_bottom: Int,
+  b: Interval,
+  b_top: Int,
+  b_bottom: Int,
+) {
+  require is_product(product, a, b), a.least() >= 0, b.least() >= 0
+  require a.holds(a_top, a_bottom), b.holds(b_top, b_bottom)
+  claim product.holds(a_top * b_top, a_bottom * b_bottom) and 0 <= product.least() <= product.most()
+
+  (one, top, bottom) = (a.one(), a_top * b_top, a_bottom * b_bottom)
+  product_grows(1, 1, a_bottom, b_bottom)
+  mul_nonnegative(a.least(), a_bottom)
+  mul_nonnegative(b.least(), b_bottom)
+  product_grows(a.least() * a_bottom, b.least() * b_bottom, a_top * one, b_top * one)
+  product_grows(a_top * one, b_top * one, a.most() * a_bottom, b.most() * b_bottom)
+  mul_monotonic(product.least() * one, a.least() * b.least(), bottom)
+  mul_monotonic(a.most() * b.most(), product.most() * one, bottom)
+  scaling_keeps_order(product.least() * bottom, top * one, one)
+  scaling_keeps_order(top * one, product.most() * bottom, one)
+  scaling_keeps_order(product.least(), product.most(), bottom)
+  mul_nonnegative(a.least(), b.least())
+  scaling_keeps_order(0, product.least() + 1, one)
+}
