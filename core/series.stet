@@ -25,6 +25,13 @@ pub spec fn nearly_holds(range: Interval, value: Int) -> Bool {
   range.least() * place - spare <= value <= range.most() * place + spare
 }
 
+// The logarithms of the power's ends are outside u.
+pub spec fn is_exponential(power: Interval, u: Interval) -> Bool {
+  (place, spare) = (last_place(u.places), slack(u.places))
+  ln_of(power.least(), u.one(), u.places) <= u.least() * place + spare
+    and ln_of(power.most(), u.one(), u.places) >= u.most() * place - spare
+}
+
 pub fn ln_2(places: Size) -> Interval { ln_ratio(2, 1, places) }
 
 // Returns ln(a / b), which is 2 (s + s^3/3 + s^5/5 + ...) for s = (a - b) / (a + b).
@@ -57,14 +64,26 @@ pub fn ln_ratio(a: Int, b: Int, places: Size) -> Interval {
 // Returns e^u, which is 1 + u + u^2/2! + ..., for a u from 0 to below 1.
 pub fn exp(u: Interval) -> Interval {
   require not u.low.negative, u.high.magnitude.bit_length() <= u.places
+  require u.low.compare(u.high) <= 0, u.places >= min_places
+  claim never panics except ["deep recursion"]
+  claim terminates
+  claim result.places == u.places and u.one() <= result.least() <= result.most() <= 3 * u.one()
+  claim is_exponential(result, u)
 
   var sum = interval.whole(1, u.places), term = u, n = 1
+  proof big.power_of_two_is_monotonic(u.high.magnitude.bit_length(), u.places)
+  proof exp_sum_starts(u, sum)
   while not is_negligible(term) {
+    invariant is_exp_sum(u, sum, term, n)
+    decreases u.places - n + 1
+
+    proof exp_sum_goes_on(u, sum, term, n)
     sum = sum.add(term)
     n += 1
     term = term.mul(u).div_int(n)
   }
 
+  proof exp_sum_ends(u, sum, term, n)
   with_tail(sum, term)
 }
 

@@ -114,6 +114,105 @@ proof fn odd_sum_ends(a: Int, b: Int, sum: Interval, power: Interval, count: Int
   mul_monotonic((a - b) * (8 * count + 20), 1 << 122, sum.one())
 }
 
+spec fn low_point(u: Interval) -> Point {
+  Point { top: max(u.least(), 0), bottom: u.one(), grain: grain(u.places) }
+}
+
+spec fn high_point(u: Interval) -> Point {
+  Point { top: max(u.most(), 0), bottom: u.one(), grain: grain(u.places) }
+}
+
+// `sum` holds n terms of the series for each end of u, and `term` holds the next one.
+spec fn is_exp_sum(u: Interval, sum: Interval, term: Interval, n: Int) -> Bool {
+  under = u.one().power(n) * factorial(n)
+  sum.places == u.places
+    and term.places == u.places
+    and 0 <= u.least() <= u.most() <= u.one()
+    and sum.least() * last_place(u.places) <= low_point(u).exp_series(n)
+    and high_point(u).exp_series(n) <= sum.most() * last_place(u.places)
+    and term.least() * under <= u.least().power(n) * u.one()
+    and u.most().power(n) * u.one() <= term.most() * under
+    and has_shrunk(term, n - 1)
+    and u.one() <= sum.least() <= sum.most() <= 3 * u.one() - 2 * big.power(2, u.places - n + 1)
+    and (n > 1 or term.most() == u.most())
+}
+
+proof fn exp_sum_starts(u: Interval, sum: Interval) {
+  require 0 <= u.least() <= u.most() <= u.one()
+  require sum.places == u.places, sum.least() == u.one(), sum.most() == u.one()
+  claim is_exp_sum(u, sum, u, 1)
+
+  prove low_point(u).exp_series(1) == grain(u.places)
+  prove high_point(u).exp_series(1) == grain(u.places)
+  prove u.one().power(1) == u.one() and factorial(1) == 1
+  prove u.least().power(1) == u.least() and u.most().power(1) == u.most()
+}
+
+proof fn exp_sum_goes_on(u: Interval, sum: Interval, term: Interval, n: Int) {
+  require 0 < n < 1 << 62, is_exp_sum(u, sum, term, n), term.most() > 1
+  claim is_exp_sum(u, sum.add(term), term.mul(u).div_int(n + 1), n + 1)
+
+  (product, one, under) = (term.mul(u), u.one(), u.one().power(n) * factorial(n))
+  next = product.div_int(n + 1)
+  low_end_holds(low_point(u), n, factorial(n), term)
+  high_end_holds(high_point(u), n, factorial(n), term)
+  product_grows(1, 1, one.power(n), factorial(n))
+  scaling_keeps_order(sum.add(term).most(), sum.most() + term.most(), last_place(u.places))
+  scaling_keeps_order(sum.add(term).least(), sum.least() + term.least(), last_place(u.places))
+  prove high_point(u).exp_series(n + 1) <= sum.add(term).most() * last_place(u.places)
+  prove sum.add(term).least() * last_place(u.places) <= low_point(u).exp_series(n + 1)
+  prove one.power(n + 1) * factorial(n + 1) == under * one * (n + 1)
+
+  prove next.least() * under * one * (n + 1) <= u.least().power(n + 1) * one by {
+    mul_monotonic(next.least() * (n + 1), product.least(), one)
+    mul_monotonic(next.least() * (n + 1) * one, term.least() * u.least(), under)
+    mul_monotonic(term.least() * under, u.least().power(n) * one, u.least())
+  }
+
+  prove u.most().power(n + 1) * one <= next.most() * under * one * (n + 1) by {
+    mul_monotonic(product.most(), next.most() * (n + 1), one)
+    mul_monotonic(term.most() * u.most(), next.most() * (n + 1) * one, under)
+    mul_monotonic(u.most().power(n) * one, term.most() * under, u.most())
+  }
+
+  prove has_shrunk(next, n) by {
+    product_grows(term.least(), u.least(), term.most(), u.most())
+    mul_monotonic(u.most(), one, term.most())
+    scaling_keeps_order(0, product.least() + 1, one)
+    scaling_keeps_order(product.least(), product.most(), one)
+    scaling_keeps_order(product.most() - 1, term.most(), one)
+    scaling_keeps_order(0, next.least() + 1, n + 1)
+    scaling_keeps_order(next.least(), next.most(), n + 1)
+    scaling_keeps_order(0, next.most() - 1, n - 1)
+  }
+}
+
+proof fn exp_sum_ends(u: Interval, sum: Interval, term: Interval, n: Int) {
+  require is_exp_sum(u, sum, term, n), term.most() <= 1, u.places >= min_places
+
+  spec (place, spare) = (last_place(u.places), slack(u.places))
+  spec most = sum.most() + 2 * term.most()
+
+  claim ln_of(sum.least(), u.one(), u.places) <= u.least() * place + spare
+  claim ln_of(most, u.one(), u.places) >= u.most() * place - spare
+
+  (low, high, one) = (low_point(u), high_point(u), u.one())
+  big.power_of_two_is_monotonic(1, u.places)
+  if n > 1 { mul_monotonic(2, n, one) }
+  taylor.exp_series_brackets(low, n, 1 << 200)
+  taylor.exp_series_brackets(high, n, 1 << 200)
+  product_grows(u.least(), 2 * n + 16, one, 1 << 60)
+  product_grows(u.most(), 2 * n + 16, one, 1 << 60)
+
+  product_grows(1, 1, sum.least(), place)
+  ln_grows(sum.least() * place, low.exp_series(n), low.grain)
+  ln_of_ratio(sum.least() * place, low.grain, sum.least(), one, low.grain)
+
+  high_end_holds(high, n, factorial(n), term)
+  ln_grows(high.exp_series_and_tail(n), most * place, high.grain)
+  ln_of_ratio(most * place, high.grain, most, one, high.grain)
+}
+
 proof fn term_is_held(s: Point, term: Interval, power: Interval, n: Int) {
   require n >= 1, s.grain == grain(term.places), power.places == term.places
   require power.holds(s.top.power(n), s.bottom.power(n))
