@@ -20,6 +20,13 @@ pub data Unpacked {
   exponent: Int where -149 <= it <= max_exponent,
 }
 
+// The number as a count of 2^-225, which is how proofs/true_power.stet takes it.
+pub spec fn Unpacked.units(self) -> Int {
+  claim result >= 1
+
+  @significand << (225 - fraction_bits + @exponent)
+}
+
 pub inline fn unpack(magnitude: u32) -> Unpacked {
   require 0 < magnitude < infinity
 
@@ -44,6 +51,10 @@ pub inline fn Unpacked.factor_twos(self) -> (Int, Int) {
 pub data Degree { size: Unpacked, is_negative: Bool } where size.exponent < degree_bits
 
 pub const degree_bits = 32
+
+pub spec fn Degree.units(self) -> Int {
+  if @is_negative { -@size.units() } else { @size.units() }
+}
 
 pub inline fn Degree.signed_significand(self) -> Int {
   // An `if` would be a branch, and often a hard one to predict.

@@ -1,5 +1,7 @@
 // The one test that every estimate of a power has to pass, whether it's quick or refined.
 
+import /proofs/true_power { compare_power, orders_agree }
+import ./binary32 { Degree, Unpacked }
 import ./rounding { Truncated }
 
 // The binary places of an estimate's ends.
@@ -8,6 +10,15 @@ pub const places = 61
 // A number that lies strictly between low * 2^(exponent - 61) and high * 2^(exponent - 61).
 // Its maker picks the exponent that puts the ends at about 2^61 to 2^62.
 pub data Estimate { low: Int, high: Int, exponent: Int where -200 <= it <= 200 } where low < high
+
+// That number is x^y, where x and y count units of 2^-225.
+pub spec fn Estimate.encloses_power(self, x: Int, y: Int) -> Bool {
+  twos = 225 - places + @exponent
+  twos >= 0
+    and @low >= 0
+    and compare_power(x, y, @low << twos) > 0
+    and compare_power(x, y, @high << twos) < 0
+}
 
 // Returns the number's first 25 bits, if the whole range agrees on them. It's none if the range has
 // a boundary in it, or lies outside 2^61 to 2^62.
@@ -31,4 +42,20 @@ pub inline fn Estimate.settle(self) -> Truncated? {
   }
 
   Truncated { significand, exponent: @exponent, is_boundary: false }
+}
+
+pub proof fn settles_to_power(range: Estimate, x: Unpacked, y: Degree) {
+  require range.encloses_power(x.units(), y.units())
+  claim if range.settle() is some(power) { power.is_of_power(x.units(), y.units()) }
+
+  if range.settle() is some(power) {
+    twos = 225 - places + range.exponent
+    (below, above) = (power.significand << 37, (power.significand + 1) << 37)
+    shift_of_sum(37, twos)
+    mul_monotonic(below, range.low, 1 << twos)
+    mul_monotonic(range.high, above, 1 << twos)
+    mul_nonnegative(range.high, 1 << twos)
+    orders_agree(x.units(), y.units(), below << twos, range.low << twos)
+    orders_agree(x.units(), y.units(), range.high << twos, above << twos)
+  }
 }

@@ -49,27 +49,35 @@ pub fn Interval.add(self, other: Interval) -> Interval {
 }
 
 pub fn Interval.add_int(self, n: Int) -> Interval {
-  claim result.places == @places
-  claim result.least() == @least() + n * @one() and result.most() == @most() + n * @one()
+  claim is_offset(result, self, n)
 
   @add(whole(n, @places))
 }
 
+pub spec fn is_offset(sum: Interval, a: Interval, n: Int) -> Bool {
+  sum.places == a.places
+    and sum.least() == a.least() + n * a.one()
+    and sum.most() == a.most() + n * a.one()
+}
+
 pub fn Interval.mul(self, other: Interval) -> Interval {
   require @places == other.places, not @low.negative, not other.low.negative
-  claim result.places == @places
-  claim is_floor(result.least(), @least() * other.least(), @one())
-  claim is_ceiling(result.most(), @most() * other.most(), @one())
+  claim is_product(result, self, other)
 
   Interval { low: @low.mul(other.low), high: @high.mul(other.high), places: @places }.scale(
     -@places
   )
 }
 
+pub spec fn is_product(product: Interval, a: Interval, b: Interval) -> Bool {
+  product.places == a.places
+    and b.places == a.places
+    and is_floor(product.least(), a.least() * b.least(), a.one())
+    and is_ceiling(product.most(), a.most() * b.most(), a.one())
+}
+
 pub fn Interval.mul_int(self, n: Int) -> Interval {
-  claim result.places == @places
-  claim result.least() == n * if n < 0 { @most() } else { @least() }
-  claim result.most() == n * if n < 0 { @least() } else { @most() }
+  claim is_multiple(result, self, n)
 
   if n < 0 {
     return Interval { low: @high.mul_int(n), high: @low.mul_int(n), places: @places }
@@ -78,17 +86,26 @@ pub fn Interval.mul_int(self, n: Int) -> Interval {
   Interval { low: @low.mul_int(n), high: @high.mul_int(n), places: @places }
 }
 
+pub spec fn is_multiple(product: Interval, a: Interval, n: Int) -> Bool {
+  (least, most) = if n < 0 { (a.most(), a.least()) } else { (a.least(), a.most()) }
+  product.places == a.places and product.least() == n * least and product.most() == n * most
+}
+
 pub fn Interval.div(self, other: Interval) -> Interval {
   require @places == other.places, not @low.negative, other.low.sign() > 0
-  claim result.places == @places
-  claim if other.most() > 0 { is_floor(result.least(), @least() * @one(), other.most()) }
-  claim is_ceiling(result.most(), @most() * @one(), other.least())
+  claim if other.most() > 0 { is_quotient(result, self, other) }
 
   Interval {
     low: floor_div(@low.shl(@places), other.high),
     high: ceil_div(@high.shl(@places), other.low),
     places: @places,
   }
+}
+
+pub spec fn is_quotient(quotient: Interval, a: Interval, b: Interval) -> Bool {
+  quotient.places == a.places
+    and is_floor(quotient.least(), a.least() * a.one(), b.most())
+    and is_ceiling(quotient.most(), a.most() * a.one(), b.least())
 }
 
 pub fn Interval.div_int(self, n: Int) -> Interval {
@@ -102,19 +119,21 @@ pub fn Interval.div_int(self, n: Int) -> Interval {
 
 // Multiplies by 2^twos.
 pub fn Interval.scale(self, twos: Int) -> Interval {
-  // One of these is 1.
-  spec up = big.power(2, twos)
-  spec down = big.power(2, -twos)
-
-  claim result.places == @places
-  claim is_floor(result.least(), @least() * up, down)
-  claim is_ceiling(result.most(), @most() * up, down)
+  claim is_scaled(result, self, twos)
 
   if twos >= 0 {
     return Interval { low: @low.shl(twos), high: @high.shl(twos), places: @places }
   }
 
   Interval { low: @low.shr(-twos), high: @high.sub_int(1).shr(-twos).add_int(1), places: @places }
+}
+
+pub spec fn is_scaled(scaled: Interval, a: Interval, twos: Int) -> Bool {
+  // One of these is 1.
+  (up, down) = (big.power(2, twos), big.power(2, -twos))
+  scaled.places == a.places
+    and is_floor(scaled.least(), a.least() * up, down)
+    and is_ceiling(scaled.most(), a.most() * up, down)
 }
 
 fn floor_div(n: Integer, divisor: Integer) -> Integer {

@@ -1,40 +1,79 @@
 // The slow path, for a power that's very near a boundary and isn't on it.
 
+part refine_steps
+
+import big
+import /proofs/logarithm { ln, ln_grows, ln_of_ratio, ln_slope }
+import /proofs/true_power { compare_power, is_moderate, ln_of_units, product_is_bounded }
 import ./binary32 { Degree, Unpacked, fraction_bits }
 import ./estimate { Estimate }
+import ./interval {
+  Interval, is_ceiling, is_floor, is_multiple, is_offset, is_product, is_quotient, is_scaled,
+}
 import ./rounding { Truncated }
-import ./series
+import ./series { grain, last_place, ln_of, nearly_holds, slack }
+
+// With more, an interval's places wouldn't fit in a Size.
+type Words = Int where 1 <= it <= 1 << 50
 
 // Estimates x^y with twice as many 64-bit words each time, until an estimate settles.
-// The power has to be between 2^-199 and 2^200, and not a boundary. Then it's some way from the
-// nearest one, and the range shrinks toward nothing, so the loop ends.
-pub fn truncated_power(x: Unpacked, y: Degree, first_words: Int = 2) -> Truncated {
-  require first_words >= 1
+// The power can't be a boundary. Then it's some way from the nearest one, and the range shrinks
+// toward nothing, so the loop ends.
+pub fn truncated_power(x: Unpacked, y: Degree, first_words: Words = 2) -> Truncated {
+  proved require is_moderate(x.units(), y.units())
+  claim never panics except [out_of_words, "deep recursion"]
+  claim result.is_of_power(x.units(), y.units())
 
   var words = first_words
   loop {
-    if estimate_power(x, y, words).settle() is some(power) { return power }
-    words *= 2
+    range = estimate_power(x, y, words)
+    proof estimate.settles_to_power(range, x, y)
+    if range.settle() is some(power) { return power }
+    words = Words.of(2 * words) else out_of_words()
   }
 }
 
+// No machine has the memory to get this far.
+pub fn out_of_words() -> never { panic("the power is too near a boundary to tell its side") }
+
 // Estimates x^y as 2^whole * e^(fraction * ln 2), where whole + fraction = y log2 x.
-pub fn estimate_power(x: Unpacked, y: Degree, words: Int) -> Estimate {
-  require words >= 1
+pub fn estimate_power(x: Unpacked, y: Degree, words: Words) -> Estimate {
+  proved require is_moderate(x.units(), y.units())
+  claim never panics except ["deep recursion"]
+  claim result.encloses_power(x.units(), y.units())
 
   places = 64 * words
   ln_2 = series.ln_2(places)
-  log2_x = series.ln_ratio(x.significand, 1 << fraction_bits, places).div(ln_2).add_int(x.exponent)
-  log2_power = log2_x.mul_int(y.signed_significand()).scale(y.size.exponent - fraction_bits)
-  whole = log2_power.low.shr(places).to_int() else panic("y log2 x is under 2^40")
-  power = series.exp(log2_power.add_int(-whole).mul(ln_2))
+  ln_significand = series.ln_ratio(x.significand, 1 << fraction_bits, places)
+  spec logs = nearest_logs(x, ln_significand, ln_2)
+  proof ln_2_is_bounded(ln_2)
+  quotient = ln_significand.div(ln_2)
+  log2_x = quotient.add_int(x.exponent)
+  proof log2_x_holds(x, ln_significand, ln_2, quotient, log2_x)
+
+  product = log2_x.mul_int(y.signed_significand())
+  log2_power = product.scale(y.size.exponent - fraction_bits)
+  proof log2_power_holds(y, logs, log2_x, product, log2_power)
+
+  floor = log2_power.low.shr(places)
+  proof whole_is_moderate(x, y, logs, log2_power, floor.value())
+  whole = floor.to_int() else panic("the power is moderate")
+  fraction = log2_power.add_int(-whole)
+  proof offset_holds(fraction, log2_power, -whole, y.units() * logs.x, logs.two << 225)
+  u = fraction.mul(ln_2)
+  proof u_holds(y, logs, whole, fraction, ln_2, u)
+  proof big.bit_size_at_most(u.most(), places)
+  power = series.exp(u)
 
   // Every boundary is a whole number of an Estimate's units, so rounding the ends outward to those
   // units brings none inside. The ±1 is because an Estimate's range leaves out its ends.
   spare = places - estimate.places
+  low = power.low.sub_int(1).shr(spare)
+  high = power.high.shr(spare).add_int(1)
+  proof ends_are_outside(x, y, logs, u, power, whole, low.value(), high.value())
   Estimate {
-    low: power.low.sub_int(1).shr(spare).to_int() else panic("the power is scaled to about 1..2"),
-    high: power.high.shr(spare).add_int(1).to_int() else panic("the power is scaled to about 1..2"),
+    low: low.to_int() else panic("the power is scaled to about 1..2"),
+    high: high.to_int() else panic("the power is scaled to about 1..2"),
     exponent: whole,
   }
 }

@@ -1,5 +1,6 @@
 // Rounds a power of any size, and sets its flags.
 
+import /proofs/true_power { compare_power }
 import ./binary32 { fraction_bits, max_exponent, min_exponent }
 
 // IEEE 754's five rounding directions. The first two differ only in where they send a tie.
@@ -28,6 +29,17 @@ pub data Truncated {
   // This range goes well past both ends of the floats.
   exponent: Int where -200 <= it <= 200,
   is_boundary: Bool,
+}
+
+// These are the first 25 bits of x^y, where x and y count units of 2^-225.
+pub spec fn Truncated.is_of_power(self, x: Int, y: Int) -> Bool {
+  twos = 225 - 24 + @exponent
+  if @is_boundary {
+    compare_power(x, y, @significand << twos) == 0
+  } else {
+    compare_power(x, y, @significand << twos) > 0
+      and compare_power(x, y, (@significand + 1) << twos) < 0
+  }
 }
 
 // Rounds the number, or its negative.

@@ -29,13 +29,6 @@ spec fn is_square(s: Point, square: Interval) -> Bool {
     and 4 * square.most() <= square.one()
 }
 
-spec fn is_product(product: Interval, a: Interval, b: Interval) -> Bool {
-  product.places == a.places
-    and b.places == a.places
-    and is_floor(product.least(), a.least() * b.least(), a.one())
-    and is_ceiling(product.most(), a.most() * b.most(), a.one())
-}
-
 proof fn odd_sum_starts(s: Point, power: Interval, square: Interval) {
   require 3 * s.top <= s.bottom, power.places >= min_places, is_product(square, power, power)
   require is_floor(power.least(), s.top * power.one(), s.bottom)

@@ -38,3 +38,8 @@ pub spec fn is_power(x: Int, y: Int, number: Int) -> Bool {
         and compare_power(x, y, number - 1) > 0
         and compare_power(x, y, number + 1) < 0))
 }
+
+// x^y is from 2^-161 to 2^161, which goes well past both ends of the floats.
+pub spec fn is_moderate(x: Int, y: Int) -> Bool {
+  compare_power(x, y, 1 << (225 - 161)) >= 0 and compare_power(x, y, 1 << (225 + 161)) <= 0
+}

@@ -139,3 +139,35 @@ proof fn products_have_order(over: Int, under: Int, number: Int, n: Int, unit: I
   product_grows(1, 1, number.power(unit), under.power(n))
   ln_grows(min(left, right), max(left, right), grain)
 }
+
+// The logarithm of (digits / 2^places) * 2^exponent, as a count of 2^-225.
+pub proof fn ln_of_units(digits: Int, places: Int, exponent: Int, grain: Int) {
+  require digits >= 1, 0 <= places <= 225 + exponent, exponent <= 225, grain >= 1
+
+  spec number = digits << (225 - places + exponent)
+  spec sum = ln(digits, grain) - ln(1 << places, grain) + exponent * ln(2, grain)
+
+  claim number >= 1 and (ln(number, grain) - ln(one(), grain) - sum).abs() <= 1000
+
+  twos = 225 - places + exponent
+  product_grows(1, 1, digits, 1 << twos)
+  ln_of_product(digits, 1 << twos, grain)
+  ln_of_twos(twos, grain)
+  ln_of_twos(places, grain)
+  ln_of_twos(225, grain)
+}
+
+pub proof fn ln_of_twos(count: Int, grain: Int) {
+  require count >= 0, grain >= 1
+  claim 0 <= ln(1 << count, grain) - count * ln(2, grain) <= count
+
+  shift_is_power(count)
+  ln_of_power(2, count, grain)
+}
+
+pub proof fn product_is_bounded(a: Int, b: Int, most_a: Int, most_b: Int) {
+  require a.abs() <= most_a, b.abs() <= most_b
+  claim (a * b).abs() <= most_a * most_b
+
+  product_grows(a.abs(), b.abs(), most_a, most_b)
+}

@@ -1,0 +1,367 @@
+// Why a refined estimate has the true power in its range.
+
+part of refine
+
+// Values for ln 2 and ln x, in units of 1 / grain. They're inside the series' intervals, so every
+// later interval holds exactly what follows from them, and they're within the slack of the truth.
+spec data Logs { two: Int, x: Int }
+
+spec fn nearest_logs(x: Unpacked, ln_significand: Interval, ln_2: Interval) -> Logs {
+  two = nearest_in(ln_2, ln_of(2, 1, ln_2.places))
+  rest = nearest_in(ln_significand, ln_of(x.significand, 1 << 23, ln_2.places))
+  Logs { two, x: rest + x.exponent * two }
+}
+
+spec fn nearest_in(range: Interval, value: Int) -> Int {
+  opaque
+
+  spec place = last_place(range.places)
+
+  claim if range.least() <= range.most() {
+    range.least() * place <= result <= range.most() * place
+      and (not nearly_holds(range, value) or (result - value).abs() <= slack(range.places))
+  }
+
+  unit = last_place(range.places)
+  proof scaling_keeps_order(range.least(), range.most(), unit)
+  min(max(value, range.least() * unit), range.most() * unit)
+}
+
+spec fn are_accurate(logs: Logs, x: Unpacked, places: Int) -> Bool {
+  2 * logs.two >= grain(places)
+    and (logs.two - ln(2, grain(places))).abs() <= slack(places)
+    and (logs.x - ln_of(x.units(), 1 << 225, places)).abs() <= 200 * slack(places)
+}
+
+// What core/series.stet claims of ln(a / b).
+spec fn is_logarithm(range: Interval, a: Int, b: Int) -> Bool {
+  nearly_holds(range, ln_of(a, b, range.places))
+    and 0 <= range.least() <= range.most() <= range.least() + 16 * range.places
+}
+
+proof fn places_are_few(places: Int) {
+  require places >= 64
+  decreases places
+  claim places << 58 <= big.power(2, places)
+
+  if places > 64 { places_are_few(places - 1) } else { big.power_of_two_is_shift(64) }
+}
+
+// ln 2 is ln(3/2) + ln(4/3), so it's from 1/3 + 1/4 to 1/2 + 1/3.
+proof fn ln_2_is_bounded(ln_2: Interval) {
+  require ln_2.places >= 64, is_logarithm(ln_2, 2, 1)
+  claim 2 * ln_2.least() >= ln_2.one() and 8 * ln_2.most() <= 7 * ln_2.one()
+
+  (fine, place, one) = (grain(ln_2.places), last_place(ln_2.places), ln_2.one())
+  places_are_few(ln_2.places)
+  ln_slope(2, 3, fine)
+  ln_slope(3, 4, fine)
+  ln_of_ratio(4, 2, 2, 1, fine)
+  scaling_keeps_order(12 * ln_2.most() + 1, 7 * one, place)
+  scaling_keeps_order(6 * ln_2.least() - 1, 5 * one, place)
+}
+
+proof fn log2_x_holds(
+  x: Unpacked,
+  ln_significand: Interval,
+  ln_2: Interval,
+  quotient: Interval,
+  log2_x: Interval,
+) {
+  require ln_2.places >= 64, ln_significand.places == ln_2.places, 2 * ln_2.least() >= ln_2.one()
+  require is_logarithm(ln_2, 2, 1), is_logarithm(ln_significand, x.significand, 1 << 23)
+  require is_quotient(quotient, ln_significand, ln_2), is_offset(log2_x, quotient, x.exponent)
+
+  spec logs = nearest_logs(x, ln_significand, ln_2)
+
+  claim are_accurate(logs, x, ln_2.places)
+    and log2_x.holds(logs.x, logs.two)
+    and log2_x.most() - log2_x.least() <= 256 * ln_2.places
+
+  (fine, place, one) = (grain(ln_2.places), last_place(ln_2.places), ln_2.one())
+  rest = logs.x - x.exponent * logs.two
+  mul_monotonic(one, 2 * ln_2.least(), place)
+  true_power.ln_of_twos(0, fine)
+  prove are_accurate(logs, x, ln_2.places) by {
+    ln_of_units(x.significand, 23, x.exponent, fine)
+    product_is_bounded(x.exponent, logs.two - ln(2, fine), 149, slack(ln_2.places))
+  }
+
+  prove rest <= 2 * logs.two by {
+    ln_grows(x.significand, 1 << 24, fine)
+    ln_of_ratio(1 << 24, 1 << 23, 2, 1, fine)
+    mul_monotonic(1, one, place)
+  }
+
+  quotient_holds(quotient, ln_significand, rest, ln_2, logs.two)
+  offset_holds(log2_x, quotient, x.exponent, rest, logs.two)
+}
+
+proof fn offset_holds(sum: Interval, range: Interval, n: Int, top: Int, bottom: Int) {
+  require is_offset(sum, range, n), range.holds(top, bottom)
+  claim sum.holds(top + n * bottom, bottom)
+
+  scaling_keeps_order(sum.least(), range.least() + n * range.one(), bottom)
+  scaling_keeps_order(sum.most(), range.most() + n * range.one(), bottom)
+}
+
+proof fn quotient_holds(quotient: Interval, a: Interval, top: Int, b: Interval, bottom: Int) {
+  spec (one, place) = (quotient.one(), last_place(quotient.places))
+  spec width = 16 * quotient.places
+
+  require 0 <= a.least() <= a.most() <= a.least() + width,
+    a.least() * place <= top <= a.most() * place
+  require b.least() <= b.most() <= b.least() + width,
+    b.least() * place <= bottom <= b.most() * place
+  require one <= 2 * b.least(), top <= 2 * bottom
+  require is_quotient(quotient, a, b)
+
+  claim quotient.holds(top, bottom) and quotient.most() - quotient.least() <= 8 * width + 2
+
+  (low, high) = (quotient.least(), quotient.most())
+  product_grows(1, 1, b.least(), place)
+  mul_monotonic(0, a.least(), one)
+  mul_monotonic(0, a.most(), one)
+  scaling_keeps_order(0, low + 1, b.most())
+  scaling_keeps_order(0, high, b.least())
+  mul_monotonic(bottom, b.most() * place, low)
+  mul_monotonic(low * b.most(), a.least() * one, place)
+  mul_monotonic(a.least() * place, top, one)
+  mul_monotonic(b.least() * place, bottom, high)
+  mul_monotonic(a.most() * one, high * b.least(), place)
+  mul_monotonic(top, a.most() * place, one)
+
+  mul_monotonic(top, 2 * bottom, one)
+  scaling_keeps_order(low, 2 * one, bottom)
+  product_grows(low + 1, b.most() - b.least(), 3 * one, width)
+  mul_monotonic(a.most() - a.least(), width, one)
+  mul_monotonic(one, 2 * b.least(), width)
+  scaling_keeps_order(high - low - 2, 8 * width, b.least())
+}
+
+// The range holds y log2 x, and is narrow.
+spec fn is_log2_power(range: Interval, y: Degree, logs: Logs) -> Bool {
+  range.holds(y.units() * logs.x, logs.two << 225)
+    and 0 <= 16 * (range.most() - range.least()) <= range.one()
+}
+
+proof fn log2_power_holds(
+  y: Degree,
+  logs: Logs,
+  log2_x: Interval,
+  product: Interval,
+  scaled: Interval,
+) {
+  require log2_x.places >= 64, log2_x.holds(logs.x, logs.two)
+  require log2_x.most() - log2_x.least() <= 256 * log2_x.places
+
+  spec (n, twos) = (y.signed_significand(), y.size.exponent - fraction_bits)
+
+  require is_multiple(product, log2_x, n), is_scaled(scaled, product, twos)
+
+  claim is_log2_power(scaled, y, logs)
+
+  one = log2_x.one()
+  prove product.holds(n * logs.x, logs.two) by {
+    mul_monotonic(log2_x.least() * logs.two, logs.x * one, n.abs())
+    mul_monotonic(logs.x * one, log2_x.most() * logs.two, n.abs())
+    scaling_keeps_order(
+      product.least(),
+      n * if n < 0 { log2_x.most() } else { log2_x.least() },
+      logs.two,
+    )
+    scaling_keeps_order(
+      product.most(),
+      n * if n < 0 { log2_x.least() } else { log2_x.most() },
+      logs.two,
+    )
+  }
+
+  prove product.most() - product.least() <= log2_x.places << 32 by {
+    scaling_keeps_order(log2_x.least(), log2_x.most(), logs.two)
+    product_grows(log2_x.most() - log2_x.least(), n.abs(), 256 * log2_x.places, 1 << 24)
+  }
+
+  (up, down) = (big.power(2, twos), big.power(2, -twos))
+  prove y.units() * down == (n * up) << 225 by {
+    prove y.units() == n << (225 + twos)
+    big_power_is_shift(max(twos, 0))
+    big_power_is_shift(max(-twos, 0))
+    if twos >= 0 { shift_of_sum(225, twos) } else { shift_of_sum(225 + twos, -twos) }
+  }
+
+  big.power_of_two_is_monotonic(twos, 8)
+  big.power_of_two_is_shift(8)
+  places_are_few(log2_x.places)
+  scaled_holds(scaled, product, n, y.units(), logs, up, down)
+}
+
+proof fn scaled_holds(
+  scaled: Interval,
+  range: Interval,
+  n: Int,
+  y: Int,
+  logs: Logs,
+  up: Int,
+  down: Int,
+) {
+  require scaled.places == range.places, 1 <= up <= 256, down >= 1, y * down == (n * up) << 225
+  require range.holds(n * logs.x, logs.two)
+  require is_floor(scaled.least(), range.least() * up, down)
+  require is_ceiling(scaled.most(), range.most() * up, down)
+  claim scaled.holds(y * logs.x, logs.two << 225)
+  claim 0 <= scaled.most() - scaled.least() <= 256 * (range.most() - range.least()) + 2
+
+  (top, bottom, width) = (n * logs.x * range.one(), logs.two << 225, range.most() - range.least())
+  prove y * down * logs.x * range.one() == (top * up) << 225
+  mul_monotonic(range.least() * logs.two, top, up)
+  mul_monotonic(top, range.most() * logs.two, up)
+  mul_monotonic(scaled.least() * down, range.least() * up, logs.two)
+  mul_monotonic(range.most() * up, scaled.most() * down, logs.two)
+  scaling_keeps_order(scaled.least() * bottom, y * logs.x * range.one(), down)
+  scaling_keeps_order(scaled.most() * bottom, y * logs.x * range.one(), down)
+  scaling_keeps_order(scaled.least(), scaled.most(), bottom)
+  scaling_keeps_order(range.least(), range.most(), logs.two)
+  mul_monotonic(up, 256 * down, width)
+  scaling_keeps_order(scaled.most() - scaled.least() - 2, 256 * width, down)
+}
+
+proof fn big_power_is_shift(n: Int) {
+  require n >= 0
+  decreases n
+  claim big.power(2, n) == 1 << n
+
+  if n > 0 { big_power_is_shift(n - 1) }
+}
+
+// The logarithms tell which side of x^y the number digits * 2^(whole - 61) is on.
+proof fn logs_give_order(x: Unpacked, y: Degree, logs: Logs, digits: Int, whole: Int, places: Int) {
+  require are_accurate(logs, x, places), digits >= 1, -164 <= whole <= 200
+
+  spec number = digits << (164 + whole)
+  spec gap = y.units() * logs.x - ((ln_of(digits, 1 << 61, places) + whole * logs.two) << 225)
+
+  claim if gap > slack(places) << (225 + 41) { compare_power(x.units(), y.units(), number) > 0 }
+  claim if -gap > slack(places) << (225 + 41) { compare_power(x.units(), y.units(), number) < 0 }
+
+  fine = grain(places)
+  product_grows(1, 1, big.power(2, places), last_place(places))
+  shift_of_sum(202 + y.size.exponent, 31 - y.size.exponent)
+  mul_monotonic(1, 1 << (31 - y.size.exponent), 1 << (202 + y.size.exponent))
+  product_grows(y.size.significand, 1 << (202 + y.size.exponent), 1 << 24, 1 << 233)
+  ln_of_units(digits, 61, whole, fine)
+  product_is_bounded(whole, logs.two - ln(2, fine), 200, slack(places))
+  product_is_bounded(
+    y.units(),
+    logs.x - ln_of(x.units(), 1 << 225, places),
+    1 << 257,
+    200 * slack(places),
+  )
+  true_power.logarithms_give_order(x.units(), y.units(), number, fine)
+}
+
+proof fn whole_is_moderate(x: Unpacked, y: Degree, logs: Logs, range: Interval, whole: Int) {
+  require is_moderate(x.units(), y.units()), are_accurate(logs, x, range.places)
+  require is_log2_power(range, y, logs), is_floor(whole, range.least(), range.one())
+  claim -163 <= whole <= 162
+
+  (top, bottom, one) = (y.units() * logs.x, logs.two << 225, range.one())
+  logs_give_order(x, y, logs, 1 << 61, 161, range.places)
+  logs_give_order(x, y, logs, 1 << 61, -161, range.places)
+  mul_monotonic(1, one, last_place(range.places))
+  mul_monotonic(top, 162 * bottom, one)
+  mul_monotonic(-162 * bottom, top, one)
+  scaling_keeps_order(range.least(), 162 * one, bottom)
+  scaling_keeps_order(range.most(), -162 * one, bottom)
+  scaling_keeps_order(whole, 162, one)
+  scaling_keeps_order(whole + 1, -163, one)
+}
+
+proof fn u_holds(
+  y: Degree,
+  logs: Logs,
+  whole: Int,
+  fraction: Interval,
+  ln_2: Interval,
+  u: Interval,
+) {
+  spec (one, place) = (u.one(), last_place(u.places))
+  spec rest = y.units() * logs.x - ((whole * logs.two) << 225)
+
+  require is_product(u, fraction, ln_2), fraction.holds(rest, logs.two << 225)
+  require fraction.least() >= 0, 16 * fraction.most() <= 17 * one, u.places >= 64
+  require ln_2.least() >= 0, 8 * ln_2.most() <= 7 * one
+  require ln_2.least() * place <= logs.two <= ln_2.most() * place
+
+  claim (u.least() * place) << 225 <= rest <= (u.most() * place) << 225
+  claim 0 <= u.least() <= u.most() < one
+
+  product_grows(1, 1, one, place)
+  mul_monotonic(ln_2.least() * place, logs.two, one)
+  mul_monotonic(logs.two, ln_2.most() * place, one)
+  series.product_holds(u, fraction, rest, logs.two << 225, ln_2, logs.two, grain(u.places))
+  product_grows(1, 1, logs.two, one)
+  scaling_keeps_order((u.least() * place) << 225, rest, logs.two * one)
+  scaling_keeps_order((u.most() * place) << 225, rest, logs.two * one)
+
+  places_are_few(u.places)
+  scaling_keeps_order(fraction.least(), fraction.most(), logs.two)
+  scaling_keeps_order(ln_2.least(), ln_2.most(), place)
+  product_grows(16 * fraction.most(), 8 * ln_2.most(), 17 * one, 7 * one)
+  scaling_keeps_order(128 * (u.most() - 1), 119 * one, one)
+}
+
+proof fn ends_are_outside(
+  x: Unpacked,
+  y: Degree,
+  logs: Logs,
+  u: Interval,
+  power: Interval,
+  whole: Int,
+  low: Int,
+  high: Int,
+) {
+  spec (one, place, unit) = (u.one(), last_place(u.places), big.power(2, u.places - 61))
+  spec rest = y.units() * logs.x - ((whole * logs.two) << 225)
+
+  require u.places >= 64, are_accurate(logs, x, u.places), -164 <= whole <= 200
+  require (u.least() * place) << 225 <= rest <= (u.most() * place) << 225
+  require series.is_exponential(power, u), one <= power.least() <= power.most() <= 3 * one
+  require is_floor(low, power.least() - 1, unit), is_floor(high - 1, power.most(), unit)
+
+  claim 0 < low < high <= (3 << 61) + 1
+  claim compare_power(x.units(), y.units(), low << (164 + whole)) > 0
+  claim compare_power(x.units(), y.units(), high << (164 + whole)) < 0
+
+  fine = grain(u.places)
+  product_grows(1, 1, one, place)
+  big.exponents_add(2, u.places - 61, 61)
+  big.power_of_two_is_shift(61)
+  scaling_keeps_order(low + 1, 1 << 61, unit)
+  scaling_keeps_order(low, high, unit)
+  scaling_keeps_order(high - 1, 3 << 61, unit)
+  product_grows(1, 1, low, unit)
+
+  one_place_counts(power.least() - 1, u.places)
+  ln_grows(low * unit, power.least() - 1, fine)
+  ln_of_ratio(low * unit, one, low, 1 << 61, fine)
+  logs_give_order(x, y, logs, low, whole, u.places)
+
+  one_place_counts(power.most(), u.places)
+  ln_grows(power.most() + 1, high * unit, fine)
+  ln_of_ratio(high * unit, one, high, 1 << 61, fine)
+  logs_give_order(x, y, logs, high, whole, u.places)
+}
+
+// One more in the last place adds far more to a logarithm than all the slack.
+proof fn one_place_counts(n: Int, places: Int) {
+  require 1 <= n <= 3 * big.power(2, places)
+  claim 4 * (ln_of(n + 1, n, places) + 1) >= last_place(places)
+
+  (rise, one) = (ln_of(n + 1, n, places), big.power(2, places))
+  product_grows(1, 1, one, last_place(places))
+  ln_slope(n, n + 1, grain(places))
+  ln_grows(n, n + 1, grain(places))
+  mul_monotonic(n + 1, 4 * one, rise + 1)
+  scaling_keeps_order(4 * (rise + 1), last_place(places), one)
+}
