@@ -5,6 +5,7 @@
 
 part proved_steps
 
+import ./proofs/factors { twos_add, twos_divide }
 import ./core/estimate { Estimate }
 import ./core/negative
 import ./core/rough

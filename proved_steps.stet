@@ -244,27 +244,3 @@ proof fn quotient_stands_for(
     mul_monotonic(64 * (quotient / 64), quotient, scale)
   }
 }
-
-// How many times 2 divides n.
-spec fn twos_in(n: Int) -> Int {
-  decreases n
-  claim result >= 0
-
-  if n <= 0 or n % 2 == 1 { 0 } else { 1 + twos_in(n / 2) }
-}
-
-proof fn twos_divide(n: Int, count: Int) {
-  require n > 0, 0 <= count <= 54
-  decreases count
-  claim (n % (1 << count) == 0) == (twos_in(n) >= count)
-
-  if count > 0 and n % 2 == 0 { twos_divide(n / 2, count - 1) }
-}
-
-proof fn twos_add(a: Int, b: Int) {
-  require a > 0, b > 0
-  decreases a + b
-  claim twos_in(a * b) == twos_in(a) + twos_in(b)
-
-  if a % 2 == 0 { twos_add(a / 2, b) } else if b % 2 == 0 { twos_add(a, b / 2) }
-}

@@ -2,7 +2,7 @@
 //
 // A number here is a whole count of 2^-225. Every float is one, and so is every boundary.
 
-part true_power_steps
+part rational_powers, true_power_steps
 
 import ./logarithm { ln, ln_grows, ln_of_power, ln_of_product }
 

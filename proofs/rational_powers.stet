@@ -1,0 +1,148 @@
+// Lemmas for a y that's a short fraction, where x^y can be compared with a number directly.
+
+part of true_power
+
+pub spec fn order(a: Int, b: Int) -> Int {
+  if a < b { -1 } else if a == b { 0 } else { 1 }
+}
+
+// Compares (over / under)^n with (number / unit)^q.
+spec fn order_of_powers(over: Int, under: Int, n: Int, number: Int, unit: Int, q: Int) -> Int {
+  order(over.power(n) * unit.power(q), number.power(q) * under.power(n))
+}
+
+proof fn common_factor(over: Int, under: Int, n: Int, number: Int, unit: Int, q: Int, factor: Int) {
+  require over >= 1, under >= 1, n >= 0, number >= 0, unit >= 1, q >= 0, factor >= 1
+  claim order_of_powers(over, under, n * factor, number, unit, q * factor)
+    == order_of_powers(over, under, n, number, unit, q)
+
+  (left, right) = (over.power(n) * unit.power(q), number.power(q) * under.power(n))
+  power_of_power(over, n, factor)
+  power_of_power(under, n, factor)
+  power_of_power(number, q, factor)
+  power_of_power(unit, q, factor)
+  power_of_product(over.power(n), unit.power(q), factor)
+  power_of_product(number.power(q), under.power(n), factor)
+  power_grows_with_base(0, number, q)
+  mul_nonnegative(over.power(n), unit.power(q))
+  mul_nonnegative(number.power(q), under.power(n))
+  if left < right { powers_keep_order(left, right, factor) }
+  if right < left { powers_keep_order(right, left, factor) }
+}
+
+// If y is ±n / q, the qth powers are enough to compare.
+proof fn compare_by_fraction(x: Int, y: Int, n: Int, q: Int, number: Int, unit: Int) {
+  require x >= 1, n >= 0, q >= 1, number >= 0, unit >= 1, y.abs() * q == n * unit
+
+  spec over = if y >= 0 { x } else { unit }
+  spec under = if y >= 0 { unit } else { x }
+
+  claim compare_root(x, y, number, unit) == order_of_powers(over, under, n, number, unit, q)
+
+  unfold compare_root(x, y, number, unit)
+  common_factor(over, under, y.abs(), number, unit, unit, q)
+  common_factor(over, under, n, number, unit, q, unit)
+}
+
+// The same for x = base * 2^twos and number = digits * 2^scale, with the twos gathered.
+pub proof fn compare_by_digits(
+  base: Int,
+  twos: Int,
+  y: Int,
+  n: Int,
+  q: Int,
+  digits: Int,
+  scale: Int,
+) {
+  require base >= 1, twos >= -225, digits >= 0, scale >= -225
+  require n >= 0, q >= 1, y.abs() * q == n * one()
+
+  spec found = compare_power(base << (225 + twos), y, digits << (225 + scale))
+  spec (x_twos, number_twos) = ((225 + twos) * n, (225 + scale) * q)
+
+  claim x_twos >= 0
+    and number_twos >= 0
+    and found
+      == if y >= 0 {
+        order(base.power(n) << (x_twos + 225 * q), digits.power(q) << (number_twos + 225 * n))
+      } else {
+        order(1 << (225 * (n + q)), (digits.power(q) * base.power(n)) << (number_twos + x_twos))
+      }
+
+  (x, number) = (base << (225 + twos), digits << (225 + scale))
+  product_grows(1, 1, base, 1 << (225 + twos))
+  mul_nonnegative(digits, 1 << (225 + scale))
+  unfold compare_power(x, y, number)
+  compare_by_fraction(x, y, n, q, number, one())
+  power_of_shift(base, 225 + twos, n)
+  power_of_shift(digits, 225 + scale, q)
+  power_of_shift(1, 225, n)
+  power_of_shift(1, 225, q)
+  shift_of_sum(x_twos, 225 * q)
+  shift_of_sum(number_twos, 225 * n)
+  shift_of_sum(225 * n, 225 * q)
+  shift_of_sum(number_twos, x_twos)
+  prove one().power(n) == 1 << (225 * n) and one().power(q) == 1 << (225 * q) by {
+    power_of_one(n)
+    power_of_one(q)
+  }
+
+  prove x.power(n) * one().power(q) == base.power(n) << (x_twos + 225 * q)
+  prove number.power(q) * one().power(n) == digits.power(q) << (number_twos + 225 * n)
+  prove one().power(n) * one().power(q) == 1 << (225 * (n + q))
+  prove number.power(q) * x.power(n) == (digits.power(q) * base.power(n)) << (number_twos + x_twos)
+}
+
+proof fn power_of_shift(base: Int, twos: Int, n: Int) {
+  require twos >= 0, n >= 0
+  claim twos * n >= 0 and (base << twos).power(n) == base.power(n) << (twos * n)
+
+  mul_nonnegative(twos, n)
+  power_of_product(base, 1 << twos, n)
+  shift_is_power(twos)
+  shift_is_power(twos * n)
+  power_of_power(2, twos, n)
+}
+
+// x^y is root^(2y).
+pub proof fn power_of_root(x: Int, root: Int, y: Int, number: Int) {
+  require x >= 1, root >= 1, root * root == x * one()
+  claim compare_power(x, y, number) == compare_power(root, 2 * y, number)
+
+  unfold compare_power(x, y, number)
+  unfold compare_power(root, 2 * y, number)
+  same_by_root(x, root, y, number, one())
+}
+
+proof fn same_by_root(x: Int, root: Int, y: Int, number: Int, unit: Int) {
+  require x >= 1, root >= 1, unit >= 1, root * root == x * unit
+  claim compare_root(x, y, number, unit) == compare_root(root, 2 * y, number, unit)
+
+  unfold compare_root(x, y, number, unit)
+  unfold compare_root(root, 2 * y, number, unit)
+  n = y.abs()
+  power_of_sum(root, n, n)
+  power_of_sum(unit, n, n)
+  power_of_product(root, root, n)
+  power_of_product(x, unit, n)
+  prove root.power(2 * n) == x.power(n) * unit.power(n)
+  (over, under) = if y >= 0 { (x.power(n), unit.power(n)) } else { (unit.power(n), x.power(n)) }
+  scaling_keeps_order(over * unit.power(unit), number.power(unit) * under, unit.power(n))
+}
+
+// Taking the same twos from both sides keeps their order.
+pub proof fn shifts_cancel(a: Int, a_twos: Int, b: Int, b_twos: Int, common: Int) {
+  require 0 <= common <= a_twos, common <= b_twos
+  claim order(a << a_twos, b << b_twos) == order(a << (a_twos - common), b << (b_twos - common))
+
+  shift_of_sum(a_twos - common, common)
+  shift_of_sum(b_twos - common, common)
+  scaling_keeps_order(a << (a_twos - common), b << (b_twos - common), 1 << common)
+}
+
+pub proof fn power_of_one(n: Int) {
+  decreases n
+  claim Int(1).power(n) == 1
+
+  if n > 0 { power_of_one(n - 1) }
+}
