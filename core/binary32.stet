@@ -42,7 +42,13 @@ pub inline fn unpack(magnitude: u32) -> Unpacked {
 
 // Returns `(odd, twos)`, where the number is odd * 2^twos.
 pub inline fn Unpacked.factor_twos(self) -> (Int, Int) {
+  claim 0 < result.0 < 1 << 24 and result.0 % 2 == 1
+  claim @exponent - fraction_bits <= result.1 <= @exponent
+  claim result.0 << (result.1 - @exponent + fraction_bits) == @significand
+  claim result.0 << (225 + result.1) == @units()
+
   zeros = @significand.trailing_zeros()
+  proof shift_of_sum(zeros, 225 - fraction_bits + @exponent)
   (@significand >> zeros, @exponent - fraction_bits + zeros)
 }
 
