@@ -384,6 +384,21 @@ pub proof fn term_is_floor(s: Point, n: Int, divisor: Int) {
   product_grows(1, 1, s.bottom.power(n), divisor)
 }
 
+pub proof fn term_is_small(s: Point, n: Int) {
+  require 3 * s.top <= s.bottom, n >= 1
+  claim s.term(n, n) * Int(3).power(n) <= s.grain
+
+  (term, under) = (s.term(n, n), s.bottom.power(n))
+  term_is_floor(s, n, n)
+  power_of_product(3, s.top, n)
+  power_grows_with_base(3 * s.top, s.bottom, n)
+  mul_nonnegative(term, under)
+  mul_monotonic(1, n, term * under)
+  mul_monotonic(term * under, s.grain * s.top.power(n), Int(3).power(n))
+  mul_monotonic(Int(3).power(n) * s.top.power(n), under, s.grain)
+  scaling_keeps_order(term * Int(3).power(n), s.grain, under)
+}
+
 // A later term is an earlier one times some more of the point, but for their rounding.
 proof fn later_term(s: Point, n: Int, divisor: Int, more: Int, factor: Int) {
   require n >= 0, more >= 0, divisor >= 1, factor >= 1
