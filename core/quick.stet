@@ -1,6 +1,11 @@
 // The fast path: x^y as 2^(y log2 x), from three table entries and two short series.
 // "Qn" means an integer that counts units of 2^-n.
 
+part quick_steps
+
+import /proofs/base_two { exp2_polynomial, is_over_one, log2_of, series_log2, true_log2 }
+import /proofs/logarithm { ln_of_ratio, ln_slope }
+import /proofs/true_power { compare_power, is_moderate, product_is_bounded }
 import ./binary32 { Degree, Unpacked, fraction_bits }
 import ./estimate { Estimate }
 import ./rounding { Truncated }
@@ -69,15 +74,24 @@ inline fn leading_word(wide: i128, places: Int) -> (Int, Int) {
 // Near x = 1, the exponent and the table cancel exactly. Elsewhere, |log2 x| is at least
 // 0.99 |log2(1 - z)|. So the relative error holds however small log2 x is, as a large y needs.
 pub inline fn log2(x: Unpacked) -> i128 {
+  claim never panics
+  claim is_close_log2(result, x)
+
   half_step = 1 << (fraction_bits - step_bits - 1)
   row = ((x.significand + half_step) >> (fraction_bits - step_bits)) - steps
 
+  proof shortfall_is_small(x, row)
+
   // Q23 times Q31 is Q54, and z is in Q64.
   z = Shortfall((1 << 54) - x.significand * tables.reciprocals[row]) * (1 << 10)
+  proof slope_fits(z)
   square = mul_high(z, z)
   slope = cubic(tables.log2_terms, z)
     + mul_high(mul_high(square, square), linear(tables.log2_terms[4..], z))
+  prove slope == log2_slope(z) by { unfold log2_slope(z) }
+  proof product_is_bounded(z, slope, 1 << 55, 1 << 63)
   excess = (i128(z) * slope) >> 32
+  proof log2_is_close(x, row, z)
   i128(x.exponent) * (1 << 94) + tables.logarithms[row] - excess
 }
 
