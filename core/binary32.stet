@@ -66,3 +66,11 @@ pub inline fn Degree.signed_significand(self) -> Int {
   // An `if` would be a branch, and often a hard one to predict.
   @size.significand * (1 - 2 * Int(@is_negative))
 }
+
+pub proof fn degree_is_bounded(y: Degree) {
+  claim y.size.units() <= 1 << (225 + degree_bits)
+
+  shift_of_sum(202 + y.size.exponent, 31 - y.size.exponent)
+  mul_monotonic(1, 1 << (31 - y.size.exponent), 1 << (202 + y.size.exponent))
+  product_grows(y.size.significand, 1 << (202 + y.size.exponent), 1 << 24, 1 << 233)
+}

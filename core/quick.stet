@@ -32,38 +32,55 @@ const max_logarithm = 160 << log_places
 pub inline fn truncated_power(x: Unpacked, y: Degree) -> Truncated? {
   proved require x.significand != 1 << fraction_bits or x.exponent != 0
   claim never allocates
+  claim never panics
+  claim if result is some(power) { power.stands_for_power(x.units(), y.units()) }
+  claim if result is none { is_moderate(x.units(), y.units()) }
 
   t = log2_power(x, y)
+  proof size_is_known(x, y, t)
   if t > max_logarithm { return huge }
   if t < -max_logarithm { return tiny }
 
   // A tiny y brings the power nearer to 1 than any estimate could tell, but the sign of its
   // logarithm is always right, and the next boundary is at least 2^-25 away.
   if t.abs() < 1 << (log_places - 26) {
+    proof power_is_next_to_one(x, y, t)
     return if t < 0 { just_under_one } else { just_over_one }
   }
 
-  exp2(t).settle()
+  range = exp2(t)
+  proof range_has_power(x, y, t, range)
+  range.settle()
 }
 
 // Returns y log2 x in Q53. It's off by at most 2^-56 of itself, plus one unit, except that for a
 // value past ±256 it may return any other that's past the same end.
 inline fn log2_power(x: Unpacked, y: Degree) -> Int {
+  claim never panics
+  claim if is_over_one(x) or x.exponent < 0 { is_close_log2_power(result, x, y) }
+
   // Each factor is scaled to fill a word, so the size of the product is from 2^60 to 2^62.
-  (log2_x, x_places) = leading_word(log2(x), 94)
+  wide = log2(x)
+  (log2_x, x_places) = leading_word(wide, 94)
   y_places = 62 - y.size.exponent
   product = mul_high(log2_x, y.signed_significand() * (1 << (62 - fraction_bits)))
 
   // A shift of 63 leaves only the sign, as any longer one would.
   shift = x_places + y_places - 64 - log_places
+  proof if is_over_one(x) or x.exponent < 0 { product_is_close(x, y, wide, log2_x, 94 - x_places) }
   if shift < 0 { product.sign() * (256 << log_places) } else { product >> min(shift, 63) }
 }
 
 // Returns the sign and first 63 significant bits of a number that's too large for one word, and how
 // many binary places that leaves. It loses at most 2^-62 of the number.
 inline fn leading_word(wide: i128, places: Int) -> (Int, Int) {
+  require 0 <= places <= 128
+  claim never panics
+  claim is_leading_word(result.0, wide, places - result.1)
+
   high = Int(wide >> 64)
   spare = (high ^ (high >> 63)).leading_zeros() - 1
+  proof spare_bits_fill(wide, high, spare)
   ((high <<% spare) | Int((u64.wrap(wide) >> 1) >> (63 - spare)), places - 64 + spare)
 }
 
@@ -98,6 +115,9 @@ pub inline fn log2(x: Unpacked) -> i128 {
 // Estimates the power whose logarithm `log2_power` gave as t.
 // It's 2^whole * powers[row] * 2^r, with |r| <= 2^-9.
 inline fn exp2(t: Logarithm) -> Estimate {
+  claim never panics
+  claim is_around(result, t)
+
   step = 1 << (log_places - step_bits)
   whole = t >> log_places
   row = (t >> (log_places - step_bits)) & (steps - 1)
@@ -105,6 +125,7 @@ inline fn exp2(t: Logarithm) -> Estimate {
 
   // Q61 times Q62 leaves Q59 in the high word.
   start = tables.powers[row]
+  proof middle_is_close(row, r)
   middle = start + 4 * mul_high(mul_high(start, r), cubic(tables.exp2_terms, r))
 
   // In units of the middle, which is at most about 2^62, the errors are less than:
@@ -113,6 +134,7 @@ inline fn exp2(t: Logarithm) -> Estimate {
   //   355                 for t's last unit, 2^-53 ln 2
   //   45 (|whole| + 1)    for t's relative error, 2^-56 |t| ln 2
   error = 640 + 64 * whole.abs()
+  proof error_is_enough(t, whole, row, r, middle)
   Estimate { low: middle - error, high: middle + error, exponent: whole }
 }
 

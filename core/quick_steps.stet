@@ -189,3 +189,306 @@ proof fn log2_is_close(x: Unpacked, row: Int, z: Int) {
   base_two.log2_is_not_small(x)
   if m == 1 << 23 and x.exponent == 0 { prove row == 0 and z == 0 and excess == 0 }
 }
+
+// t is y log2 x in Q53, as the comment on `log2_power` says. The truth here is in Q625.
+spec fn is_close_log2_power(t: Int, x: Unpacked, y: Degree) -> Bool {
+  truth = y.units() * true_log2(x)
+  (t < 0) == (truth < 0)
+    and ((((t << 572) - truth).abs() - (1 << 572)) << 62 <= 56 * truth.abs()
+      or (t.abs() == 256 << 53 and truth.abs() >= 255 << 625))
+}
+
+spec fn is_leading_word(word: Int, wide: Int, dropped: Int) -> Bool {
+  1 <= dropped <= 64
+    and word << dropped <= wide < (word + 1) << dropped
+    and (word.abs() >= 1 << 62 or wide.abs() < 1 << 65)
+    and word.abs() <= 1 << 63
+}
+
+proof fn spare_bits_fill(wide: i128, high: Int, spare: Int) {
+  require high == wide >> 64, spare == (high ^ (high >> 63)).leading_zeros() - 1
+  claim 0 <= spare <= 63
+  claim is_leading_word(
+    (high <<% spare) | Int((u64.wrap(wide) >> 1) >> (63 - spare)),
+    wide,
+    64 - spare,
+  )
+
+  low = u64.wrap(wide)
+  prove wide == (high << 64) + low
+  spare_bits_are_signs(high, spare)
+  words_join(high, low, spare)
+}
+
+proof fn spare_bits_are_signs(high: Int, spare: Int) {
+  require spare == (high ^ (high >> 63)).leading_zeros() - 1
+  claim 0 <= spare <= 63 and -(1 << (63 - spare)) <= high < 1 << (63 - spare)
+  claim spare == 63 or high >= 1 << (62 - spare) or high < -(1 << (62 - spare))
+
+  prove high ^ (high >> 63) == if high < 0 { -high - 1 } else { high } by bits
+  prove 0 <= spare <= 63
+
+  cases spare
+}
+
+proof fn words_join(high: Int, low: u64, spare: Int) {
+  require 0 <= spare <= 63, -(1 << (63 - spare)) <= high < 1 << (63 - spare)
+  require spare == 63 or high >= 1 << (62 - spare) or high < -(1 << (62 - spare))
+
+  spec word = (high <<% spare) | Int((low >> 1) >> (63 - spare))
+
+  claim is_leading_word(word, (high << 64) + low, 64 - spare)
+
+  prove word == (high <<% spare) + Int((low >> 1) >> (63 - spare)) by bits
+  prove high <<% spare == high << spare by { cases spare }
+  cases spare
+}
+
+proof fn product_is_close(x: Unpacked, y: Degree, wide: i128, word: Int, dropped: Int) {
+  require is_over_one(x) or x.exponent < 0, is_close_log2(wide, x)
+  require is_leading_word(word, wide, dropped)
+
+  spec product = (word * y.signed_significand() * (1 << 39)) >> 64
+  spec shift = 39 - dropped - y.size.exponent
+
+  claim is_close_log2_power(
+    if shift < 0 { product.sign() * (256 << 53) } else { product >> min(shift, 63) },
+    x,
+    y,
+  )
+
+  base_two.log2_is_not_small(x)
+  (n, truth) = (y.signed_significand(), true_log2(x))
+  factors_are_close(word, dropped, wide, truth, n)
+  scale = 1 << (202 + y.size.exponent)
+  shift_of_sum(dropped + 331, 202 + y.size.exponent)
+  prove y.units() == n * scale
+  scaling_keeps_order(y.units(), n * scale, truth.abs())
+  scaling_keeps_closeness(product << (dropped + 331), n * truth, scale)
+  prove product.abs() <= 1 << 62 by { product_is_bounded(word, n, 1 << 63, 1 << 24) }
+  shift_is_close(product, shift, y.units() * truth)
+}
+
+// The two numbers agree to within 55 * 2^-62.
+spec fn is_close(found: Int, truth: Int) -> Bool { (found - truth).abs() << 62 <= 55 * truth.abs() }
+
+proof fn scaling_keeps_closeness(found: Int, truth: Int, scale: Int) {
+  require is_close(found, truth), scale >= 0
+  claim is_close(found * scale, truth * scale)
+
+  mul_monotonic((found - truth).abs() << 62, 55 * truth.abs(), scale)
+  mul_nonnegative(truth.abs(), scale)
+  mul_nonnegative((found - truth).abs(), scale)
+}
+
+proof fn factors_are_close(word: Int, dropped: Int, wide: Int, truth: Int, n: Int) {
+  require is_leading_word(word, wide, dropped), word.abs() >= 1 << 62, 1 << 23 <= n.abs()
+  require ((wide << 306) - truth).abs() << 58 <= 3 * truth.abs()
+
+  spec product = (word * n * (1 << 39)) >> 64
+
+  claim product.abs() >= 1 << 60 and is_close(product << (dropped + 331), n * truth)
+
+  unit = 1 << dropped
+  shift_of_sum(dropped, 331)
+  product_grows(1 << 62, 1 << 23, word.abs(), n.abs())
+  mul_monotonic(1 << 62, word.abs(), unit)
+  prove (((word * unit) << 306) - truth).abs() << 62 <= 50 * truth.abs()
+  prove (5 * truth.abs()) >= (4 * unit) << 368
+  mul_monotonic((((word * unit) << 306) - truth).abs() << 62, 50 * truth.abs(), n.abs())
+  product_is_bounded(
+    n,
+    ((word * unit) << 306) - truth,
+    n.abs(),
+    (((word * unit) << 306) - truth).abs(),
+  )
+  prove (n * truth).abs() == n.abs() * truth.abs() by { mul_nonnegative(n.abs(), truth.abs()) }
+  mul_monotonic(1 << 23, n.abs(), truth.abs())
+  product_is_bounded(word * n - (product << 25), unit, 1 << 25, unit)
+}
+
+proof fn shift_is_close(product: Int, shift: Int, truth: Int) {
+  require 1 << 60 <= product.abs() <= 1 << 62,
+    shift <= 572,
+    is_close(product << (572 - shift), truth)
+
+  spec t = if shift < 0 { product.sign() * (256 << 53) } else { product >> min(shift, 63) }
+
+  claim (t < 0) == (truth < 0)
+  claim if shift < 0 {
+    truth.abs() >= 255 << 625
+  } else {
+    (((t << 572) - truth).abs() - (1 << 572)) << 62 <= 56 * truth.abs()
+  }
+
+  scale = 1 << (572 - shift)
+  mul_monotonic(1 << 60, product.abs(), scale)
+  if shift < 0 {
+    shift_of_sum(573, -1 - shift)
+  } else if shift <= 63 {
+    shift_of_sum(shift, 572 - shift)
+    mul_monotonic(t << shift, product, scale)
+    mul_monotonic(product, (t + 1) << shift, scale)
+  } else {
+    shift_of_sum(shift - 64, 572 - shift)
+    mul_monotonic(1, 1 << (shift - 64), scale)
+    mul_monotonic(product.abs(), 1 << 62, scale)
+  }
+}
+
+// Compares x^y with (digits / 2^places) * 2^exponent, when the logarithm of that number is further
+// from t than t can be from the truth.
+proof fn t_gives_order(x: Unpacked, y: Degree, t: Int, digits: Int, places: Int, exponent: Int) {
+  require is_close_log2_power(t, x, y), digits >= 1, 0 <= places <= 225 + exponent, exponent <= 225
+
+  spec found = compare_power(x.units(), y.units(), digits << (225 - places + exponent))
+  spec logarithm = log2_of(digits, 1 << places) + (exponent << 400)
+
+  require logarithm.abs() <= 200 << 400
+
+  claim if logarithm <= (t << 347) - margin(t) { found > 0 }
+  claim if logarithm >= (t << 347) + margin(t) { found < 0 }
+
+  binary32.degree_is_bounded(y)
+  base_two.log2_gives_order(x, y.units(), digits, places, exponent)
+}
+
+// More than t's error, in Q400.
+spec fn margin(t: Int) -> Int { (1 << 347) + (1 << 330) + ((60 * t.abs()) << 285) }
+
+proof fn size_is_known(x: Unpacked, y: Degree, t: Int) {
+  require is_close_log2_power(t, x, y)
+  claim if t > max_logarithm { huge.stands_for_power(x.units(), y.units()) }
+  claim if t < -max_logarithm { tiny.stands_for_power(x.units(), y.units()) }
+  claim if t.abs() <= max_logarithm { is_moderate(x.units(), y.units()) }
+
+  t_gives_order(x, y, t, 1, 0, 128)
+  t_gives_order(x, y, t, 1, 0, -150)
+  t_gives_order(x, y, t, 1, 0, 161)
+  t_gives_order(x, y, t, 1, 0, -161)
+}
+
+proof fn power_is_next_to_one(x: Unpacked, y: Degree, t: Int) {
+  require is_over_one(x) or x.exponent < 0, is_close_log2_power(t, x, y), t.abs() < 1 << 27
+  claim if t < 0 { just_under_one.is_of_power(x.units(), y.units()) }
+  claim if t >= 0 { just_over_one.is_of_power(x.units(), y.units()) }
+
+  base_two.log2_is_not_small(x)
+  base_two.side_of_one(x, y)
+  product_grows(1, 1, y.size.units(), true_log2(x).abs())
+  prove (t < 0) == (is_over_one(x) == y.is_negative)
+  ln_slope(1 << 24, (1 << 24) + 1, base_two.grain())
+  t_gives_order(x, y, t, (1 << 24) + 1, 24, 0)
+  prove compare_power(x.units(), y.units(), ((1 << 24) + 1) << 201) < 0
+  ln_slope((1 << 25) - 1, 1 << 25, base_two.grain())
+  t_gives_order(x, y, t, (1 << 25) - 1, 25, 0)
+  prove compare_power(x.units(), y.units(), ((1 << 25) - 1) << 200) > 0
+}
+
+// The logarithms of the range's ends are further from t than its error.
+spec fn is_around(range: Estimate, t: Int) -> Bool {
+  below = log2_of(range.low, 1 << 61) + (range.exponent << 400)
+  above = log2_of(range.high, 1 << 61) + (range.exponent << 400)
+  range.exponent.abs() <= 160
+    and 1 << 60 <= range.low
+    and range.high <= 1 << 63
+    and below <= (t << 347) - margin(t)
+    and above >= (t << 347) + margin(t)
+}
+
+proof fn range_has_power(x: Unpacked, y: Degree, t: Int, range: Estimate) {
+  require is_close_log2_power(t, x, y), is_around(range, t)
+  claim range.encloses_power(x.units(), y.units())
+  claim if range.settle() is some(power) { power.is_of_power(x.units(), y.units()) }
+
+  ln_slope(1 << 61, range.low, base_two.grain())
+  ln_slope(1 << 61, range.high, base_two.grain())
+  scaling_keeps_order(log2_of(range.low, 1 << 61) + 1, -(2 << 400), range.low)
+  scaling_keeps_order(log2_of(range.high, 1 << 61) + 1, -(2 << 400), range.high)
+  t_gives_order(x, y, t, range.low, 61, range.exponent)
+  t_gives_order(x, y, t, range.high, 61, range.exponent)
+  estimate.settles_to_power(range, x, y)
+}
+
+spec fn row_power(row: Int) -> Int {
+  require 0 <= row < steps
+
+  tables.powers[row]
+}
+
+spec fn is_sound_power(row: Int) -> Bool {
+  opaque
+
+  require 0 <= row < steps
+
+  base_two.is_exp2_of_step(row_power(row), 2 * row + 1)
+}
+
+proof fn powers_are_sound() {
+  claim every row in 0..steps { is_sound_power(row) }
+}
+
+spec fn exp2_slope(r: Int) -> Int {
+  terms = tables.exp2_terms
+  four_terms(terms[0], terms[1], terms[2], terms[3], r)
+}
+
+spec fn exp2_middle(start: Int, r: Int) -> Int {
+  start + 4 * ((((start * r) >> 64) * exp2_slope(r)) >> 64)
+}
+
+proof fn middle_is_close(row: Int, r: Int) {
+  require 0 <= row < steps, r.abs() <= 1 << 55
+
+  spec (start, terms) = (row_power(row), tables.exp2_terms)
+  spec power = (start * exp2_polynomial(r)) >> 484
+
+  claim base_two.is_exp2_of_step(start, 2 * row + 1)
+  claim ((((r * r) >> 64) * pair(terms[2], terms[3], r)) >> 64).abs() <= 1 << 45
+  claim (exp2_middle(start, r) - power).abs() <= 185 and 3 << 59 <= power <= 2051 << 51
+
+  powers_are_sound()
+  prove is_sound_power(row)
+  unfold is_sound_power(row)
+  slope = exp2_slope(r)
+  squares_are_close(r)
+  pair_is_close((r * r) >> 64, (r * r) << 128, terms[2], terms[3], r)
+  exp2_slope_is_close(r)
+  product_is_bounded(
+    start,
+    (1 << 484) + ((r * slope) << 358) - exp2_polynomial(r),
+    1 << 62,
+    176 << 422,
+  )
+  product_is_bounded(start * r - (((start * r) >> 64) << 64), slope, 1 << 64, 1 << 62)
+  product_is_bounded(start, exp2_polynomial(r) - (1 << 484), 1 << 62, 23 << 470)
+}
+
+// Of the 176 units here, 175 are for the terms that the series leaves out.
+proof fn exp2_slope_is_close(r: Int) {
+  require r.abs() <= 1 << 55
+  claim ((1 << 484) + ((r * exp2_slope(r)) << 358) - exp2_polynomial(r)).abs() <= 176 << 422
+  claim exp2_slope(r).abs() <= 1 << 62 and (exp2_polynomial(r) - (1 << 484)).abs() <= 23 << 470
+
+  terms = tables.exp2_terms
+  exact =
+    (terms[0] << 192) + ((terms[1] * r) << 128) + ((terms[2] * r * r) << 64) + terms[3] * r * r * r
+  four_terms_are_close(terms[0], terms[1], terms[2], terms[3], r)
+  product_is_bounded(r, (exp2_slope(r) << 192) - exact, 1 << 55, 5 << 191)
+  base_two.powers_are_bounded(r, 1 << 55)
+}
+
+proof fn error_is_enough(t: Logarithm, whole: Int, row: Int, r: Int, middle: Int) {
+  require 0 <= row < steps, r.abs() <= 1 << 55, t << 11 == (whole << 64) + ((2 * row + 1) << 55) + r
+  require middle == exp2_middle(row_power(row), r)
+
+  spec error = 640 + 64 * whole.abs()
+
+  claim 1 << 60 <= middle - error and middle + error < 1 << 63
+  claim log2_of(middle - error, 1 << 61) + (whole << 400) <= (t << 347) - margin(t)
+  claim log2_of(middle + error, 1 << 61) + (whole << 400) >= (t << 347) + margin(t)
+
+  middle_is_close(row, r)
+  base_two.exp2_gives_order(row_power(row), 2 * row + 1, r, middle - error)
+  base_two.exp2_gives_order(row_power(row), 2 * row + 1, r, middle + error)
+}

@@ -246,9 +246,7 @@ proof fn logs_give_order(x: Unpacked, y: Degree, logs: Logs, digits: Int, whole:
 
   fine = grain(places)
   product_grows(1, 1, big.power(2, places), last_place(places))
-  shift_of_sum(202 + y.size.exponent, 31 - y.size.exponent)
-  mul_monotonic(1, 1 << (31 - y.size.exponent), 1 << (202 + y.size.exponent))
-  product_grows(y.size.significand, 1 << (202 + y.size.exponent), 1 << 24, 1 << 233)
+  binary32.degree_is_bounded(y)
   ln_of_units(digits, 61, whole, fine)
   product_is_bounded(whole, logs.two - ln(2, fine), 200, slack(places))
   product_is_bounded(

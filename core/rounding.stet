@@ -42,6 +42,13 @@ pub spec fn Truncated.is_of_power(self, x: Int, y: Int) -> Bool {
   }
 }
 
+// This number rounds as x^y does. It has its first 25 bits, or both are past one end of the floats.
+pub spec fn Truncated.stands_for_power(self, x: Int, y: Int) -> Bool {
+  @is_of_power(x, y)
+    or (@exponent >= 128 and compare_power(x, y, 1 << (225 + 128)) > 0)
+    or (@exponent < -150 and compare_power(x, y, 1 << (225 - 150)) < 0)
+}
+
 // Rounds the number, or its negative.
 pub inline fn Truncated.round(self, is_negative: Bool, rounding: Rounding) -> Rounded {
   claim never panics
