@@ -105,14 +105,18 @@ pub proof fn side_of_one(x: Unpacked, y: Degree) {
 
 // Seven terms of the series for ln(1 + z), times 420. z is in Q100, and the sum in Q700.
 pub spec fn ln_polynomial(z: Int) -> Int {
-  (cube, sixth) = (z * z * z, z * z * z * z * z * z)
-  ((420 * z) << 600)
-    - ((210 * z * z) << 500)
-    + ((140 * cube) << 400)
-    - ((105 * cube * z) << 300)
-    + ((84 * cube * z * z) << 200)
-    - ((70 * sixth) << 100)
-    + 60 * sixth * z
+  (six_ln_terms(z) << 100) + 60 * z * z * z * z * z * z * z
+}
+
+// The first six of those, in Q600.
+pub spec fn six_ln_terms(z: Int) -> Int {
+  cube = z * z * z
+  ((420 * z) << 500)
+    - ((210 * z * z) << 400)
+    + ((140 * cube) << 300)
+    - ((105 * cube * z) << 200)
+    + ((84 * cube * z * z) << 100)
+    - 70 * cube * cube
 }
 
 // For a z up to 2^-9 in size, that gives log2(1 + z) to within 2^-62 |z|.

@@ -2,7 +2,6 @@
 // table. A fitted polynomial's error has large terms that nearly cancel, so the bound rewrites it
 // as a sum of Chebyshev polynomials, none of which is over 1 in size.
 
-import ./base_two { powers_are_bounded }
 import ./true_power { product_is_bounded }
 
 pub spec data Polynomial {
@@ -13,20 +12,18 @@ pub spec data Polynomial {
   c4: Int = 0,
   c5: Int = 0,
   c6: Int = 0,
-  c7: Int = 0,
 }
 
-// The value times 2^224, for a w that counts units of 2^-32.
+// The value times 2^192, for a w that counts units of 2^-32.
 pub spec fn Polynomial.at(self, w: Int) -> Int {
   cube = w * w * w
-  (@c0 << 224)
-    + ((@c1 * w) << 192)
-    + ((@c2 * w * w) << 160)
-    + ((@c3 * cube) << 128)
-    + ((@c4 * cube * w) << 96)
-    + ((@c5 * cube * w * w) << 64)
-    + ((@c6 * cube * cube) << 32)
-    + @c7 * cube * cube * w
+  (@c0 << 192)
+    + ((@c1 * w) << 160)
+    + ((@c2 * w * w) << 128)
+    + ((@c3 * cube) << 96)
+    + ((@c4 * cube * w) << 64)
+    + ((@c5 * cube * w * w) << 32)
+    + @c6 * cube * cube
 }
 
 // This one times a number, less the other.
@@ -39,98 +36,88 @@ pub spec fn Polynomial.times_less(self, scale: Int, other: Polynomial) -> Polyno
     c4: @c4 * scale - other.c4,
     c5: @c5 * scale - other.c5,
     c6: @c6 * scale - other.c6,
-    c7: @c7 * scale - other.c7,
   }
 }
 
-// The multiples of the first six Chebyshev polynomials, and the last two terms, all times 512.
+pub proof fn values_subtract(p: Polynomial, scale: Int, other: Polynomial, w: Int) {
+  claim p.times_less(scale, other).at(w) == p.at(w) * scale - other.at(w)
+}
+
+// The multiples of the first seven Chebyshev polynomials, all times 2048.
 spec fn Polynomial.weights(self) -> Polynomial {
   Polynomial {
-    c0: 512 * @c0 + 256 * @c1 + 192 * @c2 + 160 * @c3 + 140 * @c4 + 126 * @c5,
-    c1: 256 * @c1 + 256 * @c2 + 240 * @c3 + 224 * @c4 + 210 * @c5,
-    c2: 64 * @c2 + 96 * @c3 + 112 * @c4 + 120 * @c5,
-    c3: 16 * @c3 + 32 * @c4 + 45 * @c5,
-    c4: 4 * @c4 + 10 * @c5,
-    c5: @c5,
-    c6: 512 * @c6,
-    c7: 512 * @c7,
+    c0: 2048 * @c0 + 1024 * @c1 + 768 * @c2 + 640 * @c3 + 560 * @c4 + 504 * @c5 + 462 * @c6,
+    c1: 1024 * @c1 + 1024 * @c2 + 960 * @c3 + 896 * @c4 + 840 * @c5 + 792 * @c6,
+    c2: 256 * @c2 + 384 * @c3 + 448 * @c4 + 480 * @c5 + 495 * @c6,
+    c3: 64 * @c3 + 128 * @c4 + 180 * @c5 + 220 * @c6,
+    c4: 16 * @c4 + 40 * @c5 + 66 * @c6,
+    c5: 4 * @c5 + 12 * @c6,
+    c6: @c6,
   }
+}
+
+spec fn Polynomial.total_size(self) -> Int {
+  @c0.abs() + @c1.abs() + @c2.abs() + @c3.abs() + @c4.abs() + @c5.abs() + @c6.abs()
 }
 
 pub spec fn Polynomial.is_within(self, bound: Int) -> Bool {
-  k = @weights()
-  k.c0.abs()
-      + k.c1.abs()
-      + k.c2.abs()
-      + k.c3.abs()
-      + k.c4.abs()
-      + k.c5.abs()
-      + k.c6.abs()
-      + k.c7.abs()
-    <= 512 * bound
+  @weights().total_size() <= 2048 * bound
+}
+
+// Multiplies each term by the one beside it, and adds them up.
+spec fn Polynomial.dot(self, other: Polynomial) -> Int {
+  @c0 * other.c0
+    + @c1 * other.c1
+    + @c2 * other.c2
+    + @c3 * other.c3
+    + @c4 * other.c4
+    + @c5 * other.c5
+    + @c6 * other.c6
 }
 
 pub proof fn stays_within(p: Polynomial, bound: Int, w: Int) {
   require p.is_within(bound), 0 <= w <= 1 << 32
-  claim p.at(w).abs() <= bound << 224
+  claim p.at(w).abs() <= bound << 192
 
   t = 2 * w - (1 << 32)
   chebyshev_is_bounded(t)
-  weights_add_up(
-    p,
-    bound,
-    w,
-    t << 192,
-    second(t) << 160,
-    third(t) << 128,
-    fourth(t) << 96,
-    fifth(t) << 64,
-  )
+  values = Polynomial {
+    c0: 1 << 192,
+    c1: t << 160,
+    c2: second(t) << 128,
+    c3: third(t) << 96,
+    c4: fourth(t) << 64,
+    c5: fifth(t) << 32,
+    c6: sixth(t),
+  }
+
+  weights_add_up(p, w, values)
+  dot_is_bounded(p.weights(), values)
 }
 
-// t1 to t5 are the Chebyshev polynomials' values, times 2^224.
-proof fn weights_add_up(
-  p: Polynomial,
-  bound: Int,
-  w: Int,
-  t1: Int,
-  t2: Int,
-  t3: Int,
-  t4: Int,
-  t5: Int,
-) {
-  spec (one, cube) = (1 << 224, w * w * w)
+// Given each power of w in terms of the values, the weights give the same sum as the terms.
+proof fn weights_add_up(p: Polynomial, w: Int, t: Polynomial) {
+  spec cube = w * w * w
+  spec linear = t.c0 + t.c1
+  spec quadratic = 3 * t.c0 + 4 * t.c1 + t.c2
+  spec cubic = 10 * t.c0 + 15 * t.c1 + 6 * t.c2 + t.c3
+  spec quartic = 35 * t.c0 + 56 * t.c1 + 28 * t.c2 + 8 * t.c3 + t.c4
+  spec quintic = 126 * t.c0 + 210 * t.c1 + 120 * t.c2 + 45 * t.c3 + 10 * t.c4 + t.c5
+  spec sextic = 462 * t.c0 + 792 * t.c1 + 495 * t.c2 + 220 * t.c3 + 66 * t.c4 + 12 * t.c5 + t.c6
 
-  require p.is_within(bound), 0 <= w <= 1 << 32
-  require t1.abs() <= one, t2.abs() <= one, t3.abs() <= one, t4.abs() <= one, t5.abs() <= one
-  require (2 * w) << 192 == one + t1
-  require (8 * w * w) << 160 == 3 * one + 4 * t1 + t2
-  require (32 * cube) << 128 == 10 * one + 15 * t1 + 6 * t2 + t3
-  require (128 * cube * w) << 96 == 35 * one + 56 * t1 + 28 * t2 + 8 * t3 + t4
-  require (512 * cube * w * w) << 64 == 126 * one + 210 * t1 + 120 * t2 + 45 * t3 + 10 * t4 + t5
+  require t.c0 == 1 << 192, (2 * w) << 160 == linear, (8 * w * w) << 128 == quadratic
+  require (32 * cube) << 96 == cubic, (128 * cube * w) << 64 == quartic
+  require (512 * cube * w * w) << 32 == quintic, 2048 * cube * cube == sextic
 
-  claim p.at(w).abs() <= bound << 224
+  claim 2048 * p.at(w) == p.weights().dot(t)
 
-  k = p.weights()
-  times_both((2 * w) << 192, one + t1, p.c1)
-  times_both((8 * w * w) << 160, 3 * one + 4 * t1 + t2, p.c2)
-  times_both((32 * cube) << 128, 10 * one + 15 * t1 + 6 * t2 + t3, p.c3)
-  times_both((128 * cube * w) << 96, 35 * one + 56 * t1 + 28 * t2 + 8 * t3 + t4, p.c4)
-  times_both(
-    (512 * cube * w * w) << 64,
-    126 * one + 210 * t1 + 120 * t2 + 45 * t3 + 10 * t4 + t5,
-    p.c5,
-  )
-  powers_are_bounded(w, 1 << 32)
-  weigh(k.c1, t1)
-  weigh(k.c2, t2)
-  weigh(k.c3, t3)
-  weigh(k.c4, t4)
-  weigh(k.c5, t5)
-  weigh(k.c6, (cube * cube) << 32)
-  weigh(k.c7, cube * cube * w)
-  low = (k.c0 << 224) + k.c1 * t1 + k.c2 * t2 + k.c3 * t3 + k.c4 * t4 + k.c5 * t5
-  prove 512 * p.at(w) == low + k.c6 * ((cube * cube) << 32) + k.c7 * (cube * cube * w)
+  times_both(1 << 192, t.c0, p.c0)
+  times_both((2 * w) << 160, linear, p.c1)
+  times_both((8 * w * w) << 128, quadratic, p.c2)
+  times_both((32 * cube) << 96, cubic, p.c3)
+  times_both((128 * cube * w) << 64, quartic, p.c4)
+  times_both((512 * cube * w * w) << 32, quintic, p.c5)
+  times_both(2048 * cube * cube, sextic, p.c6)
 }
 
 pub proof fn times_both(a: Int, b: Int, factor: Int) {
@@ -138,11 +125,29 @@ pub proof fn times_both(a: Int, b: Int, factor: Int) {
   claim a * factor == b * factor
 }
 
-proof fn weigh(weight: Int, value: Int) {
-  require value.abs() <= 1 << 224
-  claim -(weight.abs() << 224) <= weight * value <= weight.abs() << 224
+proof fn dot_is_bounded(weights: Polynomial, values: Polynomial) {
+  spec one = 1 << 192
 
-  product_is_bounded(weight, value, weight.abs(), 1 << 224)
+  require values.c0.abs() <= one, values.c1.abs() <= one, values.c2.abs() <= one
+  require values.c3.abs() <= one, values.c4.abs() <= one, values.c5.abs() <= one
+  require values.c6.abs() <= one
+
+  claim weights.dot(values).abs() <= weights.total_size() << 192
+
+  weigh(weights.c0, values.c0)
+  weigh(weights.c1, values.c1)
+  weigh(weights.c2, values.c2)
+  weigh(weights.c3, values.c3)
+  weigh(weights.c4, values.c4)
+  weigh(weights.c5, values.c5)
+  weigh(weights.c6, values.c6)
+}
+
+proof fn weigh(weight: Int, value: Int) {
+  require value.abs() <= 1 << 192
+  claim -(weight.abs() << 192) <= weight * value <= weight.abs() << 192
+
+  product_is_bounded(weight, value, weight.abs(), 1 << 192)
 }
 
 // The Chebyshev polynomials. t goes from -1 to 1 in units of 2^-32, and the nth counts 2^-32n.
@@ -150,12 +155,14 @@ spec fn second(t: Int) -> Int { 2 * t * t - (1 << 64) }
 spec fn third(t: Int) -> Int { 2 * t * second(t) - (t << 64) }
 spec fn fourth(t: Int) -> Int { 2 * t * third(t) - (second(t) << 64) }
 spec fn fifth(t: Int) -> Int { 2 * t * fourth(t) - (third(t) << 64) }
+spec fn sixth(t: Int) -> Int { 2 * t * fifth(t) - (fourth(t) << 64) }
 
 // Each one's distance from 1 or -1 is a square, times a factor that isn't negative.
 proof fn chebyshev_is_bounded(t: Int) {
   require t.abs() <= 1 << 32
   claim second(t).abs() <= 1 << 64 and third(t).abs() <= 1 << 96
   claim fourth(t).abs() <= 1 << 128 and fifth(t).abs() <= 1 << 160
+  claim sixth(t).abs() <= 1 << 192
 
   one = 1 << 32
   product_grows(t.abs(), t.abs(), one, one)
@@ -165,6 +172,8 @@ proof fn chebyshev_is_bounded(t: Int) {
   square_times(t, one * one - t * t)
   square_times(4 * t * t + 2 * t * one - one * one, one - t)
   square_times(4 * t * t - 2 * t * one - one * one, one + t)
+  square_times(third(t), 1)
+  square_times(4 * t * t - one * one, one * one - t * t)
 }
 
 proof fn square_times(n: Int, factor: Int) {
