@@ -461,14 +461,14 @@ proof fn middle_is_close(row: Int, r: Int) {
     176 << 422,
   )
   product_is_bounded(start * r - (((start * r) >> 64) << 64), slope, 1 << 64, 1 << 62)
-  product_is_bounded(start, exp2_polynomial(r) - (1 << 484), 1 << 62, 23 << 470)
+  base_two.exp2_is_bounded(start, r)
 }
 
 // Of the 176 units here, 175 are for the terms that the series leaves out.
 proof fn exp2_slope_is_close(r: Int) {
   require r.abs() <= 1 << 55
   claim ((1 << 484) + ((r * exp2_slope(r)) << 358) - exp2_polynomial(r)).abs() <= 176 << 422
-  claim exp2_slope(r).abs() <= 1 << 62 and (exp2_polynomial(r) - (1 << 484)).abs() <= 23 << 470
+  claim exp2_slope(r).abs() <= 1 << 62
 
   terms = tables.exp2_terms
   exact =

@@ -129,7 +129,7 @@ proof fn log2_rows_are_sound() {
 
 spec fn is_positive_normal(x: u32) -> Bool { smallest_normal <= x < infinity }
 
-spec fn unpacked(x: u32) -> Unpacked {
+pub spec fn unpacked(x: u32) -> Unpacked {
   require is_positive_normal(x)
 
   Unpacked { significand: (1 << 23) + Int(x) % (1 << 23), exponent: Int(x) / (1 << 23) - 127 }
@@ -140,7 +140,7 @@ proof fn exponents_are_scaled(field: Int) {
   claim tables.exponents[field] == (field - 127) << 55 by { cases field }
 }
 
-pub proof fn log2_is_close(x: u32) {
+proof fn log2_is_close(x: u32) {
   require is_positive_normal(x)
   claim (log2(x) * (1 << 345) - true_log2(unpacked(x))).abs() <= 1 << (400 - 42)
 
@@ -153,7 +153,7 @@ pub proof fn log2_is_close(x: u32) {
   exponents_are_scaled(Int(x >> fraction_bits))
 }
 
-pub proof fn fine_log2_is_close(x: u32) {
+proof fn fine_log2_is_close(x: u32) {
   require quarter <= x < four
   claim (fine_log2(x) * (1 << 339) - true_log2(unpacked(x))).abs() <= 1 << (400 - 55)
 
@@ -172,4 +172,180 @@ pub proof fn fine_log2_is_close(x: u32) {
       + ((curve * d * d * d) >> 64)
       + terms.c0[row]
       + (unpacked(x).exponent << 61)
+}
+
+// 2^(row / 512) in Q61. How it's found doesn't matter, since each row's check takes its logarithm.
+spec fn exp2_start(row: Int) -> Int {
+  (squared(exp2_polynomial(row << 46) >> 384, 9) + (1 << 38)) >> 39
+}
+
+// Squares a number in Q100, this many times.
+spec fn squared(n: Int, times: Int) -> Int {
+  decreases times
+
+  if times <= 0 { n } else { squared((n * n) >> 100, times - 1) }
+}
+
+// Taylor's series for exp2 across a row, in Q545.
+spec fn exp2_series(start: Int) -> Polynomial {
+  Polynomial {
+    c0: start << 484,
+    c1: (start * exp2_term(1)) << (384 - 9),
+    c2: (start * exp2_term(2)) << (384 - 18),
+    c3: (start * exp2_term(3)) << (384 - 27),
+    c4: (start * exp2_term(4)) << (384 - 36),
+    c5: (start * exp2_term(5)) << (384 - 45),
+    c6: (start * exp2_term(6)) << (384 - 54),
+  }
+}
+
+// 1 + f + the excess, across a row, in Q73.
+spec fn exp2_piece(row: Int) -> Polynomial {
+  require 0 <= row < rows
+
+  Polynomial {
+    c0: (((rows + row) << 32) + tables.exp2.c0[row]) * (1 << 32),
+    c1: (1 << 64) + tables.exp2.c1[row],
+    c2: tables.exp2.c2[row] * (1 << 32),
+  }
+}
+
+spec fn is_sound_exp2_row(row: Int) -> Bool {
+  opaque
+
+  require 0 <= row < rows
+
+  start = exp2_start(row)
+  base_two.is_exp2_of_step(start, row)
+    and exp2_piece(row).times_less(1 << 472, exp2_series(start)).is_within(59 << 504)
+}
+
+// The prover gives up on working out all the rows at once.
+proof fn exp2_rows_are_sound() {
+  claim every row in 0..128 { is_sound_exp2_row(row) }
+  claim every row in 128..256 { is_sound_exp2_row(row) }
+  claim every row in 256..384 { is_sound_exp2_row(row) }
+  claim every row in 384..rows { is_sound_exp2_row(row) }
+}
+
+proof fn exp2_series_at(start: Int, r: Int) {
+  claim exp2_series(start).at(r) == (start * exp2_polynomial(r << 23)) << 192
+}
+
+// The estimate of 2^t in Q41, without the whole part of t.
+pub spec fn digits_of(t: Int, excess: Int) -> Int { (1 << 41) + t - ((t >> 41) << 41) + excess }
+
+// Those digits are within 60 of the truth. So the logarithms of the range's ends are further from t
+// than 48, which is the other 68 over the slope of 2^t.
+proof fn excess_is_close(t: Int) {
+  require -(1 << 63) <= t < 1 << 63
+
+  spec digits = digits_of(t, excess(t))
+  spec fraction = (t - ((t >> 41) << 41)) << 359
+
+  claim (1 << 41) - 61 <= digits <= 2051 << 31
+  claim log2_of((digits - error) << 20, 1 << 61) <= fraction - (48 << 359)
+  claim log2_of((digits + error) << 20, 1 << 61) >= fraction + (48 << 359)
+
+  (row, r) = ((t >> 32) & (rows - 1), t & 0xffff_ffff)
+  prove t - ((t >> 41) << 41) == (row << 32) + r
+  exp2_rows_are_sound()
+  prove is_sound_exp2_row(row)
+  unfold is_sound_exp2_row(row)
+  start = exp2_start(row)
+  prove 0 <= exp2_piece(row).at(r) - (digits << 224) < 1 << 224
+  piece_is_close_to_exp2(exp2_piece(row), start, r)
+  base_two.exp2_is_bounded(start, r << 23)
+  base_two.exp2_gives_order(start, row, r << 23, (digits - error) << 20)
+  base_two.exp2_gives_order(start, row, r << 23, (digits + error) << 20)
+}
+
+proof fn piece_is_close_to_exp2(piece: Polynomial, start: Int, r: Int) {
+  require piece.times_less(1 << 472, exp2_series(start)).is_within(59 << 504), 0 <= r < 1 << 32
+  claim ((piece.at(r) << 280) - start * exp2_polynomial(r << 23)).abs() <= 59 << 504
+
+  stays_within(piece.times_less(1 << 472, exp2_series(start)), 59 << 504, r)
+  polynomial.values_subtract(piece, 1 << 472, exp2_series(start), r)
+  exp2_series_at(start, r)
+}
+
+// A normal y, as a count of 2^-225.
+pub spec fn units_of(y: u32) -> Int {
+  require is_positive_normal(y & 0x7fff_ffff)
+
+  size = unpacked(y & 0x7fff_ffff).units()
+  if y >= 1 << 31 { -size } else { size }
+}
+
+proof fn y_scale_is_right(top: Int) {
+  require 0 <= top < 512
+
+  spec (field, scale) = (top % 256, tables.y_scales[top])
+  spec size = if top >= 256 { -scale } else { scale }
+
+  claim if 100 <= field < 133 {
+    size == 1 << (field - 100)
+  } else if 133 <= field < 146 {
+    size == 1 << (field - 106)
+  } else {
+    size == 0
+  } by {
+    cases top
+  }
+}
+
+// Either y isn't estimated, or t is within 33 of y log2 x.
+proof fn log2_power_is_close(x: u32, y: u32, t: Int) {
+  require special.is_ordinary(x, y), log2_power(x, y) == t
+
+  spec degree = units_of(y)
+
+  claim t == 0
+    or (degree.abs() <= 1 << 244
+      and ((t << 584) - degree * true_log2(unpacked(x))).abs() <= 33 << 584)
+
+  (top, truth) = (Int(y >> fraction_bits), true_log2(unpacked(x)))
+  (field, m) = (top % 256, Int((y & 0x7f_ffff) | smallest_normal))
+  prove unpacked(y & 0x7fff_ffff) == Unpacked { significand: m, exponent: field - 127 }
+  y_scale_is_right(top)
+  fixed_y = m * tables.y_scales[top]
+  if 100 <= field < 133 {
+    fixed_y_is_exact(m, field - 100, 175, top >= 256, tables.y_scales[top], degree)
+    log2_is_close(x)
+    product_is_bounded(fixed_y, log2(x) * (1 << 345) - truth, 1 << 56, 1 << 358)
+    polynomial.times_both(degree, fixed_y * (1 << 175), truth)
+  } else if 133 <= field < 146 {
+    fixed_y_is_exact(m, field - 106, 181, top >= 256, tables.y_scales[top], degree)
+    fine_log2_is_close(x)
+    product_is_bounded(fixed_y, fine_log2(x) * (1 << 339) - truth, 1 << 63, 1 << 345)
+    polynomial.times_both(degree, fixed_y * (1 << 181), truth)
+  }
+}
+
+proof fn fixed_y_is_exact(m: Int, twos: Int, rest: Int, is_negative: Bool, scale: Int, y: Int) {
+  require 0 <= m <= 1 << 24, 0 <= twos <= 39, rest >= 0
+  require scale == if is_negative { -(1 << twos) } else { 1 << twos }
+  require y == if is_negative { -(m << (twos + rest)) } else { m << (twos + rest) }
+  claim y == (m * scale) << rest and (m * scale).abs() <= 1 << (24 + twos)
+
+  shift_of_sum(twos, rest)
+  product_is_bounded(m, scale, 1 << 24, 1 << twos)
+}
+
+// The true power is inside the estimate's range.
+pub proof fn range_has_power(x: u32, y: u32, t: Int) {
+  require special.is_ordinary(x, y), log2_power(x, y) == t, t != 0, -150 << 41 <= t <= 150 << 41
+
+  spec (digits, twos) = (digits_of(t, excess(t)), 225 - 41 + (t >> 41))
+
+  claim (1 << 41) - 61 <= digits
+  claim compare_power(unpacked(x).units(), units_of(y), (digits - error) << twos) > 0
+  claim compare_power(unpacked(x).units(), units_of(y), (digits + error) << twos) < 0
+
+  log2_power_is_close(x, y, t)
+  excess_is_close(t)
+  ln_of_ratio((digits - error) << 20, 1 << 61, digits - error, 1 << 41, base_two.grain())
+  ln_of_ratio((digits + error) << 20, 1 << 61, digits + error, 1 << 41, base_two.grain())
+  base_two.log2_gives_order(unpacked(x), units_of(y), digits - error, 41, t >> 41)
+  base_two.log2_gives_order(unpacked(x), units_of(y), digits + error, 41, t >> 41)
 }

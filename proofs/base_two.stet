@@ -231,6 +231,18 @@ proof fn exp2_polynomial_step(r: Int) {
   scaling_keeps_order(log2_of(after, before) + 1, (1 << 336) - (1 << 275), after)
 }
 
+pub proof fn exp2_is_bounded(start: Int, r: Int) {
+  require 1 << 61 <= start <= 1 << 62, r.abs() <= 1 << 55
+
+  spec power = (start * exp2_polynomial(r)) >> 484
+
+  claim (power - start).abs() <= 23 << 48 and (r < 0 or power >= start)
+
+  powers_are_bounded(r, 1 << 55)
+  product_is_bounded(start, exp2_polynomial(r) - (1 << 484), 1 << 62, 23 << 470)
+  scaling_keeps_order(exp2_polynomial(r), 1 << 484, start)
+}
+
 // This number in Q61 is 2^(step / 512), to about its last unit.
 pub spec fn is_exp2_of_step(start: Int, step: Int) -> Bool {
   1 << 61 <= start <= 1 << 62 and (series_log2(start, 1 << 61) - (step << 391)).abs() <= 1 << 339
