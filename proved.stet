@@ -6,6 +6,7 @@
 part proved_steps
 
 import ./proofs/factors { twos_add, twos_divide }
+import ./proofs/true_power { value_of }
 import ./core/estimate { Estimate }
 import ./core/negative
 import ./core/rough
@@ -17,12 +18,6 @@ const infinity = 0x7f80_0000
 
 // A law takes one of these and not a plain Int, which the prover may limit to 64 bits.
 pub spec data Number { units: Int }
-
-// The value of a float's bits without the sign, where infinity counts as 2^128.
-spec fn value_of(magnitude: Int) -> Int {
-  (field, fraction) = (magnitude / (1 << 23), magnitude % (1 << 23))
-  if field <= 0 { fraction << (225 - 149) } else { ((1 << 23) + fraction) << (225 - 150 + field) }
-}
 
 spec fn stands_for(truncated: Truncated, number: Int) -> Bool {
   below = truncated.significand << (225 - 24 + truncated.exponent)

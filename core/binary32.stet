@@ -1,6 +1,8 @@
 // The layout of an IEEE 754 single-precision float. A float's "magnitude" is its bits without the
 // sign. Magnitudes are in the same order as the numbers that they stand for.
 
+import /proofs/true_power { value_of }
+
 pub const sign_bit: u32 = 0x8000_0000
 pub const smallest_normal: u32 = 0x0080_0000
 pub const one: u32 = 0x3f80_0000
@@ -38,6 +40,13 @@ pub inline fn unpack(magnitude: u32) -> Unpacked {
   }
 
   Unpacked { significand: fraction + (1 << fraction_bits), exponent: field - 127 }
+}
+
+pub proof fn unpack_keeps_value(magnitude: u32) {
+  require 0 < magnitude < infinity
+  claim unpack(magnitude).units() == value_of(magnitude)
+
+  if magnitude < smallest_normal { cases Int(magnitude & 0x7f_ffff).bit_width() }
 }
 
 // Returns `(odd, twos)`, where the number is odd * 2^twos.

@@ -1,30 +1,53 @@
 // The way to a power that works for every pair of operands: special rules, then an estimate to
 // about 2^-52, then the test for exactness, and then more words.
 
-import ./binary32 { Degree, Unpacked, degree_bits, sign_bit }
+import /proofs/base_two { is_over_one, true_log2 }
+import /proofs/true_power { is_moderate, signed_value, size_of }
+import ./binary32 { Degree, Unpacked, degree_bits, infinity, one, sign_bit }
 import ./exact
 import ./quick
 import ./refine
 import ./rounding { Rounded, Rounding, Truncated }
 import ./special
 
+// The answer is a special rule's, or else it's the true power's first 25 bits, rounded.
+pub spec fn is_answer(answer: Rounded, x: u32, y: u32, direction: Rounding) -> Bool {
+  if special.power(x, y) is some(bits) { return answer == Rounded { bits } }
+  any number: Truncated {
+    number.stands_for_power(size_of(x), signed_value(y))
+      and answer == number.round(special.is_negative(x, y), direction)
+  }
+}
+
 pub fn power(x: u32, y: u32, direction: Rounding) -> Rounded {
+  claim never panics except [refine.out_of_words, "deep recursion"]
+  claim is_answer(result, x, y, direction)
+
   if not special.is_ordinary(x, y) { return any_power(x, y, direction) }
   truncated_power(x, y).round(false, direction)
 }
 
 // This handles all operands, a little more slowly.
 fn any_power(x: u32, y: u32, direction: Rounding) -> Rounded {
+  claim is_answer(result, x, y, direction)
+
   if special.power(x, y) is some(bits) { return Rounded { bits } }
   truncated_power(x, y).round(special.is_negative(x, y), direction)
 }
 
 // Returns |x|^y, for operands that no special rule covers.
 inline fn truncated_power(x: u32, y: u32) -> Truncated {
+  proved require 0 < (x & ~sign_bit) < infinity and (x & ~sign_bit) != one
+  proved require 0 < (y & ~sign_bit) < infinity
+  claim result.stands_for_power(size_of(x), signed_value(y))
+
+  proof binary32.unpack_keeps_value(x & ~sign_bit)
+  proof binary32.unpack_keeps_value(y & ~sign_bit)
   size = binary32.unpack(y & ~sign_bit)
 
   // |log2 x| is over 2^-24, so with such a y the power is above 2^256 or below 2^-256.
   if size.exponent >= degree_bits {
+    proof huge_y_is_out_of_range(binary32.unpack(x & ~sign_bit), size, y >= sign_bit)
     return if special.grows(x, y) { quick.huge } else { quick.tiny }
   }
 
@@ -34,5 +57,27 @@ inline fn truncated_power(x: u32, y: u32) -> Truncated {
 }
 
 fn near_boundary(x: Unpacked, y: Degree) -> Truncated {
+  proved require is_moderate(x.units(), y.units())
+  claim result.is_of_power(x.units(), y.units())
+
   exact.boundary_power(x, y) else refine.truncated_power(x, y)
+}
+
+proof fn huge_y_is_out_of_range(x: Unpacked, size: Unpacked, is_negative: Bool) {
+  require is_over_one(x) or x.exponent < 0, size.exponent >= degree_bits
+
+  spec y = if is_negative { -size.units() } else { size.units() }
+
+  claim if is_over_one(x) != is_negative {
+    quick.huge.stands_for_power(x.units(), y)
+  } else {
+    quick.tiny.stands_for_power(x.units(), y)
+  }
+
+  shift_of_sum(234, size.exponent - degree_bits)
+  product_grows(1 << 23, 1 << 234, size.significand, 1 << (202 + size.exponent))
+  base_two.log2_is_not_small(x)
+  mul_monotonic(1 << 376, true_log2(x).abs(), size.units())
+  base_two.log2_gives_order(x, y, 1, 0, 128)
+  base_two.log2_gives_order(x, y, 1, 0, -150)
 }

@@ -7,6 +7,7 @@ import /proofs/logarithm { ln, ln_grows, ln_of_ratio, ln_slope }
 import /proofs/true_power { compare_power, is_moderate, ln_of_units, product_is_bounded }
 import ./binary32 { Degree, Unpacked, fraction_bits }
 import ./estimate { Estimate }
+import ./exact
 import ./interval {
   Interval, is_ceiling, is_floor, is_multiple, is_offset, is_product, is_quotient, is_scaled,
 }
@@ -21,6 +22,7 @@ type Words = Int where 1 <= it <= 1 << 50
 // toward nothing, so the loop ends.
 pub fn truncated_power(x: Unpacked, y: Degree, first_words: Words = 2) -> Truncated {
   proved require is_moderate(x.units(), y.units())
+  proved require exact.is_no_boundary(x.units(), y.units())
   claim never panics except [out_of_words, "deep recursion"]
   claim result.is_of_power(x.units(), y.units())
 

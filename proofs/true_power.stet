@@ -8,6 +8,18 @@ import ./logarithm { ln, ln_grows, ln_of_power, ln_of_product }
 
 pub spec fn one() -> Int { 1 << 225 }
 
+// The value of a float's bits without the sign, where infinity counts as 2^128.
+pub spec fn value_of(magnitude: Int) -> Int {
+  (field, fraction) = (magnitude / (1 << 23), magnitude % (1 << 23))
+  if field <= 0 { fraction << (225 - 149) } else { ((1 << 23) + fraction) << (225 - 150 + field) }
+}
+
+pub spec fn size_of(bits: u32) -> Int { value_of(Int(bits) % (1 << 31)) }
+
+pub spec fn signed_value(bits: u32) -> Int {
+  if bits >= 1 << 31 { -size_of(bits) } else { size_of(bits) }
+}
+
 // Returns -1, 0 or 1, as x^y is less than, equal to or more than `number`. Raising both to the
 // power 2^225 keeps their order and makes the exponent whole, and the rest clears the fractions.
 pub spec fn compare_power(x: Int, y: Int, number: Int) -> Int {
