@@ -6,7 +6,8 @@
 part proved_steps
 
 import ./proofs/factors { twos_add, twos_divide }
-import ./proofs/true_power { value_of }
+import ./proofs/true_power { size_of, value_of }
+import ./core/binary32
 import ./core/estimate { Estimate }
 import ./core/negative
 import ./core/rough
@@ -58,6 +59,50 @@ spec fn is_correct(answer: Rounded, number: Int, is_negative: Bool, direction: R
     and answer.inexact == (magnitude == infinity or value_of(magnitude) != number)
     and answer.overflow == (magnitude == infinity or number >= 1 << (225 + 128))
     and answer.underflow == (answer.inexact and number < 1 << (225 - 126))
+}
+
+// The cases of `pow` that IEEE 754 lists (section 9.2.1). It's none for the rest,
+// where x and y are finite and aren't zero, and x^y is a real number.
+spec fn listed_power(x: u32, y: u32) -> u32? {
+  (x_size, y_size) = (Int(x) % (1 << 31), Int(y) % (1 << 31))
+  (zero, one, infinite, nan) = (u32(0), u32(0x3f80_0000), u32(infinity), u32(0x7fc0_0000))
+  sign: u32 = if has_minus(x) and is_odd(y) { 1 << 31 } else { 0 }
+  if y_size == 0 or x == one { return one }
+  if x_size > infinity or y_size > infinity { return nan }
+  if x_size == 0 {
+    return sign + if has_minus(y) { infinite } else { zero }
+  }
+
+  if y_size == infinity {
+    if x_size == one { return one }
+    return if (x_size < one) == has_minus(y) { infinite } else { zero }
+  }
+
+  if x_size == infinity {
+    return sign + if has_minus(y) { zero } else { infinite }
+  }
+
+  if has_minus(x) and size_of(y) % (1 << 225) != 0 { return nan }
+  none
+}
+
+spec fn has_minus(bits: u32) -> Bool { bits >= 1 << 31 }
+
+spec fn is_odd(bits: u32) -> Bool {
+  Int(bits) % (1 << 31) < infinity and size_of(bits) % (2 << 225) == 1 << 225
+}
+
+// The special rules are those cases, and the powers of -1. They give every power its right sign.
+pub proof fn special_rules_are_listed(x: u32, y: u32) {
+  claim special.is_negative(x, y) == (has_minus(x) and is_odd(y))
+  claim special.power(x, y)
+    == if listed_power(x, y) is none and x == 0xbf80_0000 {
+      some(if is_odd(y) { x } else { u32(0x3f80_0000) })
+    } else {
+      listed_power(x, y)
+    }
+
+  parity_is_right(y & 0x7fff_ffff)
 }
 
 // Rounding a number's first 25 bits gives the bits and flags that rounding the number itself would.

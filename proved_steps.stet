@@ -244,3 +244,38 @@ proof fn quotient_stands_for(
     mul_monotonic(64 * (quotient / 64), quotient, scale)
   }
 }
+
+proof fn parity_is_right(magnitude: u32) {
+  spec (found, value) = (special.parity(magnitude), value_of(magnitude))
+
+  claim if magnitude < infinity {
+    (found is :fractional) == (value % (1 << 225) != 0)
+      and (found is :odd) == (value % (2 << 225) == 1 << 225)
+  } else {
+    found is :even
+  }
+
+  if 0 < magnitude < infinity {
+    binary32.unpack_keeps_value(magnitude)
+    (odd, twos) = binary32.unpack(magnitude).factor_twos()
+    twos_give_parity(odd, twos)
+  }
+}
+
+proof fn twos_give_parity(odd: Int, twos: Int) {
+  require odd % 2 == 1, twos >= -225
+
+  spec value = odd << (225 + twos)
+
+  claim (twos < 0) == (value % (1 << 225) != 0) and (twos == 0) == (value % (2 << 225) == 1 << 225)
+
+  mul_nonnegative(odd, 1 << (225 + twos))
+  if twos > 0 {
+    shift_of_sum(226, twos - 1)
+    prove value == (odd << (twos - 1)) * (2 << 225)
+  } else if twos < 0 {
+    true_power.shifts_cancel(odd, 225 + twos, value >> 225, 225, 225 + twos)
+    prove (value >> 225) << -twos == 2 * ((value >> 225) << (-twos - 1))
+    prove value % (1 << 225) != 0
+  }
+}
