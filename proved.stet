@@ -3,11 +3,12 @@
 // A number here is a whole count of 2^-225. That's fine enough for every boundary to be one, with
 // at least one more between each boundary and the next.
 
-part proved_steps
+part proved_paths, proved_steps
 
 import ./proofs/factors { twos_add, twos_divide }
-import ./proofs/true_power { size_of, value_of }
+import ./proofs/true_power { compare_power, power_of, same_side, signed_value, size_of, value_of }
 import ./core/binary32
+import ./core/careful
 import ./core/estimate { Estimate }
 import ./core/negative
 import ./core/rough
@@ -90,6 +91,34 @@ spec fn has_minus(bits: u32) -> Bool { bits >= 1 << 31 }
 
 spec fn is_odd(bits: u32) -> Bool {
   Int(bits) % (1 << 31) < infinity and size_of(bits) % (2 << 225) == 1 << 225
+}
+
+// The answer that `pow` owes: the listed one with no flags, or else the true power, rounded once.
+pub spec fn is_right(answer: Rounded, x: u32, y: u32, direction: Rounding) -> Bool {
+  if listed_power(x, y) is some(bits) { return answer == Rounded { bits } }
+  is_correct(answer, true_size(x, y), has_minus(x) and is_odd(y), direction)
+}
+
+// |x|^y, for an x that isn't zero.
+spec fn true_size(x: u32, y: u32) -> Int { power_of(max(size_of(x), 1), signed_value(y)) }
+
+// Every way that `pow` has gives the right answer, or none.
+pub proof fn every_path_is_right(x: u32, y: u32, direction: Rounding) {
+  claim if whole.power(x, y, direction) is some(answer) { is_right(answer, x, y, direction) }
+  claim if rough.power(x, y, direction) is some(bits) {
+    is_right(Rounded { bits, inexact: true }, x, y, direction)
+  }
+
+  claim if negative.power(x, y, direction) is some(bits) {
+    is_right(Rounded { bits, inexact: true }, x, y, direction)
+  }
+
+  claim if careful.power(x, y, direction) returns answer { is_right(answer, x, y, direction) }
+
+  whole_is_right(x, y, direction)
+  rough_is_right(x, y, direction)
+  negative_is_right(x, y, direction)
+  if careful.power(x, y, direction) returns answer { careful_is_right(answer, x, y, direction) }
 }
 
 // The special rules are those cases, and the powers of -1. They give every power its right sign.

@@ -3,7 +3,8 @@
 part of proved
 
 proof fn rounds_huge(truncated: Truncated, number: Number, is_negative: Bool, direction: Rounding) {
-  require stands_for(truncated, number.units), truncated.exponent > 127
+  require stands_for(truncated, number.units) or number.units >= 1 << (225 + 128)
+  require truncated.exponent > 127
   claim is_correct(truncated.round(is_negative, direction), number.units, is_negative, direction)
 
   shift_of_sum(225 - 24 + 128, truncated.exponent - 128)

@@ -45,7 +45,7 @@ pub inline fn power(x: u32, y: u32, direction: Rounding) -> u32? {
 }
 
 // Returns y log2 x in Q41.
-inline fn log2_power(x: u32, y: u32) -> Int? {
+pub inline fn log2_power(x: u32, y: u32) -> Int? {
   fixed_y = Int((y & 0x7f_ffff) | smallest_normal) * tables.y_scales[Int(y >> fraction_bits)]
   if (y >> fraction_bits) & 0xff < 127 + rough_tables.large_y_exponent {
     if not (smallest_normal <= x < infinity) { return none }
@@ -84,7 +84,7 @@ inline fn split_fraction(x: u32) -> (Int, Int) {
 
 // A float's bits are nearly its logarithm. For a t in Q41, the position of 2^t is that of 1, plus
 // t, plus what this returns.
-inline fn excess(t: Int) -> Int {
+pub inline fn excess(t: Int) -> Int {
   (row, r) = ((t >> 32) & (rows - 1), t & 0xffff_ffff)
   mul_high(tables.exp2.c2[row] * r + tables.exp2.c1[row], r) + tables.exp2.c0[row]
 }

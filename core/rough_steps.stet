@@ -243,7 +243,7 @@ proof fn excess_is_close(t: Int) {
   spec digits = digits_of(t, excess(t))
   spec fraction = (t - ((t >> 41) << 41)) << 359
 
-  claim (1 << 41) - 61 <= digits <= 2051 << 31
+  claim (1 << 41) - 61 <= digits <= (1 << 42) + 61
   claim log2_of((digits - error) << 20, 1 << 61) <= fraction - (48 << 359)
   claim log2_of((digits + error) << 20, 1 << 61) >= fraction + (48 << 359)
 
@@ -256,8 +256,19 @@ proof fn excess_is_close(t: Int) {
   prove 0 <= exp2_piece(row).at(r) - (digits << 224) < 1 << 224
   piece_is_close_to_exp2(exp2_piece(row), start, r)
   base_two.exp2_is_bounded(start, r << 23)
+  power_is_under_two(start, row, r << 23)
   base_two.exp2_gives_order(start, row, r << 23, (digits - error) << 20)
   base_two.exp2_gives_order(start, row, r << 23, (digits + error) << 20)
+}
+
+proof fn power_is_under_two(start: Int, row: Int, r: Int) {
+  require base_two.is_exp2_of_step(start, row), row < rows, 0 <= r < 1 << 55
+  claim (start * exp2_polynomial(r)) >> 484 <= (1 << 62) + 8
+
+  base_two.exp2_is_bounded(start, r)
+  base_two.exp2_gives_order(start, row, r, 1 << 62)
+  base_two.series_is_close(1 << 62, 1 << 61)
+  prove series_log2(1 << 62, 1 << 61) >= (1 << 400) - (1 << 276)
 }
 
 proof fn piece_is_close_to_exp2(piece: Polynomial, start: Int, r: Int) {
@@ -338,7 +349,7 @@ pub proof fn range_has_power(x: u32, y: u32, t: Int) {
 
   spec (digits, twos) = (digits_of(t, excess(t)), 225 - 41 + (t >> 41))
 
-  claim (1 << 41) - 61 <= digits
+  claim (1 << 41) - 61 <= digits <= (1 << 42) + 61
   claim compare_power(unpacked(x).units(), units_of(y), (digits - error) << twos) > 0
   claim compare_power(unpacked(x).units(), units_of(y), (digits + error) << twos) < 0
 

@@ -146,3 +146,26 @@ pub proof fn power_of_one(n: Int) {
 
   if n > 0 { power_of_one(n - 1) }
 }
+
+pub proof fn one_to_any_power(y: Int) {
+  claim compare_power(one(), y, one()) == 0
+
+  unfold compare_power(one(), y, one())
+  unit_to_any_power(one(), y)
+}
+
+proof fn unit_to_any_power(unit: Int, y: Int) {
+  claim compare_root(unit, y, unit, unit) == 0
+
+  unfold compare_root(unit, y, unit, unit)
+}
+
+// A power that's a whole count is its own number.
+pub proof fn exact_power(x: Int, y: Int, number: Int) {
+  require x >= 1, number >= 0, compare_power(x, y, number) == 0
+  claim power_of(x, y) == number
+
+  orders_agree(x, y, power_of(x, y), number)
+  orders_agree(x, y, power_of(x, y) - 1, number)
+  orders_agree(x, y, power_of(x, y) + 1, number)
+}
