@@ -7,10 +7,12 @@ pub module
 
 import ./core/careful
 import ./core/negative
+import ./core/refine
 import ./core/rough
 import ./core/rounding
 import ./core/special
 import ./core/whole
+import ./proved { is_right }
 
 // One of :nearest_even, :nearest_away, :toward_zero, :upward and :downward.
 pub type Rounding = rounding.Rounding
@@ -21,16 +23,23 @@ pub type Rounded = rounding.Rounded
 // Returns the true value of x^y, rounded once. Zeros, infinities, NaNs and a negative x follow
 // IEEE 754's rules for `pow`.
 pub inline fn pow(x: F32, y: F32, direction: Rounding = :nearest_even) -> Rounded {
+  claim is_right(result, x.bits(), y.bits(), direction)
+  claim never panics except [refine.out_of_words, "deep recursion"]
+
   pow_bits(x.bits(), y.bits(), direction)
 }
 
 // The same as `pow`, for floats that are given by their bits.
 pub inline fn pow_bits(x: u32, y: u32, direction: Rounding = :nearest_even) -> Rounded {
-  tested claim same as careful.power
+  claim is_right(result, x, y, direction)
+  claim never panics except [refine.out_of_words, "deep recursion"]
+  claim same as careful.power
 
   // No fast path skips a special rule.
   claim if special.power(x, y) is some(bits) { result == Rounded { bits } }
 
+  proof proved.every_path_is_right(x, y, direction)
+  proof proved.only_one_answer(x, y, direction)
   if whole.power(x, y, direction) is some(rounded) { return rounded }
   if rough.power(x, y, direction) is some(bits) { return Rounded { bits, inexact: true } }
   uncommon_power(x, y, direction)

@@ -95,6 +95,8 @@ spec fn is_odd(bits: u32) -> Bool {
 
 // The answer that `pow` owes: the listed one with no flags, or else the true power, rounded once.
 pub spec fn is_right(answer: Rounded, x: u32, y: u32, direction: Rounding) -> Bool {
+  opaque
+
   if listed_power(x, y) is some(bits) { return answer == Rounded { bits } }
   is_correct(answer, true_size(x, y), has_minus(x) and is_odd(y), direction)
 }
@@ -119,6 +121,17 @@ pub proof fn every_path_is_right(x: u32, y: u32, direction: Rounding) {
   rough_is_right(x, y, direction)
   negative_is_right(x, y, direction)
   if careful.power(x, y, direction) returns answer { careful_is_right(answer, x, y, direction) }
+}
+
+// There's only one right answer, so every path gives the same one, on any machine.
+pub proof fn only_one_answer(x: u32, y: u32, direction: Rounding) {
+  claim every a: Rounded {
+    every b: Rounded {
+      if is_right(a, x, y, direction) and is_right(b, x, y, direction) { a == b }
+    }
+  } by {
+    right_answers_agree(a, b, x, y, direction)
+  }
 }
 
 // The special rules are those cases, and the powers of -1. They give every power its right sign.

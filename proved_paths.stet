@@ -249,3 +249,16 @@ proof fn compare_reciprocal(m: Int, twos: Int, count: Int) {
   prove count.power(1) * m.power(1) == count * m
   true_power.shifts_cancel(1, 450, count * m, 225 + twos, 225 + twos)
 }
+
+proof fn right_answers_agree(a: Rounded, b: Rounded, x: u32, y: u32, direction: Rounding) {
+  claim if is_right(a, x, y, direction) and is_right(b, x, y, direction) { a == b }
+
+  unfold is_right(a, x, y, direction)
+  unfold is_right(b, x, y, direction)
+  (low, high) = (Int(a.bits) % (1 << 31), Int(b.bits) % (1 << 31))
+  number = Number { units: true_size(x, y) }
+  is_negative = has_minus(x) and is_odd(y)
+  if low != high {
+    one_rounding(min(low, high), max(low, high), number, is_negative, direction)
+  }
+}

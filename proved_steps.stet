@@ -280,3 +280,15 @@ proof fn twos_give_parity(odd: Int, twos: Int) {
     prove value % (1 << 225) != 0
   }
 }
+
+proof fn one_rounding(low: Int, high: Int, number: Number, is_negative: Bool, direction: Rounding) {
+  require 0 <= low < high, number.units >= 0
+  claim not (is_rounding(low, number.units, is_negative, direction)
+    and is_rounding(high, number.units, is_negative, direction))
+
+  next_float(low)
+  next_float(high - 1)
+  next_float(high)
+  if low > 0 { next_float(low - 1) }
+  if low + 1 < high { floats_grow(low + 1, high - 1) }
+}

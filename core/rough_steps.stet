@@ -176,6 +176,8 @@ proof fn fine_log2_is_close(x: u32) {
 
 // 2^(row / 512) in Q61. How it's found doesn't matter, since each row's check takes its logarithm.
 spec fn exp2_start(row: Int) -> Int {
+  opaque
+
   (squared(exp2_polynomial(row << 46) >> 384, 9) + (1 << 38)) >> 39
 }
 
@@ -228,6 +230,16 @@ proof fn exp2_rows_are_sound() {
   claim every row in 384..rows { is_sound_exp2_row(row) }
 }
 
+proof fn exp2_row_is_sound(row: Int) {
+  require 0 <= row < rows
+  claim base_two.is_exp2_of_step(exp2_start(row), row)
+  claim exp2_piece(row).times_less(1 << 472, exp2_series(exp2_start(row))).is_within(59 << 504)
+
+  exp2_rows_are_sound()
+  prove is_sound_exp2_row(row)
+  unfold is_sound_exp2_row(row)
+}
+
 proof fn exp2_series_at(start: Int, r: Int) {
   claim exp2_series(start).at(r) == (start * exp2_polynomial(r << 23)) << 192
 }
@@ -249,12 +261,22 @@ proof fn excess_is_close(t: Int) {
 
   (row, r) = ((t >> 32) & (rows - 1), t & 0xffff_ffff)
   prove t - ((t >> 41) << 41) == (row << 32) + r
-  exp2_rows_are_sound()
-  prove is_sound_exp2_row(row)
-  unfold is_sound_exp2_row(row)
-  start = exp2_start(row)
   prove 0 <= exp2_piece(row).at(r) - (digits << 224) < 1 << 224
-  piece_is_close_to_exp2(exp2_piece(row), start, r)
+  exp2_row_is_sound(row)
+  piece_is_close_to_exp2(exp2_piece(row), exp2_start(row), r)
+  error_covers_digits(exp2_start(row), row, r, digits)
+}
+
+proof fn error_covers_digits(start: Int, row: Int, r: Int, digits: Int) {
+  spec (power, fraction) = ((start * exp2_polynomial(r << 23)) >> 484, ((row << 32) + r) << 359)
+
+  require base_two.is_exp2_of_step(start, row), row < rows, 0 <= r < 1 << 32
+  require ((digits << 20) - power).abs() <= (60 << 20) + 1
+
+  claim (1 << 41) - 61 <= digits <= (1 << 42) + 61
+  claim log2_of((digits - error) << 20, 1 << 61) <= fraction - (48 << 359)
+  claim log2_of((digits + error) << 20, 1 << 61) >= fraction + (48 << 359)
+
   base_two.exp2_is_bounded(start, r << 23)
   power_is_under_two(start, row, r << 23)
   base_two.exp2_gives_order(start, row, r << 23, (digits - error) << 20)

@@ -18,6 +18,8 @@ pub spec fn true_log2(x: Unpacked) -> Int { log2_of(x.significand, 1 << 23) + (x
 
 // The series for log2(a / b), which the prover can work out for each row of a table.
 pub spec fn series_log2(a: Int, b: Int) -> Int {
+  opaque
+
   2 * Point { top: (a - b).abs(), bottom: max(a + b, 1), grain: grain() }.odd_series(40)
 }
 
@@ -26,6 +28,7 @@ pub proof fn series_is_close(a: Int, b: Int) {
   claim (log2_of(a, b) - series_log2(a, b)).abs() <= 1 << 276
 
   s = Point { top: a - b, bottom: a + b, grain: grain() }
+  unfold series_log2(a, b)
   taylor.odd_series_brackets(a, b, 40, 1 << 201, grain())
   taylor.term_is_small(s, 81)
   prove Int(3).power(81) >= 1 << 128
