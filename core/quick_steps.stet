@@ -46,8 +46,10 @@ spec fn is_sound_row(row: Int) -> Bool {
     and (from_whole == 0 or 10 * from_whole >= (28 * most_shortfall(row)) << 40)
 }
 
+// The prover may give up on working out all the rows at once.
 proof fn rows_are_sound() {
-  claim every row in 0..=steps { is_sound_row(row) }
+  claim every row in 0..128 { is_sound_row(row) }
+  claim every row in 128..=steps { is_sound_row(row) }
 }
 
 proof fn shortfall_is_small(x: Unpacked, row: Int) {
@@ -221,7 +223,7 @@ proof fn spare_bits_fill(wide: i128, high: Int, spare: Int) {
 }
 
 proof fn spare_bits_are_signs(high: Int, spare: Int) {
-  require spare == (high ^ (high >> 63)).leading_zeros() - 1
+  require -(1 << 63) <= high < 1 << 63, spare == (high ^ (high >> 63)).leading_zeros() - 1
   claim 0 <= spare <= 63 and -(1 << (63 - spare)) <= high < 1 << (63 - spare)
   claim spare == 63 or high >= 1 << (62 - spare) or high < -(1 << (62 - spare))
 
@@ -425,7 +427,8 @@ spec fn is_sound_power(row: Int) -> Bool {
 }
 
 proof fn powers_are_sound() {
-  claim every row in 0..steps { is_sound_power(row) }
+  claim every row in 0..128 { is_sound_power(row) }
+  claim every row in 128..steps { is_sound_power(row) }
 }
 
 spec fn exp2_slope(r: Int) -> Int {

@@ -123,8 +123,12 @@ spec fn is_sound_log2_row(row: Int) -> Bool {
   fits_log2(log2_piece(row), row, 8190 << 345) and fits_log2(fine_log2_piece(row), row, 61 << 339)
 }
 
+// The prover gives up on working out all the rows at once.
 proof fn log2_rows_are_sound() {
-  claim every row in 0..rows { is_sound_log2_row(row) }
+  claim every row in 0..128 { is_sound_log2_row(row) }
+  claim every row in 128..256 { is_sound_log2_row(row) }
+  claim every row in 256..384 { is_sound_log2_row(row) }
+  claim every row in 384..rows { is_sound_log2_row(row) }
 }
 
 spec fn is_positive_normal(x: u32) -> Bool { smallest_normal <= x < infinity }
@@ -222,7 +226,6 @@ spec fn is_sound_exp2_row(row: Int) -> Bool {
     and exp2_piece(row).times_less(1 << 472, exp2_series(start)).is_within(59 << 504)
 }
 
-// The prover gives up on working out all the rows at once.
 proof fn exp2_rows_are_sound() {
   claim every row in 0..128 { is_sound_exp2_row(row) }
   claim every row in 128..256 { is_sound_exp2_row(row) }
