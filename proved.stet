@@ -134,6 +134,37 @@ pub proof fn only_one_answer(x: u32, y: u32, direction: Rounding) {
   }
 }
 
+// A power that's exactly some float comes back as that float, with no flags.
+pub proof fn exact_powers_are_kept(
+  x: u32,
+  y: u32,
+  float: u32,
+  answer: Rounded,
+  direction: Rounding,
+) {
+  require 0 < x < infinity, 0 < float < infinity, listed_power(x, y) is none
+  require compare_power(size_of(x), signed_value(y), size_of(float)) == 0
+  claim is_right(answer, x, y, direction) == (answer == Rounded { bits: float })
+
+  size_is_positive(x)
+  size_is_positive(float)
+  true_power.exact_power(size_of(x), signed_value(y), size_of(float))
+  number = Number { units: true_size(x, y) }
+  choice_is_correct(Rounded { bits: float }, float, 0, number, false, direction)
+  unfold is_right(Rounded { bits: float }, x, y, direction)
+  right_answers_agree(answer, Rounded { bits: float }, x, y, direction)
+}
+
+// For example, 9^0.5 is 3. This is worked out from the definitions, without the package's code.
+pub proof fn root_of_nine_is_three(answer: Rounded, direction: Rounding) {
+  spec (nine, half, three) = (0x4110_0000, 0x3f00_0000, 0x4040_0000)
+
+  claim is_right(answer, nine, half, direction) == (answer == Rounded { bits: three })
+
+  true_power.compare_by_digits(9, 0, 1 << 224, 1, 2, 3, 0)
+  exact_powers_are_kept(nine, half, three, answer, direction)
+}
+
 // The special rules are those cases, and the powers of -1. They give every power its right sign.
 pub proof fn special_rules_are_listed(x: u32, y: u32) {
   claim special.is_negative(x, y) == (has_minus(x) and is_odd(y))
