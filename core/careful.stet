@@ -1,8 +1,8 @@
 // The way to a power that works for every pair of operands: special rules, then an estimate to
 // about 2^-52, then the test for exactness, and then more words.
 
-import /proofs/base_two { is_over_one, true_log2 }
-import /proofs/true_power { is_moderate, signed_value, size_of }
+import ../proofs/base_two { is_over_one, true_log2 }
+import ../proofs/true_power { is_moderate, signed_value, size_of }
 import ./binary32 { Degree, Unpacked, degree_bits, infinity, one, sign_bit }
 import ./exact
 import ./quick

@@ -1,6 +1,6 @@
 // The one test that every estimate of a power has to pass, whether it's quick or refined.
 
-import /proofs/true_power { compare_power, orders_agree }
+import ../proofs/true_power { compare_power, orders_agree }
 import ./binary32 { Degree, Unpacked }
 import ./rounding { Truncated }
 

@@ -3,10 +3,10 @@
 
 part exact_steps
 
-import /proofs/factors {
+import ../proofs/factors {
   factors_are_unique, odd_part, parity_of_product, power_is_odd, root_is_whole, twos_in,
 }
-import /proofs/true_power {
+import ../proofs/true_power {
   compare_by_digits, compare_power, is_moderate, power_of_one, shifts_cancel,
 }
 import ./binary32 { Degree, Unpacked }

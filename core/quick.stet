@@ -3,9 +3,9 @@
 
 part quick_steps
 
-import /proofs/base_two { exp2_polynomial, is_over_one, log2_of, series_log2, true_log2 }
-import /proofs/logarithm { ln_of_ratio, ln_slope }
-import /proofs/true_power { compare_power, is_moderate, product_is_bounded }
+import ../proofs/base_two { exp2_polynomial, is_over_one, log2_of, series_log2, true_log2 }
+import ../proofs/logarithm { ln_of_ratio, ln_slope }
+import ../proofs/true_power { compare_power, is_moderate, product_is_bounded }
 import ./binary32 { Degree, Unpacked, fraction_bits }
 import ./estimate { Estimate }
 import ./rounding { Truncated }

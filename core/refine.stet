@@ -3,8 +3,8 @@
 part refine_steps
 
 import big
-import /proofs/logarithm { ln, ln_grows, ln_of_ratio, ln_slope }
-import /proofs/true_power { compare_power, is_moderate, ln_of_units, product_is_bounded }
+import ../proofs/logarithm { ln, ln_grows, ln_of_ratio, ln_slope }
+import ../proofs/true_power { compare_power, is_moderate, ln_of_units, product_is_bounded }
 import ./binary32 { Degree, Unpacked, fraction_bits }
 import ./estimate { Estimate }
 import ./exact

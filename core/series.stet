@@ -3,8 +3,8 @@
 part series_steps
 
 import big
-import /proofs/logarithm { ln, ln_grows, ln_of_ratio }
-import /proofs/taylor { Point, factorial }
+import ../proofs/logarithm { ln, ln_grows, ln_of_ratio }
+import ../proofs/taylor { Point, factorial }
 import ./interval { Interval, is_ceiling, is_floor, is_product }
 
 // With fewer, rounding up could keep the terms from shrinking.

@@ -1,7 +1,7 @@
 // True values of log2 and exp2, for the two fixed-point estimates to be measured against.
 // "Qn" means an integer that counts units of 2^-n. Every logarithm here is in Q400.
 
-import /core/binary32 { Degree, Unpacked }
+import ../core/binary32 { Degree, Unpacked }
 import ./logarithm { ln, ln_grows, ln_of_ratio, ln_slope }
 import ./taylor { Point }
 import ./true_power { compare_power, ln_of_units, one, product_is_bounded }

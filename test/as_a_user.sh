@@ -1,0 +1,22 @@
+#!/bin/sh
+# Adds the package to a new program, as README.md says, and runs that. Some mistakes, such as an
+# import from the project's top, only show there.
+set -eu
+
+package=$PWD
+folder=$(mktemp -d)
+trap 'rm -rf "$folder"' EXIT
+cd "$folder"
+
+stet new . tool empty > /dev/null
+stet add "$package" local/crpow
+cat > src/main.stet <<'END'
+import local/crpow
+
+fn main() {
+  three = crpow.pow(9.0, 0.5)
+  Console.print("{three.value()} {three.inexact} {crpow.pow(2.0, 0.5, :upward).bits.hex(8)}")
+}
+END
+
+test "$(stet run src/main.stet)" = "3 false 3fb504f4"
