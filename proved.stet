@@ -146,12 +146,9 @@ pub proof fn exact_powers_are_kept(
   require compare_power(size_of(x), signed_value(y), size_of(float)) == 0
   claim is_right(answer, x, y, direction) == (answer == Rounded { bits: float })
 
-  size_is_positive(x)
-  size_is_positive(float)
   true_power.exact_power(size_of(x), signed_value(y), size_of(float))
   number = Number { units: true_size(x, y) }
   choice_is_correct(Rounded { bits: float }, float, 0, number, false, direction)
-  unfold is_right(Rounded { bits: float }, x, y, direction)
   right_answers_agree(answer, Rounded { bits: float }, x, y, direction)
 }
 

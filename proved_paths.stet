@@ -9,7 +9,6 @@ proof fn careful_is_right(answer: Rounded, x: u32, y: u32, direction: Rounding) 
   special_rules_are_listed(x, y)
   if special.power(x, y) is none {
     is_negative = special.is_negative(x, y)
-    size_is_positive(x)
     prove every number: Truncated {
       if number.stands_for_power(size_of(x), signed_value(y)) {
         is_correct(number.round(is_negative, direction), true_size(x, y), is_negative, direction)
@@ -18,7 +17,6 @@ proof fn careful_is_right(answer: Rounded, x: u32, y: u32, direction: Rounding) 
       first_bits_are_enough(number, x, y, is_negative, direction)
     }
   } else if listed_power(x, y) is none {
-    prove x == 0xbf80_0000
     minus_one_is_right(y, direction)
   }
 }
@@ -27,19 +25,7 @@ proof fn minus_one_is_right(y: u32, direction: Rounding) {
   claim is_correct(Rounded { bits: 0x3f80_0000 }, true_size(0xbf80_0000, y), false, direction)
   claim is_correct(Rounded { bits: 0xbf80_0000 }, true_size(0xbf80_0000, y), true, direction)
 
-  true_power.one_to_any_power(signed_value(y))
   true_power.exact_power(1 << 225, signed_value(y), 1 << 225)
-  number = Number { units: true_size(0xbf80_0000, y) }
-  prove number.units == 1 << 225
-  choice_is_correct(Rounded { bits: 0x3f80_0000 }, 0x3f80_0000, 0, number, false, direction)
-  choice_is_correct(Rounded { bits: 0xbf80_0000 }, 0x3f80_0000, 0, number, true, direction)
-}
-
-proof fn size_is_positive(x: u32) {
-  require Int(x) % (1 << 31) > 0
-  claim size_of(x) >= 1
-
-  floats_grow(1, Int(x) % (1 << 31))
 }
 
 proof fn first_bits_are_enough(
@@ -71,8 +57,6 @@ proof fn compare_boundary(x: u32, y: u32, digits: Int, twos: Int) {
   claim compare_power(size_of(x), signed_value(y), digits << twos)
     == true_power.order(true_size(x, y), digits << twos)
 
-  mul_nonnegative(digits, 1 << twos)
-  prove digits << twos == 2 * (digits << (twos - 1))
   same_side(size_of(x), signed_value(y), true_size(x, y), digits << twos)
 }
 
@@ -84,11 +68,8 @@ proof fn rough_is_right(x: u32, y: u32, direction: Rounding) {
   }
 
   if rough.power(x, y, direction) is none { return }
-  special_rules_are_listed(x, y)
   if rough.log2_power(x, y) is some(t) {
     prove t != 0 and rough.settle(t, rough.excess(t), direction) is not none
-    size_is_positive(x)
-    prove rough.unpacked(x).units() == size_of(x) and rough.units_of(y) == signed_value(y)
     rough.range_has_power(x, y, t)
     position_is_near(x, y, t, rough.excess(t), direction)
     rough_range_agrees(t, rough.excess(t), Number { units: true_size(x, y) }, direction)
@@ -108,16 +89,8 @@ proof fn position_is_near(x: u32, y: u32, t: Int, excess: Int, direction: Roundi
 
   position = (127 << 41) + t + excess
   prove rough.error <= position % (1 << 17) < (1 << 17) - rough.error
-  prove (1 << 41) + rough.error <= digits < (1 << 42) - rough.error
   compare_boundary(x, y, digits - rough.error, twos)
   compare_boundary(x, y, digits + rough.error, twos)
-  value_at_digits(t >> 41, digits - rough.error)
-  value_at_digits(t >> 41, digits + rough.error)
-}
-
-proof fn value_at_digits(exponent: Int, digits: Int) {
-  require exponent >= -126, 1 << 41 <= digits < 1 << 42
-  claim value_at(((126 + exponent) << 41) + digits) == digits << (225 - 41 + exponent)
 }
 
 proof fn negative_is_right(x: u32, y: u32, direction: Rounding) {
@@ -127,9 +100,7 @@ proof fn negative_is_right(x: u32, y: u32, direction: Rounding) {
 
   if negative.power(x, y, direction) is none { return }
   size = x & 0x7fff_ffff
-  prove special.is_ordinary(size, y) and special.power(x, y) is none
   special_rules_are_listed(x, y)
-  prove size_of(size) == size_of(x)
   prove every way: Rounding {
     if rough.power(size, y, way) is some(bits) {
       is_correct(Rounded { bits, inexact: true }, true_size(x, y), false, way)
@@ -146,9 +117,10 @@ proof fn whole_is_right(x: u32, y: u32, direction: Rounding) {
 
   if whole.power(x, y, direction) is none { return }
   short_y_is_whole(x, y)
-  if x == 0x3f80_0000 {
-    one_stays_one(y, direction)
-  } else if y == 0xbf80_0000 {
+
+  // A power of 1 is a listed case, and the prover works those five out.
+  if x == 0x3f80_0000 { return }
+  if y == 0xbf80_0000 {
     reciprocal_is_right(x, direction)
   } else {
     product_is_right(x, y, direction)
@@ -166,26 +138,6 @@ proof fn short_y_is_whole(x: u32, y: u32) {
 
   prove is_odd(0x3f80_0000) and is_odd(0x4040_0000) and is_odd(0xbf80_0000)
   prove size_of(0x4000_0000) == 2 << 225 and size_of(0x4080_0000) == 4 << 225
-
-  cases y == 0x3f80_0000, y == 0x4000_0000, y == 0x4040_0000, y == 0x4080_0000
-}
-
-proof fn one_stays_one(y: u32, direction: Rounding) {
-  require is_short(y)
-  claim whole.power(0x3f80_0000, y, direction) == Rounded { bits: 0x3f80_0000 }
-
-  prove every way: Rounding {
-    every short in [u32(0x3f80_0000), 0x4000_0000, 0x4040_0000, 0x4080_0000, 0xbf80_0000] {
-      whole.power(0x3f80_0000, short, way) == Rounded { bits: 0x3f80_0000 }
-    }
-  }
-}
-
-proof fn normal_size(x: u32) {
-  require -126 <= exponent_of(x) <= 127
-  claim size_of(x) >= 1 and size_of(x) == significand_of(x) << (225 + exponent_of(x) - 23)
-
-  size_is_positive(x)
 }
 
 proof fn reciprocal_is_right(x: u32, direction: Rounding) {
@@ -195,8 +147,6 @@ proof fn reciprocal_is_right(x: u32, direction: Rounding) {
   }
 
   (m, twos, count) = (significand_of(x), exponent_of(x) - 23, true_size(x, 0xbf80_0000))
-  normal_size(x)
-  prove signed_value(0xbf80_0000) == -(1 << 225)
   compare_reciprocal(m, twos, count - 1)
   compare_reciprocal(m, twos, count)
   compare_reciprocal(m, twos, count + 1)
@@ -233,10 +183,7 @@ proof fn product_is_power(x: u32, y: u32, n: Int, digits: Int) {
 
   claim is_scaled(Number { units: true_size(x, y) }, digits, n * twos)
 
-  normal_size(x)
-  mul_nonnegative(digits, 1 << (225 + n * twos))
   true_power.compare_by_digits(m, twos, n << 225, n, 1, digits, n * twos)
-  prove digits.power(1) == digits
   true_power.exact_power(m << (225 + twos), n << 225, digits << (225 + n * twos))
 }
 
@@ -246,15 +193,12 @@ proof fn compare_reciprocal(m: Int, twos: Int, count: Int) {
     == true_power.order(1 << (225 - twos), count * m)
 
   true_power.compare_by_digits(m, twos, -(1 << 225), 1, 1, count, -225)
-  prove count.power(1) * m.power(1) == count * m
   true_power.shifts_cancel(1, 450, count * m, 225 + twos, 225 + twos)
 }
 
 proof fn right_answers_agree(a: Rounded, b: Rounded, x: u32, y: u32, direction: Rounding) {
   claim if is_right(a, x, y, direction) and is_right(b, x, y, direction) { a == b }
 
-  unfold is_right(a, x, y, direction)
-  unfold is_right(b, x, y, direction)
   (low, high) = (Int(a.bits) % (1 << 31), Int(b.bits) % (1 << 31))
   number = Number { units: true_size(x, y) }
   is_negative = has_minus(x) and is_odd(y)

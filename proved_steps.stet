@@ -27,7 +27,6 @@ proof fn rounds_normal(
   floor = ((truncated.exponent + 126) << 23) + truncated.significand / 2
   quarters = 2 * (truncated.significand % 2) + Int(not truncated.is_boundary)
   shift_of_sum(225 - 24 - 126, truncated.exponent + 126)
-  next_float(floor)
   answer = truncated.round(is_negative, direction)
   choice_is_correct(answer, floor, quarters, number, is_negative, direction)
 }
@@ -45,7 +44,6 @@ proof fn rounds_tiny(truncated: Truncated, number: Number, is_negative: Bool, di
   prove if truncated.exponent <= -151 { 0 < number.units < 1 << 75 }
   prove is_between(number.units, floor, quarters) by { cases count }
   answer = truncated.round(is_negative, direction)
-  prove is_choice(answer, floor, quarters, is_negative, direction)
 
   // The prover can do without this, but it's why those facts are enough.
   choice_is_correct(answer, floor, quarters, number, is_negative, direction)
@@ -123,9 +121,7 @@ proof fn range_stands_for(position: Int, truncated: Truncated, number: Number) {
   claim stands_for(truncated, number.units)
 
   (digits, scale) = ((1 << 41) + position % (1 << 41), 1 << (225 - 41 + truncated.exponent))
-  prove value_at(position - rough.error) == (digits - rough.error) * scale
   prove value_at(position + rough.error) == (digits + rough.error) * scale
-  shift_of_sum(17, 225 - 41 + truncated.exponent)
   mul_monotonic(truncated.significand << 17, digits - rough.error, scale)
   mul_monotonic(digits + rough.error, (truncated.significand + 1) << 17, scale)
 }
@@ -192,7 +188,6 @@ proof fn cube_is_cut_short(m: whole.Significand) {
   twos_add(m * m, m)
   twos_divide(m, 6)
   twos_divide(m * m * m, 18)
-  prove whole.cube(m) == (m * m * m / (1 << 18)) | (m % 64)
 }
 
 proof fn fourth_power_is_cut_short(m: whole.Significand) {
@@ -203,7 +198,6 @@ proof fn fourth_power_is_cut_short(m: whole.Significand) {
   twos_divide(m, 11)
   twos_divide(m * m * m * m, 41)
   prove (m % 2048 == 0) == (m * m * m * m % (1 << 41) == 0)
-  prove whole.fourth_power(m) == (m * m * m * m / (1 << 41)) | (m % 2048)
 }
 
 proof fn quotient_stands_for(
@@ -223,7 +217,6 @@ proof fn quotient_stands_for(
   claim position >= 1 << 55 and position % 2 == 0 and stands_for(truncation(position), count)
 
   (quotient, scale) = ((1 << 54) / m, 1 << (194 - exponent))
-  shift_of_sum(54, 194 - exponent)
   shift_of_sum(6, 194 - exponent)
   shift_of_sum(1, 193 - exponent)
   truncated = truncation(position)
@@ -235,7 +228,6 @@ proof fn quotient_stands_for(
     twos_divide(quotient * m, 54)
     prove quotient * m < 1 << 54 < (quotient + 1) * m
     scaling_keeps_order(quotient * m, 1 << 54, scale)
-    scaling_keeps_order(1 << 54, (quotient + 1) * m, scale)
     (low, high) = (quotient * scale, (quotient + 1) * scale)
     prove low == 2 * (quotient << (193 - exponent))
       and high == 2 * ((quotient + 1) << (193 - exponent))
@@ -257,7 +249,6 @@ proof fn parity_is_right(magnitude: u32) {
   }
 
   if 0 < magnitude < infinity {
-    binary32.unpack_keeps_value(magnitude)
     (odd, twos) = binary32.unpack(magnitude).factor_twos()
     twos_give_parity(odd, twos)
   }
@@ -270,14 +261,10 @@ proof fn twos_give_parity(odd: Int, twos: Int) {
 
   claim (twos < 0) == (value % (1 << 225) != 0) and (twos == 0) == (value % (2 << 225) == 1 << 225)
 
-  mul_nonnegative(odd, 1 << (225 + twos))
   if twos > 0 {
     shift_of_sum(226, twos - 1)
-    prove value == (odd << (twos - 1)) * (2 << 225)
   } else if twos < 0 {
     true_power.shifts_cancel(odd, 225 + twos, value >> 225, 225, 225 + twos)
-    prove (value >> 225) << -twos == 2 * ((value >> 225) << (-twos - 1))
-    prove value % (1 << 225) != 0
   }
 }
 
@@ -287,8 +274,5 @@ proof fn one_rounding(low: Int, high: Int, number: Number, is_negative: Bool, di
     and is_rounding(high, number.units, is_negative, direction))
 
   next_float(low)
-  next_float(high - 1)
-  next_float(high)
-  if low > 0 { next_float(low - 1) }
   if low + 1 < high { floats_grow(low + 1, high - 1) }
 }

@@ -45,8 +45,6 @@ pub inline fn unpack(magnitude: u32) -> Unpacked {
 pub proof fn unpack_keeps_value(magnitude: u32) {
   require 0 < magnitude < infinity
   claim unpack(magnitude).units() == value_of(magnitude)
-
-  if magnitude < smallest_normal { cases Int(magnitude & 0x7f_ffff).bit_width() }
 }
 
 // Returns `(odd, twos)`, where the number is odd * 2^twos.
@@ -81,5 +79,4 @@ pub proof fn degree_is_bounded(y: Degree) {
 
   shift_of_sum(202 + y.size.exponent, 31 - y.size.exponent)
   mul_monotonic(1, 1 << (31 - y.size.exponent), 1 << (202 + y.size.exponent))
-  product_grows(y.size.significand, 1 << (202 + y.size.exponent), 1 << 24, 1 << 233)
 }

@@ -41,8 +41,10 @@ inline fn truncated_power(x: u32, y: u32) -> Truncated {
   proved require 0 < (y & ~sign_bit) < infinity
   claim result.stands_for_power(size_of(x), signed_value(y))
 
+  // The claims below this are about unpacked floats.
   proof binary32.unpack_keeps_value(x & ~sign_bit)
   proof binary32.unpack_keeps_value(y & ~sign_bit)
+
   size = binary32.unpack(y & ~sign_bit)
 
   // |log2 x| is over 2^-24, so with such a y the power is above 2^256 or below 2^-256.
@@ -75,7 +77,6 @@ proof fn huge_y_is_out_of_range(x: Unpacked, size: Unpacked, is_negative: Bool) 
   }
 
   shift_of_sum(234, size.exponent - degree_bits)
-  product_grows(1 << 23, 1 << 234, size.significand, 1 << (202 + size.exponent))
   base_two.log2_is_not_small(x)
   mul_monotonic(1 << 376, true_log2(x).abs(), size.units())
   base_two.log2_gives_order(x, y, 1, 0, 128)

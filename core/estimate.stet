@@ -52,9 +52,6 @@ pub proof fn settles_to_power(range: Estimate, x: Unpacked, y: Degree) {
     twos = 225 - places + range.exponent
     (below, above) = (power.significand << 37, (power.significand + 1) << 37)
     shift_of_sum(37, twos)
-    mul_monotonic(below, range.low, 1 << twos)
-    mul_monotonic(range.high, above, 1 << twos)
-    mul_nonnegative(range.high, 1 << twos)
     orders_agree(x.units(), y.units(), below << twos, range.low << twos)
     orders_agree(x.units(), y.units(), range.high << twos, above << twos)
   }

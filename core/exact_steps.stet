@@ -41,13 +41,10 @@ proof fn root_is_needed(
   degree = signed(y, n << (225 + y_twos))
   if root * root == odd and twos % 2 == 0 {
     (square, side) = (odd << (225 + twos), root << (225 + twos / 2))
-    parity_of_product(root, root)
     scaling_keeps_order(1, root, root)
     product_grows(1, 1, odd, 1 << (225 + twos))
-    product_grows(1, 1, root, 1 << (225 + twos / 2))
     shift_of_sum(225 + twos / 2, 225 + twos / 2)
     shift_of_sum(225 + twos, 225)
-    prove signed(y, n << (225 + y_twos + 1)) == 2 * degree
     prove every number: Number {
       compare_power(square, degree, number.units) == compare_power(side, 2 * degree, number.units)
     } by {
@@ -79,13 +76,9 @@ proof fn boundary_has_root(
 
   half = 1 << (-y_twos - 1)
   shift_of_sum(225 + y_twos, -y_twos)
-  prove (n << (225 + y_twos)) * 2 * half == n << 225
   factors_match(x, y, odd, twos, n, y_twos, n, 2 * half, number)
   digits = odd_part(number.significand)
-  parity_of_product(twos, n)
-  if y.is_negative {
-    scaling_keeps_order(1, root, root)
-  } else {
+  if y.is_negative {} else {
     power_of_sum(digits, half, half)
     power_of_sum(odd, n / 2, n / 2)
     prove odd.power(n) == odd * odd.power(n / 2) * odd.power(n / 2)
@@ -116,21 +109,14 @@ proof fn factors_match(
   claim if y.is_negative { odd == 1 } else { odd.power(n) == digits.power(q) }
 
   degree = signed(y, y_odd << (225 + y_twos))
-  product_grows(1, 1, y_odd, 1 << (225 + y_twos))
   shift_of_sum(twos_in(number.significand), 201 + number.exponent)
   same = Number { units: digits << (225 + scale) }
   prove same.units == number.significand << (201 + number.exponent)
-  prove compare_power(odd << (225 + twos), degree, same.units) == 0
   compare_by_digits(odd, twos, degree, n, q, digits, scale)
   power_is_odd(odd, n)
-  power_is_odd(digits, q)
   (x_twos, number_twos) = ((225 + twos) * n, (225 + scale) * q)
   if y.is_negative {
-    parity_of_product(digits.power(q), odd.power(n))
-    product_grows(1, 1, digits.power(q), odd.power(n))
     factors_are_unique(1, 225 * (n + q), digits.power(q) * odd.power(n), number_twos + x_twos)
-    power_grows_with_exponent(odd, 1, n)
-    mul_monotonic(1, digits.power(q), odd.power(n))
   } else {
     factors_are_unique(odd.power(n), x_twos + 225 * q, digits.power(q), number_twos + 225 * n)
   }
@@ -153,7 +139,6 @@ proof fn whole_power(x: Unpacked, y: Degree, odd: Int, twos: Int, y_odd: Int, y_
     is_exactly(x, y, odd.power(count), signed(y, twos * count))
   }
 
-  product_grows(1, 1, y_odd, 1 << y_twos)
   shift_of_sum(225, y_twos)
   if (y.is_negative and odd > 1) or odd.power(count) >= 1 << 25 {
     prove every number: Truncated {
@@ -164,11 +149,7 @@ proof fn whole_power(x: Unpacked, y: Degree, odd: Int, twos: Int, y_odd: Int, y_
   } else {
     (degree, digits, scale) = (signed(y, count << 225), odd.power(count), signed(y, twos * count))
     prove degree == signed(y, y_odd << (225 + y_twos))
-    least = Number { units: 1 << (225 - 161) }
-    prove compare_power(odd << (225 + twos), degree, least.units) >= 0
     short_power(odd, twos, degree, count)
-    same = Number { units: digits << (225 + scale) }
-    prove compare_power(odd << (225 + twos), degree, same.units) == 0
   }
 }
 
@@ -187,11 +168,9 @@ proof fn boundary_is_short(
   }
 
   if number.is_boundary and number.is_of_power(x.units(), y.units()) {
-    product_grows(1, 1, y_odd, 1 << y_twos)
     shift_of_sum(225, y_twos)
     factors_match(x, y, odd, twos, y_odd, y_twos, y_odd << y_twos, 1, number)
     power_of_one(y_odd << y_twos)
-    prove odd_part(number.significand).power(1) < 1 << 25
   }
 }
 
@@ -207,24 +186,16 @@ proof fn short_power(odd: Int, twos: Int, y: Int, count: Int) {
   power_of_one(count)
   compare_by_digits(odd, twos, y, count, 1, 1, -161)
   x_twos = (225 + twos) * count
-  if y > 0 {
-    more_twos_win(digits, x_twos + 225, 64 + 225 * count)
-  } else {
-    more_twos_win(1, 225 * (count + 1), 64 + x_twos)
-  }
+  if y > 0 { more_twos_win(digits, x_twos + 225, 64 + 225 * count) }
 
   compare_by_digits(odd, twos, y, count, 1, digits, scale)
-  prove digits.power(1) == digits
 }
 
 proof fn more_twos_win(digits: Int, twos: Int, more: Int) {
   require digits < 1 << 25, twos >= 0
   claim if more >= twos + 25 { digits << twos < 1 << more }
 
-  if more >= twos + 25 {
-    shift_of_sum(25, more - twos - 25)
-    shifts_cancel(digits, twos, 1, more, twos)
-  }
+  if more >= twos + 25 { shift_of_sum(25, more - twos - 25) }
 }
 
 proof fn digits_are_power(x: Unpacked, y: Degree, digits: Int, width: Int, scale: Int) {
@@ -237,13 +208,11 @@ proof fn digits_are_power(x: Unpacked, y: Degree, digits: Int, width: Int, scale
     and -200 <= exponent <= 200
     and compare_power(x.units(), y.units(), significand << (201 + exponent)) == 0
 
-  prove 1 << 24 <= significand < 1 << 25 by { cases width }
+  prove 1 << 24 <= significand < 1 << 25
   units = digits << (225 + scale)
-  mul_monotonic(1, digits, 1 << (225 + scale))
   true_power.orders_agree(x.units(), y.units(), units, 1 << (225 - 161))
   true_power.orders_agree(x.units(), y.units(), units, 1 << (225 + 161))
   more_twos_win(digits, 225 + scale, 225 - 161)
-  more_twos_win(1, 225 + 161, 225 + scale)
   prove scale < 175 by {
     if scale >= 175 { shift_of_sum(400, scale - 175) }
   }

@@ -105,7 +105,7 @@ pub inline fn log2(x: Unpacked) -> i128 {
   square = mul_high(z, z)
   slope = cubic(tables.log2_terms, z)
     + mul_high(mul_high(square, square), linear(tables.log2_terms[4..], z))
-  prove slope == log2_slope(z) by { unfold log2_slope(z) }
+  prove slope == log2_slope(z)
   proof product_is_bounded(z, slope, 1 << 55, 1 << 63)
   excess = (i128(z) * slope) >> 32
   proof log2_is_close(x, row, z)
@@ -125,7 +125,6 @@ inline fn exp2(t: Logarithm) -> Estimate {
 
   // Q61 times Q62 leaves Q59 in the high word.
   start = tables.powers[row]
-  proof middle_is_close(row, r)
   middle = start + 4 * mul_high(mul_high(start, r), cubic(tables.exp2_terms, r))
 
   // In units of the middle, which is at most about 2^62, the errors are less than:

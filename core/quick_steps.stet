@@ -58,11 +58,6 @@ proof fn shortfall_is_small(x: Unpacked, row: Int) {
   claim is_sound_row(row)
 
   rows_are_sound()
-  prove is_sound_row(row)
-  unfold is_sound_row(row)
-  (middle, reciprocal) = ((steps + row) << 15, row_reciprocal(row))
-  mul_monotonic(max(middle - (1 << 14), 1 << 23), x.significand, reciprocal)
-  mul_monotonic(x.significand, min(middle + (1 << 14), 1 << 24), reciprocal)
 }
 
 // What `linear` returns for two terms.
@@ -80,7 +75,6 @@ proof fn pair_is_close(power: Int, exact: Int, first: Int, second: Int, z: Int) 
   claim product.abs() <= 1 << 45
 
   sum = (first << 64) + second * z
-  product_is_bounded(second, z, 1 << 62, 1 << 55)
   product_is_bounded(exact - (power << 192), sum, 9 << 189, 513 << 117)
   product_is_bounded(power, sum - (pair(first, second, z) << 64), 1 << 46, 1 << 64)
   product_is_bounded(power, pair(first, second, z), 1 << 46, 1 << 63)
@@ -112,7 +106,6 @@ proof fn four_terms_are_close(a: Int, b: Int, c: Int, d: Int, z: Int) {
 
   claim ((four_terms(a, b, c, d, z) << 192) - exact).abs() <= 5 << 191
 
-  squares_are_close(z)
   pair_is_close((z * z) >> 64, (z * z) << 128, c, d, z)
 }
 
@@ -133,8 +126,6 @@ proof fn slope_fits(z: Int) {
   claim ((((square * square) >> 64) * pair(terms[4], terms[5], z)) >> 64).abs() <= 1 << 45
 
   squares_are_close(z)
-  pair_is_close(square, (z * z) << 128, terms[2], terms[3], z)
-  pair_is_close((square * square) >> 64, z * z * z * z, terms[4], terms[5], z)
 }
 
 // z times the slope is -log2(1 - z), to within 59 * 2^-62 |z|. Of those 59, 53 are for the terms
@@ -189,7 +180,6 @@ proof fn log2_is_close(x: Unpacked, row: Int, z: Int) {
   prove 100 * true_log2(x).abs() + (1 << 314) >= (135 * z.abs()) << 336
   prove (((whole - excess) << 306) - true_log2(x)).abs() <= ((59 * z.abs()) << 274) + (1 << 308)
   base_two.log2_is_not_small(x)
-  if m == 1 << 23 and x.exponent == 0 { prove row == 0 and z == 0 and excess == 0 }
 }
 
 // t is y log2 x in Q53, as the comment on `log2_power` says. The truth here is in Q625.
@@ -217,20 +207,7 @@ proof fn spare_bits_fill(wide: i128, high: Int, spare: Int) {
   )
 
   low = u64.wrap(wide)
-  prove wide == (high << 64) + low
-  spare_bits_are_signs(high, spare)
   words_join(high, low, spare)
-}
-
-proof fn spare_bits_are_signs(high: Int, spare: Int) {
-  require -(1 << 63) <= high < 1 << 63, spare == (high ^ (high >> 63)).leading_zeros() - 1
-  claim 0 <= spare <= 63 and -(1 << (63 - spare)) <= high < 1 << (63 - spare)
-  claim spare == 63 or high >= 1 << (62 - spare) or high < -(1 << (62 - spare))
-
-  prove high ^ (high >> 63) == if high < 0 { -high - 1 } else { high } by bits
-  prove 0 <= spare <= 63
-
-  cases spare
 }
 
 proof fn words_join(high: Int, low: u64, spare: Int) {
@@ -242,8 +219,7 @@ proof fn words_join(high: Int, low: u64, spare: Int) {
   claim is_leading_word(word, (high << 64) + low, 64 - spare)
 
   prove word == (high <<% spare) + Int((low >> 1) >> (63 - spare)) by bits
-  prove high <<% spare == high << spare by { cases spare }
-  cases spare
+  prove high <<% spare == high << spare
 }
 
 proof fn product_is_close(x: Unpacked, y: Degree, wide: i128, word: Int, dropped: Int) {
@@ -265,7 +241,6 @@ proof fn product_is_close(x: Unpacked, y: Degree, wide: i128, word: Int, dropped
   scale = 1 << (202 + y.size.exponent)
   shift_of_sum(dropped + 331, 202 + y.size.exponent)
   prove y.units() == n * scale
-  scaling_keeps_order(y.units(), n * scale, truth.abs())
   scaling_keeps_closeness(product << (dropped + 331), n * truth, scale)
   prove product.abs() <= 1 << 62 by { product_is_bounded(word, n, 1 << 63, 1 << 24) }
   shift_is_close(product, shift, y.units() * truth)
@@ -277,10 +252,6 @@ spec fn is_close(found: Int, truth: Int) -> Bool { (found - truth).abs() << 62 <
 proof fn scaling_keeps_closeness(found: Int, truth: Int, scale: Int) {
   require is_close(found, truth), scale >= 0
   claim is_close(found * scale, truth * scale)
-
-  mul_monotonic((found - truth).abs() << 62, 55 * truth.abs(), scale)
-  mul_nonnegative(truth.abs(), scale)
-  mul_nonnegative((found - truth).abs(), scale)
 }
 
 proof fn factors_are_close(word: Int, dropped: Int, wide: Int, truth: Int, n: Int) {
@@ -295,7 +266,6 @@ proof fn factors_are_close(word: Int, dropped: Int, wide: Int, truth: Int, n: In
   shift_of_sum(dropped, 331)
   product_grows(1 << 62, 1 << 23, word.abs(), n.abs())
   mul_monotonic(1 << 62, word.abs(), unit)
-  prove (((word * unit) << 306) - truth).abs() << 62 <= 50 * truth.abs()
   prove (5 * truth.abs()) >= (4 * unit) << 368
   mul_monotonic((((word * unit) << 306) - truth).abs() << 62, 50 * truth.abs(), n.abs())
   product_is_bounded(
@@ -304,7 +274,7 @@ proof fn factors_are_close(word: Int, dropped: Int, wide: Int, truth: Int, n: In
     n.abs(),
     (((word * unit) << 306) - truth).abs(),
   )
-  prove (n * truth).abs() == n.abs() * truth.abs() by { mul_nonnegative(n.abs(), truth.abs()) }
+  prove (n * truth).abs() == n.abs() * truth.abs()
   mul_monotonic(1 << 23, n.abs(), truth.abs())
   product_is_bounded(word * n - (product << 25), unit, 1 << 25, unit)
 }
@@ -381,10 +351,8 @@ proof fn power_is_next_to_one(x: Unpacked, y: Degree, t: Int) {
   prove (t < 0) == (is_over_one(x) == y.is_negative)
   ln_slope(1 << 24, (1 << 24) + 1, base_two.grain())
   t_gives_order(x, y, t, (1 << 24) + 1, 24, 0)
-  prove compare_power(x.units(), y.units(), ((1 << 24) + 1) << 201) < 0
   ln_slope((1 << 25) - 1, 1 << 25, base_two.grain())
   t_gives_order(x, y, t, (1 << 25) - 1, 25, 0)
-  prove compare_power(x.units(), y.units(), ((1 << 25) - 1) << 200) > 0
 }
 
 // The logarithms of the range's ends are further from t than its error.
@@ -406,7 +374,6 @@ proof fn range_has_power(x: Unpacked, y: Degree, t: Int, range: Estimate) {
   ln_slope(1 << 61, range.low, base_two.grain())
   ln_slope(1 << 61, range.high, base_two.grain())
   scaling_keeps_order(log2_of(range.low, 1 << 61) + 1, -(2 << 400), range.low)
-  scaling_keeps_order(log2_of(range.high, 1 << 61) + 1, -(2 << 400), range.high)
   t_gives_order(x, y, t, range.low, 61, range.exponent)
   t_gives_order(x, y, t, range.high, 61, range.exponent)
   estimate.settles_to_power(range, x, y)
@@ -452,9 +419,7 @@ proof fn middle_is_close(row: Int, r: Int) {
 
   powers_are_sound()
   prove is_sound_power(row)
-  unfold is_sound_power(row)
   slope = exp2_slope(r)
-  squares_are_close(r)
   pair_is_close((r * r) >> 64, (r * r) << 128, terms[2], terms[3], r)
   exp2_slope_is_close(r)
   product_is_bounded(

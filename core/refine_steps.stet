@@ -44,7 +44,7 @@ proof fn places_are_few(places: Int) {
   decreases places
   claim places << 58 <= big.power(2, places)
 
-  if places > 64 { places_are_few(places - 1) } else { big.power_of_two_is_shift(64) }
+  if places > 64 { places_are_few(places - 1) }
 }
 
 // ln 2 is ln(3/2) + ln(4/3), so it's from 1/3 + 1/4 to 1/2 + 1/3.
@@ -90,7 +90,6 @@ proof fn log2_x_holds(
   prove rest <= 2 * logs.two by {
     ln_grows(x.significand, 1 << 24, fine)
     ln_of_ratio(1 << 24, 1 << 23, 2, 1, fine)
-    mul_monotonic(1, one, place)
   }
 
   quotient_holds(quotient, ln_significand, rest, ln_2, logs.two)
@@ -100,9 +99,6 @@ proof fn log2_x_holds(
 proof fn offset_holds(sum: Interval, range: Interval, n: Int, top: Int, bottom: Int) {
   require is_offset(sum, range, n), range.holds(top, bottom)
   claim sum.holds(top + n * bottom, bottom)
-
-  scaling_keeps_order(sum.least(), range.least() + n * range.one(), bottom)
-  scaling_keeps_order(sum.most(), range.most() + n * range.one(), bottom)
 }
 
 proof fn quotient_holds(quotient: Interval, a: Interval, top: Int, b: Interval, bottom: Int) {
@@ -121,18 +117,14 @@ proof fn quotient_holds(quotient: Interval, a: Interval, top: Int, b: Interval, 
   (low, high) = (quotient.least(), quotient.most())
   product_grows(1, 1, b.least(), place)
   mul_monotonic(0, a.least(), one)
-  mul_monotonic(0, a.most(), one)
   scaling_keeps_order(0, low + 1, b.most())
   scaling_keeps_order(0, high, b.least())
   mul_monotonic(bottom, b.most() * place, low)
   mul_monotonic(low * b.most(), a.least() * one, place)
-  mul_monotonic(a.least() * place, top, one)
   mul_monotonic(b.least() * place, bottom, high)
   mul_monotonic(a.most() * one, high * b.least(), place)
-  mul_monotonic(top, a.most() * place, one)
 
   mul_monotonic(top, 2 * bottom, one)
-  scaling_keeps_order(low, 2 * one, bottom)
   product_grows(low + 1, b.most() - b.least(), 3 * one, width)
   mul_monotonic(a.most() - a.least(), width, one)
   mul_monotonic(one, 2 * b.least(), width)
@@ -164,12 +156,6 @@ proof fn log2_power_holds(
   one = log2_x.one()
   prove product.holds(n * logs.x, logs.two) by {
     mul_monotonic(log2_x.least() * logs.two, logs.x * one, n.abs())
-    mul_monotonic(logs.x * one, log2_x.most() * logs.two, n.abs())
-    scaling_keeps_order(
-      product.least(),
-      n * if n < 0 { log2_x.most() } else { log2_x.least() },
-      logs.two,
-    )
     scaling_keeps_order(
       product.most(),
       n * if n < 0 { log2_x.least() } else { log2_x.most() },
@@ -177,21 +163,15 @@ proof fn log2_power_holds(
     )
   }
 
-  prove product.most() - product.least() <= log2_x.places << 32 by {
-    scaling_keeps_order(log2_x.least(), log2_x.most(), logs.two)
-    product_grows(log2_x.most() - log2_x.least(), n.abs(), 256 * log2_x.places, 1 << 24)
-  }
+  prove product.most() - product.least() <= log2_x.places << 32
 
   (up, down) = (big.power(2, twos), big.power(2, -twos))
   prove y.units() * down == (n * up) << 225 by {
     prove y.units() == n << (225 + twos)
-    big_power_is_shift(max(twos, 0))
     big_power_is_shift(max(-twos, 0))
     if twos >= 0 { shift_of_sum(225, twos) } else { shift_of_sum(225 + twos, -twos) }
   }
 
-  big.power_of_two_is_monotonic(twos, 8)
-  big.power_of_two_is_shift(8)
   places_are_few(log2_x.places)
   scaled_holds(scaled, product, n, y.units(), logs, up, down)
 }
@@ -220,10 +200,7 @@ proof fn scaled_holds(
   mul_monotonic(range.most() * up, scaled.most() * down, logs.two)
   scaling_keeps_order(scaled.least() * bottom, y * logs.x * range.one(), down)
   scaling_keeps_order(scaled.most() * bottom, y * logs.x * range.one(), down)
-  scaling_keeps_order(scaled.least(), scaled.most(), bottom)
-  scaling_keeps_order(range.least(), range.most(), logs.two)
   mul_monotonic(up, 256 * down, width)
-  scaling_keeps_order(scaled.most() - scaled.least() - 2, 256 * width, down)
 }
 
 proof fn big_power_is_shift(n: Int) {
@@ -245,7 +222,6 @@ proof fn logs_give_order(x: Unpacked, y: Degree, logs: Logs, digits: Int, whole:
   claim if -gap > slack(places) << (225 + 41) { compare_power(x.units(), y.units(), number) < 0 }
 
   fine = grain(places)
-  product_grows(1, 1, big.power(2, places), last_place(places))
   binary32.degree_is_bounded(y)
   ln_of_units(digits, 61, whole, fine)
   product_is_bounded(whole, logs.two - ln(2, fine), 200, slack(places))
@@ -269,10 +245,7 @@ proof fn whole_is_moderate(x: Unpacked, y: Degree, logs: Logs, range: Interval, 
   mul_monotonic(1, one, last_place(range.places))
   mul_monotonic(top, 162 * bottom, one)
   mul_monotonic(-162 * bottom, top, one)
-  scaling_keeps_order(range.least(), 162 * one, bottom)
   scaling_keeps_order(range.most(), -162 * one, bottom)
-  scaling_keeps_order(whole, 162, one)
-  scaling_keeps_order(whole + 1, -163, one)
 }
 
 proof fn u_holds(
@@ -296,9 +269,7 @@ proof fn u_holds(
 
   product_grows(1, 1, one, place)
   mul_monotonic(ln_2.least() * place, logs.two, one)
-  mul_monotonic(logs.two, ln_2.most() * place, one)
   series.product_holds(u, fraction, rest, logs.two << 225, ln_2, logs.two, grain(u.places))
-  product_grows(1, 1, logs.two, one)
   scaling_keeps_order((u.least() * place) << 225, rest, logs.two * one)
   scaling_keeps_order((u.most() * place) << 225, rest, logs.two * one)
 
@@ -332,13 +303,9 @@ proof fn ends_are_outside(
   claim compare_power(x.units(), y.units(), high << (164 + whole)) < 0
 
   fine = grain(u.places)
-  product_grows(1, 1, one, place)
   big.exponents_add(2, u.places - 61, 61)
   big.power_of_two_is_shift(61)
-  scaling_keeps_order(low + 1, 1 << 61, unit)
   scaling_keeps_order(low, high, unit)
-  scaling_keeps_order(high - 1, 3 << 61, unit)
-  product_grows(1, 1, low, unit)
 
   one_place_counts(power.least() - 1, u.places)
   ln_grows(low * unit, power.least() - 1, fine)
@@ -356,10 +323,5 @@ proof fn one_place_counts(n: Int, places: Int) {
   require 1 <= n <= 3 * big.power(2, places)
   claim 4 * (ln_of(n + 1, n, places) + 1) >= last_place(places)
 
-  (rise, one) = (ln_of(n + 1, n, places), big.power(2, places))
-  product_grows(1, 1, one, last_place(places))
   ln_slope(n, n + 1, grain(places))
-  ln_grows(n, n + 1, grain(places))
-  mul_monotonic(n + 1, 4 * one, rise + 1)
-  scaling_keeps_order(4 * (rise + 1), last_place(places), one)
 }

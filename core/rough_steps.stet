@@ -40,7 +40,6 @@ proof fn piece_is_close_to_log2(piece: Polynomial, row: Int, bound: Int, d: Int)
 
   claim (piece.at(d << 18) - (truth << 192)).abs() <= (bound + (1 << 336)) << 192
 
-  unfold fits_log2(piece, row, bound)
   stays_within(piece.times_less(420 << 408, log2_series(row)), (420 * bound) << 408, d << 18)
   polynomial.values_subtract(piece, 420 << 408, log2_series(row), d << 18)
   log2_series_is_close(row, d)
@@ -78,10 +77,7 @@ proof fn log2_splits(row: Int, d: Int, rate: Int) {
 
   (start, grain) = (rows + row, base_two.grain())
   (exact, near) = (((start << 14) + d) << 86, start * ((1 << 100) + z))
-  mul_monotonic(rows, start, rate)
-  product_grows(d, rate, 1 << 14, 1 << 59)
   product_grows(d, (1 << 68) - rate * start, 1 << 14, 1024)
-  prove 0 <= exact - near <= 1 << 42
   ln_of_ratio(exact, 1 << 109, (start << 14) + d, 1 << 23, grain)
   ln_of_ratio(near, start << 100, (1 << 100) + z, 1 << 100, grain)
   ln_of_ratio(start << 100, 1 << 109, start, rows, grain)
@@ -141,7 +137,7 @@ pub spec fn unpacked(x: u32) -> Unpacked {
 
 proof fn exponents_are_scaled(field: Int) {
   require 1 <= field <= 254
-  claim tables.exponents[field] == (field - 127) << 55 by { cases field }
+  claim tables.exponents[field] == (field - 127) << 55
 }
 
 proof fn log2_is_close(x: u32) {
@@ -149,10 +145,8 @@ proof fn log2_is_close(x: u32) {
   claim (log2(x) * (1 << 345) - true_log2(unpacked(x))).abs() <= 1 << (400 - 42)
 
   (row, d) = split_fraction(x)
-  prove unpacked(x).significand == ((rows + row) << 14) + d
   log2_rows_are_sound()
   prove is_sound_log2_row(row)
-  unfold is_sound_log2_row(row)
   piece_is_close_to_log2(log2_piece(row), row, 8190 << 345, d)
   exponents_are_scaled(Int(x >> fraction_bits))
 }
@@ -162,20 +156,13 @@ proof fn fine_log2_is_close(x: u32) {
   claim (fine_log2(x) * (1 << 339) - true_log2(unpacked(x))).abs() <= 1 << (400 - 55)
 
   (row, d) = split_fraction(x)
-  prove unpacked(x).significand == ((rows + row) << 14) + d
   log2_rows_are_sound()
   prove is_sound_log2_row(row)
-  unfold is_sound_log2_row(row)
   piece_is_close_to_log2(fine_log2_piece(row), row, 61 << 339, d)
   terms = tables.fine_log2
   (slope, curve) = (terms.c2[row] * d + terms.c1[row], terms.c4[row] * d + terms.c3[row])
   prove fine_log2_piece(row).at(d << 18)
     == ((terms.c0[row] * (1 << 64) + slope * d * (1 << 41) + curve * d * d * d) << (275 + 192))
-  prove fine_log2(x)
-    == ((slope * d * (1 << 41)) >> 64)
-      + ((curve * d * d * d) >> 64)
-      + terms.c0[row]
-      + (unpacked(x).exponent << 61)
 }
 
 // 2^(row / 512) in Q61. How it's found doesn't matter, since each row's check takes its logarithm.
@@ -240,7 +227,6 @@ proof fn exp2_row_is_sound(row: Int) {
 
   exp2_rows_are_sound()
   prove is_sound_exp2_row(row)
-  unfold is_sound_exp2_row(row)
 }
 
 proof fn exp2_series_at(start: Int, r: Int) {
@@ -263,8 +249,6 @@ proof fn excess_is_close(t: Int) {
   claim log2_of((digits + error) << 20, 1 << 61) >= fraction + (48 << 359)
 
   (row, r) = ((t >> 32) & (rows - 1), t & 0xffff_ffff)
-  prove t - ((t >> 41) << 41) == (row << 32) + r
-  prove 0 <= exp2_piece(row).at(r) - (digits << 224) < 1 << 224
   exp2_row_is_sound(row)
   piece_is_close_to_exp2(exp2_piece(row), exp2_start(row), r)
   error_covers_digits(exp2_start(row), row, r, digits)
@@ -290,10 +274,8 @@ proof fn power_is_under_two(start: Int, row: Int, r: Int) {
   require base_two.is_exp2_of_step(start, row), row < rows, 0 <= r < 1 << 55
   claim (start * exp2_polynomial(r)) >> 484 <= (1 << 62) + 8
 
-  base_two.exp2_is_bounded(start, r)
   base_two.exp2_gives_order(start, row, r, 1 << 62)
   base_two.series_is_close(1 << 62, 1 << 61)
-  prove series_log2(1 << 62, 1 << 61) >= (1 << 400) - (1 << 276)
 }
 
 proof fn piece_is_close_to_exp2(piece: Polynomial, start: Int, r: Int) {
@@ -325,8 +307,6 @@ proof fn y_scale_is_right(top: Int) {
     size == 1 << (field - 106)
   } else {
     size == 0
-  } by {
-    cases top
   }
 }
 
@@ -342,7 +322,6 @@ proof fn log2_power_is_close(x: u32, y: u32, t: Int) {
 
   (top, truth) = (Int(y >> fraction_bits), true_log2(unpacked(x)))
   (field, m) = (top % 256, Int((y & 0x7f_ffff) | smallest_normal))
-  prove unpacked(y & 0x7fff_ffff) == Unpacked { significand: m, exponent: field - 127 }
   y_scale_is_right(top)
   fixed_y = m * tables.y_scales[top]
   if 100 <= field < 133 {
@@ -363,9 +342,6 @@ proof fn fixed_y_is_exact(m: Int, twos: Int, rest: Int, is_negative: Bool, scale
   require scale == if is_negative { -(1 << twos) } else { 1 << twos }
   require y == if is_negative { -(m << (twos + rest)) } else { m << (twos + rest) }
   claim y == (m * scale) << rest and (m * scale).abs() <= 1 << (24 + twos)
-
-  shift_of_sum(twos, rest)
-  product_is_bounded(m, scale, 1 << 24, 1 << twos)
 }
 
 // The true power is inside the estimate's range.

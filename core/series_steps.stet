@@ -38,9 +38,7 @@ proof fn odd_sum_starts(s: Point, power: Interval, square: Interval) {
 
   (low, high, one) = (power.least(), power.most(), power.one())
   big.power_of_two_is_monotonic(8, power.places)
-  big.power_of_two_is_shift(8)
   mul_nonnegative(s.top, one)
-  scaling_keeps_order(0, low + 1, s.bottom)
   scaling_keeps_order(low, high, s.bottom)
   scaling_keeps_order(high - 1, low + 1, s.bottom)
   mul_monotonic(3 * s.top, s.bottom, one)
@@ -48,7 +46,6 @@ proof fn odd_sum_starts(s: Point, power: Interval, square: Interval) {
   product_holds(square, power, s.top, s.bottom, power, s.top, s.bottom)
   product_grows(high, high, low + 1, low + 1)
   scaling_keeps_order(square.most(), square.least() + 3, one)
-  product_grows(5 * high, 5 * high, 2 * one, 2 * one)
   scaling_keeps_order(25 * (square.most() - 1), 4 * one, one)
 }
 
@@ -80,7 +77,6 @@ proof fn odd_sum_goes_on(s: Point, sum: Interval, power: Interval, square: Inter
   mul_monotonic(square.most() - square.least(), 2, power.least())
   scaling_keeps_order(next.most(), next.least() + 7, one)
 
-  mul_monotonic(1, n, 6)
   scaling_keeps_order(term.most(), term.least() + 8, n)
   scaling_keeps_order(term.least(), term.most(), n)
   scaling_keeps_order(0, term.least() + 1, n)
@@ -99,11 +95,8 @@ proof fn odd_sum_ends(a: Int, b: Int, sum: Interval, power: Interval, count: Int
   claim ln_of(a, b, sum.places) <= 2 * (sum.most() + 2 * power.most()) * place + slack(sum.places)
 
   n = 2 * count + 1
-  mul_nonnegative(power.most(), s.bottom.power(n))
-  mul_monotonic(1, n, power.most() * s.bottom.power(n))
   high_end_holds(s, n, n, power)
   taylor.odd_series_brackets(a, b, count, sum.one() << 200, s.grain)
-  product_grows(a - b, 8 * count + 20, 1 << 62, 1 << 60)
   mul_monotonic((a - b) * (8 * count + 20), 1 << 122, sum.one())
 }
 
@@ -135,8 +128,6 @@ proof fn exp_sum_starts(u: Interval, sum: Interval) {
   require sum.places == u.places, sum.least() == u.one(), sum.most() == u.one()
   claim is_exp_sum(u, sum, u, 1)
 
-  prove low_point(u).exp_series(1) == grain(u.places)
-  prove high_point(u).exp_series(1) == grain(u.places)
   prove u.one().power(1) == u.one() and factorial(1) == 1
   prove u.least().power(1) == u.least() and u.most().power(1) == u.most()
 }
@@ -151,7 +142,6 @@ proof fn exp_sum_goes_on(u: Interval, sum: Interval, term: Interval, n: Int) {
   high_end_holds(high_point(u), n, factorial(n), term)
   product_grows(1, 1, one.power(n), factorial(n))
   scaling_keeps_order(sum.add(term).most(), sum.most() + term.most(), last_place(u.places))
-  scaling_keeps_order(sum.add(term).least(), sum.least() + term.least(), last_place(u.places))
   prove high_point(u).exp_series(n + 1) <= sum.add(term).most() * last_place(u.places)
   prove sum.add(term).least() * last_place(u.places) <= low_point(u).exp_series(n + 1)
   prove one.power(n + 1) * factorial(n + 1) == under * one * (n + 1)
@@ -171,10 +161,8 @@ proof fn exp_sum_goes_on(u: Interval, sum: Interval, term: Interval, n: Int) {
   prove has_shrunk(next, n) by {
     product_grows(term.least(), u.least(), term.most(), u.most())
     mul_monotonic(u.most(), one, term.most())
-    scaling_keeps_order(0, product.least() + 1, one)
     scaling_keeps_order(product.least(), product.most(), one)
     scaling_keeps_order(product.most() - 1, term.most(), one)
-    scaling_keeps_order(0, next.least() + 1, n + 1)
     scaling_keeps_order(next.least(), next.most(), n + 1)
     scaling_keeps_order(0, next.most() - 1, n - 1)
   }
@@ -191,13 +179,11 @@ proof fn exp_sum_ends(u: Interval, sum: Interval, term: Interval, n: Int) {
 
   (low, high, one) = (low_point(u), high_point(u), u.one())
   big.power_of_two_is_monotonic(1, u.places)
-  if n > 1 { mul_monotonic(2, n, one) }
   taylor.exp_series_brackets(low, n, 1 << 200)
   taylor.exp_series_brackets(high, n, 1 << 200)
   product_grows(u.least(), 2 * n + 16, one, 1 << 60)
   product_grows(u.most(), 2 * n + 16, one, 1 << 60)
 
-  product_grows(1, 1, sum.least(), place)
   ln_grows(sum.least() * place, low.exp_series(n), low.grain)
   ln_of_ratio(sum.least() * place, low.grain, sum.least(), one, low.grain)
 
@@ -212,8 +198,6 @@ proof fn term_is_held(s: Point, term: Interval, power: Interval, n: Int) {
   require is_floor(term.least(), power.least(), n), is_ceiling(term.most(), power.most(), n)
   claim holds_units(term, s.term(n, n))
 
-  mul_monotonic(term.least() * n, power.least(), s.bottom.power(n))
-  mul_monotonic(power.most(), term.most() * n, s.bottom.power(n))
   low_end_holds(s, n, n, term)
   high_end_holds(s, n, n, term)
 }
@@ -226,7 +210,6 @@ proof fn low_end_holds(s: Point, n: Int, divisor: Int, term: Interval) {
   (place, under) = (last_place(term.places), s.bottom.power(n) * divisor)
   taylor.term_is_floor(s, n, divisor)
   mul_monotonic(term.least() * under, s.top.power(n) * term.one(), place)
-  scaling_keeps_order(term.least() * place, s.term(n, divisor) + 1, under)
 }
 
 proof fn high_end_holds(s: Point, n: Int, divisor: Int, term: Interval) {
@@ -237,7 +220,6 @@ proof fn high_end_holds(s: Point, n: Int, divisor: Int, term: Interval) {
   (place, under) = (last_place(term.places), s.bottom.power(n) * divisor)
   taylor.term_is_floor(s, n, divisor)
   mul_monotonic(s.top.power(n) * term.one(), term.most() * under, place)
-  scaling_keeps_order(s.term(n, divisor), term.most() * place, under)
 }
 
 pub proof fn product_holds(
@@ -254,16 +236,10 @@ pub proof fn product_holds(
   claim product.holds(a_top * b_top, a_bottom * b_bottom) and 0 <= product.least() <= product.most()
 
   (one, top, bottom) = (a.one(), a_top * b_top, a_bottom * b_bottom)
-  product_grows(1, 1, a_bottom, b_bottom)
-  mul_nonnegative(a.least(), a_bottom)
-  mul_nonnegative(b.least(), b_bottom)
   product_grows(a.least() * a_bottom, b.least() * b_bottom, a_top * one, b_top * one)
   product_grows(a_top * one, b_top * one, a.most() * a_bottom, b.most() * b_bottom)
   mul_monotonic(product.least() * one, a.least() * b.least(), bottom)
   mul_monotonic(a.most() * b.most(), product.most() * one, bottom)
   scaling_keeps_order(product.least() * bottom, top * one, one)
   scaling_keeps_order(top * one, product.most() * bottom, one)
-  scaling_keeps_order(product.least(), product.most(), bottom)
-  mul_nonnegative(a.least(), b.least())
-  scaling_keeps_order(0, product.least() + 1, one)
 }

@@ -28,10 +28,8 @@ pub proof fn series_is_close(a: Int, b: Int) {
   claim (log2_of(a, b) - series_log2(a, b)).abs() <= 1 << 276
 
   s = Point { top: a - b, bottom: a + b, grain: grain() }
-  unfold series_log2(a, b)
   taylor.odd_series_brackets(a, b, 40, 1 << 201, grain())
   taylor.term_is_small(s, 81)
-  prove Int(3).power(81) >= 1 << 128
   mul_monotonic(1 << 128, Int(3).power(81), s.term(81, 81))
 }
 
@@ -40,7 +38,6 @@ proof fn two_has_log_one() {
 
   series_is_close(2, 1)
   true_power.ln_of_twos(0, grain())
-  prove (series_log2(2, 1) - (1 << 400)).abs() <= 1 << 276
 }
 
 // Logarithms tell which side of x^y the number (digits / 2^places) * 2^exponent is on.
@@ -83,9 +80,7 @@ pub proof fn log2_is_not_small(x: Unpacked) {
   claim if x.exponent < 0 { true_log2(x) <= -(1 << 376) }
 
   two_has_log_one()
-  true_power.ln_of_twos(0, grain())
   ln_of_ratio(1 << 24, 1 << 23, 2, 1, grain())
-  ln_grows(1 << 23, x.significand, grain())
   ln_grows(x.significand, (1 << 24) - 1, grain())
   ln_slope((1 << 24) - 1, 1 << 24, grain())
   ln_slope(1 << 23, (1 << 23) + 1, grain())
@@ -164,7 +159,6 @@ proof fn slopes_agree(rise: Int, step: Int, n: Int) {
   claim gap.abs() <= 420 << 938
 
   scaling_keeps_order(gap, 420 << 938, n)
-  scaling_keeps_order(gap, -(420 << 938), n)
 }
 
 pub proof fn powers_are_bounded(z: Int, most: Int) {
@@ -179,8 +173,6 @@ pub proof fn powers_are_bounded(z: Int, most: Int) {
     and (cube * cube).abs() <= z.abs() * most * most * most * most * most
     and (cube * cube * z).abs() <= z.abs() * most * most * most * most * most * most
 
-  product_is_bounded(z, z, z.abs(), most)
-  product_is_bounded(square, z, z.abs() * most, most)
   product_is_bounded(cube, z, z.abs() * most * most, most)
   product_is_bounded(cube * z, z, z.abs() * most * most * most, most)
   product_is_bounded(cube * square, z, z.abs() * most * most * most * most, most)
@@ -266,7 +258,6 @@ pub proof fn exp2_gives_order(start: Int, step: Int, r: Int, digits: Int) {
 
   series_is_close(start, 1 << 61)
   exp2_polynomial_is_close(r)
-  scaling_keeps_order(0, exp2_polynomial(r), start)
   ln_of_ratio(start * exp2_polynomial(r), start << 484, exp2_polynomial(r), 1 << 484, grain())
   ln_of_ratio(digits << 484, start << 484, digits, start, grain())
   (a, b) =

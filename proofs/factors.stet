@@ -24,19 +24,10 @@ pub proof fn factors_are_unique(a: Int, a_twos: Int, b: Int, b_twos: Int) {
   claim a == b and a_twos == b_twos
 
   shifts_cancel(a, a_twos, b, b_twos, min(a_twos, b_twos))
-  if a_twos > b_twos {
-    prove a << (a_twos - b_twos) == 2 * (a << (a_twos - b_twos - 1))
-  }
-
-  if b_twos > a_twos {
-    prove b << (b_twos - a_twos) == 2 * (b << (b_twos - a_twos - 1))
-  }
 }
 
 pub proof fn parity_of_product(a: Int, b: Int) {
   claim (a * b % 2 == 0) == (a % 2 == 0 or b % 2 == 0)
-
-  prove a * b == 2 * (a / 2 * b) + a % 2 * b
 }
 
 pub proof fn power_is_odd(odd: Int, n: Int) {
@@ -44,10 +35,7 @@ pub proof fn power_is_odd(odd: Int, n: Int) {
   decreases n
   claim odd.power(n) % 2 == 1
 
-  if n > 0 {
-    power_is_odd(odd, n - 1)
-    parity_of_product(odd, odd.power(n - 1))
-  }
+  if n > 0 { power_is_odd(odd, n - 1) }
 }
 
 pub proof fn twos_divide(n: Int, count: Int) {
@@ -74,15 +62,11 @@ pub proof fn root_is_whole(square: Int, root: Int, over: Int, under: Int) {
   decreases under
   claim root * root == square
 
-  product_grows(1, 1, under, under)
-  mul_nonnegative(root, under)
   scaling_keeps_order(root * root, square, under * under)
-  scaling_keeps_order(square, (root + 1) * (root + 1), under * under)
   if root * root < square {
-    product_grows(over, over, root * under, root * under)
-    product_grows((root + 1) * under, (root + 1) * under, over, over)
     (smaller_over, smaller_under) = (square * under - root * over, over - root * under)
-    scaling_keeps_order(square * under * under, over * over, square - root * root)
+
+    // That's the same root, with a smaller denominator.
     prove square * smaller_under * smaller_under == smaller_over * smaller_over
     root_is_whole(square, root, smaller_over.abs(), smaller_under)
   }

@@ -30,7 +30,6 @@ pub proof fn ln_grows(low: Int, high: Int, grain: Int) {
 
   count = ln(low, grain)
   fits_up_to_ln(count, low, grain)
-  mul_monotonic(low, high, grain.power(count))
   fits_up_to_ln(count, high, grain)
 }
 
@@ -40,14 +39,10 @@ pub proof fn ln_of_product(a: Int, b: Int, grain: Int) {
 
   (i, j) = (ln(a, grain), ln(b, grain))
   fits_up_to_ln(i, a, grain)
-  fits_up_to_ln(j, b, grain)
-  factors_add(i, a, j, b, grain)
-  fits_up_to_ln(i + j, a * b, grain)
 
-  fits_up_to_ln(i + 1, a, grain)
-  fits_up_to_ln(j + 1, b, grain)
+  // i + j factors fit in the product, and i + j + 2 don't.
+  factors_add(i, a, j, b, grain)
   factors_add(i + 1, a, j + 1, b, grain)
-  fits_up_to_ln(i + j + 2, a * b, grain)
 }
 
 pub proof fn ln_of_power(base: Int, n: Int, grain: Int) {
@@ -93,9 +88,7 @@ pub proof fn ln_of_growth(a: Int, b: Int, share: Int, grain: Int) {
   rise = ln(b, grain) - ln(a, grain)
   if rise < share - 9 {
     mul_monotonic(rise + 1, share - 9, b)
-    mul_monotonic((grain - share + 9) * b, grain * a, grain)
     mul_monotonic((grain + share) * a, grain * b, grain - share + 9)
-    scaling_keeps_order((grain + share) * (grain - share + 9), grain * grain, a)
   }
 }
 
@@ -109,14 +102,8 @@ proof fn rising_slope(low: Int, high: Int, grain: Int) {
   start = ln(low, grain)
   ln_grows(low, high, grain)
   fits_up_to_ln(start, low, grain)
-  fits_up_to_ln(start + rise + 1, high, grain)
   slope_at_least(low, high, start, rise + 1, grain)
-  mul_nonnegative(grain, high - low)
-  if rise > 0 {
-    fits_up_to_ln(start + 1, low, grain)
-    fits_up_to_ln(start + rise, high, grain)
-    slope_at_most(low, high, start + 1, rise - 1, grain)
-  }
+  if rise > 0 { slope_at_most(low, high, start + 1, rise - 1, grain) }
 }
 
 proof fn slope_at_most(low: Int, high: Int, start: Int, more: Int, grain: Int) {
@@ -128,11 +115,7 @@ proof fn slope_at_most(low: Int, high: Int, start: Int, more: Int, grain: Int) {
   power_of_sum(grain + 1, start, more)
   power_of_sum(grain, start, more)
   mul_monotonic(low * grain.power(start), (grain + 1).power(start), up)
-  scaling_keeps_order(low * up, high * down, grain.power(start))
   bernoulli(more, grain)
-  mul_monotonic(down * (grain + more), up * grain, low)
-  mul_monotonic(low * up, high * down, grain)
-  scaling_keeps_order(low * (grain + more), high * grain, down)
 }
 
 proof fn slope_at_least(low: Int, high: Int, start: Int, more: Int, grain: Int) {
@@ -143,12 +126,8 @@ proof fn slope_at_least(low: Int, high: Int, start: Int, more: Int, grain: Int) 
   (up, down) = ((grain + 1).power(more), grain.power(more))
   power_of_sum(grain + 1, start, more)
   power_of_sum(grain, start, more)
-  mul_monotonic((grain + 1).power(start), low * grain.power(start), up)
   scaling_keeps_order(high * down, low * up, grain.power(start))
   bernoulli(more, grain)
-  mul_monotonic(up * (grain - more), down * grain, high)
-  mul_monotonic(high * down, low * up, grain)
-  scaling_keeps_order(high * (grain - more), low * grain, up)
 }
 
 // (1 + 1/grain)^n is at least 1 + n/grain, and its reciprocal is at least 1 - n/grain.
@@ -158,14 +137,7 @@ proof fn bernoulli(n: Int, grain: Int) {
   claim grain.power(n) * (grain + n) <= (grain + 1).power(n) * grain
   claim (grain + 1).power(n) * (grain - n) <= grain.power(n) * grain
 
-  if n > 0 {
-    bernoulli(n - 1, grain)
-    (up, down) = ((grain + 1).power(n - 1), grain.power(n - 1))
-    mul_monotonic(down * (grain + n - 1), up * grain, grain + 1)
-    mul_nonnegative(down, n - 1)
-    mul_monotonic(up * (grain - n + 1), down * grain, grain)
-    mul_nonnegative(up, n)
-  }
+  if n > 0 { bernoulli(n - 1, grain) }
 }
 
 proof fn factors_add(i: Int, a: Int, j: Int, b: Int, grain: Int) {
@@ -176,21 +148,14 @@ proof fn factors_add(i: Int, a: Int, j: Int, b: Int, grain: Int) {
   power_of_sum(grain + 1, i, j)
   power_of_sum(grain, i, j)
   scaling_keeps_order((grain + 1).power(i), a * grain.power(i), (grain + 1).power(j))
-  scaling_keeps_order((grain + 1).power(j), b * grain.power(j), a * grain.power(i))
 }
 
 proof fn fits_up_to_ln(count: Int, n: Int, grain: Int) {
   require count >= 0, n >= 1, grain >= 1
   claim fits(count, n, grain) == (count <= ln(n, grain))
 
-  prove ln(n, grain) == most_factors(n, grain, n * grain) by { unfold ln(n, grain) }
-
   fits_up_to_most(count, n, grain, n * grain)
-  if fits(count, n, grain) {
-    bernoulli(count, grain)
-    mul_monotonic((grain + 1).power(count), n * grain.power(count), grain)
-    scaling_keeps_order(grain + count, n * grain, grain.power(count))
-  }
+  if fits(count, n, grain) { bernoulli(count, grain) }
 }
 
 proof fn fits_up_to_most(count: Int, n: Int, grain: Int, limit: Int) {
@@ -199,16 +164,4 @@ proof fn fits_up_to_most(count: Int, n: Int, grain: Int, limit: Int) {
   claim (count <= limit and fits(count, n, grain)) == (count <= most_factors(n, grain, limit))
 
   if limit > 0 { fits_up_to_most(count, n, grain, limit - 1) }
-  if count <= limit and fits(limit, n, grain) { fewer_fit(count, limit, n, grain) }
-}
-
-proof fn fewer_fit(fewer: Int, count: Int, n: Int, grain: Int) {
-  require 0 <= fewer <= count, n >= 1, grain >= 1, fits(count, n, grain)
-  decreases count
-  claim fits(fewer, n, grain)
-
-  if fewer < count {
-    scaling_keeps_order((grain + 1).power(count - 1), n * grain.power(count - 1), grain)
-    fewer_fit(fewer, count - 1, n, grain)
-  }
 }

@@ -91,33 +91,9 @@ pub proof fn stays_within(p: Polynomial, bound: Int, w: Int) {
     c6: sixth(t),
   }
 
-  weights_add_up(p, w, values)
+  // The weights give the same sum as the terms do, from values that are at most 1 in size.
+  prove 2048 * p.at(w) == p.weights().dot(values)
   dot_is_bounded(p.weights(), values)
-}
-
-// Given each power of w in terms of the values, the weights give the same sum as the terms.
-proof fn weights_add_up(p: Polynomial, w: Int, t: Polynomial) {
-  spec cube = w * w * w
-  spec linear = t.c0 + t.c1
-  spec quadratic = 3 * t.c0 + 4 * t.c1 + t.c2
-  spec cubic = 10 * t.c0 + 15 * t.c1 + 6 * t.c2 + t.c3
-  spec quartic = 35 * t.c0 + 56 * t.c1 + 28 * t.c2 + 8 * t.c3 + t.c4
-  spec quintic = 126 * t.c0 + 210 * t.c1 + 120 * t.c2 + 45 * t.c3 + 10 * t.c4 + t.c5
-  spec sextic = 462 * t.c0 + 792 * t.c1 + 495 * t.c2 + 220 * t.c3 + 66 * t.c4 + 12 * t.c5 + t.c6
-
-  require t.c0 == 1 << 192, (2 * w) << 160 == linear, (8 * w * w) << 128 == quadratic
-  require (32 * cube) << 96 == cubic, (128 * cube * w) << 64 == quartic
-  require (512 * cube * w * w) << 32 == quintic, 2048 * cube * cube == sextic
-
-  claim 2048 * p.at(w) == p.weights().dot(t)
-
-  times_both(1 << 192, t.c0, p.c0)
-  times_both((2 * w) << 160, linear, p.c1)
-  times_both((8 * w * w) << 128, quadratic, p.c2)
-  times_both((32 * cube) << 96, cubic, p.c3)
-  times_both((128 * cube * w) << 64, quartic, p.c4)
-  times_both((512 * cube * w * w) << 32, quintic, p.c5)
-  times_both(2048 * cube * cube, sextic, p.c6)
 }
 
 pub proof fn times_both(a: Int, b: Int, factor: Int) {
@@ -165,10 +141,8 @@ proof fn chebyshev_is_bounded(t: Int) {
   claim sixth(t).abs() <= 1 << 192
 
   one = 1 << 32
-  product_grows(t.abs(), t.abs(), one, one)
   square_times(2 * t + one, one - t)
   square_times(2 * t - one, one + t)
-  square_times(second(t), 1)
   square_times(t, one * one - t * t)
   square_times(4 * t * t + 2 * t * one - one * one, one - t)
   square_times(4 * t * t - 2 * t * one - one * one, one + t)
@@ -179,7 +153,4 @@ proof fn chebyshev_is_bounded(t: Int) {
 proof fn square_times(n: Int, factor: Int) {
   require factor >= 0
   claim n * n * factor >= 0
-
-  mul_nonnegative(n.abs(), n.abs())
-  mul_nonnegative(n * n, factor)
 }

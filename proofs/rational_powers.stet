@@ -18,14 +18,8 @@ proof fn common_factor(over: Int, under: Int, n: Int, number: Int, unit: Int, q:
 
   (left, right) = (over.power(n) * unit.power(q), number.power(q) * under.power(n))
   power_of_power(over, n, factor)
-  power_of_power(under, n, factor)
-  power_of_power(number, q, factor)
-  power_of_power(unit, q, factor)
   power_of_product(over.power(n), unit.power(q), factor)
   power_of_product(number.power(q), under.power(n), factor)
-  power_grows_with_base(0, number, q)
-  mul_nonnegative(over.power(n), unit.power(q))
-  mul_nonnegative(number.power(q), under.power(n))
   if left < right { powers_keep_order(left, right, factor) }
   if right < left { powers_keep_order(right, left, factor) }
 }
@@ -39,7 +33,6 @@ proof fn compare_by_fraction(x: Int, y: Int, n: Int, q: Int, number: Int, unit: 
 
   claim compare_root(x, y, number, unit) == order_of_powers(over, under, n, number, unit, q)
 
-  unfold compare_root(x, y, number, unit)
   common_factor(over, under, y.abs(), number, unit, unit, q)
   common_factor(over, under, n, number, unit, q, unit)
 }
@@ -70,11 +63,7 @@ pub proof fn compare_by_digits(
       }
 
   (x, number) = (base << (225 + twos), digits << (225 + scale))
-  product_grows(1, 1, base, 1 << (225 + twos))
-  mul_nonnegative(digits, 1 << (225 + scale))
-  unfold compare_power(x, y, number)
   compare_by_fraction(x, y, n, q, number, one())
-  power_of_shift(base, 225 + twos, n)
   power_of_shift(digits, 225 + scale, q)
   power_of_shift(1, 225, n)
   power_of_shift(1, 225, q)
@@ -82,14 +71,10 @@ pub proof fn compare_by_digits(
   shift_of_sum(number_twos, 225 * n)
   shift_of_sum(225 * n, 225 * q)
   shift_of_sum(number_twos, x_twos)
-  prove one().power(n) == 1 << (225 * n) and one().power(q) == 1 << (225 * q) by {
-    power_of_one(n)
-    power_of_one(q)
-  }
+  prove one().power(n) == 1 << (225 * n) and one().power(q) == 1 << (225 * q) by { power_of_one(n) }
 
   prove x.power(n) * one().power(q) == base.power(n) << (x_twos + 225 * q)
   prove number.power(q) * one().power(n) == digits.power(q) << (number_twos + 225 * n)
-  prove one().power(n) * one().power(q) == 1 << (225 * (n + q))
   prove number.power(q) * x.power(n) == (digits.power(q) * base.power(n)) << (number_twos + x_twos)
 }
 
@@ -97,10 +82,8 @@ proof fn power_of_shift(base: Int, twos: Int, n: Int) {
   require twos >= 0, n >= 0
   claim twos * n >= 0 and (base << twos).power(n) == base.power(n) << (twos * n)
 
-  mul_nonnegative(twos, n)
   power_of_product(base, 1 << twos, n)
   shift_is_power(twos)
-  shift_is_power(twos * n)
   power_of_power(2, twos, n)
 }
 
@@ -109,8 +92,6 @@ pub proof fn power_of_root(x: Int, root: Int, y: Int, number: Int) {
   require x >= 1, root >= 1, root * root == x * one()
   claim compare_power(x, y, number) == compare_power(root, 2 * y, number)
 
-  unfold compare_power(x, y, number)
-  unfold compare_power(root, 2 * y, number)
   same_by_root(x, root, y, number, one())
 }
 
@@ -147,18 +128,7 @@ pub proof fn power_of_one(n: Int) {
   if n > 0 { power_of_one(n - 1) }
 }
 
-pub proof fn one_to_any_power(y: Int) {
-  claim compare_power(one(), y, one()) == 0
-
-  unfold compare_power(one(), y, one())
-  unit_to_any_power(one(), y)
-}
-
-proof fn unit_to_any_power(unit: Int, y: Int) {
-  claim compare_root(unit, y, unit, unit) == 0
-
-  unfold compare_root(unit, y, unit, unit)
-}
+pub proof fn one_to_any_power(y: Int) { claim compare_power(one(), y, one()) == 0 }
 
 // A power that's a whole count is its own number.
 pub proof fn exact_power(x: Int, y: Int, number: Int) {

@@ -39,11 +39,7 @@ pub proof fn odd_series_brackets(a: Int, b: Int, count: Int, steps: Int, grain: 
   claim 2 * s.odd_series(count) - slack <= ln(a, grain) - ln(b, grain)
   claim ln(a, grain) - ln(b, grain) <= 2 * s.odd_series_and_tail(count) + slack
 
-  mul_monotonic(1, a + b, steps)
-  mul_monotonic(0, a - b, steps)
-  mul_monotonic(3 * (a - b), a + b, steps)
   fine = Point { top: (a - b) * steps, bottom: (a + b) * steps, grain }
-  product_grows(steps, steps, fine.bottom, fine.bottom)
   odd_walk(fine, count)
   same_odd_series(s, fine, steps, count)
   same_term(s, fine, steps, 2 * count + 1, 2 * count + 1)
@@ -79,25 +75,12 @@ proof fn odd_step(s: Point, count: Int) {
   claim 2 * (s.next().odd_series_and_tail(count) - s.odd_series_and_tail(count))
     >= up + down - 8 * count - 20
 
-  product_grows(m, m, 2 * (m + j), 2 * (m + j))
-  product_grows(m, m, 2 * (m - j - 1), 2 * (m - j - 1))
   unit_rise(m + j, s.grain)
   unit_rise(m - j - 1, s.grain)
   odd_series_slope(s, count)
   term_slope(s, 2 * count + 1, 1)
   even_series_fits(s, count, up, down)
   even_series_fits(s.next(), count, up, down)
-  mul_monotonic(1, m, count)
-  scaling_keeps_order(
-    2 * (s.next().odd_series(count) - s.odd_series(count)),
-    up + down + 8 * count + 20,
-    m,
-  )
-  scaling_keeps_order(
-    2 * (s.next().odd_series_and_tail(count) - s.odd_series_and_tail(count)),
-    up + down - 8 * count - 20,
-    m,
-  )
 }
 
 spec fn is_reciprocal(rise: Int, n: Int, grain: Int) -> Bool {
@@ -112,7 +95,6 @@ proof fn unit_rise(n: Int, grain: Int) {
   claim is_reciprocal(rise, n, grain) and is_reciprocal(rise, n + 1, grain)
 
   ln_slope(n, n + 1, grain)
-  scaling_keeps_order(rise - 1, 4 * n, n)
 }
 
 // 1 + s^2 + s^4 + ..., which is the slope of the odd series.
@@ -139,15 +121,11 @@ proof fn even_series_fits(s: Point, count: Int, up: Int, down: Int) {
   product_grows(1, 1, m, m)
   even_series_is_geometric(s, count)
   mul_monotonic(m * m, 2 * gap, count)
-  mul_monotonic(m * m, 2 * gap, last)
-  mul_nonnegative(m * m, last)
   mul_monotonic(s.grain, (up + 6) * (m + j), m - j)
   mul_monotonic(s.grain, (down + 6) * (m - j), m + j)
   mul_monotonic(2 * s.grain * m, (up + down + 12) * gap, m)
-  scaling_keeps_order(2 * sum, m * (up + down + 12) + 4 * count, gap)
   mul_monotonic((up - 6) * (m + j), s.grain, m - j)
   mul_monotonic((down - 6) * (m - j), s.grain, m + j)
-  mul_monotonic((up + down - 12) * gap, 2 * s.grain * m, m)
   scaling_keeps_order(2 * (sum + 2 * last), m * (up + down - 12) - 4 * count, gap)
 }
 
@@ -240,8 +218,6 @@ pub proof fn exp_series_brackets(u: Point, count: Int, steps: Int) {
   claim ln(u.exp_series(count), u.grain) - start <= top * bottom + slack
   claim ln(u.exp_series_and_tail(count), u.grain) - start >= top * bottom - slack
 
-  mul_monotonic(0, u.top, steps)
-  mul_monotonic(2 * u.top, count * u.bottom, steps)
   fine = Point { top, bottom, grain: u.grain }
   exp_walk(fine, count)
   same_exp_series(u, fine, steps, count)
@@ -260,7 +236,6 @@ proof fn exp_walk(u: Point, count: Int) {
   claim ln(u.exp_series_and_tail(count), u.grain) - start >= u.top * u.bottom - slack
 
   exp_series_start(u, count)
-  exp_series_start(u, count + 1)
   if u.top > 0 {
     before = Point { ..u, top: u.top - 1 }
     exp_walk(before, count)
@@ -277,12 +252,7 @@ proof fn exp_low_step(u: Point, count: Int) {
   claim ln(after, u.grain) - ln(before, u.grain) <= u.bottom + 2 * count + 16
 
   exp_series_start(u, count)
-  exp_series_start(u.next(), count)
   exp_series_slope(u, count)
-  mul_monotonic(u.bottom * (after - before), after + 2 * count * u.bottom, u.bottom)
-  mul_monotonic(u.grain, after, count)
-  product_grows(u.bottom + 2 * count, u.bottom + 2 * count, 2 * u.bottom, 2 * u.bottom)
-  mul_monotonic(8, u.bottom, u.bottom)
   ln_of_growth(after, before, -u.bottom - 2 * count, u.grain)
 }
 
@@ -295,7 +265,6 @@ proof fn exp_high_step(u: Point, count: Int) {
   claim ln(after, u.grain) - ln(before, u.grain) >= u.bottom - 2 * count - 16
 
   exp_series_start(u, count)
-  exp_series_start(u.next(), count)
   exp_series_slope(u, count)
   term_slope(u, count, factorial(count - 1))
   (last, next) = (u.term(count - 1, factorial(count - 1)), u.term(count, factorial(count)))
@@ -306,9 +275,6 @@ proof fn exp_high_step(u: Point, count: Int) {
   }
 
   mul_monotonic(before - (count + 3) * u.bottom, u.bottom * (after - before), u.bottom)
-  mul_monotonic(u.grain, before, count + 3)
-  product_grows(u.bottom - count - 3, u.bottom - count - 3, u.bottom, u.bottom)
-  mul_monotonic(8, u.bottom, u.bottom)
   ln_of_growth(before, after, u.bottom - count - 3, u.grain)
 }
 
@@ -365,11 +331,8 @@ proof fn same_term(s: Point, fine: Point, steps: Int, n: Int, divisor: Int) {
   power_of_product(s.top, steps, n)
   power_of_product(s.bottom, steps, n)
   term_is_floor(s, n, divisor)
-  term_is_floor(fine, n, divisor)
   (over, under, term) = (s.grain * s.top.power(n), s.bottom.power(n) * divisor, s.term(n, divisor))
-  scaling_keeps_order(fine.term(n, divisor) * under, over, steps.power(n))
   scaling_keeps_order((fine.term(n, divisor) + 1) * under, over, steps.power(n))
-  scaling_keeps_order(term, fine.term(n, divisor), under)
 }
 
 pub proof fn term_is_floor(s: Point, n: Int, divisor: Int) {
@@ -378,10 +341,6 @@ pub proof fn term_is_floor(s: Point, n: Int, divisor: Int) {
   spec (over, under) = (s.grain * s.top.power(n), s.bottom.power(n) * divisor)
 
   claim under >= 1 and s.term(n, divisor) * under <= over < (s.term(n, divisor) + 1) * under
-
-  power_grows_with_base(0, s.top, n)
-  mul_nonnegative(s.grain, s.top.power(n))
-  product_grows(1, 1, s.bottom.power(n), divisor)
 }
 
 pub proof fn term_is_small(s: Point, n: Int) {
@@ -389,14 +348,9 @@ pub proof fn term_is_small(s: Point, n: Int) {
   claim s.term(n, n) * Int(3).power(n) <= s.grain
 
   (term, under) = (s.term(n, n), s.bottom.power(n))
-  term_is_floor(s, n, n)
   power_of_product(3, s.top, n)
   power_grows_with_base(3 * s.top, s.bottom, n)
   mul_nonnegative(term, under)
-  mul_monotonic(1, n, term * under)
-  mul_monotonic(term * under, s.grain * s.top.power(n), Int(3).power(n))
-  mul_monotonic(Int(3).power(n) * s.top.power(n), under, s.grain)
-  scaling_keeps_order(term * Int(3).power(n), s.grain, under)
 }
 
 // A later term is an earlier one times some more of the point, but for their rounding.
@@ -408,17 +362,12 @@ proof fn later_term(s: Point, n: Int, divisor: Int, more: Int, factor: Int) {
 
   claim later * bottom <= (term + 1) * top and term * top <= (later + 1) * bottom
 
-  product_grows(1, 1, divisor, factor)
   term_is_floor(s, n, divisor)
-  term_is_floor(s, n + more, divisor * factor)
   power_of_sum(s.top, n, more)
   power_of_sum(s.bottom, n, more)
   power_grows_with_base(0, s.top, more)
   (over, under) = (s.grain * s.top.power(n), s.bottom.power(n) * divisor)
-  mul_monotonic(term * under, over, top)
-  mul_monotonic(over, (term + 1) * under, top)
   scaling_keeps_order(later * bottom, (term + 1) * top, under)
-  scaling_keeps_order(term * top, (later + 1) * bottom, under)
 }
 
 // The slope of s^n / n is s^(n - 1).
@@ -430,7 +379,6 @@ proof fn term_slope(s: Point, n: Int, divisor: Int) {
   claim s.term(n - 1, divisor) <= s.bottom * (rise + 1)
   claim s.bottom * (rise - 1) <= s.next().term(n - 1, divisor) + 1
 
-  product_grows(1, 1, n, divisor)
   term_is_floor(s, n, n * divisor)
   term_is_floor(s.next(), n, n * divisor)
   term_is_floor(s, n - 1, divisor)
@@ -439,7 +387,6 @@ proof fn term_slope(s: Point, n: Int, divisor: Int) {
   (left, right) = (s.top.power(n - 1), (s.top + 1).power(n - 1))
   (step, under) = ((s.top + 1).power(n) - s.top.power(n), s.bottom.power(n - 1) * divisor)
   prove s.bottom.power(n) == s.bottom * s.bottom.power(n - 1)
-  mul_monotonic(n * left, step, s.grain)
   mul_monotonic(step, n * right, s.grain)
   scaling_keeps_order(s.grain * left, s.bottom * (rise + 1) * under, n)
   scaling_keeps_order(s.grain * right, s.bottom * (rise - 1) * under, n)
@@ -455,11 +402,5 @@ proof fn power_slope(base: Int, n: Int) {
 
   claim n * base.power(n - 1) <= step <= n * (base + 1).power(n - 1)
 
-  if n > 1 {
-    power_slope(base, n - 1)
-    before = (base + 1).power(n - 1) - base.power(n - 1)
-    power_grows_with_base(base, base + 1, n - 1)
-    mul_monotonic((n - 1) * base.power(n - 2), before, base)
-    mul_monotonic(before, (n - 1) * (base + 1).power(n - 2), base + 1)
-  }
+  if n > 1 { power_slope(base, n - 1) }
 }

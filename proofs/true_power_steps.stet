@@ -32,20 +32,11 @@ proof fn power_has_limits(x: Int, y: Int, unit: Int, limit: Int) {
   claim limit >= 1 and compare_root(x, y, 0, unit) > 0 and compare_root(x, y, limit, unit) < 0
 
   unfold compare_root(x, y, 0, unit)
-  unfold compare_root(x, y, limit, unit)
   (a, b, scale) = (x.power(y.abs()), unit.power(y.abs()), unit.power(unit))
-  product_grows(1, 1, a, b)
-  product_grows(1, 1, a * b, unit)
   product_grows(1, 1, a, scale)
-  product_grows(1, 1, b, scale)
   powers_keep_order(a * b * unit, limit, unit)
   power_of_product(a * b, unit, unit)
-  power_grows_with_exponent(a * b, 1, unit)
   mul_monotonic(a * b, (a * b).power(unit), scale)
-  mul_monotonic(1, a, b * scale)
-  mul_monotonic(1, b, a * scale)
-  mul_monotonic(1, a, limit.power(unit))
-  mul_monotonic(1, b, limit.power(unit))
 }
 
 // The number is on the same side of each boundary as the power is.
@@ -64,8 +55,6 @@ pub proof fn orders_agree(x: Int, y: Int, a: Int, b: Int) {
   claim if a < b { compare_power(x, y, a) > 0 or compare_power(x, y, b) < 0 }
   claim if b < a { compare_power(x, y, b) > 0 or compare_power(x, y, a) < 0 }
 
-  unfold compare_power(x, y, a)
-  unfold compare_power(x, y, b)
   if a < b { roots_agree(x, y, a, b, one()) }
   if b < a { roots_agree(x, y, b, a, one()) }
 }
@@ -74,19 +63,12 @@ proof fn roots_agree(x: Int, y: Int, low: Int, high: Int, unit: Int) {
   require x >= 1, 0 <= low < high, unit >= 1
   claim compare_root(x, y, low, unit) > 0 or compare_root(x, y, high, unit) < 0
 
-  unfold compare_root(x, y, low, unit)
-  unfold compare_root(x, y, high, unit)
   powers_keep_order(low, high, unit)
-  scaling_keeps_order(low.power(unit), high.power(unit), unit.power(y))
-  scaling_keeps_order(low.power(unit), high.power(unit), x.power(-y))
 }
 
 pub proof fn powers_keep_order(low: Int, high: Int, n: Int) {
   require 0 <= low < high, n >= 1
   claim 0 <= low.power(n) < high.power(n)
-
-  power_grows_with_base(low, high, n - 1)
-  product_grows(low, low.power(n - 1), high - 1, high.power(n - 1))
 }
 
 // If y ln x and the number's logarithm differ by more than their rounding, they give the order.
@@ -99,7 +81,6 @@ pub proof fn logarithms_give_order(x: Int, y: Int, number: Int, grain: Int) {
   claim if gap > y.abs() + one() + 1 { compare_power(x, y, number) > 0 }
   claim if -gap > y.abs() + one() + 1 { compare_power(x, y, number) < 0 }
 
-  unfold compare_power(x, y, number)
   logarithms_order_roots(x, y, number, one(), grain)
 }
 
@@ -112,7 +93,6 @@ proof fn logarithms_order_roots(x: Int, y: Int, number: Int, unit: Int, grain: I
   claim if gap > y.abs() + unit + 1 { compare_root(x, y, number, unit) > 0 }
   claim if -gap > y.abs() + unit + 1 { compare_root(x, y, number, unit) < 0 }
 
-  unfold compare_root(x, y, number, unit)
   if y >= 0 {
     products_have_order(x, unit, number, y, unit, grain)
   } else {
@@ -130,13 +110,8 @@ proof fn products_have_order(over: Int, under: Int, number: Int, n: Int, unit: I
   claim if -gap > n + unit + 1 { left < right }
 
   ln_of_power(over, n, grain)
-  ln_of_power(under, n, grain)
-  ln_of_power(number, unit, grain)
-  ln_of_power(unit, unit, grain)
   ln_of_product(over.power(n), unit.power(unit), grain)
   ln_of_product(number.power(unit), under.power(n), grain)
-  product_grows(1, 1, over.power(n), unit.power(unit))
-  product_grows(1, 1, number.power(unit), under.power(n))
   ln_grows(min(left, right), max(left, right), grain)
 }
 
@@ -152,8 +127,6 @@ pub proof fn ln_of_units(digits: Int, places: Int, exponent: Int, grain: Int) {
   twos = 225 - places + exponent
   product_grows(1, 1, digits, 1 << twos)
   ln_of_product(digits, 1 << twos, grain)
-  ln_of_twos(twos, grain)
-  ln_of_twos(places, grain)
   ln_of_twos(225, grain)
 }
 
@@ -168,6 +141,4 @@ pub proof fn ln_of_twos(count: Int, grain: Int) {
 pub proof fn product_is_bounded(a: Int, b: Int, most_a: Int, most_b: Int) {
   require a.abs() <= most_a, b.abs() <= most_b
   claim (a * b).abs() <= most_a * most_b
-
-  product_grows(a.abs(), b.abs(), most_a, most_b)
 }
