@@ -25,6 +25,7 @@ pub type Rounded = rounding.Rounded
 pub inline fn pow(x: F32, y: F32, direction: Rounding = :nearest_even) -> Rounded {
   claim is_right(result, x.bits(), y.bits(), direction)
   claim never panics except [refine.out_of_words, "deep recursion"]
+  claim terminates
 
   pow_bits(x.bits(), y.bits(), direction)
 }
@@ -33,6 +34,7 @@ pub inline fn pow(x: F32, y: F32, direction: Rounding = :nearest_even) -> Rounde
 pub inline fn pow_bits(x: u32, y: u32, direction: Rounding = :nearest_even) -> Rounded {
   claim is_right(result, x, y, direction)
   claim never panics except [refine.out_of_words, "deep recursion"]
+  claim terminates
   claim same as careful.power
 
   // No fast path skips a special rule.

@@ -28,6 +28,8 @@ pub fn truncated_power(x: Unpacked, y: Degree, first_words: Words = 2) -> Trunca
 
   var words = first_words
   loop {
+    decreases (1 << 50) - words
+
     range = estimate_power(x, y, words)
     proof estimate.settles_to_power(range, x, y)
     if range.settle() is some(power) { return power }
