@@ -67,21 +67,25 @@ Each call in your source gets its own copy of the fast paths. If you have very m
 
 ## What's proved
 
-The laws about rounding are in proved.stet.
+**Whatever `pow` or `pow_bits` returns is the right answer,** for every pair of floats and every direction. That's the true power rounded once, with all three flags right, or else IEEE 754's listed result for a special case, with no flags. Only one answer is right, so every path gives the same bits, and an exact power such as 9^0.5 has no flags.
 
-- Any answer that core/whole.stet gives is the true power, correctly rounded in each direction, with all three flags right.
-- When an estimate is accepted, whether rough, quick or refined, its one answer has the right bits and flags for every number in its error range.
-- If the rough estimate is right about |x|^y, then the power of a negative x is rounded the right way for the sign that the special rules give it.
-- Given a number's first 25 bits, and whether any follow, the careful way's last step returns that number correctly rounded in each direction, with all three flags right. That covers ties, subnormals and overflow, for sizes from 2^-200 to 2^200.
-- No fast path or shortcut skips one of the special rules.
-- The fast paths never panic or allocate. The quick estimate and the test for exactness never allocate.
+That rests on no bound that was worked out by hand. On the way to it, these are proved too:
+
+- The true power is inside the range of each quick or refined estimate, and of each rough one that's accepted. The prover checks every row of every table, and the sum of all the errors.
+- When an estimate is accepted, its one answer has the right bits and flags for every number in its range.
+- The test for exactness finds every power that's a float or halfway between two, finds it correctly, and lets none through to be refined.
+- The special rules are right, and so are the shortcuts for powers that are far out of range or next to 1.
+- The fast paths, the quick estimate and the test for exactness never panic or allocate.
+- A call never loops for ever. It can panic only while refining, by running out of words or stack (see below).
+
+To judge what "right" means, read `is_right` and the definitions above it in proved.stet, and proofs/true_power.stet. They use only integers: x^(n/q) is compared with a number v by comparing x^n with v^q. The other files in proofs/, the files named `*_steps.stet` and proved_paths.stet are only the argument.
+
+The proofs assume the claims of Stet's standard library and its `big` package, and that memory doesn't run out. A program that uses the package proves part of them again the first time that it's proved or released, which takes about half a minute.
 
 ## What's only tested
 
-- **That the true power is inside each estimate's error range.** The bounds are worked out by hand in core/rough.stet and core/quick.stet, and tested on samples. slow/every_logarithm.stet checks each logarithm's share of them for every significand. Refining uses interval arithmetic.
-- **That `pow` as a whole agrees with the careful way,** since that depends on those bounds.
-- **That the careful way finds all exact and halfway powers, and finds them correctly.**
-- **The special rules themselves,** and the shortcuts for powers that are far out of range or next to 1.
-- **That every call returns.** In the careful way, the ranges of some intermediate numbers are checked at run time, where a bug would panic.
+- **That refining ever settles.** It's proved to be given only a power that isn't on a boundary, and any answer it gives is right. But nothing proves that its ranges shrink, or bounds how near a boundary a power can come. It would run out of memory long before its limit of 2^50 words, where it panics. Nor is the stack that `big` uses bounded by a proof. The 24 nearest powers in a search of 16 billion pairs are among the tests.
+- **That the fast paths settle most calls.** One that gave up every time would be right, and slow.
+- **That the definition of "right" is the usual one,** and that the built code keeps to the proofs.
 
-The tests compare whole calls with the careful way (tests/against_careful.tests), with a plain model that uses no logarithms (tests/model.tests), and with GNU MPFR if it's installed (test/against_mpfr.py). slow/every_base.stet checks x^0.5, x^2 and x^-1, rounded to nearest, for every positive float. slow/against_careful.stet tries every float with twelve powers, and four billion random pairs. Build the programs in slow/ and bench/ as you would the demo.
+The tests compare whole calls with the careful way (tests/against_careful.tests), with a plain model that uses no logarithms (tests/model.tests), and with GNU MPFR in all five directions if it's installed (test/against_mpfr.py). test/no_limited_law.sh fails if a law or lemma was proved only for numbers that fit a word, and test/as_a_user.sh adds the package to a new program. slow/every_base.stet checks x^0.5, x^2 and x^-1, rounded to nearest, for every positive float. slow/every_logarithm.stet measures each logarithm's error for every significand. slow/against_careful.stet tries every float with twelve powers, and four billion random pairs. Build the programs in slow/ and bench/ as you would the demo.

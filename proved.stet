@@ -1,4 +1,5 @@
-// The package's laws. This file is only here for its proofs, and users can't import it.
+// The package's laws, which lead up to crpow.stet's claim that every answer `is_right`. This file
+// is only here for its proofs, and users can't import it.
 //
 // A number here is a whole count of 2^-225. That's fine enough for every boundary to be one, with
 // at least one more between each boundary and the next.

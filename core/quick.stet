@@ -132,6 +132,7 @@ inline fn exp2(t: Logarithm) -> Estimate {
   //   6                   for the table and the arithmetic here
   //   355                 for t's last unit, 2^-53 ln 2
   //   45 (|whole| + 1)    for t's relative error, 2^-56 |t| ln 2
+  // core/quick_steps.stet proves that this covers them.
   error = 640 + 64 * whole.abs()
   proof error_is_enough(t, whole, row, r, middle)
   Estimate { low: middle - error, high: middle + error, exponent: whole }

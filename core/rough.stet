@@ -30,6 +30,7 @@ const four: u32 = 0x4080_0000
 //   60   for `excess`, of which 57 is for the cubic term that it leaves out
 //   2    for the last unit of t, since a position grows at most 2 ln 2 times as fast as t does
 //   45   for the error of either logarithm times y, which is 32 units of t
+// core/rough_steps.stet proves that.
 pub const error = 128
 
 // Returns the bits of x^y, if this estimate settles them. They're then a normal float, which is

@@ -42,7 +42,7 @@ spec fn compare_root(x: Int, y: Int, number: Int, unit: Int) -> Int {
 }
 
 // The number is x^y. If that isn't a whole count, the nearest odd one stands in for it, which
-// rounds the same way, since every boundary is even.
+// rounds the same way, since every boundary is even. `power_of` is proved to return such a number.
 pub spec fn is_power(x: Int, y: Int, number: Int) -> Bool {
   number >= 1
     and (compare_power(x, y, number) == 0
