@@ -5,6 +5,7 @@ fn nan() -> F32 { F32.from_bits(0x7fc0_0000) }
 fn expect_exact(x: F32, y: F32, power: F32) {
   for direction in Rounding.all {
     expect pow(x, y, direction) == Rounded { bits: power.bits() }
+    expect pow(x, y, direction).value().bits() == power.bits()
   }
 }
 

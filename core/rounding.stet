@@ -18,7 +18,15 @@ pub data Rounded {
 }
 
 // Returns the float that has these bits.
-pub fn Rounded.value(self) -> F32 { F32.from_bits(@bits) }
+pub fn Rounded.value(self) -> F32 {
+  claim if (@bits & ~binary32.sign_bit) > binary32.infinity {
+    result.is_nan()
+  } else {
+    result.bits() == @bits
+  }
+
+  F32.from_bits(@bits)
+}
 
 // All that rounding needs to know about a positive number: its first 25 bits, and whether any
 // follow. That's one more than a float has, so the numbers of 25 bits include every float and every
