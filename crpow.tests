@@ -32,6 +32,13 @@ test "a halfway power is a tie" {
   expect pow(2.0, -150.0, :nearest_away) == Rounded { bits: 1, inexact: true, underflow: true }
 }
 
+test "both functions round to nearest even unless they're told otherwise" {
+  // 257^3 is a tie that goes down, and 259^3 is one that goes up. No other direction does both.
+  (x, even) = each((F32(257), F32(16_974_592)), (F32(259), F32(17_373_980)))
+  expect pow(x, 3.0).value() == even
+  expect pow_bits(x.bits(), F32(3).bits()).value() == even
+}
+
 test "powers past the ends of the floats are flagged" {
   y: F32 = each(200.0, 4_294_967_040.0, 4_294_967_296.0, F32.max_value())
   expect pow(-2.0, y) == Rounded { bits: inf.bits(), inexact: true, overflow: true }
