@@ -10,6 +10,7 @@ import itertools
 import math
 import os
 import random
+import re
 import struct
 import subprocess
 import sys
@@ -81,6 +82,14 @@ def edge_pairs():
     return itertools.product([size | sign for size in sorted(sizes) for sign in (0, SIGN)], repeat=2)
 
 
+def hard_pairs():
+    """Pairs that have to be refined, as random ones almost never do."""
+    with open("tests/hard_cases.stet") as source:
+        pairs = re.findall(r"\((0x\w+), (0x\w+)\)", source.read())
+    assert pairs
+    return [(int(x, 16), int(y, 16)) for x, y in pairs]
+
+
 def limit_pairs(rng):
     """Pairs at a limit of the fast paths, whose power is in range or just past it."""
     step, sign = rng.randint(-1, 1), rng.choice((0, SIGN))
@@ -126,7 +135,8 @@ def main(rounds=10_000, seed=1):
         return
 
     rng = random.Random(seed)
-    pairs = list(edge_pairs()) + [pair for _ in range(rounds) for pair in random_pairs(rng)]
+    pairs = list(edge_pairs()) + hard_pairs()
+    pairs += [pair for _ in range(rounds) for pair in random_pairs(rng)]
     mpfr = Mpfr(library)
     for (x, y), found in zip(pairs, run_package(pairs), strict=True):
         expected = mpfr.line(x, y)

@@ -1,6 +1,6 @@
-// The bits of x and y for the powers that came nearest to a boundary, without being on one, in a
-// search of 16 billion pairs. Each differs from a boundary by less than 2^-53 of itself.
+// The bits of x and y for powers that are very near a boundary, without being on one.
 pub const pairs: List<(u32, u32)> = [
+  // The nearest in a search of 16 billion pairs. Each is off by less than 2^-53 of itself.
   (0x534f_2b68, 0xbf72_6b7b),
   (0x2513_1274, 0xbfa9_5cc2),
   (0x3f80_0045, 0x4b30_7e52),
@@ -25,4 +25,18 @@ pub const pairs: List<(u32, u32)> = [
   (0x6131_6c06, 0x3f12_853a),
   (0x3f80_2116, 0xc7b4_273a),
   (0x0853_1cfd, 0x3f92_64b1),
+  // These are off by 2^-78 to 2^-91, which is far less than an Estimate's last place. They come
+  // from solving x^y = b for y, for many an x and a boundary b near 1, where y's steps are finest.
+  (0x3f7f_fff8, 0xbe7f_fffb),
+  (0x3f7f_fff0, 0xbe7f_fff6),
+  (0x3f80_0008, 0xbe80_0005),
+  (0x3978_140a, 0xb275_4b00),
+  (0x3885_351c, 0x3153_eaa1),
+  (0x5fd4_a9d3, 0x3188_ee80),
+  (0x31c8_ca94, 0x3158_0ed0),
+  (0x6eb4_b423, 0x30fa_2286),
+  (0x20e8_2df0, 0x3110_f9ab),
+  (0x21e2_2f69, 0xb0c7_b5b9),
+  (0x0f26_17dd, 0xb074_a125),
+  (0x6494_ca23, 0xb09f_3e35),
 ]
