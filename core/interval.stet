@@ -19,6 +19,8 @@ pub spec fn Interval.least(self) -> Int {
 pub spec fn Interval.most(self) -> Int { @high.value() }
 pub spec fn Interval.one(self) -> Int { big.power(2, @places) }
 
+pub spec fn Interval.width(self) -> Int { @most() - @least() }
+
 // The interval has top / bottom in it.
 pub spec fn Interval.holds(self, top: Int, bottom: Int) -> Bool {
   bottom >= 1 and @least() * bottom <= top * @one() <= @most() * bottom

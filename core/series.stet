@@ -69,21 +69,24 @@ pub fn exp(u: Interval) -> Interval {
   claim terminates
   claim result.places == u.places and u.one() <= result.least() <= result.most() <= 3 * u.one()
   claim is_exponential(result, u)
+  claim result.width() <= u.places * (u.width() + 6) + 2
 
   var sum = interval.whole(1, u.places), term = u, n = 1
   proof big.power_of_two_is_monotonic(u.high.magnitude.bit_length(), u.places)
   proof exp_sum_starts(u, sum)
   while not is_negligible(term) {
-    invariant is_exp_sum(u, sum, term, n)
+    invariant is_exp_sum(u, sum, term, n) and is_narrow_sum(u, sum, term, n)
     decreases u.places - n + 1
 
     proof exp_sum_goes_on(u, sum, term, n)
+    proof exp_sum_stays_narrow(u, sum, term, n)
     sum = sum.add(term)
     n += 1
     term = term.mul(u).div_int(n)
   }
 
   proof exp_sum_ends(u, sum, term, n)
+  proof mul_monotonic(n - 1, u.places, u.width() + 6)
   with_tail(sum, term)
 }
 

@@ -168,6 +168,23 @@ proof fn exp_sum_goes_on(u: Interval, sum: Interval, term: Interval, n: Int) {
   }
 }
 
+// No term is much wider than u, since each division takes off more than the product adds.
+spec fn is_narrow_sum(u: Interval, sum: Interval, term: Interval, n: Int) -> Bool {
+  term.width() <= u.width() + 6 and sum.width() <= (n - 1) * (u.width() + 6)
+}
+
+proof fn exp_sum_stays_narrow(u: Interval, sum: Interval, term: Interval, n: Int) {
+  require 0 < n < 1 << 62, is_exp_sum(u, sum, term, n), is_narrow_sum(u, sum, term, n)
+  claim is_narrow_sum(u, sum.add(term), term.mul(u).div_int(n + 1), n + 1)
+
+  product = term.mul(u)
+  next = product.div_int(n + 1)
+  big.power_of_two_is_monotonic(u.places - n + 1, u.places)
+  product_is_narrow(product, term, u)
+  mul_monotonic(2, n + 1, u.width() + 4)
+  scaling_keeps_order(next.width() - 2, u.width() + 4, n + 1)
+}
+
 proof fn exp_sum_ends(u: Interval, sum: Interval, term: Interval, n: Int) {
   require is_exp_sum(u, sum, term, n), term.most() <= 1, u.places >= min_places
 
@@ -242,4 +259,14 @@ pub proof fn product_holds(
   mul_monotonic(a.most() * b.most(), product.most() * one, bottom)
   scaling_keeps_order(product.least() * bottom, top * one, one)
   scaling_keeps_order(top * one, product.most() * bottom, one)
+}
+
+pub proof fn product_is_narrow(product: Interval, a: Interval, b: Interval) {
+  require is_product(product, a, b), a.width() >= 0, b.width() >= 0
+  require a.least() <= a.one(), b.most() <= a.one()
+  claim product.width() <= a.width() + b.width() + 1
+
+  mul_monotonic(b.most(), a.one(), a.width())
+  mul_monotonic(a.least(), a.one(), b.width())
+  scaling_keeps_order(product.width() - 2, a.width() + b.width(), a.one())
 }
