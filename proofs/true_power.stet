@@ -4,7 +4,7 @@
 
 part rational_powers, true_power_steps
 
-import ./logarithm { ln, ln_grows, ln_of_power, ln_of_product }
+import ./logarithm { ln, ln_grows, ln_of_power, ln_of_product, ln_slope }
 
 pub spec fn one() -> Int { 1 << 225 }
 
@@ -49,6 +49,16 @@ pub spec fn is_power(x: Int, y: Int, number: Int) -> Bool {
       or (number % 2 == 1
         and compare_power(x, y, number - 1) > 0
         and compare_power(x, y, number + 1) < 0))
+}
+
+// x^y is from number * (1 - 1/parts) to number * (1 + 1/parts). Those ends are whole counts of a
+// unit that's `parts` times finer.
+pub spec fn is_within(x: Int, y: Int, number: Int, parts: Int) -> Bool {
+  opaque
+
+  parts >= 1
+    and compare_root(x * parts, y * parts, number * (parts - 1), one() * parts) >= 0
+    and compare_root(x * parts, y * parts, number * (parts + 1), one() * parts) <= 0
 }
 
 // x^y is from 2^-161 to 2^161, which goes well past both ends of the floats.

@@ -84,6 +84,62 @@ pub proof fn logarithms_give_order(x: Int, y: Int, number: Int, grain: Int) {
   logarithms_order_roots(x, y, number, one(), grain)
 }
 
+// If they differ by little enough, the power is near the number.
+pub proof fn logarithms_give_nearness(x: Int, y: Int, number: Int, parts: Int, grain: Int) {
+  require x >= 1, number >= 1, parts >= 2, grain >= 1
+
+  spec start = ln(one(), grain)
+  spec gap = y * (ln(x, grain) - start) - one() * (ln(number, grain) - start)
+
+  require (gap.abs() + 2 * y.abs() + 4 * one()) * (parts + 1) <= one() * grain
+
+  claim is_within(x, y, number, parts)
+
+  need = gap.abs() + 2 * y.abs() + 4 * one()
+  (down, up) = (ln(parts, grain) - ln(parts - 1, grain), ln(parts + 1, grain) - ln(parts, grain))
+  prove need <= one() * (down + 1) by {
+    ln_slope(parts - 1, parts, grain)
+    scaling_keeps_order(need, one() * (down + 1), parts)
+  }
+
+  prove need <= one() * (up + 1) by {
+    ln_slope(parts, parts + 1, grain)
+    scaling_keeps_order(need, one() * (up + 1), parts + 1)
+  }
+
+  logarithms_order_share(x, y, number, parts - 1, parts, grain)
+  logarithms_order_share(x, y, number, parts + 1, parts, grain)
+}
+
+// Compares x^y with number * share / parts.
+proof fn logarithms_order_share(x: Int, y: Int, number: Int, share: Int, parts: Int, grain: Int) {
+  require x >= 1, number >= 1, share >= 1, parts >= 1, grain >= 1
+
+  spec start = ln(one(), grain)
+  spec gap = y * (ln(x, grain) - start)
+    - one() * (ln(number, grain) - start + ln(share, grain) - ln(parts, grain))
+  spec side = compare_root(x * parts, y * parts, number * share, one() * parts)
+
+  claim if gap > 2 * (y.abs() + one() + 1) { side > 0 }
+  claim if -gap > 2 * (y.abs() + one() + 1) { side < 0 }
+
+  fine_start = ln(one() * parts, grain)
+  ln_x = ln(x * parts, grain) - fine_start
+  fine_gap = y * ln_x - one() * (ln(number * share, grain) - fine_start)
+  prove (fine_gap - gap).abs() <= y.abs() + one() by {
+    ln_of_product(x, parts, grain)
+    ln_of_product(one(), parts, grain)
+    ln_of_product(number, share, grain)
+    product_is_bounded(y, ln_x - (ln(x, grain) - start), y.abs(), 1)
+  }
+
+  product_grows(1, 1, x, parts)
+  product_grows(1, 1, number, share)
+  scaling_keeps_order(0, y, parts)
+  scaling_keeps_order(fine_gap.abs(), y.abs() + one() + 1, parts)
+  logarithms_order_roots(x * parts, y * parts, number * share, one() * parts, grain)
+}
+
 proof fn logarithms_order_roots(x: Int, y: Int, number: Int, unit: Int, grain: Int) {
   require x >= 1, number >= 1, unit >= 1, grain >= 1
 
