@@ -4,7 +4,9 @@ part refine_steps
 
 import big
 import ../proofs/logarithm { ln, ln_grows, ln_of_ratio, ln_slope }
-import ../proofs/true_power { compare_power, is_moderate, ln_of_units, product_is_bounded }
+import ../proofs/true_power {
+  compare_power, is_moderate, is_within, ln_of_units, product_is_bounded,
+}
 import ./binary32 { Degree, Unpacked, fraction_bits }
 import ./estimate { Estimate }
 import ./exact
@@ -16,6 +18,16 @@ import ./series { grain, last_place, ln_of, nearly_holds, slack }
 
 // With more, an interval's places wouldn't fit in a Size.
 type Words = Int where 1 <= it <= 1 << 50
+
+// Some number of 25 significant bits differs from x^y by at most 2^-bits of itself.
+spec fn is_near_boundary(x: Unpacked, y: Degree, bits: Int) -> Bool {
+  any number: Truncated { is_near(x, y, number, bits) }
+}
+
+spec fn is_near(x: Unpacked, y: Degree, number: Truncated, bits: Int) -> Bool {
+  boundary = number.significand << (225 - 24 + number.exponent)
+  is_within(x.units(), y.units(), boundary, big.power(2, bits))
+}
 
 // Estimates x^y with twice as many 64-bit words each time, until an estimate settles.
 // The power can't be a boundary. Then it's some way from the nearest one, and the range shrinks
@@ -46,6 +58,9 @@ pub fn estimate_power(x: Unpacked, y: Degree, words: Words) -> Estimate {
   claim never panics except ["deep recursion"]
   claim result.encloses_power(x.units(), y.units())
 
+  // At least half of its bits are good, so enough words settle any power that isn't a boundary.
+  claim if words >= 2 and result.settle() is none { is_near_boundary(x, y, 32 * words) }
+
   places = 64 * words
   ln_2 = series.ln_2(places)
   ln_significand = series.ln_ratio(x.significand, 1 << fraction_bits, places)
@@ -75,6 +90,12 @@ pub fn estimate_power(x: Unpacked, y: Degree, words: Words) -> Estimate {
   low = power.low.sub_int(1).shr(spare)
   high = power.high.shr(spare).add_int(1)
   proof ends_are_outside(x, y, logs, u, power, whole, low.value(), high.value())
+  proof if words >= 2 {
+    power_is_narrow(fraction, ln_2, u, power, words)
+    power_starts_by_two(fraction, ln_2, u, power)
+    unsettled_is_near(x, y, logs, u, power, whole, low.value(), high.value())
+  }
+
   Estimate {
     low: low.to_int() else panic("the power is scaled to about 1..2"),
     high: high.to_int() else panic("the power is scaled to about 1..2"),

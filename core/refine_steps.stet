@@ -1,4 +1,4 @@
-// Why a refined estimate has the true power in its range.
+// Why a refined estimate has the true power in its range, and why that range is narrow.
 
 part of refine
 
@@ -135,6 +135,7 @@ proof fn quotient_holds(quotient: Interval, a: Interval, top: Int, b: Interval, 
 spec fn is_log2_power(range: Interval, y: Degree, logs: Logs) -> Bool {
   range.holds(y.units() * logs.x, logs.two << 225)
     and 0 <= 16 * (range.most() - range.least()) <= range.one()
+    and range.width() <= (range.places << 40) + 2
 }
 
 proof fn log2_power_holds(
@@ -211,15 +212,35 @@ proof fn big_power_is_shift(n: Int) {
   if n > 0 { big_power_is_shift(n - 1) }
 }
 
-// The logarithms tell which side of x^y the number digits * 2^(whole - 61) is on.
+// By these logarithms, how far y ln x is above the logarithm of digits * 2^(whole - 61).
+spec fn gap_of(y: Degree, logs: Logs, digits: Int, whole: Int, places: Int) -> Int {
+  y.units() * logs.x - ((ln_of(digits, 1 << 61, places) + whole * logs.two) << 225)
+}
+
+// The gap tells which side of x^y that number is on.
 proof fn logs_give_order(x: Unpacked, y: Degree, logs: Logs, digits: Int, whole: Int, places: Int) {
   require are_accurate(logs, x, places), digits >= 1, -164 <= whole <= 200
 
   spec number = digits << (164 + whole)
-  spec gap = y.units() * logs.x - ((ln_of(digits, 1 << 61, places) + whole * logs.two) << 225)
+  spec gap = gap_of(y, logs, digits, whole, places)
 
   claim if gap > slack(places) << (225 + 41) { compare_power(x.units(), y.units(), number) > 0 }
   claim if -gap > slack(places) << (225 + 41) { compare_power(x.units(), y.units(), number) < 0 }
+
+  binary32.degree_is_bounded(y)
+  gap_is_accurate(x, y, logs, digits, whole, places)
+  true_power.logarithms_give_order(x.units(), y.units(), number, grain(places))
+}
+
+proof fn gap_is_accurate(x: Unpacked, y: Degree, logs: Logs, digits: Int, whole: Int, places: Int) {
+  require are_accurate(logs, x, places), digits >= 1, -164 <= whole <= 200
+
+  spec number = digits << (164 + whole)
+  spec truth =
+    y.units() * ln_of(x.units(), 1 << 225, places) - (ln_of(number, 1 << 225, places) << 225)
+
+  claim number >= 1
+  claim (gap_of(y, logs, digits, whole, places) - truth).abs() <= slack(places) << (225 + 40)
 
   fine = grain(places)
   binary32.degree_is_bounded(y)
@@ -231,7 +252,6 @@ proof fn logs_give_order(x: Unpacked, y: Degree, logs: Logs, digits: Int, whole:
     1 << 257,
     200 * slack(places),
   )
-  true_power.logarithms_give_order(x.units(), y.units(), number, fine)
 }
 
 proof fn whole_is_moderate(x: Unpacked, y: Degree, logs: Logs, range: Interval, whole: Int) {
@@ -324,4 +344,138 @@ proof fn one_place_counts(n: Int, places: Int) {
   claim 4 * (ln_of(n + 1, n, places) + 1) >= last_place(places)
 
   ln_slope(n, n + 1, grain(places))
+}
+
+proof fn power_is_narrow(
+  fraction: Interval,
+  ln_2: Interval,
+  u: Interval,
+  power: Interval,
+  words: Int,
+) {
+  require words >= 2, u.places == 64 * words, is_product(u, fraction, ln_2)
+  require 0 <= fraction.width() <= (u.places << 40) + 2, fraction.least() <= u.one()
+  require is_logarithm(ln_2, 2, 1), ln_2.most() <= u.one()
+  require power.width() <= u.places * (u.width() + 6) + 2
+  claim 2 * power.width() <= big.power(2, 32 * words)
+
+  series.product_is_narrow(u, fraction, ln_2)
+  mul_monotonic(u.width() + 7, words << 47, words)
+  words_are_few(words)
+}
+
+proof fn words_are_few(words: Int) {
+  require words >= 2
+  decreases words
+  claim (words * words) << 54 <= big.power(2, 32 * words)
+
+  if words > 2 {
+    words_are_few(words - 1)
+    big.exponents_add(2, 32 * (words - 1), 32)
+  }
+}
+
+// So an estimate never fails to settle just because its exponent is too small.
+proof fn power_starts_by_two(fraction: Interval, ln_2: Interval, u: Interval, power: Interval) {
+  require is_product(u, fraction, ln_2), fraction.least() <= u.one(), is_logarithm(ln_2, 2, 1)
+  require series.is_exponential(power, u)
+  claim power.least() <= 2 * u.one()
+
+  (fine, one) = (grain(u.places), u.one())
+  mul_monotonic(fraction.least(), one, ln_2.least())
+  scaling_keeps_order(u.least(), ln_2.least(), one)
+  mul_monotonic(u.least(), ln_2.least(), last_place(u.places))
+  one_place_counts(2 * one, u.places)
+  ln_of_ratio(2 * one, one, 2, 1, fine)
+  if power.least() > 2 * one { ln_grows(2 * one + 1, power.least(), fine) }
+}
+
+// A boundary that's between an estimate's ends is in the interval that they were rounded from.
+proof fn unsettled_is_near(
+  x: Unpacked,
+  y: Degree,
+  logs: Logs,
+  u: Interval,
+  power: Interval,
+  whole: Int,
+  low: Int,
+  high: Int,
+) {
+  spec (one, place, unit) = (u.one(), last_place(u.places), big.power(2, u.places - 61))
+  spec rest = y.units() * logs.x - ((whole * logs.two) << 225)
+  spec (bits, digits) = (u.places / 2, low / (1 << 37) + 1)
+
+  require u.places >= 64, are_accurate(logs, x, u.places), -164 <= whole < 200
+  require (u.least() * place) << 225 <= rest <= (u.most() * place) << 225
+  require series.is_exponential(power, u), one <= power.least() <= 2 * one
+  require 0 <= 2 * power.width() <= big.power(2, bits)
+  require is_floor(low, power.least() - 1, unit), is_floor(high - 1, power.most(), unit)
+
+  claim low < 1 << 62 and high > 1 << 61
+  claim if digits << 37 < high { is_near_boundary(x, y, bits) }
+
+  big.exponents_add(2, u.places - 61, 61)
+  big.power_of_two_is_shift(61)
+  scaling_keeps_order(low, 1 << 62, unit)
+  scaling_keeps_order(low + 1, 1 << 61, unit)
+  scaling_keeps_order(high, 1 << 61, unit)
+  if digits << 37 >= high { return }
+
+  mul_monotonic(low + 1, digits << 37, unit)
+  mul_monotonic(digits << 37, high - 1, unit)
+  ln_is_near_ends(power, (digits << 37) * unit, u.places)
+  ln_of_ratio((digits << 37) * unit, one, digits << 37, 1 << 61, grain(u.places))
+  mul_monotonic(2 * power.width(), big.power(2, bits), place)
+  logs_give_nearness(x, y, logs, digits << 37, whole, u.places)
+  shift_of_sum(37, 164 + whole)
+  (significand, exponent) = if digits < 1 << 25 { (digits, whole) } else { (1 << 24, whole + 1) }
+  prove significand << (201 + exponent) == (digits << 37) << (164 + whole)
+  prove is_near(x, y, Truncated { significand, exponent, is_boundary: true }, bits)
+}
+
+// From 1 up, a logarithm rises no faster than its number.
+proof fn ln_is_near_ends(range: Interval, n: Int, places: Int) {
+  require big.power(2, places) <= range.least() <= n <= range.most()
+  claim ln_of(n, range.least(), places) <= range.width() * last_place(places) + 1
+  claim ln_of(range.most(), n, places) <= range.width() * last_place(places) + 1
+
+  (fine, limit) = (grain(places), range.width() * last_place(places))
+  ln_grows(range.least(), n, fine)
+  ln_grows(n, range.most(), fine)
+  ln_slope(range.least(), range.most(), fine)
+  mul_monotonic(big.power(2, places), range.least(), limit)
+  scaling_keeps_order(ln_of(range.most(), range.least(), places) - 1, limit, range.least())
+}
+
+// A gap of about half the places leaves the other half in common.
+proof fn logs_give_nearness(
+  x: Unpacked,
+  y: Degree,
+  logs: Logs,
+  digits: Int,
+  whole: Int,
+  places: Int,
+) {
+  spec (parts, place) = (big.power(2, places / 2), last_place(places))
+
+  require places >= 64, are_accurate(logs, x, places), digits >= 1, -164 <= whole <= 200
+  require 2 * gap_of(y, logs, digits, whole, places).abs() <= ((parts + 1) * place) << 225
+
+  claim is_within(x.units(), y.units(), digits << (164 + whole), parts)
+
+  number = digits << (164 + whole)
+  truth = y.units() * ln_of(x.units(), 1 << 225, places) - (ln_of(number, 1 << 225, places) << 225)
+  binary32.degree_is_bounded(y)
+  gap_is_accurate(x, y, logs, digits, whole, places)
+  big.power_of_two_is_monotonic(2, places / 2)
+  mul_monotonic(4, parts, place)
+  mul_monotonic(
+    truth.abs() + 2 * y.units().abs() + (4 << 225),
+    ((parts - 1) * place) << 225,
+    parts + 1,
+  )
+  big.exponents_add(2, places / 2, places / 2)
+  big.power_of_two_is_monotonic(places / 2 + places / 2, places)
+  mul_monotonic(parts * parts, big.power(2, places), place)
+  true_power.logarithms_give_nearness(x.units(), y.units(), number, parts, grain(places))
 }
