@@ -45,12 +45,18 @@ pub fn truncated_power(x: Unpacked, y: Degree, first_words: Words = 2) -> Trunca
     range = estimate_power(x, y, words)
     proof estimate.settles_to_power(range, x, y)
     if range.settle() is some(power) { return power }
-    words = Words.of(2 * words) else out_of_words()
+    words = Words.of(2 * words) else out_of_words(x, y, words)
   }
 }
 
-// No machine has the memory to get this far.
-pub fn out_of_words() -> never { panic("the power is too near a boundary to tell its side") }
+// No machine has the memory to get this far. Every `never panics` above lets this function off, so
+// each call of it has to prove that the power deserves it.
+pub fn out_of_words(x: Unpacked, y: Degree, words: Int) -> never {
+  proved require exact.is_no_boundary(x.units(), y.units())
+  proved require words > 1 << 49 and is_near_boundary(x, y, 32 * words)
+
+  panic("the power is too near a boundary to tell its side")
+}
 
 // Estimates x^y as 2^whole * e^(fraction * ln 2), where whole + fraction = y log2 x.
 pub fn estimate_power(x: Unpacked, y: Degree, words: Words) -> Estimate {

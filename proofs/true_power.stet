@@ -61,6 +61,15 @@ pub spec fn is_within(x: Int, y: Int, number: Int, parts: Int) -> Bool {
     and compare_root(x * parts, y * parts, number * (parts + 1), one() * parts) <= 0
 }
 
+// For example, with a y of 1 that's just a limit on how far x is from the number.
+pub proof fn first_power_is_within(x: Int, number: Int, parts: Int) {
+  require x >= 1, number >= 1, parts >= 1
+  claim is_within(x, one(), number, parts) == ((x - number).abs() * parts <= number)
+
+  compare_first_power(x * parts, number * (parts - 1), one() * parts)
+  compare_first_power(x * parts, number * (parts + 1), one() * parts)
+}
+
 // x^y is from 2^-161 to 2^161, which goes well past both ends of the floats.
 pub spec fn is_moderate(x: Int, y: Int) -> Bool {
   compare_power(x, y, 1 << (225 - 161)) >= 0 and compare_power(x, y, 1 << (225 + 161)) <= 0

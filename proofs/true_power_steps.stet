@@ -66,6 +66,14 @@ proof fn roots_agree(x: Int, y: Int, low: Int, high: Int, unit: Int) {
   powers_keep_order(low, high, unit)
 }
 
+proof fn compare_first_power(x: Int, number: Int, unit: Int) {
+  require x >= 0, number >= 0, unit >= 1
+  claim compare_root(x, unit, number, unit) == order(x, number)
+
+  if x != number { powers_keep_order(min(x, number), max(x, number), unit) }
+  scaling_keeps_order(x.power(unit), number.power(unit), unit.power(unit))
+}
+
 pub proof fn powers_keep_order(low: Int, high: Int, n: Int) {
   require 0 <= low < high, n >= 1
   claim 0 <= low.power(n) < high.power(n)
