@@ -93,7 +93,6 @@ proof fn log2_x_holds(
   }
 
   quotient_holds(quotient, ln_significand, rest, ln_2, logs.two)
-  offset_holds(log2_x, quotient, x.exponent, rest, logs.two)
 }
 
 proof fn offset_holds(sum: Interval, range: Interval, n: Int, top: Int, bottom: Int) {
@@ -121,13 +120,11 @@ proof fn quotient_holds(quotient: Interval, a: Interval, top: Int, b: Interval, 
   scaling_keeps_order(0, high, b.least())
   mul_monotonic(bottom, b.most() * place, low)
   mul_monotonic(low * b.most(), a.least() * one, place)
-  mul_monotonic(b.least() * place, bottom, high)
   mul_monotonic(a.most() * one, high * b.least(), place)
 
   mul_monotonic(top, 2 * bottom, one)
   product_grows(low + 1, b.most() - b.least(), 3 * one, width)
   mul_monotonic(a.most() - a.least(), width, one)
-  mul_monotonic(one, 2 * b.least(), width)
   scaling_keeps_order(high - low - 2, 8 * width, b.least())
 }
 
@@ -201,7 +198,6 @@ proof fn scaled_holds(
   mul_monotonic(range.most() * up, scaled.most() * down, logs.two)
   scaling_keeps_order(scaled.least() * bottom, y * logs.x * range.one(), down)
   scaling_keeps_order(scaled.most() * bottom, y * logs.x * range.one(), down)
-  mul_monotonic(up, 256 * down, width)
 }
 
 proof fn big_power_is_shift(n: Int) {
@@ -265,7 +261,6 @@ proof fn whole_is_moderate(x: Unpacked, y: Degree, logs: Logs, range: Interval, 
   mul_monotonic(1, one, last_place(range.places))
   mul_monotonic(top, 162 * bottom, one)
   mul_monotonic(-162 * bottom, top, one)
-  scaling_keeps_order(range.most(), -162 * one, bottom)
 }
 
 proof fn u_holds(
@@ -369,10 +364,7 @@ proof fn words_are_few(words: Int) {
   decreases words
   claim (words * words) << 54 <= big.power(2, 32 * words)
 
-  if words > 2 {
-    words_are_few(words - 1)
-    big.exponents_add(2, 32 * (words - 1), 32)
-  }
+  if words > 2 { words_are_few(words - 1) }
 }
 
 // So an estimate never fails to settle just because its exponent is too small.
@@ -383,8 +375,6 @@ proof fn power_starts_by_two(fraction: Interval, ln_2: Interval, u: Interval, po
 
   (fine, one) = (grain(u.places), u.one())
   mul_monotonic(fraction.least(), one, ln_2.least())
-  scaling_keeps_order(u.least(), ln_2.least(), one)
-  mul_monotonic(u.least(), ln_2.least(), last_place(u.places))
   one_place_counts(2 * one, u.places)
   ln_of_ratio(2 * one, one, 2, 1, fine)
   if power.least() > 2 * one { ln_grows(2 * one + 1, power.least(), fine) }
@@ -417,12 +407,8 @@ proof fn unsettled_is_near(
   big.exponents_add(2, u.places - 61, 61)
   big.power_of_two_is_shift(61)
   scaling_keeps_order(low, 1 << 62, unit)
-  scaling_keeps_order(low + 1, 1 << 61, unit)
-  scaling_keeps_order(high, 1 << 61, unit)
   if digits << 37 >= high { return }
 
-  mul_monotonic(low + 1, digits << 37, unit)
-  mul_monotonic(digits << 37, high - 1, unit)
   ln_is_near_ends(power, (digits << 37) * unit, u.places)
   ln_of_ratio((digits << 37) * unit, one, digits << 37, 1 << 61, grain(u.places))
   mul_monotonic(2 * power.width(), big.power(2, bits), place)
@@ -467,7 +453,6 @@ proof fn logs_give_nearness(
   truth = y.units() * ln_of(x.units(), 1 << 225, places) - (ln_of(number, 1 << 225, places) << 225)
   binary32.degree_is_bounded(y)
   gap_is_accurate(x, y, logs, digits, whole, places)
-  big.power_of_two_is_monotonic(2, places / 2)
   mul_monotonic(4, parts, place)
   mul_monotonic(
     truth.abs() + 2 * y.units().abs() + (4 << 225),
@@ -475,7 +460,6 @@ proof fn logs_give_nearness(
     parts + 1,
   )
   big.exponents_add(2, places / 2, places / 2)
-  big.power_of_two_is_monotonic(places / 2 + places / 2, places)
   mul_monotonic(parts * parts, big.power(2, places), place)
   true_power.logarithms_give_nearness(x.units(), y.units(), number, parts, grain(places))
 }

@@ -41,7 +41,6 @@ proof fn odd_sum_starts(s: Point, power: Interval, square: Interval) {
   mul_nonnegative(s.top, one)
   scaling_keeps_order(low, high, s.bottom)
   scaling_keeps_order(high - 1, low + 1, s.bottom)
-  mul_monotonic(3 * s.top, s.bottom, one)
   scaling_keeps_order(3 * (high - 1), one, s.bottom)
   product_holds(square, power, s.top, s.bottom, power, s.top, s.bottom)
   product_grows(high, high, low + 1, low + 1)
@@ -179,9 +178,7 @@ proof fn exp_sum_stays_narrow(u: Interval, sum: Interval, term: Interval, n: Int
 
   product = term.mul(u)
   next = product.div_int(n + 1)
-  big.power_of_two_is_monotonic(u.places - n + 1, u.places)
   product_is_narrow(product, term, u)
-  mul_monotonic(2, n + 1, u.width() + 4)
   scaling_keeps_order(next.width() - 2, u.width() + 4, n + 1)
 }
 
@@ -266,7 +263,7 @@ pub proof fn product_is_narrow(product: Interval, a: Interval, b: Interval) {
   require a.least() <= a.one(), b.most() <= a.one()
   claim product.width() <= a.width() + b.width() + 1
 
+  // Before rounding, the width is a.width() * b.most() + a.least() * b.width().
   mul_monotonic(b.most(), a.one(), a.width())
   mul_monotonic(a.least(), a.one(), b.width())
-  scaling_keeps_order(product.width() - 2, a.width() + b.width(), a.one())
 }

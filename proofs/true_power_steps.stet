@@ -33,7 +33,6 @@ proof fn power_has_limits(x: Int, y: Int, unit: Int, limit: Int) {
 
   unfold compare_root(x, y, 0, unit)
   (a, b, scale) = (x.power(y.abs()), unit.power(y.abs()), unit.power(unit))
-  product_grows(1, 1, a, scale)
   powers_keep_order(a * b * unit, limit, unit)
   power_of_product(a * b, unit, unit)
   mul_monotonic(a * b, (a * b).power(unit), scale)
@@ -71,7 +70,6 @@ proof fn compare_first_power(x: Int, number: Int, unit: Int) {
   claim compare_root(x, unit, number, unit) == order(x, number)
 
   if x != number { powers_keep_order(min(x, number), max(x, number), unit) }
-  scaling_keeps_order(x.power(unit), number.power(unit), unit.power(unit))
 }
 
 pub proof fn powers_keep_order(low: Int, high: Int, n: Int) {
@@ -110,10 +108,7 @@ pub proof fn logarithms_give_nearness(x: Int, y: Int, number: Int, parts: Int, g
     scaling_keeps_order(need, one() * (down + 1), parts)
   }
 
-  prove need <= one() * (up + 1) by {
-    ln_slope(parts, parts + 1, grain)
-    scaling_keeps_order(need, one() * (up + 1), parts + 1)
-  }
+  prove need <= one() * (up + 1) by { ln_slope(parts, parts + 1, grain) }
 
   logarithms_order_share(x, y, number, parts - 1, parts, grain)
   logarithms_order_share(x, y, number, parts + 1, parts, grain)
@@ -138,12 +133,8 @@ proof fn logarithms_order_share(x: Int, y: Int, number: Int, share: Int, parts: 
     ln_of_product(x, parts, grain)
     ln_of_product(one(), parts, grain)
     ln_of_product(number, share, grain)
-    product_is_bounded(y, ln_x - (ln(x, grain) - start), y.abs(), 1)
   }
 
-  product_grows(1, 1, x, parts)
-  product_grows(1, 1, number, share)
-  scaling_keeps_order(0, y, parts)
   scaling_keeps_order(fine_gap.abs(), y.abs() + one() + 1, parts)
   logarithms_order_roots(x * parts, y * parts, number * share, one() * parts, grain)
 }
