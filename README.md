@@ -28,7 +28,7 @@ fn main() {
 | `overflow` | The power is too large, so the result is infinity or the largest float, by the direction |
 | `underflow` | The result is inexact, and the true power is nearer to zero than 2^-126 |
 
-Zeros, infinities and NaNs follow the rules for `pow` in IEEE 754 and C, and set no flags. A finite negative x with a fractional y gives a NaN. Every NaN that's returned is `0x7fc00000`.
+Zeros, infinities and quiet NaNs get the results that IEEE 754 and C list for `pow`, and set no flags. A signaling NaN counts as a quiet one, which differs from IEEE 754: NaN^0 and 1^NaN are always 1. A finite negative x with a fractional y gives a NaN. Every NaN that's returned is `0x7fc00000`.
 
 To see a power in all five directions, build the demo:
 
@@ -67,7 +67,7 @@ Each call in your source gets its own copy of the fast paths. If you have very m
 
 ## What's proved
 
-**Whatever `pow` or `pow_bits` returns is the right answer,** for every pair of floats and every direction. That's the true power rounded once, with all three flags right, or else IEEE 754's listed result for a special case, with no flags. Only one answer is right, so every path gives the same bits, and an exact power such as 9^0.5 has no flags.
+**Whatever `pow` or `pow_bits` returns is the right answer,** for every pair of floats and every direction. That's the true power rounded once, with all three flags right, or else the listed result for a special case, with no flags. `value()` is the float that has those bits. Only one answer is right, so every path gives the same bits, and an exact power such as 9^0.5 has no flags.
 
 That rests on no bound that was worked out by hand. On the way to it, these are proved too:
 
@@ -76,7 +76,8 @@ That rests on no bound that was worked out by hand. On the way to it, these are 
 - The test for exactness finds every power that's a float or halfway between two, finds it correctly, and lets none through to be refined.
 - The special rules are right, and so are the shortcuts for powers that are far out of range or next to 1.
 - The fast paths, the quick estimate and the test for exactness never panic or allocate.
-- A call never loops for ever. It can panic only while refining, by running out of words or stack (see below).
+- Refining with n words settles every power that differs from each boundary by more than 2^-32n of it. So the first round settles all but those within 2^-64 of one, and the second all but those within 2^-128.
+- A call never loops for ever, since refining gives up after 2^50 words, with a panic. That takes a power that's within 2^-(2^54) of a boundary and isn't on one. The only other panic is running out of stack.
 
 To judge what "right" means, read `is_right` and the definitions above it in proved.stet, and proofs/true_power.stet. They use only integers: x^(n/q) is compared with a number v by comparing x^n with v^q. The other files in proofs/, the files named `*_steps.stet` and proved_paths.stet are only the argument.
 
@@ -84,7 +85,8 @@ The proofs assume the claims of Stet's standard library and its `big` package, a
 
 ## What's only tested
 
-- **That refining ever settles.** It's proved to be given only a power that isn't on a boundary, and any answer it gives is right. But nothing proves that its ranges shrink, or bounds how near a boundary a power can come. It would run out of memory long before its limit of 2^50 words, where it panics. Nor is the stack that `big` uses bounded by a proof. The 24 nearest powers in a search of 16 billion pairs are among the tests.
+- **That every pair gets an answer before time or memory runs out.** No proof bounds how near a boundary a power can come without being on it, or the stack that `big` uses while refining. The nearest that any search has found is about 2^-90 away, and is among the tests (tests/hard_cases.stet). No search has covered all pairs.
+- **That the default direction is `:nearest_even`.**
 - **That the fast paths settle most calls.** One that gave up every time would be right, and slow.
 - **That the definition of "right" is the usual one,** and that the built code keeps to the proofs.
 

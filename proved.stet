@@ -63,8 +63,8 @@ spec fn is_correct(answer: Rounded, number: Int, is_negative: Bool, direction: R
     and answer.underflow == (answer.inexact and number < 1 << (225 - 126))
 }
 
-// The cases of `pow` that IEEE 754 lists (section 9.2.1). It's none for the rest,
-// where x and y are finite and aren't zero, and x^y is a real number.
+// The cases of `pow` that IEEE 754 lists (section 9.2.1), with every NaN taken as a quiet one. It's
+// none for the rest, where x and y are finite and aren't zero, and x^y is a real number.
 spec fn listed_power(x: u32, y: u32) -> u32? {
   (x_size, y_size) = (Int(x) % (1 << 31), Int(y) % (1 << 31))
   (zero, one, infinite, nan) = (u32(0), u32(0x3f80_0000), u32(infinity), u32(0x7fc0_0000))
