@@ -1,6 +1,7 @@
 #!/bin/sh
-# Adds the package to a new program, as README.md says, and runs that. Some mistakes, such as an
-# import from the project's top, only show there.
+# Adds the package to a new program, as README.md says, and releases and runs that. Some mistakes
+# only show there, such as an import from the project's top, or a proof that needs its file in
+# proofs/found/, which `stet add` doesn't copy.
 set -eu
 
 package=$PWD
@@ -19,4 +20,5 @@ fn main() {
 }
 END
 
-test "$(stet run src/main.stet)" = "3 false 3fb504f4"
+stet release
+test "$(out/main)" = "3 false 3fb504f4"
