@@ -90,4 +90,4 @@ The proofs assume the claims of Stet's standard library and its `big` package, a
 - **That the fast paths settle most calls.** One that gave up every time would be right, and slow.
 - **That the definition of "right" is the usual one,** and that the built code keeps to the proofs.
 
-The tests compare whole calls with the careful way (tests/against_careful.tests), with a plain model that uses no logarithms (tests/model.tests), and with GNU MPFR in all five directions if it's installed (test/against_mpfr.py). test/no_limited_law.sh fails if a law or lemma was proved only for numbers that fit a word, and test/as_a_user.sh adds the package to a new program. slow/every_base.stet checks x^0.5, x^2 and x^-1, rounded to nearest, for every positive float. slow/every_logarithm.stet measures each logarithm's error for every significand. slow/against_careful.stet tries every float with twelve powers, and four billion random pairs. Build the programs in slow/ and bench/ as you would the demo.
+The tests compare whole calls with the careful way (tests/against_careful.tests), with a plain model that uses no logarithms (tests/model.tests), and with GNU MPFR in all five directions if it's installed (test/against_mpfr.py). test/no_limited_law.sh fails if a law or lemma was proved only for numbers that fit a word, and test/as_a_user.sh releases a new program that uses the package. slow/every_base.stet checks x^0.5, x^2 and x^-1, rounded to nearest, for every positive float. slow/every_logarithm.stet measures each logarithm's error for every significand. slow/against_careful.stet tries every float with twelve powers, and four billion random pairs. Build the programs in slow/ and bench/ as you would the demo.

@@ -449,17 +449,24 @@ proof fn logs_give_nearness(
 
   claim is_within(x.units(), y.units(), digits << (164 + whole), parts)
 
-  number = digits << (164 + whole)
-  truth = y.units() * ln_of(x.units(), 1 << 225, places) - (ln_of(number, 1 << 225, places) << 225)
+  (number, limit) = (digits << (164 + whole), (parts - 1) * place)
   binary32.degree_is_bounded(y)
   gap_is_accurate(x, y, logs, digits, whole, places)
+  half_leaves_half(places)
+  true_power.logarithms_give_nearness(x.units(), y.units(), number, limit, parts, grain(places))
+}
+
+proof fn half_leaves_half(places: Int) {
+  require places >= 64
+
+  spec (parts, place) = (big.power(2, places / 2), last_place(places))
+
+  claim parts >= 4 and 4 * place <= parts * place
+  claim (parts - 1) * place * (parts + 1) <= grain(places)
+
+  big.power_of_two_is_monotonic(2, places / 2)
   mul_monotonic(4, parts, place)
-  mul_monotonic(
-    truth.abs() + 2 * y.units().abs() + (4 << 225),
-    ((parts - 1) * place) << 225,
-    parts + 1,
-  )
   big.exponents_add(2, places / 2, places / 2)
+  big.power_of_two_is_monotonic(places / 2 + places / 2, places)
   mul_monotonic(parts * parts, big.power(2, places), place)
-  true_power.logarithms_give_nearness(x.units(), y.units(), number, parts, grain(places))
 }

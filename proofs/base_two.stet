@@ -217,10 +217,51 @@ proof fn exp2_polynomial_step(r: Int) {
 
   claim (log2_of(after, before) - (1 << 336)).abs() <= 1 << 276
 
+  cube = r * r * r
   powers_are_bounded(r, 1 << 55)
+  exp2_sum_step(before, after, r, r * r, cube, cube * r, cube * r * r, cube * cube)
+}
+
+// The polynomial, with each power of r as a number of its own. That makes its slope a linear fact,
+// which takes the prover no search.
+spec fn exp2_sum(r: Int, r2: Int, r3: Int, r4: Int, r5: Int, r6: Int) -> Int {
+  (1 << 484)
+    + ((exp2_term(1) * r) << 320)
+    + ((exp2_term(2) * r2) << 256)
+    + ((exp2_term(3) * r3) << 192)
+    + ((exp2_term(4) * r4) << 128)
+    + ((exp2_term(5) * r5) << 64)
+    + exp2_term(6) * r6
+}
+
+proof fn exp2_sum_step(
+  before: Int,
+  after: Int,
+  r: Int,
+  r2: Int,
+  r3: Int,
+  r4: Int,
+  r5: Int,
+  r6: Int,
+) {
+  require r.abs() <= 1 << 55, r2.abs() <= 1 << 110, r3.abs() <= 1 << 165
+  require r4.abs() <= 1 << 220, r5.abs() <= 1 << 275, r6.abs() <= 1 << 330
+  require before == exp2_sum(r, r2, r3, r4, r5, r6)
+  require after == exp2_sum(
+    r + 1,
+    r2 + 2 * r + 1,
+    r3 + 3 * r2 + 3 * r + 1,
+    r4 + 4 * r3 + 6 * r2 + 4 * r + 1,
+    r5 + 5 * r4 + 10 * r3 + 10 * r2 + 5 * r + 1,
+    r6 + 6 * r5 + 15 * r4 + 20 * r3 + 15 * r2 + 6 * r + 1,
+  )
+
+  claim (log2_of(after, before) - (1 << 336)).abs() <= 1 << 276
+
   prove before >= 1 and after >= 1
   prove grain() * (after - before) <= ((1 << 336) + (1 << 275)) * before
   prove grain() * (after - before) >= ((1 << 336) - (1 << 275)) * after
+
   ln_slope(before, after, grain())
   scaling_keeps_order(log2_of(after, before) - 1, (1 << 336) + (1 << 275), before)
   scaling_keeps_order(log2_of(after, before) + 1, (1 << 336) - (1 << 275), after)

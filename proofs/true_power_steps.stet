@@ -91,27 +91,37 @@ pub proof fn logarithms_give_order(x: Int, y: Int, number: Int, grain: Int) {
 }
 
 // If they differ by little enough, the power is near the number.
-pub proof fn logarithms_give_nearness(x: Int, y: Int, number: Int, parts: Int, grain: Int) {
-  require x >= 1, number >= 1, parts >= 2, grain >= 1
+pub proof fn logarithms_give_nearness(
+  x: Int,
+  y: Int,
+  number: Int,
+  limit: Int,
+  parts: Int,
+  grain: Int,
+) {
+  require x >= 1, number >= 1, parts >= 2, grain >= 1, limit * (parts + 1) <= grain
 
   spec start = ln(one(), grain)
   spec gap = y * (ln(x, grain) - start) - one() * (ln(number, grain) - start)
 
-  require (gap.abs() + 2 * y.abs() + 4 * one()) * (parts + 1) <= one() * grain
+  require gap.abs() + 2 * y.abs() + 4 * one() <= one() * limit
 
   claim is_within(x, y, number, parts)
 
-  need = gap.abs() + 2 * y.abs() + 4 * one()
-  (down, up) = (ln(parts, grain) - ln(parts - 1, grain), ln(parts + 1, grain) - ln(parts, grain))
-  prove need <= one() * (down + 1) by {
-    ln_slope(parts - 1, parts, grain)
-    scaling_keeps_order(need, one() * (down + 1), parts)
-  }
-
-  prove need <= one() * (up + 1) by { ln_slope(parts, parts + 1, grain) }
-
+  one_part_counts(limit, parts, grain)
   logarithms_order_share(x, y, number, parts - 1, parts, grain)
   logarithms_order_share(x, y, number, parts + 1, parts, grain)
+}
+
+proof fn one_part_counts(limit: Int, parts: Int, grain: Int) {
+  require limit >= 1, parts >= 2, limit * (parts + 1) <= grain
+  claim limit <= ln(parts, grain) - ln(parts - 1, grain) + 1
+  claim limit <= ln(parts + 1, grain) - ln(parts, grain) + 1
+
+  ln_slope(parts - 1, parts, grain)
+  ln_slope(parts, parts + 1, grain)
+  scaling_keeps_order(limit, ln(parts, grain) - ln(parts - 1, grain) + 1, parts)
+  scaling_keeps_order(limit, ln(parts + 1, grain) - ln(parts, grain) + 1, parts + 1)
 }
 
 // Compares x^y with number * share / parts.
