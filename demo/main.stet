@@ -16,11 +16,16 @@ fn flags(power: Rounded) -> Str {
   if power.inexact { "inexact" } else { "no flags" }
 }
 
+// Interpolation alone would print minus zero as "0".
+fn float_text(number: F32) -> Text {
+  if number.bits() == 0x8000_0000 { "-0" } else { "{number}" }
+}
+
 fn show(x: F32, y: F32) {
-  Console.print("{x} to the power {y}")
+  Console.print("{float_text(x)} to the power {float_text(y)}")
   for direction in Rounding.all {
     power = crpow.pow(x, y, direction)
-    value = "{power.value()}"
+    value = float_text(power.value())
     Console.print(
       "  {direction.name.pad_end(13)} {power.bits.hex(8)}  {value.pad_end(15)} {flags(power)}"
     )
