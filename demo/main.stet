@@ -32,11 +32,19 @@ fn show(x: F32, y: F32) {
   }
 }
 
+fn operand(word: Str) -> F32? {
+  if word.to_f32() is some(number) { return number }
+
+  // An infinity or a NaN may have a minus sign, but not a plus.
+  if word.starts_with("+") { return none }
+  F32(try word.bytes.to_inf_or_nan())
+}
+
 fn main() -> u8 {
   args = Env.args()
   if args.is_empty() {
     for (x, y) in examples { show(x, y) }
-  } else if args is [first, second] and first.to_f32() is some(x) and second.to_f32() is some(y) {
+  } else if args is [first, second] and operand(first) is some(x) and operand(second) is some(y) {
     show(x, y)
   } else {
     Log.line("usage: demo [X Y], where X and Y are numbers")

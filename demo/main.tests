@@ -2,6 +2,12 @@ import server/scenarios { CommandResult, run_command }
 
 fn with_demo(scene: fn()) { scenarios.run(main, autostart: false, scene) }
 
+// Runs the demo on a power that's the same in all five directions.
+fn expect_rows(arguments: Str, heading: Str, row: Str) {
+  rows = Rounding.all.map(direction => "  {direction.name.pad_end(13)} {row}\n")
+  expect run_command(arguments) == CommandResult { stdout: "{heading}\n{rows.join("")}" }
+}
+
 test "an operand of minus zero is shown with its sign" with scenarios {
   with_demo(() => {
     expect run_command("-0 -1").stdout.lines()[0] == "-0 to the power -1"
@@ -22,8 +28,41 @@ test "a result of minus zero is shown with its sign" with scenarios {
   with_demo(() => { expect run_command("-2 -151") == CommandResult { stdout } })
 }
 
+test "infinities and NaNs are taken in any mix of capitals" with scenarios {
+  with_demo(() => {
+    for word in ["inf", "INF", "Infinity", "iNfInItY"] {
+      expect_rows("-{word} -3", "-Infinity to the power -3", "80000000  -0              no flags")
+      expect_rows("2 {word}", "2 to the power Infinity", "7f800000  Infinity        no flags")
+    }
+
+    for word in ["nan", "NaN", "-nan", "-NAN"] {
+      expect_rows("{word} 0", "NaN to the power 0", "3f800000  1               no flags")
+      expect_rows("2 {word}", "2 to the power NaN", "7fc00000  NaN             no flags")
+    }
+  })
+}
+
+test "a finite number may have a plus sign" with scenarios {
+  with_demo(() => expect_rows("+9 +.5", "9 to the power 0.5", "40400000  3               no flags"))
+}
+
+test "anything else gets the usage line" with scenarios {
+  usage = CommandResult { exit_code: 2, stderr: "usage: demo [X Y], where X and Y are numbers\n" }
+  with_demo(() => {
+    for word in [
+      "1e39", "-1e39", "infinit", "+inf", "+Infinity", "+nan", "--inf", "snan", "' inf'", "-", "''",
+    ] {
+      expect run_command("{word} 2") == usage
+      expect run_command("2 {word}") == usage
+    }
+
+    expect run_command("inf") == usage
+    expect run_command("1 2 3") == usage
+  })
+}
+
 // An operand as a user would write it. Its sign is apart, so that no float has to keep it.
-type Operand { has_minus: Bool, magnitude: u32 where it < 0x7f80_0000 }
+type Operand { has_minus: Bool, magnitude: u32 where it <= 0x7f80_0000 }
 
 fn Operand.argument(self) -> Text {
   "{if @has_minus { "-" } else { "" }}{F32.from_bits(@magnitude)}"
