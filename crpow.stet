@@ -17,7 +17,8 @@ import ./proved { is_right }
 // One of :nearest_even, :nearest_away, :toward_zero, :upward and :downward.
 pub type Rounding = rounding.Rounding
 
-// A float's `bits`, and the flags `inexact`, `overflow` and `underflow`. `value()` is the float.
+// A float's `bits`, and the flags `inexact`, `overflow`, `underflow`, `invalid` and
+// `divide_by_zero`. `value()` is the float.
 pub type Rounded = rounding.Rounded
 
 // Returns the true value of x^y, rounded once. Zeros, infinities, NaNs and a negative x follow
@@ -38,7 +39,7 @@ pub inline fn pow_bits(x: u32, y: u32, direction: Rounding = :nearest_even) -> R
   claim same as careful.power
 
   // No fast path skips a special rule.
-  claim if special.power(x, y) is some(bits) { result == Rounded { bits } }
+  claim if special.power(x, y) is some(ruled) { result == ruled }
 
   proof proved.every_path_is_right(x, y, direction)
   proof proved.only_one_answer(x, y, direction)

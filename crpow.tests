@@ -9,6 +9,12 @@ fn expect_exact(x: F32, y: F32, power: F32) {
   }
 }
 
+const invalid = Rounded { bits: 0x7fc0_0000, invalid: true }
+
+fn expect_power(x: F32, y: F32, power: Rounded) {
+  for direction in Rounding.all { expect pow(x, y, direction) == power }
+}
+
 test "exact results have no flags" {
   expect_exact(9.0, 0.5, 3.0)
   expect_exact(10.0, 10.0, 1.0e10)
@@ -47,17 +53,52 @@ test "powers past the ends of the floats are flagged" {
   expect pow(2.0, -y, :upward) == Rounded { bits: 1, inexact: true, underflow: true }
 }
 
+test "a power just under 2^-126 underflows, even if it rounds up to that" {
+  direction = each(Rounding.all)
+  bits: u32 = if direction is :toward_zero | :downward { 0x007f_ffff } else { 0x0080_0000 }
+  expect pow_bits(0x4040_0095, 0xc29e_fe1a, direction)
+    == Rounded { bits, inexact: true, underflow: true }
+}
+
 test "x^0 and 1^y are 1, even for a NaN" {
   other: F32 = each(nan(), F32.from_bits(0x7f80_0001), inf, -inf, 0.0, -0.0, -2.5)
   expect_exact(other, each(0.0, -0.0), 1.0)
   expect_exact(1.0, other, 1.0)
 }
 
-test "every other NaN, and a negative x with a fractional y, give the same NaN" {
+test "every other NaN gives the same NaN" {
   odd_nan = F32.from_bits(each(0x7f80_0001, 0xffc1_2345))
   expect_exact(odd_nan, 3.0, nan())
   expect_exact(each(-1.0, 0.0, 2.0, inf), odd_nan, nan())
-  expect_exact(each(-1.0, -4.0), each(0.5, -8_388_607.5), nan())
+}
+
+test "a finite negative x with a fractional y is invalid" {
+  least = F32.from_bits(1)
+  x: F32 = each(-least, -1.0, -2.0, -4.0, -8.0, -F32.max_value())
+  expect_power(x, each(least, 0.5, 8_388_607.5, -8_388_607.5), invalid)
+}
+
+test "a whole y, minus zero and infinities aren't invalid" {
+  expect_exact(-1.0, 8_388_609.0, -1.0)
+  expect_exact(-0.0, 0.5, 0.0)
+  expect_exact(-inf, 0.5, inf)
+  expect_exact(-2.0, inf, inf)
+}
+
+test "zero to a finite negative power divides by zero, and keeps its sign for an odd y only" {
+  odd: F32 = each(1.0, 3.0, 16_777_215.0)
+  other: F32 = each(F32.from_bits(1), 0.5, 2.0, 16_777_216.0, F32.max_value())
+  zero: F32 = each(0.0, -0.0)
+  expect_power(zero, -odd, Rounded { bits: inf.copysign(zero).bits(), divide_by_zero: true })
+  expect_power(zero, -other, Rounded { bits: inf.bits(), divide_by_zero: true })
+}
+
+test "neither a y of minus infinity nor an overflow divides by zero" {
+  expect_exact(each(0.0, -0.0), -inf, inf)
+
+  direction = each(Rounding.all)
+  bits: u32 = if direction is :toward_zero | :downward { 0x7f7f_ffff } else { 0x7f80_0000 }
+  expect pow(F32.from_bits(1), -1.0, direction) == Rounded { bits, inexact: true, overflow: true }
 }
 
 test "zeros and infinities keep their sign for an odd y only" {
@@ -65,9 +106,9 @@ test "zeros and infinities keep their sign for an odd y only" {
   other: F32 = each(0.5, 2.0, 16_777_216.0, inf)
   x: F32 = each(0.0, -0.0, inf, -inf)
   expect_exact(x, odd, x)
-  expect_exact(x, -odd, 1.0 / x)
   expect_exact(x, other, x.abs())
-  expect_exact(x, -other, 1.0 / x.abs())
+  expect_exact(inf.copysign(x), -odd, F32(0).copysign(x))
+  expect_exact(inf.copysign(x), -other, 0.0)
 }
 
 test "an infinite y goes by whether |x| is over 1" {

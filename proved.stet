@@ -61,6 +61,8 @@ spec fn is_correct(answer: Rounded, number: Int, is_negative: Bool, direction: R
     and answer.inexact == (magnitude == infinity or value_of(magnitude) != number)
     and answer.overflow == (magnitude == infinity or number >= 1 << (225 + 128))
     and answer.underflow == (answer.inexact and number < 1 << (225 - 126))
+    and not answer.invalid
+    and not answer.divide_by_zero
 }
 
 // The cases of `pow` that IEEE 754 lists (section 9.2.1), with every NaN taken as a quiet one. It's
@@ -90,15 +92,29 @@ spec fn listed_power(x: u32, y: u32) -> u32? {
 
 spec fn has_minus(bits: u32) -> Bool { bits >= 1 << 31 }
 
-spec fn is_odd(bits: u32) -> Bool {
-  Int(bits) % (1 << 31) < infinity and size_of(bits) % (2 << 225) == 1 << 225
+spec fn is_finite(bits: u32) -> Bool { Int(bits) % (1 << 31) < infinity }
+
+spec fn is_odd(bits: u32) -> Bool { is_finite(bits) and size_of(bits) % (2 << 225) == 1 << 225 }
+
+spec fn is_invalid(x: u32, y: u32) -> Bool {
+  is_finite(x) and signed_value(x) < 0 and is_finite(y) and size_of(y) % (1 << 225) != 0
 }
 
-// The answer that `pow` owes: the listed one with no flags, or else the true power, rounded once.
+spec fn divides_by_zero(x: u32, y: u32) -> Bool {
+  size_of(x) == 0 and is_finite(y) and signed_value(y) < 0
+}
+
+// A listed power, with its flags.
+spec fn listed_answer(x: u32, y: u32) -> Rounded? {
+  bits = try listed_power(x, y)
+  Rounded { bits, invalid: is_invalid(x, y), divide_by_zero: divides_by_zero(x, y) }
+}
+
+// The answer that `pow` owes: the listed one, or else the true power, rounded once.
 pub spec fn is_right(answer: Rounded, x: u32, y: u32, direction: Rounding) -> Bool {
   opaque
 
-  if listed_power(x, y) is some(bits) { return answer == Rounded { bits } }
+  if listed_answer(x, y) is some(listed) { return answer == listed }
   is_correct(answer, true_size(x, y), has_minus(x) and is_odd(y), direction)
 }
 
@@ -168,9 +184,9 @@ pub proof fn special_rules_are_listed(x: u32, y: u32) {
   claim special.is_negative(x, y) == (has_minus(x) and is_odd(y))
   claim special.power(x, y)
     == if listed_power(x, y) is none and x == 0xbf80_0000 {
-      some(if is_odd(y) { x } else { u32(0x3f80_0000) })
+      some(Rounded { bits: if is_odd(y) { x } else { 0x3f80_0000 } })
     } else {
-      listed_power(x, y)
+      listed_answer(x, y)
     }
 
   parity_is_right(y & 0x7fff_ffff)

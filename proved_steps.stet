@@ -80,6 +80,8 @@ spec fn is_choice(
     and answer.inexact == (quarters > 0)
     and answer.overflow == (magnitude == infinity)
     and answer.underflow == (quarters > 0 and floor < 1 << 23)
+    and not answer.invalid
+    and not answer.divide_by_zero
 }
 
 proof fn choice_is_correct(

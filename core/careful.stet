@@ -12,7 +12,7 @@ import ./special
 
 // The answer is a special rule's, or else it's the true power's first 25 bits, rounded.
 pub spec fn is_answer(answer: Rounded, x: u32, y: u32, direction: Rounding) -> Bool {
-  if special.power(x, y) is some(bits) { return answer == Rounded { bits } }
+  if special.power(x, y) is some(ruled) { return answer == ruled }
   any number: Truncated {
     number.stands_for_power(size_of(x), signed_value(y))
       and answer == number.round(special.is_negative(x, y), direction)
@@ -31,7 +31,7 @@ pub fn power(x: u32, y: u32, direction: Rounding) -> Rounded {
 fn any_power(x: u32, y: u32, direction: Rounding) -> Rounded {
   claim is_answer(result, x, y, direction)
 
-  if special.power(x, y) is some(bits) { return Rounded { bits } }
+  if special.power(x, y) is some(ruled) { return ruled }
   truncated_power(x, y).round(special.is_negative(x, y), direction)
 }
 

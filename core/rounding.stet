@@ -6,7 +6,7 @@ import ./binary32 { fraction_bits, max_exponent, min_exponent }
 // IEEE 754's five rounding directions. The first two differ only in where they send a tie.
 pub type Rounding = nearest_even | nearest_away | toward_zero | upward | downward
 
-// A float, and what happened when the true result was rounded to it.
+// A float, and what happened on the way to it.
 pub data Rounded {
   bits: u32,
   // The float isn't the true result.
@@ -15,6 +15,10 @@ pub data Rounded {
   overflow: Bool = false,
   // The float is inexact, and the true result is nearer to zero than 2^-126.
   underflow: Bool = false,
+  // There's no true result, and the float is a NaN.
+  invalid: Bool = false,
+  // The operands are finite, and the true result is infinite.
+  divide_by_zero: Bool = false,
 }
 
 // Returns the float that has these bits.

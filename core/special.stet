@@ -1,10 +1,11 @@
 // IEEE 754's rules for signs, zeros, infinities and NaNs, none of which needs an estimate.
 
 import ./binary32 { infinity, nan, one, sign_bit, smallest_normal }
+import ./rounding { Rounded }
 
-// Returns the bits of x^y, if a rule gives them. Otherwise x and y are finite and aren't zero, x
-// isn't ±1, and the power is a real number.
-pub fn power(x: u32, y: u32) -> u32? {
+// Returns x^y, if a rule gives it. Otherwise x and y are finite and aren't zero, x isn't ±1, and
+// the power is a real number.
+pub fn power(x: u32, y: u32) -> Rounded? {
   claim never panics
   claim if is_ordinary(x, y) { result is none }
   claim if result is none {
@@ -12,16 +13,19 @@ pub fn power(x: u32, y: u32) -> u32? {
   }
 
   (x_size, y_size) = (x & ~sign_bit, y & ~sign_bit)
-  if y_size == 0 or x == one { return one }
-  if x_size > infinity or y_size > infinity { return nan }
+  if y_size == 0 or x == one { return Rounded { bits: one } }
+  if x_size > infinity or y_size > infinity { return Rounded { bits: nan } }
 
   is_extreme = x_size == 0 or x_size == infinity
-  if x >= sign_bit and not is_extreme and parity(y_size) is :fractional { return nan }
+  if x >= sign_bit and not is_extreme and parity(y_size) is :fractional {
+    return Rounded { bits: nan, invalid: true }
+  }
 
   sign: u32 = if is_negative(x, y) { sign_bit } else { 0 }
-  if x_size == one { return sign | one }
+  if x_size == one { return Rounded { bits: sign | one } }
   if is_extreme or y_size == infinity {
-    return if grows(x, y) { sign | infinity } else { sign }
+    if not grows(x, y) { return Rounded { bits: sign } }
+    return Rounded { bits: sign | infinity, divide_by_zero: x_size == 0 and y_size < infinity }
   }
 
   none

@@ -11,6 +11,8 @@ const examples: List<(F32, F32)> = [
 ]
 
 fn flags(power: Rounded) -> Str {
+  if power.invalid { return "invalid" }
+  if power.divide_by_zero { return "divide by zero" }
   if power.overflow { return "inexact, overflow" }
   if power.underflow { return "inexact, underflow" }
   if power.inexact { "inexact" } else { "no flags" }

@@ -28,6 +28,13 @@ test "a result of minus zero is shown with its sign" with scenarios {
   with_demo(() => { expect run_command("-2 -151") == CommandResult { stdout } })
 }
 
+test "a power that has no answer shows its flag" with scenarios {
+  with_demo(() => {
+    expect_rows("-0 -1", "-0 to the power -1", "ff800000  -Infinity       divide by zero")
+    expect_rows("-8 0.5", "-8 to the power 0.5", "7fc00000  NaN             invalid")
+  })
+}
+
 test "infinities and NaNs are taken in any mix of capitals" with scenarios {
   with_demo(() => {
     for word in ["inf", "INF", "Infinity", "iNfInItY"] {

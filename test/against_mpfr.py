@@ -49,7 +49,8 @@ class Mpfr:
         side = self.lib.mpfr_pow(self.power, self.x, self.y, direction)
         side = self.lib.mpfr_subnormalize(self.power, side, direction)
         bits = bits_of(self.lib.mpfr_get_d(self.power, NEAREST))
-        return bits, side != 0, self.lib.mpfr_overflow_p() != 0
+        flags = self.lib.mpfr_overflow_p(), self.lib.mpfr_nanflag_p(), self.lib.mpfr_divby0_p()
+        return bits, side != 0, *map(bool, flags)
 
     def is_tie(self, inner, outer):
         """Whether the power is exactly halfway between these two floats."""
@@ -68,9 +69,13 @@ class Mpfr:
         # mpfr_pow has no nearest_away, which differs from nearest_even only for a tie.
         away = outer if self.is_tie(inner[0], outer[0]) else even
         is_tiny = inner[0] & ~SIGN < SMALLEST_NORMAL
+
+        # MPFR flags every NaN, even one that it only passes on.
+        takes_nan = x & ~SIGN > INFINITY or y & ~SIGN > INFINITY
         return " ".join(
             f"{bits:08x}:{inexact:d}{overflow:d}{inexact and is_tiny:d}"
-            for bits, inexact, overflow in (even, away, inner, upward, downward)
+            f"{gives_nan and not takes_nan:d}{by_zero:d}"
+            for bits, inexact, overflow, gives_nan, by_zero in (even, away, inner, upward, downward)
         )
 
 

@@ -9,7 +9,9 @@ fn main() {
     [x, y] = line.words().filter_map(word => word.to_int()) else panic("expected two numbers")
     answers = Rounding.all.map(direction => {
       power = crpow.pow_bits(u32(x), u32(y), direction)
-      "{power.bits.hex(8)}:{Int(power.inexact)}{Int(power.overflow)}{Int(power.underflow)}"
+      flags = [power.inexact, power.overflow, power.underflow, power.invalid, power.divide_by_zero]
+      digits = flags.map(flag => "{Int(flag)}").join("")
+      "{power.bits.hex(8)}:{digits}"
     })
 
     Console.print(answers.join(" "))
