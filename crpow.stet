@@ -31,7 +31,8 @@ pub inline fn pow(x: F32, y: F32, direction: Rounding = :nearest_even) -> Rounde
   pow_bits(x.bits(), y.bits(), direction)
 }
 
-// The same as `pow`, for floats that are given by their bits.
+// The same as `pow`, for floats that are given by their bits. Only these can be signaling NaNs,
+// which always give a NaN with `invalid`.
 pub inline fn pow_bits(x: u32, y: u32, direction: Rounding = :nearest_even) -> Rounded {
   claim is_right(result, x, y, direction)
   claim never panics except [refine.out_of_words, "deep recursion"]

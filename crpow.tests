@@ -60,7 +60,7 @@ test "a power just under 2^-126 underflows, even if it rounds up to that" {
     == Rounded { bits, inexact: true, underflow: true }
 }
 
-test "x^0 and 1^y are 1, even for a NaN" {
+test "x^0 and 1^y are 1, even for a NaN, since an F32 can only be a quiet one" {
   other: F32 = each(nan(), F32.from_bits(0x7f80_0001), inf, -inf, 0.0, -0.0, -2.5)
   expect_exact(other, each(0.0, -0.0), 1.0)
   expect_exact(1.0, other, 1.0)
@@ -70,6 +70,28 @@ test "every other NaN gives the same NaN" {
   odd_nan = F32.from_bits(each(0x7f80_0001, 0xffc1_2345))
   expect_exact(odd_nan, 3.0, nan())
   expect_exact(each(-1.0, 0.0, 2.0, inf), odd_nan, nan())
+}
+
+const signaling_nans: List<u32> = [0x7f80_0001, 0x7fa0_0000, 0x7fbf_ffff, 0xff80_0001, 0xffa0_0000]
+
+test "a signaling NaN is invalid, whatever the other operand is" (drawn: u32) {
+  for signaling in signaling_nans {
+    for other in [drawn, 0, 0x8000_0000, 0x3f80_0000, 0x4000_0000, 0x7fc0_0000, signaling] {
+      for direction in Rounding.all {
+        expect pow_bits(signaling, other, direction) == invalid
+        expect pow_bits(other, signaling, direction) == invalid
+      }
+    }
+  }
+}
+
+test "a quiet NaN sets no flag" {
+  quiet: u32 = each(0x7fc0_0000, 0x7fff_ffff, 0xffc0_0000, 0xffc0_0001)
+  direction = each(Rounding.all)
+  expect pow_bits(quiet, 0, direction) == Rounded { bits: 0x3f80_0000 }
+  expect pow_bits(0x3f80_0000, quiet, direction) == Rounded { bits: 0x3f80_0000 }
+  expect pow_bits(quiet, 0x3f00_0000, direction) == Rounded { bits: 0x7fc0_0000 }
+  expect pow_bits(0, quiet, direction) == Rounded { bits: 0x7fc0_0000 }
 }
 
 test "a finite negative x with a fractional y is invalid" {

@@ -65,12 +65,13 @@ spec fn is_correct(answer: Rounded, number: Int, is_negative: Bool, direction: R
     and not answer.divide_by_zero
 }
 
-// The cases of `pow` that IEEE 754 lists (section 9.2.1), with every NaN taken as a quiet one. It's
+// The cases of `pow` that IEEE 754 lists (section 9.2.1, and 6.2 for a signaling NaN). It's
 // none for the rest, where x and y are finite and aren't zero, and x^y is a real number.
 spec fn listed_power(x: u32, y: u32) -> u32? {
   (x_size, y_size) = (Int(x) % (1 << 31), Int(y) % (1 << 31))
   (zero, one, infinite, nan) = (u32(0), u32(0x3f80_0000), u32(infinity), u32(0x7fc0_0000))
   sign: u32 = if has_minus(x) and is_odd(y) { 1 << 31 } else { 0 }
+  if is_signaling(x) or is_signaling(y) { return nan }
   if y_size == 0 or x == one { return one }
   if x_size > infinity or y_size > infinity { return nan }
   if x_size == 0 {
@@ -96,7 +97,12 @@ spec fn is_finite(bits: u32) -> Bool { Int(bits) % (1 << 31) < infinity }
 
 spec fn is_odd(bits: u32) -> Bool { is_finite(bits) and size_of(bits) % (2 << 225) == 1 << 225 }
 
+spec fn is_nan(bits: u32) -> Bool { Int(bits) % (1 << 31) > infinity }
+
+spec fn is_signaling(bits: u32) -> Bool { is_nan(bits) and Int(bits) % (1 << 23) < 1 << 22 }
+
 spec fn is_invalid(x: u32, y: u32) -> Bool {
+  if is_signaling(x) or is_signaling(y) { return true }
   is_finite(x) and signed_value(x) < 0 and is_finite(y) and size_of(y) % (1 << 225) != 0
 }
 

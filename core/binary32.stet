@@ -16,6 +16,10 @@ pub const fraction_bits = 23
 pub const min_exponent = -126
 pub const max_exponent = 127
 
+// A NaN is signaling if the top bit of its fraction is clear, and `nan` is the first that has it
+// set.
+pub inline fn is_signaling(magnitude: u32) -> Bool { infinity < magnitude < nan }
+
 // The positive number significand * 2^(exponent - 23). Subnormal floats get a leading bit too.
 pub data Unpacked {
   significand: Int where 1 << 23 <= it < 1 << 24,

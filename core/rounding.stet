@@ -15,7 +15,7 @@ pub data Rounded {
   overflow: Bool = false,
   // The float is inexact, and the true result is nearer to zero than 2^-126.
   underflow: Bool = false,
-  // There's no true result, and the float is a NaN.
+  // The float is a NaN, because the power isn't a real number or an operand is a signaling NaN.
   invalid: Bool = false,
   // The operands are finite, and the true result is infinite.
   divide_by_zero: Bool = false,

@@ -1,7 +1,9 @@
 // IEEE 754's rules for signs, zeros, infinities and NaNs, none of which needs an estimate.
 
-import ./binary32 { infinity, nan, one, sign_bit, smallest_normal }
+import ./binary32 { infinity, is_signaling, nan, one, sign_bit, smallest_normal }
 import ./rounding { Rounded }
+
+const invalid = Rounded { bits: nan, invalid: true }
 
 // Returns x^y, if a rule gives it. Otherwise x and y are finite and aren't zero, x isn't ±1, and
 // the power is a real number.
@@ -13,13 +15,12 @@ pub fn power(x: u32, y: u32) -> Rounded? {
   }
 
   (x_size, y_size) = (x & ~sign_bit, y & ~sign_bit)
+  if is_signaling(x_size) or is_signaling(y_size) { return invalid }
   if y_size == 0 or x == one { return Rounded { bits: one } }
   if x_size > infinity or y_size > infinity { return Rounded { bits: nan } }
 
   is_extreme = x_size == 0 or x_size == infinity
-  if x >= sign_bit and not is_extreme and parity(y_size) is :fractional {
-    return Rounded { bits: nan, invalid: true }
-  }
+  if x >= sign_bit and not is_extreme and parity(y_size) is :fractional { return invalid }
 
   sign: u32 = if is_negative(x, y) { sign_bit } else { 0 }
   if x_size == one { return Rounded { bits: sign | one } }

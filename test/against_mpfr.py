@@ -17,7 +17,7 @@ import sys
 import tempfile
 
 SIGN, ONE, INFINITY, NAN = 0x80000000, 0x3F800000, 0x7F800000, 0x7FC00000
-SMALLEST_NORMAL = 0x00800000
+SMALLEST_NORMAL, QUIET = 0x00800000, 0x00400000
 DIRECTIONS = NEAREST, TOWARD_ZERO, UPWARD, DOWNWARD, OUTWARD = range(5)
 MIN_EXPONENT = -148
 
@@ -62,6 +62,10 @@ class Mpfr:
         return is_exact and 2 * power == value_of(inner) + value_of(outer)
 
     def line(self, x, y):
+        # MPFR has no signaling NaNs, so this is the package's own rule.
+        if any(bits & ~SIGN > INFINITY and not bits & QUIET for bits in (x, y)):
+            return " ".join([f"{NAN:08x}:00010"] * 5)
+
         self.lib.mpfr_set_d(self.x, ctypes.c_double(value_of(x)), NEAREST)
         self.lib.mpfr_set_d(self.y, ctypes.c_double(value_of(y)), NEAREST)
         even, inner, upward, downward, outer = map(self.rounded, DIRECTIONS)
@@ -84,6 +88,7 @@ def edge_pairs():
     # The limits of the fast paths.
     landmarks += [2**-27, 0.25, 4, 64, 2**19]
     sizes = {max(bits_of(value) + step, 0) for value in landmarks for step in (-1, 0, 1)}
+    sizes |= {NAN - 1, NAN, SIGN - 1}
     return itertools.product([size | sign for size in sorted(sizes) for sign in (0, SIGN)], repeat=2)
 
 
