@@ -28,6 +28,9 @@ pub inline fn pow(x: F32, y: F32, direction: Rounding = :nearest_even) -> Rounde
   claim never panics except [refine.out_of_words, "deep recursion"]
   claim terminates
 
+  // An F32's NaN is always a quiet one.
+  claim if x.is_nan() or y.is_nan() { not result.invalid }
+
   pow_bits(x.bits(), y.bits(), direction)
 }
 

@@ -157,6 +157,23 @@ pub proof fn only_one_answer(x: u32, y: u32, direction: Rounding) {
   }
 }
 
+// `invalid` and `divide_by_zero` never come with another flag, or with a finite result.
+pub proof fn error_flags_come_alone(answer: Rounded, x: u32, y: u32, direction: Rounding) {
+  require is_right(answer, x, y, direction)
+  claim if answer.invalid { answer == Rounded { bits: 0x7fc0_0000, invalid: true } }
+  claim if answer.divide_by_zero {
+    answer == Rounded { bits: answer.bits, divide_by_zero: true }
+      and answer.bits is 0x7f80_0000 | 0xff80_0000
+  }
+}
+
+// A NaN never comes back unflagged, unless a quiet one went in. A signaling one is never hidden.
+pub proof fn no_nan_goes_unnoticed(answer: Rounded, x: u32, y: u32, direction: Rounding) {
+  require is_right(answer, x, y, direction)
+  claim if is_nan(answer.bits) and not is_nan(x) and not is_nan(y) { answer.invalid }
+  claim if is_signaling(x) or is_signaling(y) { is_nan(answer.bits) and answer.invalid }
+}
+
 // A power that's exactly some float comes back as that float, with no flags.
 pub proof fn exact_powers_are_kept(
   x: u32,
