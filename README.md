@@ -24,16 +24,22 @@ fn main() {
 | Part | Meaning |
 |-|-|
 | `bits`, `value()` | The result, as a `u32` and as an `F32` |
-| `inexact` | The result isn't the true power |
+| `inexact` | The true power had to be rounded |
 | `overflow` | The power is too large, so the result is infinity or the largest float, by the direction |
 | `underflow` | The result is inexact, and the true power is nearer to zero than 2^-126 |
+| `invalid` | The result is a NaN, because x is finite and below zero and y is finite and not whole, or because either is a signaling NaN |
+| `divide_by_zero` | The result is an infinity, because x is 0 or -0 and y is finite and below zero |
 
-Zeros, infinities and quiet NaNs get the results that IEEE 754 and C list for `pow`, and set no flags. A signaling NaN counts as a quiet one, which differs from IEEE 754: NaN^0 and 1^NaN are always 1. A finite negative x with a fractional y gives a NaN. Every NaN that's returned is `0x7fc00000`.
+Neither of the last two flags ever comes with another. Zeros, infinities and quiet NaNs get the results that IEEE 754 and C list for `pow`, so NaN^0 and 1^NaN are 1. A quiet NaN sets no flag. Every NaN that's returned is `0x7fc00000`.
+
+A signaling NaN, whose fraction's top bit is clear, always gives a NaN with `invalid`. Only `pow_bits` can be given one. `pow` can only be given the quiet kind, since Stet's `F32` has just one NaN, and `F32.from_bits` turns a signaling one into it.
 
 To see a power in all five directions, build the demo:
 
     stet build demo/main.stet -o tmp/demo
     tmp/demo -257 3
+
+It also takes `inf`, `infinity` and `nan`, as in `tmp/demo -inf -3`.
 
 ## How it works
 
@@ -67,7 +73,9 @@ Each call in your source gets its own copy of the fast paths. If you have very m
 
 ## What's proved
 
-**Whatever `pow` or `pow_bits` returns is the right answer,** for every pair of floats and every direction. That's the true power rounded once, with all three flags right, or else the listed result for a special case, with no flags. `value()` is the float that has those bits. Only one answer is right, so every path gives the same bits, and an exact power such as 9^0.5 has no flags.
+**Whatever `pow` or `pow_bits` returns is the right answer,** for every pair of floats and every direction. That's the true power rounded once, or else the listed result for a special case, with all five flags right. `value()` is the float that has those bits. Only one answer is right, so every path gives the same bits, and an exact power such as 9^0.5 has no flags.
+
+`invalid` and `divide_by_zero` are set in just the cases above, and never with another flag. A NaN never comes back unflagged unless a quiet NaN went in, a signaling NaN always gives a flagged NaN, and no NaN that's given to `pow` sets `invalid`.
 
 That rests on no bound that was worked out by hand. On the way to it, these are proved too:
 
@@ -87,6 +95,7 @@ The proofs assume the claims of Stet's standard library and its `big` package, a
 
 - **That every pair gets an answer before time or memory runs out.** No proof bounds how near a boundary a power can come without being on it, or the stack that `big` uses while refining. The nearest that any search has found is about 2^-90 away, and is among the tests (tests/hard_cases.stet). No search has covered all pairs.
 - **That the default direction is `:nearest_even`.**
+- **How the demo reads and shows numbers** (demo/main.tests).
 - **That the fast paths settle most calls.** One that gave up every time would be right, and slow.
 - **That the definition of "right" is the usual one,** and that the built code keeps to the proofs.
 
