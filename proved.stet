@@ -7,7 +7,9 @@
 part proved_paths, proved_steps
 
 import ./proofs/factors { twos_add, twos_divide }
-import ./proofs/true_power { compare_power, power_of, same_side, signed_value, size_of, value_of }
+import ./proofs/true_power {
+  Ratio, compare_power, power_of, ratio_of, same_side, signed_value, size_of, value_of,
+}
 import ./core/binary32
 import ./core/careful
 import ./core/estimate { Estimate }
@@ -121,11 +123,13 @@ pub spec fn is_right(answer: Rounded, x: u32, y: u32, direction: Rounding) -> Bo
   opaque
 
   if listed_answer(x, y) is some(listed) { return answer == listed }
-  is_correct(answer, true_size(x, y), has_minus(x) and is_odd(y), direction)
+  is_correct(answer, true_size(x, float_ratio(y)), has_minus(x) and is_odd(y), direction)
 }
 
 // |x|^y, for an x that isn't zero.
-spec fn true_size(x: u32, y: u32) -> Int { power_of(max(size_of(x), 1), signed_value(y)) }
+spec fn true_size(x: u32, y: Ratio) -> Int { power_of(max(size_of(x), 1), y) }
+
+spec fn float_ratio(y: u32) -> Ratio { ratio_of(signed_value(y)) }
 
 // Every way that `pow` has gives the right answer, or none.
 pub proof fn every_path_is_right(x: u32, y: u32, direction: Rounding) {
@@ -183,11 +187,11 @@ pub proof fn exact_powers_are_kept(
   direction: Rounding,
 ) {
   require 0 < x < infinity, 0 < float < infinity, listed_power(x, y) is none
-  require compare_power(size_of(x), signed_value(y), size_of(float)) == 0
+  require compare_power(size_of(x), float_ratio(y), size_of(float)) == 0
   claim is_right(answer, x, y, direction) == (answer == Rounded { bits: float })
 
-  true_power.exact_power(size_of(x), signed_value(y), size_of(float))
-  number = Number { units: true_size(x, y) }
+  true_power.exact_power(size_of(x), float_ratio(y), size_of(float))
+  number = Number { units: true_size(x, float_ratio(y)) }
   choice_is_correct(Rounded { bits: float }, float, 0, number, false, direction)
   right_answers_agree(answer, Rounded { bits: float }, x, y, direction)
 }
@@ -198,7 +202,7 @@ pub proof fn root_of_nine_is_three(answer: Rounded, direction: Rounding) {
 
   claim is_right(answer, nine, half, direction) == (answer == Rounded { bits: three })
 
-  true_power.compare_by_digits(9, 0, 1 << 224, 1, 2, 3, 0)
+  true_power.compare_by_digits(9, 0, ratio_of(1 << 224), 1, 2, 3, 0)
   exact_powers_are_kept(nine, half, three, answer, direction)
 }
 

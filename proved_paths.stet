@@ -10,36 +10,42 @@ proof fn careful_is_right(answer: Rounded, x: u32, y: u32, direction: Rounding) 
   if special.power(x, y) is none {
     is_negative = special.is_negative(x, y)
     prove every number: Truncated {
-      if number.stands_for_power(size_of(x), signed_value(y)) {
-        is_correct(number.round(is_negative, direction), true_size(x, y), is_negative, direction)
+      if number.stands_for_power(size_of(x), float_ratio(y)) {
+        is_correct(
+          number.round(is_negative, direction),
+          true_size(x, float_ratio(y)),
+          is_negative,
+          direction,
+        )
       }
     } by {
-      first_bits_are_enough(number, x, y, is_negative, direction)
+      first_bits_are_enough(number, x, float_ratio(y), is_negative, direction)
     }
   } else if listed_power(x, y) is none {
-    minus_one_is_right(y, direction)
+    minus_one_is_right(float_ratio(y), direction)
   }
 }
 
-proof fn minus_one_is_right(y: u32, direction: Rounding) {
+proof fn minus_one_is_right(y: Ratio, direction: Rounding) {
   claim is_correct(Rounded { bits: 0x3f80_0000 }, true_size(0xbf80_0000, y), false, direction)
   claim is_correct(Rounded { bits: 0xbf80_0000 }, true_size(0xbf80_0000, y), true, direction)
 
-  true_power.exact_power(1 << 225, signed_value(y), 1 << 225)
+  true_power.one_to_any_power(y)
+  true_power.exact_power(1 << 225, y, 1 << 225)
 }
 
 proof fn first_bits_are_enough(
   first: Truncated,
   x: u32,
-  y: u32,
+  y: Ratio,
   is_negative: Bool,
   direction: Rounding,
 ) {
-  require size_of(x) >= 1, first.stands_for_power(size_of(x), signed_value(y))
+  require size_of(x) >= 1, first.stands_for_power(size_of(x), y)
   claim is_correct(first.round(is_negative, direction), true_size(x, y), is_negative, direction)
 
-  (base, degree, number) = (size_of(x), signed_value(y), Number { units: true_size(x, y) })
-  if first.is_of_power(base, degree) {
+  number = Number { units: true_size(x, y) }
+  if first.is_of_power(size_of(x), y) {
     compare_boundary(x, y, first.significand, 201 + first.exponent)
     compare_boundary(x, y, first.significand + 1, 201 + first.exponent)
     rounds_once(first, number, is_negative, direction)
@@ -52,18 +58,23 @@ proof fn first_bits_are_enough(
   }
 }
 
-proof fn compare_boundary(x: u32, y: u32, digits: Int, twos: Int) {
+proof fn compare_boundary(x: u32, y: Ratio, digits: Int, twos: Int) {
   require size_of(x) >= 1, digits >= 0, twos >= 1
-  claim compare_power(size_of(x), signed_value(y), digits << twos)
+  claim compare_power(size_of(x), y, digits << twos)
     == true_power.order(true_size(x, y), digits << twos)
 
-  same_side(size_of(x), signed_value(y), true_size(x, y), digits << twos)
+  same_side(size_of(x), y, true_size(x, y), digits << twos)
 }
 
 proof fn rough_is_right(x: u32, y: u32, direction: Rounding) {
   claim if rough.power(x, y, direction) is some(bits) {
     listed_power(x, y) is none
-      and is_correct(Rounded { bits, inexact: true }, true_size(x, y), false, direction)
+      and is_correct(
+        Rounded { bits, inexact: true },
+        true_size(x, float_ratio(y)),
+        false,
+        direction,
+      )
       and not has_minus(x)
   }
 
@@ -71,19 +82,24 @@ proof fn rough_is_right(x: u32, y: u32, direction: Rounding) {
   if rough.log2_power(x, y) is some(t) {
     prove t != 0 and rough.settle(t, rough.excess(t), direction) is not none
     rough.range_has_power(x, y, t)
-    position_is_near(x, y, t, rough.excess(t), direction)
-    rough_range_agrees(t, rough.excess(t), Number { units: true_size(x, y) }, direction)
+    position_is_near(x, float_ratio(y), t, rough.excess(t), direction)
+    rough_range_agrees(
+      t,
+      rough.excess(t),
+      Number { units: true_size(x, float_ratio(y)) },
+      direction,
+    )
   }
 }
 
 // An accepted range has no power of two in it, so its positions count the same units as its digits.
-proof fn position_is_near(x: u32, y: u32, t: Int, excess: Int, direction: Rounding) {
+proof fn position_is_near(x: u32, y: Ratio, t: Int, excess: Int, direction: Rounding) {
   spec (digits, twos) = (rough.digits_of(t, excess), 225 - 41 + (t >> 41))
 
   require -(1 << 63) <= t < 1 << 63, -(1 << 39) <= excess <= 1 << 39, size_of(x) >= 1
   require rough.settle(t, excess, direction) is not none, (1 << 41) - 61 <= digits <= (1 << 42) + 61
-  require compare_power(size_of(x), signed_value(y), (digits - rough.error) << twos) > 0
-  require compare_power(size_of(x), signed_value(y), (digits + rough.error) << twos) < 0
+  require compare_power(size_of(x), y, (digits - rough.error) << twos) > 0
+  require compare_power(size_of(x), y, (digits + rough.error) << twos) < 0
 
   claim is_near((127 << 41) + t + excess, true_size(x, y))
 
@@ -103,13 +119,13 @@ proof fn negative_is_right(x: u32, y: u32, direction: Rounding) {
   special_rules_are_listed(x, y)
   prove every way: Rounding {
     if rough.power(size, y, way) is some(bits) {
-      is_correct(Rounded { bits, inexact: true }, true_size(x, y), false, way)
+      is_correct(Rounded { bits, inexact: true }, true_size(x, float_ratio(y)), false, way)
     }
   } by {
     rough_is_right(size, y, way)
   }
 
-  negative_agrees(x, y, Number { units: true_size(x, y) }, direction)
+  negative_agrees(x, y, Number { units: true_size(x, float_ratio(y)) }, direction)
 }
 
 proof fn whole_is_right(x: u32, y: u32, direction: Rounding) {
@@ -143,10 +159,11 @@ proof fn short_y_is_whole(x: u32, y: u32) {
 proof fn reciprocal_is_right(x: u32, direction: Rounding) {
   require -126 <= exponent_of(x) <= 127
   claim if whole.power(x, 0xbf80_0000, direction) is some(answer) {
-    is_correct(answer, true_size(x, 0xbf80_0000), has_minus(x), direction)
+    is_correct(answer, true_size(x, float_ratio(0xbf80_0000)), has_minus(x), direction)
   }
 
-  (m, twos, count) = (significand_of(x), exponent_of(x) - 23, true_size(x, 0xbf80_0000))
+  (m, twos, count) =
+    (significand_of(x), exponent_of(x) - 23, true_size(x, float_ratio(0xbf80_0000)))
   compare_reciprocal(m, twos, count - 1)
   compare_reciprocal(m, twos, count)
   compare_reciprocal(m, twos, count + 1)
@@ -156,12 +173,17 @@ proof fn reciprocal_is_right(x: u32, direction: Rounding) {
 proof fn product_is_right(x: u32, y: u32, direction: Rounding) {
   require -126 <= exponent_of(x) <= 127, is_short(y), y != 0xbf80_0000
   claim if whole.power(x, y, direction) is some(answer) {
-    is_correct(answer, true_size(x, y), has_minus(x) and y is 0x3f80_0000 | 0x4040_0000, direction)
+    is_correct(
+      answer,
+      true_size(x, float_ratio(y)),
+      has_minus(x) and y is 0x3f80_0000 | 0x4040_0000,
+      direction,
+    )
   }
 
   if whole.power(x, y, direction) is none { return }
   m = significand_of(x)
-  number = Number { units: true_size(x, y) }
+  number = Number { units: true_size(x, float_ratio(y)) }
   if y == 0x3f80_0000 {
     product_is_power(x, 0x3f80_0000, 1, m)
   } else if y == 0x4000_0000 {
@@ -181,18 +203,18 @@ proof fn product_is_power(x: u32, y: u32, n: Int, digits: Int) {
   require -126 <= exponent_of(x) <= 127, signed_value(y) == n << 225
   require n >= 1, n * twos >= -225, digits == m.power(n)
 
-  claim is_scaled(Number { units: true_size(x, y) }, digits, n * twos)
+  claim is_scaled(Number { units: true_size(x, float_ratio(y)) }, digits, n * twos)
 
-  true_power.compare_by_digits(m, twos, n << 225, n, 1, digits, n * twos)
-  true_power.exact_power(m << (225 + twos), n << 225, digits << (225 + n * twos))
+  true_power.compare_by_digits(m, twos, ratio_of(n << 225), n, 1, digits, n * twos)
+  true_power.exact_power(m << (225 + twos), ratio_of(n << 225), digits << (225 + n * twos))
 }
 
 proof fn compare_reciprocal(m: Int, twos: Int, count: Int) {
   require m >= 1, -225 <= twos <= 225, count >= 0
-  claim compare_power(m << (225 + twos), -(1 << 225), count)
+  claim compare_power(m << (225 + twos), ratio_of(-(1 << 225)), count)
     == true_power.order(1 << (225 - twos), count * m)
 
-  true_power.compare_by_digits(m, twos, -(1 << 225), 1, 1, count, -225)
+  true_power.compare_by_digits(m, twos, ratio_of(-(1 << 225)), 1, 1, count, -225)
   true_power.shifts_cancel(1, 450, count * m, 225 + twos, 225 + twos)
 }
 
@@ -200,7 +222,7 @@ proof fn right_answers_agree(a: Rounded, b: Rounded, x: u32, y: u32, direction: 
   claim if is_right(a, x, y, direction) and is_right(b, x, y, direction) { a == b }
 
   (low, high) = (Int(a.bits) % (1 << 31), Int(b.bits) % (1 << 31))
-  number = Number { units: true_size(x, y) }
+  number = Number { units: true_size(x, float_ratio(y)) }
   is_negative = has_minus(x) and is_odd(y)
   if low != high {
     one_rounding(min(low, high), max(low, high), number, is_negative, direction)

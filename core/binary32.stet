@@ -1,7 +1,7 @@
 // The layout of an IEEE 754 single-precision float. A float's "magnitude" is its bits without the
 // sign. Magnitudes are in the same order as the numbers that they stand for.
 
-import ../proofs/true_power { value_of }
+import ../proofs/true_power { Ratio, ratio_of, value_of }
 
 pub const sign_bit: u32 = 0x8000_0000
 pub const smallest_normal: u32 = 0x0080_0000
@@ -73,13 +73,15 @@ pub spec fn Degree.units(self) -> Int {
   if @is_negative { -@size.units() } else { @size.units() }
 }
 
+pub spec fn Degree.ratio(self) -> Ratio { ratio_of(@units()) }
+
 pub inline fn Degree.signed_significand(self) -> Int {
   // An `if` would be a branch, and often a hard one to predict.
   @size.significand * (1 - 2 * Int(@is_negative))
 }
 
 pub proof fn degree_is_bounded(y: Degree) {
-  claim y.size.units() <= 1 << (225 + degree_bits)
+  claim y.ratio().units().abs() <= 1 << (225 + degree_bits)
 
   shift_of_sum(202 + y.size.exponent, 31 - y.size.exponent)
   mul_monotonic(1, 1 << (31 - y.size.exponent), 1 << (202 + y.size.exponent))

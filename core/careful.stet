@@ -2,7 +2,7 @@
 // about 2^-52, then the test for exactness, and then more words.
 
 import ../proofs/base_two { is_over_one, true_log2 }
-import ../proofs/true_power { is_moderate, signed_value, size_of }
+import ../proofs/true_power { is_moderate, ratio_of, signed_value, size_of }
 import ./binary32 { Degree, Unpacked, degree_bits, infinity, one, sign_bit }
 import ./exact
 import ./quick
@@ -14,7 +14,7 @@ import ./special
 pub spec fn is_answer(answer: Rounded, x: u32, y: u32, direction: Rounding) -> Bool {
   if special.power(x, y) is some(ruled) { return answer == ruled }
   any number: Truncated {
-    number.stands_for_power(size_of(x), signed_value(y))
+    number.stands_for_power(size_of(x), ratio_of(signed_value(y)))
       and answer == number.round(special.is_negative(x, y), direction)
   }
 }
@@ -39,7 +39,7 @@ fn any_power(x: u32, y: u32, direction: Rounding) -> Rounded {
 inline fn truncated_power(x: u32, y: u32) -> Truncated {
   proved require 0 < (x & ~sign_bit) < infinity and (x & ~sign_bit) != one
   proved require 0 < (y & ~sign_bit) < infinity
-  claim result.stands_for_power(size_of(x), signed_value(y))
+  claim result.stands_for_power(size_of(x), ratio_of(signed_value(y)))
 
   // The claims below this are about unpacked floats.
   proof binary32.unpack_keeps_value(x & ~sign_bit)
@@ -59,8 +59,8 @@ inline fn truncated_power(x: u32, y: u32) -> Truncated {
 }
 
 fn near_boundary(x: Unpacked, y: Degree) -> Truncated {
-  proved require is_moderate(x.units(), y.units())
-  claim result.is_of_power(x.units(), y.units())
+  proved require is_moderate(x.units(), y.ratio())
+  claim result.is_of_power(x.units(), y.ratio())
 
   exact.boundary_power(x, y) else refine.truncated_power(x, y)
 }
@@ -68,7 +68,7 @@ fn near_boundary(x: Unpacked, y: Degree) -> Truncated {
 proof fn huge_y_is_out_of_range(x: Unpacked, size: Unpacked, is_negative: Bool) {
   require is_over_one(x) or x.exponent < 0, size.exponent >= degree_bits
 
-  spec y = if is_negative { -size.units() } else { size.units() }
+  spec y = ratio_of(if is_negative { -size.units() } else { size.units() })
 
   claim if is_over_one(x) != is_negative {
     quick.huge.stands_for_power(x.units(), y)
@@ -77,6 +77,7 @@ proof fn huge_y_is_out_of_range(x: Unpacked, size: Unpacked, is_negative: Bool) 
   }
 
   shift_of_sum(234, size.exponent - degree_bits)
+  prove y.units() == y.top and y.times(true_log2(x)) == y.top * true_log2(x)
   base_two.log2_is_not_small(x)
   mul_monotonic(1 << 376, true_log2(x).abs(), size.units())
   base_two.log2_gives_order(x, y, 1, 0, 128)

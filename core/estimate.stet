@@ -1,6 +1,6 @@
 // The one test that every estimate of a power has to pass, whether it's quick or refined.
 
-import ../proofs/true_power { compare_power, orders_agree }
+import ../proofs/true_power { Ratio, compare_power, orders_agree }
 import ./binary32 { Degree, Unpacked }
 import ./rounding { Truncated }
 
@@ -11,8 +11,8 @@ pub const places = 61
 // Its maker picks the exponent that puts the ends at about 2^61 to 2^62.
 pub data Estimate { low: Int, high: Int, exponent: Int where -200 <= it <= 200 } where low < high
 
-// That number is x^y, where x and y count units of 2^-225.
-pub spec fn Estimate.encloses_power(self, x: Int, y: Int) -> Bool {
+// That number is x^y, where x counts units of 2^-225.
+pub spec fn Estimate.encloses_power(self, x: Int, y: Ratio) -> Bool {
   twos = 225 - places + @exponent
   twos >= 0
     and @low >= 0
@@ -45,14 +45,14 @@ pub inline fn Estimate.settle(self) -> Truncated? {
 }
 
 pub proof fn settles_to_power(range: Estimate, x: Unpacked, y: Degree) {
-  require range.encloses_power(x.units(), y.units())
-  claim if range.settle() is some(power) { power.is_of_power(x.units(), y.units()) }
+  require range.encloses_power(x.units(), y.ratio())
+  claim if range.settle() is some(power) { power.is_of_power(x.units(), y.ratio()) }
 
   if range.settle() is some(power) {
     twos = 225 - places + range.exponent
     (below, above) = (power.significand << 37, (power.significand + 1) << 37)
     shift_of_sum(37, twos)
-    orders_agree(x.units(), y.units(), below << twos, range.low << twos)
-    orders_agree(x.units(), y.units(), range.high << twos, above << twos)
+    orders_agree(x.units(), y.ratio(), below << twos, range.low << twos)
+    orders_agree(x.units(), y.ratio(), range.high << twos, above << twos)
   }
 }

@@ -7,26 +7,26 @@ import ../proofs/factors {
   factors_are_unique, odd_part, parity_of_product, power_is_odd, root_is_whole, twos_in,
 }
 import ../proofs/true_power {
-  compare_by_digits, compare_power, is_moderate, power_of_one, shifts_cancel,
+  Ratio, compare_by_digits, compare_power, is_moderate, power_of_one, ratio_of, shifts_cancel,
 }
 import ./binary32 { Degree, Unpacked }
 import ./rounding { Truncated }
 
 // No number of 25 significant bits is x^y.
-pub spec fn is_no_boundary(x: Int, y: Int) -> Bool {
+pub spec fn is_no_boundary(x: Int, y: Ratio) -> Bool {
   every number: Truncated { not (number.is_boundary and number.is_of_power(x, y)) }
 }
 
 // Returns x^y if it has at most 25 significant bits, and otherwise none.
 pub fn boundary_power(x: Unpacked, y: Degree) -> Truncated? {
-  proved require is_moderate(x.units(), y.units())
+  proved require is_moderate(x.units(), y.ratio())
   claim never allocates
   claim never panics
   claim if result is some(power) {
-    power.is_boundary and power.is_of_power(x.units(), y.units())
+    power.is_boundary and power.is_of_power(x.units(), y.ratio())
   }
 
-  claim if result is none { is_no_boundary(x.units(), y.units()) }
+  claim if result is none { is_no_boundary(x.units(), y.ratio()) }
 
   (y_odd, y_twos) = y.size.factor_twos()
 

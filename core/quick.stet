@@ -33,8 +33,8 @@ pub inline fn truncated_power(x: Unpacked, y: Degree) -> Truncated? {
   proved require x.significand != 1 << fraction_bits or x.exponent != 0
   claim never allocates
   claim never panics
-  claim if result is some(power) { power.stands_for_power(x.units(), y.units()) }
-  claim if result is none { is_moderate(x.units(), y.units()) }
+  claim if result is some(power) { power.stands_for_power(x.units(), y.ratio()) }
+  claim if result is none { is_moderate(x.units(), y.ratio()) }
 
   t = log2_power(x, y)
   proof size_is_known(x, y, t)

@@ -184,7 +184,7 @@ proof fn log2_is_close(x: Unpacked, row: Int, z: Int) {
 
 // t is y log2 x in Q53, as the comment on `log2_power` says. The truth here is in Q625.
 spec fn is_close_log2_power(t: Int, x: Unpacked, y: Degree) -> Bool {
-  truth = y.units() * true_log2(x)
+  truth = y.ratio().times(true_log2(x))
   (t < 0) == (truth < 0)
     and ((((t << 572) - truth).abs() - (1 << 572)) << 62 <= 56 * truth.abs()
       or (t.abs() == 256 << 53 and truth.abs() >= 255 << 625))
@@ -313,7 +313,7 @@ proof fn shift_is_close(product: Int, shift: Int, truth: Int) {
 proof fn t_gives_order(x: Unpacked, y: Degree, t: Int, digits: Int, places: Int, exponent: Int) {
   require is_close_log2_power(t, x, y), digits >= 1, 0 <= places <= 225 + exponent, exponent <= 225
 
-  spec found = compare_power(x.units(), y.units(), digits << (225 - places + exponent))
+  spec found = compare_power(x.units(), y.ratio(), digits << (225 - places + exponent))
   spec logarithm = log2_of(digits, 1 << places) + (exponent << 400)
 
   require logarithm.abs() <= 200 << 400
@@ -322,7 +322,7 @@ proof fn t_gives_order(x: Unpacked, y: Degree, t: Int, digits: Int, places: Int,
   claim if logarithm >= (t << 347) + margin(t) { found < 0 }
 
   binary32.degree_is_bounded(y)
-  base_two.log2_gives_order(x, y.units(), digits, places, exponent)
+  base_two.log2_gives_order(x, y.ratio(), digits, places, exponent)
 }
 
 // More than t's error, in Q400.
@@ -330,9 +330,9 @@ spec fn margin(t: Int) -> Int { (1 << 347) + (1 << 330) + ((60 * t.abs()) << 285
 
 proof fn size_is_known(x: Unpacked, y: Degree, t: Int) {
   require is_close_log2_power(t, x, y)
-  claim if t > max_logarithm { huge.stands_for_power(x.units(), y.units()) }
-  claim if t < -max_logarithm { tiny.stands_for_power(x.units(), y.units()) }
-  claim if t.abs() <= max_logarithm { is_moderate(x.units(), y.units()) }
+  claim if t > max_logarithm { huge.stands_for_power(x.units(), y.ratio()) }
+  claim if t < -max_logarithm { tiny.stands_for_power(x.units(), y.ratio()) }
+  claim if t.abs() <= max_logarithm { is_moderate(x.units(), y.ratio()) }
 
   t_gives_order(x, y, t, 1, 0, 128)
   t_gives_order(x, y, t, 1, 0, -150)
@@ -342,13 +342,10 @@ proof fn size_is_known(x: Unpacked, y: Degree, t: Int) {
 
 proof fn power_is_next_to_one(x: Unpacked, y: Degree, t: Int) {
   require is_over_one(x) or x.exponent < 0, is_close_log2_power(t, x, y), t.abs() < 1 << 27
-  claim if t < 0 { just_under_one.is_of_power(x.units(), y.units()) }
-  claim if t >= 0 { just_over_one.is_of_power(x.units(), y.units()) }
+  claim if t < 0 { just_under_one.is_of_power(x.units(), y.ratio()) }
+  claim if t >= 0 { just_over_one.is_of_power(x.units(), y.ratio()) }
 
-  base_two.log2_is_not_small(x)
-  base_two.side_of_one(x, y)
-  product_grows(1, 1, y.size.units(), true_log2(x).abs())
-  prove (t < 0) == (is_over_one(x) == y.is_negative)
+  base_two.side_of_one(x, y.ratio())
   ln_slope(1 << 24, (1 << 24) + 1, base_two.grain())
   t_gives_order(x, y, t, (1 << 24) + 1, 24, 0)
   ln_slope((1 << 25) - 1, 1 << 25, base_two.grain())
@@ -368,8 +365,8 @@ spec fn is_around(range: Estimate, t: Int) -> Bool {
 
 proof fn range_has_power(x: Unpacked, y: Degree, t: Int, range: Estimate) {
   require is_close_log2_power(t, x, y), is_around(range, t)
-  claim range.encloses_power(x.units(), y.units())
-  claim if range.settle() is some(power) { power.is_of_power(x.units(), y.units()) }
+  claim range.encloses_power(x.units(), y.ratio())
+  claim if range.settle() is some(power) { power.is_of_power(x.units(), y.ratio()) }
 
   ln_slope(1 << 61, range.low, base_two.grain())
   ln_slope(1 << 61, range.high, base_two.grain())

@@ -5,7 +5,7 @@ part refine_steps
 import big
 import ../proofs/logarithm { ln, ln_grows, ln_of_ratio, ln_slope }
 import ../proofs/true_power {
-  compare_power, is_moderate, is_within, ln_of_units, product_is_bounded,
+  Ratio, compare_power, is_moderate, is_within, ln_of_units, product_is_bounded,
 }
 import ./binary32 { Degree, Unpacked, fraction_bits }
 import ./estimate { Estimate }
@@ -26,17 +26,17 @@ spec fn is_near_boundary(x: Unpacked, y: Degree, bits: Int) -> Bool {
 
 spec fn is_near(x: Unpacked, y: Degree, number: Truncated, bits: Int) -> Bool {
   boundary = number.significand << (225 - 24 + number.exponent)
-  is_within(x.units(), y.units(), boundary, big.power(2, bits))
+  is_within(x.units(), y.ratio(), boundary, big.power(2, bits))
 }
 
 // Estimates x^y with twice as many 64-bit words each time, until an estimate settles.
 // The power can't be a boundary. Then it's some way from the nearest one, and the range shrinks
 // toward nothing, so the loop ends.
 pub fn truncated_power(x: Unpacked, y: Degree, first_words: Words = 2) -> Truncated {
-  proved require is_moderate(x.units(), y.units())
-  proved require exact.is_no_boundary(x.units(), y.units())
+  proved require is_moderate(x.units(), y.ratio())
+  proved require exact.is_no_boundary(x.units(), y.ratio())
   claim never panics except [out_of_words, "deep recursion"]
-  claim result.is_of_power(x.units(), y.units())
+  claim result.is_of_power(x.units(), y.ratio())
 
   var words = first_words
   loop {
@@ -52,7 +52,7 @@ pub fn truncated_power(x: Unpacked, y: Degree, first_words: Words = 2) -> Trunca
 // No machine has the memory to get this far. Every `never panics` above lets this function off, so
 // each call of it has to prove that the power deserves it.
 pub fn out_of_words(x: Unpacked, y: Degree, words: Int) -> never {
-  proved require exact.is_no_boundary(x.units(), y.units())
+  proved require exact.is_no_boundary(x.units(), y.ratio())
   proved require words > 1 << 49 and is_near_boundary(x, y, 32 * words)
 
   panic("the power is too near a boundary to tell its side")
@@ -60,9 +60,9 @@ pub fn out_of_words(x: Unpacked, y: Degree, words: Int) -> never {
 
 // Estimates x^y as 2^whole * e^(fraction * ln 2), where whole + fraction = y log2 x.
 pub fn estimate_power(x: Unpacked, y: Degree, words: Words) -> Estimate {
-  proved require is_moderate(x.units(), y.units())
+  proved require is_moderate(x.units(), y.ratio())
   claim never panics except ["deep recursion"]
-  claim result.encloses_power(x.units(), y.units())
+  claim result.encloses_power(x.units(), y.ratio())
 
   // At least half of its bits are good, so enough words settle any power that isn't a boundary.
   claim if words >= 2 and result.settle() is none { is_near_boundary(x, y, 32 * words) }
@@ -84,9 +84,15 @@ pub fn estimate_power(x: Unpacked, y: Degree, words: Words) -> Estimate {
   proof whole_is_moderate(x, y, logs, log2_power, floor.value())
   whole = floor.to_int() else panic("the power is moderate")
   fraction = log2_power.add_int(-whole)
-  proof offset_holds(fraction, log2_power, -whole, y.units() * logs.x, logs.two << 225)
+  proof offset_holds(
+    fraction,
+    log2_power,
+    -whole,
+    y.ratio().top * logs.x,
+    y.ratio().bottom * logs.two,
+  )
   u = fraction.mul(ln_2)
-  proof u_holds(y, logs, whole, fraction, ln_2, u)
+  proof u_holds(y.ratio(), logs, whole, fraction, ln_2, u)
   proof big.bit_size_at_most(u.most(), places)
   power = series.exp(u)
 

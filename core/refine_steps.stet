@@ -130,7 +130,7 @@ proof fn quotient_holds(quotient: Interval, a: Interval, top: Int, b: Interval, 
 
 // The range holds y log2 x, and is narrow.
 spec fn is_log2_power(range: Interval, y: Degree, logs: Logs) -> Bool {
-  range.holds(y.units() * logs.x, logs.two << 225)
+  range.holds(y.ratio().top * logs.x, y.ratio().bottom * logs.two)
     and 0 <= 16 * (range.most() - range.least()) <= range.one()
     and range.width() <= (range.places << 40) + 2
 }
@@ -210,7 +210,7 @@ proof fn big_power_is_shift(n: Int) {
 
 // By these logarithms, how far y ln x is above the logarithm of digits * 2^(whole - 61).
 spec fn gap_of(y: Degree, logs: Logs, digits: Int, whole: Int, places: Int) -> Int {
-  y.units() * logs.x - ((ln_of(digits, 1 << 61, places) + whole * logs.two) << 225)
+  y.ratio().times(logs.x) - ((ln_of(digits, 1 << 61, places) + whole * logs.two) << 225)
 }
 
 // The gap tells which side of x^y that number is on.
@@ -220,12 +220,12 @@ proof fn logs_give_order(x: Unpacked, y: Degree, logs: Logs, digits: Int, whole:
   spec number = digits << (164 + whole)
   spec gap = gap_of(y, logs, digits, whole, places)
 
-  claim if gap > slack(places) << (225 + 41) { compare_power(x.units(), y.units(), number) > 0 }
-  claim if -gap > slack(places) << (225 + 41) { compare_power(x.units(), y.units(), number) < 0 }
+  claim if gap > slack(places) << (225 + 41) { compare_power(x.units(), y.ratio(), number) > 0 }
+  claim if -gap > slack(places) << (225 + 41) { compare_power(x.units(), y.ratio(), number) < 0 }
 
   binary32.degree_is_bounded(y)
   gap_is_accurate(x, y, logs, digits, whole, places)
-  true_power.logarithms_give_order(x.units(), y.units(), number, grain(places))
+  true_power.logarithms_give_order(x.units(), y.ratio(), number, grain(places))
 }
 
 proof fn gap_is_accurate(x: Unpacked, y: Degree, logs: Logs, digits: Int, whole: Int, places: Int) {
@@ -233,7 +233,7 @@ proof fn gap_is_accurate(x: Unpacked, y: Degree, logs: Logs, digits: Int, whole:
 
   spec number = digits << (164 + whole)
   spec truth =
-    y.units() * ln_of(x.units(), 1 << 225, places) - (ln_of(number, 1 << 225, places) << 225)
+    y.ratio().times(ln_of(x.units(), 1 << 225, places)) - (ln_of(number, 1 << 225, places) << 225)
 
   claim number >= 1
   claim (gap_of(y, logs, digits, whole, places) - truth).abs() <= slack(places) << (225 + 40)
@@ -242,29 +242,50 @@ proof fn gap_is_accurate(x: Unpacked, y: Degree, logs: Logs, digits: Int, whole:
   binary32.degree_is_bounded(y)
   ln_of_units(digits, 61, whole, fine)
   product_is_bounded(whole, logs.two - ln(2, fine), 200, slack(places))
-  product_is_bounded(
-    y.units(),
-    logs.x - ln_of(x.units(), 1 << 225, places),
+  true_power.times_is_close(
+    y.ratio(),
+    logs.x,
+    ln_of(x.units(), 1 << 225, places),
     1 << 257,
     200 * slack(places),
   )
 }
 
 proof fn whole_is_moderate(x: Unpacked, y: Degree, logs: Logs, range: Interval, whole: Int) {
-  require is_moderate(x.units(), y.units()), are_accurate(logs, x, range.places)
+  require is_moderate(x.units(), y.ratio()), are_accurate(logs, x, range.places)
   require is_log2_power(range, y, logs), is_floor(whole, range.least(), range.one())
   claim -163 <= whole <= 162
 
-  (top, bottom, one) = (y.units() * logs.x, logs.two << 225, range.one())
   logs_give_order(x, y, logs, 1 << 61, 161, range.places)
   logs_give_order(x, y, logs, 1 << 61, -161, range.places)
-  mul_monotonic(1, one, last_place(range.places))
-  mul_monotonic(top, 162 * bottom, one)
-  mul_monotonic(-162 * bottom, top, one)
+  mul_monotonic(1, range.one(), last_place(range.places))
+  times_has_bounds(y.ratio(), logs.x, -162 * logs.two, 162 * logs.two)
+  floor_has_bounds(range, y.ratio().top * logs.x, y.ratio().bottom * logs.two, whole)
+}
+
+// Rounding a fraction of n down doesn't take it past a whole number.
+proof fn times_has_bounds(y: Ratio, n: Int, low: Int, high: Int) {
+  claim (low << 225 <= y.times(n)) == (low * y.bottom <= y.top * n)
+  claim if y.times(n) < high << 225 { y.top * n < high * y.bottom }
+  claim if y.top * n <= high * y.bottom { y.times(n) <= high << 225 }
+
+  scaling_keeps_order(low << 225, y.times(n), y.bottom)
+  scaling_keeps_order(high << 225, y.times(n), y.bottom)
+}
+
+proof fn floor_has_bounds(range: Interval, top: Int, bottom: Int, whole: Int) {
+  require range.holds(top, bottom), top.abs() <= 162 * bottom, 16 * range.width() <= range.one()
+  require is_floor(whole, range.least(), range.one())
+  claim -163 <= whole <= 162
+
+  mul_monotonic(top, 162 * bottom, range.one())
+  mul_monotonic(-162 * bottom, top, range.one())
+  scaling_keeps_order(range.least(), 162 * range.one(), bottom)
+  scaling_keeps_order(range.most(), -162 * range.one(), bottom)
 }
 
 proof fn u_holds(
-  y: Degree,
+  y: Ratio,
   logs: Logs,
   whole: Int,
   fraction: Interval,
@@ -272,9 +293,10 @@ proof fn u_holds(
   u: Interval,
 ) {
   spec (one, place) = (u.one(), last_place(u.places))
-  spec rest = y.units() * logs.x - ((whole * logs.two) << 225)
+  spec (top, bottom) = (y.top * logs.x - whole * y.bottom * logs.two, y.bottom * logs.two)
+  spec rest = y.times(logs.x) - ((whole * logs.two) << 225)
 
-  require is_product(u, fraction, ln_2), fraction.holds(rest, logs.two << 225)
+  require is_product(u, fraction, ln_2), fraction.holds(top, bottom)
   require fraction.least() >= 0, 16 * fraction.most() <= 17 * one, u.places >= 64
   require ln_2.least() >= 0, 8 * ln_2.most() <= 7 * one
   require ln_2.least() * place <= logs.two <= ln_2.most() * place
@@ -284,12 +306,14 @@ proof fn u_holds(
 
   product_grows(1, 1, one, place)
   mul_monotonic(ln_2.least() * place, logs.two, one)
-  series.product_holds(u, fraction, rest, logs.two << 225, ln_2, logs.two, grain(u.places))
-  scaling_keeps_order((u.least() * place) << 225, rest, logs.two * one)
-  scaling_keeps_order((u.most() * place) << 225, rest, logs.two * one)
+  series.product_holds(u, fraction, top, bottom, ln_2, logs.two, grain(u.places))
+  scaling_keeps_order(u.least() * place * y.bottom, top, logs.two * one)
+  scaling_keeps_order(u.most() * place * y.bottom, top, logs.two * one)
+  start = whole * logs.two
+  times_has_bounds(y, logs.x, start + u.least() * place, start + u.most() * place)
 
   places_are_few(u.places)
-  scaling_keeps_order(fraction.least(), fraction.most(), logs.two)
+  scaling_keeps_order(fraction.least(), fraction.most(), bottom)
   scaling_keeps_order(ln_2.least(), ln_2.most(), place)
   product_grows(16 * fraction.most(), 8 * ln_2.most(), 17 * one, 7 * one)
   scaling_keeps_order(128 * (u.most() - 1), 119 * one, one)
@@ -306,7 +330,7 @@ proof fn ends_are_outside(
   high: Int,
 ) {
   spec (one, place, unit) = (u.one(), last_place(u.places), big.power(2, u.places - 61))
-  spec rest = y.units() * logs.x - ((whole * logs.two) << 225)
+  spec rest = y.ratio().times(logs.x) - ((whole * logs.two) << 225)
 
   require u.places >= 64, are_accurate(logs, x, u.places), -164 <= whole <= 200
   require (u.least() * place) << 225 <= rest <= (u.most() * place) << 225
@@ -314,8 +338,8 @@ proof fn ends_are_outside(
   require is_floor(low, power.least() - 1, unit), is_floor(high - 1, power.most(), unit)
 
   claim 0 < low < high <= (3 << 61) + 1
-  claim compare_power(x.units(), y.units(), low << (164 + whole)) > 0
-  claim compare_power(x.units(), y.units(), high << (164 + whole)) < 0
+  claim compare_power(x.units(), y.ratio(), low << (164 + whole)) > 0
+  claim compare_power(x.units(), y.ratio(), high << (164 + whole)) < 0
 
   fine = grain(u.places)
   big.exponents_add(2, u.places - 61, 61)
@@ -392,7 +416,7 @@ proof fn unsettled_is_near(
   high: Int,
 ) {
   spec (one, place, unit) = (u.one(), last_place(u.places), big.power(2, u.places - 61))
-  spec rest = y.units() * logs.x - ((whole * logs.two) << 225)
+  spec rest = y.ratio().times(logs.x) - ((whole * logs.two) << 225)
   spec (bits, digits) = (u.places / 2, low / (1 << 37) + 1)
 
   require u.places >= 64, are_accurate(logs, x, u.places), -164 <= whole < 200
@@ -447,13 +471,13 @@ proof fn logs_give_nearness(
   require places >= 64, are_accurate(logs, x, places), digits >= 1, -164 <= whole <= 200
   require 2 * gap_of(y, logs, digits, whole, places).abs() <= ((parts + 1) * place) << 225
 
-  claim is_within(x.units(), y.units(), digits << (164 + whole), parts)
+  claim is_within(x.units(), y.ratio(), digits << (164 + whole), parts)
 
   (number, limit) = (digits << (164 + whole), (parts - 1) * place)
   binary32.degree_is_bounded(y)
   gap_is_accurate(x, y, logs, digits, whole, places)
   half_leaves_half(places)
-  true_power.logarithms_give_nearness(x.units(), y.units(), number, limit, parts, grain(places))
+  true_power.logarithms_give_nearness(x.units(), y.ratio(), number, limit, parts, grain(places))
 }
 
 proof fn half_leaves_half(places: Int) {

@@ -351,13 +351,13 @@ pub proof fn range_has_power(x: u32, y: u32, t: Int) {
   spec (digits, twos) = (digits_of(t, excess(t)), 225 - 41 + (t >> 41))
 
   claim (1 << 41) - 61 <= digits <= (1 << 42) + 61
-  claim compare_power(unpacked(x).units(), units_of(y), (digits - error) << twos) > 0
-  claim compare_power(unpacked(x).units(), units_of(y), (digits + error) << twos) < 0
+  claim compare_power(unpacked(x).units(), ratio_of(units_of(y)), (digits - error) << twos) > 0
+  claim compare_power(unpacked(x).units(), ratio_of(units_of(y)), (digits + error) << twos) < 0
 
   log2_power_is_close(x, y, t)
   excess_is_close(t)
   ln_of_ratio((digits - error) << 20, 1 << 61, digits - error, 1 << 41, base_two.grain())
   ln_of_ratio((digits + error) << 20, 1 << 61, digits + error, 1 << 41, base_two.grain())
-  base_two.log2_gives_order(unpacked(x), units_of(y), digits - error, 41, t >> 41)
-  base_two.log2_gives_order(unpacked(x), units_of(y), digits + error, 41, t >> 41)
+  base_two.log2_gives_order(unpacked(x), ratio_of(units_of(y)), digits - error, 41, t >> 41)
+  base_two.log2_gives_order(unpacked(x), ratio_of(units_of(y)), digits + error, 41, t >> 41)
 }

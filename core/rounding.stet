@@ -1,6 +1,6 @@
 // Rounds a power of any size, and sets its flags.
 
-import ../proofs/true_power { compare_power }
+import ../proofs/true_power { Ratio, compare_power }
 import ./binary32 { fraction_bits, max_exponent, min_exponent }
 
 // IEEE 754's five rounding directions. The first two differ only in where they send a tie.
@@ -43,8 +43,8 @@ pub data Truncated {
   is_boundary: Bool,
 }
 
-// These are the first 25 bits of x^y, where x and y count units of 2^-225.
-pub spec fn Truncated.is_of_power(self, x: Int, y: Int) -> Bool {
+// These are the first 25 bits of x^y, where x counts units of 2^-225.
+pub spec fn Truncated.is_of_power(self, x: Int, y: Ratio) -> Bool {
   twos = 225 - 24 + @exponent
   if @is_boundary {
     compare_power(x, y, @significand << twos) == 0
@@ -55,7 +55,7 @@ pub spec fn Truncated.is_of_power(self, x: Int, y: Int) -> Bool {
 }
 
 // This number rounds as x^y does. It has its first 25 bits, or both are past one end of the floats.
-pub spec fn Truncated.stands_for_power(self, x: Int, y: Int) -> Bool {
+pub spec fn Truncated.stands_for_power(self, x: Int, y: Ratio) -> Bool {
   @is_of_power(x, y)
     or (@exponent >= 128 and compare_power(x, y, 1 << (225 + 128)) > 0)
     or (@exponent < -150 and compare_power(x, y, 1 << (225 - 150)) < 0)

@@ -1,10 +1,10 @@
 // True values of log2 and exp2, for the two fixed-point estimates to be measured against.
 // "Qn" means an integer that counts units of 2^-n. Every logarithm here is in Q400.
 
-import ../core/binary32 { Degree, Unpacked }
+import ../core/binary32 { Unpacked }
 import ./logarithm { ln, ln_grows, ln_of_ratio, ln_slope }
 import ./taylor { Point }
-import ./true_power { compare_power, ln_of_units, one, product_is_bounded }
+import ./true_power { Ratio, compare_power, ln_of_units, one, product_is_bounded }
 
 // This is log2 e, so that `ln` gives logarithms to base 2. `two_has_log_one` checks its digits.
 pub spec fn grain() -> Int {
@@ -41,18 +41,18 @@ proof fn two_has_log_one() {
 }
 
 // Logarithms tell which side of x^y the number (digits / 2^places) * 2^exponent is on.
-pub proof fn log2_gives_order(x: Unpacked, y: Int, digits: Int, places: Int, exponent: Int) {
+pub proof fn log2_gives_order(x: Unpacked, y: Ratio, digits: Int, places: Int, exponent: Int) {
   require digits >= 1, 0 <= places <= 225 + exponent, exponent <= 225
 
   spec number = digits << (225 - places + exponent)
-  spec gap = y * true_log2(x) - ((log2_of(digits, 1 << places) + (exponent << 400)) << 225)
+  spec gap = y.times(true_log2(x)) - ((log2_of(digits, 1 << places) + (exponent << 400)) << 225)
 
-  claim if gap > (y.abs() + one()) << 290 { compare_power(x.units(), y, number) > 0 }
-  claim if -gap > (y.abs() + one()) << 290 { compare_power(x.units(), y, number) < 0 }
+  claim if gap > (y.units().abs() + one()) << 290 { compare_power(x.units(), y, number) > 0 }
+  claim if -gap > (y.units().abs() + one()) << 290 { compare_power(x.units(), y, number) < 0 }
 
   log2_of_units(x.significand, 23, x.exponent)
   log2_of_units(digits, places, exponent)
-  product_is_bounded(y, log2_of(x.units(), one()) - true_log2(x), y.abs(), 1 << 286)
+  true_power.times_is_close(y, log2_of(x.units(), one()), true_log2(x), y.units().abs(), 1 << 286)
   true_power.logarithms_give_order(x.units(), y, number, grain())
 }
 
@@ -88,17 +88,20 @@ pub proof fn log2_is_not_small(x: Unpacked) {
 }
 
 // However small y is, x^y is on the side of 1 that the sign of its logarithm says.
-pub proof fn side_of_one(x: Unpacked, y: Degree) {
-  require is_over_one(x) or x.exponent < 0
+pub proof fn side_of_one(x: Unpacked, y: Ratio) {
+  require is_over_one(x) or x.exponent < 0, y.top != 0
 
-  spec grows = is_over_one(x) != y.is_negative
+  spec grows = is_over_one(x) == (y.top > 0)
 
-  claim compare_power(x.units(), y.units(), one()) == if grows { 1 } else { -1 }
+  claim compare_power(x.units(), y, one()) == if grows { 1 } else { -1 }
+  claim (y.times(true_log2(x)) >= 0) == grows
 
   log2_is_not_small(x)
   log2_of_units(x.significand, 23, x.exponent)
-  mul_monotonic(1 << 375, log2_of(x.units(), one()).abs(), y.size.units())
-  true_power.logarithms_give_order(x.units(), y.units(), one(), grain())
+  ln_grows(min(x.units(), one()), max(x.units(), one()), grain())
+  true_power.side_of_one(x.units(), y)
+  product_grows(1, 1, y.top.abs(), true_log2(x).abs())
+  scaling_keeps_order(y.times(true_log2(x)), 0, y.bottom)
 }
 
 // Seven terms of the series for ln(1 + z), times 420. z is in Q100, and the sum in Q700.

@@ -25,30 +25,30 @@ proof fn common_factor(over: Int, under: Int, n: Int, number: Int, unit: Int, q:
 }
 
 // If y is ±n / q, the qth powers are enough to compare.
-proof fn compare_by_fraction(x: Int, y: Int, n: Int, q: Int, number: Int, unit: Int) {
-  require x >= 1, n >= 0, q >= 1, number >= 0, unit >= 1, y.abs() * q == n * unit
+proof fn compare_by_fraction(x: Int, y: Ratio, n: Int, q: Int, number: Int, unit: Int) {
+  require x >= 1, n >= 0, q >= 1, number >= 0, unit >= 1, y.top.abs() * q == n * y.bottom
 
-  spec over = if y >= 0 { x } else { unit }
-  spec under = if y >= 0 { unit } else { x }
+  spec over = if y.top >= 0 { x } else { unit }
+  spec under = if y.top >= 0 { unit } else { x }
 
   claim compare_root(x, y, number, unit) == order_of_powers(over, under, n, number, unit, q)
 
-  common_factor(over, under, y.abs(), number, unit, unit, q)
-  common_factor(over, under, n, number, unit, q, unit)
+  common_factor(over, under, y.top.abs(), number, unit, y.bottom, q)
+  common_factor(over, under, n, number, unit, q, y.bottom)
 }
 
 // The same for x = base * 2^twos and number = digits * 2^scale, with the twos gathered.
 pub proof fn compare_by_digits(
   base: Int,
   twos: Int,
-  y: Int,
+  y: Ratio,
   n: Int,
   q: Int,
   digits: Int,
   scale: Int,
 ) {
   require base >= 1, twos >= -225, digits >= 0, scale >= -225
-  require n >= 0, q >= 1, y.abs() * q == n * one()
+  require n >= 0, q >= 1, y.top.abs() * q == n * y.bottom
 
   spec found = compare_power(base << (225 + twos), y, digits << (225 + scale))
   spec (x_twos, number_twos) = ((225 + twos) * n, (225 + scale) * q)
@@ -56,7 +56,7 @@ pub proof fn compare_by_digits(
   claim x_twos >= 0
     and number_twos >= 0
     and found
-      == if y >= 0 {
+      == if y.top >= 0 {
         order(base.power(n) << (x_twos + 225 * q), digits.power(q) << (number_twos + 225 * n))
       } else {
         order(1 << (225 * (n + q)), (digits.power(q) * base.power(n)) << (number_twos + x_twos))
@@ -87,28 +87,45 @@ proof fn power_of_shift(base: Int, twos: Int, n: Int) {
   power_of_power(2, twos, n)
 }
 
-// x^y is root^(2y).
-pub proof fn power_of_root(x: Int, root: Int, y: Int, number: Int) {
-  require x >= 1, root >= 1, root * root == x * one()
-  claim compare_power(x, y, number) == compare_power(root, 2 * y, number)
+// If x is root^k, x^y is root^(ky).
+pub proof fn power_of_root(x: Int, root: Int, k: Int, y: Ratio, number: Int) {
+  require x >= 1, root >= 1, k >= 1, root.power(k) * one() == x * one().power(k)
+  claim compare_power(x, y, number) == compare_power(root, Ratio { ..y, top: k * y.top }, number)
 
-  same_by_root(x, root, y, number, one())
+  same_by_root(x, root, k, y, number, one())
 }
 
-proof fn same_by_root(x: Int, root: Int, y: Int, number: Int, unit: Int) {
-  require x >= 1, root >= 1, unit >= 1, root * root == x * unit
-  claim compare_root(x, y, number, unit) == compare_root(root, 2 * y, number, unit)
+proof fn same_by_root(x: Int, root: Int, k: Int, y: Ratio, number: Int, unit: Int) {
+  spec multiple = Ratio { ..y, top: k * y.top }
+
+  require x >= 1, root >= 1, k >= 1, unit >= 1, root.power(k) * unit == x * unit.power(k)
+
+  claim compare_root(x, y, number, unit) == compare_root(root, multiple, number, unit)
 
   unfold compare_root(x, y, number, unit)
-  unfold compare_root(root, 2 * y, number, unit)
-  n = y.abs()
-  power_of_sum(root, n, n)
-  power_of_sum(unit, n, n)
-  power_of_product(root, root, n)
-  power_of_product(x, unit, n)
-  prove root.power(2 * n) == x.power(n) * unit.power(n)
-  (over, under) = if y >= 0 { (x.power(n), unit.power(n)) } else { (unit.power(n), x.power(n)) }
-  scaling_keeps_order(over * unit.power(unit), number.power(unit) * under, unit.power(n))
+  unfold compare_root(root, multiple, number, unit)
+  n = y.top.abs()
+  prove multiple.top.abs() == k * n and (multiple.top >= 0) == (y.top >= 0)
+  power_of_power(root, k, n)
+  power_of_power(unit, k, n)
+  power_of_product(root.power(k), unit, n)
+  power_of_product(x, unit.power(k), n)
+  (left, right) = (unit.power(y.bottom), number.power(y.bottom))
+  if y.top >= 0 {
+    equal_shares_agree(x.power(n), unit.power(n), root.power(k * n), unit.power(k * n), left, right)
+  } else {
+    equal_shares_agree(unit.power(n), x.power(n), unit.power(k * n), root.power(k * n), left, right)
+  }
+}
+
+// a / b and c / d are on the same side of right / left.
+proof fn equal_shares_agree(a: Int, b: Int, c: Int, d: Int, left: Int, right: Int) {
+  require b >= 1, d >= 1, a * d == c * b
+  claim order(a * left, right * b) == order(c * left, right * d)
+
+  scaling_keeps_order(a * left, right * b, d)
+  scaling_keeps_order(c * left, right * d, b)
+  prove a * left * d == c * left * b
 }
 
 // Taking the same twos from both sides keeps their order.
@@ -128,10 +145,31 @@ pub proof fn power_of_one(n: Int) {
   if n > 0 { power_of_one(n - 1) }
 }
 
-pub proof fn one_to_any_power(y: Int) { claim compare_power(one(), y, one()) == 0 }
+// However small y is, x^y is on the side of 1 that x is, or the other if y is below zero.
+pub proof fn side_of_one(x: Int, y: Ratio) {
+  require x >= 1
+  claim compare_power(x, y, one()) == order(x, one()) * order(y.top, 0)
+
+  side_of_unit(x, y, one())
+}
+
+proof fn side_of_unit(x: Int, y: Ratio, unit: Int) {
+  require x >= 1, unit >= 1
+  claim compare_root(x, y, unit, unit) == order(x, unit) * order(y.top, 0)
+
+  n = y.top.abs()
+  if x != unit and n > 0 { powers_keep_order(min(x, unit), max(x, unit), n) }
+  scaling_keeps_order(x.power(n), unit.power(n), unit.power(y.bottom))
+}
+
+pub proof fn one_to_any_power(y: Ratio) {
+  claim compare_power(one(), y, one()) == 0
+
+  side_of_one(one(), y)
+}
 
 // A power that's a whole count is its own number.
-pub proof fn exact_power(x: Int, y: Int, number: Int) {
+pub proof fn exact_power(x: Int, y: Ratio, number: Int) {
   require x >= 1, number >= 0, compare_power(x, y, number) == 0
   claim power_of(x, y) == number
 

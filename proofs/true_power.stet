@@ -20,9 +20,15 @@ pub spec fn signed_value(bits: u32) -> Int {
   if bits >= 1 << 31 { -size_of(bits) } else { size_of(bits) }
 }
 
+// The y of x^y is a fraction, which needn't be in lowest terms.
+pub spec data Ratio { top: Int, bottom: Int } where bottom >= 1
+
+// A count of 2^-225, as a fraction.
+pub spec fn ratio_of(units: Int) -> Ratio { Ratio { top: units, bottom: one() } }
+
 // Returns -1, 0 or 1, as x^y is less than, equal to or more than `number`. Raising both to the
-// power 2^225 keeps their order and makes the exponent whole, and the rest clears the fractions.
-pub spec fn compare_power(x: Int, y: Int, number: Int) -> Int {
+// power y.bottom keeps their order and makes the exponent whole, and the rest clears the fractions.
+pub spec fn compare_power(x: Int, y: Ratio, number: Int) -> Int {
   opaque
 
   claim -1 <= result <= 1
@@ -30,20 +36,21 @@ pub spec fn compare_power(x: Int, y: Int, number: Int) -> Int {
   compare_root(x, y, number, one())
 }
 
-// The same for (x / unit)^(y / unit) and number / unit.
-spec fn compare_root(x: Int, y: Int, number: Int, unit: Int) -> Int {
+// The same for (x / unit)^y and number / unit.
+spec fn compare_root(x: Int, y: Ratio, number: Int, unit: Int) -> Int {
   opaque
 
   claim -1 <= result <= 1
 
-  (over, under) = if y >= 0 { (x.power(y), unit.power(y)) } else { (unit.power(-y), x.power(-y)) }
-  (left, right) = (over * unit.power(unit), number.power(unit) * under)
+  (over, under) = if y.top >= 0 { (x, unit) } else { (unit, x) }
+  (n, q) = (y.top.abs(), y.bottom)
+  (left, right) = (over.power(n) * unit.power(q), number.power(q) * under.power(n))
   if left < right { -1 } else if left == right { 0 } else { 1 }
 }
 
 // The number is x^y. If that isn't a whole count, the nearest odd one stands in for it, which
 // rounds the same way, since every boundary is even. `power_of` is proved to return such a number.
-pub spec fn is_power(x: Int, y: Int, number: Int) -> Bool {
+pub spec fn is_power(x: Int, y: Ratio, number: Int) -> Bool {
   number >= 1
     and (compare_power(x, y, number) == 0
       or (number % 2 == 1
@@ -53,24 +60,24 @@ pub spec fn is_power(x: Int, y: Int, number: Int) -> Bool {
 
 // x^y is from number * (1 - 1/parts) to number * (1 + 1/parts). Those ends are whole counts of a
 // unit that's `parts` times finer.
-pub spec fn is_within(x: Int, y: Int, number: Int, parts: Int) -> Bool {
+pub spec fn is_within(x: Int, y: Ratio, number: Int, parts: Int) -> Bool {
   opaque
 
   parts >= 1
-    and compare_root(x * parts, y * parts, number * (parts - 1), one() * parts) >= 0
-    and compare_root(x * parts, y * parts, number * (parts + 1), one() * parts) <= 0
+    and compare_root(x * parts, y, number * (parts - 1), one() * parts) >= 0
+    and compare_root(x * parts, y, number * (parts + 1), one() * parts) <= 0
 }
 
 // For example, with a y of 1 that's just a limit on how far x is from the number.
 pub proof fn first_power_is_within(x: Int, number: Int, parts: Int) {
   require x >= 1, number >= 1, parts >= 1
-  claim is_within(x, one(), number, parts) == ((x - number).abs() * parts <= number)
+  claim is_within(x, ratio_of(one()), number, parts) == ((x - number).abs() * parts <= number)
 
-  compare_first_power(x * parts, number * (parts - 1), one() * parts)
-  compare_first_power(x * parts, number * (parts + 1), one() * parts)
+  compare_first_power(x * parts, ratio_of(one()), number * (parts - 1), one() * parts)
+  compare_first_power(x * parts, ratio_of(one()), number * (parts + 1), one() * parts)
 }
 
 // x^y is from 2^-161 to 2^161, which goes well past both ends of the floats.
-pub spec fn is_moderate(x: Int, y: Int) -> Bool {
+pub spec fn is_moderate(x: Int, y: Ratio) -> Bool {
   compare_power(x, y, 1 << (225 - 161)) >= 0 and compare_power(x, y, 1 << (225 + 161)) <= 0
 }
