@@ -65,22 +65,22 @@ pub inline fn Unpacked.factor_twos(self) -> (Int, Int) {
 
 // The y of x^y, when it's nearer to zero than 2^32. With any larger one, the power of every x but
 // ±1 is far outside the range of floats.
-pub data Degree { size: Unpacked, is_negative: Bool } where size.exponent < degree_bits
+pub data FloatDegree { size: Unpacked, is_negative: Bool } where size.exponent < degree_bits
 
 pub const degree_bits = 32
 
-pub spec fn Degree.units(self) -> Int {
+pub spec fn FloatDegree.units(self) -> Int {
   if @is_negative { -@size.units() } else { @size.units() }
 }
 
-pub spec fn Degree.ratio(self) -> Ratio { ratio_of(@units()) }
+pub spec fn FloatDegree.ratio(self) -> Ratio { ratio_of(@units()) }
 
-pub inline fn Degree.signed_significand(self) -> Int {
+pub inline fn FloatDegree.signed_significand(self) -> Int {
   // An `if` would be a branch, and often a hard one to predict.
   @size.significand * (1 - 2 * Int(@is_negative))
 }
 
-pub proof fn degree_is_bounded(y: Degree) {
+pub proof fn degree_is_bounded(y: FloatDegree) {
   claim y.ratio().units().abs() <= 1 << (225 + degree_bits)
 
   shift_of_sum(202 + y.size.exponent, 31 - y.size.exponent)

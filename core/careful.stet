@@ -3,7 +3,7 @@
 
 import ../proofs/base_two { is_over_one, true_log2 }
 import ../proofs/true_power { is_moderate, ratio_of, signed_value, size_of }
-import ./binary32 { Degree, Unpacked, degree_bits, infinity, one, sign_bit }
+import ./binary32 { FloatDegree, Unpacked, degree_bits, infinity, one, sign_bit }
 import ./exact
 import ./quick
 import ./refine
@@ -54,11 +54,11 @@ inline fn truncated_power(x: u32, y: u32) -> Truncated {
   }
 
   base = binary32.unpack(x & ~sign_bit)
-  degree = Degree { size, is_negative: y >= sign_bit }
+  degree = FloatDegree { size, is_negative: y >= sign_bit }
   quick.truncated_power(base, degree) else near_boundary(base, degree)
 }
 
-fn near_boundary(x: Unpacked, y: Degree) -> Truncated {
+fn near_boundary(x: Unpacked, y: FloatDegree) -> Truncated {
   proved require is_moderate(x.units(), y.ratio())
   claim result.is_of_power(x.units(), y.ratio())
 

@@ -1,7 +1,7 @@
 // The one test that every estimate of a power has to pass, whether it's quick or refined.
 
 import ../proofs/true_power { Ratio, compare_power, orders_agree }
-import ./binary32 { Degree, Unpacked }
+import ./binary32 { FloatDegree, Unpacked }
 import ./rounding { Truncated }
 
 // The binary places of an estimate's ends.
@@ -44,7 +44,7 @@ pub inline fn Estimate.settle(self) -> Truncated? {
   Truncated { significand, exponent: @exponent, is_boundary: false }
 }
 
-pub proof fn settles_to_power(range: Estimate, x: Unpacked, y: Degree) {
+pub proof fn settles_to_power(range: Estimate, x: Unpacked, y: FloatDegree) {
   require range.encloses_power(x.units(), y.ratio())
   claim if range.settle() is some(power) { power.is_of_power(x.units(), y.ratio()) }
 

@@ -9,7 +9,7 @@ import ../proofs/factors {
 import ../proofs/true_power {
   Ratio, compare_by_digits, compare_power, is_moderate, power_of_one, ratio_of, shifts_cancel,
 }
-import ./binary32 { Degree, Unpacked }
+import ./binary32 { FloatDegree, Unpacked }
 import ./rounding { Truncated }
 
 // No number of 25 significant bits is x^y.
@@ -18,7 +18,7 @@ pub spec fn is_no_boundary(x: Int, y: Ratio) -> Bool {
 }
 
 // Returns x^y if it has at most 25 significant bits, and otherwise none.
-pub fn boundary_power(x: Unpacked, y: Degree) -> Truncated? {
+pub fn boundary_power(x: Unpacked, y: FloatDegree) -> Truncated? {
   proved require is_moderate(x.units(), y.ratio())
   claim never allocates
   claim never panics

@@ -5,12 +5,19 @@ part of exact
 // An `every` over plain Ints would stop at 64 bits.
 spec data Number { units: Int }
 
-spec fn signed(y: Degree, size: Int) -> Int {
+spec fn signed(y: FloatDegree, size: Int) -> Int {
   if y.is_negative { -size } else { size }
 }
 
 // x^y is (odd * 2^twos)^(±n * 2^y_twos).
-spec fn is_same_power(x: Unpacked, y: Degree, odd: Int, twos: Int, n: Int, y_twos: Int) -> Bool {
+spec fn is_same_power(
+  x: Unpacked,
+  y: FloatDegree,
+  odd: Int,
+  twos: Int,
+  n: Int,
+  y_twos: Int,
+) -> Bool {
   0 < odd < 1 << 24
     and odd % 2 == 1
     and -200 <= twos <= 200
@@ -26,7 +33,7 @@ spec fn is_same_power(x: Unpacked, y: Degree, odd: Int, twos: Int, n: Int, y_two
 
 proof fn root_is_needed(
   x: Unpacked,
-  y: Degree,
+  y: FloatDegree,
   odd: Int,
   twos: Int,
   n: Int,
@@ -65,7 +72,7 @@ proof fn root_is_needed(
 
 proof fn boundary_has_root(
   x: Unpacked,
-  y: Degree,
+  y: FloatDegree,
   odd: Int,
   twos: Int,
   n: Int,
@@ -93,7 +100,7 @@ proof fn boundary_has_root(
 // If (odd * 2^twos)^(±n / q) is a boundary, both the odd parts and the twos have to match.
 proof fn factors_match(
   x: Unpacked,
-  y: Degree,
+  y: FloatDegree,
   odd: Int,
   twos: Int,
   y_odd: Int,
@@ -127,11 +134,11 @@ proof fn factors_match(
 }
 
 // x^y is digits * 2^scale.
-spec fn is_exactly(x: Unpacked, y: Degree, digits: Int, scale: Int) -> Bool {
+spec fn is_exactly(x: Unpacked, y: FloatDegree, digits: Int, scale: Int) -> Bool {
   scale >= -225 and compare_power(x.units(), y.ratio(), digits << (225 + scale)) == 0
 }
 
-proof fn whole_power(x: Unpacked, y: Degree, odd: Int, twos: Int, y_odd: Int, y_twos: Int) {
+proof fn whole_power(x: Unpacked, y: FloatDegree, odd: Int, twos: Int, y_odd: Int, y_twos: Int) {
   require is_moderate(x.units(), y.ratio()), is_same_power(x, y, odd, twos, y_odd, y_twos)
   require y_odd >= 1, y_twos >= 0
 
@@ -159,7 +166,7 @@ proof fn whole_power(x: Unpacked, y: Degree, odd: Int, twos: Int, y_odd: Int, y_
 
 proof fn boundary_is_short(
   x: Unpacked,
-  y: Degree,
+  y: FloatDegree,
   odd: Int,
   twos: Int,
   y_odd: Int,
@@ -203,7 +210,7 @@ proof fn more_twos_win(digits: Int, twos: Int, more: Int) {
   if more >= twos + 25 { shift_of_sum(25, more - twos - 25) }
 }
 
-proof fn digits_are_power(x: Unpacked, y: Degree, digits: Int, width: Int, scale: Int) {
+proof fn digits_are_power(x: Unpacked, y: FloatDegree, digits: Int, width: Int, scale: Int) {
   require is_moderate(x.units(), y.ratio()), is_exactly(x, y, digits, scale)
   require 1 <= width <= 25, 1 << (width - 1) <= digits < 1 << width
 

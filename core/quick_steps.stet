@@ -183,7 +183,7 @@ proof fn log2_is_close(x: Unpacked, row: Int, z: Int) {
 }
 
 // t is y log2 x in Q53, as the comment on `log2_power` says. The truth here is in Q625.
-spec fn is_close_log2_power(t: Int, x: Unpacked, y: Degree) -> Bool {
+spec fn is_close_log2_power(t: Int, x: Unpacked, y: FloatDegree) -> Bool {
   truth = y.ratio().times(true_log2(x))
   (t < 0) == (truth < 0)
     and ((((t << 572) - truth).abs() - (1 << 572)) << 62 <= 56 * truth.abs()
@@ -222,7 +222,7 @@ proof fn words_join(high: Int, low: u64, spare: Int) {
   prove high <<% spare == high << spare
 }
 
-proof fn product_is_close(x: Unpacked, y: Degree, wide: i128, word: Int, dropped: Int) {
+proof fn product_is_close(x: Unpacked, y: FloatDegree, wide: i128, word: Int, dropped: Int) {
   require is_over_one(x) or x.exponent < 0, is_close_log2(wide, x)
   require is_leading_word(word, wide, dropped)
 
@@ -310,7 +310,14 @@ proof fn shift_is_close(product: Int, shift: Int, truth: Int) {
 
 // Compares x^y with (digits / 2^places) * 2^exponent, when the logarithm of that number is further
 // from t than t can be from the truth.
-proof fn t_gives_order(x: Unpacked, y: Degree, t: Int, digits: Int, places: Int, exponent: Int) {
+proof fn t_gives_order(
+  x: Unpacked,
+  y: FloatDegree,
+  t: Int,
+  digits: Int,
+  places: Int,
+  exponent: Int,
+) {
   require is_close_log2_power(t, x, y), digits >= 1, 0 <= places <= 225 + exponent, exponent <= 225
 
   spec found = compare_power(x.units(), y.ratio(), digits << (225 - places + exponent))
@@ -328,7 +335,7 @@ proof fn t_gives_order(x: Unpacked, y: Degree, t: Int, digits: Int, places: Int,
 // More than t's error, in Q400.
 spec fn margin(t: Int) -> Int { (1 << 347) + (1 << 330) + ((60 * t.abs()) << 285) }
 
-proof fn size_is_known(x: Unpacked, y: Degree, t: Int) {
+proof fn size_is_known(x: Unpacked, y: FloatDegree, t: Int) {
   require is_close_log2_power(t, x, y)
   claim if t > max_logarithm { huge.stands_for_power(x.units(), y.ratio()) }
   claim if t < -max_logarithm { tiny.stands_for_power(x.units(), y.ratio()) }
@@ -340,7 +347,7 @@ proof fn size_is_known(x: Unpacked, y: Degree, t: Int) {
   t_gives_order(x, y, t, 1, 0, -161)
 }
 
-proof fn power_is_next_to_one(x: Unpacked, y: Degree, t: Int) {
+proof fn power_is_next_to_one(x: Unpacked, y: FloatDegree, t: Int) {
   require is_over_one(x) or x.exponent < 0, is_close_log2_power(t, x, y), t.abs() < 1 << 27
   claim if t < 0 { just_under_one.is_of_power(x.units(), y.ratio()) }
   claim if t >= 0 { just_over_one.is_of_power(x.units(), y.ratio()) }
@@ -363,7 +370,7 @@ spec fn is_around(range: Estimate, t: Int) -> Bool {
     and above >= (t << 347) + margin(t)
 }
 
-proof fn range_has_power(x: Unpacked, y: Degree, t: Int, range: Estimate) {
+proof fn range_has_power(x: Unpacked, y: FloatDegree, t: Int, range: Estimate) {
   require is_close_log2_power(t, x, y), is_around(range, t)
   claim range.encloses_power(x.units(), y.ratio())
   claim if range.settle() is some(power) { power.is_of_power(x.units(), y.ratio()) }

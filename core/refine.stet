@@ -7,7 +7,7 @@ import ../proofs/logarithm { ln, ln_grows, ln_of_ratio, ln_slope }
 import ../proofs/true_power {
   Ratio, compare_power, is_moderate, is_within, ln_of_units, product_is_bounded,
 }
-import ./binary32 { Degree, Unpacked, fraction_bits }
+import ./binary32 { FloatDegree, Unpacked, fraction_bits }
 import ./estimate { Estimate }
 import ./exact
 import ./interval {
@@ -20,11 +20,11 @@ import ./series { grain, last_place, ln_of, nearly_holds, slack }
 type Words = Int where 1 <= it <= 1 << 50
 
 // Some number of 25 significant bits differs from x^y by at most 2^-bits of itself.
-spec fn is_near_boundary(x: Unpacked, y: Degree, bits: Int) -> Bool {
+spec fn is_near_boundary(x: Unpacked, y: FloatDegree, bits: Int) -> Bool {
   any number: Truncated { is_near(x, y, number, bits) }
 }
 
-spec fn is_near(x: Unpacked, y: Degree, number: Truncated, bits: Int) -> Bool {
+spec fn is_near(x: Unpacked, y: FloatDegree, number: Truncated, bits: Int) -> Bool {
   boundary = number.significand << (225 - 24 + number.exponent)
   is_within(x.units(), y.ratio(), boundary, big.power(2, bits))
 }
@@ -32,7 +32,7 @@ spec fn is_near(x: Unpacked, y: Degree, number: Truncated, bits: Int) -> Bool {
 // Estimates x^y with twice as many 64-bit words each time, until an estimate settles.
 // The power can't be a boundary. Then it's some way from the nearest one, and the range shrinks
 // toward nothing, so the loop ends.
-pub fn truncated_power(x: Unpacked, y: Degree, first_words: Words = 2) -> Truncated {
+pub fn truncated_power(x: Unpacked, y: FloatDegree, first_words: Words = 2) -> Truncated {
   proved require is_moderate(x.units(), y.ratio())
   proved require exact.is_no_boundary(x.units(), y.ratio())
   claim never panics except [out_of_words, "deep recursion"]
@@ -51,7 +51,7 @@ pub fn truncated_power(x: Unpacked, y: Degree, first_words: Words = 2) -> Trunca
 
 // No machine has the memory to get this far. Every `never panics` above lets this function off, so
 // each call of it has to prove that the power deserves it.
-pub fn out_of_words(x: Unpacked, y: Degree, words: Int) -> never {
+pub fn out_of_words(x: Unpacked, y: FloatDegree, words: Int) -> never {
   proved require exact.is_no_boundary(x.units(), y.ratio())
   proved require words > 1 << 49 and is_near_boundary(x, y, 32 * words)
 
@@ -59,7 +59,7 @@ pub fn out_of_words(x: Unpacked, y: Degree, words: Int) -> never {
 }
 
 // Estimates x^y as 2^whole * e^(fraction * ln 2), where whole + fraction = y log2 x.
-pub fn estimate_power(x: Unpacked, y: Degree, words: Words) -> Estimate {
+pub fn estimate_power(x: Unpacked, y: FloatDegree, words: Words) -> Estimate {
   proved require is_moderate(x.units(), y.ratio())
   claim never panics except ["deep recursion"]
   claim result.encloses_power(x.units(), y.ratio())

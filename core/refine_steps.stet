@@ -129,14 +129,14 @@ proof fn quotient_holds(quotient: Interval, a: Interval, top: Int, b: Interval, 
 }
 
 // The range holds y log2 x, and is narrow.
-spec fn is_log2_power(range: Interval, y: Degree, logs: Logs) -> Bool {
+spec fn is_log2_power(range: Interval, y: FloatDegree, logs: Logs) -> Bool {
   range.holds(y.ratio().top * logs.x, y.ratio().bottom * logs.two)
     and 0 <= 16 * (range.most() - range.least()) <= range.one()
     and range.width() <= (range.places << 40) + 2
 }
 
 proof fn log2_power_holds(
-  y: Degree,
+  y: FloatDegree,
   logs: Logs,
   log2_x: Interval,
   product: Interval,
@@ -209,12 +209,19 @@ proof fn big_power_is_shift(n: Int) {
 }
 
 // By these logarithms, how far y ln x is above the logarithm of digits * 2^(whole - 61).
-spec fn gap_of(y: Degree, logs: Logs, digits: Int, whole: Int, places: Int) -> Int {
+spec fn gap_of(y: FloatDegree, logs: Logs, digits: Int, whole: Int, places: Int) -> Int {
   y.ratio().times(logs.x) - ((ln_of(digits, 1 << 61, places) + whole * logs.two) << 225)
 }
 
 // The gap tells which side of x^y that number is on.
-proof fn logs_give_order(x: Unpacked, y: Degree, logs: Logs, digits: Int, whole: Int, places: Int) {
+proof fn logs_give_order(
+  x: Unpacked,
+  y: FloatDegree,
+  logs: Logs,
+  digits: Int,
+  whole: Int,
+  places: Int,
+) {
   require are_accurate(logs, x, places), digits >= 1, -164 <= whole <= 200
 
   spec number = digits << (164 + whole)
@@ -228,7 +235,14 @@ proof fn logs_give_order(x: Unpacked, y: Degree, logs: Logs, digits: Int, whole:
   true_power.logarithms_give_order(x.units(), y.ratio(), number, grain(places))
 }
 
-proof fn gap_is_accurate(x: Unpacked, y: Degree, logs: Logs, digits: Int, whole: Int, places: Int) {
+proof fn gap_is_accurate(
+  x: Unpacked,
+  y: FloatDegree,
+  logs: Logs,
+  digits: Int,
+  whole: Int,
+  places: Int,
+) {
   require are_accurate(logs, x, places), digits >= 1, -164 <= whole <= 200
 
   spec number = digits << (164 + whole)
@@ -251,7 +265,7 @@ proof fn gap_is_accurate(x: Unpacked, y: Degree, logs: Logs, digits: Int, whole:
   )
 }
 
-proof fn whole_is_moderate(x: Unpacked, y: Degree, logs: Logs, range: Interval, whole: Int) {
+proof fn whole_is_moderate(x: Unpacked, y: FloatDegree, logs: Logs, range: Interval, whole: Int) {
   require is_moderate(x.units(), y.ratio()), are_accurate(logs, x, range.places)
   require is_log2_power(range, y, logs), is_floor(whole, range.least(), range.one())
   claim -163 <= whole <= 162
@@ -321,7 +335,7 @@ proof fn u_holds(
 
 proof fn ends_are_outside(
   x: Unpacked,
-  y: Degree,
+  y: FloatDegree,
   logs: Logs,
   u: Interval,
   power: Interval,
@@ -407,7 +421,7 @@ proof fn power_starts_by_two(fraction: Interval, ln_2: Interval, u: Interval, po
 // A boundary that's between an estimate's ends is in the interval that they were rounded from.
 proof fn unsettled_is_near(
   x: Unpacked,
-  y: Degree,
+  y: FloatDegree,
   logs: Logs,
   u: Interval,
   power: Interval,
@@ -460,7 +474,7 @@ proof fn ln_is_near_ends(range: Interval, n: Int, places: Int) {
 // A gap of about half the places leaves the other half in common.
 proof fn logs_give_nearness(
   x: Unpacked,
-  y: Degree,
+  y: FloatDegree,
   logs: Logs,
   digits: Int,
   whole: Int,

@@ -1,11 +1,11 @@
 // Operands for the tests of several modules, and for slow/against_careful.stet.
 
 import random { Rng }
-import /core/binary32 { Degree, Unpacked }
+import /core/binary32 { FloatDegree, Unpacked }
 
 pub fn base(x: F32) -> Unpacked { binary32.unpack(x.bits()) }
 
-pub fn degree(y: F32) -> Degree { Degree { size: base(y.abs()), is_negative: y < 0.0 } }
+pub fn degree(y: F32) -> FloatDegree { FloatDegree { size: base(y.abs()), is_negative: y < 0.0 } }
 
 // A positive x that isn't 1. It's any float, or one near 1, or one between two rows of the tables.
 pub fn random_base(edit rng: Rng) -> F32 {
