@@ -1,0 +1,29 @@
+// A y that's a fraction.
+
+import ../proofs/divisors { gcd, lowest_terms }
+import ../proofs/true_power { Ratio }
+
+// A fraction of two i32s that isn't zero. Moving its sign up can make either part 2^31.
+pub type Fraction {
+  pub readonly numerator: Int where -(1 << 31) <= it <= 1 << 31,
+  pub readonly denominator: Int where 1 <= it <= 1 << 31,
+}
+  // It's in lowest terms, which the test for exactness relies on.
+  claim @numerator != 0 and gcd(@numerator.abs(), @denominator) == 1
+
+pub spec fn Fraction.ratio(self) -> Ratio { Ratio { top: @numerator, bottom: @denominator } }
+
+pub fn Fraction.new(numerator: i32, denominator: i32) -> Fraction {
+  require numerator != 0, denominator != 0
+  claim never panics
+  claim result.ratio() == lowest_terms(numerator, denominator)
+
+  (top, bottom) = (Int(numerator) * Int(denominator).sign(), Int(denominator).abs())
+  common = top.abs().gcd(bottom)
+  proof divisors.gcd_is_greatest(top.abs(), bottom, common)
+  prove common % gcd(top.abs(), bottom) == 0
+  prove common == gcd(top.abs(), bottom)
+  proof divisors.gcd_leaves_nothing(top.abs(), bottom)
+  prove (top / common).abs() == top.abs() / common
+  Fraction { numerator: top / common, denominator: bottom / common }
+}
