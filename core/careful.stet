@@ -62,7 +62,7 @@ fn near_boundary(x: Unpacked, y: FloatDegree) -> Truncated {
   proved require is_moderate(x.units(), y.ratio())
   claim result.is_of_power(x.units(), y.ratio())
 
-  exact.boundary_power(x, y) else refine.truncated_power(x, y)
+  exact.boundary_power(x, y) else refine.truncated_power(x, :float(y))
 }
 
 proof fn huge_y_is_out_of_range(x: Unpacked, size: Unpacked, is_negative: Bool) {

@@ -1,7 +1,25 @@
-// A y that's a fraction.
+// The y of x^y, in the two forms that core/careful.stet works with.
 
 import ../proofs/divisors { gcd, lowest_terms }
 import ../proofs/true_power { Ratio }
+import ./binary32 { FloatDegree, degree_bits }
+
+pub type Degree = float(FloatDegree) | fraction(Fraction)
+
+pub spec fn Degree.ratio(self) -> Ratio {
+  claim result.top != 0 and result.units().abs() <= 1 << (225 + degree_bits)
+
+  match self {
+    :float(float) => {
+      proof binary32.degree_is_bounded(float)
+      float.ratio()
+    }
+    :fraction(fraction) => {
+      proof fraction_is_bounded(fraction.ratio())
+      fraction.ratio()
+    }
+  }
+}
 
 // A fraction of two i32s that isn't zero. Moving its sign up can make either part 2^31.
 pub type Fraction {
@@ -26,4 +44,11 @@ pub fn Fraction.new(numerator: i32, denominator: i32) -> Fraction {
   proof divisors.gcd_leaves_nothing(top.abs(), bottom)
   prove (top / common).abs() == top.abs() / common
   Fraction { numerator: top / common, denominator: bottom / common }
+}
+
+proof fn fraction_is_bounded(y: Ratio) {
+  require y.top.abs() <= 1 << 31
+  claim y.units().abs() <= 1 << (225 + degree_bits)
+
+  scaling_keeps_order(y.units().abs() - 1, 1 << (225 + 31), y.bottom)
 }

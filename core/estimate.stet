@@ -1,7 +1,7 @@
 // The one test that every estimate of a power has to pass, whether it's quick or refined.
 
 import ../proofs/true_power { Ratio, compare_power, orders_agree }
-import ./binary32 { FloatDegree, Unpacked }
+import ./binary32 { Unpacked }
 import ./rounding { Truncated }
 
 // The binary places of an estimate's ends.
@@ -44,15 +44,15 @@ pub inline fn Estimate.settle(self) -> Truncated? {
   Truncated { significand, exponent: @exponent, is_boundary: false }
 }
 
-pub proof fn settles_to_power(range: Estimate, x: Unpacked, y: FloatDegree) {
-  require range.encloses_power(x.units(), y.ratio())
-  claim if range.settle() is some(power) { power.is_of_power(x.units(), y.ratio()) }
+pub proof fn settles_to_power(range: Estimate, x: Unpacked, y: Ratio) {
+  require range.encloses_power(x.units(), y)
+  claim if range.settle() is some(power) { power.is_of_power(x.units(), y) }
 
   if range.settle() is some(power) {
     twos = 225 - places + range.exponent
     (below, above) = (power.significand << 37, (power.significand + 1) << 37)
     shift_of_sum(37, twos)
-    orders_agree(x.units(), y.ratio(), below << twos, range.low << twos)
-    orders_agree(x.units(), y.ratio(), range.high << twos, above << twos)
+    orders_agree(x.units(), y, below << twos, range.low << twos)
+    orders_agree(x.units(), y, range.high << twos, above << twos)
   }
 }

@@ -1,7 +1,7 @@
-import /tests/operands { base, degree }
+import /tests/operands { base, float_degree }
 
 fn found(x: F32, y: F32) -> F64? {
-  power = try boundary_power(base(x), degree(y))
+  power = try boundary_power(base(x), float_degree(y))
   F64(power.significand).ldexp(power.exponent - 24)
 }
 

@@ -1,10 +1,10 @@
 import random
 import /tests/hard_cases
-import /tests/operands { base, degree, random_pair }
+import /tests/operands { base, float_degree, random_pair }
 import ./refine
 import ./series
 
-fn quickly(x: F32, y: F32) -> Truncated? { truncated_power(base(x), degree(y)) }
+fn quickly(x: F32, y: F32) -> Truncated? { truncated_power(base(x), float_degree(y)) }
 
 fn expect_accurate_log2(x: Unpacked) {
   precise = series.ln_ratio(x.significand, 1 << 23, 128).div(series.ln_2(128)).add_int(x.exponent)
@@ -30,9 +30,9 @@ test "the true power is inside the quick estimate's range" {
   var rng = random.new(1)
   for _ in 0..3000 {
     pair = random_pair(edit rng)
-    (x, y) = (base(pair.0), degree(pair.1))
+    (x, y) = (base(pair.0), float_degree(pair.1))
     rough = exp2(log2_power(x, y))
-    fine = refine.estimate_power(x, y, 2)
+    fine = refine.estimate_power(x, :float(y), 2)
 
     // Next to a power of two, the exponents can differ by one.
     scale = i128(1) << (fine.exponent - rough.exponent + 1)

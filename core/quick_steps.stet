@@ -380,7 +380,7 @@ proof fn range_has_power(x: Unpacked, y: FloatDegree, t: Int, range: Estimate) {
   scaling_keeps_order(log2_of(range.low, 1 << 61) + 1, -(2 << 400), range.low)
   t_gives_order(x, y, t, range.low, 61, range.exponent)
   t_gives_order(x, y, t, range.high, 61, range.exponent)
-  estimate.settles_to_power(range, x, y)
+  estimate.settles_to_power(range, x, y.ratio())
 }
 
 spec fn row_power(row: Int) -> Int {

@@ -7,12 +7,11 @@ import ../proofs/logarithm { ln, ln_grows, ln_of_ratio, ln_slope }
 import ../proofs/true_power {
   Ratio, compare_power, is_moderate, is_within, ln_of_units, product_is_bounded,
 }
-import ./binary32 { FloatDegree, Unpacked, fraction_bits }
+import ./binary32 { Unpacked, fraction_bits }
+import ./degrees { Degree }
 import ./estimate { Estimate }
 import ./exact
-import ./interval {
-  Interval, is_ceiling, is_floor, is_multiple, is_offset, is_product, is_quotient, is_scaled,
-}
+import ./interval { Interval, is_ceiling, is_floor, is_offset, is_product, is_quotient }
 import ./rounding { Truncated }
 import ./series { grain, last_place, ln_of, nearly_holds, slack }
 
@@ -20,11 +19,11 @@ import ./series { grain, last_place, ln_of, nearly_holds, slack }
 type Words = Int where 1 <= it <= 1 << 50
 
 // Some number of 25 significant bits differs from x^y by at most 2^-bits of itself.
-spec fn is_near_boundary(x: Unpacked, y: FloatDegree, bits: Int) -> Bool {
+spec fn is_near_boundary(x: Unpacked, y: Degree, bits: Int) -> Bool {
   any number: Truncated { is_near(x, y, number, bits) }
 }
 
-spec fn is_near(x: Unpacked, y: FloatDegree, number: Truncated, bits: Int) -> Bool {
+spec fn is_near(x: Unpacked, y: Degree, number: Truncated, bits: Int) -> Bool {
   boundary = number.significand << (225 - 24 + number.exponent)
   is_within(x.units(), y.ratio(), boundary, big.power(2, bits))
 }
@@ -32,7 +31,7 @@ spec fn is_near(x: Unpacked, y: FloatDegree, number: Truncated, bits: Int) -> Bo
 // Estimates x^y with twice as many 64-bit words each time, until an estimate settles.
 // The power can't be a boundary. Then it's some way from the nearest one, and the range shrinks
 // toward nothing, so the loop ends.
-pub fn truncated_power(x: Unpacked, y: FloatDegree, first_words: Words = 2) -> Truncated {
+pub fn truncated_power(x: Unpacked, y: Degree, first_words: Words = 2) -> Truncated {
   proved require is_moderate(x.units(), y.ratio())
   proved require exact.is_no_boundary(x.units(), y.ratio())
   claim never panics except [out_of_words, "deep recursion"]
@@ -43,7 +42,7 @@ pub fn truncated_power(x: Unpacked, y: FloatDegree, first_words: Words = 2) -> T
     decreases (1 << 50) - words
 
     range = estimate_power(x, y, words)
-    proof estimate.settles_to_power(range, x, y)
+    proof estimate.settles_to_power(range, x, y.ratio())
     if range.settle() is some(power) { return power }
     words = Words.of(2 * words) else out_of_words(x, y, words)
   }
@@ -51,7 +50,7 @@ pub fn truncated_power(x: Unpacked, y: FloatDegree, first_words: Words = 2) -> T
 
 // No machine has the memory to get this far. Every `never panics` above lets this function off, so
 // each call of it has to prove that the power deserves it.
-pub fn out_of_words(x: Unpacked, y: FloatDegree, words: Int) -> never {
+pub fn out_of_words(x: Unpacked, y: Degree, words: Int) -> never {
   proved require exact.is_no_boundary(x.units(), y.ratio())
   proved require words > 1 << 49 and is_near_boundary(x, y, 32 * words)
 
@@ -59,7 +58,7 @@ pub fn out_of_words(x: Unpacked, y: FloatDegree, words: Int) -> never {
 }
 
 // Estimates x^y as 2^whole * e^(fraction * ln 2), where whole + fraction = y log2 x.
-pub fn estimate_power(x: Unpacked, y: FloatDegree, words: Words) -> Estimate {
+pub fn estimate_power(x: Unpacked, y: Degree, words: Words) -> Estimate {
   proved require is_moderate(x.units(), y.ratio())
   claim never panics except ["deep recursion"]
   claim result.encloses_power(x.units(), y.ratio())
@@ -76,9 +75,8 @@ pub fn estimate_power(x: Unpacked, y: FloatDegree, words: Words) -> Estimate {
   log2_x = quotient.add_int(x.exponent)
   proof log2_x_holds(x, ln_significand, ln_2, quotient, log2_x)
 
-  product = log2_x.mul_int(y.signed_significand())
-  log2_power = product.scale(y.size.exponent - fraction_bits)
-  proof log2_power_holds(y, logs, log2_x, product, log2_power)
+  log2_power = times_degree(log2_x, y)
+  proof log2_power_holds(y, logs, log2_x, log2_power)
 
   floor = log2_power.low.shr(places)
   proof whole_is_moderate(x, y, logs, log2_power, floor.value())
@@ -112,5 +110,15 @@ pub fn estimate_power(x: Unpacked, y: FloatDegree, words: Words) -> Estimate {
     low: low.to_int() else panic("the power is scaled to about 1..2"),
     high: high.to_int() else panic("the power is scaled to about 1..2"),
     exponent: whole,
+  }
+}
+
+fn times_degree(range: Interval, y: Degree) -> Interval {
+  claim is_times_degree(result, range, y)
+
+  match y {
+    :float(float) =>
+      range.mul_int(float.signed_significand()).scale(float.size.exponent - fraction_bits)
+    :fraction(fraction) => range.mul_int(fraction.numerator).div_int(fraction.denominator)
   }
 }

@@ -128,76 +128,108 @@ proof fn quotient_holds(quotient: Interval, a: Interval, top: Int, b: Interval, 
   scaling_keeps_order(high - low - 2, 8 * width, b.least())
 }
 
+// y is the first of these over the second, just as `times_degree` takes it.
+spec fn parts_of(y: Degree) -> Ratio {
+  match y {
+    :float(float) => {
+      twos = float.size.exponent - fraction_bits
+      Ratio { top: float.signed_significand() * big.power(2, twos), bottom: big.power(2, -twos) }
+    }
+    :fraction(fraction) => fraction.ratio()
+  }
+}
+
+proof fn parts_are_degree(y: Degree) {
+  spec parts = parts_of(y)
+
+  claim y.ratio().top * parts.bottom == parts.top * y.ratio().bottom and parts.top.abs() <= 1 << 32
+
+  if y is :float(float) {
+    (n, twos) = (float.signed_significand(), float.size.exponent - fraction_bits)
+    prove float.units() == n << (225 + twos)
+    big_power_is_shift(max(-twos, 0))
+    big_power_is_shift(max(twos, 0))
+    product_is_bounded(n, big.power(2, twos), 1 << 24, 256)
+    if twos >= 0 { shift_of_sum(225, twos) } else { shift_of_sum(225 + twos, -twos) }
+  }
+}
+
+spec fn is_times_degree(product: Interval, range: Interval, y: Degree) -> Bool {
+  is_times(product, range, parts_of(y))
+}
+
+spec fn is_times(product: Interval, range: Interval, y: Ratio) -> Bool {
+  (least, most) = if y.top < 0 {
+    (range.most(), range.least())
+  } else {
+    (range.least(), range.most())
+  }
+
+  product.places == range.places
+    and is_floor(product.least(), least * y.top, y.bottom)
+    and is_ceiling(product.most(), most * y.top, y.bottom)
+}
+
 // The range holds y log2 x, and is narrow.
-spec fn is_log2_power(range: Interval, y: FloatDegree, logs: Logs) -> Bool {
+spec fn is_log2_power(range: Interval, y: Degree, logs: Logs) -> Bool {
   range.holds(y.ratio().top * logs.x, y.ratio().bottom * logs.two)
     and 0 <= 16 * (range.most() - range.least()) <= range.one()
     and range.width() <= (range.places << 40) + 2
 }
 
-proof fn log2_power_holds(
-  y: FloatDegree,
-  logs: Logs,
-  log2_x: Interval,
-  product: Interval,
-  scaled: Interval,
-) {
+proof fn log2_power_holds(y: Degree, logs: Logs, log2_x: Interval, product: Interval) {
   require log2_x.places >= 64, log2_x.holds(logs.x, logs.two)
   require log2_x.most() - log2_x.least() <= 256 * log2_x.places
+  require is_times_degree(product, log2_x, y)
+  claim is_log2_power(product, y, logs)
 
-  spec (n, twos) = (y.signed_significand(), y.size.exponent - fraction_bits)
-
-  require is_multiple(product, log2_x, n), is_scaled(scaled, product, twos)
-
-  claim is_log2_power(scaled, y, logs)
-
-  one = log2_x.one()
-  prove product.holds(n * logs.x, logs.two) by {
-    mul_monotonic(log2_x.least() * logs.two, logs.x * one, n.abs())
-    scaling_keeps_order(
-      product.most(),
-      n * if n < 0 { log2_x.least() } else { log2_x.most() },
-      logs.two,
-    )
-  }
-
-  prove product.most() - product.least() <= log2_x.places << 32
-
-  (up, down) = (big.power(2, twos), big.power(2, -twos))
-  prove y.units() * down == (n * up) << 225 by {
-    prove y.units() == n << (225 + twos)
-    big_power_is_shift(max(-twos, 0))
-    if twos >= 0 { shift_of_sum(225, twos) } else { shift_of_sum(225 + twos, -twos) }
-  }
-
+  (parts, ratio) = (parts_of(y), y.ratio())
+  parts_are_degree(y)
   places_are_few(log2_x.places)
-  scaled_holds(scaled, product, n, y.units(), logs, up, down)
+  times_holds(product, log2_x, parts, logs.x, logs.two)
+  mul_monotonic(parts.top.abs(), 1 << 32, log2_x.width())
+  holds_any_terms(product, parts, ratio, logs.x, logs.two)
 }
 
-proof fn scaled_holds(
-  scaled: Interval,
-  range: Interval,
-  n: Int,
-  y: Int,
-  logs: Logs,
-  up: Int,
-  down: Int,
-) {
-  require scaled.places == range.places, 1 <= up <= 256, down >= 1, y * down == (n * up) << 225
-  require range.holds(n * logs.x, logs.two)
-  require is_floor(scaled.least(), range.least() * up, down)
-  require is_ceiling(scaled.most(), range.most() * up, down)
-  claim scaled.holds(y * logs.x, logs.two << 225)
-  claim 0 <= scaled.most() - scaled.least() <= 256 * (range.most() - range.least()) + 2
+proof fn times_holds(product: Interval, range: Interval, y: Ratio, top: Int, bottom: Int) {
+  require is_times(product, range, y), range.holds(top, bottom)
+  claim product.holds(y.top * top, y.bottom * bottom)
+  claim range.width() >= 0 and 0 <= product.width() <= y.top.abs() * range.width() + 2
 
-  (top, bottom, width) = (n * logs.x * range.one(), logs.two << 225, range.most() - range.least())
-  prove y * down * logs.x * range.one() == (top * up) << 225
-  mul_monotonic(range.least() * logs.two, top, up)
-  mul_monotonic(top, range.most() * logs.two, up)
-  mul_monotonic(scaled.least() * down, range.least() * up, logs.two)
-  mul_monotonic(range.most() * up, scaled.most() * down, logs.two)
-  scaling_keeps_order(scaled.least() * bottom, y * logs.x * range.one(), down)
-  scaling_keeps_order(scaled.most() * bottom, y * logs.x * range.one(), down)
+  (least, most) = if y.top < 0 {
+    (range.most(), range.least())
+  } else {
+    (range.least(), range.most())
+  }
+
+  scaling_keeps_order(range.least(), range.most(), bottom)
+  mul_monotonic(range.least() * bottom, top * range.one(), y.top.abs())
+  mul_monotonic(top * range.one(), range.most() * bottom, y.top.abs())
+  mul_monotonic(product.least() * y.bottom, least * y.top, bottom)
+  mul_monotonic(most * y.top, product.most() * y.bottom, bottom)
+  ends_are_close(product.least(), product.most(), least * y.top, most * y.top, y.bottom)
+}
+
+proof fn ends_are_close(low: Int, high: Int, least: Int, most: Int, divisor: Int) {
+  require least <= most,
+    divisor >= 1,
+    is_floor(low, least, divisor),
+    is_ceiling(high, most, divisor)
+  claim 0 <= high - low <= most - least + 2
+
+  scaling_keeps_order(low, high, divisor)
+  mul_monotonic(1, divisor, most - least)
+  scaling_keeps_order(high - low - 2, most - least, divisor)
+}
+
+proof fn holds_any_terms(range: Interval, a: Ratio, b: Ratio, top: Int, bottom: Int) {
+  require b.top * a.bottom == a.top * b.bottom, bottom >= 1
+  require range.holds(a.top * top, a.bottom * bottom)
+  claim range.holds(b.top * top, b.bottom * bottom)
+
+  scaled = top * range.one()
+  true_power.equal_shares_agree(a.top, a.bottom, b.top, b.bottom, scaled, range.least() * bottom)
+  true_power.equal_shares_agree(a.top, a.bottom, b.top, b.bottom, scaled, range.most() * bottom)
 }
 
 proof fn big_power_is_shift(n: Int) {
@@ -209,19 +241,12 @@ proof fn big_power_is_shift(n: Int) {
 }
 
 // By these logarithms, how far y ln x is above the logarithm of digits * 2^(whole - 61).
-spec fn gap_of(y: FloatDegree, logs: Logs, digits: Int, whole: Int, places: Int) -> Int {
+spec fn gap_of(y: Degree, logs: Logs, digits: Int, whole: Int, places: Int) -> Int {
   y.ratio().times(logs.x) - ((ln_of(digits, 1 << 61, places) + whole * logs.two) << 225)
 }
 
 // The gap tells which side of x^y that number is on.
-proof fn logs_give_order(
-  x: Unpacked,
-  y: FloatDegree,
-  logs: Logs,
-  digits: Int,
-  whole: Int,
-  places: Int,
-) {
+proof fn logs_give_order(x: Unpacked, y: Degree, logs: Logs, digits: Int, whole: Int, places: Int) {
   require are_accurate(logs, x, places), digits >= 1, -164 <= whole <= 200
 
   spec number = digits << (164 + whole)
@@ -230,19 +255,11 @@ proof fn logs_give_order(
   claim if gap > slack(places) << (225 + 41) { compare_power(x.units(), y.ratio(), number) > 0 }
   claim if -gap > slack(places) << (225 + 41) { compare_power(x.units(), y.ratio(), number) < 0 }
 
-  binary32.degree_is_bounded(y)
   gap_is_accurate(x, y, logs, digits, whole, places)
   true_power.logarithms_give_order(x.units(), y.ratio(), number, grain(places))
 }
 
-proof fn gap_is_accurate(
-  x: Unpacked,
-  y: FloatDegree,
-  logs: Logs,
-  digits: Int,
-  whole: Int,
-  places: Int,
-) {
+proof fn gap_is_accurate(x: Unpacked, y: Degree, logs: Logs, digits: Int, whole: Int, places: Int) {
   require are_accurate(logs, x, places), digits >= 1, -164 <= whole <= 200
 
   spec number = digits << (164 + whole)
@@ -253,7 +270,6 @@ proof fn gap_is_accurate(
   claim (gap_of(y, logs, digits, whole, places) - truth).abs() <= slack(places) << (225 + 40)
 
   fine = grain(places)
-  binary32.degree_is_bounded(y)
   ln_of_units(digits, 61, whole, fine)
   product_is_bounded(whole, logs.two - ln(2, fine), 200, slack(places))
   true_power.times_is_close(
@@ -265,7 +281,7 @@ proof fn gap_is_accurate(
   )
 }
 
-proof fn whole_is_moderate(x: Unpacked, y: FloatDegree, logs: Logs, range: Interval, whole: Int) {
+proof fn whole_is_moderate(x: Unpacked, y: Degree, logs: Logs, range: Interval, whole: Int) {
   require is_moderate(x.units(), y.ratio()), are_accurate(logs, x, range.places)
   require is_log2_power(range, y, logs), is_floor(whole, range.least(), range.one())
   claim -163 <= whole <= 162
@@ -335,7 +351,7 @@ proof fn u_holds(
 
 proof fn ends_are_outside(
   x: Unpacked,
-  y: FloatDegree,
+  y: Degree,
   logs: Logs,
   u: Interval,
   power: Interval,
@@ -421,7 +437,7 @@ proof fn power_starts_by_two(fraction: Interval, ln_2: Interval, u: Interval, po
 // A boundary that's between an estimate's ends is in the interval that they were rounded from.
 proof fn unsettled_is_near(
   x: Unpacked,
-  y: FloatDegree,
+  y: Degree,
   logs: Logs,
   u: Interval,
   power: Interval,
@@ -474,7 +490,7 @@ proof fn ln_is_near_ends(range: Interval, n: Int, places: Int) {
 // A gap of about half the places leaves the other half in common.
 proof fn logs_give_nearness(
   x: Unpacked,
-  y: FloatDegree,
+  y: Degree,
   logs: Logs,
   digits: Int,
   whole: Int,
@@ -488,7 +504,6 @@ proof fn logs_give_nearness(
   claim is_within(x.units(), y.ratio(), digits << (164 + whole), parts)
 
   (number, limit) = (digits << (164 + whole), (parts - 1) * place)
-  binary32.degree_is_bounded(y)
   gap_is_accurate(x, y, logs, digits, whole, places)
   half_leaves_half(places)
   true_power.logarithms_give_nearness(x.units(), y.ratio(), number, limit, parts, grain(places))

@@ -119,7 +119,7 @@ proof fn same_by_root(x: Int, root: Int, k: Int, y: Ratio, number: Int, unit: In
 }
 
 // a / b and c / d are on the same side of right / left.
-proof fn equal_shares_agree(a: Int, b: Int, c: Int, d: Int, left: Int, right: Int) {
+pub proof fn equal_shares_agree(a: Int, b: Int, c: Int, d: Int, left: Int, right: Int) {
   require b >= 1, d >= 1, a * d == c * b
   claim order(a * left, right * b) == order(c * left, right * d)
 

@@ -2,10 +2,19 @@
 
 import random { Rng }
 import /core/binary32 { FloatDegree, Unpacked }
+import /core/degrees { Degree, Fraction }
 
 pub fn base(x: F32) -> Unpacked { binary32.unpack(x.bits()) }
 
-pub fn degree(y: F32) -> FloatDegree { FloatDegree { size: base(y.abs()), is_negative: y < 0.0 } }
+pub fn float_degree(y: F32) -> FloatDegree {
+  FloatDegree { size: base(y.abs()), is_negative: y < 0.0 }
+}
+
+pub fn degree(y: F32) -> Degree { :float(float_degree(y)) }
+
+pub fn fraction(numerator: i32, denominator: i32) -> Degree {
+  :fraction(Fraction(numerator, denominator))
+}
 
 // A positive x that isn't 1. It's any float, or one near 1, or one between two rows of the tables.
 pub fn random_base(edit rng: Rng) -> F32 {
