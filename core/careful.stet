@@ -55,7 +55,7 @@ inline fn truncated_power(x: u32, y: u32) -> Truncated {
 
   base = binary32.unpack(x & ~sign_bit)
   degree = FloatDegree { size, is_negative: y >= sign_bit }
-  quick.truncated_power(base, degree) else near_boundary(base, degree)
+  quick.truncated_power(base, :float(degree)) else near_boundary(base, degree)
 }
 
 fn near_boundary(x: Unpacked, y: FloatDegree) -> Truncated {

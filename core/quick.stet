@@ -5,8 +5,9 @@ part quick_steps
 
 import ../proofs/base_two { exp2_polynomial, is_over_one, log2_of, series_log2, true_log2 }
 import ../proofs/logarithm { ln_of_ratio, ln_slope }
-import ../proofs/true_power { compare_power, is_moderate, product_is_bounded }
+import ../proofs/true_power { Ratio, compare_power, is_moderate, product_is_bounded }
 import ./binary32 { FloatDegree, Unpacked, fraction_bits }
+import ./degrees { Degree, Fraction }
 import ./estimate { Estimate }
 import ./rounding { Truncated }
 import ./tables { step_bits, steps }
@@ -29,7 +30,7 @@ const log_places = 53
 const max_logarithm = 160 << log_places
 
 // Returns x^y, or none if it's on a boundary or too near one to tell. x can't be 1.
-pub inline fn truncated_power(x: Unpacked, y: FloatDegree) -> Truncated? {
+pub inline fn truncated_power(x: Unpacked, y: Degree) -> Truncated? {
   proved require x.significand != 1 << fraction_bits or x.exponent != 0
   claim never allocates
   claim never panics
@@ -55,9 +56,31 @@ pub inline fn truncated_power(x: Unpacked, y: FloatDegree) -> Truncated? {
 
 // Returns y log2 x in Q53. It's off by at most 2^-56 of itself, plus one unit, except that for a
 // value past ±256 it may return any other that's past the same end.
-inline fn log2_power(x: Unpacked, y: FloatDegree) -> Int {
+inline fn log2_power(x: Unpacked, y: Degree) -> Int {
   claim never panics
-  claim if is_over_one(x) or x.exponent < 0 { is_close_log2_power(result, x, y) }
+  claim if is_over_one(x) or x.exponent < 0 { is_close_log2_power(result, x, y.ratio()) }
+
+  match y {
+    :float(float) => log2_float_power(x, float)
+    :fraction(fraction) => log2_fraction_power(x, fraction)
+  }
+}
+
+inline fn log2_fraction_power(x: Unpacked, y: Fraction) -> Int {
+  claim never panics
+  claim if is_over_one(x) or x.exponent < 0 { is_close_log2_power(result, x, y.ratio()) }
+
+  // Q88 leaves room for the numerator, and still has 64 bits of the smallest logarithm.
+  wide = log2(x)
+  proof product_is_bounded(wide >> 6, y.numerator, 150 << 88, 1 << 31)
+  t = ((wide >> 6) * y.numerator / y.denominator) >> (88 - log_places)
+  proof if is_over_one(x) or x.exponent < 0 { quotient_is_close(x, y.ratio(), wide, t) }
+  Int(t.clamp(-(256 << log_places), 256 << log_places))
+}
+
+inline fn log2_float_power(x: Unpacked, y: FloatDegree) -> Int {
+  claim never panics
+  claim if is_over_one(x) or x.exponent < 0 { is_close_log2_power(result, x, y.ratio()) }
 
   // Each factor is scaled to fill a word, so the size of the product is from 2^60 to 2^62.
   wide = log2(x)

@@ -1,10 +1,10 @@
 import random
 import /tests/hard_cases
-import /tests/operands { base, float_degree, random_pair }
+import /tests/operands { base, degree, fraction, random_fraction, random_pair }
 import ./refine
 import ./series
 
-fn quickly(x: F32, y: F32) -> Truncated? { truncated_power(base(x), float_degree(y)) }
+fn quickly(x: F32, y: F32) -> Truncated? { truncated_power(base(x), degree(y)) }
 
 fn expect_accurate_log2(x: Unpacked) {
   precise = series.ln_ratio(x.significand, 1 << 23, 128).div(series.ln_2(128)).add_int(x.exponent)
@@ -26,18 +26,37 @@ test "log2 keeps its error bound next to 1, and at the ends of the floats" {
   )
 }
 
+fn expect_inside_range(x: Unpacked, y: Degree) {
+  rough = exp2(log2_power(x, y))
+  fine = refine.estimate_power(x, y, 2)
+
+  // Next to a power of two, the exponents can differ by one.
+  scale = i128(1) << (fine.exponent - rough.exponent + 1)
+  expect i128(rough.low) * 2 <= scale * fine.low and scale * fine.high <= i128(rough.high) * 2
+}
+
 test "the true power is inside the quick estimate's range" {
   var rng = random.new(1)
   for _ in 0..3000 {
-    pair = random_pair(edit rng)
-    (x, y) = (base(pair.0), float_degree(pair.1))
-    rough = exp2(log2_power(x, y))
-    fine = refine.estimate_power(x, :float(y), 2)
-
-    // Next to a power of two, the exponents can differ by one.
-    scale = i128(1) << (fine.exponent - rough.exponent + 1)
-    expect i128(rough.low) * 2 <= scale * fine.low and scale * fine.high <= i128(rough.high) * 2
+    (x, y) = random_pair(edit rng)
+    expect_inside_range(base(x), degree(y))
   }
+}
+
+test "so is the true power of a fraction" {
+  var rng = random.new(12)
+  for _ in 0..3000 {
+    (x, numerator, denominator) = random_fraction(edit rng)
+    expect_inside_range(base(x), fraction(numerator, denominator))
+  }
+}
+
+test "the largest and smallest fractions need no refining" {
+  (most, least) = (i32.max_value(), i32.min_value())
+  expect truncated_power(base(F32.from_bits(1)), fraction(least, 1)) == huge
+  expect truncated_power(base(F32.from_bits(1)), fraction(least, -1)) == tiny
+  expect truncated_power(base(1.0000001), fraction(1, most)) == just_over_one
+  expect truncated_power(base(1.0000001), fraction(1, least)) == just_under_one
 }
 
 test "an exact or halfway power is never settled by the estimate" {

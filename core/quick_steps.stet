@@ -183,8 +183,8 @@ proof fn log2_is_close(x: Unpacked, row: Int, z: Int) {
 }
 
 // t is y log2 x in Q53, as the comment on `log2_power` says. The truth here is in Q625.
-spec fn is_close_log2_power(t: Int, x: Unpacked, y: FloatDegree) -> Bool {
-  truth = y.ratio().times(true_log2(x))
+spec fn is_close_log2_power(t: Int, x: Unpacked, y: Ratio) -> Bool {
+  truth = y.times(true_log2(x))
   (t < 0) == (truth < 0)
     and ((((t << 572) - truth).abs() - (1 << 572)) << 62 <= 56 * truth.abs()
       or (t.abs() == 256 << 53 and truth.abs() >= 255 << 625))
@@ -232,7 +232,7 @@ proof fn product_is_close(x: Unpacked, y: FloatDegree, wide: i128, word: Int, dr
   claim is_close_log2_power(
     if shift < 0 { product.sign() * (256 << 53) } else { product >> min(shift, 63) },
     x,
-    y,
+    y.ratio(),
   )
 
   base_two.log2_is_not_small(x)
@@ -241,17 +241,21 @@ proof fn product_is_close(x: Unpacked, y: FloatDegree, wide: i128, word: Int, dr
   scale = 1 << (202 + y.size.exponent)
   shift_of_sum(dropped + 331, 202 + y.size.exponent)
   prove y.units() == n * scale
-  scaling_keeps_closeness(product << (dropped + 331), n * truth, scale)
+  scaling_keeps_closeness(product << (dropped + 331), n * truth, scale, 55)
   prove product.abs() <= 1 << 62 by { product_is_bounded(word, n, 1 << 63, 1 << 24) }
   shift_is_close(product, shift, y.units() * truth)
 }
 
-// The two numbers agree to within 55 * 2^-62.
-spec fn is_close(found: Int, truth: Int) -> Bool { (found - truth).abs() << 62 <= 55 * truth.abs() }
+// The two numbers agree to within limit * 2^-62.
+spec fn is_close(found: Int, truth: Int, limit: Int) -> Bool {
+  (found - truth).abs() << 62 <= limit * truth.abs()
+}
 
-proof fn scaling_keeps_closeness(found: Int, truth: Int, scale: Int) {
-  require is_close(found, truth), scale >= 0
-  claim is_close(found * scale, truth * scale)
+proof fn scaling_keeps_closeness(found: Int, truth: Int, scale: Int, limit: Int) {
+  require is_close(found, truth, limit)
+  claim is_close(found * scale, truth * scale, limit)
+
+  mul_monotonic((found - truth).abs() << 62, limit * truth.abs(), scale.abs())
 }
 
 proof fn factors_are_close(word: Int, dropped: Int, wide: Int, truth: Int, n: Int) {
@@ -260,7 +264,7 @@ proof fn factors_are_close(word: Int, dropped: Int, wide: Int, truth: Int, n: In
 
   spec product = (word * n * (1 << 39)) >> 64
 
-  claim product.abs() >= 1 << 60 and is_close(product << (dropped + 331), n * truth)
+  claim product.abs() >= 1 << 60 and is_close(product << (dropped + 331), n * truth, 55)
 
   unit = 1 << dropped
   shift_of_sum(dropped, 331)
@@ -282,7 +286,7 @@ proof fn factors_are_close(word: Int, dropped: Int, wide: Int, truth: Int, n: In
 proof fn shift_is_close(product: Int, shift: Int, truth: Int) {
   require 1 << 60 <= product.abs() <= 1 << 62,
     shift <= 572,
-    is_close(product << (572 - shift), truth)
+    is_close(product << (572 - shift), truth, 55)
 
   spec t = if shift < 0 { product.sign() * (256 << 53) } else { product >> min(shift, 63) }
 
@@ -308,17 +312,49 @@ proof fn shift_is_close(product: Int, shift: Int, truth: Int) {
   }
 }
 
+proof fn quotient_is_close(x: Unpacked, y: Ratio, wide: Int, t: Int) {
+  require is_over_one(x) or x.exponent < 0, is_close_log2(wide, x)
+  require y.top != 0, y.bottom <= 1 << 31, t == ((wide >> 6) * y.top / y.bottom) >> 35
+  claim is_close_log2_power(min(max(t, -(256 << 53)), 256 << 53), x, y)
+
+  base_two.log2_is_not_small(x)
+  (word, log) = (wide >> 6, true_log2(x))
+  prove is_close(word << 312, log, 49)
+  scaling_keeps_closeness(word << 312, log, y.top, 49)
+  product_grows(1, 1 << 376, y.top.abs(), log.abs())
+  division_keeps_closeness(word * y.top, log * y.top, y.bottom, y.times(log))
+}
+
+proof fn division_keeps_closeness(found: Int, exact: Int, divisor: Int, truth: Int) {
+  require is_close(found << 312, exact, 49), exact.abs() >= 1 << 376, 1 <= divisor <= 1 << 31
+  require truth * divisor <= exact << 225 < (truth + 1) * divisor
+
+  spec (quotient, t) = (found / divisor, (found / divisor) >> 35)
+
+  claim (t < 0) == (truth < 0)
+    and (((t << 572) - truth).abs() - (1 << 572)) << 62 <= 56 * truth.abs()
+
+  prove truth.abs() >= 1 << 569 by { product_is_bounded(truth, divisor, truth.abs(), 1 << 31) }
+  scaling_keeps_order(truth, 0, divisor)
+  scaling_keeps_order(quotient, 0, divisor)
+  prove (t < 0) == (truth < 0)
+  mul_monotonic(t << 35, quotient, divisor)
+  mul_monotonic(quotient + 1, (t + 1) << 35, divisor)
+  prove ((t << 35) * divisor - found).abs() <= divisor << 35
+  (error, allowed) = (((t << 572) - truth) << 62, 50 * truth.abs() + (1 << 634))
+  mul_monotonic(1 << 569, truth.abs(), divisor)
+  prove (error * divisor).abs() <= allowed * divisor
+  scaling_keeps_order(error, allowed, divisor)
+  scaling_keeps_order(-error, allowed, divisor)
+}
+
 // Compares x^y with (digits / 2^places) * 2^exponent, when the logarithm of that number is further
 // from t than t can be from the truth.
-proof fn t_gives_order(
-  x: Unpacked,
-  y: FloatDegree,
-  t: Int,
-  digits: Int,
-  places: Int,
-  exponent: Int,
-) {
-  require is_close_log2_power(t, x, y), digits >= 1, 0 <= places <= 225 + exponent, exponent <= 225
+proof fn t_gives_order(x: Unpacked, y: Degree, t: Int, digits: Int, places: Int, exponent: Int) {
+  require is_close_log2_power(t, x, y.ratio()),
+    digits >= 1,
+    0 <= places <= 225 + exponent,
+    exponent <= 225
 
   spec found = compare_power(x.units(), y.ratio(), digits << (225 - places + exponent))
   spec logarithm = log2_of(digits, 1 << places) + (exponent << 400)
@@ -328,15 +364,14 @@ proof fn t_gives_order(
   claim if logarithm <= (t << 347) - margin(t) { found > 0 }
   claim if logarithm >= (t << 347) + margin(t) { found < 0 }
 
-  binary32.degree_is_bounded(y)
   base_two.log2_gives_order(x, y.ratio(), digits, places, exponent)
 }
 
 // More than t's error, in Q400.
 spec fn margin(t: Int) -> Int { (1 << 347) + (1 << 330) + ((60 * t.abs()) << 285) }
 
-proof fn size_is_known(x: Unpacked, y: FloatDegree, t: Int) {
-  require is_close_log2_power(t, x, y)
+proof fn size_is_known(x: Unpacked, y: Degree, t: Int) {
+  require is_close_log2_power(t, x, y.ratio())
   claim if t > max_logarithm { huge.stands_for_power(x.units(), y.ratio()) }
   claim if t < -max_logarithm { tiny.stands_for_power(x.units(), y.ratio()) }
   claim if t.abs() <= max_logarithm { is_moderate(x.units(), y.ratio()) }
@@ -347,8 +382,8 @@ proof fn size_is_known(x: Unpacked, y: FloatDegree, t: Int) {
   t_gives_order(x, y, t, 1, 0, -161)
 }
 
-proof fn power_is_next_to_one(x: Unpacked, y: FloatDegree, t: Int) {
-  require is_over_one(x) or x.exponent < 0, is_close_log2_power(t, x, y), t.abs() < 1 << 27
+proof fn power_is_next_to_one(x: Unpacked, y: Degree, t: Int) {
+  require is_over_one(x) or x.exponent < 0, is_close_log2_power(t, x, y.ratio()), t.abs() < 1 << 27
   claim if t < 0 { just_under_one.is_of_power(x.units(), y.ratio()) }
   claim if t >= 0 { just_over_one.is_of_power(x.units(), y.ratio()) }
 
@@ -370,8 +405,8 @@ spec fn is_around(range: Estimate, t: Int) -> Bool {
     and above >= (t << 347) + margin(t)
 }
 
-proof fn range_has_power(x: Unpacked, y: FloatDegree, t: Int, range: Estimate) {
-  require is_close_log2_power(t, x, y), is_around(range, t)
+proof fn range_has_power(x: Unpacked, y: Degree, t: Int, range: Estimate) {
+  require is_close_log2_power(t, x, y.ratio()), is_around(range, t)
   claim range.encloses_power(x.units(), y.ratio())
   claim if range.settle() is some(power) { power.is_of_power(x.units(), y.ratio()) }
 

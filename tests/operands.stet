@@ -35,3 +35,20 @@ pub fn random_pair(edit rng: Rng) -> (F32, F32) {
   y = F32(size / F64(x).log2())
   (x, if rng.chance(0.5) { y } else { -y })
 }
+
+// An x, a numerator and a denominator of any sizes, whose power is among the floats or a little
+// past either end. Neither part is zero.
+pub fn random_fraction(edit rng: Rng) -> (F32, i32, i32) {
+  loop {
+    (x, numerator, denominator) =
+      (random_base(edit rng), random_part(edit rng), random_part(edit rng))
+    if (F64(x).log2() * F64(numerator) / F64(denominator)).abs() <= 155.0 {
+      return (x, numerator, denominator)
+    }
+  }
+}
+
+fn random_part(edit rng: Rng) -> i32 {
+  size = rng.between(1, (2 << rng.below(31)) - 1)
+  i32(if rng.chance(0.5) { size } else { -size })
+}
