@@ -4,6 +4,7 @@
 import ../proofs/base_two { is_over_one, true_log2 }
 import ../proofs/true_power { is_moderate, ratio_of, signed_value, size_of }
 import ./binary32 { FloatDegree, Unpacked, degree_bits, infinity, one, sign_bit }
+import ./degrees { Degree }
 import ./exact
 import ./quick
 import ./refine
@@ -54,15 +55,15 @@ inline fn truncated_power(x: u32, y: u32) -> Truncated {
   }
 
   base = binary32.unpack(x & ~sign_bit)
-  degree = FloatDegree { size, is_negative: y >= sign_bit }
-  quick.truncated_power(base, :float(degree)) else near_boundary(base, degree)
+  degree = Degree.float(FloatDegree { size, is_negative: y >= sign_bit })
+  quick.truncated_power(base, degree) else near_boundary(base, degree)
 }
 
-fn near_boundary(x: Unpacked, y: FloatDegree) -> Truncated {
+fn near_boundary(x: Unpacked, y: Degree) -> Truncated {
   proved require is_moderate(x.units(), y.ratio())
   claim result.is_of_power(x.units(), y.ratio())
 
-  exact.boundary_power(x, y) else refine.truncated_power(x, :float(y))
+  exact.boundary_power(x, y) else refine.truncated_power(x, y)
 }
 
 proof fn huge_y_is_out_of_range(x: Unpacked, size: Unpacked, is_negative: Bool) {

@@ -21,6 +21,15 @@ pub spec fn Degree.ratio(self) -> Ratio {
   }
 }
 
+pub inline fn Degree.is_negative(self) -> Bool {
+  claim result == (@ratio().top < 0)
+
+  match self {
+    :float(float) => float.is_negative
+    :fraction(fraction) => fraction.numerator < 0
+  }
+}
+
 // A fraction of two i32s that isn't zero. Moving its sign up can make either part 2^31.
 pub type Fraction {
   pub readonly numerator: Int where -(1 << 31) <= it <= 1 << 31,

@@ -3,47 +3,44 @@
 part of exact
 
 // An `every` over plain Ints would stop at 64 bits.
-spec data Number { units: Int }
+spec data Number { units: Int } where units >= 0
 
-spec fn signed(y: FloatDegree, size: Int) -> Int {
-  if y.is_negative { -size } else { size }
+spec fn signed(y: Degree, size: Int) -> Int {
+  if y.is_negative() { -size } else { size }
 }
 
-// x^y is (odd * 2^twos)^(±n * 2^y_twos).
-spec fn is_same_power(
-  x: Unpacked,
-  y: FloatDegree,
-  odd: Int,
-  twos: Int,
-  n: Int,
-  y_twos: Int,
-) -> Bool {
-  0 < odd < 1 << 24
-    and odd % 2 == 1
-    and -200 <= twos <= 200
-    and y_twos >= -225
-    and every number: Number {
-      compare_power(x.units(), y.ratio(), number.units) == compare_power(
-        odd << (225 + twos),
-        ratio_of(signed(y, n << (225 + y_twos))),
-        number.units,
-      )
-    }
+spec fn signed_ratio(y: Degree, size: Ratio) -> Ratio { Ratio { ..size, top: signed(y, size.top) } }
+
+// n * 2^twos
+spec fn shifted(n: Int, twos: Int) -> Ratio { ratio_of(n << max(225 + twos, 0)) }
+
+// x^y is (odd * 2^twos)^±size.
+spec fn is_same_power(x: Unpacked, y: Degree, odd: Int, twos: Int, size: Ratio) -> Bool {
+  0 < odd < 1 << 24 and odd % 2 == 1 and -200 <= twos <= 200 and every number: Number {
+    compare_power(x.units(), y.ratio(), number.units)
+      == compare_power(odd << (225 + twos), signed_ratio(y, size), number.units)
+  }
+}
+
+// The power is x^y, and if there's none, x^y isn't a boundary.
+spec fn is_whole_form(found: WholePower?, x: Unpacked, y: Degree) -> Bool {
+  power = found else return is_no_boundary(x.units(), y.ratio())
+  is_same_power(x, y, power.odd, power.twos, shifted(power.count, 0))
 }
 
 proof fn root_is_needed(
   x: Unpacked,
-  y: FloatDegree,
+  y: Degree,
   odd: Int,
   twos: Int,
   n: Int,
   y_twos: Int,
   root: Int,
 ) {
-  require is_same_power(x, y, odd, twos, n, y_twos), n > 0, n % 2 == 1, y_twos < 0
+  require is_same_power(x, y, odd, twos, shifted(n, y_twos)), n > 0, n % 2 == 1, -225 <= y_twos < 0
   require root >= 0, root * root <= odd < (root + 1) * (root + 1)
   claim if root * root == odd and twos % 2 == 0 {
-    is_same_power(x, y, root, twos / 2, n, y_twos + 1)
+    is_same_power(x, y, root, twos / 2, shifted(n, y_twos + 1))
   } else {
     is_no_boundary(x.units(), y.ratio())
   }
@@ -55,6 +52,8 @@ proof fn root_is_needed(
     product_grows(1, 1, odd, 1 << (225 + twos))
     shift_of_sum(225 + twos / 2, 225 + twos / 2)
     shift_of_sum(225 + twos, 225)
+    prove side * side == square << 225
+    prove side.power(2) == side * side and true_power.one().power(2) == 1 << 450
     prove every number: Number {
       compare_power(square, ratio_of(degree), number.units)
         == compare_power(side, ratio_of(2 * degree), number.units)
@@ -72,7 +71,7 @@ proof fn root_is_needed(
 
 proof fn boundary_has_root(
   x: Unpacked,
-  y: FloatDegree,
+  y: Degree,
   odd: Int,
   twos: Int,
   n: Int,
@@ -80,16 +79,16 @@ proof fn boundary_has_root(
   root: Int,
   number: Truncated,
 ) {
-  require is_same_power(x, y, odd, twos, n, y_twos), n > 0, n % 2 == 1, y_twos < 0
+  require is_same_power(x, y, odd, twos, shifted(n, y_twos)), n > 0, n % 2 == 1, -225 <= y_twos < 0
   require root >= 0, root * root <= odd < (root + 1) * (root + 1)
   require number.is_boundary, number.is_of_power(x.units(), y.ratio())
   claim root * root == odd and twos % 2 == 0
 
   half = 1 << (-y_twos - 1)
   shift_of_sum(225 + y_twos, -y_twos)
-  factors_match(x, y, odd, twos, n, y_twos, n, 2 * half, number)
+  factors_match(x, y, odd, twos, shifted(n, y_twos), n, 2 * half, number)
   digits = odd_part(number.significand)
-  if y.is_negative {} else {
+  if y.is_negative() {} else {
     power_of_sum(digits, half, half)
     power_of_sum(odd, n / 2, n / 2)
     prove odd.power(n) == odd * odd.power(n / 2) * odd.power(n / 2)
@@ -97,36 +96,123 @@ proof fn boundary_has_root(
   }
 }
 
+proof fn root_fits(n: Int, n_width: Int, q: Int, width: Int) {
+  require n >= 1, 1 <= n_width <= 24, n < 1 << n_width, q >= 1, width == (n_width - 1) / q + 1
+  claim 1 <= width <= 24 and Int(1).power(q) <= n < (1 << width).power(q)
+
+  power_of_one(q)
+  prove width * q >= n_width
+  shift_is_power(width)
+  shift_is_power(n_width)
+  power_of_power(2, width, q)
+  power_grows_with_exponent(2, n_width, width * q)
+}
+
+proof fn one_root_is_needed(x: Unpacked, y: Fraction, odd: Int, twos: Int, root: Int) {
+  spec (n, q) = (y.numerator.abs(), y.denominator)
+
+  require 0 < odd < 1 << 24, odd % 2 == 1, -200 <= twos <= 200, odd << (225 + twos) == x.units()
+  require 1 <= root < 1 << 24, root.power(q) <= odd < (root + 1).power(q)
+
+  claim if root.power(q) == odd and twos % q == 0 {
+    is_same_power(x, :fraction(y), root, twos / q, shifted(n, 0))
+  } else {
+    is_no_boundary(x.units(), y.ratio())
+  }
+
+  if root.power(q) == odd and twos % q == 0 {
+    prove root % 2 == 1 by { parity_of_product(root, root.power(q - 1)) }
+    prove twos / q * q == twos and -200 <= twos / q <= 200
+    side = root << (225 + twos / q)
+    whole = signed_ratio(:fraction(y), shifted(n, 0))
+    is_exact_root(root, twos / q, q)
+    prove every number: Number {
+      compare_power(x.units(), y.ratio(), number.units) == compare_power(side, whole, number.units)
+    } by {
+      true_power.power_of_root(x.units(), side, q, y.ratio(), number.units)
+      true_power.equal_ratios_agree(
+        side,
+        Ratio { top: q * y.numerator, bottom: q },
+        whole,
+        number.units,
+      )
+    }
+  } else {
+    prove every number: Truncated {
+      not (number.is_boundary and number.is_of_power(x.units(), y.ratio()))
+    } by {
+      boundary_has_one_root(x, y, odd, twos, root, number)
+    }
+  }
+}
+
+proof fn is_exact_root(root: Int, twos: Int, q: Int) {
+  require root >= 1, q >= 1, twos >= -225, twos * q >= -225
+  claim root << (225 + twos) >= 1
+  claim (root << (225 + twos)).power(q) << 225
+    == (root.power(q) << (225 + twos * q)) * true_power.one().power(q)
+
+  true_power.power_of_shift(root, 225 + twos, q)
+  true_power.power_of_shift(1, 225, q)
+  power_of_one(q)
+  shift_of_sum((225 + twos) * q, 225)
+  shift_of_sum(225 + twos * q, 225 * q)
+}
+
+proof fn boundary_has_one_root(
+  x: Unpacked,
+  y: Fraction,
+  odd: Int,
+  twos: Int,
+  root: Int,
+  number: Truncated,
+) {
+  spec (n, q) = (y.numerator.abs(), y.denominator)
+
+  require 0 < odd < 1 << 24, odd % 2 == 1, -200 <= twos <= 200, odd << (225 + twos) == x.units()
+  require root >= 1, root.power(q) <= odd < (root + 1).power(q)
+  require number.is_boundary, number.is_of_power(x.units(), y.ratio())
+
+  claim root.power(q) == odd and twos % q == 0
+
+  factors_match(x, :fraction(y), odd, twos, Ratio { top: n, bottom: q }, n, q, number)
+  scale = number.exponent - 24 + twos_in(number.significand)
+  prove scale.abs() * q == twos.abs() * n
+  divisors.divides_other_factor(q, scale.abs(), n, twos.abs())
+  power_of_one(q)
+  whole = if y.numerator < 0 { 1 } else { common_root(odd, n, odd_part(number.significand), q) }
+  if whole < root { true_power.powers_keep_order(whole, root, q) }
+  if whole > root { power_grows_with_base(root + 1, whole, q) }
+}
+
 // If (odd * 2^twos)^(±n / q) is a boundary, both the odd parts and the twos have to match.
 proof fn factors_match(
   x: Unpacked,
-  y: FloatDegree,
+  y: Degree,
   odd: Int,
   twos: Int,
-  y_odd: Int,
-  y_twos: Int,
+  size: Ratio,
   n: Int,
   q: Int,
   number: Truncated,
 ) {
-  require is_same_power(x, y, odd, twos, y_odd, y_twos), y_odd >= 1, n >= 1, q >= 1
-  require (y_odd << (225 + y_twos)) * q == n << 225
+  require is_same_power(x, y, odd, twos, size), size.top >= 1, n >= 1, q >= 1
+  require size.top * q == n * size.bottom
   require number.is_boundary, number.is_of_power(x.units(), y.ratio())
 
   spec digits = odd_part(number.significand)
   spec scale = number.exponent - 24 + twos_in(number.significand)
 
   claim signed(y, twos * n) == scale * q
-  claim if y.is_negative { odd == 1 } else { odd.power(n) == digits.power(q) }
+  claim if y.is_negative() { odd == 1 } else { odd.power(n) == digits.power(q) }
 
-  degree = signed(y, y_odd << (225 + y_twos))
   shift_of_sum(twos_in(number.significand), 201 + number.exponent)
   same = Number { units: digits << (225 + scale) }
   prove same.units == number.significand << (201 + number.exponent)
-  compare_by_digits(odd, twos, ratio_of(degree), n, q, digits, scale)
+  compare_by_digits(odd, twos, signed_ratio(y, size), n, q, digits, scale)
   power_is_odd(odd, n)
   (x_twos, number_twos) = ((225 + twos) * n, (225 + scale) * q)
-  if y.is_negative {
+  if y.is_negative() {
     factors_are_unique(1, 225 * (n + q), digits.power(q) * odd.power(n), number_twos + x_twos)
   } else {
     factors_are_unique(odd.power(n), x_twos + 225 * q, digits.power(q), number_twos + 225 * n)
@@ -134,54 +220,47 @@ proof fn factors_match(
 }
 
 // x^y is digits * 2^scale.
-spec fn is_exactly(x: Unpacked, y: FloatDegree, digits: Int, scale: Int) -> Bool {
+spec fn is_exactly(x: Unpacked, y: Degree, digits: Int, scale: Int) -> Bool {
   scale >= -225 and compare_power(x.units(), y.ratio(), digits << (225 + scale)) == 0
 }
 
-proof fn whole_power(x: Unpacked, y: FloatDegree, odd: Int, twos: Int, y_odd: Int, y_twos: Int) {
-  require is_moderate(x.units(), y.ratio()), is_same_power(x, y, odd, twos, y_odd, y_twos)
-  require y_odd >= 1, y_twos >= 0
+proof fn whole_power(x: Unpacked, y: Degree, odd: Int, twos: Int, count: Int) {
+  require is_moderate(x.units(), y.ratio()), is_same_power(x, y, odd, twos, shifted(count, 0))
+  require count >= 1
 
-  spec count = y_odd << y_twos
-
-  claim if (y.is_negative and odd > 1) or odd.power(count) >= 1 << 25 {
+  claim if (y.is_negative() and odd > 1) or odd.power(count) >= 1 << 25 {
     is_no_boundary(x.units(), y.ratio())
   } else {
     is_exactly(x, y, odd.power(count), signed(y, twos * count))
   }
 
-  shift_of_sum(225, y_twos)
-  if (y.is_negative and odd > 1) or odd.power(count) >= 1 << 25 {
+  if (y.is_negative() and odd > 1) or odd.power(count) >= 1 << 25 {
     prove every number: Truncated {
       not (number.is_boundary and number.is_of_power(x.units(), y.ratio()))
     } by {
-      boundary_is_short(x, y, odd, twos, y_odd, y_twos, number)
+      boundary_is_short(x, y, odd, twos, count, number)
     }
   } else {
-    (degree, digits, scale) = (signed(y, count << 225), odd.power(count), signed(y, twos * count))
-    prove degree == signed(y, y_odd << (225 + y_twos))
-    short_power(odd, twos, degree, count)
+    short_power(odd, twos, signed(y, count << 225), count)
   }
 }
 
 proof fn boundary_is_short(
   x: Unpacked,
-  y: FloatDegree,
+  y: Degree,
   odd: Int,
   twos: Int,
-  y_odd: Int,
-  y_twos: Int,
+  count: Int,
   number: Truncated,
 ) {
-  require is_same_power(x, y, odd, twos, y_odd, y_twos), y_odd >= 1, y_twos >= 0
+  require is_same_power(x, y, odd, twos, shifted(count, 0)), count >= 1
   claim if number.is_boundary and number.is_of_power(x.units(), y.ratio()) {
-    (odd == 1 or not y.is_negative) and odd.power(y_odd << y_twos) < 1 << 25
+    (odd == 1 or not y.is_negative()) and odd.power(count) < 1 << 25
   }
 
   if number.is_boundary and number.is_of_power(x.units(), y.ratio()) {
-    shift_of_sum(225, y_twos)
-    factors_match(x, y, odd, twos, y_odd, y_twos, y_odd << y_twos, 1, number)
-    power_of_one(y_odd << y_twos)
+    factors_match(x, y, odd, twos, shifted(count, 0), count, 1, number)
+    power_of_one(count)
   }
 }
 
@@ -210,7 +289,7 @@ proof fn more_twos_win(digits: Int, twos: Int, more: Int) {
   if more >= twos + 25 { shift_of_sum(25, more - twos - 25) }
 }
 
-proof fn digits_are_power(x: Unpacked, y: FloatDegree, digits: Int, width: Int, scale: Int) {
+proof fn digits_are_power(x: Unpacked, y: Degree, digits: Int, width: Int, scale: Int) {
   require is_moderate(x.units(), y.ratio()), is_exactly(x, y, digits, scale)
   require 1 <= width <= 25, 1 << (width - 1) <= digits < 1 << width
 

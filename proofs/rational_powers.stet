@@ -37,6 +37,17 @@ proof fn compare_by_fraction(x: Int, y: Ratio, n: Int, q: Int, number: Int, unit
   common_factor(over, under, n, number, unit, q, y.bottom)
 }
 
+// Only a fraction's value matters.
+pub proof fn equal_ratios_agree(x: Int, a: Ratio, b: Ratio, number: Int) {
+  require x >= 1, number >= 0, a.top * b.bottom == b.top * a.bottom
+  claim compare_power(x, a, number) == compare_power(x, b, number)
+
+  scaling_keeps_order(a.top, 0, b.bottom)
+  scaling_keeps_order(b.top, 0, a.bottom)
+  compare_by_fraction(x, a, b.top.abs(), b.bottom, number, one())
+  compare_by_fraction(x, b, b.top.abs(), b.bottom, number, one())
+}
+
 // The same for x = base * 2^twos and number = digits * 2^scale, with the twos gathered.
 pub proof fn compare_by_digits(
   base: Int,
@@ -78,7 +89,7 @@ pub proof fn compare_by_digits(
   prove number.power(q) * x.power(n) == (digits.power(q) * base.power(n)) << (number_twos + x_twos)
 }
 
-proof fn power_of_shift(base: Int, twos: Int, n: Int) {
+pub proof fn power_of_shift(base: Int, twos: Int, n: Int) {
   require twos >= 0, n >= 0
   claim twos * n >= 0 and (base << twos).power(n) == base.power(n) << (twos * n)
 

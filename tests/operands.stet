@@ -6,11 +6,9 @@ import /core/degrees { Degree, Fraction }
 
 pub fn base(x: F32) -> Unpacked { binary32.unpack(x.bits()) }
 
-pub fn float_degree(y: F32) -> FloatDegree {
-  FloatDegree { size: base(y.abs()), is_negative: y < 0.0 }
+pub fn degree(y: F32) -> Degree {
+  :float(FloatDegree { size: base(y.abs()), is_negative: y < 0.0 })
 }
-
-pub fn degree(y: F32) -> Degree { :float(float_degree(y)) }
 
 pub fn fraction(numerator: i32, denominator: i32) -> Degree {
   :fraction(Fraction(numerator, denominator))
