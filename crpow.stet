@@ -1,7 +1,8 @@
-// Raises one 32-bit float to the power of another, with correct rounding.
+// Raises a 32-bit float to the power of another, or of an exact fraction, with correct rounding.
 //
-//     crpow.pow(9.0, 0.5).value()        // 3, with no flags
-//     crpow.pow(2.0, 0.5, :upward).bits  // 0x3fb504f4, and `inexact` is set
+//     crpow.pow(9.0, 0.5).value()             // 3, with no flags
+//     crpow.pow(2.0, 0.5, :upward).bits       // 0x3fb504f4, and `inexact` is set
+//     crpow.pow_fraction(-8.0, 1, 3).value()  // -2, with no flags
 
 pub module
 
@@ -56,4 +57,32 @@ pub inline fn pow_bits(x: u32, y: u32, direction: Rounding = :nearest_even) -> R
 fn uncommon_power(x: u32, y: u32, direction: Rounding) -> Rounded {
   if negative.power(x, y, direction) is some(bits) { return Rounded { bits, inexact: true } }
   careful.power(x, y, direction)
+}
+
+// Returns the true value of x to the power of exactly numerator / denominator, rounded once. Only
+// the fraction's value matters. If its denominator is odd in lowest terms, a negative x has a real
+// power. A denominator of zero gives a NaN with `invalid`.
+pub inline fn pow_fraction(
+  x: F32,
+  numerator: i32,
+  denominator: i32,
+  direction: Rounding = :nearest_even,
+) -> Rounded {
+  claim never panics except [refine.out_of_words, "deep recursion"]
+  claim terminates
+
+  pow_fraction_bits(x.bits(), numerator, denominator, direction)
+}
+
+// The same as `pow_fraction`, for a float that's given by its bits, and so can be a signaling NaN.
+pub inline fn pow_fraction_bits(
+  x: u32,
+  numerator: i32,
+  denominator: i32,
+  direction: Rounding = :nearest_even,
+) -> Rounded {
+  claim never panics except [refine.out_of_words, "deep recursion"]
+  claim terminates
+
+  careful.fraction_power(x, numerator, denominator, direction)
 }

@@ -2,9 +2,10 @@
 // about 2^-52, then the test for exactness, and then more words.
 
 import ../proofs/base_two { is_over_one, true_log2 }
+import ../proofs/divisors { lowest_terms }
 import ../proofs/true_power { is_moderate, ratio_of, signed_value, size_of }
 import ./binary32 { FloatDegree, Unpacked, degree_bits, infinity, one, sign_bit }
-import ./degrees { Degree }
+import ./degrees { Degree, Fraction }
 import ./exact
 import ./quick
 import ./refine
@@ -54,9 +55,43 @@ inline fn truncated_power(x: u32, y: u32) -> Truncated {
     return if special.grows(x, y) { quick.huge } else { quick.tiny }
   }
 
-  base = binary32.unpack(x & ~sign_bit)
-  degree = Degree.float(FloatDegree { size, is_negative: y >= sign_bit })
-  quick.truncated_power(base, degree) else near_boundary(base, degree)
+  first_bits(
+    binary32.unpack(x & ~sign_bit),
+    :float(FloatDegree { size, is_negative: y >= sign_bit }),
+  )
+}
+
+// The same as `is_answer`, for a fraction.
+pub spec fn is_fraction_answer(
+  answer: Rounded,
+  x: u32,
+  numerator: i32,
+  denominator: i32,
+  direction: Rounding,
+) -> Bool {
+  if special.fraction_power(x, numerator, denominator) is some(ruled) { return answer == ruled }
+  any number: Truncated {
+    number.stands_for_power(size_of(x), lowest_terms(numerator, denominator))
+      and answer == number.round(special.fraction_sign(x, numerator, denominator) != 0, direction)
+  }
+}
+
+pub fn fraction_power(x: u32, numerator: i32, denominator: i32, direction: Rounding) -> Rounded {
+  claim never panics except [refine.out_of_words, "deep recursion"]
+  claim is_fraction_answer(result, x, numerator, denominator, direction)
+
+  if special.fraction_power(x, numerator, denominator) is some(ruled) { return ruled }
+
+  proof binary32.unpack_keeps_value(x & ~sign_bit)
+  size = first_bits(binary32.unpack(x & ~sign_bit), :fraction(Fraction(numerator, denominator)))
+  size.round(special.fraction_sign(x, numerator, denominator) != 0, direction)
+}
+
+inline fn first_bits(x: Unpacked, y: Degree) -> Truncated {
+  proved require is_over_one(x) or x.exponent < 0
+  claim result.stands_for_power(x.units(), y.ratio())
+
+  quick.truncated_power(x, y) else near_boundary(x, y)
 }
 
 fn near_boundary(x: Unpacked, y: Degree) -> Truncated {

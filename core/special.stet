@@ -1,4 +1,5 @@
-// IEEE 754's rules for signs, zeros, infinities and NaNs, none of which needs an estimate.
+// The rules for signs, zeros, infinities and NaNs, none of which needs an estimate. Those for a
+// float y are IEEE 754's, and those for a fraction agree with them.
 
 import ./binary32 { infinity, is_signaling, nan, one, sign_bit, smallest_normal }
 import ./rounding { Rounded }
@@ -53,4 +54,43 @@ pub inline fn parity(magnitude: u32) -> Parity {
 // positive and isn't 1.
 pub inline fn is_ordinary(x: u32, y: u32) -> Bool {
   smallest_normal <= x < infinity and smallest_normal <= (y & ~sign_bit) < infinity and x != one
+}
+
+// Returns x^(numerator / denominator), if a rule gives it. Otherwise x is finite, none of the three
+// is zero, x isn't ±1, and the power is a real number.
+pub fn fraction_power(x: u32, numerator: i32, denominator: i32) -> Rounded? {
+  claim never panics
+  claim if result is none {
+    0 < (x & ~sign_bit) < infinity
+      and (x & ~sign_bit) != one
+      and numerator != 0
+      and denominator != 0
+  }
+
+  size = x & ~sign_bit
+  if denominator == 0 or is_signaling(size) { return invalid }
+  if numerator == 0 { return Rounded { bits: one } }
+  if size > infinity { return Rounded { bits: nan } }
+
+  sign = fraction_sign(x, numerator, denominator)
+  if size == 0 or size == infinity {
+    is_positive = (numerator < 0) == (denominator < 0)
+    if (size == 0) == is_positive { return Rounded { bits: sign } }
+    return Rounded { bits: sign | infinity, divide_by_zero: size == 0 }
+  }
+
+  if x >= sign_bit and takes_even_root(numerator, denominator) { return invalid }
+  if size == one { return Rounded { bits: sign | one } }
+  none
+}
+
+// The sign bit of x^(numerator / denominator), which is x's if both parts are odd in lowest terms.
+// Only their twos decide that, so they needn't be in those terms.
+pub inline fn fraction_sign(x: u32, numerator: i32, denominator: i32) -> u32 {
+  x & (u32(numerator.trailing_zeros() == denominator.trailing_zeros()) << 31)
+}
+
+// Whether the denominator is even in lowest terms.
+pub inline fn takes_even_root(numerator: i32, denominator: i32) -> Bool {
+  denominator.trailing_zeros() > numerator.trailing_zeros()
 }
