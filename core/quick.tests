@@ -78,4 +78,7 @@ test "powers that are out of range or next to 1 need no refining" {
 
 test "a power that's very near a boundary is left to be refined" {
   for (x, y) in hard_cases.pairs { expect quickly(F32.from_bits(x), F32.from_bits(y)) is none }
+  for (x, numerator, denominator) in hard_cases.fractions {
+    expect truncated_power(binary32.unpack(x), fraction(numerator, denominator)) is none
+  }
 }

@@ -1,6 +1,8 @@
 // Examples of powers of a fraction, as a user of the package sees them.
 
 import crpow { Rounded, Rounding, pow_fraction, pow_fraction_bits }
+import random
+import ./operands { random_base }
 
 const most: i32 = 2_147_483_647
 const least: i32 = -2_147_483_648
@@ -134,4 +136,33 @@ test "a signaling NaN or a denominator of zero is invalid" {
   expect_power(bits_of(1.0), 1, 0, invalid)
   expect_power(bits_of(2.0), 0, 0, invalid)
   expect_power(0, -1, 0, invalid)
+}
+
+// An x of either sign, which is now and then a zero, a one, an infinity or a NaN.
+fn any_base(edit rng: random.Rng) -> u32 {
+  specials: List<u32> = [0, 0x3f80_0000, 0x7f80_0000, 0x7fa0_0000, 0x7fc0_0000]
+  size = if rng.chance(0.2) { specials[rng.below(5)] } else { random_base(edit rng).bits() }
+  size | u32(rng.below(2) << 31)
+}
+
+test "equal fractions give the same bits and flags" {
+  var rng = random.new(14)
+  for _ in 0..20_000 {
+    (x, p, q) = (any_base(edit rng), i32(rng.between(-15, 15)), i32(rng.between(-15, 15)))
+    factor = i32(rng.between(1, 1 << rng.below(28)) * (2 * rng.below(2) - 1))
+    direction = Rounding.all[rng.below(5)]
+    expect pow_fraction_bits(x, p * factor, q * factor, direction)
+      == pow_fraction_bits(x, p, q, direction)
+  }
+}
+
+test "a fraction that's a float gives what that float does" {
+  var rng = random.new(15)
+  for _ in 0..20_000 {
+    (x, limit) = (any_base(edit rng), 1 << rng.below(25))
+    (p, q) = (rng.between(-limit, limit), 1 << rng.below(rng.between(1, 31)))
+    direction = Rounding.all[rng.below(5)]
+    expect pow_fraction_bits(x, i32(p), i32(q), direction)
+      == crpow.pow_bits(x, (F32(p) / F32(q)).bits(), direction)
+  }
 }

@@ -40,3 +40,20 @@ pub const pairs: List<(u32, u32)> = [
   (0x0f26_17dd, 0xb074_a125),
   (0x6494_ca23, 0xb09f_3e35),
 ]
+
+// The same for fractions, as the bits of x, a numerator and a denominator. These are off by 2^-66
+// to 2^-101. They come from the best fractions for log b / log x, for many an x and a boundary b.
+pub const fractions: List<(u32, i32, i32)> = [
+  (0x48dc_f6ca, 735_992_276, 329_741_221),
+  (0x574a_b15d, -440_472_747, 522_421_877),
+  (0x32b8_6369, -1_506_088_715, 370_022_079),
+  (0x1a31_301c, 1_689_136_777, 1_304_062_943),
+  (0x43da_3825, -1_977_443_717, 455_355_300),
+  (0x6a42_0852, -1_544_439_496, 1_679_141_039),
+  (0x3f7f_ffff, 603_979_743, 402_653_156),
+  (0x3f7f_fffe, 201_326_575, 805_306_336),
+  (0x3f7f_fffe, 603_979_719, 805_306_304),
+  (0x3f80_0001, 33_554_435, 67_108_868),
+  (0x3f7f_fffe, 33_554_429, 67_108_860),
+  (0x3f7f_ffff, -33_554_431, 33_554_433),
+]

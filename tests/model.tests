@@ -10,14 +10,45 @@ type Real { digits: Nat, twos: Int }
 // The power is worked out twice, with every step rounded to one side.
 type Side = below | above
 
-const precision = 320
+// The longest number that has to be exact is 3^(14 * 15), which takes 333 bits.
+const precision = 400
 const infinity = 0x7f80_0000
 
 // x and y are finite and aren't zero, and y is whole if x is negative.
 pub fn pow(x: F32, y: F32, direction: Rounding) -> Rounded {
   is_negative = x < 0.0 and y.floor_mod(2.0) == 1.0
-  answer = round(bound(x.abs(), y, :below), is_negative, direction)
-  expect answer == round(bound(x.abs(), y, :above), is_negative, direction)
+  (low, high) = (bound(x.abs(), y, :below), bound(x.abs(), y, :above))
+  answer = round(number => number.compare(low), is_negative, direction)
+  expect answer == round(number => number.compare(high), is_negative, direction)
+  answer
+}
+
+// This takes any operands. It compares a number with x^(p / q) by comparing its qth power with x^p.
+pub fn pow_fraction(x: u32, numerator: Int, denominator: Int, direction: Rounding) -> Rounded {
+  (size, has_minus) = (Int(x) % 0x8000_0000, x >= 0x8000_0000)
+  invalid = Rounded { bits: 0x7fc0_0000, invalid: true }
+  if denominator == 0 or infinity < size < 0x7fc0_0000 { return invalid }
+  if numerator == 0 { return Rounded { bits: 0x3f80_0000 } }
+  if size > infinity { return Rounded { bits: 0x7fc0_0000 } }
+
+  common = numerator.gcd(denominator) * denominator.sign()
+  (p, q) = (numerator / common, denominator / common)
+  is_negative = has_minus and p % 2 != 0 and q % 2 != 0
+  zero = Rounded { bits: if is_negative { 0x8000_0000 } else { 0 } }
+  infinite = Rounded { bits: zero.bits + infinity }
+  if size == 0 {
+    return if p > 0 { zero } else { Rounded { ..infinite, divide_by_zero: true } }
+  }
+
+  if size == infinity {
+    return if p > 0 { infinite } else { zero }
+  }
+
+  if has_minus and q % 2 == 0 { return invalid }
+
+  (low, high) = (value_of(size).pow(p, :below), value_of(size).pow(p, :above))
+  answer = round(number => number.pow(q, :above).compare(low), is_negative, direction)
+  expect answer == round(number => number.pow(q, :below).compare(high), is_negative, direction)
   answer
 }
 
@@ -40,19 +71,20 @@ fn bound(x: F32, y: F32, side: Side) -> Real {
   power
 }
 
-fn round(power: Real, is_negative: Bool, direction: Rounding) -> Rounded {
+// `order` says whether a number is less than the power, equal to it or more, as -1, 0 or 1.
+fn round(order: fn(Real) -> Int, is_negative: Bool, direction: Rounding) -> Rounded {
   var inner = 0, outer = infinity
   while outer - inner > 1 {
     middle = (inner + outer) / 2
-    if value_of(middle).compare(power) <= 0 { inner = middle } else { outer = middle }
+    if order(value_of(middle)) <= 0 { inner = middle } else { outer = middle }
   }
 
   near = value_of(inner)
-  inexact = inner == 0 or near.compare(power) != 0
+  inexact = inner == 0 or order(near) != 0
   halfway = Real { digits: near.digits.shl(1).add(Nat.from_u64(1)), twos: near.twos - 1 }
   goes_out = inexact and match direction {
-    :nearest_even => power.compare(halfway) > 0 or (power.compare(halfway) == 0 and inner % 2 == 1)
-    :nearest_away => power.compare(halfway) >= 0
+    :nearest_even => order(halfway) < 0 or (order(halfway) == 0 and inner % 2 == 1)
+    :nearest_away => order(halfway) <= 0
     :toward_zero => false
     :upward => not is_negative
     :downward => is_negative
@@ -62,7 +94,7 @@ fn round(power: Real, is_negative: Bool, direction: Rounding) -> Rounded {
   Rounded {
     bits: u32(if is_negative { size + 0x8000_0000 } else { size }),
     inexact,
-    overflow: size == infinity or power.compare(value_of(infinity)) >= 0,
+    overflow: size == infinity or order(value_of(infinity)) <= 0,
     underflow: inexact and inner < 0x80_0000,
   }
 }
@@ -90,6 +122,17 @@ fn Real.mul(self, other: Real, side: Side) -> Real {
   product = @digits.mul(other.digits)
   spare = max(product.bit_length() - precision, 0)
   to_side(product.shr(spare), @twos + other.twos + spare, product.low_bits(spare).is_zero(), side)
+}
+
+fn Real.pow(self, count: Int, side: Side) -> Real {
+  if count < 0 {
+    return @pow(-count, if side is :below { :above } else { :below }).reciprocal(side)
+  }
+
+  if count == 1 { return self }
+  half = @pow(count / 2, side)
+  square = half.mul(half, side)
+  if count % 2 == 0 { square } else { square.mul(self, side) }
 }
 
 fn Real.sqrt(self, side: Side) -> Real {
