@@ -84,5 +84,9 @@ pub inline fn pow_fraction_bits(
   claim never panics except [refine.out_of_words, "deep recursion"]
   claim terminates
 
+  if negative.fraction_power(x, numerator, denominator, direction) is some(bits) {
+    return Rounded { bits, inexact: true }
+  }
+
   careful.fraction_power(x, numerator, denominator, direction)
 }

@@ -21,6 +21,24 @@ pub inline fn power(x: u32, y: u32, direction: Rounding) -> u32? {
   size | (u32(is_odd) << 31)
 }
 
+// The same for a fraction, and an x of either sign. A grid often has both, so the sign picks the
+// direction by an index and not a branch.
+pub inline fn fraction_power(
+  x: u32,
+  numerator: i32,
+  denominator: i32,
+  direction: Rounding,
+) -> u32? {
+  claim never allocates
+  claim never panics
+
+  // For an even root, x keeps its sign, and the estimate refuses a negative one.
+  base = if special.takes_even_root(numerator, denominator) { x } else { x & ~sign_bit }
+  sign = special.fraction_sign(x, numerator, denominator)
+  way = [direction, mirrored(direction)][Int(sign >> 31)]
+  (try rough.fraction_power(base, numerator, denominator, way)) | sign
+}
+
 // The direction that does to a number's size what this one does to its negative.
 table mirrored(direction: Rounding) -> Rounding {
   :nearest_even => :nearest_even

@@ -9,3 +9,11 @@ test "an odd or even power has the right sign, and is rounded the right way" {
 test "a fractional y is left to the special rules" {
   expect power(F32(-1.7).bits(), F32(each(0.5, 5.5, -7.25)).bits(), :nearest_even) is none
 }
+
+test "an odd root of either sign is settled, and an even root only of a positive x" {
+  (plus, minus) = (F32(2).bits(), F32(-2).bits())
+  expect fraction_power(plus, 2, 6, :upward) == 0x3fa1_4518
+  expect fraction_power(minus, 2, 6, :upward) == 0xbfa1_4517
+  expect fraction_power(plus, 2, 4, :upward) == 0x3fb5_04f4
+  expect fraction_power(minus, 2, 4, :upward) is none
+}

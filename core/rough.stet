@@ -30,6 +30,7 @@ const four: u32 = 0x4080_0000
 //   60   for `excess`, of which 57 is for the cubic term that it leaves out
 //   2    for the last unit of t, since a position grows at most 2 ln 2 times as fast as t does
 //   45   for the error of either logarithm times y, which is 32 units of t
+//   1    for cutting a fraction off at 50 places
 // core/rough_steps.stet proves that.
 pub const error = 128
 
@@ -56,6 +57,29 @@ pub inline fn log2_power(x: u32, y: u32) -> Int? {
   // With any other x, a large y's power is outside the normal floats.
   if not (quarter <= x < four) { return none }
   mul_high(fine_log2(x), fixed_y)
+}
+
+// The same as `power`, for a fraction that needn't be in lowest terms.
+pub inline fn fraction_power(
+  x: u32,
+  numerator: i32,
+  denominator: i32,
+  direction: Rounding,
+) -> u32? {
+  claim never allocates
+  claim never panics
+
+  t = try log2_fraction_power(x, numerator, denominator)
+  settle(t, excess(t), direction)
+}
+
+// Returns the fraction times log2 x, in Q41.
+pub inline fn log2_fraction_power(x: u32, numerator: i32, denominator: i32) -> Int? {
+  // The numerator has to fit a word in Q50, and y can't be large. A denominator of zero leaves
+  // here.
+  limit = min(1 << 13, Int(denominator).abs() << rough_tables.large_y_exponent)
+  if Int(numerator).abs() >= limit or not (smallest_normal <= x < infinity) { return none }
+  mul_high(log2(x), Int(numerator) * (1 << 50) / denominator)
 }
 
 // Returns log2 x in Q55, to within 2^-42.

@@ -101,3 +101,15 @@ test "so is nearly every compounded factor" {
   // About 50 are expected, since a few of the factors are 1.
   expect missed < 100
 }
+
+test "so is nearly every power of a short fraction" {
+  var rng = random.new(16), missed = 0
+  for _ in 0..20_000 {
+    x = F32(100.0 * rng.float()).bits()
+    (numerator, denominator) = (i32(rng.between(1, 8191)), i32(1009 * (2 * rng.below(2) - 1)))
+    if fraction_power(x, numerator, denominator, :nearest_even) is none { missed += 1 }
+  }
+
+  // About 60 are expected, since a few of the fractions are 1.
+  expect missed < 120
+}

@@ -4,7 +4,7 @@
 import crpow { Rounding }
 import random
 import /core/careful
-import ./operands { random_pair }
+import ./operands { random_fraction, random_pair }
 
 fn expect_as_careful(x: u32, y: u32) {
   for direction in Rounding.all {
@@ -57,5 +57,33 @@ test "zeros, ones, infinities and NaNs, with every power of two" {
   for top in 0..512 {
     expect_as_careful(special, u32(top << 23))
     expect_as_careful(u32(top << 23), special)
+  }
+}
+
+fn expect_fraction_as_careful(x: u32, numerator: i32, denominator: i32) {
+  for direction in Rounding.all {
+    found = crpow.pow_fraction_bits(x, numerator, denominator, direction)
+    expected = careful.fraction_power(x, numerator, denominator, direction)
+    expect (x, numerator, denominator, direction, found)
+      == (x, numerator, denominator, direction, expected)
+  }
+}
+
+test "powers of a fraction all through the range of floats, with an x of either sign" {
+  var rng = random.new(17)
+  for _ in 0..20_000 {
+    (x, numerator, denominator) = random_fraction(edit rng)
+    expect_fraction_as_careful(x.bits() | u32(rng.below(2) << 31), numerator, denominator)
+  }
+}
+
+test "every sign and exponent of x, with fractions at the limits of the fast path" {
+  (numerator, denominator) = (
+    i32(each(-8192, -8191, 0, 1, 63, 64, 8191, 8192)),
+    i32(each(-128, -1, 0, 127, 8191, 2_147_483_647)),
+  )
+  var rng = random.new(18)
+  for top in 0..512 {
+    expect_fraction_as_careful(u32((top << 23) + rng.below(1 << 23)), numerator, denominator)
   }
 }
