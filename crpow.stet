@@ -6,6 +6,7 @@
 
 pub module
 
+import ./core/binary32
 import ./core/careful
 import ./core/negative
 import ./core/refine
@@ -86,6 +87,21 @@ pub inline fn pow_fraction_bits(
 
   if negative.fraction_power(x, numerator, denominator, direction) is some(bits) {
     return Rounded { bits, inexact: true }
+  }
+
+  uncommon_fraction_power(x, numerator, denominator, direction)
+}
+
+fn uncommon_fraction_power(
+  x: u32,
+  numerator: i32,
+  denominator: i32,
+  direction: Rounding,
+) -> Rounded {
+  // `pow_bits` has fast paths for whole powers that are exact or large, such as 1/1 and 365/1.
+  (top, bottom) = (Int(numerator), Int(denominator))
+  if bottom != 0 and top % bottom == 0 and 0 < (top / bottom).abs() < 1 << 24 {
+    return pow_bits(x, binary32.of_whole(top / bottom), direction)
   }
 
   careful.fraction_power(x, numerator, denominator, direction)

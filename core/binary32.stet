@@ -1,7 +1,7 @@
 // The layout of an IEEE 754 single-precision float. A float's "magnitude" is its bits without the
 // sign. Magnitudes are in the same order as the numbers that they stand for.
 
-import ../proofs/true_power { Ratio, ratio_of, value_of }
+import ../proofs/true_power { Ratio, ratio_of, signed_value, value_of }
 
 pub const sign_bit: u32 = 0x8000_0000
 pub const smallest_normal: u32 = 0x0080_0000
@@ -49,6 +49,17 @@ pub inline fn unpack(magnitude: u32) -> Unpacked {
 pub proof fn unpack_keeps_value(magnitude: u32) {
   require 0 < magnitude < infinity
   claim unpack(magnitude).units() == value_of(magnitude)
+}
+
+// Returns the bits of the float that's exactly n.
+pub fn of_whole(n: Int) -> u32 {
+  require 0 < n.abs() < 1 << 24
+  claim never panics
+  claim (result & ~sign_bit) < infinity and signed_value(result) == n << 225
+
+  // The leading bit adds 1 to the exponent's field.
+  width = n.abs().bit_width()
+  u32((Int(n < 0) << 31) + ((125 + width) << fraction_bits) + (n.abs() << (24 - width)))
 }
 
 // Returns `(odd, twos)`, where the number is odd * 2^twos.

@@ -12,3 +12,8 @@ test "unpacking and factoring keep a float's value" (magnitude: Magnitude) {
   (odd, twos) = number.factor_twos()
   expect odd % 2 == 1 and F64(odd).ldexp(twos) == value
 }
+
+test "a whole number's bits are those of its float" {
+  n = each(1, 2, 3, 365, 1 << 23, (1 << 24) - 1) * each(1, -1)
+  expect of_whole(n) == F32(n).bits()
+}

@@ -87,3 +87,12 @@ test "every sign and exponent of x, with fractions at the limits of the fast pat
     expect_fraction_as_careful(u32((top << 23) + rng.below(1 << 23)), numerator, denominator)
   }
 }
+
+test "whole fractions, on both sides of the largest that's always a float" {
+  x: u32 =
+    each(0, 0x3f7f_ffff, 0x3f80_0001, 0x4040_0000, 0x7f80_0000, 0x7fa0_0000) | each(0, 0x8000_0000)
+  denominator = each(1, -3)
+  for whole in [1, 2, 365, (1 << 24) - 1, 1 << 24, (1 << 24) + 1] {
+    expect_fraction_as_careful(x, i32(whole * denominator.abs()), i32(denominator))
+  }
+}
