@@ -1,4 +1,5 @@
 // Prints a power in every rounding direction. Give it x and y, or nothing to see some examples.
+// y may be a fraction, such as 2/3.
 
 import crpow { Rounded, Rounding }
 
@@ -24,9 +25,13 @@ fn float_text(number: F32) -> Text {
 }
 
 fn show(x: F32, y: F32) {
-  Console.print("{float_text(x)} to the power {float_text(y)}")
+  show_rows(x, float_text(y), direction => crpow.pow(x, y, direction))
+}
+
+fn show_rows(x: F32, y: Str, power_in: fn(Rounding) -> Rounded) {
+  Console.print("{float_text(x)} to the power {y}")
   for direction in Rounding.all {
-    power = crpow.pow(x, y, direction)
+    power = power_in(direction)
     value = float_text(power.value())
     Console.print(
       "  {direction.name.pad_end(13)} {power.bits.hex(8)}  {value.pad_end(15)} {flags(power)}"
@@ -42,14 +47,28 @@ fn operand(word: Str) -> F32? {
   F32(try word.bytes.to_inf_or_nan())
 }
 
+fn fraction(word: Str) -> (i32, i32)? {
+  (top, bottom) = word.cut('/')
+  (try whole_number(top), try whole_number(try bottom))
+}
+
+fn whole_number(word: Str) -> i32? {
+  if word.starts_with("+") { return none }
+  i32.of(try word.to_int())
+}
+
 fn main() -> u8 {
   args = Env.args()
   if args.is_empty() {
     for (x, y) in examples { show(x, y) }
   } else if args is [first, second] and operand(first) is some(x) and operand(second) is some(y) {
     show(x, y)
+  } else if args is [first, second]
+      and operand(first) is some(x)
+      and fraction(second) is some((p, q)) {
+    show_rows(x, second, direction => crpow.pow_fraction(x, p, q, direction))
   } else {
-    Log.line("usage: demo [X Y], where X and Y are numbers")
+    Log.line("usage: demo [X Y], where X and Y are numbers, and Y may be a fraction such as -5/3")
     return 2
   }
 

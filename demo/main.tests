@@ -53,8 +53,12 @@ test "a finite number may have a plus sign" with scenarios {
   with_demo(() => expect_rows("+9 +.5", "9 to the power 0.5", "40400000  3               no flags"))
 }
 
+const usage_line =
+  "usage: demo [X Y], where X and Y are numbers, and Y may be a fraction such as -5/3\n"
+
+const usage = CommandResult { exit_code: 2, stderr: usage_line }
+
 test "anything else gets the usage line" with scenarios {
-  usage = CommandResult { exit_code: 2, stderr: "usage: demo [X Y], where X and Y are numbers\n" }
   with_demo(() => {
     for word in [
       "1e39", "-1e39", "infinit", "+inf", "+Infinity", "+nan", "--inf", "snan", "' inf'", "-", "''",
@@ -65,6 +69,48 @@ test "anything else gets the usage line" with scenarios {
 
     expect run_command("inf") == usage
     expect run_command("1 2 3") == usage
+  })
+}
+
+test "a fraction is taken exactly, and the heading repeats it as it was typed" with scenarios {
+  with_demo(() => {
+    for word in ["2/6", "-1/-3", "001/00000000000000000000003"] {
+      expect_rows("-8 {word}", "-8 to the power {word}", "c0000000  -2              no flags")
+    }
+
+    expect_rows("8 1/0", "8 to the power 1/0", "7fc00000  NaN             invalid")
+    expect_rows("8.0 -0/5", "8 to the power -0/5", "3f800000  1               no flags")
+    expect_rows(
+      "-1 2147483647/1",
+      "-1 to the power 2147483647/1",
+      "bf800000  -1              no flags",
+    )
+    expect_rows(
+      "-1 -2147483648/1",
+      "-1 to the power -2147483648/1",
+      "3f800000  1               no flags",
+    )
+  })
+}
+
+test "a fraction's power is shown in each direction" with scenarios {
+  with_demo(() => {
+    rows = run_command("2 1/3").stdout.lines()[1..].map(line => line.words().list()[1])
+    expect rows.join(" ") == "3fa14518 3fa14518 3fa14517 3fa14518 3fa14517"
+  })
+}
+
+test "anything else with a slash gets the usage line" with scenarios {
+  with_demo(() => {
+    for word in [
+      "1/2147483648", "-2147483649/1", "1/99999999999999999999", "1.5/3", "1e1/3", "+1/3", "1/+3",
+      "1/", "/3", "/", "-/3", "--1/3", "1/2/3", "1_0/3", "0x1/3", "inf/3", "'1 /3'", "'1/ 3'",
+    ] {
+      expect run_command("8 {word}") == usage
+    }
+
+    expect run_command("1/3 2") == usage
+    expect run_command("1/3 1/3") == usage
   })
 }
 
