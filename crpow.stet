@@ -14,7 +14,7 @@ import ./core/rough
 import ./core/rounding
 import ./core/special
 import ./core/whole
-import ./proved { is_right }
+import ./proved { is_right, is_right_for_fraction }
 
 // One of :nearest_even, :nearest_away, :toward_zero, :upward and :downward.
 pub type Rounding = rounding.Rounding
@@ -69,6 +69,7 @@ pub inline fn pow_fraction(
   denominator: i32,
   direction: Rounding = :nearest_even,
 ) -> Rounded {
+  claim is_right_for_fraction(result, x.bits(), numerator, denominator, direction)
   claim never panics except [refine.out_of_words, "deep recursion"]
   claim terminates
 
@@ -82,9 +83,11 @@ pub inline fn pow_fraction_bits(
   denominator: i32,
   direction: Rounding = :nearest_even,
 ) -> Rounded {
+  claim is_right_for_fraction(result, x, numerator, denominator, direction)
   claim never panics except [refine.out_of_words, "deep recursion"]
   claim terminates
 
+  proof proved.fraction_paths_are_right(x, numerator, denominator, direction)
   if negative.fraction_power(x, numerator, denominator, direction) is some(bits) {
     return Rounded { bits, inexact: true }
   }
@@ -98,11 +101,16 @@ fn uncommon_fraction_power(
   denominator: i32,
   direction: Rounding,
 ) -> Rounded {
+  claim is_right_for_fraction(result, x, numerator, denominator, direction)
+
   // `pow_bits` has fast paths for whole powers that are exact or large, such as 1/1 and 365/1.
   (top, bottom) = (Int(numerator), Int(denominator))
   if bottom != 0 and top % bottom == 0 and 0 < (top / bottom).abs() < 1 << 24 {
-    return pow_bits(x, binary32.of_whole(top / bottom), direction)
+    y = binary32.of_whole(top / bottom)
+    proof proved.fractions_agree_with_floats(x, numerator, denominator, y, direction)
+    return pow_bits(x, y, direction)
   }
 
+  proof proved.fraction_paths_are_right(x, numerator, denominator, direction)
   careful.fraction_power(x, numerator, denominator, direction)
 }

@@ -4,9 +4,10 @@
 // A number here is a whole count of 2^-225. That's fine enough for every boundary to be one, with
 // at least one more between each boundary and the next.
 
-part proved_paths, proved_steps
+part proved_fractions, proved_paths, proved_steps
 
-import ./proofs/factors { twos_add, twos_divide }
+import ./proofs/divisors { gcd, lowest_terms }
+import ./proofs/factors { twos_add, twos_divide, twos_in }
 import ./proofs/true_power {
   Ratio, compare_power, power_of, ratio_of, same_side, signed_value, size_of, value_of,
 }

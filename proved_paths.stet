@@ -81,15 +81,22 @@ proof fn rough_is_right(x: u32, y: u32, direction: Rounding) {
   if rough.power(x, y, direction) is none { return }
   if rough.log2_power(x, y) is some(t) {
     prove t != 0 and rough.settle(t, rough.excess(t), direction) is not none
-    rough.range_has_power(x, y, t)
-    position_is_near(x, float_ratio(y), t, rough.excess(t), direction)
-    rough_range_agrees(
-      t,
-      rough.excess(t),
-      Number { units: true_size(x, float_ratio(y)) },
-      direction,
-    )
+    rough.float_log2_power_is_close(x, y, t)
+    prove rough.units_of(y) == signed_value(y)
+    settled_is_right(x, float_ratio(y), t, direction)
   }
+}
+
+proof fn settled_is_right(x: u32, y: Ratio, t: Int, direction: Rounding) {
+  require -(1 << 63) <= t < 1 << 63, rough.is_close_log2_power(t, x, y)
+  claim if rough.settle(t, rough.excess(t), direction) is some(bits) {
+    is_correct(Rounded { bits, inexact: true }, true_size(x, y), false, direction)
+  }
+
+  if rough.settle(t, rough.excess(t), direction) is none { return }
+  rough.range_has_power(x, y, t)
+  position_is_near(x, y, t, rough.excess(t), direction)
+  rough_range_agrees(t, rough.excess(t), Number { units: true_size(x, y) }, direction)
 }
 
 // An accepted range has no power of two in it, so its positions count the same units as its digits.
@@ -221,10 +228,205 @@ proof fn compare_reciprocal(m: Int, twos: Int, count: Int) {
 proof fn right_answers_agree(a: Rounded, b: Rounded, x: u32, y: u32, direction: Rounding) {
   claim if is_right(a, x, y, direction) and is_right(b, x, y, direction) { a == b }
 
-  (low, high) = (Int(a.bits) % (1 << 31), Int(b.bits) % (1 << 31))
   number = Number { units: true_size(x, float_ratio(y)) }
-  is_negative = has_minus(x) and is_odd(y)
+  correct_answers_agree(a, b, number, has_minus(x) and is_odd(y), direction)
+}
+
+proof fn correct_answers_agree(
+  a: Rounded,
+  b: Rounded,
+  number: Number,
+  is_negative: Bool,
+  direction: Rounding,
+) {
+  require number.units >= 0
+  claim if is_correct(a, number.units, is_negative, direction)
+      and is_correct(b, number.units, is_negative, direction) {
+    a == b
+  }
+
+  (low, high) = (Int(a.bits) % (1 << 31), Int(b.bits) % (1 << 31))
   if low != high {
     one_rounding(min(low, high), max(low, high), number, is_negative, direction)
   }
+}
+
+proof fn zeros_are_twos(n: i32) {
+  require n != 0
+  claim n.trailing_zeros() == twos_in(Int(n).abs())
+
+  zeros = n.trailing_zeros()
+  prove zeros < 32 and Int(n).abs() % (1 << zeros) == 0 and Int(n).abs() % (1 << (zeros + 1)) != 0
+  twos_divide(Int(n).abs(), zeros)
+  twos_divide(Int(n).abs(), zeros + 1)
+}
+
+proof fn fraction_signs_are_right(x: u32, numerator: i32, denominator: i32) {
+  require denominator != 0
+
+  spec y = lowest_terms(numerator, denominator)
+
+  claim (y.top == 0) == (numerator == 0)
+  claim if numerator != 0 {
+    (y.top > 0) == ((numerator < 0) == (denominator < 0))
+      and special.takes_even_root(numerator, denominator) == (y.bottom % 2 == 0)
+      and special.fraction_sign(x, numerator, denominator)
+        == if has_minus(x) and has_odd_parts(y) { 0x8000_0000 } else { 0 }
+  }
+
+  divisors.lowest_keeps_sign(numerator, denominator)
+  if numerator != 0 {
+    zeros_are_twos(numerator)
+    zeros_are_twos(denominator)
+    divisors.twos_give_parities(numerator, denominator)
+  }
+}
+
+// The special rules are the listed ones, and the powers of ±1.
+proof fn fraction_rules_are_listed(x: u32, numerator: i32, denominator: i32) {
+  require denominator != 0
+
+  spec y = lowest_terms(numerator, denominator)
+
+  claim special.fraction_power(x, numerator, denominator)
+    == if listed_for_fraction(x, y) is none and x is 0x3f80_0000 | 0xbf80_0000 {
+      some(Rounded { bits: if has_odd_parts(y) { x } else { 0x3f80_0000 } })
+    } else {
+      listed_for_fraction(x, y)
+    }
+
+  fraction_signs_are_right(x, numerator, denominator)
+}
+
+proof fn careful_fraction_is_right(
+  answer: Rounded,
+  x: u32,
+  numerator: i32,
+  denominator: i32,
+  direction: Rounding,
+) {
+  require careful.is_fraction_answer(answer, x, numerator, denominator, direction)
+  claim is_right_for_fraction(answer, x, numerator, denominator, direction)
+
+  if denominator == 0 { return }
+  fraction_signs_are_right(x, numerator, denominator)
+  fraction_rules_are_listed(x, numerator, denominator)
+  y = lowest_terms(numerator, denominator)
+  if special.fraction_power(x, numerator, denominator) is none {
+    is_negative = special.fraction_sign(x, numerator, denominator) != 0
+    prove every number: Truncated {
+      if number.stands_for_power(size_of(x), y) {
+        is_correct(number.round(is_negative, direction), true_size(x, y), is_negative, direction)
+      }
+    } by {
+      first_bits_are_enough(number, x, y, is_negative, direction)
+    }
+  } else if listed_for_fraction(x, y) is none {
+    minus_one_is_right(y, direction)
+  }
+}
+
+proof fn rough_fraction_is_right(x: u32, numerator: i32, denominator: i32, direction: Rounding) {
+  claim if rough.fraction_power(x, numerator, denominator, direction) is some(bits) {
+    numerator != 0
+      and denominator != 0
+      and 0 < x < infinity
+      and is_correct(
+        Rounded { bits, inexact: true },
+        true_size(x, lowest_terms(numerator, denominator)),
+        false,
+        direction,
+      )
+  }
+
+  if rough.log2_fraction_power(x, numerator, denominator) is some(t) {
+    y = lowest_terms(numerator, denominator)
+    prove if numerator == 0 { t == 0 }
+    rough.log2_fraction_power_is_close(x, numerator, denominator, y, t)
+    settled_is_right(x, y, t, direction)
+  }
+}
+
+proof fn signed_fraction_is_right(x: u32, numerator: i32, denominator: i32, direction: Rounding) {
+  claim if negative.fraction_power(x, numerator, denominator, direction) is some(bits) {
+    is_right_for_fraction(Rounded { bits, inexact: true }, x, numerator, denominator, direction)
+  }
+
+  if negative.fraction_power(x, numerator, denominator, direction) is none { return }
+  base = if special.takes_even_root(numerator, denominator) { x } else { x & 0x7fff_ffff }
+  fraction_signs_are_right(x, numerator, denominator)
+  y = lowest_terms(numerator, denominator)
+  is_negative = special.fraction_sign(x, numerator, denominator) != 0
+  way = if is_negative { negative.mirrored(direction) } else { direction }
+  prove way
+    == [direction, negative.mirrored(direction)][
+      Int(special.fraction_sign(x, numerator, denominator) >> 31)
+    ]
+  rough_fraction_is_right(base, numerator, denominator, way)
+  prove true_size(base, y) == true_size(x, y)
+  if is_negative and rough.fraction_power(base, numerator, denominator, way) is some(size) {
+    sign_mirrors_direction(size, Number { units: true_size(x, y) }, direction)
+  }
+
+  prove listed_for_fraction(x, y) is none
+}
+
+proof fn sign_mirrors_direction(bits: u32, number: Number, direction: Rounding) {
+  require is_correct(
+    Rounded { bits, inexact: true },
+    number.units,
+    false,
+    negative.mirrored(direction),
+  )
+  claim is_correct(
+    Rounded { bits: bits | 0x8000_0000, inexact: true },
+    number.units,
+    true,
+    direction,
+  )
+}
+
+proof fn float_fraction_agrees(
+  answer: Rounded,
+  x: u32,
+  numerator: i32,
+  denominator: i32,
+  y: u32,
+  direction: Rounding,
+) {
+  require denominator != 0, is_finite(y), signed_value(y) * denominator == Int(numerator) << 225
+  claim is_right_for_fraction(answer, x, numerator, denominator, direction)
+    == is_right(answer, x, y, direction)
+
+  lowest = lowest_terms(numerator, denominator)
+  divisors.equal_values_agree(signed_value(y), 1 << 225, numerator, denominator, lowest)
+  true_power.equal_ratios_have_one_power(max(size_of(x), 1), lowest, float_ratio(y))
+  float_has_same_rules(x, y, lowest)
+  if x == 0x3f80_0000 {
+    minus_one_is_right(lowest, direction)
+    correct_answers_agree(
+      answer,
+      Rounded { bits: x },
+      Number { units: true_size(x, lowest) },
+      false,
+      direction,
+    )
+  }
+}
+
+// A power of 1 is listed only for a float.
+proof fn float_has_same_rules(x: u32, y: u32, lowest: Ratio) {
+  require is_finite(y), gcd(lowest.top.abs(), lowest.bottom) == 1
+  require signed_value(y) * lowest.bottom == lowest.top << 225
+  claim has_odd_parts(lowest) == is_odd(y)
+  claim listed_answer(x, y)
+    == if x == 0x3f80_0000 { some(Rounded { bits: x }) } else { listed_for_fraction(x, lowest) }
+
+  scaling_keeps_order(size_of(y), 0, lowest.bottom)
+  prove size_of(y) * lowest.bottom == lowest.top.abs() << 225
+  divisors.odd_denominator_is_one(size_of(y), lowest.top.abs(), lowest.bottom)
+  prove (lowest.top == 0) == (Int(y) % (1 << 31) == 0)
+  prove (lowest.top < 0) == (signed_value(y) < 0)
+  prove (lowest.bottom % 2 == 0) == (size_of(y) % (1 << 225) != 0)
+  prove (size_of(x) == 0) == (Int(x) % (1 << 31) == 0) and size_of(x) >= 0
 }

@@ -59,6 +59,8 @@ pub fn of_whole(n: Int) -> u32 {
 
   // The leading bit adds 1 to the exponent's field.
   width = n.abs().bit_width()
+  prove 1 << 23 <= n.abs() << (24 - width) < 1 << 24
+  proof shift_of_sum(24 - width, 201 + width)
   u32((Int(n < 0) << 31) + ((125 + width) << fraction_bits) + (n.abs() << (24 - width)))
 }
 

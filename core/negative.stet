@@ -40,7 +40,7 @@ pub inline fn fraction_power(
 }
 
 // The direction that does to a number's size what this one does to its negative.
-table mirrored(direction: Rounding) -> Rounding {
+pub table mirrored(direction: Rounding) -> Rounding {
   :nearest_even => :nearest_even
   :nearest_away => :nearest_away
   :toward_zero  => :toward_zero

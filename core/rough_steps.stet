@@ -344,20 +344,76 @@ proof fn fixed_y_is_exact(m: Int, twos: Int, rest: Int, is_negative: Bool, scale
   claim y == (m * scale) << rest and (m * scale).abs() <= 1 << (24 + twos)
 }
 
+// t is within 34 of y log2 x, and y isn't huge.
+pub spec fn is_close_log2_power(t: Int, x: u32, y: Ratio) -> Bool {
+  is_positive_normal(x)
+    and y.units().abs() <= 1 << 244
+    and ((t << 584) - y.times(true_log2(unpacked(x)))).abs() <= 34 << 584
+}
+
+pub proof fn float_log2_power_is_close(x: u32, y: u32, t: Int) {
+  require special.is_ordinary(x, y), log2_power(x, y) == t, t != 0
+  claim is_close_log2_power(t, x, ratio_of(units_of(y)))
+
+  log2_power_is_close(x, y, t)
+  true_power.times_is_exact(units_of(y), 1)
+  true_power.times_is_exact(units_of(y), true_log2(unpacked(x)))
+}
+
+pub proof fn log2_fraction_power_is_close(
+  x: u32,
+  numerator: i32,
+  denominator: i32,
+  y: Ratio,
+  t: Int,
+) {
+  require log2_fraction_power(x, numerator, denominator) == t
+  require y.top * denominator == numerator * y.bottom
+  claim is_close_log2_power(t, x, y)
+
+  (fixed_y, truth) = ((Int(numerator) << 50) / denominator, true_log2(unpacked(x)))
+  quotient_is_close(numerator, denominator, y, fixed_y)
+  log2_is_close(x)
+  prove truth.abs() <= 1 << 408
+  times_is_near_fixed(y, fixed_y, 1, 1)
+  times_is_near_fixed(y, fixed_y, truth, 1 << 408)
+  product_is_bounded(fixed_y, log2(x) * (1 << 345) - truth, 1 << 56, 1 << 358)
+}
+
+proof fn quotient_is_close(numerator: Int, denominator: Int, y: Ratio, fixed_y: Int) {
+  require numerator.abs() < denominator.abs() << 6, y.top * denominator == numerator * y.bottom
+  require fixed_y == (numerator << 50) / denominator
+  claim fixed_y.abs() <= 1 << 56 and (fixed_y * y.bottom - (y.top << 50)).abs() <= y.bottom
+
+  (rest, gap) = (fixed_y * denominator - (numerator << 50), fixed_y * y.bottom - (y.top << 50))
+  scaling_keeps_order(fixed_y.abs(), 1 << 56, denominator.abs())
+  prove gap * denominator == rest * y.bottom
+  product_is_bounded(rest, y.bottom, denominator.abs(), y.bottom)
+  scaling_keeps_order(gap.abs(), y.bottom, denominator.abs())
+}
+
+proof fn times_is_near_fixed(y: Ratio, fixed_y: Int, n: Int, most: Int) {
+  require (fixed_y * y.bottom - (y.top << 50)).abs() <= y.bottom, n.abs() <= most
+  claim (y.times(n) - ((fixed_y * n) << 175)).abs() <= (most << 175) + 1
+
+  product_is_bounded(fixed_y * y.bottom - (y.top << 50), n, y.bottom, most)
+  scaling_keeps_order(y.times(n), (fixed_y * n + most) << 175, y.bottom)
+  scaling_keeps_order(y.times(n) + 1, (fixed_y * n - most) << 175, y.bottom)
+}
+
 // The true power is inside the estimate's range.
-pub proof fn range_has_power(x: u32, y: u32, t: Int) {
-  require special.is_ordinary(x, y), log2_power(x, y) == t, t != 0, -150 << 41 <= t <= 150 << 41
+pub proof fn range_has_power(x: u32, y: Ratio, t: Int) {
+  require is_close_log2_power(t, x, y), -150 << 41 <= t <= 150 << 41
 
   spec (digits, twos) = (digits_of(t, excess(t)), 225 - 41 + (t >> 41))
 
   claim (1 << 41) - 61 <= digits <= (1 << 42) + 61
-  claim compare_power(unpacked(x).units(), ratio_of(units_of(y)), (digits - error) << twos) > 0
-  claim compare_power(unpacked(x).units(), ratio_of(units_of(y)), (digits + error) << twos) < 0
+  claim compare_power(unpacked(x).units(), y, (digits - error) << twos) > 0
+  claim compare_power(unpacked(x).units(), y, (digits + error) << twos) < 0
 
-  log2_power_is_close(x, y, t)
   excess_is_close(t)
   ln_of_ratio((digits - error) << 20, 1 << 61, digits - error, 1 << 41, base_two.grain())
   ln_of_ratio((digits + error) << 20, 1 << 61, digits + error, 1 << 41, base_two.grain())
-  base_two.log2_gives_order(unpacked(x), ratio_of(units_of(y)), digits - error, 41, t >> 41)
-  base_two.log2_gives_order(unpacked(x), ratio_of(units_of(y)), digits + error, 41, t >> 41)
+  base_two.log2_gives_order(unpacked(x), y, digits - error, 41, t >> 41)
+  base_two.log2_gives_order(unpacked(x), y, digits + error, 41, t >> 41)
 }

@@ -1,5 +1,6 @@
 // What it means for a fraction to be in lowest terms, and what follows from that.
 
+import ./factors { twos_add, twos_in }
 import ./true_power { Ratio }
 
 // The greatest common divisor, by Euclid's algorithm.
@@ -12,6 +13,8 @@ pub spec fn gcd(a: Int, b: Int) -> Int {
 
 // The same fraction in lowest terms, with its sign on top.
 pub spec fn lowest_terms(numerator: Int, denominator: Int) -> Ratio {
+  opaque
+
   require denominator != 0
   claim result.top * denominator == numerator * result.bottom
   claim gcd(result.top.abs(), result.bottom) == 1
@@ -139,4 +142,63 @@ pub spec fn common_root(a: Int, p: Int, b: Int, q: Int) -> Int {
   root = common_root(a, p - q, b / a, q)
   proof power_of_sum(root, p - q, q)
   root
+}
+
+// Whether each part is odd in lowest terms depends only on which has more twos in any terms.
+pub proof fn twos_give_parities(numerator: Int, denominator: Int) {
+  require numerator != 0, denominator != 0
+
+  spec y = lowest_terms(numerator, denominator)
+  spec (above, below) = (twos_in(numerator.abs()), twos_in(denominator.abs()))
+
+  claim (y.top % 2 == 0) == (above > below) and (y.bottom % 2 == 0) == (below > above)
+
+  lowest_keeps_sign(numerator, denominator)
+  prove y.top.abs() * denominator.abs() == numerator.abs() * y.bottom
+  twos_add(y.top.abs(), denominator.abs())
+  twos_add(numerator.abs(), y.bottom)
+  one_part_is_odd(y.top.abs(), y.bottom)
+}
+
+pub proof fn lowest_keeps_sign(numerator: Int, denominator: Int) {
+  require denominator != 0
+  claim lowest_terms(numerator, denominator).top.sign() == numerator.sign() * denominator.sign()
+
+  y = lowest_terms(numerator, denominator)
+  scaling_keeps_order(y.top, 0, denominator.abs())
+  scaling_keeps_order(numerator, 0, y.bottom)
+}
+
+proof fn one_part_is_odd(p: Int, q: Int) {
+  require p >= 0, q >= 0, gcd(p, q) == 1
+  claim p % 2 == 1 or q % 2 == 1
+
+  if p % 2 == 0 and q % 2 == 0 { gcd_scales(p / 2, q / 2, 2) }
+}
+
+// In lowest terms, a count of 2^-225 is either whole or has an even denominator.
+pub proof fn odd_denominator_is_one(units: Int, p: Int, q: Int) {
+  require units >= 0, p >= 0, q >= 1, gcd(p, q) == 1, units * q == p << 225
+  claim if q % 2 == 1 { q == 1 } else { units % (1 << 225) != 0 }
+
+  if q % 2 == 1 {
+    divides_other_factor(q, units, p, 1 << 225)
+    gcd_commutes(2, q)
+    prove gcd(q, 2) == 1 by { unfold gcd(q, 2) 3 }
+    shift_is_power(225)
+    divides_no_power(q, (1 << 225) / q, 2, 225)
+  } else {
+    one_part_is_odd(p, q)
+    factors.parity_of_product(units >> 225, q)
+  }
+}
+
+// If a / b and y are both c / d, they're equal.
+pub proof fn equal_values_agree(a: Int, b: Int, c: Int, d: Int, y: Ratio) {
+  require d != 0, a * d == c * b, y.top * d == c * y.bottom
+  claim a * y.bottom == y.top * b
+
+  prove (a * y.bottom) * d == (y.top * b) * d
+
+  scaling_keeps_order(a * y.bottom, y.top * b, d.abs())
 }

@@ -49,6 +49,24 @@ pub proof fn same_side(x: Int, y: Ratio, number: Int, boundary: Int) {
   orders_agree(x, y, number + 1, boundary)
 }
 
+// Equal fractions have the same power.
+pub proof fn equal_ratios_have_one_power(x: Int, a: Ratio, b: Ratio) {
+  require x >= 1, a.top * b.bottom == b.top * a.bottom
+  claim power_of(x, a) == power_of(x, b)
+
+  (first, second) = (power_of(x, a), power_of(x, b))
+  equal_ratios_agree(x, a, b, first - 1)
+  equal_ratios_agree(x, a, b, first)
+  equal_ratios_agree(x, a, b, first + 1)
+  prove is_power(x, b, first)
+  if first != second {
+    (low, high) = (min(first, second), max(first, second))
+    even = low + low % 2
+    same_side(x, b, low, even)
+    same_side(x, b, high, even)
+  }
+}
+
 pub proof fn orders_agree(x: Int, y: Ratio, a: Int, b: Int) {
   require x >= 1, a >= 0, b >= 0
   claim if a < b { compare_power(x, y, a) > 0 or compare_power(x, y, b) < 0 }
@@ -89,6 +107,8 @@ pub spec fn Ratio.times(self, n: Int) -> Int {
 }
 
 pub spec fn Ratio.units(self) -> Int { @times(1) }
+
+pub proof fn times_is_exact(units: Int, n: Int) { claim ratio_of(units).times(n) == units * n }
 
 pub proof fn times_is_close(y: Ratio, a: Int, b: Int, most_y: Int, most_gap: Int) {
   require y.units().abs() <= most_y, (a - b).abs() <= most_gap
