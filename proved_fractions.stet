@@ -85,3 +85,100 @@ pub proof fn fractions_agree_with_floats(
     float_fraction_agrees(answer, x, numerator, denominator, y, direction)
   }
 }
+
+// Equal fractions have the same answer. So no fraction has two.
+pub proof fn equal_fractions_agree(
+  x: u32,
+  first: (i32, i32),
+  second: (i32, i32),
+  direction: Rounding,
+) {
+  require first.1 != 0, second.1 != 0, Int(first.0) * second.1 == Int(second.0) * first.1
+  claim every a: Rounded {
+    every b: Rounded {
+      if is_right_for_fraction(a, x, first.0, first.1, direction)
+          and is_right_for_fraction(b, x, second.0, second.1, direction) {
+        a == b
+      }
+    }
+  } by {
+    divisors.lowest_terms_are_unique(first.0, first.1, second.0, second.1)
+    y = lowest_terms(first.0, first.1)
+    correct_answers_agree(
+      a,
+      b,
+      Number { units: true_size(x, y) },
+      has_minus(x) and has_odd_parts(y),
+      direction,
+    )
+  }
+}
+
+// `invalid` and `divide_by_zero` never come with another flag, and no NaN goes unnoticed. An odd
+// denominator never makes a NaN, and a minus sign only ever comes from x.
+pub proof fn fractions_hide_no_error(
+  answer: Rounded,
+  x: u32,
+  numerator: i32,
+  denominator: i32,
+  direction: Rounding,
+) {
+  require is_right_for_fraction(answer, x, numerator, denominator, direction)
+  claim if answer.invalid { answer == Rounded { bits: 0x7fc0_0000, invalid: true } }
+  claim if answer.divide_by_zero {
+    answer == Rounded { bits: answer.bits, divide_by_zero: true }
+      and answer.bits is 0x7f80_0000 | 0xff80_0000
+  }
+
+  claim if is_nan(answer.bits) and not is_nan(x) { answer.invalid }
+  claim if is_signaling(x) or denominator == 0 { answer.invalid }
+  claim if not is_nan(x) and denominator % 2 != 0 { not is_nan(answer.bits) }
+  claim if has_minus(answer.bits) { has_minus(x) }
+
+  if denominator != 0 and numerator != 0 { divisors.twos_give_parities(numerator, denominator) }
+  if denominator != 0 { divisors.lowest_keeps_sign(numerator, denominator) }
+}
+
+// A power that's exactly some float comes back as that float, with no flags, in whatever terms the
+// fraction is given.
+pub proof fn exact_fraction_powers_are_kept(
+  x: u32,
+  numerator: i32,
+  denominator: i32,
+  float: u32,
+  answer: Rounded,
+  direction: Rounding,
+) {
+  require 0 < size_of(x), is_finite(x), 0 < float < infinity, numerator != 0, denominator > 0
+  require compare_power(size_of(x), Ratio { top: numerator, bottom: denominator }, size_of(float))
+    == 0
+  require is_right_for_fraction(answer, x, numerator, denominator, direction)
+  claim if not has_minus(x) { answer == Rounded { bits: float } }
+  claim if has_minus(x) and denominator % 2 == 1 {
+    answer == Rounded { bits: if numerator % 2 == 0 { float } else { float + 0x8000_0000 } }
+  }
+
+  y = lowest_terms(numerator, denominator)
+  true_power.equal_ratios_agree(
+    size_of(x),
+    y,
+    Ratio { top: numerator, bottom: denominator },
+    size_of(float),
+  )
+  true_power.exact_power(size_of(x), y, size_of(float))
+  divisors.lowest_keeps_sign(numerator, denominator)
+  divisors.twos_give_parities(numerator, denominator)
+  if listed_for_fraction(x, y) is none {
+    float_is_its_own_rounding(float, answer, has_minus(x) and has_odd_parts(y), direction)
+  }
+}
+
+// For example, (-125)^(1/3) is -5. This is worked out from the definitions, without the package's
+// code.
+pub proof fn cube_root_of_minus_125(answer: Rounded, direction: Rounding) {
+  require is_right_for_fraction(answer, 0xc2fa_0000, 1, 3, direction)
+  claim answer == Rounded { bits: 0xc0a0_0000 }
+
+  true_power.compare_by_digits(125, 0, Ratio { top: 1, bottom: 3 }, 1, 3, 5, 0)
+  exact_fraction_powers_are_kept(0xc2fa_0000, 1, 3, 0x40a0_0000, answer, direction)
+}

@@ -251,6 +251,23 @@ proof fn correct_answers_agree(
   }
 }
 
+proof fn float_is_its_own_rounding(
+  float: u32,
+  answer: Rounded,
+  is_negative: Bool,
+  direction: Rounding,
+) {
+  require 0 < float < infinity, is_correct(answer, size_of(float), is_negative, direction)
+
+  spec kept = Rounded { bits: if is_negative { float + 0x8000_0000 } else { float } }
+
+  claim answer == kept
+
+  number = Number { units: size_of(float) }
+  choice_is_correct(kept, float, 0, number, is_negative, direction)
+  correct_answers_agree(answer, kept, number, is_negative, direction)
+}
+
 proof fn zeros_are_twos(n: i32) {
   require n != 0
   claim n.trailing_zeros() == twos_in(Int(n).abs())

@@ -202,3 +202,17 @@ pub proof fn equal_values_agree(a: Int, b: Int, c: Int, d: Int, y: Ratio) {
 
   scaling_keeps_order(a * y.bottom, y.top * b, d.abs())
 }
+
+pub proof fn lowest_terms_are_unique(a: Int, b: Int, c: Int, d: Int) {
+  require b != 0, d != 0, a * d == c * b
+  claim lowest_terms(a, b) == lowest_terms(c, d)
+
+  (first, second) = (lowest_terms(a, b), lowest_terms(c, d))
+  equal_values_agree(c, d, a, b, first)
+  equal_values_agree(first.top, first.bottom, c, d, second)
+  prove first.top.abs() * second.bottom == second.top.abs() * first.bottom
+  divides_other_factor(first.bottom, second.top.abs(), first.top.abs(), second.bottom)
+  divides_other_factor(second.bottom, first.top.abs(), second.top.abs(), first.bottom)
+  prove first.bottom == second.bottom
+  scaling_keeps_order(first.top, second.top, first.bottom)
+}
