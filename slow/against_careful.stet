@@ -1,5 +1,6 @@
 // Compares billions of whole calls with core/careful.stet, which takes none of the fast paths:
-// every float to each of several powers, and then random pairs. The directions take turns.
+// random pairs, and then every float to each of several powers and fractions. The directions take
+// turns.
 
 import crpow { Rounding }
 import parallel
@@ -10,6 +11,8 @@ import /tests/operands { random_pair }
 const degrees: List<F32> = [
   1.0, 2.0, 3.0, 4.0, -1.0, 7.0, 0.5, 1.5, 0.2857, -5.255, 63.9, 500_000.0,
 ]
+
+const fractions: List<(i32, i32)> = [(1, 3), (2, 7), (-5, 3), (8191, 128)]
 
 const batches = 512
 const batch_size = 1 << 23
@@ -35,12 +38,27 @@ fn random_failure(batch: Int) -> Text? {
   })
 }
 
+fn fraction_failure(batch: Int, p: i32, q: i32) -> Text? {
+  for i in 0..batch_size {
+    (x, direction) = (u32(batch * batch_size + i), Rounding.all[(batch + i) % 5])
+    if crpow.pow_fraction_bits(x, p, q, direction) != careful.fraction_power(x, p, q, direction) {
+      return "Wrong for the bits {x.hex(8)} and {p}/{q}, rounded {direction}."
+    }
+  }
+
+  none
+}
+
 fn main() -> u8 {
   var outcomes = parallel.filled_by(batches, random_failure)
   for y in degrees {
     outcomes += parallel.filled_by(batches, batch => {
       first_failure(batch, i => (u32(batch * batch_size + i), y.bits()))
     })
+  }
+
+  for (p, q) in fractions {
+    outcomes += parallel.filled_by(batches, batch => fraction_failure(batch, p, q))
   }
 
   failures = outcomes.filter_map(failure => failure)

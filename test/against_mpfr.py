@@ -15,11 +15,13 @@ import struct
 import subprocess
 import sys
 import tempfile
+from fractions import Fraction
 
 SIGN, ONE, INFINITY, NAN = 0x80000000, 0x3F800000, 0x7F800000, 0x7FC00000
 SMALLEST_NORMAL, QUIET = 0x00800000, 0x00400000
 DIRECTIONS = NEAREST, TOWARD_ZERO, UPWARD, DOWNWARD, OUTWARD = range(5)
 MIN_EXPONENT = -148
+INVALID_LINE = " ".join([f"{NAN:08x}:00010"] * 5)
 
 
 def bits_of(value):
@@ -40,8 +42,10 @@ class Mpfr:
         self.lib.mpfr_set_emax(ctypes.c_long(128))
         # An mpfr_t takes at most four words.
         self.x, self.y, self.power, self.boundary = [(ctypes.c_uint64 * 4)() for _ in range(4)]
-        for number in self.x, self.y, self.power:
+        for number in self.x, self.power:
             self.lib.mpfr_init2(number, ctypes.c_long(24))
+        # That's so near any fraction that only an exact or halfway power could tell them apart.
+        self.lib.mpfr_init2(self.y, ctypes.c_long(256))
         self.lib.mpfr_init2(self.boundary, ctypes.c_long(25))
 
     def rounded(self, direction):
@@ -64,20 +68,46 @@ class Mpfr:
     def line(self, x, y):
         # MPFR has no signaling NaNs, so this is the package's own rule.
         if any(bits & ~SIGN > INFINITY and not bits & QUIET for bits in (x, y)):
-            return " ".join([f"{NAN:08x}:00010"] * 5)
+            return INVALID_LINE
 
         self.lib.mpfr_set_d(self.x, ctypes.c_double(value_of(x)), NEAREST)
         self.lib.mpfr_set_d(self.y, ctypes.c_double(value_of(y)), NEAREST)
+        return self.answers(takes_nan=x & ~SIGN > INFINITY or y & ~SIGN > INFINITY)
+
+    def fraction_line(self, x, numerator, denominator):
+        if denominator == 0:
+            return INVALID_LINE
+
+        y = Fraction(numerator, denominator)
+        p, q = y.numerator, y.denominator
+        if p == 0 or not 0 < x & ~SIGN < INFINITY or (x & SIGN and q % 2 == 0):
+            # A special case is the same as for a float of that sign and parity.
+            like = 0.5 if q % 2 == 0 else 1 if p % 2 else 2
+            return self.line(x, bits_of(math.copysign(like, p) if p else 0))
+
+        size = ctypes.c_double(value_of(x & ~SIGN))
+        self.lib.mpfr_set_d(self.y, size, NEAREST)
+        if self.lib.mpfr_rootn_ui(self.x, self.y, ctypes.c_ulong(q), NEAREST) == 0:
+            q = 1
+        else:
+            self.lib.mpfr_set_d(self.x, size, NEAREST)
+        self.lib.mpfr_set_d(self.y, ctypes.c_double(p), NEAREST)
+        self.lib.mpfr_div_d(self.y, self.y, ctypes.c_double(q), NEAREST)
+        return self.answers(sign=x & SIGN if p % 2 else 0)
+
+    def answers(self, takes_nan=False, sign=0):
+        """The line for the power of the operands that are set, or for its negative."""
         even, inner, upward, downward, outer = map(self.rounded, DIRECTIONS)
+        if sign:
+            upward, downward = downward, upward
 
         # mpfr_pow has no nearest_away, which differs from nearest_even only for a tie.
         away = outer if self.is_tie(inner[0], outer[0]) else even
         is_tiny = inner[0] & ~SIGN < SMALLEST_NORMAL
 
         # MPFR flags every NaN, even one that it only passes on.
-        takes_nan = x & ~SIGN > INFINITY or y & ~SIGN > INFINITY
         return " ".join(
-            f"{bits:08x}:{inexact:d}{overflow:d}{inexact and is_tiny:d}"
+            f"{bits | sign:08x}:{inexact:d}{overflow:d}{inexact and is_tiny:d}"
             f"{gives_nan and not takes_nan:d}{by_zero:d}"
             for bits, inexact, overflow, gives_nan, by_zero in (even, away, inner, upward, downward)
         )
@@ -129,11 +159,40 @@ def random_pairs(rng):
     yield from limit_pairs(rng)
 
 
-def run_package(pairs):
+def edge_fractions():
+    sizes = [0, 1, SMALLEST_NORMAL, ONE - 1, ONE, ONE + 1, bits_of(8), INFINITY - 1, INFINITY, NAN - 1, NAN]
+    parts = [0, 1, 2, 3, 6, 64, 149, 8191, 8192, 2**24 + 1, 2**31 - 1]
+    parts += [-part for part in parts[1:]] + [-(2**31)]
+    return itertools.product([size | sign for size in sizes for sign in (0, SIGN)], parts, parts)
+
+
+def hard_fractions():
+    with open("tests/hard_cases.stet") as source:
+        cases = re.findall(r"\((0x\w+), (-?\w+), (\w+)\)", source.read())
+    assert cases
+    return [tuple(int(number, 0) for number in case) for case in cases]
+
+
+def random_fractions(rng):
+    def part(bits):
+        return rng.choice((-1, 1)) * rng.randint(1, 2**bits - 1)
+
+    near_one = ONE + part(rng.randint(1, 24)) | rng.choice((0, SIGN))
+    for x in rng.getrandbits(32), near_one:
+        yield x, part(4), part(4)
+        yield x, part(rng.randint(1, 31)), part(rng.randint(1, 31))
+
+    # Powers that are often exact or halfway.
+    q, factor = rng.randint(1, 15), part(rng.randint(1, 26))
+    root = rng.randint(1, int(2 ** (24 / q))) * 2.0 ** rng.randint(-(149 // q), 100 // q)
+    yield bits_of(root**q) | rng.choice((0, SIGN)), rng.randint(-2, q + 2) * factor, q * factor
+
+
+def run_package(cases):
     with tempfile.TemporaryDirectory() as folder:
         driver = os.path.join(folder, "driver")
         subprocess.run(["stet", "build", "tests/driver.stet", "-o", driver], check=True)
-        questions = "".join(f"{x} {y}\n" for x, y in pairs)
+        questions = "".join(" ".join(map(str, case)) + "\n" for case in cases)
         return subprocess.check_output([driver], input=questions, text=True).splitlines()
 
 
@@ -147,12 +206,15 @@ def main(rounds=10_000, seed=1):
     rng = random.Random(seed)
     pairs = list(edge_pairs()) + hard_pairs()
     pairs += [pair for _ in range(rounds) for pair in random_pairs(rng)]
+    fractions = list(edge_fractions()) + hard_fractions()
+    fractions += [case for _ in range(rounds) for case in random_fractions(rng)]
     mpfr = Mpfr(library)
-    for (x, y), found in zip(pairs, run_package(pairs), strict=True):
-        expected = mpfr.line(x, y)
+    for (x, *y), found in zip(pairs + fractions, run_package(pairs + fractions), strict=True):
+        expected = mpfr.line(x, *y) if len(y) == 1 else mpfr.fraction_line(x, *y)
         if found != expected:
-            sys.exit(f"x = {x:08x}, y = {y:08x}\n  crpow: {found}\n  MPFR:  {expected}")
-    print(f"{len(pairs)} pairs agree with MPFR")
+            degree = f"{y[0]:08x}" if len(y) == 1 else f"{y[0]}/{y[1]}"
+            sys.exit(f"x = {x:08x}, y = {degree}\n  crpow: {found}\n  MPFR:  {expected}")
+    print(f"{len(pairs)} pairs and {len(fractions)} powers of a fraction agree with MPFR")
 
 
 if __name__ == "__main__":

@@ -17,8 +17,10 @@ import local/crpow
 fn main() {
   three = crpow.pow(9.0, 0.5)
   Console.print("{three.value()} {three.inexact} {crpow.pow(2.0, 0.5, :upward).bits.hex(8)}")
+  Console.print("{crpow.pow_fraction(-8.0, 1, 3).value()}")
 }
 END
 
 stet release
-test "$(out/main)" = "3 false 3fb504f4"
+test "$(out/main)" = "3 false 3fb504f4
+-2"
