@@ -134,9 +134,6 @@ pub proof fn fractions_hide_no_error(
   claim if is_signaling(x) or denominator == 0 { answer.invalid }
   claim if not is_nan(x) and denominator % 2 != 0 { not is_nan(answer.bits) }
   claim if has_minus(answer.bits) { has_minus(x) }
-
-  if denominator != 0 and numerator != 0 { divisors.twos_give_parities(numerator, denominator) }
-  if denominator != 0 { divisors.lowest_keeps_sign(numerator, denominator) }
 }
 
 // A power that's exactly some float comes back as that float, with no flags, in whatever terms the
@@ -166,7 +163,6 @@ pub proof fn exact_fraction_powers_are_kept(
     size_of(float),
   )
   true_power.exact_power(size_of(x), y, size_of(float))
-  divisors.lowest_keeps_sign(numerator, denominator)
   divisors.twos_give_parities(numerator, denominator)
   if listed_for_fraction(x, y) is none {
     float_is_its_own_rounding(float, answer, has_minus(x) and has_odd_parts(y), direction)
@@ -179,6 +175,7 @@ pub proof fn cube_root_of_minus_125(answer: Rounded, direction: Rounding) {
   require is_right_for_fraction(answer, 0xc2fa_0000, 1, 3, direction)
   claim answer == Rounded { bits: 0xc0a0_0000 }
 
+  // 5^3 is 125.
   true_power.compare_by_digits(125, 0, Ratio { top: 1, bottom: 3 }, 1, 3, 5, 0)
   exact_fraction_powers_are_kept(0xc2fa_0000, 1, 3, 0x40a0_0000, answer, direction)
 }

@@ -30,7 +30,6 @@ proof fn minus_one_is_right(y: Ratio, direction: Rounding) {
   claim is_correct(Rounded { bits: 0x3f80_0000 }, true_size(0xbf80_0000, y), false, direction)
   claim is_correct(Rounded { bits: 0xbf80_0000 }, true_size(0xbf80_0000, y), true, direction)
 
-  true_power.one_to_any_power(y)
   true_power.exact_power(1 << 225, y, 1 << 225)
 }
 
@@ -80,9 +79,7 @@ proof fn rough_is_right(x: u32, y: u32, direction: Rounding) {
 
   if rough.power(x, y, direction) is none { return }
   if rough.log2_power(x, y) is some(t) {
-    prove t != 0 and rough.settle(t, rough.excess(t), direction) is not none
     rough.float_log2_power_is_close(x, y, t)
-    prove rough.units_of(y) == signed_value(y)
     settled_is_right(x, float_ratio(y), t, direction)
   }
 }
@@ -113,7 +110,6 @@ proof fn position_is_near(x: u32, y: Ratio, t: Int, excess: Int, direction: Roun
   position = (127 << 41) + t + excess
   prove rough.error <= position % (1 << 17) < (1 << 17) - rough.error
   compare_boundary(x, y, digits - rough.error, twos)
-  compare_boundary(x, y, digits + rough.error, twos)
 }
 
 proof fn negative_is_right(x: u32, y: u32, direction: Rounding) {
@@ -440,10 +436,6 @@ proof fn float_has_same_rules(x: u32, y: u32, lowest: Ratio) {
     == if x == 0x3f80_0000 { some(Rounded { bits: x }) } else { listed_for_fraction(x, lowest) }
 
   scaling_keeps_order(size_of(y), 0, lowest.bottom)
-  prove size_of(y) * lowest.bottom == lowest.top.abs() << 225
   divisors.odd_denominator_is_one(size_of(y), lowest.top.abs(), lowest.bottom)
-  prove (lowest.top == 0) == (Int(y) % (1 << 31) == 0)
-  prove (lowest.top < 0) == (signed_value(y) < 0)
   prove (lowest.bottom % 2 == 0) == (size_of(y) % (1 << 225) != 0)
-  prove (size_of(x) == 0) == (Int(x) % (1 << 31) == 0) and size_of(x) >= 0
 }

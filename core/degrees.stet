@@ -48,7 +48,6 @@ pub fn Fraction.new(numerator: i32, denominator: i32) -> Fraction {
   (top, bottom) = (Int(numerator) * Int(denominator).sign(), Int(denominator).abs())
   common = top.abs().gcd(bottom)
   proof divisors.gcd_is_greatest(top.abs(), bottom, common)
-  prove common % gcd(top.abs(), bottom) == 0
   prove common == gcd(top.abs(), bottom)
   proof divisors.gcd_leaves_nothing(top.abs(), bottom)
   prove (top / common).abs() == top.abs() / common
@@ -58,6 +57,4 @@ pub fn Fraction.new(numerator: i32, denominator: i32) -> Fraction {
 proof fn fraction_is_bounded(y: Ratio) {
   require y.top.abs() <= 1 << 31
   claim y.units().abs() <= 1 << (225 + degree_bits)
-
-  scaling_keeps_order(y.units().abs() - 1, 1 << (225 + 31), y.bottom)
 }

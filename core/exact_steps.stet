@@ -49,11 +49,9 @@ proof fn root_is_needed(
   if root * root == odd and twos % 2 == 0 {
     (square, side) = (odd << (225 + twos), root << (225 + twos / 2))
     scaling_keeps_order(1, root, root)
-    product_grows(1, 1, odd, 1 << (225 + twos))
     shift_of_sum(225 + twos / 2, 225 + twos / 2)
     shift_of_sum(225 + twos, 225)
     prove side * side == square << 225
-    prove side.power(2) == side * side and true_power.one().power(2) == 1 << 450
     prove every number: Number {
       compare_power(square, ratio_of(degree), number.units)
         == compare_power(side, ratio_of(2 * degree), number.units)
@@ -105,7 +103,6 @@ proof fn root_fits(n: Int, n_width: Int, q: Int, width: Int) {
   shift_is_power(width)
   shift_is_power(n_width)
   power_of_power(2, width, q)
-  power_grows_with_exponent(2, n_width, width * q)
 }
 
 proof fn one_root_is_needed(x: Unpacked, y: Fraction, odd: Int, twos: Int, root: Int) {
@@ -121,7 +118,7 @@ proof fn one_root_is_needed(x: Unpacked, y: Fraction, odd: Int, twos: Int, root:
   }
 
   if root.power(q) == odd and twos % q == 0 {
-    prove root % 2 == 1 by { parity_of_product(root, root.power(q - 1)) }
+    prove root % 2 == 1
     prove twos / q * q == twos and -200 <= twos / q <= 200
     side = root << (225 + twos / q)
     whole = signed_ratio(:fraction(y), shifted(n, 0))
@@ -152,7 +149,6 @@ proof fn is_exact_root(root: Int, twos: Int, q: Int) {
   claim (root << (225 + twos)).power(q) << 225
     == (root.power(q) << (225 + twos * q)) * true_power.one().power(q)
 
-  true_power.power_of_shift(root, 225 + twos, q)
   true_power.power_of_shift(1, 225, q)
   power_of_one(q)
   shift_of_sum((225 + twos) * q, 225)
@@ -177,9 +173,7 @@ proof fn boundary_has_one_root(
 
   factors_match(x, :fraction(y), odd, twos, Ratio { top: n, bottom: q }, n, q, number)
   scale = number.exponent - 24 + twos_in(number.significand)
-  prove scale.abs() * q == twos.abs() * n
   divisors.divides_other_factor(q, scale.abs(), n, twos.abs())
-  power_of_one(q)
   whole = if y.numerator < 0 { 1 } else { common_root(odd, n, odd_part(number.significand), q) }
   if whole < root { true_power.powers_keep_order(whole, root, q) }
   if whole > root { power_grows_with_base(root + 1, whole, q) }

@@ -319,7 +319,6 @@ proof fn quotient_is_close(x: Unpacked, y: Ratio, wide: Int, t: Int) {
 
   base_two.log2_is_not_small(x)
   (word, log) = (wide >> 6, true_log2(x))
-  prove is_close(word << 312, log, 49)
   scaling_keeps_closeness(word << 312, log, y.top, 49)
   product_grows(1, 1 << 376, y.top.abs(), log.abs())
   division_keeps_closeness(word * y.top, log * y.top, y.bottom, y.times(log))
@@ -334,13 +333,9 @@ proof fn division_keeps_closeness(found: Int, exact: Int, divisor: Int, truth: I
   claim (t < 0) == (truth < 0)
     and (((t << 572) - truth).abs() - (1 << 572)) << 62 <= 56 * truth.abs()
 
-  prove truth.abs() >= 1 << 569 by { product_is_bounded(truth, divisor, truth.abs(), 1 << 31) }
-  scaling_keeps_order(truth, 0, divisor)
-  scaling_keeps_order(quotient, 0, divisor)
   prove (t < 0) == (truth < 0)
   mul_monotonic(t << 35, quotient, divisor)
   mul_monotonic(quotient + 1, (t + 1) << 35, divisor)
-  prove ((t << 35) * divisor - found).abs() <= divisor << 35
   (error, allowed) = (((t << 572) - truth) << 62, 50 * truth.abs() + (1 << 634))
   mul_monotonic(1 << 569, truth.abs(), divisor)
   prove (error * divisor).abs() <= allowed * divisor

@@ -148,7 +148,6 @@ proof fn parts_are_degree(y: Degree) {
     (n, twos) = (float.signed_significand(), float.size.exponent - fraction_bits)
     prove float.units() == n << (225 + twos)
     big_power_is_shift(max(-twos, 0))
-    big_power_is_shift(max(twos, 0))
     product_is_bounded(n, big.power(2, twos), 1 << 24, 256)
     if twos >= 0 { shift_of_sum(225, twos) } else { shift_of_sum(225 + twos, -twos) }
   }
@@ -202,7 +201,6 @@ proof fn times_holds(product: Interval, range: Interval, y: Ratio, top: Int, bot
     (range.least(), range.most())
   }
 
-  scaling_keeps_order(range.least(), range.most(), bottom)
   mul_monotonic(range.least() * bottom, top * range.one(), y.top.abs())
   mul_monotonic(top * range.one(), range.most() * bottom, y.top.abs())
   mul_monotonic(product.least() * y.bottom, least * y.top, bottom)
@@ -216,20 +214,12 @@ proof fn ends_are_close(low: Int, high: Int, least: Int, most: Int, divisor: Int
     is_floor(low, least, divisor),
     is_ceiling(high, most, divisor)
   claim 0 <= high - low <= most - least + 2
-
-  scaling_keeps_order(low, high, divisor)
-  mul_monotonic(1, divisor, most - least)
-  scaling_keeps_order(high - low - 2, most - least, divisor)
 }
 
 proof fn holds_any_terms(range: Interval, a: Ratio, b: Ratio, top: Int, bottom: Int) {
   require b.top * a.bottom == a.top * b.bottom, bottom >= 1
   require range.holds(a.top * top, a.bottom * bottom)
   claim range.holds(b.top * top, b.bottom * bottom)
-
-  scaled = top * range.one()
-  true_power.equal_shares_agree(a.top, a.bottom, b.top, b.bottom, scaled, range.least() * bottom)
-  true_power.equal_shares_agree(a.top, a.bottom, b.top, b.bottom, scaled, range.most() * bottom)
 }
 
 proof fn big_power_is_shift(n: Int) {
@@ -288,7 +278,6 @@ proof fn whole_is_moderate(x: Unpacked, y: Degree, logs: Logs, range: Interval, 
 
   logs_give_order(x, y, logs, 1 << 61, 161, range.places)
   logs_give_order(x, y, logs, 1 << 61, -161, range.places)
-  mul_monotonic(1, range.one(), last_place(range.places))
   times_has_bounds(y.ratio(), logs.x, -162 * logs.two, 162 * logs.two)
   floor_has_bounds(range, y.ratio().top * logs.x, y.ratio().bottom * logs.two, whole)
 }
@@ -310,8 +299,6 @@ proof fn floor_has_bounds(range: Interval, top: Int, bottom: Int, whole: Int) {
 
   mul_monotonic(top, 162 * bottom, range.one())
   mul_monotonic(-162 * bottom, top, range.one())
-  scaling_keeps_order(range.least(), 162 * range.one(), bottom)
-  scaling_keeps_order(range.most(), -162 * range.one(), bottom)
 }
 
 proof fn u_holds(
@@ -374,7 +361,6 @@ proof fn ends_are_outside(
   fine = grain(u.places)
   big.exponents_add(2, u.places - 61, 61)
   big.power_of_two_is_shift(61)
-  scaling_keeps_order(low, high, unit)
 
   one_place_counts(power.least() - 1, u.places)
   ln_grows(low * unit, power.least() - 1, fine)
@@ -517,9 +503,5 @@ proof fn half_leaves_half(places: Int) {
   claim parts >= 4 and 4 * place <= parts * place
   claim (parts - 1) * place * (parts + 1) <= grain(places)
 
-  big.power_of_two_is_monotonic(2, places / 2)
-  mul_monotonic(4, parts, place)
   big.exponents_add(2, places / 2, places / 2)
-  big.power_of_two_is_monotonic(places / 2 + places / 2, places)
-  mul_monotonic(parts * parts, big.power(2, places), place)
 }

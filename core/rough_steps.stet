@@ -356,8 +356,6 @@ pub proof fn float_log2_power_is_close(x: u32, y: u32, t: Int) {
   claim is_close_log2_power(t, x, ratio_of(units_of(y)))
 
   log2_power_is_close(x, y, t)
-  true_power.times_is_exact(units_of(y), 1)
-  true_power.times_is_exact(units_of(y), true_log2(unpacked(x)))
 }
 
 pub proof fn log2_fraction_power_is_close(
@@ -374,7 +372,6 @@ pub proof fn log2_fraction_power_is_close(
   (fixed_y, truth) = ((Int(numerator) << 50) / denominator, true_log2(unpacked(x)))
   quotient_is_close(numerator, denominator, y, fixed_y)
   log2_is_close(x)
-  prove truth.abs() <= 1 << 408
   times_is_near_fixed(y, fixed_y, 1, 1)
   times_is_near_fixed(y, fixed_y, truth, 1 << 408)
   product_is_bounded(fixed_y, log2(x) * (1 << 345) - truth, 1 << 56, 1 << 358)
@@ -386,10 +383,7 @@ proof fn quotient_is_close(numerator: Int, denominator: Int, y: Ratio, fixed_y: 
   claim fixed_y.abs() <= 1 << 56 and (fixed_y * y.bottom - (y.top << 50)).abs() <= y.bottom
 
   (rest, gap) = (fixed_y * denominator - (numerator << 50), fixed_y * y.bottom - (y.top << 50))
-  scaling_keeps_order(fixed_y.abs(), 1 << 56, denominator.abs())
-  prove gap * denominator == rest * y.bottom
   product_is_bounded(rest, y.bottom, denominator.abs(), y.bottom)
-  scaling_keeps_order(gap.abs(), y.bottom, denominator.abs())
 }
 
 proof fn times_is_near_fixed(y: Ratio, fixed_y: Int, n: Int, most: Int) {
@@ -397,8 +391,6 @@ proof fn times_is_near_fixed(y: Ratio, fixed_y: Int, n: Int, most: Int) {
   claim (y.times(n) - ((fixed_y * n) << 175)).abs() <= (most << 175) + 1
 
   product_is_bounded(fixed_y * y.bottom - (y.top << 50), n, y.bottom, most)
-  scaling_keeps_order(y.times(n), (fixed_y * n + most) << 175, y.bottom)
-  scaling_keeps_order(y.times(n) + 1, (fixed_y * n - most) << 175, y.bottom)
 }
 
 // The true power is inside the estimate's range.

@@ -101,7 +101,6 @@ pub proof fn side_of_one(x: Unpacked, y: Ratio) {
   ln_grows(min(x.units(), one()), max(x.units(), one()), grain())
   true_power.side_of_one(x.units(), y)
   product_grows(1, 1, y.top.abs(), true_log2(x).abs())
-  scaling_keeps_order(y.times(true_log2(x)), 0, y.bottom)
 }
 
 // Seven terms of the series for ln(1 + z), times 420. z is in Q100, and the sum in Q700.
@@ -267,7 +266,6 @@ proof fn exp2_sum_step(
 
   ln_slope(before, after, grain())
   scaling_keeps_order(log2_of(after, before) - 1, (1 << 336) + (1 << 275), before)
-  scaling_keeps_order(log2_of(after, before) + 1, (1 << 336) - (1 << 275), after)
 }
 
 pub proof fn exp2_is_bounded(start: Int, r: Int) {

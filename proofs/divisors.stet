@@ -33,11 +33,7 @@ proof fn gcd_scales(a: Int, b: Int, factor: Int) {
   decreases b
   claim gcd(a * factor, b * factor) == gcd(a, b) * factor
 
-  if b > 0 {
-    scaling_keeps_order(a % b, b, factor)
-    division_is_unique(a * factor, b * factor, a / b, a % b * factor)
-    gcd_scales(b, a % b, factor)
-  }
+  if b > 0 { gcd_scales(b, a % b, factor) }
 }
 
 proof fn gcd_divides(a: Int, b: Int) {
@@ -75,7 +71,6 @@ pub proof fn gcd_is_greatest(a: Int, b: Int, found: Int) {
 
   gcd_divides(a, b)
   gcd_scales(a / found, b / found, found)
-  mul_monotonic(1, gcd(a / found, b / found), found)
 }
 
 proof fn gcd_commutes(a: Int, b: Int) {
@@ -91,7 +86,6 @@ pub proof fn divides_other_factor(a: Int, times: Int, b: Int, c: Int) {
   if c > 0 {
     gcd_scales(b, a, c)
     gcd_scales(times, c, a)
-    division_is_unique(c, a, gcd(times, c), 0)
   }
 }
 
@@ -153,8 +147,6 @@ pub proof fn twos_give_parities(numerator: Int, denominator: Int) {
 
   claim (y.top % 2 == 0) == (above > below) and (y.bottom % 2 == 0) == (below > above)
 
-  lowest_keeps_sign(numerator, denominator)
-  prove y.top.abs() * denominator.abs() == numerator.abs() * y.bottom
   twos_add(y.top.abs(), denominator.abs())
   twos_add(numerator.abs(), y.bottom)
   one_part_is_odd(y.top.abs(), y.bottom)
@@ -163,17 +155,11 @@ pub proof fn twos_give_parities(numerator: Int, denominator: Int) {
 pub proof fn lowest_keeps_sign(numerator: Int, denominator: Int) {
   require denominator != 0
   claim lowest_terms(numerator, denominator).top.sign() == numerator.sign() * denominator.sign()
-
-  y = lowest_terms(numerator, denominator)
-  scaling_keeps_order(y.top, 0, denominator.abs())
-  scaling_keeps_order(numerator, 0, y.bottom)
 }
 
 proof fn one_part_is_odd(p: Int, q: Int) {
   require p >= 0, q >= 0, gcd(p, q) == 1
   claim p % 2 == 1 or q % 2 == 1
-
-  if p % 2 == 0 and q % 2 == 0 { gcd_scales(p / 2, q / 2, 2) }
 }
 
 // In lowest terms, a count of 2^-225 is either whole or has an even denominator.
@@ -184,12 +170,10 @@ pub proof fn odd_denominator_is_one(units: Int, p: Int, q: Int) {
   if q % 2 == 1 {
     divides_other_factor(q, units, p, 1 << 225)
     gcd_commutes(2, q)
-    prove gcd(q, 2) == 1 by { unfold gcd(q, 2) 3 }
-    shift_is_power(225)
     divides_no_power(q, (1 << 225) / q, 2, 225)
   } else {
+    // A whole count would make p a multiple of q, and so even too.
     one_part_is_odd(p, q)
-    factors.parity_of_product(units >> 225, q)
   }
 }
 
@@ -197,10 +181,6 @@ pub proof fn odd_denominator_is_one(units: Int, p: Int, q: Int) {
 pub proof fn equal_values_agree(a: Int, b: Int, c: Int, d: Int, y: Ratio) {
   require d != 0, a * d == c * b, y.top * d == c * y.bottom
   claim a * y.bottom == y.top * b
-
-  prove (a * y.bottom) * d == (y.top * b) * d
-
-  scaling_keeps_order(a * y.bottom, y.top * b, d.abs())
 }
 
 pub proof fn lowest_terms_are_unique(a: Int, b: Int, c: Int, d: Int) {
@@ -209,10 +189,7 @@ pub proof fn lowest_terms_are_unique(a: Int, b: Int, c: Int, d: Int) {
 
   (first, second) = (lowest_terms(a, b), lowest_terms(c, d))
   equal_values_agree(c, d, a, b, first)
-  equal_values_agree(first.top, first.bottom, c, d, second)
-  prove first.top.abs() * second.bottom == second.top.abs() * first.bottom
   divides_other_factor(first.bottom, second.top.abs(), first.top.abs(), second.bottom)
   divides_other_factor(second.bottom, first.top.abs(), second.top.abs(), first.bottom)
   prove first.bottom == second.bottom
-  scaling_keeps_order(first.top, second.top, first.bottom)
 }

@@ -42,10 +42,7 @@ pub proof fn equal_ratios_agree(x: Int, a: Ratio, b: Ratio, number: Int) {
   require x >= 1, number >= 0, a.top * b.bottom == b.top * a.bottom
   claim compare_power(x, a, number) == compare_power(x, b, number)
 
-  scaling_keeps_order(a.top, 0, b.bottom)
-  scaling_keeps_order(b.top, 0, a.bottom)
   compare_by_fraction(x, a, b.top.abs(), b.bottom, number, one())
-  compare_by_fraction(x, b, b.top.abs(), b.bottom, number, one())
 }
 
 // The same for x = base * 2^twos and number = digits * 2^scale, with the twos gathered.
@@ -113,12 +110,8 @@ proof fn same_by_root(x: Int, root: Int, k: Int, y: Ratio, number: Int, unit: In
 
   claim compare_root(x, y, number, unit) == compare_root(root, multiple, number, unit)
 
-  unfold compare_root(x, y, number, unit)
-  unfold compare_root(root, multiple, number, unit)
   n = y.top.abs()
-  prove multiple.top.abs() == k * n and (multiple.top >= 0) == (y.top >= 0)
   power_of_power(root, k, n)
-  power_of_power(unit, k, n)
   power_of_product(root.power(k), unit, n)
   power_of_product(x, unit.power(k), n)
   (left, right) = (unit.power(y.bottom), number.power(y.bottom))
@@ -130,13 +123,9 @@ proof fn same_by_root(x: Int, root: Int, k: Int, y: Ratio, number: Int, unit: In
 }
 
 // a / b and c / d are on the same side of right / left.
-pub proof fn equal_shares_agree(a: Int, b: Int, c: Int, d: Int, left: Int, right: Int) {
+proof fn equal_shares_agree(a: Int, b: Int, c: Int, d: Int, left: Int, right: Int) {
   require b >= 1, d >= 1, a * d == c * b
   claim order(a * left, right * b) == order(c * left, right * d)
-
-  scaling_keeps_order(a * left, right * b, d)
-  scaling_keeps_order(c * left, right * d, b)
-  prove a * left * d == c * left * b
 }
 
 // Taking the same twos from both sides keeps their order.
@@ -170,14 +159,9 @@ proof fn side_of_unit(x: Int, y: Ratio, unit: Int) {
 
   n = y.top.abs()
   if x != unit and n > 0 { powers_keep_order(min(x, unit), max(x, unit), n) }
-  scaling_keeps_order(x.power(n), unit.power(n), unit.power(y.bottom))
 }
 
-pub proof fn one_to_any_power(y: Ratio) {
-  claim compare_power(one(), y, one()) == 0
-
-  side_of_one(one(), y)
-}
+pub proof fn one_to_any_power(y: Ratio) { claim compare_power(one(), y, one()) == 0 }
 
 // A power that's a whole count is its own number.
 pub proof fn exact_power(x: Int, y: Ratio, number: Int) {

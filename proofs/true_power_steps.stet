@@ -31,7 +31,6 @@ proof fn power_has_limits(x: Int, y: Ratio, unit: Int, limit: Int) {
   require x >= 1, unit >= 1, limit == x.power(y.top.abs()) * unit.power(y.top.abs()) * unit + 1
   claim limit >= 1 and compare_root(x, y, 0, unit) > 0 and compare_root(x, y, limit, unit) < 0
 
-  unfold compare_root(x, y, 0, unit)
   (a, b, scale) = (x.power(y.top.abs()), unit.power(y.top.abs()), unit.power(y.bottom))
   powers_keep_order(a * b * unit, limit, y.bottom)
   power_of_product(a * b, unit, y.bottom)
@@ -58,7 +57,6 @@ pub proof fn equal_ratios_have_one_power(x: Int, a: Ratio, b: Ratio) {
   equal_ratios_agree(x, a, b, first - 1)
   equal_ratios_agree(x, a, b, first)
   equal_ratios_agree(x, a, b, first + 1)
-  prove is_power(x, b, first)
   if first != second {
     (low, high) = (min(first, second), max(first, second))
     even = low + low % 2
@@ -88,7 +86,6 @@ proof fn compare_first_power(x: Int, y: Ratio, number: Int, unit: Int) {
   claim compare_root(x, y, number, unit) == order(x, number)
 
   if x != number { powers_keep_order(min(x, number), max(x, number), y.bottom) }
-  scaling_keeps_order(x.power(y.bottom), number.power(y.bottom), unit.power(y.bottom))
 }
 
 pub proof fn powers_keep_order(low: Int, high: Int, n: Int) {
@@ -108,24 +105,17 @@ pub spec fn Ratio.times(self, n: Int) -> Int {
 
 pub spec fn Ratio.units(self) -> Int { @times(1) }
 
-pub proof fn times_is_exact(units: Int, n: Int) { claim ratio_of(units).times(n) == units * n }
-
 pub proof fn times_is_close(y: Ratio, a: Int, b: Int, most_y: Int, most_gap: Int) {
   require y.units().abs() <= most_y, (a - b).abs() <= most_gap
   claim (y.times(a) - y.times(b)).abs() <= (most_y + 1) * most_gap + 1
 
-  top_is_bounded(y, most_y)
   product_is_bounded(y.top << 225, a - b, (most_y + 1) * y.bottom, most_gap)
   scaling_keeps_order(y.times(a) - y.times(b) - 1, (most_y + 1) * most_gap, y.bottom)
-  scaling_keeps_order(y.times(b) - y.times(a) - 1, (most_y + 1) * most_gap, y.bottom)
 }
 
 proof fn top_is_bounded(y: Ratio, most: Int) {
   require y.units().abs() <= most
   claim y.top.abs() << 225 <= (most + 1) * y.bottom
-
-  mul_monotonic(-most, y.units(), y.bottom)
-  mul_monotonic(y.units(), most, y.bottom)
 }
 
 // If y ln x and the number's logarithm differ by more than their rounding, they give the order.
@@ -171,8 +161,6 @@ proof fn one_part_counts(limit: Int, parts: Int, grain: Int) {
 
   ln_slope(parts - 1, parts, grain)
   ln_slope(parts, parts + 1, grain)
-  scaling_keeps_order(limit, ln(parts, grain) - ln(parts - 1, grain) + 1, parts)
-  scaling_keeps_order(limit, ln(parts + 1, grain) - ln(parts, grain) + 1, parts + 1)
 }
 
 // Compares x^y with number * share / parts.
@@ -191,9 +179,7 @@ proof fn logarithms_order_share(x: Int, y: Ratio, number: Int, share: Int, parts
   ln_x = ln(x * parts, grain) - fine_start
   fine_gap = y.times(ln_x) - one() * (ln(number * share, grain) - fine_start)
   prove (fine_gap - gap).abs() <= y.units().abs() + one() + 2 by {
-    ln_of_product(x, parts, grain)
     ln_of_product(one(), parts, grain)
-    ln_of_product(number, share, grain)
     times_is_close(y, ln_x, ln(x, grain) - start, y.units().abs(), 1)
   }
 
@@ -225,7 +211,6 @@ proof fn gap_scales(y: Ratio, a: Int, b: Int) {
 
   top_is_bounded(y, y.units().abs())
   scaling_keeps_order(least, gap, y.bottom)
-  scaling_keeps_order(least, -gap, y.bottom)
 }
 
 proof fn products_have_order(
@@ -246,9 +231,6 @@ proof fn products_have_order(
   claim if -gap > n + q + 1 { left < right }
 
   ln_of_power(over, n, grain)
-  ln_of_power(under, n, grain)
-  ln_of_power(unit, q, grain)
-  ln_of_power(number, q, grain)
   ln_of_product(over.power(n), unit.power(q), grain)
   ln_of_product(number.power(q), under.power(n), grain)
   ln_grows(min(left, right), max(left, right), grain)
