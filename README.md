@@ -1,6 +1,6 @@
 # crpow
 
-A Stet package that raises one 32-bit float to the power of another, with correct rounding. The result is the true power rounded once, so it has the same bits on every machine.
+A Stet package that raises one 32-bit float to the power of another, or of an exact fraction, with correct rounding. The result is the true power rounded once, so it has the same bits on every machine.
 
 Add it to a program with `stet add PATH/TO/crpow local/crpow`, and then:
 
@@ -16,6 +16,8 @@ fn main() {
   Console.print("{below.bits.hex(8)} {above.bits.hex(8)}")  // 3fb504f3 3fb504f4
 
   Console.print("{crpow.pow(10.0, 39.0).overflow}")  // true
+
+  Console.print("{crpow.pow_fraction(-125.0, 1, 3).value()}")  // -5
 }
 ```
 
@@ -34,12 +36,33 @@ Neither of the last two flags ever comes with another. Zeros, infinities and qui
 
 A signaling NaN, whose fraction's top bit is clear, always gives a NaN with `invalid`. Only `pow_bits` can be given one. `pow` can only be given the quiet kind, since Stet's `F32` has just one NaN, and `F32.from_bits` turns a signaling one into it.
 
+## Fractions
+
+1/3 isn't a float, so `pow(125.0, 1.0 / 3.0)` is 5.0000005. `pow_fraction(x, numerator, denominator, direction)` raises x to exactly that fraction, and rounds once. The numerator and the denominator are any `i32`s, and `pow_fraction_bits` takes x by its bits. The directions, their default, the result and the rules for `inexact`, `overflow` and `underflow` are those of `pow`.
+
+Only the fraction's value matters, so 2/6 and -1/-3 are both 1/3. If that value is a float, such as 3/2, the bits and flags are those that `pow` gives. With p/q as the fraction in lowest terms, and q above zero, the first row that applies gives the answer:
+
+| When | Result | Flag |
+|-|-|-|
+| The denominator is zero, or x is a signaling NaN | `0x7fc00000` | `invalid` |
+| The numerator is zero | 1 | |
+| x is a quiet NaN | `0x7fc00000` | |
+| x is 0 or -0, and p is above zero | A zero | |
+| x is 0 or -0, and p is below zero | An infinity | `divide_by_zero` |
+| x is an infinity | An infinity if p is above zero, or else a zero | |
+| x is below zero, and q is even | `0x7fc00000` | `invalid` |
+| Otherwise | The real power, rounded once | `inexact`, `overflow` and `underflow`, as they apply |
+
+Any result but a NaN is negative just when x has a minus sign and p and q are both odd. That goes for zeros and infinities too.
+
+## The demo
+
 To see a power in all five directions, build the demo:
 
     stet build demo/main.stet -o tmp/demo
     tmp/demo -257 3
 
-It also takes `inf`, `infinity` and `nan`, as in `tmp/demo -inf -3`.
+It also takes `inf`, `infinity` and `nan`, as in `tmp/demo -inf -3`. Its second argument can be a fraction, as in `tmp/demo -8 2/6`.
 
 ## How it works
 
@@ -57,6 +80,8 @@ The rest go through core/careful.stet, which can answer any call. They include s
 3. If it isn't, core/refine.stet estimates again with two 64-bit words, then four, and so on, until the range is clear of boundaries. About one random pair in 14 million gets this far, among those whose power is in range.
 4. core/rounding.stet rounds once, and sets the flags.
 
+A fraction takes the same steps. It gets the rough estimate if its numerator is under 2^13 in size and its value is under 64. If that doesn't settle it, a whole number under 2^24 in size is passed to `pow_bits`, and any other fraction is put in lowest terms (core/degrees.stet) for core/careful.stet.
+
 ## Speed
 
 On one core of a shared AMD EPYC, the 200 million calls of bench/model_run.stet take about 0.9 s, or 4 to 5 ns each. Its 31 MB are almost all its own grids. bench/main.stet times other operands there:
@@ -69,6 +94,16 @@ On one core of a shared AMD EPYC, the 200 million calls of bench/model_run.stet 
 | An exact square root | 29 ns | 10 ns |
 | A power that has to be refined | 12 µs | 13 ns |
 
+A short fraction takes about 1.3 times as long as a float. bench/fractions.stet times grids of a million floats, here on a shared Intel Xeon where `pow` takes 5.7 ns:
+
+| Operands | `crpow.pow_fraction` |
+|-|-|
+| A positive x to the power 1/3, 2/7 or -5/3 | 8 ns |
+| An x of either sign to the power 1/3 or -5/3 | 8 ns |
+| A numerator from 2^13 up, such as 28571/100000 or 2147483647/2147483646 | 40 to 60 ns |
+| An exact cube root | 90 ns |
+| A power that has to be refined | 25 µs |
+
 Each call in your source gets its own copy of the fast paths. If you have very many, and size matters more than speed, call `pow` from one function of your own.
 
 ## What's proved
@@ -77,7 +112,13 @@ Each call in your source gets its own copy of the fast paths. If you have very m
 
 `invalid` and `divide_by_zero` are set in just the cases above, and never with another flag. A NaN never comes back unflagged unless a quiet NaN went in, a signaling NaN always gives a flagged NaN, and no NaN that's given to `pow` sets `invalid`.
 
-That rests on no bound that was worked out by hand. On the way to it, these are proved too:
+**So is whatever `pow_fraction` or `pow_fraction_bits` returns,** for every float, numerator, denominator and direction. That's the answer in the table of fractions above, with its sign and all five flags. It's also proved that:
+
+- Equal fractions give the same bits and flags, and a fraction whose value is a float gives those of `pow_bits`.
+- A power that's exactly a float, such as 125^(1/3), comes back with no flags.
+- `invalid` and `divide_by_zero` come alone, and a NaN never comes back unflagged unless x is a quiet one. An odd denominator never makes a NaN out of a number, and a result has a minus sign only if x does.
+
+That rests on no bound that was worked out by hand. On the way to it, these are proved too, for floats and for fractions:
 
 - The true power is inside the range of each quick or refined estimate, and of each rough one that's accepted. The prover checks every row of every table, and the sum of all the errors.
 - When an estimate is accepted, its one answer has the right bits and flags for every number in its range.
@@ -87,16 +128,16 @@ That rests on no bound that was worked out by hand. On the way to it, these are 
 - Refining with n words settles every power that differs from each boundary by more than 2^-32n of it. So the first round settles all but those within 2^-64 of one, and the second all but those within 2^-128.
 - A call never loops for ever, since refining gives up after 2^50 words, with a panic. That takes a power that's within 2^-(2^54) of a boundary and isn't on one. The only other panic is running out of stack.
 
-To judge what "right" means, read `is_right` and the definitions above it in proved.stet, and proofs/true_power.stet. They use only integers: x^(n/q) is compared with a number v by comparing x^n with v^q. The other files in proofs/, the files named `*_steps.stet` and proved_paths.stet are only the argument.
+To judge what "right" means, read `is_right` and the definitions above it in proved.stet, and proofs/true_power.stet. For fractions, also read the top of proved_fractions.stet, and `lowest_terms` in proofs/divisors.stet. They use only integers: x^(n/q) is compared with a number v by comparing x^n with v^q. The other files in proofs/, the files named `*_steps.stet` and proved_paths.stet are only the argument.
 
 The proofs assume the claims of Stet's standard library and its `big` package, and that memory doesn't run out. A program that uses the package proves part of them again the first time that it's proved or released, which takes about half a minute.
 
 ## What's only tested
 
-- **That every pair gets an answer before time or memory runs out.** No proof bounds how near a boundary a power can come without being on it, or the stack that `big` uses while refining. The nearest that any search has found is about 2^-90 away, and is among the tests (tests/hard_cases.stet). No search has covered all pairs.
+- **That every call gets an answer before time or memory runs out.** No proof bounds how near a boundary a power can come without being on it, or the stack that `big` uses while refining. The nearest that any search has found is about 2^-90 away for a float y and 2^-101 for a fraction, and both are among the tests (tests/hard_cases.stet). No search has covered all operands.
 - **That the default direction is `:nearest_even`.**
-- **How the demo reads and shows numbers** (demo/main.tests).
-- **That the fast paths settle most calls.** One that gave up every time would be right, and slow.
+- **How the demo reads and shows numbers and fractions** (demo/main.tests).
+- **That the fast paths settle most calls.** One that gave up every time would be right, and slow. The times above are only measured.
 - **That the definition of "right" is the usual one,** and that the built code keeps to the proofs.
 
-The tests compare whole calls with the careful way (tests/against_careful.tests), with a plain model that uses no logarithms (tests/model.tests), and with GNU MPFR in all five directions if it's installed (test/against_mpfr.py). test/no_limited_law.sh fails if a law or lemma was proved only for numbers that fit a word, and test/as_a_user.sh releases a new program that uses the package. slow/every_base.stet checks x^0.5, x^2 and x^-1, rounded to nearest, for every positive float. slow/every_logarithm.stet measures each logarithm's error for every significand. slow/against_careful.stet tries every float with twelve powers, and four billion random pairs. Build the programs in slow/ and bench/ as you would the demo.
+The tests compare whole calls of both kinds with the careful way (tests/against_careful.tests), with a plain model that uses no logarithms (tests/model.tests), and with GNU MPFR in all five directions if it's installed (test/against_mpfr.py). test/no_limited_law.sh fails if a law or lemma was proved only for numbers that fit a word, and test/as_a_user.sh releases a new program that uses the package. slow/every_base.stet checks x^0.5, x^2 and x^-1, rounded to nearest, for every positive float. slow/every_logarithm.stet measures each logarithm's error for every significand. slow/against_careful.stet tries every float with twelve float powers and four fractions, and four billion random pairs. Build the programs in slow/ and bench/ as you would the demo.
