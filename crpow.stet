@@ -24,7 +24,7 @@ pub type Rounding = rounding.Rounding
 pub type Rounded = rounding.Rounded
 
 // Returns the true value of x^y, rounded once. Zeros, infinities, NaNs and a negative x follow
-// IEEE 754's rules for `pow`.
+// IEEE 754's rules for `pow`. An F32 has just one NaN, so any that's returned is 0x7fc00000.
 pub inline fn pow(x: F32, y: F32, direction: Rounding = :nearest_even) -> Rounded {
   claim is_right(result, x.bits(), y.bits(), direction)
   claim never panics except [refine.out_of_words, "deep recursion"]
@@ -37,7 +37,8 @@ pub inline fn pow(x: F32, y: F32, direction: Rounding = :nearest_even) -> Rounde
 }
 
 // The same as `pow`, for floats that are given by their bits. Only these can be signaling NaNs,
-// which always give a NaN with `invalid`.
+// which always give a NaN with `invalid`. A result that's a NaN has the bits of x if x is a NaN, or
+// else those of y if y is one, and is otherwise 0x7fc00000.
 pub inline fn pow_bits(x: u32, y: u32, direction: Rounding = :nearest_even) -> Rounded {
   claim is_right(result, x, y, direction)
   claim never panics except [refine.out_of_words, "deep recursion"]
@@ -62,7 +63,7 @@ fn uncommon_power(x: u32, y: u32, direction: Rounding) -> Rounded {
 
 // Returns the true value of x to the power of exactly numerator / denominator, rounded once. Only
 // the fraction's value matters. If its denominator is odd in lowest terms, a negative x has a real
-// power. A denominator of zero gives a NaN with `invalid`.
+// power. A denominator of zero gives a NaN with `invalid`. Any NaN that's returned is 0x7fc00000.
 pub inline fn pow_fraction(
   x: F32,
   numerator: i32,
@@ -77,6 +78,7 @@ pub inline fn pow_fraction(
 }
 
 // The same as `pow_fraction`, for a float that's given by its bits, and so can be a signaling NaN.
+// A result that's a NaN has the bits of x if x is a NaN, and is otherwise 0x7fc00000.
 pub inline fn pow_fraction_bits(
   x: u32,
   numerator: i32,

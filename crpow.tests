@@ -77,9 +77,10 @@ const signaling_nans: List<u32> = [0x7f80_0001, 0x7fa0_0000, 0x7fbf_ffff, 0xff80
 test "a signaling NaN is invalid, whatever the other operand is" (drawn: u32) {
   for signaling in signaling_nans {
     for other in [drawn, 0, 0x8000_0000, 0x3f80_0000, 0x4000_0000, 0x7fc0_0000, signaling] {
+      first_nan = if F32.from_bits(other).is_nan() { other } else { signaling }
       for direction in Rounding.all {
-        expect pow_bits(signaling, other, direction) == invalid
-        expect pow_bits(other, signaling, direction) == invalid
+        expect pow_bits(signaling, other, direction) == Rounded { bits: signaling, invalid: true }
+        expect pow_bits(other, signaling, direction) == Rounded { bits: first_nan, invalid: true }
       }
     }
   }
@@ -90,8 +91,8 @@ test "a quiet NaN sets no flag" {
   direction = each(Rounding.all)
   expect pow_bits(quiet, 0, direction) == Rounded { bits: 0x3f80_0000 }
   expect pow_bits(0x3f80_0000, quiet, direction) == Rounded { bits: 0x3f80_0000 }
-  expect pow_bits(quiet, 0x3f00_0000, direction) == Rounded { bits: 0x7fc0_0000 }
-  expect pow_bits(0, quiet, direction) == Rounded { bits: 0x7fc0_0000 }
+  expect pow_bits(quiet, 0x3f00_0000, direction) == Rounded { bits: quiet }
+  expect pow_bits(0, quiet, direction) == Rounded { bits: quiet }
 }
 
 test "a finite negative x with a fractional y is invalid" {

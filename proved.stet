@@ -68,11 +68,13 @@ spec fn is_correct(answer: Rounded, number: Int, is_negative: Bool, direction: R
     and not answer.divide_by_zero
 }
 
-// The cases of `pow` that IEEE 754 lists (section 9.2.1, and 6.2 for a signaling NaN). It's
-// none for the rest, where x and y are finite and aren't zero, and x^y is a real number.
+// The cases of `pow` that IEEE 754 lists (section 9.2.1, and 6.2 for a signaling NaN, though here
+// that isn't made quiet). It's none for the rest, where x and y are finite and aren't zero, and x^y
+// is a real number.
 spec fn listed_power(x: u32, y: u32) -> u32? {
   (x_size, y_size) = (Int(x) % (1 << 31), Int(y) % (1 << 31))
-  (zero, one, infinite, nan) = (u32(0), u32(0x3f80_0000), u32(infinity), u32(0x7fc0_0000))
+  (zero, one, infinite) = (u32(0), u32(0x3f80_0000), u32(infinity))
+  nan: u32 = if is_nan(x) { x } else if is_nan(y) { y } else { 0x7fc0_0000 }
   sign: u32 = if has_minus(x) and is_odd(y) { 1 << 31 } else { 0 }
   if is_signaling(x) or is_signaling(y) { return nan }
   if y_size == 0 or x == one { return one }
@@ -165,7 +167,10 @@ pub proof fn only_one_answer(x: u32, y: u32, direction: Rounding) {
 // `invalid` and `divide_by_zero` never come with another flag, or with a finite result.
 pub proof fn error_flags_come_alone(answer: Rounded, x: u32, y: u32, direction: Rounding) {
   require is_right(answer, x, y, direction)
-  claim if answer.invalid { answer == Rounded { bits: 0x7fc0_0000, invalid: true } }
+  claim if answer.invalid {
+    answer == Rounded { bits: answer.bits, invalid: true } and is_nan(answer.bits)
+  }
+
   claim if answer.divide_by_zero {
     answer == Rounded { bits: answer.bits, divide_by_zero: true }
       and answer.bits is 0x7f80_0000 | 0xff80_0000
@@ -177,6 +182,14 @@ pub proof fn no_nan_goes_unnoticed(answer: Rounded, x: u32, y: u32, direction: R
   require is_right(answer, x, y, direction)
   claim if is_nan(answer.bits) and not is_nan(x) and not is_nan(y) { answer.invalid }
   claim if is_signaling(x) or is_signaling(y) { is_nan(answer.bits) and answer.invalid }
+}
+
+// A NaN's mark is never lost or changed, and none is made up. If both operands have one, x's wins.
+pub proof fn marks_are_kept(answer: Rounded, x: u32, y: u32, direction: Rounding) {
+  require is_right(answer, x, y, direction), is_nan(answer.bits)
+  claim if is_nan(x) { answer.bits == x }
+  claim if is_nan(y) and not is_nan(x) { answer.bits == y }
+  claim if not is_nan(x) and not is_nan(y) { answer.bits == 0x7fc0_0000 }
 }
 
 // A power that's exactly some float comes back as that float, with no flags.

@@ -13,7 +13,7 @@ pub spec fn is_right_for_fraction(
   opaque
 
   if denominator == 0 {
-    return answer == Rounded { bits: 0x7fc0_0000, invalid: true }
+    return answer == Rounded { bits: if is_nan(x) { x } else { 0x7fc0_0000 }, invalid: true }
   }
 
   y = lowest_terms(numerator, denominator)
@@ -27,9 +27,9 @@ spec fn listed_for_fraction(x: u32, y: Ratio) -> Rounded? {
   (size, nan) = (Int(x) % (1 << 31), u32(0x7fc0_0000))
   zero: u32 = if has_minus(x) and has_odd_parts(y) { 1 << 31 } else { 0 }
   infinite = zero + u32(infinity)
-  if is_signaling(x) { return Rounded { bits: nan, invalid: true } }
+  if is_signaling(x) { return Rounded { bits: x, invalid: true } }
   if y.top == 0 { return Rounded { bits: 0x3f80_0000 } }
-  if is_nan(x) { return Rounded { bits: nan } }
+  if is_nan(x) { return Rounded { bits: x } }
   if size == 0 {
     return if y.top > 0 {
       Rounded { bits: zero }
@@ -124,7 +124,10 @@ pub proof fn fractions_hide_no_error(
   direction: Rounding,
 ) {
   require is_right_for_fraction(answer, x, numerator, denominator, direction)
-  claim if answer.invalid { answer == Rounded { bits: 0x7fc0_0000, invalid: true } }
+  claim if answer.invalid {
+    answer == Rounded { bits: answer.bits, invalid: true } and is_nan(answer.bits)
+  }
+
   claim if answer.divide_by_zero {
     answer == Rounded { bits: answer.bits, divide_by_zero: true }
       and answer.bits is 0x7f80_0000 | 0xff80_0000
@@ -134,6 +137,18 @@ pub proof fn fractions_hide_no_error(
   claim if is_signaling(x) or denominator == 0 { answer.invalid }
   claim if not is_nan(x) and denominator % 2 != 0 { not is_nan(answer.bits) }
   claim if has_minus(answer.bits) { has_minus(x) }
+}
+
+// A NaN's mark is never lost or changed, even by a denominator of zero, and none is made up.
+pub proof fn fractions_keep_marks(
+  answer: Rounded,
+  x: u32,
+  numerator: i32,
+  denominator: i32,
+  direction: Rounding,
+) {
+  require is_right_for_fraction(answer, x, numerator, denominator, direction), is_nan(answer.bits)
+  claim answer.bits == if is_nan(x) { x } else { 0x7fc0_0000 }
 }
 
 // A power that's exactly some float comes back as that float, with no flags, in whatever terms the

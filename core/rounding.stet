@@ -21,7 +21,7 @@ pub data Rounded {
   divide_by_zero: Bool = false,
 }
 
-// Returns the float that has these bits.
+// Returns the float that has these bits. An F32 has just one NaN, so only `bits` tells NaNs apart.
 pub fn Rounded.value(self) -> F32 {
   claim if (@bits & ~binary32.sign_bit) > binary32.infinity {
     result.is_nan()

@@ -1,5 +1,6 @@
 // The rules for signs, zeros, infinities and NaNs, none of which needs an estimate. Those for a
-// float y are IEEE 754's, and those for a fraction agree with them.
+// float y are IEEE 754's, except that a signaling NaN isn't made quiet, and those for a fraction
+// agree with them.
 
 import ./binary32 { infinity, is_signaling, nan, one, sign_bit, smallest_normal }
 import ./rounding { Rounded }
@@ -16,9 +17,8 @@ pub fn power(x: u32, y: u32) -> Rounded? {
   }
 
   (x_size, y_size) = (x & ~sign_bit, y & ~sign_bit)
-  if is_signaling(x_size) or is_signaling(y_size) { return invalid }
+  if x_size > infinity or y_size > infinity { return nan_power(x, y) }
   if y_size == 0 or x == one { return Rounded { bits: one } }
-  if x_size > infinity or y_size > infinity { return Rounded { bits: nan } }
 
   is_extreme = x_size == 0 or x_size == infinity
   if x >= sign_bit and not is_extreme and parity(y_size) is :fractional { return invalid }
@@ -31,6 +31,14 @@ pub fn power(x: u32, y: u32) -> Rounded? {
   }
 
   none
+}
+
+// Returns x^y, given that at least one of them is a NaN.
+fn nan_power(x: u32, y: u32) -> Rounded {
+  (x_size, y_size) = (x & ~sign_bit, y & ~sign_bit)
+  bits = if x_size > infinity { x } else { y }
+  if is_signaling(x_size) or is_signaling(y_size) { return Rounded { bits, invalid: true } }
+  Rounded { bits: if y_size == 0 or x == one { one } else { bits } }
 }
 
 // Whether x^y has a minus sign.
@@ -68,9 +76,13 @@ pub fn fraction_power(x: u32, numerator: i32, denominator: i32) -> Rounded? {
   }
 
   size = x & ~sign_bit
-  if denominator == 0 or is_signaling(size) { return invalid }
+  if size > infinity {
+    if denominator == 0 or is_signaling(size) { return Rounded { bits: x, invalid: true } }
+    return Rounded { bits: if numerator == 0 { one } else { x } }
+  }
+
+  if denominator == 0 { return invalid }
   if numerator == 0 { return Rounded { bits: one } }
-  if size > infinity { return Rounded { bits: nan } }
 
   sign = fraction_sign(x, numerator, denominator)
   if size == 0 or size == infinity {

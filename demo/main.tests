@@ -44,6 +44,7 @@ test "infinities and NaNs are taken in any mix of capitals" with scenarios {
 
     for word in ["nan", "NaN", "-nan", "-NAN"] {
       expect_rows("{word} 0", "NaN to the power 0", "3f800000  1               no flags")
+      expect_rows("{word} 2", "NaN to the power 2", "7fc00000  NaN             no flags")
       expect_rows("2 {word}", "2 to the power NaN", "7fc00000  NaN             no flags")
     }
   })

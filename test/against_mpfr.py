@@ -21,7 +21,6 @@ SIGN, ONE, INFINITY, NAN = 0x80000000, 0x3F800000, 0x7F800000, 0x7FC00000
 SMALLEST_NORMAL, QUIET = 0x00800000, 0x00400000
 DIRECTIONS = NEAREST, TOWARD_ZERO, UPWARD, DOWNWARD, OUTWARD = range(5)
 MIN_EXPONENT = -148
-INVALID_LINE = " ".join([f"{NAN:08x}:00010"] * 5)
 
 
 def bits_of(value):
@@ -30,6 +29,14 @@ def bits_of(value):
 
 def value_of(bits):
     return struct.unpack("f", struct.pack("I", bits))[0]
+
+
+def first_nan(*operands):
+    return next((bits for bits in operands if bits & ~SIGN > INFINITY), None)
+
+
+def invalid_line(nan):
+    return " ".join([f"{nan:08x}:00010"] * 5)
 
 
 class Mpfr:
@@ -68,15 +75,15 @@ class Mpfr:
     def line(self, x, y):
         # MPFR has no signaling NaNs, so this is the package's own rule.
         if any(bits & ~SIGN > INFINITY and not bits & QUIET for bits in (x, y)):
-            return INVALID_LINE
+            return invalid_line(first_nan(x, y))
 
         self.lib.mpfr_set_d(self.x, ctypes.c_double(value_of(x)), NEAREST)
         self.lib.mpfr_set_d(self.y, ctypes.c_double(value_of(y)), NEAREST)
-        return self.answers(takes_nan=x & ~SIGN > INFINITY or y & ~SIGN > INFINITY)
+        return self.answers(nan_operand=first_nan(x, y))
 
     def fraction_line(self, x, numerator, denominator):
         if denominator == 0:
-            return INVALID_LINE
+            return invalid_line(first_nan(x, NAN))
 
         y = Fraction(numerator, denominator)
         p, q = y.numerator, y.denominator
@@ -95,7 +102,7 @@ class Mpfr:
         self.lib.mpfr_div_d(self.y, self.y, ctypes.c_double(q), NEAREST)
         return self.answers(sign=x & SIGN if p % 2 else 0)
 
-    def answers(self, takes_nan=False, sign=0):
+    def answers(self, nan_operand=None, sign=0):
         """The line for the power of the operands that are set, or for its negative."""
         even, inner, upward, downward, outer = map(self.rounded, DIRECTIONS)
         if sign:
@@ -105,10 +112,12 @@ class Mpfr:
         away = outer if self.is_tie(inner[0], outer[0]) else even
         is_tiny = inner[0] & ~SIGN < SMALLEST_NORMAL
 
-        # MPFR flags every NaN, even one that it only passes on.
+        # MPFR flags every NaN, even one that it only passes on. Its NaNs have no bits, so which
+        # one comes back is the package's own rule.
+        nan = nan_operand or NAN
         return " ".join(
-            f"{bits | sign:08x}:{inexact:d}{overflow:d}{inexact and is_tiny:d}"
-            f"{gives_nan and not takes_nan:d}{by_zero:d}"
+            f"{nan if gives_nan else bits | sign:08x}:{inexact:d}{overflow:d}"
+            f"{inexact and is_tiny:d}{gives_nan and not nan_operand:d}{by_zero:d}"
             for bits, inexact, overflow, gives_nan, by_zero in (even, away, inner, upward, downward)
         )
 
@@ -161,6 +170,7 @@ def random_pairs(rng):
 
 def edge_fractions():
     sizes = [0, 1, SMALLEST_NORMAL, ONE - 1, ONE, ONE + 1, bits_of(8), INFINITY - 1, INFINITY, NAN - 1, NAN]
+    sizes += [NAN + 1, SIGN - 1]
     parts = [0, 1, 2, 3, 6, 64, 149, 8191, 8192, 2**24 + 1, 2**31 - 1]
     parts += [-part for part in parts[1:]] + [-(2**31)]
     return itertools.product([size | sign for size in sizes for sign in (0, SIGN)], parts, parts)

@@ -127,11 +127,11 @@ test "zeros and infinities keep their sign only if both parts are odd" {
 test "a quiet NaN sets no flag, and its power 0 is 1" {
   quiet: u32 = each(0x7fc0_0000, 0xffc0_0001)
   expect_exact(quiet, 0, 5, 0x3f80_0000)
-  expect_exact(quiet, 1, each(2, 3), 0x7fc0_0000)
+  expect_exact(quiet, 1, each(2, 3), quiet)
 }
 
 test "a signaling NaN or a denominator of zero is invalid" {
-  expect_power(0x7fa0_0000, 0, 5, invalid)
+  expect_power(0x7fa0_0000, 0, 5, Rounded { bits: 0x7fa0_0000, invalid: true })
   expect_power(0x7fc0_0000, 1, 0, invalid)
   expect_power(bits_of(1.0), 1, 0, invalid)
   expect_power(bits_of(2.0), 0, 0, invalid)

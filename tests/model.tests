@@ -26,10 +26,10 @@ pub fn pow(x: F32, y: F32, direction: Rounding) -> Rounded {
 // This takes any operands. It compares a number with x^(p / q) by comparing its qth power with x^p.
 pub fn pow_fraction(x: u32, numerator: Int, denominator: Int, direction: Rounding) -> Rounded {
   (size, has_minus) = (Int(x) % 0x8000_0000, x >= 0x8000_0000)
-  invalid = Rounded { bits: 0x7fc0_0000, invalid: true }
+  invalid = Rounded { bits: if size > infinity { x } else { 0x7fc0_0000 }, invalid: true }
   if denominator == 0 or infinity < size < 0x7fc0_0000 { return invalid }
   if numerator == 0 { return Rounded { bits: 0x3f80_0000 } }
-  if size > infinity { return Rounded { bits: 0x7fc0_0000 } }
+  if size > infinity { return Rounded { bits: x } }
 
   common = numerator.gcd(denominator) * denominator.sign()
   (p, q) = (numerator / common, denominator / common)
