@@ -32,6 +32,7 @@ pub inline fn pow(x: F32, y: F32, direction: Rounding = :nearest_even) -> Rounde
 
   // An F32's NaN is always a quiet one.
   claim if x.is_nan() or y.is_nan() { not result.invalid }
+  claim if result.value().is_nan() { result.bits == 0x7fc0_0000 }
 
   pow_bits(x.bits(), y.bits(), direction)
 }
@@ -73,6 +74,7 @@ pub inline fn pow_fraction(
   claim is_right_for_fraction(result, x.bits(), numerator, denominator, direction)
   claim never panics except [refine.out_of_words, "deep recursion"]
   claim terminates
+  claim if result.value().is_nan() { result.bits == 0x7fc0_0000 }
 
   pow_fraction_bits(x.bits(), numerator, denominator, direction)
 }

@@ -192,6 +192,18 @@ pub proof fn marks_are_kept(answer: Rounded, x: u32, y: u32, direction: Rounding
   claim if not is_nan(x) and not is_nan(y) { answer.bits == 0x7fc0_0000 }
 }
 
+// A quiet NaN isn't an error. It stays a NaN, unless the power is 1 whatever number it stands for.
+pub proof fn missing_points_stay_missing(answer: Rounded, x: u32, y: u32, direction: Rounding) {
+  require is_right(answer, x, y, direction)
+  require is_nan(x) or is_nan(y), not is_signaling(x), not is_signaling(y)
+  claim answer == Rounded { bits: answer.bits }
+  claim if x == 0x3f80_0000 or y is 0 | 0x8000_0000 {
+    answer.bits == 0x3f80_0000
+  } else {
+    is_nan(answer.bits)
+  }
+}
+
 // A power that's exactly some float comes back as that float, with no flags.
 pub proof fn exact_powers_are_kept(
   x: u32,

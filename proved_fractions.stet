@@ -151,6 +151,19 @@ pub proof fn fractions_keep_marks(
   claim answer.bits == if is_nan(x) { x } else { 0x7fc0_0000 }
 }
 
+// A quiet NaN isn't an error. It stays as it is, unless the fraction is zero.
+pub proof fn fractions_keep_points_missing(
+  answer: Rounded,
+  x: u32,
+  numerator: i32,
+  denominator: i32,
+  direction: Rounding,
+) {
+  require is_right_for_fraction(answer, x, numerator, denominator, direction)
+  require is_nan(x), not is_signaling(x), denominator != 0
+  claim answer == Rounded { bits: if numerator == 0 { 0x3f80_0000 } else { x } }
+}
+
 // A power that's exactly some float comes back as that float, with no flags, in whatever terms the
 // fraction is given.
 pub proof fn exact_fraction_powers_are_kept(
