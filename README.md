@@ -32,9 +32,25 @@ fn main() {
 | `invalid` | The result is a NaN, because x is finite and below zero and y is finite and not whole, or because either is a signaling NaN |
 | `divide_by_zero` | The result is an infinity, because x is 0 or -0 and y is finite and below zero |
 
-Neither of the last two flags ever comes with another. Zeros, infinities and quiet NaNs get the results that IEEE 754 and C list for `pow`, so NaN^0 and 1^NaN are 1. A quiet NaN sets no flag. Every NaN that's returned is `0x7fc00000`.
+Neither of the last two flags ever comes with another. Zeros, infinities and quiet NaNs get the results that IEEE 754 and C list for `pow`, so NaN^0 and 1^NaN are 1. A quiet NaN sets no flag.
 
 A signaling NaN, whose fraction's top bit is clear, always gives a NaN with `invalid`. Only `pow_bits` can be given one. `pow` can only be given the quiet kind, since Stet's `F32` has just one NaN, and `F32.from_bits` turns a signaling one into it.
+
+## Which NaN comes back
+
+You can mark a missing point with a NaN's bits, and `pow_bits` and `pow_fraction_bits` pass the mark on. When the result is a NaN, the first row that applies gives its bits, sign included, in every direction:
+
+| When | `bits` |
+|-|-|
+| x is a NaN | Those of x |
+| y is a NaN | Those of y |
+| Neither is, as in (-8)^0.5 | `0x7fc00000` |
+
+So `0x7fc00001` squared is `0x7fc00001`, with no flag. Its power 0 is 1, which has no mark.
+
+Use quiet NaNs as marks: `0x7fc00000` to `0x7fffffff`, or `0xffc00000` to `0xffffffff`. A signaling NaN comes back unchanged too, where IEEE 754 would make it quiet, but it sets `invalid`. So does a denominator of zero, even if x is a missing point.
+
+An `F32` can't hold a mark, so keep your grid as `u32`s, and read `bits` and not `value()`. Every NaN that `pow` or `pow_fraction` returns is `0x7fc00000`.
 
 ## Fractions
 
@@ -44,9 +60,9 @@ Only the fraction's value matters, so 2/6 and -1/-3 are both 1/3. If that value 
 
 | When | Result | Flag |
 |-|-|-|
-| The denominator is zero, or x is a signaling NaN | `0x7fc00000` | `invalid` |
+| The denominator is zero, or x is a signaling NaN | x if it's a NaN, or else `0x7fc00000` | `invalid` |
 | The numerator is zero | 1 | |
-| x is a quiet NaN | `0x7fc00000` | |
+| x is a quiet NaN | x | |
 | x is 0 or -0, and p is above zero | A zero | |
 | x is 0 or -0, and p is below zero | An infinity | `divide_by_zero` |
 | x is an infinity | An infinity if p is above zero, or else a zero | |
@@ -117,6 +133,8 @@ Each call in your source gets its own copy of the fast paths. If you have very m
 - Equal fractions give the same bits and flags, and a fraction whose value is a float gives those of `pow_bits`.
 - A power that's exactly a float, such as 125^(1/3), comes back with no flags.
 - `invalid` and `divide_by_zero` come alone, and a NaN never comes back unflagged unless x is a quiet one. An odd denominator never makes a NaN out of a number, and a result has a minus sign only if x does.
+
+For all four calls, a result that's a NaN has just the bits that "Which NaN comes back" gives. A quiet NaN stays a NaN unless the power is x^0 or 1^y, and no flag is set unless the other operand is a signaling NaN or the denominator is zero.
 
 That rests on no bound that was worked out by hand. On the way to it, these are proved too, for floats and for fractions:
 
