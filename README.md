@@ -124,26 +124,26 @@ Each call in your source gets its own copy of the fast paths. If you have very m
 
 ## What's proved
 
-**Whatever `pow` or `pow_bits` returns is the right answer,** for every pair of floats and every direction. That's the true power rounded once, or else the listed result for a special case, with all five flags right. `value()` is the float that has those bits. Only one answer is right, so every path gives the same bits, and an exact power such as 9^0.5 has no flags.
+**Whatever `pow`, `pow_bits`, `pow_fraction` or `pow_fraction_bits` returns is the right answer,** for all operands and every direction. That's the true power rounded once, or else the special case's result given above, with its sign and all five flags right. Only one answer is right, so every path gives the same bits. In particular:
 
-`invalid` and `divide_by_zero` are set in just the cases above, and never with another flag. A NaN never comes back unflagged unless a quiet NaN went in, a signaling NaN always gives a flagged NaN, and no NaN that's given to `pow` sets `invalid`.
-
-**So is whatever `pow_fraction` or `pow_fraction_bits` returns,** for every float, numerator, denominator and direction. That's the answer in the table of fractions above, with its sign and all five flags. It's also proved that:
-
+- A power that's exactly a float, such as 9^0.5 or 125^(1/3), comes back with no flags.
+- `invalid` and `divide_by_zero` are set in just the cases above, and never with another flag.
+- A result that's a NaN has the bits that "Which NaN comes back" gives. It sets `invalid` unless a quiet NaN went in.
+- A signaling NaN or a denominator of zero always gives a NaN with `invalid`, even if the other operand is a quiet NaN.
+- Otherwise a quiet NaN sets no flag. It gives a NaN, except that NaN^0 and 1^NaN are 1.
+- No NaN that's given to `pow` sets `invalid`.
 - Equal fractions give the same bits and flags, and a fraction whose value is a float gives those of `pow_bits`.
-- A power that's exactly a float, such as 125^(1/3), comes back with no flags.
-- `invalid` and `divide_by_zero` come alone, and a NaN never comes back unflagged unless x is a quiet one. An odd denominator never makes a NaN out of a number, and a result has a minus sign only if x does.
+- A fraction with an odd denominator never makes a NaN out of a number, and a fraction's result has a minus sign only if x does.
+- `value()` is the float that has the result's bits, unless they're a NaN's. Then it's a NaN with no mark.
 
-For all four calls, a result that's a NaN has just the bits that "Which NaN comes back" gives. A quiet NaN stays a NaN unless the power is x^0 or 1^y, and no flag is set unless the other operand is a signaling NaN or the denominator is zero.
-
-That rests on no bound that was worked out by hand. On the way to it, these are proved too, for floats and for fractions:
+The proofs take no error bound on trust. These steps of "How it works" are proved too, for floats and for fractions:
 
 - The true power is inside the range of each quick or refined estimate, and of each rough one that's accepted. The prover checks every row of every table, and the sum of all the errors.
 - When an estimate is accepted, its one answer has the right bits and flags for every number in its range.
 - The test for exactness finds every power that's a float or halfway between two, finds it correctly, and lets none through to be refined.
 - The special rules are right, and so are the shortcuts for powers that are far out of range or next to 1.
 - The fast paths, the quick estimate and the test for exactness never panic or allocate.
-- Refining with n words settles every power that differs from each boundary by more than 2^-32n of it. So the first round settles all but those within 2^-64 of one, and the second all but those within 2^-128.
+- Refining with n words settles every power that differs from each boundary by more than 2^-(32n) of that boundary. So the first round settles all but those within 2^-64 of one, and the second all but those within 2^-128.
 - A call never loops for ever, since refining gives up after 2^50 words, with a panic. That takes a power that's within 2^-(2^54) of a boundary and isn't on one. The only other panic is running out of stack.
 
 To judge what "right" means, read `is_right` and the definitions above it in proved.stet, and proofs/true_power.stet. For fractions, also read the top of proved_fractions.stet, and `lowest_terms` in proofs/divisors.stet. They use only integers: x^(n/q) is compared with a number v by comparing x^n with v^q. The other files in proofs/, the files named `*_steps.stet` and proved_paths.stet are only the argument.
@@ -158,4 +158,4 @@ The proofs assume the claims of Stet's standard library and its `big` package, a
 - **That the fast paths settle most calls.** One that gave up every time would be right, and slow. The times above are only measured.
 - **That the definition of "right" is the usual one,** and that the built code keeps to the proofs.
 
-The tests compare whole calls of both kinds with the careful way (tests/against_careful.tests), with a plain model that uses no logarithms (tests/model.tests), and with GNU MPFR in all five directions if it's installed (test/against_mpfr.py). test/no_limited_law.sh fails if a law or lemma was proved only for numbers that fit a word, and test/as_a_user.sh releases a new program that uses the package. slow/every_base.stet checks x^0.5, x^2 and x^-1, rounded to nearest, for every positive float. slow/every_logarithm.stet measures each logarithm's error for every significand. slow/against_careful.stet tries every float with twelve float powers and four fractions, and four billion random pairs. Build the programs in slow/ and bench/ as you would the demo.
+The tests compare whole calls of both kinds with the careful way (tests/against_careful.tests), with a plain model that uses no logarithms (tests/model.tests), and with GNU MPFR in all five directions if it's installed (test/against_mpfr.py). MPFR has no marks or signaling NaNs, so it's no check on the rules for those. test/no_limited_law.sh fails if a law or lemma was proved only for numbers that fit a word, and test/as_a_user.sh releases a new program that uses the package. slow/every_base.stet checks x^0.5, x^2 and x^-1, rounded to nearest, for every positive float. slow/every_logarithm.stet measures each logarithm's error for every significand. slow/against_careful.stet tries every float with twelve float powers and four fractions, and four billion random pairs. Build the programs in slow/ and bench/ as you would the demo.
