@@ -250,7 +250,7 @@ proof fn excess_is_close(t: Int) {
 
   (row, r) = ((t >> 32) & (rows - 1), t & 0xffff_ffff)
   exp2_row_is_sound(row)
-  piece_is_close_to_exp2(exp2_piece(row), exp2_start(row), r)
+  digits_are_close(exp2_piece(row), exp2_start(row), r, digits)
   error_covers_digits(exp2_start(row), row, r, digits)
 }
 
@@ -278,9 +278,15 @@ proof fn power_is_under_two(start: Int, row: Int, r: Int) {
   base_two.series_is_close(1 << 62, 1 << 61)
 }
 
-proof fn piece_is_close_to_exp2(piece: Polynomial, start: Int, r: Int) {
+// Keep this claim in the very words that `error_covers_digits` requires. A user's program searches
+// for minutes to bridge any gap between them, though the package's own proof doesn't.
+proof fn digits_are_close(piece: Polynomial, start: Int, r: Int, digits: Int) {
+  spec power = (start * exp2_polynomial(r << 23)) >> 484
+
   require piece.times_less(1 << 472, exp2_series(start)).is_within(59 << 504), 0 <= r < 1 << 32
-  claim ((piece.at(r) << 280) - start * exp2_polynomial(r << 23)).abs() <= 59 << 504
+  require digits == piece.at(r) >> 224
+
+  claim ((digits << 20) - power).abs() <= (60 << 20) + 1
 
   stays_within(piece.times_less(1 << 472, exp2_series(start)), 59 << 504, r)
   polynomial.values_subtract(piece, 1 << 472, exp2_series(start), r)
