@@ -52,17 +52,33 @@ proof fn log2_series_is_close(row: Int, d: Int) {
 
   claim (log2_series(row).at(d << 18) - ((420 * truth) << 600)).abs() <= 420 << (600 + 336)
 
-  z = (d << 18) * z_per_w(row)
   log2_splits(row, d, z_per_w(row))
   base_two.series_is_close(rows + row, rows)
-  base_two.ln_polynomial_is_close(z)
-  base_two.powers_are_bounded(z, 1 << 91)
-  series_at(series_log2(rows + row, rows), z_per_w(row), d << 18)
+  series_follows_log2(series_log2(rows + row, rows), z_per_w(row), d << 18, truth)
+}
+
+proof fn series_follows_log2(start: Int, rate: Int, w: Int, truth: Int) {
+  require 0 <= w * rate <= 1 << 91
+  require (start + log2_of((1 << 100) + w * rate, 1 << 100) - truth).abs() <= 9 << 332
+  claim (series_from(start, rate).at(w) - ((420 * truth) << 600)).abs() <= 420 << (600 + 336)
+
+  series_at(start, rate, w)
+  base_two.six_ln_terms_are_close(w * rate)
 }
 
 proof fn series_at(start: Int, rate: Int, w: Int) {
   claim series_from(start, rate).at(w)
     == ((420 * start) << 600) + base_two.grain() * base_two.six_ln_terms(w * rate)
+
+  // A user's program only finds this proof if it's taken a term at a time.
+  (series, grain, z) = (series_from(start, rate), base_two.grain(), w * rate)
+  (w3, z3) = (w * w * w, z * z * z)
+  prove series.c1 * w == (420 * grain * z) << 340
+  prove series.c2 * w * w == (-210 * grain * z * z) << 272
+  prove series.c3 * w3 == (140 * grain * z3) << 204
+  prove series.c4 * w3 * w == (-105 * grain * z3 * z) << 136
+  prove series.c5 * w3 * w * w == (84 * grain * z3 * z * z) << 68
+  prove series.c6 * w3 * w3 == -70 * grain * z3 * z3
 }
 
 // The significand is the row's start times about 1 + z.

@@ -132,6 +132,16 @@ pub proof fn ln_polynomial_is_close(z: Int) {
   }
 }
 
+// Leaving out the seventh term adds less than 2^-65 to that.
+pub proof fn six_ln_terms_are_close(z: Int) {
+  require z.abs() <= 1 << 91
+  claim (((420 * log2_of((1 << 100) + z, 1 << 100)) << 600) - grain() * six_ln_terms(z)).abs()
+    <= (420 * 7) << 932
+
+  ln_polynomial_is_close(z)
+  powers_are_bounded(z, 1 << 91)
+}
+
 proof fn ln_polynomial_step(z: Int) {
   require z.abs() <= 1 << 91
 
