@@ -73,6 +73,40 @@ test "anything else gets the usage line" with scenarios {
   })
 }
 
+test "a number that isn't zero is refused if its nearest float is" with scenarios {
+  with_demo(() => {
+    for arguments in ["1e-50 -1", "-8 1e-50", "-7e-46 3", "2 -1e-400", "1e-50 1/3"] {
+      expect run_command(arguments) == usage
+    }
+  })
+}
+
+test "any other number becomes its nearest float, with no flag for that" with scenarios {
+  stdout = """
+    2 to the power 1e-45
+      nearest_even  3f800000  1               inexact
+      nearest_away  3f800000  1               inexact
+      toward_zero   3f800000  1               inexact
+      upward        3f800001  1.0000001       inexact
+      downward      3f800000  1               inexact
+
+    """
+
+  with_demo(() => {
+    expect_rows("7.1e-46 1", "1e-45 to the power 1", "00000001  1e-45           no flags")
+    expect run_command("2 7.1e-46") == CommandResult { stdout }
+    expect_rows("-1 16777217", "-1 to the power 16777216", "3f800000  1               no flags")
+  })
+}
+
+test "a true zero is taken, however it's written" with scenarios {
+  with_demo(() => {
+    expect_rows("0e-50 0.5", "0 to the power 0.5", "00000000  0               no flags")
+    expect_rows("-0.0e99 3", "-0 to the power 3", "80000000  -0              no flags")
+    expect_rows("2 +.0E-400", "2 to the power 0", "3f800000  1               no flags")
+  })
+}
+
 test "a fraction is taken exactly, and the heading repeats it as it was typed" with scenarios {
   with_demo(() => {
     for word in ["2/6", "-1/-3", "001/00000000000000000000003"] {
