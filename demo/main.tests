@@ -1,3 +1,5 @@
+import big { Nat }
+import random
 import server/scenarios { CommandResult, run_command }
 
 fn with_demo(scene: fn()) { scenarios.run(main, autostart: false, scene) }
@@ -175,6 +177,85 @@ test "every number that's shown reads back as the same bits" (x: Operand, y: Ope
       row = lines[1 + i].words().list()
       bits = crpow.pow_bits(x.bits(), y.bits(), direction).bits
       expect row[1] == bits.hex(8) and bits_shown(row[2]) == bits
+    }
+  })
+}
+
+// The size of a number that a user types, which is digits * 10^tens.
+type Typed { digits: Nat, tens: Int }
+
+const infinity = 0x7f80_0000
+
+fn nat(n: Int) -> Nat { Nat.from_u64(u64(n)) }
+
+// The number that's halfway from the float with these bits to the next, in units of 2^-150.
+fn tie_above(bits: Int) -> Nat {
+  (field, low_bits) = (bits >> 23, bits & 0x7f_ffff)
+  significand = if field == 0 { low_bits } else { (1 << 23) + low_bits }
+  nat(2 * significand + 1).shl(max(field, 1) - 1)
+}
+
+// Searches the floats, with exact arithmetic. A number that's too large gets the bits of infinity.
+fn Typed.nearest_bits(self) -> Int {
+  (top, bottom) = (@digits.mul(nat(10).pow(max(@tens, 0))).shl(150), nat(10).pow(max(-@tens, 0)))
+  var low = 0, high = infinity
+  while low < high {
+    middle = (low + high) / 2
+    order = top.compare(tie_above(middle).mul(bottom))
+    if order < 0 or (order == 0 and middle % 2 == 0) { high = middle } else { low = middle + 1 }
+  }
+
+  low
+}
+
+// A zero, a short number of any size, or one that's on or next to a tie at an end of the floats.
+fn random_typed(edit rng: random.Rng) -> Typed {
+  match rng.below(4) {
+    0 => Typed { digits: Nat.zero(), tens: rng.between(-500, 500) }
+    1 => Typed { digits: nat(rng.between(1, 9999)), tens: rng.between(-500, 500) }
+    2 => Typed { digits: nat(rng.between(1, 9999)), tens: rng.between(-55, 40) }
+    else => {
+      tie = tie_above([0, 1, infinity - 1][rng.below(3)]).mul(nat(5).pow(150))
+      digits = tie.add(nat(rng.below(3))).checked_sub(nat(1)) else panic("no tie is zero")
+      Typed { digits, tens: -150 }
+    }
+  }
+}
+
+// Writes it with spare zeros and a point anywhere, and with an exponent unless that isn't needed.
+fn Typed.spell(self, edit rng: random.Rng) -> Text {
+  digits = "{"0".repeat(rng.below(3) * 100)}{@digits}"
+  places = if 0 <= -@tens <= digits.size and rng.chance(0.5) {
+    -@tens
+  } else {
+    rng.between(0, digits.size)
+  }
+
+  point = if places > 0 or rng.chance(0.5) { "." } else { "" }
+  exponent = if @tens + places == 0 { "" } else { "{["e", "E"][rng.below(2)]}{@tens + places}" }
+  "{digits[..digits.size - places]}{point}{digits[digits.size - places..]}{exponent}"
+}
+
+test "a number is refused if it's out of the floats' range, and is otherwise the nearest one"
+    with scenarios {
+  with_demo(() => {
+    var rng = random.new(16)
+    for _ in 0..500 {
+      (typed, sign) = (random_typed(edit rng), ["", "+", "-"][rng.below(3)])
+      (word, size) = ("{sign}{typed.spell(edit rng)}", typed.nearest_bits())
+      is_refused = size == infinity or (size == 0 and not typed.digits.is_zero())
+      bits = (u32(sign == "-") << 31) | u32(size)
+
+      for (arguments, place) in [("{word} 2", 0), ("2 {word}", 4), ("{word} 1/3", 0)] {
+        outcome = run_command(arguments)
+        if is_refused {
+          expect (arguments, outcome) == (arguments, usage)
+        } else {
+          heading = outcome.stdout.words().list()
+          expect (arguments, outcome.exit_code) == (arguments, 0)
+          expect (arguments, bits_shown(heading[place])) == (arguments, some(bits))
+        }
+      }
     }
   })
 }
