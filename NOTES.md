@@ -19,11 +19,12 @@ Should a signaling NaN, or a NaN to a fraction whose denominator is zero, still 
 13. A power of a fraction that isn't a NaN is negative just when x has a minus sign, and the numerator and denominator are both odd in lowest terms.
 14. If the result is a NaN and so is an operand, the result has exactly that operand's bits, sign included, in every direction. If x and y are both NaNs, it has those of x.
 15. A NaN that comes from numbers is 7fc00000, and so is every NaN from a call that takes floats.
+16. The demo never takes a number that isn't zero as zero.
 
 ## Other rules
 - Overflow is flagged when the power would round to 2^128 or more if floats went on that far. So a power between the largest float and 2^128 doesn't overflow when it's rounded toward zero.
 - Underflow is judged before rounding. So 3.0000355^-79.49629, which is just under 2^-126, is flagged even when it rounds up to that.
 - A signaling NaN always gives a NaN, even when y is zero or x is 1. If it's passed on, it stays signaling.
 - The demo shows minus zero as "-0".
-- The demo takes `inf`, `infinity` and `nan` in any mix of capitals, with or without a minus sign, and its NaN is a quiet one. It refuses those words with a plus sign, and a number that's too large for a float, such as 1e39.
+- The demo takes `inf`, `infinity` and `nan` in any mix of capitals, with or without a minus sign, and its NaN is a quiet one. It refuses those words with a plus sign.
 - The demo takes a fraction only as its second argument. Each part is decimal digits with an optional minus sign, from -2147483648 to 2147483647, so `-0` and `007` are taken and `+1` isn't. The heading repeats the fraction as it was typed.

@@ -80,6 +80,8 @@ To see a power in all five directions, build the demo:
 
 It also takes `inf`, `infinity` and `nan`, as in `tmp/demo -inf -3`. Its second argument can be a fraction, as in `tmp/demo -8 2/6`.
 
+A decimal number becomes its nearest float, with no flag for that, and the heading shows the floats that were used. So `tmp/demo -1 16777217` has the heading "-1 to the power 16777216". The demo refuses a number that's too large for a float, such as 1e39. It also refuses one that isn't zero but whose nearest float is, which is any of size 2^-150 (about 7.006e-46) or less. It then prints its usage line, and exits with status 2. A true zero is taken however it's written, as in `-0.0e99`.
+
 ## How it works
 
 Rounding can only change at a float, or halfway between two. Call those points *boundaries*. The job is to find the boundary that the power is on, or the two that it's between.

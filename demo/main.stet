@@ -40,11 +40,19 @@ fn show_rows(x: F32, y: Str, power_in: fn(Rounding) -> Rounded) {
 }
 
 fn operand(word: Str) -> F32? {
-  if word.to_f32() is some(number) { return number }
+  // `to_f32` refuses a number that's too large, but rounds one that's too small to zero.
+  if word.to_f32() is some(number) {
+    return if number == 0.0 and not spells_zero(word) { none } else { number }
+  }
 
   // An infinity or a NaN may have a minus sign, but not a plus.
   if word.starts_with("+") { return none }
   F32(try word.bytes.to_inf_or_nan())
+}
+
+fn spells_zero(decimal: Str) -> Bool {
+  (before_exponent, _) = decimal.lower_ascii().cut('e')
+  not before_exponent.bytes.any(byte => byte is '1'..='9')
 }
 
 fn fraction(word: Str) -> (i32, i32)? {
