@@ -80,6 +80,10 @@ test "a halfway power is a tie" {
   )
 }
 
+test "the nearest known power to a tie is just under it" {
+  expect_rounded(0x3f7f_ffff, 67_108_861, 134_217_724, inexact(0x3f7f_ffff), [:upward], 0x3f80_0000)
+}
+
 test "both functions round to nearest even unless they're told otherwise" {
   // 65^4 is a tie that goes down, and 259^3 is one that goes up. No other direction does both.
   expect pow_fraction(274_625.0, 4, 3).value() == 17_850_624.0

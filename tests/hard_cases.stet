@@ -42,7 +42,7 @@ pub const pairs: List<(u32, u32)> = [
 ]
 
 // The same for fractions, as the bits of x, a numerator and a denominator. These are off by 2^-66
-// to 2^-101. They come from the best fractions for log b / log x, for many an x and a boundary b.
+// to 2^-104. They come from the best fractions for log b / log x, for many an x and a boundary b.
 pub const fractions: List<(u32, i32, i32)> = [
   (0x48dc_f6ca, 735_992_276, 329_741_221),
   (0x574a_b15d, -440_472_747, 522_421_877),
@@ -56,4 +56,5 @@ pub const fractions: List<(u32, i32, i32)> = [
   (0x3f80_0001, 33_554_435, 67_108_868),
   (0x3f7f_fffe, 33_554_429, 67_108_860),
   (0x3f7f_ffff, -33_554_431, 33_554_433),
+  (0x3f7f_ffff, 67_108_861, 134_217_724),
 ]
