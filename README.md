@@ -154,7 +154,7 @@ The proofs assume the claims of Stet's standard library and its `big` package, a
 
 ## What's only tested
 
-- **That every call gets an answer before time or memory runs out.** No proof bounds how near a boundary a power can come without being on it, or the stack that `big` uses while refining. The nearest that any search has found is about 2^-90 away for a float y and 2^-101 for a fraction, and both are among the tests (tests/hard_cases.stet). No search has covered all operands.
+- **That every call gets an answer before time or memory runs out.** No proof bounds how near a boundary a power can come without being on it, or the stack that `big` uses while refining. The nearest that any search has found is 2^-90.5 away for a float y and 2^-103.6 for a fraction, which is `0x3f7fffff` to the power 67108861/134217724. Both are among the tests (tests/hard_cases.stet). No search has covered all operands.
 - **That the default direction is `:nearest_even`.**
 - **How the demo reads and shows numbers and fractions** (demo/main.tests).
 - **That the fast paths settle most calls.** One that gave up every time would be right, and slow. The times above are only measured.
