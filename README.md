@@ -21,6 +21,8 @@ fn main() {
 }
 ```
 
+**If you call the package from another language, give each thread that calls it a stack of at least 256 KB.** On a small stack nearly every power works, but a rare one that has to be refined stops with "Depth", which in C aborts the process. Your own tests are unlikely to meet one. The hardest known powers were measured to need a thread of 75 KB from C, and 100 KB from Python, on x86-64 Linux. Your own code's stack use adds to that.
+
 `pow(x, y, direction)` takes two `F32`s, and `pow_bits` takes their bits. The direction is `:nearest_even` (the default), `:nearest_away`, `:toward_zero`, `:upward` or `:downward`. Both return:
 
 | Part | Meaning |
@@ -155,6 +157,7 @@ The proofs assume the claims of Stet's standard library and its `big` package, a
 ## What's only tested
 
 - **That every call gets an answer before time or memory runs out.** No proof bounds how near a boundary a power can come without being on it, or the stack that `big` uses while refining. The nearest that any search has found is 2^-90.5 away for a float y and 2^-103.6 for a fraction, which is `0x3f7fffff` to the power 67108861/134217724. Both are among the tests (tests/hard_cases.stet). No search has covered all operands.
+- **That a stack of 256 KB is enough.** test/small_stack.sh runs the known hard powers from C on half of that.
 - **That the default direction is `:nearest_even`.**
 - **How the demo reads and shows numbers and fractions** (demo/main.tests).
 - **That the fast paths settle most calls.** One that gave up every time would be right, and slow. The times above are only measured.
