@@ -1,8 +1,5 @@
 # Notes
 
-## Open question
-Should a signaling NaN, or a NaN to a fraction whose denominator is zero, still set `invalid`? "Keep the mark on a missing point" says that a NaN that's passed on sets no flag. But all its marks are quiet NaNs, and it doesn't name rules 6 and 9, which need the flag there. So those calls pass the NaN's bits on, and still set `invalid`. A mark that should set no flag has to be from 7fc00000 to 7fffffff, or from ffc00000 to ffffffff.
-
 ## Rules that must always hold
 1. Every result is the true power, rounded once in the direction that I asked for.
 2. An estimate is accepted only when its whole error range rounds to one value, and the true power is always inside that range.

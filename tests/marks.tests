@@ -74,6 +74,12 @@ test "a signaling NaN is passed on unchanged, and is still invalid" {
   expect_fraction(signaling, each(0, 1, 6), each(0, 2, 3), signaling, invalid: true)
 }
 
+test "only a quiet NaN is a mark that sets no flag" {
+  expect_fraction(land, 1, 0, land, invalid: true)
+  expect_power(land, 0x7f80_0002, land, invalid: true)
+  expect_power(0x7f80_0001, bits_of(2.0), 0x7f80_0001, invalid: true)
+}
+
 test "a denominator of zero passes the mark on, and is still invalid" {
   mark: u32 = each(land, 0xffc0_07a2)
   expect_fraction(mark, each(-1, 0, 1), 0, mark, invalid: true)
