@@ -305,6 +305,8 @@ proof fn digits_are_close(piece: Polynomial, start: Int, r: Int, digits: Int) {
   claim ((digits << 20) - power).abs() <= (60 << 20) + 1
 
   stays_within(piece.times_less(1 << 472, exp2_series(start)), 59 << 504, r)
+
+  // So the piece is that close to the series, which is the start times exp2's polynomial.
   polynomial.values_subtract(piece, 1 << 472, exp2_series(start), r)
   exp2_series_at(start, r)
 }
