@@ -17,6 +17,7 @@
 14. If the result is a NaN and so is an operand, the result has exactly that operand's bits, sign included, in every direction. If x and y are both NaNs, it has those of x.
 15. A NaN that comes from numbers is 7fc00000, and so is every NaN from a call that takes floats.
 16. The demo never takes a number that isn't zero as zero.
+17. A user's claims can rest on any of the four calls. With no cache, copied files or special options, their program's first proof or release takes at most about twice as long as proving all of the package's own claims on that machine.
 
 ## Other rules
 - Overflow is flagged when the power would round to 2^128 or more if floats went on that far. So a power between the largest float and 2^128 doesn't overflow when it's rounded toward zero.

@@ -152,15 +152,27 @@ The proofs take no error bound on trust. These steps of "How it works" are prove
 
 To judge what "right" means, read `is_right` and the definitions above it in proved.stet, and proofs/true_power.stet. For fractions, also read the top of proved_fractions.stet, and `lowest_terms` in proofs/divisors.stet. They use only integers: x^(n/q) is compared with a number v by comparing x^n with v^q. The other files in proofs/, the files named `*_steps.stet` and proved_paths.stet are only the argument.
 
-The proofs assume the claims of Stet's standard library and its `big` package, and that memory doesn't run out. A program that uses the package proves part of them again the first time that it's proved or released, which takes about half a minute.
+The proofs assume the claims of Stet's standard library and its `big` package, and that memory doesn't run out.
+
+Your own claims can rest on any of the four calls. A program proves part of the package again the first time that it's proved or released, and later runs use the cache. slow/first_release.sh measured these times with no cache, on four cores of a shared Intel Xeon:
+
+| Job | Time |
+|-|-|
+| Releasing a program that has no claim | 69 s |
+| Releasing one that has a claim on any one call, or on all four | 78 to 89 s |
+| Only proving the one that has claims on all four | 73 s |
+| Proving all of the package's own claims, by `stet prove deps` | 112 s |
 
 ## What's only tested
 
 - **That every call gets an answer before time or memory runs out.** No proof bounds how near a boundary a power can come without being on it, or the stack that `big` uses while refining. The nearest that any search has found is 2^-90.5 away for a float y and 2^-103.6 for a fraction, which is `0x3f7fffff` to the power 67108861/134217724. Both are among the tests (tests/hard_cases.stet). No search has covered all operands.
 - **That a stack of 256 KB is enough.** test/small_stack.sh runs the known hard powers from C on half of that.
+- **That a user's claims are proved, and how long that takes** (slow/first_release.sh).
 - **That the default direction is `:nearest_even`.**
 - **How the demo reads and shows numbers and fractions** (demo/main.tests).
 - **That the fast paths settle most calls.** One that gave up every time would be right, and slow. The times above are only measured.
 - **That the definition of "right" is the usual one,** and that the built code keeps to the proofs.
 
-The tests compare whole calls of both kinds with the careful way (tests/against_careful.tests), with a plain model that uses no logarithms (tests/model.tests), and with GNU MPFR in all five directions if it's installed (test/against_mpfr.py). MPFR has no marks or signaling NaNs, so it's no check on the rules for those. test/no_limited_law.sh fails if a law or lemma was proved only for numbers that fit a word, and test/as_a_user.sh releases a new program that uses the package. slow/every_base.stet checks x^0.5, x^2 and x^-1, rounded to nearest, for every positive float. slow/every_logarithm.stet measures each logarithm's error for every significand. slow/against_careful.stet tries every float with twelve float powers and four fractions, and four billion random pairs. Build the programs in slow/ and bench/ as you would the demo.
+The tests compare whole calls of both kinds with the careful way (tests/against_careful.tests), with a plain model that uses no logarithms (tests/model.tests), and with GNU MPFR in all five directions if it's installed (test/against_mpfr.py). MPFR has no marks or signaling NaNs, so it's no check on the rules for those. test/no_limited_law.sh fails if a law or lemma was proved only for numbers that fit a word, and test/as_a_user.sh releases a new program that uses the package. slow/every_base.stet checks x^0.5, x^2 and x^-1, rounded to nearest, for every positive float. slow/every_logarithm.stet measures each logarithm's error for every significand. slow/against_careful.stet tries every float with twelve float powers and four fractions, and four billion random pairs. Build those programs and the ones in bench/ as you would the demo.
+
+Run slow/first_release.sh after any change to a proof, even by `stet prove --prune`. A user's program searches for each proof again, and can miss one that the package finds.
