@@ -1,27 +1,16 @@
-const inf: F32 = F32.infinity()
+import /tests/helpers {
+  divide_by_zero, exact, expect_pow, inexact, inf, invalid, overflow, plain_nan, underflow,
+}
 
 fn nan() -> F32 { F32.from_bits(0x7fc0_0000) }
 
-fn expect_exact(x: F32, y: F32, power: F32) {
-  for direction in Rounding.all {
-    expect pow(x, y, direction) == Rounded { bits: power.bits() }
-    expect pow(x, y, direction).value().bits() == power.bits()
-  }
-}
-
-const invalid = Rounded { bits: 0x7fc0_0000, invalid: true }
-
-fn expect_power(x: F32, y: F32, power: Rounded) {
-  for direction in Rounding.all { expect pow(x, y, direction) == power }
-}
-
 test "exact results have no flags" {
-  expect_exact(9.0, 0.5, 3.0)
-  expect_exact(10.0, 10.0, 1.0e10)
-  expect_exact(-3.0, 15.0, -14_348_907.0)
-  expect_exact(-0.5, -4.0, 16.0)
-  expect_exact(2.0, -149.0, F32.from_bits(1))
-  expect_exact(F32.max_value(), 1.0, F32.max_value())
+  expect_pow(9.0, 0.5, exact(3.0))
+  expect_pow(10.0, 10.0, exact(1.0e10))
+  expect_pow(-3.0, 15.0, exact(-14_348_907.0))
+  expect_pow(-0.5, -4.0, exact(16.0))
+  expect_pow(2.0, -149.0, exact(F32.from_bits(1)))
+  expect_pow(F32.max_value(), 1.0, exact(F32.max_value()))
 }
 
 test "an irrational power is rounded in the direction asked for" {
@@ -54,22 +43,20 @@ test "powers past the ends of the floats are flagged" {
 }
 
 test "a power just under 2^-126 underflows, even if it rounds up to that" {
-  direction = each(Rounding.all)
-  bits: u32 = if direction is :toward_zero | :downward { 0x007f_ffff } else { 0x0080_0000 }
-  expect pow_bits(0x4040_0095, 0xc29e_fe1a, direction)
-    == Rounded { bits, inexact: true, underflow: true }
+  answers = underflow(0x0080_0000).except([:toward_zero, :downward], underflow(0x007f_ffff))
+  expect_pow(F32.from_bits(0x4040_0095), F32.from_bits(0xc29e_fe1a), answers)
 }
 
 test "x^0 and 1^y are 1, even for a NaN, since an F32 can only be a quiet one" {
   other: F32 = each(nan(), F32.from_bits(0x7f80_0001), inf, -inf, 0.0, -0.0, -2.5)
-  expect_exact(other, each(0.0, -0.0), 1.0)
-  expect_exact(1.0, other, 1.0)
+  expect_pow(other, each(0.0, -0.0), exact(1.0))
+  expect_pow(1.0, other, exact(1.0))
 }
 
 test "every other NaN gives the same NaN" {
   odd_nan = F32.from_bits(each(0x7f80_0001, 0xffc1_2345))
-  expect_exact(odd_nan, 3.0, nan())
-  expect_exact(each(-1.0, 0.0, 2.0, inf), odd_nan, nan())
+  expect_pow(odd_nan, 3.0, exact(nan()))
+  expect_pow(each(-1.0, 0.0, 2.0, inf), odd_nan, exact(nan()))
 }
 
 const signaling_nans: List<u32> = [0x7f80_0001, 0x7fa0_0000, 0x7fbf_ffff, 0xff80_0001, 0xffa0_0000]
@@ -98,54 +85,53 @@ test "a quiet NaN sets no flag" {
 test "a finite negative x with a fractional y is invalid" {
   least = F32.from_bits(1)
   x: F32 = each(-least, -1.0, -2.0, -4.0, -8.0, -F32.max_value())
-  expect_power(x, each(least, 0.5, 8_388_607.5, -8_388_607.5), invalid)
+  expect_pow(x, each(least, 0.5, 8_388_607.5, -8_388_607.5), invalid(plain_nan))
 }
 
 test "a whole y, minus zero and infinities aren't invalid" {
-  expect_exact(-1.0, 8_388_609.0, -1.0)
-  expect_exact(-0.0, 0.5, 0.0)
-  expect_exact(-inf, 0.5, inf)
-  expect_exact(-2.0, inf, inf)
+  expect_pow(-1.0, 8_388_609.0, exact(-1.0))
+  expect_pow(-0.0, 0.5, exact(0.0))
+  expect_pow(-inf, 0.5, exact(inf))
+  expect_pow(-2.0, inf, exact(inf))
 }
 
 test "zero to a finite negative power divides by zero, and keeps its sign for an odd y only" {
   odd: F32 = each(1.0, 3.0, 16_777_215.0)
   other: F32 = each(F32.from_bits(1), 0.5, 2.0, 16_777_216.0, F32.max_value())
   zero: F32 = each(0.0, -0.0)
-  expect_power(zero, -odd, Rounded { bits: inf.copysign(zero).bits(), divide_by_zero: true })
-  expect_power(zero, -other, Rounded { bits: inf.bits(), divide_by_zero: true })
+  expect_pow(zero, -odd, divide_by_zero(inf.copysign(zero)))
+  expect_pow(zero, -other, divide_by_zero(inf))
 }
 
 test "neither a y of minus infinity nor an overflow divides by zero" {
-  expect_exact(each(0.0, -0.0), -inf, inf)
+  expect_pow(each(0.0, -0.0), -inf, exact(inf))
 
-  direction = each(Rounding.all)
-  bits: u32 = if direction is :toward_zero | :downward { 0x7f7f_ffff } else { 0x7f80_0000 }
-  expect pow(F32.from_bits(1), -1.0, direction) == Rounded { bits, inexact: true, overflow: true }
+  answers = overflow(0x7f80_0000).except([:toward_zero, :downward], overflow(0x7f7f_ffff))
+  expect_pow(F32.from_bits(1), -1.0, answers)
 }
 
 test "zeros and infinities keep their sign for an odd y only" {
   odd: F32 = each(1.0, 16_777_215.0)
   other: F32 = each(0.5, 2.0, 16_777_216.0, inf)
   x: F32 = each(0.0, -0.0, inf, -inf)
-  expect_exact(x, odd, x)
-  expect_exact(x, other, x.abs())
-  expect_exact(inf.copysign(x), -odd, F32(0).copysign(x))
-  expect_exact(inf.copysign(x), -other, 0.0)
+  expect_pow(x, odd, exact(x))
+  expect_pow(x, other, exact(x.abs()))
+  expect_pow(inf.copysign(x), -odd, exact(F32(0).copysign(x)))
+  expect_pow(inf.copysign(x), -other, exact(0.0))
 }
 
 test "an infinite y goes by whether |x| is over 1" {
   sign: F32 = each(1.0, -1.0)
-  expect_exact(sign * 2.0, inf, inf)
-  expect_exact(sign * 2.0, -inf, 0.0)
-  expect_exact(sign * 0.5, inf, 0.0)
-  expect_exact(sign * 0.5, -inf, inf)
-  expect_exact(-1.0, sign * inf, 1.0)
+  expect_pow(sign * 2.0, inf, exact(inf))
+  expect_pow(sign * 2.0, -inf, exact(0.0))
+  expect_pow(sign * 0.5, inf, exact(0.0))
+  expect_pow(sign * 0.5, -inf, exact(inf))
+  expect_pow(-1.0, sign * inf, exact(1.0))
 }
 
 test "the powers of -1 alternate" {
-  expect_exact(-1.0, each(3.0, -16_777_215.0), -1.0)
-  expect_exact(-1.0, each(-2.0, 1.0e30), 1.0)
+  expect_pow(-1.0, each(3.0, -16_777_215.0), exact(-1.0))
+  expect_pow(-1.0, each(-2.0, 1.0e30), exact(1.0))
 }
 
 test "a negative power is rounded by its value, and not by its size" {
