@@ -1,8 +1,7 @@
-import /tests/helpers {
-  divide_by_zero, exact, expect_pow, inexact, inf, invalid, overflow, plain_nan, underflow,
-}
+// Examples of a number to the power of a float. Those for a fraction are in tests/fractions.tests,
+// and any that has a NaN as an operand or as its result goes in tests/nans.tests.
 
-fn nan() -> F32 { F32.from_bits(0x7fc0_0000) }
+import /tests/helpers { divide_by_zero, exact, expect_pow, inexact, inf, overflow, underflow }
 
 test "exact results have no flags" {
   expect_pow(9.0, 0.5, exact(3.0))
@@ -47,45 +46,10 @@ test "a power just under 2^-126 underflows, even if it rounds up to that" {
   expect_pow(F32.from_bits(0x4040_0095), F32.from_bits(0xc29e_fe1a), answers)
 }
 
-test "x^0 and 1^y are 1, even for a NaN, since an F32 can only be a quiet one" {
-  other: F32 = each(nan(), F32.from_bits(0x7f80_0001), inf, -inf, 0.0, -0.0, -2.5)
+test "x^0 and 1^y are 1" {
+  other: F32 = each(inf, -inf, 0.0, -0.0, -2.5)
   expect_pow(other, each(0.0, -0.0), exact(1.0))
   expect_pow(1.0, other, exact(1.0))
-}
-
-test "every other NaN gives the same NaN" {
-  odd_nan = F32.from_bits(each(0x7f80_0001, 0xffc1_2345))
-  expect_pow(odd_nan, 3.0, exact(nan()))
-  expect_pow(each(-1.0, 0.0, 2.0, inf), odd_nan, exact(nan()))
-}
-
-const signaling_nans: List<u32> = [0x7f80_0001, 0x7fa0_0000, 0x7fbf_ffff, 0xff80_0001, 0xffa0_0000]
-
-test "a signaling NaN is invalid, whatever the other operand is" (drawn: u32) {
-  for signaling in signaling_nans {
-    for other in [drawn, 0, 0x8000_0000, 0x3f80_0000, 0x4000_0000, 0x7fc0_0000, signaling] {
-      first_nan = if F32.from_bits(other).is_nan() { other } else { signaling }
-      for direction in Rounding.all {
-        expect pow_bits(signaling, other, direction) == Rounded { bits: signaling, invalid: true }
-        expect pow_bits(other, signaling, direction) == Rounded { bits: first_nan, invalid: true }
-      }
-    }
-  }
-}
-
-test "a quiet NaN sets no flag" {
-  quiet: u32 = each(0x7fc0_0000, 0x7fff_ffff, 0xffc0_0000, 0xffc0_0001)
-  direction = each(Rounding.all)
-  expect pow_bits(quiet, 0, direction) == Rounded { bits: 0x3f80_0000 }
-  expect pow_bits(0x3f80_0000, quiet, direction) == Rounded { bits: 0x3f80_0000 }
-  expect pow_bits(quiet, 0x3f00_0000, direction) == Rounded { bits: quiet }
-  expect pow_bits(0, quiet, direction) == Rounded { bits: quiet }
-}
-
-test "a finite negative x with a fractional y is invalid" {
-  least = F32.from_bits(1)
-  x: F32 = each(-least, -1.0, -2.0, -4.0, -8.0, -F32.max_value())
-  expect_pow(x, each(least, 0.5, 8_388_607.5, -8_388_607.5), invalid(plain_nan))
 }
 
 test "a whole y, minus zero and infinities aren't invalid" {

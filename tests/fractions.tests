@@ -1,10 +1,10 @@
-// Examples of powers of a fraction, as a user of the package sees them.
+// Examples of a number to the power of a fraction, and tests that only a fraction's value matters.
+// An example that has a NaN as an operand or as its result goes in tests/nans.tests.
 
 import crpow { Rounding, pow_fraction, pow_fraction_bits }
 import random
 import ./helpers {
-  divide_by_zero, exact, expect_pow_fraction, expect_pow_fraction_bits, inexact, inf, invalid,
-  overflow, plain_nan, underflow, unflagged,
+  divide_by_zero, exact, expect_pow_fraction, inexact, inf, overflow, underflow, unflagged,
 }
 import ./operands { random_base }
 
@@ -37,10 +37,6 @@ test "a negative x has a power if the denominator is odd in lowest terms" {
   expect_pow_fraction(-8.0, 2, 3, exact(4.0))
   expect_pow_fraction(-8.0, 1, -3, exact(-0.5))
   expect_pow_fraction(-8.0, 2, 2, exact(-8.0))
-  expect_pow_fraction(-8.0, 1, 2, invalid(plain_nan))
-  expect_pow_fraction(-8.0, 2, 4, invalid(plain_nan))
-  expect_pow_fraction(-8.0, 1, 6, invalid(plain_nan))
-  expect_pow_fraction(-1.0, 1, least, invalid(plain_nan))
 }
 
 test "a halfway power is a tie" {
@@ -91,20 +87,6 @@ test "zeros and infinities keep their sign only if both parts are odd" {
   expect_pow_fraction(-inf, 1, 3, exact(-inf))
   expect_pow_fraction(-inf, -1, 3, unflagged(0x8000_0000))
   expect_pow_fraction(-inf, 1, 2, exact(inf))
-}
-
-test "a quiet NaN sets no flag, and its power 0 is 1" {
-  quiet: u32 = each(0x7fc0_0000, 0xffc0_0001)
-  expect_pow_fraction_bits(quiet, 0, 5, exact(1.0))
-  expect_pow_fraction_bits(quiet, 1, each(2, 3), unflagged(quiet))
-}
-
-test "a signaling NaN or a denominator of zero is invalid" {
-  expect_pow_fraction_bits(0x7fa0_0000, 0, 5, invalid(0x7fa0_0000))
-  expect_pow_fraction_bits(plain_nan, 1, 0, invalid(plain_nan))
-  expect_pow_fraction(1.0, 1, 0, invalid(plain_nan))
-  expect_pow_fraction(2.0, 0, 0, invalid(plain_nan))
-  expect_pow_fraction(0.0, -1, 0, invalid(plain_nan))
 }
 
 // An x of either sign, which is now and then a zero, a one, an infinity or a NaN.
