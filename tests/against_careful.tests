@@ -4,7 +4,7 @@
 import crpow { Rounding }
 import random
 import /core/careful
-import ./operands { random_fraction, random_pair }
+import ./operands { random_fraction, random_pair, special_sizes }
 
 fn expect_as_careful(x: u32, y: u32) {
   for direction in Rounding.all {
@@ -53,7 +53,7 @@ test "every sign and exponent of x and of y" {
 }
 
 test "zeros, ones, infinities and NaNs, with every power of two" {
-  special: u32 = each(0, 0x3f80_0000, 0x7f80_0000, 0x7fa0_0000, 0x7fc0_0000) | each(0, 0x8000_0000)
+  special: u32 = each(special_sizes) | each(0, 0x8000_0000)
   for top in 0..512 {
     expect_as_careful(special, u32(top << 23))
     expect_as_careful(u32(top << 23), special)

@@ -2,7 +2,7 @@ import crpow { Rounding }
 import random
 import ./hard_cases
 import ./model
-import ./operands { random_base, random_fraction, random_pair }
+import ./operands { random_base, random_fraction, random_pair, special_sizes }
 
 fn expect_as_model(x: F32, y: F32) {
   for direction in Rounding.all {
@@ -84,7 +84,7 @@ test "fractions of every size, whose powers are all through the range of floats"
 }
 
 test "zeros, ones, infinities and NaNs, with fractions of each sign and parity" {
-  x: u32 = each(0, 0x3f80_0000, 0x7f80_0000, 0x7fa0_0000, 0x7fc0_0000) | each(0, 0x8000_0000)
+  x: u32 = each(special_sizes) | each(0, 0x8000_0000)
   parts: List<i32> = [i32.min_value(), -6, -3, -1, 0, 1, 2, 4, i32.max_value()]
   for numerator in parts {
     for denominator in parts { expect_fraction_as_model(x, numerator, denominator) }

@@ -6,7 +6,7 @@ import random
 import ./helpers {
   divide_by_zero, exact, expect_pow_fraction, inexact, inf, overflow, underflow, unflagged,
 }
-import ./operands { random_base }
+import ./operands { random_base, special_sizes }
 
 const most: i32 = 2_147_483_647
 const least: i32 = -2_147_483_648
@@ -91,8 +91,12 @@ test "zeros and infinities keep their sign only if both parts are odd" {
 
 // An x of either sign, which is now and then a zero, a one, an infinity or a NaN.
 fn any_base(edit rng: random.Rng) -> u32 {
-  specials: List<u32> = [0, 0x3f80_0000, 0x7f80_0000, 0x7fa0_0000, 0x7fc0_0000]
-  size = if rng.chance(0.2) { specials[rng.below(5)] } else { random_base(edit rng).bits() }
+  size = if rng.chance(0.2) {
+    special_sizes[rng.below(special_sizes.size)]
+  } else {
+    random_base(edit rng).bits()
+  }
+
   size | u32(rng.below(2) << 31)
 }
 

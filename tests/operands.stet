@@ -4,6 +4,9 @@ import random { Rng }
 import /core/binary32 { FloatDegree, Unpacked }
 import /core/degrees { Degree, Fraction }
 
+// The bits of 0, 1, infinity, a signaling NaN and a quiet NaN, which all have special rules.
+pub const special_sizes: List<u32> = [0, 0x3f80_0000, 0x7f80_0000, 0x7fa0_0000, 0x7fc0_0000]
+
 pub fn base(x: F32) -> Unpacked { binary32.unpack(x.bits()) }
 
 pub fn degree(y: F32) -> Degree {
