@@ -41,6 +41,16 @@ test "powers past the ends of the floats are flagged" {
   expect pow(2.0, -y, :upward) == Rounded { bits: 1, inexact: true, underflow: true }
 }
 
+test "a power just above the largest float overflows only upward" {
+  answers = inexact(0x7f7f_ffff).except([:upward], overflow(0x7f80_0000))
+  expect_pow(46.0, F32.from_bits(0x41b9_633b), answers)
+}
+
+test "a power just under 2^128 doesn't overflow if it's rounded down" {
+  answers = overflow(0x7f80_0000).except([:toward_zero, :downward], inexact(0x7f7f_ffff))
+  expect_pow(131.0, F32.from_bits(0x4191_972f), answers)
+}
+
 test "a power just under 2^-126 underflows, even if it rounds up to that" {
   answers = underflow(0x0080_0000).except([:toward_zero, :downward], underflow(0x007f_ffff))
   expect_pow(F32.from_bits(0x4040_0095), F32.from_bits(0xc29e_fe1a), answers)

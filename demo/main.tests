@@ -10,6 +10,15 @@ fn expect_rows(arguments: Str, heading: Str, row: Str) {
   expect run_command(arguments) == CommandResult { stdout: "{heading}\n{rows.join("")}" }
 }
 
+test "with no arguments, it shows five examples" with scenarios {
+  with_demo(() => {
+    examples = ["9 0.5", "2 0.5", "-257 3", "10 39", "2 -150"]
+    stdout = examples.map(arguments => run_command(arguments).stdout).join("")
+    expect stdout.lines().size == 30
+    expect run_command("") == CommandResult { stdout }
+  })
+}
+
 test "an operand of minus zero is shown with its sign" with scenarios {
   with_demo(() => {
     expect run_command("-0 -1").stdout.lines()[0] == "-0 to the power -1"
@@ -28,6 +37,20 @@ test "a result of minus zero is shown with its sign" with scenarios {
     """
 
   with_demo(() => { expect run_command("-2 -151") == CommandResult { stdout } })
+}
+
+test "an overflow shows its flags in every direction" with scenarios {
+  stdout = """
+    -10 to the power 39
+      nearest_even  ff800000  -Infinity       inexact, overflow
+      nearest_away  ff800000  -Infinity       inexact, overflow
+      toward_zero   ff7fffff  -3.4028235e+38  inexact, overflow
+      upward        ff7fffff  -3.4028235e+38  inexact, overflow
+      downward      ff800000  -Infinity       inexact, overflow
+
+    """
+
+  with_demo(() => { expect run_command("-10 39") == CommandResult { stdout } })
 }
 
 test "a power that has no answer shows its flag" with scenarios {
@@ -134,6 +157,13 @@ test "a fraction's power is shown in each direction" with scenarios {
   with_demo(() => {
     rows = run_command("2 1/3").stdout.lines()[1..].map(line => line.words().list()[1])
     expect rows.join(" ") == "3fa14518 3fa14518 3fa14517 3fa14518 3fa14517"
+  })
+}
+
+test "an infinity or a NaN can be raised to a fraction" with scenarios {
+  with_demo(() => {
+    expect_rows("-inf -2/6", "-Infinity to the power -2/6", "80000000  -0              no flags")
+    expect_rows("nan 0/5", "NaN to the power 0/5", "3f800000  1               no flags")
   })
 }
 

@@ -65,6 +65,17 @@ test "powers past the ends of the floats are flagged" {
   expect_pow_fraction(two_to(96), 4, 3, huge)
 }
 
+test "a power just nearer to zero than -2^-126 underflows, even if it rounds to that" {
+  answers = underflow(0x8080_0000).except([:toward_zero, :upward], underflow(0x807f_ffff))
+  expect_pow_fraction(F32.from_bits(0x8bf0_5dc6), 11, 9, answers)
+}
+
+test "a negative subnormal can have an exact root" {
+  x = F32.from_bits(0x8000_0004)
+  expect_pow_fraction(x, 1, 3, unflagged(0xa700_0000))
+  expect_pow_fraction(x, -2, 6, unflagged(0xd800_0000))
+}
+
 test "large numerators and denominators are taken exactly" {
   expect_pow_fraction(-1.0, 16_777_217, 1, exact(-1.0))
   expect_pow_fraction(-1.0, least, -1, exact(1.0))
@@ -76,6 +87,11 @@ test "large numerators and denominators are taken exactly" {
   just_over_x = inexact(0x3f80_0001).except([:upward], inexact(0x3f80_0002))
   expect_pow_fraction(-x, 16_777_217, 1, compounded)
   expect_pow_fraction(x, most, most - 1, just_over_x)
+}
+
+test "the least i32 is an even numerator, so a negative x has a positive power" {
+  answers = inexact(0x3f00_0000).except([:toward_zero, :downward], inexact(0x3eff_ffff))
+  expect_pow_fraction(-2.0, least, most, answers)
 }
 
 test "zeros and infinities keep their sign only if both parts are odd" {

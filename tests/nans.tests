@@ -24,6 +24,7 @@ test "so is a negative x with a denominator that's even in lowest terms" {
   expect_pow_fraction(-8.0, 2, 4, invalid(plain_nan))
   expect_pow_fraction(-8.0, 1, 6, invalid(plain_nan))
   expect_pow_fraction(-1.0, 1, i32.min_value(), invalid(plain_nan))
+  expect_pow_fraction(-2.0, i32.max_value(), i32.min_value(), invalid(plain_nan))
 }
 
 test "so is any number with a denominator of zero" {
