@@ -10,25 +10,18 @@ import itertools
 import math
 import os
 import random
-import re
-import struct
 import subprocess
 import sys
 import tempfile
 from fractions import Fraction
 
-SIGN, ONE, INFINITY, NAN = 0x80000000, 0x3F800000, 0x7F800000, 0x7FC00000
+from support.floats import NAN, bits_of, value_of
+from support.hard_cases import read_hard_cases
+
+SIGN, ONE, INFINITY = 0x80000000, 0x3F800000, 0x7F800000
 SMALLEST_NORMAL, QUIET = 0x00800000, 0x00400000
 DIRECTIONS = NEAREST, TOWARD_ZERO, UPWARD, DOWNWARD, OUTWARD = range(5)
 MIN_EXPONENT = -148
-
-
-def bits_of(value):
-    return NAN if math.isnan(value) else struct.unpack("I", struct.pack("f", value))[0]
-
-
-def value_of(bits):
-    return struct.unpack("f", struct.pack("I", bits))[0]
 
 
 def first_nan(*operands):
@@ -131,14 +124,6 @@ def edge_pairs():
     return itertools.product([size | sign for size in sorted(sizes) for sign in (0, SIGN)], repeat=2)
 
 
-def hard_pairs():
-    """Pairs that have to be refined, as random ones almost never do."""
-    with open("tests/hard_cases.stet") as source:
-        pairs = re.findall(r"\((0x\w+), (0x\w+)\)", source.read())
-    assert pairs
-    return [(int(x, 16), int(y, 16)) for x, y in pairs]
-
-
 def limit_pairs(rng):
     """Pairs at a limit of the fast paths, whose power is in range or just past it."""
     step, sign = rng.randint(-1, 1), rng.choice((0, SIGN))
@@ -176,13 +161,6 @@ def edge_fractions():
     return itertools.product([size | sign for size in sizes for sign in (0, SIGN)], parts, parts)
 
 
-def hard_fractions():
-    with open("tests/hard_cases.stet") as source:
-        cases = re.findall(r"\((0x\w+), (-?\w+), (\w+)\)", source.read())
-    assert cases
-    return [tuple(int(number, 0) for number in case) for case in cases]
-
-
 def random_fractions(rng):
     def part(bits):
         return rng.choice((-1, 1)) * rng.randint(1, 2**bits - 1)
@@ -214,9 +192,10 @@ def main(rounds=10_000, seed=1):
         return
 
     rng = random.Random(seed)
-    pairs = list(edge_pairs()) + hard_pairs()
+    hard_pairs, hard_fractions = read_hard_cases()
+    pairs = list(edge_pairs()) + hard_pairs
     pairs += [pair for _ in range(rounds) for pair in random_pairs(rng)]
-    fractions = list(edge_fractions()) + hard_fractions()
+    fractions = list(edge_fractions()) + hard_fractions
     fractions += [case for _ in range(rounds) for case in random_fractions(rng)]
     mpfr = Mpfr(library)
     for (x, *y), found in zip(pairs + fractions, run_package(pairs + fractions), strict=True):

@@ -4,7 +4,8 @@
 import sys
 from decimal import Decimal, getcontext
 
-from against_mpfr import hard_fractions, hard_pairs, value_of
+from support.floats import value_of
+from support.hard_cases import read_hard_cases
 
 getcontext().prec = 100
 
@@ -22,8 +23,9 @@ def log2_distance(x, y):
 
 
 def main():
-    for_float = min(log2_distance(x, Decimal(value_of(y))) for x, y in hard_pairs())
-    for_fraction = min(log2_distance(x, Decimal(p) / q) for x, p, q in hard_fractions())
+    pairs, fractions = read_hard_cases()
+    for_float = min(log2_distance(x, Decimal(value_of(y))) for x, y in pairs)
+    for_fraction = min(log2_distance(x, Decimal(p) / q) for x, p, q in fractions)
     words = f"2^{for_float:.1f} away for a float y and 2^{for_fraction:.1f} for a fraction"
     with open("README.md") as readme:
         if words not in readme.read():

@@ -1,3 +1,9 @@
+// Powers that have to be refined, as random ones almost never do. The tests, the benchmarks and
+// three scripts use them, so before you edit this file:
+// - test/against_mpfr.py and test/nearest_known.py get both lists from tests/print_hard_cases.stet.
+//   The second fails if a case is nearer to a boundary than README.md says that any known one is.
+// - test/small_stack.sh copies this file into another package, so it can't import anything.
+
 // The bits of x and y for powers that are very near a boundary, without being on one.
 pub const pairs: List<(u32, u32)> = [
   // The nearest in a search of 16 billion pairs. Each is off by less than 2^-53 of itself.
