@@ -7,23 +7,15 @@
 # package a second. The first program here relies on all four calls, so it meets every such lemma.
 set -eu
 
-package=$PWD
-folder=$(mktemp -d)
-trap 'rm -rf "$folder"' EXIT
-
-new_program() {
-  cd "$(mktemp -d "$folder/XXXXXX")"
-  stet new . tool empty > /dev/null
-  stet add "$package" local/crpow > /dev/null 2>&1
-}
+. test/support/scratch_user.sh
 
 # Takes a title and a command, and sets `seconds` to the command's time.
 timed() {
   title=$1
   shift
   start=$(date +%s)
-  if ! "$@" > "$folder/report" 2>&1; then
-    tail "$folder/report" >&2
+  if ! "$@" > "$scratch/report" 2>&1; then
+    tail "$scratch/report" >&2
     echo "$title: failed after $(($(date +%s) - start)) s" >&2
     exit 1
   fi
@@ -34,12 +26,12 @@ timed() {
 
 # Takes a title, and the program on standard input.
 release() {
-  new_program
+  new_user tool empty
   cat > src/main.stet
   timed "$1" timeout "$limit" stet release --fresh
 }
 
-new_program
+new_user tool empty
 timed "The package's own claims" stet prove deps --fresh
 limit=$((2 * seconds))
 

@@ -4,13 +4,9 @@
 # proofs/found/, which `stet add` doesn't copy.
 set -eu
 
-package=$PWD
-folder=$(mktemp -d)
-trap 'rm -rf "$folder"' EXIT
-cd "$folder"
+. test/support/scratch_user.sh
 
-stet new . tool empty > /dev/null
-stet add "$package" local/crpow
+new_user tool empty
 cat > src/main.stet <<'END'
 import local/crpow
 

@@ -3,19 +3,15 @@
 # The thread has just half of the stack that README.md asks for, so that size has room to spare.
 set -eu
 
+. test/support/scratch_user.sh
+
 kilobytes=$(sed -n 's/.*a stack of at least \([0-9]*\) KB.*/\1/p' README.md)
 if [ -z "$kilobytes" ]; then
   echo "README.md doesn't say what stack a thread needs." >&2
   exit 1
 fi
 
-package=$PWD
-folder=$(mktemp -d)
-trap 'rm -rf "$folder"' EXIT
-cd "$folder"
-
-stet new . package empty --name hard > /dev/null
-stet add "$package" local/crpow
+new_user package empty --name hard
 cp "$package/tests/hard_cases.stet" .
 cat > hard.stet <<'END'
 import local/crpow { Rounding }
