@@ -1,6 +1,6 @@
 const one: i128 = 1 << places
 
-test "the pieces start and end where the slow path's series say" {
+test "the pieces start and end where core/series.stet says" {
   (logarithms, powers) = (of_log2(256), of_exp2(256))
   for i in 0..256 {
     logarithm = series.ln_ratio(257 + i, 256, places).div(series.ln_2(places))

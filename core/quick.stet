@@ -1,4 +1,5 @@
-// The fast path: x^y as 2^(y log2 x), from three table entries and two short series.
+// The second estimate: x^y as 2^(y log2 x), to about 2^-52, from three table entries and two short
+// series. It's for what the fast paths leave, and is only quick next to core/refine.stet.
 // "Qn" means an integer that counts units of 2^-n.
 
 part quick_steps
@@ -10,7 +11,7 @@ import ./binary32 { FloatDegree, Unpacked, fraction_bits }
 import ./degrees { Degree, Fraction }
 import ./estimate { Estimate }
 import ./rounding { Truncated }
-import ./tables { step_bits, steps }
+import ./quick_tables { step_bits, steps }
 import ./words { mul_high }
 
 // These stand for all the powers above 2^159 and below 2^-159, which round just as they do.
@@ -123,16 +124,16 @@ pub inline fn log2(x: Unpacked) -> i128 {
   proof shortfall_is_small(x, row)
 
   // Q23 times Q31 is Q54, and z is in Q64.
-  z = Shortfall((1 << 54) - x.significand * tables.reciprocals[row]) * (1 << 10)
+  z = Shortfall((1 << 54) - x.significand * quick_tables.reciprocals[row]) * (1 << 10)
   proof slope_fits(z)
   square = mul_high(z, z)
-  slope = cubic(tables.log2_terms, z)
-    + mul_high(mul_high(square, square), linear(tables.log2_terms[4..], z))
+  slope = cubic(quick_tables.log2_terms, z)
+    + mul_high(mul_high(square, square), linear(quick_tables.log2_terms[4..], z))
   prove slope == log2_slope(z)
   proof product_is_bounded(z, slope, 1 << 55, 1 << 63)
   excess = (i128(z) * slope) >> 32
   proof log2_is_close(x, row, z)
-  i128(x.exponent) * (1 << 94) + tables.logarithms[row] - excess
+  i128(x.exponent) * (1 << 94) + quick_tables.logarithms[row] - excess
 }
 
 // Estimates the power whose logarithm `log2_power` gave as t.
@@ -147,8 +148,8 @@ inline fn exp2(t: Logarithm) -> Estimate {
   r = ((t & (step - 1)) - step / 2) * (1 << (64 - log_places))
 
   // Q61 times Q62 leaves Q59 in the high word.
-  start = tables.powers[row]
-  middle = start + 4 * mul_high(mul_high(start, r), cubic(tables.exp2_terms, r))
+  start = quick_tables.powers[row]
+  middle = start + 4 * mul_high(mul_high(start, r), cubic(quick_tables.exp2_terms, r))
 
   // In units of the middle, which is at most about 2^62, the errors are less than:
   //   175                 for the terms that the series leaves out, (r ln 2)^5 / 5!

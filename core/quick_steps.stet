@@ -22,13 +22,13 @@ spec fn most_shortfall(row: Int) -> Int {
 spec fn row_reciprocal(row: Int) -> Int {
   require 0 <= row <= steps
 
-  tables.reciprocals[row]
+  quick_tables.reciprocals[row]
 }
 
 spec fn row_logarithm(row: Int) -> Int {
   require 0 <= row <= steps
 
-  tables.logarithms[row]
+  quick_tables.logarithms[row]
 }
 
 // The row's logarithm is right to its last place. It's also whole, or so far from whole that
@@ -112,7 +112,7 @@ proof fn four_terms_are_close(a: Int, b: Int, c: Int, d: Int, z: Int) {
 spec fn log2_slope(z: Int) -> Int {
   opaque
 
-  (terms, square) = (tables.log2_terms, (z * z) >> 64)
+  (terms, square) = (quick_tables.log2_terms, (z * z) >> 64)
   four_terms(terms[0], terms[1], terms[2], terms[3], z)
     + ((((square * square) >> 64) * pair(terms[4], terms[5], z)) >> 64)
 }
@@ -120,7 +120,7 @@ spec fn log2_slope(z: Int) -> Int {
 proof fn slope_fits(z: Int) {
   require z.abs() <= 1 << 55
 
-  spec (terms, square) = (tables.log2_terms, (z * z) >> 64)
+  spec (terms, square) = (quick_tables.log2_terms, (z * z) >> 64)
 
   claim ((square * pair(terms[2], terms[3], z)) >> 64).abs() <= 1 << 45
   claim ((((square * square) >> 64) * pair(terms[4], terms[5], z)) >> 64).abs() <= 1 << 45
@@ -139,7 +139,7 @@ proof fn slope_is_close(z: Int) {
   claim (135 * z.abs()) << 336 <= 100 * truth.abs() <= (145 * z.abs()) << 336
 
   unfold log2_slope(z)
-  (terms, square) = (tables.log2_terms, (z * z) >> 64)
+  (terms, square) = (quick_tables.log2_terms, (z * z) >> 64)
   exact = (terms[0] << 320)
     + ((terms[1] * z) << 256)
     + ((terms[2] * z * z) << 192)
@@ -416,7 +416,7 @@ proof fn range_has_power(x: Unpacked, y: Degree, t: Int, range: Estimate) {
 spec fn row_power(row: Int) -> Int {
   require 0 <= row < steps
 
-  tables.powers[row]
+  quick_tables.powers[row]
 }
 
 spec fn is_sound_power(row: Int) -> Bool {
@@ -433,7 +433,7 @@ proof fn powers_are_sound() {
 }
 
 spec fn exp2_slope(r: Int) -> Int {
-  terms = tables.exp2_terms
+  terms = quick_tables.exp2_terms
   four_terms(terms[0], terms[1], terms[2], terms[3], r)
 }
 
@@ -444,7 +444,7 @@ spec fn exp2_middle(start: Int, r: Int) -> Int {
 proof fn middle_is_close(row: Int, r: Int) {
   require 0 <= row < steps, r.abs() <= 1 << 55
 
-  spec (start, terms) = (row_power(row), tables.exp2_terms)
+  spec (start, terms) = (row_power(row), quick_tables.exp2_terms)
   spec power = (start * exp2_polynomial(r)) >> 484
 
   claim base_two.is_exp2_of_step(start, 2 * row + 1)
@@ -472,7 +472,7 @@ proof fn exp2_slope_is_close(r: Int) {
   claim ((1 << 484) + ((r * exp2_slope(r)) << 358) - exp2_polynomial(r)).abs() <= 176 << 422
   claim exp2_slope(r).abs() <= 1 << 62
 
-  terms = tables.exp2_terms
+  terms = quick_tables.exp2_terms
   exact =
     (terms[0] << 192) + ((terms[1] * r) << 128) + ((terms[2] * r * r) << 64) + terms[3] * r * r * r
   four_terms_are_close(terms[0], terms[1], terms[2], terms[3], r)

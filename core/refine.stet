@@ -1,4 +1,4 @@
-// The slow path, for a power that's very near a boundary and isn't on it.
+// The last and slowest estimate, for a power that's very near a boundary and isn't on it.
 
 part refine_steps
 

@@ -1,5 +1,5 @@
-// The first estimate: x^y as 2^(y log2 x), to about 2^-34, which settles 511 powers in 512.
-// "Qn" means an integer that counts units of 2^-n.
+// The first estimate, and one of the two fast paths: x^y as 2^(y log2 x), to about 2^-34, which
+// settles 511 powers in 512. "Qn" means an integer that counts units of 2^-n.
 //
 // A number's "position" is the bits that it would have as a float, with 18 more on the end. So the
 // floats are at the multiples of 2^18, and the boundaries at the multiples of 2^17.

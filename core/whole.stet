@@ -1,6 +1,6 @@
-// The powers 1, 2, 3, 4 and -1, which take a product or a quotient of integers and no estimate.
-// Their results are often exact and their x often negative, so neither of those takes a branch.
-// "Qn" means an integer that counts units of 2^-n.
+// The fast path for the powers 1, 2, 3, 4 and -1, which take a product or a quotient of integers
+// and no estimate. Their results are often exact and their x often negative, so neither of those
+// takes a branch. "Qn" means an integer that counts units of 2^-n.
 //
 // A number's "position" is the bits that it would have as a float, with 32 more on the end. Where
 // those aren't enough, any even number between the same two boundaries will do.

@@ -1,5 +1,5 @@
 // The quick estimate's constants, each rounded to the nearest unit. The compiler works them out
-// with the slow path's series. "Qn" means an integer that counts units of 2^-n.
+// with core/series.stet. "Qn" means an integer that counts units of 2^-n.
 
 import ./interval { Interval }
 import ./series
