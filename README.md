@@ -91,7 +91,7 @@ Rounding can only change at a float, or halfway between two. Call those points *
 Nearly every call ends in one of two fast paths, which are inlined in the caller:
 
 - core/whole.stet works out the powers 1, 2, 3, 4 and -1 as a product or a quotient of integers.
-- core/rough.stet estimates 2^(y log2 x) in fixed point to about 2^-34, from 54 KB of integer tables and two short polynomials. The estimate is accepted if its error range has no boundary in it, which is so 511 times in 512. core/negative.stet uses it for a negative x too.
+- core/rough.stet estimates 2^(y log2 x) in fixed point to about 2^-34, from 54 KB of integer tables and two short polynomials. The estimate is accepted if its error range has no boundary in it, which is so 511 times in 512. core/signed.stet uses it for a negative x too, and for every fraction.
 
 The rest go through core/careful.stet, which can answer any call. They include special values, exact roots, results at or past the ends of the normal floats, and any y under 2^-27 or from 2^19 up in size.
 

@@ -8,7 +8,7 @@ pub module
 
 import ./core/binary32
 import ./core/careful
-import ./core/negative
+import ./core/signed
 import ./core/refine
 import ./core/rough
 import ./core/rounding
@@ -58,7 +58,7 @@ pub inline fn pow_bits(x: u32, y: u32, direction: Rounding = :nearest_even) -> R
 
 // This part stays out of the caller's loop.
 fn uncommon_power(x: u32, y: u32, direction: Rounding) -> Rounded {
-  if negative.power(x, y, direction) is some(bits) { return Rounded { bits, inexact: true } }
+  if signed.negative_power(x, y, direction) is some(bits) { return Rounded { bits, inexact: true } }
   careful.power(x, y, direction)
 }
 
@@ -92,7 +92,7 @@ pub inline fn pow_fraction_bits(
   claim terminates
 
   proof proved.fraction_paths_are_right(x, numerator, denominator, direction)
-  if negative.fraction_power(x, numerator, denominator, direction) is some(bits) {
+  if signed.fraction_power(x, numerator, denominator, direction) is some(bits) {
     return Rounded { bits, inexact: true }
   }
 

@@ -14,7 +14,7 @@ import ./proofs/true_power {
 import ./core/binary32
 import ./core/careful
 import ./core/estimate { Estimate }
-import ./core/negative
+import ./core/signed
 import ./core/rough
 import ./core/rounding { Rounded, Rounding, Truncated }
 import ./core/special
@@ -141,7 +141,7 @@ pub proof fn every_path_is_right(x: u32, y: u32, direction: Rounding) {
     is_right(Rounded { bits, inexact: true }, x, y, direction)
   }
 
-  claim if negative.power(x, y, direction) is some(bits) {
+  claim if signed.negative_power(x, y, direction) is some(bits) {
     is_right(Rounded { bits, inexact: true }, x, y, direction)
   }
 
@@ -333,7 +333,7 @@ pub proof fn negative_agrees(x: u32, y: u32, number: Number, direction: Rounding
     }
   }
 
-  claim if negative.power(x, y, direction) is some(bits) {
+  claim if signed.negative_power(x, y, direction) is some(bits) {
     is_correct(Rounded { bits, inexact: true }, number.units, special.is_negative(x, y), direction)
   }
 }

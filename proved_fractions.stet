@@ -55,7 +55,7 @@ pub proof fn fraction_paths_are_right(
   denominator: i32,
   direction: Rounding,
 ) {
-  claim if negative.fraction_power(x, numerator, denominator, direction) is some(bits) {
+  claim if signed.fraction_power(x, numerator, denominator, direction) is some(bits) {
     is_right_for_fraction(Rounded { bits, inexact: true }, x, numerator, denominator, direction)
   }
 

@@ -113,11 +113,11 @@ proof fn position_is_near(x: u32, y: Ratio, t: Int, excess: Int, direction: Roun
 }
 
 proof fn negative_is_right(x: u32, y: u32, direction: Rounding) {
-  claim if negative.power(x, y, direction) is some(bits) {
+  claim if signed.negative_power(x, y, direction) is some(bits) {
     is_right(Rounded { bits, inexact: true }, x, y, direction)
   }
 
-  if negative.power(x, y, direction) is none { return }
+  if signed.negative_power(x, y, direction) is none { return }
   size = x & 0x7fff_ffff
   special_rules_are_listed(x, y)
   prove every way: Rounding {
@@ -361,18 +361,18 @@ proof fn rough_fraction_is_right(x: u32, numerator: i32, denominator: i32, direc
 }
 
 proof fn signed_fraction_is_right(x: u32, numerator: i32, denominator: i32, direction: Rounding) {
-  claim if negative.fraction_power(x, numerator, denominator, direction) is some(bits) {
+  claim if signed.fraction_power(x, numerator, denominator, direction) is some(bits) {
     is_right_for_fraction(Rounded { bits, inexact: true }, x, numerator, denominator, direction)
   }
 
-  if negative.fraction_power(x, numerator, denominator, direction) is none { return }
+  if signed.fraction_power(x, numerator, denominator, direction) is none { return }
   base = if special.takes_even_root(numerator, denominator) { x } else { x & 0x7fff_ffff }
   fraction_signs_are_right(x, numerator, denominator)
   y = lowest_terms(numerator, denominator)
   is_negative = special.fraction_sign(x, numerator, denominator) != 0
-  way = if is_negative { negative.mirrored(direction) } else { direction }
+  way = if is_negative { signed.mirrored(direction) } else { direction }
   prove way
-    == [direction, negative.mirrored(direction)][
+    == [direction, signed.mirrored(direction)][
       Int(special.fraction_sign(x, numerator, denominator) >> 31)
     ]
   rough_fraction_is_right(base, numerator, denominator, way)
@@ -389,7 +389,7 @@ proof fn sign_mirrors_direction(bits: u32, number: Number, direction: Rounding) 
     Rounded { bits, inexact: true },
     number.units,
     false,
-    negative.mirrored(direction),
+    signed.mirrored(direction),
   )
   claim is_correct(
     Rounded { bits: bits | 0x8000_0000, inexact: true },

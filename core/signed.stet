@@ -1,4 +1,5 @@
-// Gets the power of a negative x from the rough estimate of |x|^y.
+// Gives the rough estimate of |x|^y its sign. Every power of a fraction starts here, whatever the
+// sign of x. For a float y, only a negative x needs this, since core/rough.stet takes the others.
 
 import ./binary32 { sign_bit }
 import ./rough
@@ -7,7 +8,7 @@ import ./special
 
 // Returns the bits of x^y, if x is negative, y is whole and the estimate settles them. They're then
 // a normal float, which is inexact and has no other flag.
-pub inline fn power(x: u32, y: u32, direction: Rounding) -> u32? {
+pub inline fn negative_power(x: u32, y: u32, direction: Rounding) -> u32? {
   claim never allocates
   claim never panics
 
