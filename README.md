@@ -100,7 +100,7 @@ The rest go through core/careful.stet, which can answer any call. They include s
 3. If it isn't, core/refine.stet estimates again with two 64-bit words, then four, and so on, until the range is clear of boundaries. About one random pair in 14 million gets this far, among those whose power is in range.
 4. core/rounding.stet rounds once, and sets the flags.
 
-A fraction takes the same steps. It gets the rough estimate if its numerator is under 2^13 in size and its value is under 64. If that doesn't settle it, a whole number under 2^24 in size is passed to `pow_bits`, and any other fraction is put in lowest terms (core/degrees.stet) for core/careful.stet.
+A fraction takes the same steps. It gets the rough estimate if its numerator is under 2^13 in size and its value is under 64. If that doesn't settle it, a whole number under 2^24 in size is passed to `pow_bits`, and any other fraction is put in lowest terms (core/exponent_y.stet) for core/careful.stet.
 
 ## Speed
 

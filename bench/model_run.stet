@@ -67,7 +67,7 @@ fn main() {
 
   positives = grid(1, (edit rng) => (36.541 * rng.float() - 19.931).exp2())
   bases = grid(2, (edit rng) => 100.0 * rng.float())
-  degrees = grid(3, (edit rng) => 20.0 * rng.float() - 10.0)
+  exponents = grid(3, (edit rng) => 20.0 * rng.float() - 10.0)
   sizes = grid(4, everyday_cell)
   signed = grid(5, (edit rng) => everyday_cell(edit rng) * F64(2 * rng.below(2) - 1))
   factors = grid(6, (edit rng) => 0.999 + 0.002 * rng.float())
@@ -82,7 +82,7 @@ fn main() {
     match sweep {
       :fractional =>
         raise_all(positives, fractions[turn % fractions.size], direction, edit results, edit flags)
-      :varied => raise_each(bases, degrees, direction, edit results, edit flags)
+      :varied => raise_each(bases, exponents, direction, edit results, edit flags)
       :everyday => {
         y = everyday_powers[turn % everyday_powers.size]
         xs = if y == y.floor() { signed[..] } else { sizes[..] }

@@ -1,7 +1,7 @@
 // The layout of an IEEE 754 single-precision float. A float's "magnitude" is its bits without the
 // sign. Magnitudes are in the same order as the numbers that they stand for.
 
-import ../proofs/true_power { Ratio, ratio_of, signed_value, value_of }
+import ../proofs/true_power { signed_value, value_of }
 
 pub const sign_bit: u32 = 0x8000_0000
 pub const smallest_normal: u32 = 0x0080_0000
@@ -74,28 +74,4 @@ pub inline fn Unpacked.factor_twos(self) -> (Int, Int) {
   zeros = @significand.trailing_zeros()
   proof shift_of_sum(zeros, 225 - fraction_bits + @exponent)
   (@significand >> zeros, @exponent - fraction_bits + zeros)
-}
-
-// The y of x^y, when it's nearer to zero than 2^32. With any larger one, the power of every x but
-// ±1 is far outside the range of floats.
-pub data FloatDegree { size: Unpacked, is_negative: Bool } where size.exponent < degree_bits
-
-pub const degree_bits = 32
-
-pub spec fn FloatDegree.units(self) -> Int {
-  if @is_negative { -@size.units() } else { @size.units() }
-}
-
-pub spec fn FloatDegree.ratio(self) -> Ratio { ratio_of(@units()) }
-
-pub inline fn FloatDegree.signed_significand(self) -> Int {
-  // An `if` would be a branch, and often a hard one to predict.
-  @size.significand * (1 - 2 * Int(@is_negative))
-}
-
-pub proof fn degree_is_bounded(y: FloatDegree) {
-  claim y.ratio().units().abs() <= 1 << (225 + degree_bits)
-
-  shift_of_sum(202 + y.size.exponent, 31 - y.size.exponent)
-  mul_monotonic(1, 1 << (31 - y.size.exponent), 1 << (202 + y.size.exponent))
 }

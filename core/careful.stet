@@ -4,8 +4,8 @@
 import ../proofs/base_two { is_over_one, true_log2 }
 import ../proofs/divisors { lowest_terms }
 import ../proofs/true_power { is_moderate, ratio_of, signed_value, size_of }
-import ./binary32 { FloatDegree, Unpacked, degree_bits, infinity, one, sign_bit }
-import ./degrees { Degree, Fraction }
+import ./binary32 { Unpacked, infinity, one, sign_bit }
+import ./exponent_y { ExponentY, FloatY, Fraction, huge_y_exponent }
 import ./exact
 import ./quick
 import ./refine
@@ -50,15 +50,12 @@ inline fn truncated_power(x: u32, y: u32) -> Truncated {
   size = binary32.unpack(y & ~sign_bit)
 
   // |log2 x| is over 2^-24, so with such a y the power is above 2^256 or below 2^-256.
-  if size.exponent >= degree_bits {
+  if size.exponent >= huge_y_exponent {
     proof huge_y_is_out_of_range(binary32.unpack(x & ~sign_bit), size, y >= sign_bit)
     return if special.grows(x, y) { quick.huge } else { quick.tiny }
   }
 
-  first_bits(
-    binary32.unpack(x & ~sign_bit),
-    :float(FloatDegree { size, is_negative: y >= sign_bit }),
-  )
+  first_bits(binary32.unpack(x & ~sign_bit), :float(FloatY { size, is_negative: y >= sign_bit }))
 }
 
 // The same as `is_answer`, for a fraction.
@@ -87,14 +84,14 @@ pub fn fraction_power(x: u32, numerator: i32, denominator: i32, direction: Round
   size.round(special.fraction_sign(x, numerator, denominator) != 0, direction)
 }
 
-inline fn first_bits(x: Unpacked, y: Degree) -> Truncated {
+inline fn first_bits(x: Unpacked, y: ExponentY) -> Truncated {
   proved require is_over_one(x) or x.exponent < 0
   claim result.stands_for_power(x.units(), y.ratio())
 
   quick.truncated_power(x, y) else near_boundary(x, y)
 }
 
-fn near_boundary(x: Unpacked, y: Degree) -> Truncated {
+fn near_boundary(x: Unpacked, y: ExponentY) -> Truncated {
   proved require is_moderate(x.units(), y.ratio())
   claim result.is_of_power(x.units(), y.ratio())
 
@@ -102,7 +99,7 @@ fn near_boundary(x: Unpacked, y: Degree) -> Truncated {
 }
 
 proof fn huge_y_is_out_of_range(x: Unpacked, size: Unpacked, is_negative: Bool) {
-  require is_over_one(x) or x.exponent < 0, size.exponent >= degree_bits
+  require is_over_one(x) or x.exponent < 0, size.exponent >= huge_y_exponent
 
   spec y = ratio_of(if is_negative { -size.units() } else { size.units() })
 
@@ -112,7 +109,7 @@ proof fn huge_y_is_out_of_range(x: Unpacked, size: Unpacked, is_negative: Bool) 
     quick.tiny.stands_for_power(x.units(), y)
   }
 
-  shift_of_sum(234, size.exponent - degree_bits)
+  shift_of_sum(234, size.exponent - huge_y_exponent)
   prove y.units() == y.top and y.times(true_log2(x)) == y.top * true_log2(x)
   base_two.log2_is_not_small(x)
   mul_monotonic(1 << 376, true_log2(x).abs(), size.units())

@@ -10,8 +10,8 @@ import ../proofs/factors {
 import ../proofs/true_power {
   Ratio, compare_by_digits, compare_power, is_moderate, power_of_one, ratio_of, shifts_cancel,
 }
-import ./binary32 { FloatDegree, Unpacked }
-import ./degrees { Degree, Fraction }
+import ./binary32 { Unpacked }
+import ./exponent_y { ExponentY, FloatY, Fraction }
 import ./rounding { Truncated }
 
 // No number of 25 significant bits is x^y.
@@ -20,7 +20,7 @@ pub spec fn is_no_boundary(x: Int, y: Ratio) -> Bool {
 }
 
 // Returns x^y if it has at most 25 significant bits, and otherwise none.
-pub fn boundary_power(x: Unpacked, y: Degree) -> Truncated? {
+pub fn boundary_power(x: Unpacked, y: ExponentY) -> Truncated? {
   proved require is_moderate(x.units(), y.ratio())
   claim never allocates
   claim never panics
@@ -54,7 +54,7 @@ pub fn boundary_power(x: Unpacked, y: Degree) -> Truncated? {
 data WholePower { odd: Int, twos: Int, count: Int where 1 <= it <= 1 << 32 }
 
 // For an odd n, x^(n / 2^k) is rational only if k square roots of x all come out exactly.
-inline fn by_square_roots(x: Unpacked, y: FloatDegree) -> WholePower? {
+inline fn by_square_roots(x: Unpacked, y: FloatY) -> WholePower? {
   claim is_whole_form(result, x, :float(y))
 
   (y_odd, y_twos) = y.size.factor_twos()

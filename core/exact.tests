@@ -1,8 +1,8 @@
-import /tests/operands { base, degree, fraction }
+import /tests/operands { base, float_y, fraction }
 
-fn found(x: F32, y: F32) -> F64? { found_for(x, degree(y)) }
+fn found(x: F32, y: F32) -> F64? { found_for(x, float_y(y)) }
 
-fn found_for(x: F32, y: Degree) -> F64? {
+fn found_for(x: F32, y: ExponentY) -> F64? {
   power = try boundary_power(base(x), y)
   F64(power.significand).ldexp(power.exponent - 24)
 }

@@ -5,17 +5,19 @@ part of exact
 // An `every` over plain Ints would stop at 64 bits.
 spec data Number { units: Int } where units >= 0
 
-spec fn signed(y: Degree, size: Int) -> Int {
+spec fn signed(y: ExponentY, size: Int) -> Int {
   if y.is_negative() { -size } else { size }
 }
 
-spec fn signed_ratio(y: Degree, size: Ratio) -> Ratio { Ratio { ..size, top: signed(y, size.top) } }
+spec fn signed_ratio(y: ExponentY, size: Ratio) -> Ratio {
+  Ratio { ..size, top: signed(y, size.top) }
+}
 
 // n * 2^twos
 spec fn shifted(n: Int, twos: Int) -> Ratio { ratio_of(n << max(225 + twos, 0)) }
 
 // x^y is (odd * 2^twos)^±size.
-spec fn is_same_power(x: Unpacked, y: Degree, odd: Int, twos: Int, size: Ratio) -> Bool {
+spec fn is_same_power(x: Unpacked, y: ExponentY, odd: Int, twos: Int, size: Ratio) -> Bool {
   0 < odd < 1 << 24 and odd % 2 == 1 and -200 <= twos <= 200 and every number: Number {
     compare_power(x.units(), y.ratio(), number.units)
       == compare_power(odd << (225 + twos), signed_ratio(y, size), number.units)
@@ -23,14 +25,14 @@ spec fn is_same_power(x: Unpacked, y: Degree, odd: Int, twos: Int, size: Ratio) 
 }
 
 // The power is x^y, and if there's none, x^y isn't a boundary.
-spec fn is_whole_form(found: WholePower?, x: Unpacked, y: Degree) -> Bool {
+spec fn is_whole_form(found: WholePower?, x: Unpacked, y: ExponentY) -> Bool {
   power = found else return is_no_boundary(x.units(), y.ratio())
   is_same_power(x, y, power.odd, power.twos, shifted(power.count, 0))
 }
 
 proof fn root_is_needed(
   x: Unpacked,
-  y: Degree,
+  y: ExponentY,
   odd: Int,
   twos: Int,
   n: Int,
@@ -45,7 +47,7 @@ proof fn root_is_needed(
     is_no_boundary(x.units(), y.ratio())
   }
 
-  degree = signed(y, n << (225 + y_twos))
+  y_units = signed(y, n << (225 + y_twos))
   if root * root == odd and twos % 2 == 0 {
     (square, side) = (odd << (225 + twos), root << (225 + twos / 2))
     scaling_keeps_order(1, root, root)
@@ -53,10 +55,10 @@ proof fn root_is_needed(
     shift_of_sum(225 + twos, 225)
     prove side * side == square << 225
     prove every number: Number {
-      compare_power(square, ratio_of(degree), number.units)
-        == compare_power(side, ratio_of(2 * degree), number.units)
+      compare_power(square, ratio_of(y_units), number.units)
+        == compare_power(side, ratio_of(2 * y_units), number.units)
     } by {
-      true_power.power_of_root(square, side, 2, ratio_of(degree), number.units)
+      true_power.power_of_root(square, side, 2, ratio_of(y_units), number.units)
     }
   } else {
     prove every number: Truncated {
@@ -69,7 +71,7 @@ proof fn root_is_needed(
 
 proof fn boundary_has_root(
   x: Unpacked,
-  y: Degree,
+  y: ExponentY,
   odd: Int,
   twos: Int,
   n: Int,
@@ -182,7 +184,7 @@ proof fn boundary_has_one_root(
 // If (odd * 2^twos)^(±n / q) is a boundary, both the odd parts and the twos have to match.
 proof fn factors_match(
   x: Unpacked,
-  y: Degree,
+  y: ExponentY,
   odd: Int,
   twos: Int,
   size: Ratio,
@@ -214,11 +216,11 @@ proof fn factors_match(
 }
 
 // x^y is digits * 2^scale.
-spec fn is_exactly(x: Unpacked, y: Degree, digits: Int, scale: Int) -> Bool {
+spec fn is_exactly(x: Unpacked, y: ExponentY, digits: Int, scale: Int) -> Bool {
   scale >= -225 and compare_power(x.units(), y.ratio(), digits << (225 + scale)) == 0
 }
 
-proof fn whole_power(x: Unpacked, y: Degree, odd: Int, twos: Int, count: Int) {
+proof fn whole_power(x: Unpacked, y: ExponentY, odd: Int, twos: Int, count: Int) {
   require is_moderate(x.units(), y.ratio()), is_same_power(x, y, odd, twos, shifted(count, 0))
   require count >= 1
 
@@ -241,7 +243,7 @@ proof fn whole_power(x: Unpacked, y: Degree, odd: Int, twos: Int, count: Int) {
 
 proof fn boundary_is_short(
   x: Unpacked,
-  y: Degree,
+  y: ExponentY,
   odd: Int,
   twos: Int,
   count: Int,
@@ -283,7 +285,7 @@ proof fn more_twos_win(digits: Int, twos: Int, more: Int) {
   if more >= twos + 25 { shift_of_sum(25, more - twos - 25) }
 }
 
-proof fn digits_are_power(x: Unpacked, y: Degree, digits: Int, width: Int, scale: Int) {
+proof fn digits_are_power(x: Unpacked, y: ExponentY, digits: Int, width: Int, scale: Int) {
   require is_moderate(x.units(), y.ratio()), is_exactly(x, y, digits, scale)
   require 1 <= width <= 25, 1 << (width - 1) <= digits < 1 << width
 

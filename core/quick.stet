@@ -7,8 +7,8 @@ part quick_steps
 import ../proofs/base_two { exp2_polynomial, is_over_one, log2_of, series_log2, true_log2 }
 import ../proofs/logarithm { ln_of_ratio, ln_slope }
 import ../proofs/true_power { Ratio, compare_power, is_moderate, product_is_bounded }
-import ./binary32 { FloatDegree, Unpacked, fraction_bits }
-import ./degrees { Degree, Fraction }
+import ./binary32 { Unpacked, fraction_bits }
+import ./exponent_y { ExponentY, FloatY, Fraction }
 import ./estimate { Estimate }
 import ./rounding { Truncated }
 import ./quick_tables { step_bits, steps }
@@ -31,7 +31,7 @@ const log_places = 53
 const max_logarithm = 160 << log_places
 
 // Returns x^y, or none if it's on a boundary or too near one to tell. x can't be 1.
-pub inline fn truncated_power(x: Unpacked, y: Degree) -> Truncated? {
+pub inline fn truncated_power(x: Unpacked, y: ExponentY) -> Truncated? {
   proved require x.significand != 1 << fraction_bits or x.exponent != 0
   claim never allocates
   claim never panics
@@ -57,7 +57,7 @@ pub inline fn truncated_power(x: Unpacked, y: Degree) -> Truncated? {
 
 // Returns y log2 x in Q53. It's off by at most 2^-56 of itself, plus one unit, except that for a
 // value past ±256 it may return any other that's past the same end.
-inline fn log2_power(x: Unpacked, y: Degree) -> Int {
+inline fn log2_power(x: Unpacked, y: ExponentY) -> Int {
   claim never panics
   claim if is_over_one(x) or x.exponent < 0 { is_close_log2_power(result, x, y.ratio()) }
 
@@ -79,7 +79,7 @@ inline fn log2_fraction_power(x: Unpacked, y: Fraction) -> Int {
   Int(t.clamp(-(256 << log_places), 256 << log_places))
 }
 
-inline fn log2_float_power(x: Unpacked, y: FloatDegree) -> Int {
+inline fn log2_float_power(x: Unpacked, y: FloatY) -> Int {
   claim never panics
   claim if is_over_one(x) or x.exponent < 0 { is_close_log2_power(result, x, y.ratio()) }
 

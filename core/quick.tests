@@ -1,10 +1,10 @@
 import random
 import /tests/hard_cases
-import /tests/operands { base, degree, fraction, random_fraction, random_pair }
+import /tests/operands { base, float_y, fraction, random_fraction, random_pair }
 import ./refine
 import ./series
 
-fn quickly(x: F32, y: F32) -> Truncated? { truncated_power(base(x), degree(y)) }
+fn quickly(x: F32, y: F32) -> Truncated? { truncated_power(base(x), float_y(y)) }
 
 fn expect_accurate_log2(x: Unpacked) {
   precise = series.ln_ratio(x.significand, 1 << 23, 128).div(series.ln_2(128)).add_int(x.exponent)
@@ -26,7 +26,7 @@ test "log2 keeps its error bound next to 1, and at the ends of the floats" {
   )
 }
 
-fn expect_inside_range(x: Unpacked, y: Degree) {
+fn expect_inside_range(x: Unpacked, y: ExponentY) {
   rough = exp2(log2_power(x, y))
   fine = refine.estimate_power(x, y, 2)
 
@@ -39,7 +39,7 @@ test "the true power is inside the quick estimate's range" {
   var rng = random.new(1)
   for _ in 0..3000 {
     (x, y) = random_pair(edit rng)
-    expect_inside_range(base(x), degree(y))
+    expect_inside_range(base(x), float_y(y))
   }
 }
 

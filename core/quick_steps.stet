@@ -222,7 +222,7 @@ proof fn words_join(high: Int, low: u64, spare: Int) {
   prove high <<% spare == high << spare
 }
 
-proof fn product_is_close(x: Unpacked, y: FloatDegree, wide: i128, word: Int, dropped: Int) {
+proof fn product_is_close(x: Unpacked, y: FloatY, wide: i128, word: Int, dropped: Int) {
   require is_over_one(x) or x.exponent < 0, is_close_log2(wide, x)
   require is_leading_word(word, wide, dropped)
 
@@ -345,7 +345,7 @@ proof fn division_keeps_closeness(found: Int, exact: Int, divisor: Int, truth: I
 
 // Compares x^y with (digits / 2^places) * 2^exponent, when the logarithm of that number is further
 // from t than t can be from the truth.
-proof fn t_gives_order(x: Unpacked, y: Degree, t: Int, digits: Int, places: Int, exponent: Int) {
+proof fn t_gives_order(x: Unpacked, y: ExponentY, t: Int, digits: Int, places: Int, exponent: Int) {
   require is_close_log2_power(t, x, y.ratio()),
     digits >= 1,
     0 <= places <= 225 + exponent,
@@ -365,7 +365,7 @@ proof fn t_gives_order(x: Unpacked, y: Degree, t: Int, digits: Int, places: Int,
 // More than t's error, in Q400.
 spec fn margin(t: Int) -> Int { (1 << 347) + (1 << 330) + ((60 * t.abs()) << 285) }
 
-proof fn size_is_known(x: Unpacked, y: Degree, t: Int) {
+proof fn size_is_known(x: Unpacked, y: ExponentY, t: Int) {
   require is_close_log2_power(t, x, y.ratio())
   claim if t > max_logarithm { huge.stands_for_power(x.units(), y.ratio()) }
   claim if t < -max_logarithm { tiny.stands_for_power(x.units(), y.ratio()) }
@@ -377,7 +377,7 @@ proof fn size_is_known(x: Unpacked, y: Degree, t: Int) {
   t_gives_order(x, y, t, 1, 0, -161)
 }
 
-proof fn power_is_next_to_one(x: Unpacked, y: Degree, t: Int) {
+proof fn power_is_next_to_one(x: Unpacked, y: ExponentY, t: Int) {
   require is_over_one(x) or x.exponent < 0, is_close_log2_power(t, x, y.ratio()), t.abs() < 1 << 27
   claim if t < 0 { just_under_one.is_of_power(x.units(), y.ratio()) }
   claim if t >= 0 { just_over_one.is_of_power(x.units(), y.ratio()) }
@@ -400,7 +400,7 @@ spec fn is_around(range: Estimate, t: Int) -> Bool {
     and above >= (t << 347) + margin(t)
 }
 
-proof fn range_has_power(x: Unpacked, y: Degree, t: Int, range: Estimate) {
+proof fn range_has_power(x: Unpacked, y: ExponentY, t: Int, range: Estimate) {
   require is_close_log2_power(t, x, y.ratio()), is_around(range, t)
   claim range.encloses_power(x.units(), y.ratio())
   claim if range.settle() is some(power) { power.is_of_power(x.units(), y.ratio()) }

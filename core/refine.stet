@@ -8,7 +8,7 @@ import ../proofs/true_power {
   Ratio, compare_power, is_moderate, is_within, ln_of_units, product_is_bounded,
 }
 import ./binary32 { Unpacked, fraction_bits }
-import ./degrees { Degree }
+import ./exponent_y { ExponentY }
 import ./estimate { Estimate }
 import ./exact
 import ./interval { Interval, is_ceiling, is_floor, is_offset, is_product, is_quotient }
@@ -19,11 +19,11 @@ import ./series { grain, last_place, ln_of, nearly_holds, slack }
 type Words = Int where 1 <= it <= 1 << 50
 
 // Some number of 25 significant bits differs from x^y by at most 2^-bits of itself.
-spec fn is_near_boundary(x: Unpacked, y: Degree, bits: Int) -> Bool {
+spec fn is_near_boundary(x: Unpacked, y: ExponentY, bits: Int) -> Bool {
   any number: Truncated { is_near(x, y, number, bits) }
 }
 
-spec fn is_near(x: Unpacked, y: Degree, number: Truncated, bits: Int) -> Bool {
+spec fn is_near(x: Unpacked, y: ExponentY, number: Truncated, bits: Int) -> Bool {
   boundary = number.significand << (225 - 24 + number.exponent)
   is_within(x.units(), y.ratio(), boundary, big.power(2, bits))
 }
@@ -31,7 +31,7 @@ spec fn is_near(x: Unpacked, y: Degree, number: Truncated, bits: Int) -> Bool {
 // Estimates x^y with twice as many 64-bit words each time, until an estimate settles.
 // The power can't be a boundary. Then it's some way from the nearest one, and the range shrinks
 // toward nothing, so the loop ends.
-pub fn truncated_power(x: Unpacked, y: Degree, first_words: Words = 2) -> Truncated {
+pub fn truncated_power(x: Unpacked, y: ExponentY, first_words: Words = 2) -> Truncated {
   proved require is_moderate(x.units(), y.ratio())
   proved require exact.is_no_boundary(x.units(), y.ratio())
   claim never panics except [out_of_words, "deep recursion"]
@@ -50,7 +50,7 @@ pub fn truncated_power(x: Unpacked, y: Degree, first_words: Words = 2) -> Trunca
 
 // No machine has the memory to get this far. Every `never panics` above lets this function off, so
 // each call of it has to prove that the power deserves it.
-pub fn out_of_words(x: Unpacked, y: Degree, words: Int) -> never {
+pub fn out_of_words(x: Unpacked, y: ExponentY, words: Int) -> never {
   proved require exact.is_no_boundary(x.units(), y.ratio())
   proved require words > 1 << 49 and is_near_boundary(x, y, 32 * words)
 
@@ -58,7 +58,7 @@ pub fn out_of_words(x: Unpacked, y: Degree, words: Int) -> never {
 }
 
 // Estimates x^y as 2^whole * e^(fraction * ln 2), where whole + fraction = y log2 x.
-pub fn estimate_power(x: Unpacked, y: Degree, words: Words) -> Estimate {
+pub fn estimate_power(x: Unpacked, y: ExponentY, words: Words) -> Estimate {
   proved require is_moderate(x.units(), y.ratio())
   claim never panics except ["deep recursion"]
   claim result.encloses_power(x.units(), y.ratio())
@@ -75,7 +75,7 @@ pub fn estimate_power(x: Unpacked, y: Degree, words: Words) -> Estimate {
   log2_x = quotient.add_int(x.exponent)
   proof log2_x_holds(x, ln_significand, ln_2, quotient, log2_x)
 
-  log2_power = times_degree(log2_x, y)
+  log2_power = times_y(log2_x, y)
   proof log2_power_holds(y, logs, log2_x, log2_power)
 
   floor = log2_power.low.shr(places)
@@ -113,8 +113,8 @@ pub fn estimate_power(x: Unpacked, y: Degree, words: Words) -> Estimate {
   }
 }
 
-fn times_degree(range: Interval, y: Degree) -> Interval {
-  claim is_times_degree(result, range, y)
+fn times_y(range: Interval, y: ExponentY) -> Interval {
+  claim is_times_y(result, range, y)
 
   match y {
     :float(float) =>

@@ -128,8 +128,8 @@ proof fn quotient_holds(quotient: Interval, a: Interval, top: Int, b: Interval, 
   scaling_keeps_order(high - low - 2, 8 * width, b.least())
 }
 
-// y is the first of these over the second, just as `times_degree` takes it.
-spec fn parts_of(y: Degree) -> Ratio {
+// y is the first of these over the second, just as `times_y` takes it.
+spec fn parts_of(y: ExponentY) -> Ratio {
   match y {
     :float(float) => {
       twos = float.size.exponent - fraction_bits
@@ -139,7 +139,7 @@ spec fn parts_of(y: Degree) -> Ratio {
   }
 }
 
-proof fn parts_are_degree(y: Degree) {
+proof fn parts_are_y(y: ExponentY) {
   spec parts = parts_of(y)
 
   claim y.ratio().top * parts.bottom == parts.top * y.ratio().bottom and parts.top.abs() <= 1 << 32
@@ -153,7 +153,7 @@ proof fn parts_are_degree(y: Degree) {
   }
 }
 
-spec fn is_times_degree(product: Interval, range: Interval, y: Degree) -> Bool {
+spec fn is_times_y(product: Interval, range: Interval, y: ExponentY) -> Bool {
   is_times(product, range, parts_of(y))
 }
 
@@ -170,20 +170,20 @@ spec fn is_times(product: Interval, range: Interval, y: Ratio) -> Bool {
 }
 
 // The range holds y log2 x, and is narrow.
-spec fn is_log2_power(range: Interval, y: Degree, logs: Logs) -> Bool {
+spec fn is_log2_power(range: Interval, y: ExponentY, logs: Logs) -> Bool {
   range.holds(y.ratio().top * logs.x, y.ratio().bottom * logs.two)
     and 0 <= 16 * (range.most() - range.least()) <= range.one()
     and range.width() <= (range.places << 40) + 2
 }
 
-proof fn log2_power_holds(y: Degree, logs: Logs, log2_x: Interval, product: Interval) {
+proof fn log2_power_holds(y: ExponentY, logs: Logs, log2_x: Interval, product: Interval) {
   require log2_x.places >= 64, log2_x.holds(logs.x, logs.two)
   require log2_x.most() - log2_x.least() <= 256 * log2_x.places
-  require is_times_degree(product, log2_x, y)
+  require is_times_y(product, log2_x, y)
   claim is_log2_power(product, y, logs)
 
   (parts, ratio) = (parts_of(y), y.ratio())
-  parts_are_degree(y)
+  parts_are_y(y)
   places_are_few(log2_x.places)
   times_holds(product, log2_x, parts, logs.x, logs.two)
   mul_monotonic(parts.top.abs(), 1 << 32, log2_x.width())
@@ -231,12 +231,19 @@ proof fn big_power_is_shift(n: Int) {
 }
 
 // By these logarithms, how far y ln x is above the logarithm of digits * 2^(whole - 61).
-spec fn gap_of(y: Degree, logs: Logs, digits: Int, whole: Int, places: Int) -> Int {
+spec fn gap_of(y: ExponentY, logs: Logs, digits: Int, whole: Int, places: Int) -> Int {
   y.ratio().times(logs.x) - ((ln_of(digits, 1 << 61, places) + whole * logs.two) << 225)
 }
 
 // The gap tells which side of x^y that number is on.
-proof fn logs_give_order(x: Unpacked, y: Degree, logs: Logs, digits: Int, whole: Int, places: Int) {
+proof fn logs_give_order(
+  x: Unpacked,
+  y: ExponentY,
+  logs: Logs,
+  digits: Int,
+  whole: Int,
+  places: Int,
+) {
   require are_accurate(logs, x, places), digits >= 1, -164 <= whole <= 200
 
   spec number = digits << (164 + whole)
@@ -249,7 +256,14 @@ proof fn logs_give_order(x: Unpacked, y: Degree, logs: Logs, digits: Int, whole:
   true_power.logarithms_give_order(x.units(), y.ratio(), number, grain(places))
 }
 
-proof fn gap_is_accurate(x: Unpacked, y: Degree, logs: Logs, digits: Int, whole: Int, places: Int) {
+proof fn gap_is_accurate(
+  x: Unpacked,
+  y: ExponentY,
+  logs: Logs,
+  digits: Int,
+  whole: Int,
+  places: Int,
+) {
   require are_accurate(logs, x, places), digits >= 1, -164 <= whole <= 200
 
   spec number = digits << (164 + whole)
@@ -271,7 +285,7 @@ proof fn gap_is_accurate(x: Unpacked, y: Degree, logs: Logs, digits: Int, whole:
   )
 }
 
-proof fn whole_is_moderate(x: Unpacked, y: Degree, logs: Logs, range: Interval, whole: Int) {
+proof fn whole_is_moderate(x: Unpacked, y: ExponentY, logs: Logs, range: Interval, whole: Int) {
   require is_moderate(x.units(), y.ratio()), are_accurate(logs, x, range.places)
   require is_log2_power(range, y, logs), is_floor(whole, range.least(), range.one())
   claim -163 <= whole <= 162
@@ -338,7 +352,7 @@ proof fn u_holds(
 
 proof fn ends_are_outside(
   x: Unpacked,
-  y: Degree,
+  y: ExponentY,
   logs: Logs,
   u: Interval,
   power: Interval,
@@ -423,7 +437,7 @@ proof fn power_starts_by_two(fraction: Interval, ln_2: Interval, u: Interval, po
 // A boundary that's between an estimate's ends is in the interval that they were rounded from.
 proof fn unsettled_is_near(
   x: Unpacked,
-  y: Degree,
+  y: ExponentY,
   logs: Logs,
   u: Interval,
   power: Interval,
@@ -476,7 +490,7 @@ proof fn ln_is_near_ends(range: Interval, n: Int, places: Int) {
 // A gap of about half the places leaves the other half in common.
 proof fn logs_give_nearness(
   x: Unpacked,
-  y: Degree,
+  y: ExponentY,
   logs: Logs,
   digits: Int,
   whole: Int,

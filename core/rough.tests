@@ -1,5 +1,5 @@
 import random
-import /tests/operands { base, degree, random_pair }
+import /tests/operands { base, float_y, random_pair }
 import ./quick
 import ./refine
 import ./series
@@ -48,7 +48,7 @@ test "the true power is inside the estimate's range" {
     if roughly(x, y) is none { continue }
 
     t = log2_power(x.bits(), y.bits()) else panic("it was settled")
-    fine = refine.estimate_power(base(x), degree(y), 2)
+    fine = refine.estimate_power(base(x), float_y(y), 2)
     truth = (fine.low >> (61 - 41)) + ((fine.exponent - 1) << 41)
     expect (t + excess(t) - truth).abs() < error
     checked += 1

@@ -338,26 +338,26 @@ proof fn y_scale_is_right(top: Int) {
 proof fn log2_power_is_close(x: u32, y: u32, t: Int) {
   require special.is_ordinary(x, y), log2_power(x, y) == t
 
-  spec degree = units_of(y)
+  spec y_units = units_of(y)
 
   claim t == 0
-    or (degree.abs() <= 1 << 244
-      and ((t << 584) - degree * true_log2(unpacked(x))).abs() <= 33 << 584)
+    or (y_units.abs() <= 1 << 244
+      and ((t << 584) - y_units * true_log2(unpacked(x))).abs() <= 33 << 584)
 
   (top, truth) = (Int(y >> fraction_bits), true_log2(unpacked(x)))
   (field, m) = (top % 256, Int((y & 0x7f_ffff) | smallest_normal))
   y_scale_is_right(top)
   fixed_y = m * tables.y_scales[top]
   if 100 <= field < 133 {
-    fixed_y_is_exact(m, field - 100, 175, top >= 256, tables.y_scales[top], degree)
+    fixed_y_is_exact(m, field - 100, 175, top >= 256, tables.y_scales[top], y_units)
     log2_is_close(x)
     product_is_bounded(fixed_y, log2(x) * (1 << 345) - truth, 1 << 56, 1 << 358)
-    polynomial.times_both(degree, fixed_y * (1 << 175), truth)
+    polynomial.times_both(y_units, fixed_y * (1 << 175), truth)
   } else if 133 <= field < 146 {
-    fixed_y_is_exact(m, field - 106, 181, top >= 256, tables.y_scales[top], degree)
+    fixed_y_is_exact(m, field - 106, 181, top >= 256, tables.y_scales[top], y_units)
     fine_log2_is_close(x)
     product_is_bounded(fixed_y, fine_log2(x) * (1 << 339) - truth, 1 << 63, 1 << 345)
-    polynomial.times_both(degree, fixed_y * (1 << 181), truth)
+    polynomial.times_both(y_units, fixed_y * (1 << 181), truth)
   }
 }
 

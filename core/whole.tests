@@ -1,7 +1,7 @@
 import random
 import ./careful
 
-const degrees: List<u32> = [one, two, three, four, minus_one]
+const exponents: List<u32> = [one, two, three, four, minus_one]
 
 fn expect_as_careful(x: u32, y: u32) {
   for direction in Rounding.all {
@@ -13,7 +13,7 @@ fn expect_as_careful(x: u32, y: u32) {
 }
 
 test "every sign and exponent of x, with the least, the most and any significand" {
-  y = each(degrees)
+  y = each(exponents)
   var rng = random.new(10)
   for top in 0..512 {
     for fraction in [0, 1, (1 << 23) - 1, rng.below(1 << 23), rng.below(1 << 23)] {
@@ -24,7 +24,7 @@ test "every sign and exponent of x, with the least, the most and any significand
 
 // These give every exact and halfway power, and those that are only just inexact.
 test "every significand of up to 14 bits" {
-  y = each(degrees)
+  y = each(exponents)
   for n in 1..1 << 14 {
     expect_as_careful(F32(if n % 3 == 0 { -n } else { n }).bits(), y)
   }
@@ -32,13 +32,13 @@ test "every significand of up to 14 bits" {
 
 test "an x of moderate size is always answered" {
   x: F32 = each(1.0e-9, 0.3, 1.0, 7.0, 1.0e9) * each(1.0, -1.0)
-  expect power(x.bits(), each(degrees), :upward) is not none
+  expect power(x.bits(), each(exponents), :upward) is not none
 }
 
 test "no other y is answered" {
   for top in 0..1024 {
     y = u32(top << 22)
-    expect (power(three, y, :nearest_even) is not none) == degrees.has(y)
+    expect (power(three, y, :nearest_even) is not none) == exponents.has(y)
     expect power(three, y + 1, :nearest_even) is none
   }
 }

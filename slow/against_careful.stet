@@ -8,7 +8,7 @@ import random
 import /core/careful
 import /tests/operands { random_pair }
 
-const degrees: List<F32> = [
+const exponents: List<F32> = [
   1.0, 2.0, 3.0, 4.0, -1.0, 7.0, 0.5, 1.5, 0.2857, -5.255, 63.9, 500_000.0,
 ]
 
@@ -51,7 +51,7 @@ fn fraction_failure(batch: Int, p: i32, q: i32) -> Text? {
 
 fn main() -> u8 {
   var outcomes = parallel.filled_by(batches, random_failure)
-  for y in degrees {
+  for y in exponents {
     outcomes += parallel.filled_by(batches, batch => {
       first_failure(batch, i => (u32(batch * batch_size + i), y.bits()))
     })

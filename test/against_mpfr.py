@@ -201,8 +201,8 @@ def main(rounds=10_000, seed=1):
     for (x, *y), found in zip(pairs + fractions, run_package(pairs + fractions), strict=True):
         expected = mpfr.line(x, *y) if len(y) == 1 else mpfr.fraction_line(x, *y)
         if found != expected:
-            degree = f"{y[0]:08x}" if len(y) == 1 else f"{y[0]}/{y[1]}"
-            sys.exit(f"x = {x:08x}, y = {degree}\n  crpow: {found}\n  MPFR:  {expected}")
+            exponent = f"{y[0]:08x}" if len(y) == 1 else f"{y[0]}/{y[1]}"
+            sys.exit(f"x = {x:08x}, y = {exponent}\n  crpow: {found}\n  MPFR:  {expected}")
     print(f"{len(pairs)} pairs and {len(fractions)} powers of a fraction agree with MPFR")
 
 

@@ -1,19 +1,17 @@
 // Operands for the tests of several modules, and for slow/against_careful.stet.
 
 import random { Rng }
-import /core/binary32 { FloatDegree, Unpacked }
-import /core/degrees { Degree, Fraction }
+import /core/binary32 { Unpacked }
+import /core/exponent_y { ExponentY, FloatY, Fraction }
 
 // The bits of 0, 1, infinity, a signaling NaN and a quiet NaN, which all have special rules.
 pub const special_sizes: List<u32> = [0, 0x3f80_0000, 0x7f80_0000, 0x7fa0_0000, 0x7fc0_0000]
 
 pub fn base(x: F32) -> Unpacked { binary32.unpack(x.bits()) }
 
-pub fn degree(y: F32) -> Degree {
-  :float(FloatDegree { size: base(y.abs()), is_negative: y < 0.0 })
-}
+pub fn float_y(y: F32) -> ExponentY { :float(FloatY { size: base(y.abs()), is_negative: y < 0.0 }) }
 
-pub fn fraction(numerator: i32, denominator: i32) -> Degree {
+pub fn fraction(numerator: i32, denominator: i32) -> ExponentY {
   :fraction(Fraction(numerator, denominator))
 }
 

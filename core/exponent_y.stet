@@ -1,17 +1,18 @@
-// The y of x^y, in the two forms that core/careful.stet works with.
+// The exponent y of x^y, in the two forms that core/careful.stet works with. A plain `exponent`,
+// here and elsewhere, is a float's power of two.
 
 import ../proofs/divisors { gcd, lowest_terms }
-import ../proofs/true_power { Ratio }
-import ./binary32 { FloatDegree, degree_bits }
+import ../proofs/true_power { Ratio, ratio_of }
+import ./binary32 { Unpacked }
 
-pub type Degree = float(FloatDegree) | fraction(Fraction)
+pub type ExponentY = float(FloatY) | fraction(Fraction)
 
-pub spec fn Degree.ratio(self) -> Ratio {
-  claim result.top != 0 and result.units().abs() <= 1 << (225 + degree_bits)
+pub spec fn ExponentY.ratio(self) -> Ratio {
+  claim result.top != 0 and result.units().abs() <= 1 << (225 + huge_y_exponent)
 
   match self {
     :float(float) => {
-      proof binary32.degree_is_bounded(float)
+      proof float_is_bounded(float)
       float.ratio()
     }
     :fraction(fraction) => {
@@ -21,13 +22,30 @@ pub spec fn Degree.ratio(self) -> Ratio {
   }
 }
 
-pub inline fn Degree.is_negative(self) -> Bool {
+pub inline fn ExponentY.is_negative(self) -> Bool {
   claim result == (@ratio().top < 0)
 
   match self {
     :float(float) => float.is_negative
     :fraction(fraction) => fraction.numerator < 0
   }
+}
+
+// A float y that's nearer to zero than 2^32. With any larger one, the power of every x but ±1 is
+// far outside the range of floats.
+pub data FloatY { size: Unpacked, is_negative: Bool } where size.exponent < huge_y_exponent
+
+pub const huge_y_exponent = 32
+
+pub spec fn FloatY.units(self) -> Int {
+  if @is_negative { -@size.units() } else { @size.units() }
+}
+
+pub spec fn FloatY.ratio(self) -> Ratio { ratio_of(@units()) }
+
+pub inline fn FloatY.signed_significand(self) -> Int {
+  // An `if` would be a branch, and often a hard one to predict.
+  @size.significand * (1 - 2 * Int(@is_negative))
 }
 
 // A fraction of two i32s that isn't zero. Moving its sign up can make either part 2^31.
@@ -54,7 +72,14 @@ pub fn Fraction.new(numerator: i32, denominator: i32) -> Fraction {
   Fraction { numerator: top / common, denominator: bottom / common }
 }
 
+proof fn float_is_bounded(y: FloatY) {
+  claim y.ratio().units().abs() <= 1 << (225 + huge_y_exponent)
+
+  shift_of_sum(202 + y.size.exponent, 31 - y.size.exponent)
+  mul_monotonic(1, 1 << (31 - y.size.exponent), 1 << (202 + y.size.exponent))
+}
+
 proof fn fraction_is_bounded(y: Ratio) {
   require y.top.abs() <= 1 << 31
-  claim y.units().abs() <= 1 << (225 + degree_bits)
+  claim y.units().abs() <= 1 << (225 + huge_y_exponent)
 }
