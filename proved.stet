@@ -6,6 +6,7 @@
 
 part proved_fractions, proved_paths, proved_steps
 
+import ./proofs/arithmetic { order, shifts_cancel }
 import ./proofs/divisors { gcd, lowest_terms }
 import ./proofs/factors { twos_add, twos_divide, twos_in }
 import ./proofs/true_power {

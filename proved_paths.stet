@@ -59,8 +59,7 @@ proof fn first_bits_are_enough(
 
 proof fn compare_boundary(x: u32, y: Ratio, digits: Int, twos: Int) {
   require size_of(x) >= 1, digits >= 0, twos >= 1
-  claim compare_power(size_of(x), y, digits << twos)
-    == true_power.order(true_size(x, y), digits << twos)
+  claim compare_power(size_of(x), y, digits << twos) == order(true_size(x, y), digits << twos)
 
   same_side(size_of(x), y, true_size(x, y), digits << twos)
 }
@@ -215,10 +214,10 @@ proof fn product_is_power(x: u32, y: u32, n: Int, digits: Int) {
 proof fn compare_reciprocal(m: Int, twos: Int, count: Int) {
   require m >= 1, -225 <= twos <= 225, count >= 0
   claim compare_power(m << (225 + twos), ratio_of(-(1 << 225)), count)
-    == true_power.order(1 << (225 - twos), count * m)
+    == order(1 << (225 - twos), count * m)
 
   true_power.compare_by_digits(m, twos, ratio_of(-(1 << 225)), 1, 1, count, -225)
-  true_power.shifts_cancel(1, 450, count * m, 225 + twos, 225 + twos)
+  shifts_cancel(1, 450, count * m, 225 + twos, 225 + twos)
 }
 
 proof fn right_answers_agree(a: Rounded, b: Rounded, x: u32, y: u32, direction: Rounding) {

@@ -266,7 +266,7 @@ proof fn twos_give_parity(odd: Int, twos: Int) {
   if twos > 0 {
     shift_of_sum(226, twos - 1)
   } else if twos < 0 {
-    true_power.shifts_cancel(odd, 225 + twos, value >> 225, 225, 225 + twos)
+    shifts_cancel(odd, 225 + twos, value >> 225, 225, 225 + twos)
   }
 }
 

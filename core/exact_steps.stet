@@ -151,7 +151,7 @@ proof fn is_exact_root(root: Int, twos: Int, q: Int) {
   claim (root << (225 + twos)).power(q) << 225
     == (root.power(q) << (225 + twos * q)) * true_power.one().power(q)
 
-  true_power.power_of_shift(1, 225, q)
+  power_of_shift(1, 225, q)
   power_of_one(q)
   shift_of_sum((225 + twos) * q, 225)
   shift_of_sum(225 + twos * q, 225 * q)
@@ -177,7 +177,7 @@ proof fn boundary_has_one_root(
   scale = number.exponent - 24 + twos_in(number.significand)
   divisors.divides_other_factor(q, scale.abs(), n, twos.abs())
   whole = if y.numerator < 0 { 1 } else { common_root(odd, n, odd_part(number.significand), q) }
-  if whole < root { true_power.powers_keep_order(whole, root, q) }
+  if whole < root { powers_keep_order(whole, root, q) }
   if whole > root { power_grows_with_base(root + 1, whole, q) }
 }
 

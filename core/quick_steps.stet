@@ -154,7 +154,7 @@ proof fn slope_is_close(z: Int) {
 
   product_is_bounded(z, (log2_slope(z) << 320) - exact, z.abs(), 4 << 320)
   base_two.ln_polynomial_is_close(-z << 36)
-  base_two.powers_are_bounded(z, 1 << 55)
+  powers_are_bounded(z, 1 << 55)
   prove (z * exact + (truth << 46)).abs() <= (55 * z.abs()) << 320
 }
 
@@ -477,7 +477,7 @@ proof fn exp2_slope_is_close(r: Int) {
     (terms[0] << 192) + ((terms[1] * r) << 128) + ((terms[2] * r * r) << 64) + terms[3] * r * r * r
   four_terms_are_close(terms[0], terms[1], terms[2], terms[3], r)
   product_is_bounded(r, (exp2_slope(r) << 192) - exact, 1 << 55, 5 << 191)
-  base_two.powers_are_bounded(r, 1 << 55)
+  powers_are_bounded(r, 1 << 55)
 }
 
 proof fn error_is_enough(t: Logarithm, whole: Int, row: Int, r: Int, middle: Int) {

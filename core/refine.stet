@@ -3,10 +3,9 @@
 part refine_steps
 
 import big
+import ../proofs/arithmetic { product_is_bounded }
 import ../proofs/logarithm { ln, ln_grows, ln_of_ratio, ln_slope }
-import ../proofs/true_power {
-  Ratio, compare_power, is_moderate, is_within, ln_of_units, product_is_bounded,
-}
+import ../proofs/true_power { Ratio, compare_power, is_moderate, is_within, ln_of_units }
 import ./binary32 { Unpacked, fraction_bits }
 import ./exponent_y { ExponentY }
 import ./estimate { Estimate }

@@ -352,12 +352,12 @@ proof fn log2_power_is_close(x: u32, y: u32, t: Int) {
     fixed_y_is_exact(m, field - 100, 175, top >= 256, tables.y_scales[top], y_units)
     log2_is_close(x)
     product_is_bounded(fixed_y, log2(x) * (1 << 345) - truth, 1 << 56, 1 << 358)
-    polynomial.times_both(y_units, fixed_y * (1 << 175), truth)
+    times_both(y_units, fixed_y * (1 << 175), truth)
   } else if 133 <= field < 146 {
     fixed_y_is_exact(m, field - 106, 181, top >= 256, tables.y_scales[top], y_units)
     fine_log2_is_close(x)
     product_is_bounded(fixed_y, fine_log2(x) * (1 << 339) - truth, 1 << 63, 1 << 345)
-    polynomial.times_both(y_units, fixed_y * (1 << 181), truth)
+    times_both(y_units, fixed_y * (1 << 181), truth)
   }
 }
 

@@ -2,9 +2,10 @@
 // "Qn" means an integer that counts units of 2^-n. Every logarithm here is in Q400.
 
 import ../core/binary32 { Unpacked }
+import ./arithmetic { powers_are_bounded, product_is_bounded }
 import ./logarithm { ln, ln_grows, ln_of_ratio, ln_slope }
 import ./taylor { Point }
-import ./true_power { Ratio, compare_power, ln_of_units, one, product_is_bounded }
+import ./true_power { Ratio, compare_power, ln_of_units, one }
 
 // This is log2 e, so that `ln` gives logarithms to base 2. `two_has_log_one` checks its digits.
 pub spec fn grain() -> Int {
@@ -171,24 +172,6 @@ proof fn slopes_agree(rise: Int, step: Int, n: Int) {
   claim gap.abs() <= 420 << 938
 
   scaling_keeps_order(gap, 420 << 938, n)
-}
-
-pub proof fn powers_are_bounded(z: Int, most: Int) {
-  require z.abs() <= most
-
-  spec (square, cube) = (z * z, z * z * z)
-
-  claim square.abs() <= z.abs() * most
-    and cube.abs() <= z.abs() * most * most
-    and (cube * z).abs() <= z.abs() * most * most * most
-    and (cube * square).abs() <= z.abs() * most * most * most * most
-    and (cube * cube).abs() <= z.abs() * most * most * most * most * most
-    and (cube * cube * z).abs() <= z.abs() * most * most * most * most * most * most
-
-  product_is_bounded(cube, z, z.abs() * most * most, most)
-  product_is_bounded(cube * z, z, z.abs() * most * most * most, most)
-  product_is_bounded(cube * square, z, z.abs() * most * most * most * most, most)
-  product_is_bounded(cube * cube, z, z.abs() * most * most * most * most * most, most)
 }
 
 // (ln 2)^n / n!, in Q100.

@@ -1,5 +1,6 @@
 // What it means for a fraction to be in lowest terms, and what follows from that.
 
+import ./arithmetic { power_of_one }
 import ./factors { twos_add, twos_in }
 import ./true_power { Ratio }
 
@@ -112,7 +113,7 @@ proof fn roots_divide(a: Int, times: Int, b: Int, n: Int) {
   power_of_product(b_rest, common, n)
   scaling_keeps_order(times * a_rest.power(n), b_rest.power(n), common.power(n))
   divides_no_power(a_rest, times * a_rest.power(n - 1), b_rest, n)
-  true_power.power_of_one(n)
+  power_of_one(n)
 }
 
 // If a^p is b^q, and p / q is in lowest terms, both are powers of one number. Dividing the larger

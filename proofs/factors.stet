@@ -1,6 +1,6 @@
 // Facts about whole numbers and their factors of 2.
 
-import ./true_power { shifts_cancel }
+import ./arithmetic { shifts_cancel }
 
 // How many times 2 divides n, and what that leaves.
 pub spec fn twos_in(n: Int) -> Int {

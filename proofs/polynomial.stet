@@ -2,7 +2,7 @@
 // table. A fitted polynomial's error has large terms that nearly cancel, so the bound rewrites it
 // as a sum of Chebyshev polynomials, none of which is over 1 in size.
 
-import ./true_power { product_is_bounded }
+import ./arithmetic { product_is_bounded, square_times }
 
 pub spec data Polynomial {
   c0: Int,
@@ -96,11 +96,6 @@ pub proof fn stays_within(p: Polynomial, bound: Int, w: Int) {
   dot_is_bounded(p.weights(), values)
 }
 
-pub proof fn times_both(a: Int, b: Int, factor: Int) {
-  require a == b
-  claim a * factor == b * factor
-}
-
 proof fn dot_is_bounded(weights: Polynomial, values: Polynomial) {
   spec one = 1 << 192
 
@@ -148,9 +143,4 @@ proof fn chebyshev_is_bounded(t: Int) {
   square_times(4 * t * t - 2 * t * one - one * one, one + t)
   square_times(third(t), 1)
   square_times(4 * t * t - one * one, one * one - t * t)
-}
-
-proof fn square_times(n: Int, factor: Int) {
-  require factor >= 0
-  claim n * n * factor >= 0
 }

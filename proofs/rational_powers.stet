@@ -2,10 +2,6 @@
 
 part of true_power
 
-pub spec fn order(a: Int, b: Int) -> Int {
-  if a < b { -1 } else if a == b { 0 } else { 1 }
-}
-
 // Compares (over / under)^n with (number / unit)^q.
 spec fn order_of_powers(over: Int, under: Int, n: Int, number: Int, unit: Int, q: Int) -> Int {
   order(over.power(n) * unit.power(q), number.power(q) * under.power(n))
@@ -86,15 +82,6 @@ pub proof fn compare_by_digits(
   prove number.power(q) * x.power(n) == (digits.power(q) * base.power(n)) << (number_twos + x_twos)
 }
 
-pub proof fn power_of_shift(base: Int, twos: Int, n: Int) {
-  require twos >= 0, n >= 0
-  claim twos * n >= 0 and (base << twos).power(n) == base.power(n) << (twos * n)
-
-  power_of_product(base, 1 << twos, n)
-  shift_is_power(twos)
-  power_of_power(2, twos, n)
-}
-
 // If x is root^k, x^y is root^(ky).
 pub proof fn power_of_root(x: Int, root: Int, k: Int, y: Ratio, number: Int) {
   require x >= 1, root >= 1, k >= 1, root.power(k) * one() == x * one().power(k)
@@ -120,29 +107,6 @@ proof fn same_by_root(x: Int, root: Int, k: Int, y: Ratio, number: Int, unit: In
   } else {
     equal_shares_agree(unit.power(n), x.power(n), unit.power(k * n), root.power(k * n), left, right)
   }
-}
-
-// a / b and c / d are on the same side of right / left.
-proof fn equal_shares_agree(a: Int, b: Int, c: Int, d: Int, left: Int, right: Int) {
-  require b >= 1, d >= 1, a * d == c * b
-  claim order(a * left, right * b) == order(c * left, right * d)
-}
-
-// Taking the same twos from both sides keeps their order.
-pub proof fn shifts_cancel(a: Int, a_twos: Int, b: Int, b_twos: Int, common: Int) {
-  require 0 <= common <= a_twos, common <= b_twos
-  claim order(a << a_twos, b << b_twos) == order(a << (a_twos - common), b << (b_twos - common))
-
-  shift_of_sum(a_twos - common, common)
-  shift_of_sum(b_twos - common, common)
-  scaling_keeps_order(a << (a_twos - common), b << (b_twos - common), 1 << common)
-}
-
-pub proof fn power_of_one(n: Int) {
-  decreases n
-  claim Int(1).power(n) == 1
-
-  if n > 0 { power_of_one(n - 1) }
 }
 
 // However small y is, x^y is on the side of 1 that x is, or the other if y is below zero.

@@ -3,6 +3,7 @@
 // Each proof walks from 0 to its point in tiny steps, and compares the series' slope with the
 // logarithm's at each. The steps leave some slack, which a fine enough grain makes negligible.
 
+import ./arithmetic { power_slope }
 import ./logarithm { ln, ln_of_growth, ln_of_ratio, ln_slope }
 
 // The number top / bottom, whose terms count units of 1 / grain.
@@ -392,15 +393,4 @@ proof fn term_slope(s: Point, n: Int, divisor: Int) {
   scaling_keeps_order(s.grain * right, s.bottom * (rise - 1) * under, n)
   scaling_keeps_order(s.term(n - 1, divisor), s.bottom * (rise + 1), under)
   scaling_keeps_order(s.next().term(n - 1, divisor) + 1, s.bottom * (rise - 1), under)
-}
-
-proof fn power_slope(base: Int, n: Int) {
-  require base >= 0, n >= 1
-  decreases n
-
-  spec step = (base + 1).power(n) - base.power(n)
-
-  claim n * base.power(n - 1) <= step <= n * (base + 1).power(n - 1)
-
-  if n > 1 { power_slope(base, n - 1) }
 }

@@ -4,6 +4,9 @@
 
 part rational_powers, true_power_steps
 
+import ./arithmetic {
+  equal_shares_agree, order, power_of_one, power_of_shift, powers_keep_order, product_is_bounded,
+}
 import ./logarithm { ln, ln_grows, ln_of_power, ln_of_product, ln_slope }
 
 pub spec fn one() -> Int { 1 << 225 }

@@ -88,11 +88,6 @@ proof fn compare_first_power(x: Int, y: Ratio, number: Int, unit: Int) {
   if x != number { powers_keep_order(min(x, number), max(x, number), y.bottom) }
 }
 
-pub proof fn powers_keep_order(low: Int, high: Int, n: Int) {
-  require 0 <= low < high, n >= 1
-  claim 0 <= low.power(n) < high.power(n)
-}
-
 // This fraction of n, as a count of 2^-225 that's rounded down. It's exact for a float. The error
 // bounds are in these terms, so that few of them have to multiply by a denominator.
 pub spec fn Ratio.times(self, n: Int) -> Int {
@@ -257,9 +252,4 @@ pub proof fn ln_of_twos(count: Int, grain: Int) {
 
   shift_is_power(count)
   ln_of_power(2, count, grain)
-}
-
-pub proof fn product_is_bounded(a: Int, b: Int, most_a: Int, most_b: Int) {
-  require a.abs() <= most_a, b.abs() <= most_b
-  claim (a * b).abs() <= most_a * most_b
 }
