@@ -87,13 +87,15 @@ proof fn boundary_has_root(
   half = 1 << (-y_twos - 1)
   shift_of_sum(225 + y_twos, -y_twos)
   factors_match(x, y, odd, twos, shifted(n, y_twos), n, 2 * half, number)
+
+  // For a negative y, that has shown that `odd` is 1, which is its own root.
+  if y.is_negative() { return }
+
   digits = odd_part(number.significand)
-  if y.is_negative() {} else {
-    power_of_sum(digits, half, half)
-    power_of_sum(odd, n / 2, n / 2)
-    prove odd.power(n) == odd * odd.power(n / 2) * odd.power(n / 2)
-    root_is_whole(odd, root, digits.power(half), odd.power(n / 2))
-  }
+  power_of_sum(digits, half, half)
+  power_of_sum(odd, n / 2, n / 2)
+  prove odd.power(n) == odd * odd.power(n / 2) * odd.power(n / 2)
+  root_is_whole(odd, root, digits.power(half), odd.power(n / 2))
 }
 
 proof fn root_fits(n: Int, n_width: Int, q: Int, width: Int) {

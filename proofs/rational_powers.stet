@@ -125,8 +125,6 @@ proof fn side_of_unit(x: Int, y: Ratio, unit: Int) {
   if x != unit and n > 0 { powers_keep_order(min(x, unit), max(x, unit), n) }
 }
 
-pub proof fn one_to_any_power(y: Ratio) { claim compare_power(one(), y, one()) == 0 }
-
 // A power that's a whole count is its own number.
 pub proof fn exact_power(x: Int, y: Ratio, number: Int) {
   require x >= 1, number >= 0, compare_power(x, y, number) == 0
