@@ -1,4 +1,4 @@
-// Lemmas for a y that's a short fraction, where x^y can be compared with a number directly.
+// Compares x^y with a number directly, by writing y as ±n / q in terms of the caller's choosing.
 
 part of true_power
 
@@ -31,14 +31,6 @@ proof fn compare_by_fraction(x: Int, y: Ratio, n: Int, q: Int, number: Int, unit
 
   common_factor(over, under, y.top.abs(), number, unit, y.bottom, q)
   common_factor(over, under, n, number, unit, q, y.bottom)
-}
-
-// Only a fraction's value matters.
-pub proof fn equal_ratios_agree(x: Int, a: Ratio, b: Ratio, number: Int) {
-  require x >= 1, number >= 0, a.top * b.bottom == b.top * a.bottom
-  claim compare_power(x, a, number) == compare_power(x, b, number)
-
-  compare_by_fraction(x, a, b.top.abs(), b.bottom, number, one())
 }
 
 // The same for x = base * 2^twos and number = digits * 2^scale, with the twos gathered.
@@ -80,57 +72,4 @@ pub proof fn compare_by_digits(
   prove x.power(n) * one().power(q) == base.power(n) << (x_twos + 225 * q)
   prove number.power(q) * one().power(n) == digits.power(q) << (number_twos + 225 * n)
   prove number.power(q) * x.power(n) == (digits.power(q) * base.power(n)) << (number_twos + x_twos)
-}
-
-// If x is root^k, x^y is root^(ky).
-pub proof fn power_of_root(x: Int, root: Int, k: Int, y: Ratio, number: Int) {
-  require x >= 1, root >= 1, k >= 1, root.power(k) * one() == x * one().power(k)
-  claim compare_power(x, y, number) == compare_power(root, Ratio { ..y, top: k * y.top }, number)
-
-  same_by_root(x, root, k, y, number, one())
-}
-
-proof fn same_by_root(x: Int, root: Int, k: Int, y: Ratio, number: Int, unit: Int) {
-  spec multiple = Ratio { ..y, top: k * y.top }
-
-  require x >= 1, root >= 1, k >= 1, unit >= 1, root.power(k) * unit == x * unit.power(k)
-
-  claim compare_root(x, y, number, unit) == compare_root(root, multiple, number, unit)
-
-  n = y.top.abs()
-  power_of_power(root, k, n)
-  power_of_product(root.power(k), unit, n)
-  power_of_product(x, unit.power(k), n)
-  (left, right) = (unit.power(y.bottom), number.power(y.bottom))
-  if y.top >= 0 {
-    equal_shares_agree(x.power(n), unit.power(n), root.power(k * n), unit.power(k * n), left, right)
-  } else {
-    equal_shares_agree(unit.power(n), x.power(n), unit.power(k * n), root.power(k * n), left, right)
-  }
-}
-
-// However small y is, x^y is on the side of 1 that x is, or the other if y is below zero.
-pub proof fn side_of_one(x: Int, y: Ratio) {
-  require x >= 1
-  claim compare_power(x, y, one()) == order(x, one()) * order(y.top, 0)
-
-  side_of_unit(x, y, one())
-}
-
-proof fn side_of_unit(x: Int, y: Ratio, unit: Int) {
-  require x >= 1, unit >= 1
-  claim compare_root(x, y, unit, unit) == order(x, unit) * order(y.top, 0)
-
-  n = y.top.abs()
-  if x != unit and n > 0 { powers_keep_order(min(x, unit), max(x, unit), n) }
-}
-
-// A power that's a whole count is its own number.
-pub proof fn exact_power(x: Int, y: Ratio, number: Int) {
-  require x >= 1, number >= 0, compare_power(x, y, number) == 0
-  claim power_of(x, y) == number
-
-  orders_agree(x, y, power_of(x, y), number)
-  orders_agree(x, y, power_of(x, y) - 1, number)
-  orders_agree(x, y, power_of(x, y) + 1, number)
 }

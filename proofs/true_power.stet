@@ -2,7 +2,7 @@
 //
 // A number here is a whole count of 2^-225. Every float is one, and so is every boundary.
 
-part rational_powers, true_power_steps
+part power_bounds, rational_powers, true_power_steps
 
 import ./arithmetic {
   equal_shares_agree, order, power_of_one, power_of_shift, powers_keep_order, product_is_bounded,
@@ -59,28 +59,4 @@ pub spec fn is_power(x: Int, y: Ratio, number: Int) -> Bool {
       or (number % 2 == 1
         and compare_power(x, y, number - 1) > 0
         and compare_power(x, y, number + 1) < 0))
-}
-
-// x^y is from number * (1 - 1/parts) to number * (1 + 1/parts). Those ends are whole counts of a
-// unit that's `parts` times finer.
-pub spec fn is_within(x: Int, y: Ratio, number: Int, parts: Int) -> Bool {
-  opaque
-
-  parts >= 1
-    and compare_root(x * parts, y, number * (parts - 1), one() * parts) >= 0
-    and compare_root(x * parts, y, number * (parts + 1), one() * parts) <= 0
-}
-
-// For example, with a y of 1 that's just a limit on how far x is from the number.
-pub proof fn first_power_is_within(x: Int, number: Int, parts: Int) {
-  require x >= 1, number >= 1, parts >= 1
-  claim is_within(x, ratio_of(one()), number, parts) == ((x - number).abs() * parts <= number)
-
-  compare_first_power(x * parts, ratio_of(one()), number * (parts - 1), one() * parts)
-  compare_first_power(x * parts, ratio_of(one()), number * (parts + 1), one() * parts)
-}
-
-// x^y is from 2^-161 to 2^161, which goes well past both ends of the floats.
-pub spec fn is_moderate(x: Int, y: Ratio) -> Bool {
-  compare_power(x, y, 1 << (225 - 161)) >= 0 and compare_power(x, y, 1 << (225 + 161)) <= 0
 }

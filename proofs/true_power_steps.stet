@@ -1,4 +1,4 @@
-// Lemmas about the true power. Its definition can be read without them.
+// Lemmas about the true power, for any y. Its definition can be read without them.
 
 part of true_power
 
@@ -48,6 +48,24 @@ pub proof fn same_side(x: Int, y: Ratio, number: Int, boundary: Int) {
   orders_agree(x, y, number + 1, boundary)
 }
 
+// A power that's a whole count is its own number.
+pub proof fn exact_power(x: Int, y: Ratio, number: Int) {
+  require x >= 1, number >= 0, compare_power(x, y, number) == 0
+  claim power_of(x, y) == number
+
+  orders_agree(x, y, power_of(x, y), number)
+  orders_agree(x, y, power_of(x, y) - 1, number)
+  orders_agree(x, y, power_of(x, y) + 1, number)
+}
+
+// Only a fraction's value matters.
+pub proof fn equal_ratios_agree(x: Int, a: Ratio, b: Ratio, number: Int) {
+  require x >= 1, number >= 0, a.top * b.bottom == b.top * a.bottom
+  claim compare_power(x, a, number) == compare_power(x, b, number)
+
+  compare_by_fraction(x, a, b.top.abs(), b.bottom, number, one())
+}
+
 // Equal fractions have the same power.
 pub proof fn equal_ratios_have_one_power(x: Int, a: Ratio, b: Ratio) {
   require x >= 1, a.top * b.bottom == b.top * a.bottom
@@ -81,175 +99,45 @@ proof fn roots_agree(x: Int, y: Ratio, low: Int, high: Int, unit: Int) {
   powers_keep_order(low, high, y.bottom)
 }
 
-proof fn compare_first_power(x: Int, y: Ratio, number: Int, unit: Int) {
-  require x >= 0, y.top == y.bottom, number >= 0, unit >= 1
-  claim compare_root(x, y, number, unit) == order(x, number)
+// However small y is, x^y is on the side of 1 that x is, or the other if y is below zero.
+pub proof fn side_of_one(x: Int, y: Ratio) {
+  require x >= 1
+  claim compare_power(x, y, one()) == order(x, one()) * order(y.top, 0)
 
-  if x != number { powers_keep_order(min(x, number), max(x, number), y.bottom) }
+  side_of_unit(x, y, one())
 }
 
-// This fraction of n, as a count of 2^-225 that's rounded down. It's exact for a float. The error
-// bounds are in these terms, so that few of them have to multiply by a denominator.
-pub spec fn Ratio.times(self, n: Int) -> Int {
-  opaque
+proof fn side_of_unit(x: Int, y: Ratio, unit: Int) {
+  require x >= 1, unit >= 1
+  claim compare_root(x, y, unit, unit) == order(x, unit) * order(y.top, 0)
 
-  claim result * @bottom <= (@top * n) << 225 < (result + 1) * @bottom
-
-  ((@top * n) << 225).floor_div(@bottom)
+  n = y.top.abs()
+  if x != unit and n > 0 { powers_keep_order(min(x, unit), max(x, unit), n) }
 }
 
-pub spec fn Ratio.units(self) -> Int { @times(1) }
+// If x is root^k, x^y is root^(ky).
+pub proof fn power_of_root(x: Int, root: Int, k: Int, y: Ratio, number: Int) {
+  require x >= 1, root >= 1, k >= 1, root.power(k) * one() == x * one().power(k)
+  claim compare_power(x, y, number) == compare_power(root, Ratio { ..y, top: k * y.top }, number)
 
-pub proof fn times_is_close(y: Ratio, a: Int, b: Int, most_y: Int, most_gap: Int) {
-  require y.units().abs() <= most_y, (a - b).abs() <= most_gap
-  claim (y.times(a) - y.times(b)).abs() <= (most_y + 1) * most_gap + 1
-
-  product_is_bounded(y.top << 225, a - b, (most_y + 1) * y.bottom, most_gap)
-  scaling_keeps_order(y.times(a) - y.times(b) - 1, (most_y + 1) * most_gap, y.bottom)
+  same_by_root(x, root, k, y, number, one())
 }
 
-proof fn top_is_bounded(y: Ratio, most: Int) {
-  require y.units().abs() <= most
-  claim y.top.abs() << 225 <= (most + 1) * y.bottom
-}
+proof fn same_by_root(x: Int, root: Int, k: Int, y: Ratio, number: Int, unit: Int) {
+  spec multiple = Ratio { ..y, top: k * y.top }
 
-// If y ln x and the number's logarithm differ by more than their rounding, they give the order.
-pub proof fn logarithms_give_order(x: Int, y: Ratio, number: Int, grain: Int) {
-  require x >= 1, number >= 1, grain >= 1
+  require x >= 1, root >= 1, k >= 1, unit >= 1, root.power(k) * unit == x * unit.power(k)
 
-  spec start = ln(one(), grain)
-  spec gap = y.times(ln(x, grain) - start) - one() * (ln(number, grain) - start)
+  claim compare_root(x, y, number, unit) == compare_root(root, multiple, number, unit)
 
-  claim if gap > y.units().abs() + 3 * one() { compare_power(x, y, number) > 0 }
-  claim if -gap > y.units().abs() + 3 * one() { compare_power(x, y, number) < 0 }
-
-  logarithms_order_roots(x, y, number, one(), grain)
-}
-
-// If they differ by little enough, the power is near the number.
-pub proof fn logarithms_give_nearness(
-  x: Int,
-  y: Ratio,
-  number: Int,
-  limit: Int,
-  parts: Int,
-  grain: Int,
-) {
-  require x >= 1, number >= 1, parts >= 2, grain >= 1, limit * (parts + 1) <= grain
-
-  spec start = ln(one(), grain)
-  spec gap = y.times(ln(x, grain) - start) - one() * (ln(number, grain) - start)
-
-  require gap.abs() + 2 * y.units().abs() + 7 * one() <= one() * limit
-
-  claim is_within(x, y, number, parts)
-
-  one_part_counts(limit, parts, grain)
-  logarithms_order_share(x, y, number, parts - 1, parts, grain)
-  logarithms_order_share(x, y, number, parts + 1, parts, grain)
-}
-
-proof fn one_part_counts(limit: Int, parts: Int, grain: Int) {
-  require limit >= 1, parts >= 2, limit * (parts + 1) <= grain
-  claim limit <= ln(parts, grain) - ln(parts - 1, grain) + 1
-  claim limit <= ln(parts + 1, grain) - ln(parts, grain) + 1
-
-  ln_slope(parts - 1, parts, grain)
-  ln_slope(parts, parts + 1, grain)
-}
-
-// Compares x^y with number * share / parts.
-proof fn logarithms_order_share(x: Int, y: Ratio, number: Int, share: Int, parts: Int, grain: Int) {
-  require x >= 1, number >= 1, share >= 1, parts >= 1, grain >= 1
-
-  spec start = ln(one(), grain)
-  spec gap = y.times(ln(x, grain) - start)
-    - one() * (ln(number, grain) - start + ln(share, grain) - ln(parts, grain))
-  spec side = compare_root(x * parts, y, number * share, one() * parts)
-
-  claim if gap > 2 * y.units().abs() + 5 * one() { side > 0 }
-  claim if -gap > 2 * y.units().abs() + 5 * one() { side < 0 }
-
-  fine_start = ln(one() * parts, grain)
-  ln_x = ln(x * parts, grain) - fine_start
-  fine_gap = y.times(ln_x) - one() * (ln(number * share, grain) - fine_start)
-  prove (fine_gap - gap).abs() <= y.units().abs() + one() + 2 by {
-    ln_of_product(one(), parts, grain)
-    times_is_close(y, ln_x, ln(x, grain) - start, y.units().abs(), 1)
-  }
-
-  logarithms_order_roots(x * parts, y, number * share, one() * parts, grain)
-}
-
-proof fn logarithms_order_roots(x: Int, y: Ratio, number: Int, unit: Int, grain: Int) {
-  require x >= 1, number >= 1, unit >= 1, grain >= 1
-
-  spec start = ln(unit, grain)
-  spec gap = y.times(ln(x, grain) - start) - one() * (ln(number, grain) - start)
-
-  claim if gap > y.units().abs() + 3 * one() { compare_root(x, y, number, unit) > 0 }
-  claim if -gap > y.units().abs() + 3 * one() { compare_root(x, y, number, unit) < 0 }
-
-  gap_scales(y, ln(x, grain) - start, ln(number, grain) - start)
+  n = y.top.abs()
+  power_of_power(root, k, n)
+  power_of_product(root.power(k), unit, n)
+  power_of_product(x, unit.power(k), n)
+  (left, right) = (unit.power(y.bottom), number.power(y.bottom))
   if y.top >= 0 {
-    products_have_order(x, unit, number, y.top, y.bottom, unit, grain)
+    equal_shares_agree(x.power(n), unit.power(n), root.power(k * n), unit.power(k * n), left, right)
   } else {
-    products_have_order(unit, x, number, -y.top, y.bottom, unit, grain)
+    equal_shares_agree(unit.power(n), x.power(n), unit.power(k * n), root.power(k * n), left, right)
   }
-}
-
-proof fn gap_scales(y: Ratio, a: Int, b: Int) {
-  spec (gap, least) = (y.times(a) - one() * b, y.units().abs() + 3 * one())
-
-  claim if gap > least { y.top * a - y.bottom * b > y.top.abs() + y.bottom + 1 }
-  claim if -gap > least { y.bottom * b - y.top * a > y.top.abs() + y.bottom + 1 }
-
-  top_is_bounded(y, y.units().abs())
-  scaling_keeps_order(least, gap, y.bottom)
-}
-
-proof fn products_have_order(
-  over: Int,
-  under: Int,
-  number: Int,
-  n: Int,
-  q: Int,
-  unit: Int,
-  grain: Int,
-) {
-  require over >= 1, under >= 1, number >= 1, n >= 0, q >= 1, unit >= 1, grain >= 1
-
-  spec (left, right) = (over.power(n) * unit.power(q), number.power(q) * under.power(n))
-  spec gap = n * (ln(over, grain) - ln(under, grain)) - q * (ln(number, grain) - ln(unit, grain))
-
-  claim if gap > n + q + 1 { left > right }
-  claim if -gap > n + q + 1 { left < right }
-
-  ln_of_power(over, n, grain)
-  ln_of_product(over.power(n), unit.power(q), grain)
-  ln_of_product(number.power(q), under.power(n), grain)
-  ln_grows(min(left, right), max(left, right), grain)
-}
-
-// The logarithm of (digits / 2^places) * 2^exponent, as a count of 2^-225.
-pub proof fn ln_of_units(digits: Int, places: Int, exponent: Int, grain: Int) {
-  require digits >= 1, 0 <= places <= 225 + exponent, exponent <= 225, grain >= 1
-
-  spec number = digits << (225 - places + exponent)
-  spec sum = ln(digits, grain) - ln(1 << places, grain) + exponent * ln(2, grain)
-
-  claim number >= 1 and (ln(number, grain) - ln(one(), grain) - sum).abs() <= 1000
-
-  twos = 225 - places + exponent
-  product_grows(1, 1, digits, 1 << twos)
-  ln_of_product(digits, 1 << twos, grain)
-  ln_of_twos(225, grain)
-}
-
-pub proof fn ln_of_twos(count: Int, grain: Int) {
-  require count >= 0, grain >= 1
-  claim 0 <= ln(1 << count, grain) - count * ln(2, grain) <= count
-
-  shift_is_power(count)
-  ln_of_power(2, count, grain)
 }
