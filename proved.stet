@@ -7,10 +7,11 @@
 part proved_fractions, proved_paths, proved_steps
 
 import ./proofs/arithmetic { order, shifts_cancel }
-import ./proofs/divisors { gcd, lowest_terms }
+import ./proofs/divisors
 import ./proofs/factors { twos_add, twos_divide, twos_in }
-import ./proofs/true_power {
-  Ratio, compare_power, power_of, ratio_of, same_side, signed_value, size_of, value_of,
+import ./true_power {
+  Ratio, compare_power, gcd, lowest_terms, power_of, ratio_of, same_side, signed_value, size_of,
+  value_of,
 }
 import ./core/binary32
 import ./core/careful

@@ -1,7 +1,7 @@
 // The layout of an IEEE 754 single-precision float. A float's "magnitude" is its bits without the
 // sign. Magnitudes are in the same order as the numbers that they stand for.
 
-import ../proofs/true_power { signed_value, value_of }
+import ../true_power { signed_value, value_of }
 
 pub const sign_bit: u32 = 0x8000_0000
 pub const smallest_normal: u32 = 0x0080_0000
@@ -26,7 +26,7 @@ pub data Unpacked {
   exponent: Int where -149 <= it <= max_exponent,
 }
 
-// The number as a count of 2^-225, which is how proofs/true_power.stet takes it.
+// The number as a count of 2^-225, which is how true_power.stet takes it.
 pub spec fn Unpacked.units(self) -> Int {
   claim result >= 1
 

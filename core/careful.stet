@@ -2,11 +2,10 @@
 // about 2^-52, then the test for exactness, and then more words.
 
 import ../proofs/base_two { is_over_one, true_log2 }
-import ../proofs/divisors { lowest_terms }
-import ../proofs/true_power { is_moderate, ratio_of, signed_value, size_of }
+import ../true_power { is_moderate, lowest_terms, ratio_of, signed_value, size_of }
 import ./binary32 { Unpacked, infinity, one, sign_bit }
-import ./exponent_y { ExponentY, FloatY, Fraction, huge_y_exponent }
 import ./exact
+import ./exponent_y { ExponentY, FloatY, Fraction, huge_y_exponent }
 import ./quick
 import ./refine
 import ./rounding { Rounded, Rounding, Truncated }

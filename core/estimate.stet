@@ -1,6 +1,6 @@
 // The one test that every estimate of a power has to pass, whether it's quick or refined.
 
-import ../proofs/true_power { Ratio, compare_power, orders_agree }
+import ../true_power { Ratio, compare_power, orders_agree }
 import ./binary32 { Unpacked }
 import ./rounding { Truncated }
 

@@ -4,11 +4,11 @@
 part exact_steps
 
 import ../proofs/arithmetic { power_of_one, power_of_shift, powers_keep_order }
-import ../proofs/divisors { common_root, gcd }
+import ../proofs/divisors { common_root }
 import ../proofs/factors {
   factors_are_unique, odd_part, parity_of_product, power_is_odd, root_is_whole, twos_in,
 }
-import ../proofs/true_power { Ratio, compare_by_digits, compare_power, is_moderate, ratio_of }
+import ../true_power { Ratio, compare_by_digits, compare_power, is_moderate, ratio_of }
 import ./binary32 { Unpacked }
 import ./exponent_y { ExponentY, FloatY, Fraction }
 import ./rounding { Truncated }

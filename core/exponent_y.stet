@@ -1,8 +1,8 @@
 // The exponent y of x^y, in the two forms that core/careful.stet works with. A plain `exponent`,
 // here and elsewhere, is a float's power of two.
 
-import ../proofs/divisors { gcd, lowest_terms }
-import ../proofs/true_power { Ratio, ratio_of }
+import ../proofs/divisors
+import ../true_power { Ratio, gcd, lowest_terms, ratio_of }
 import ./binary32 { Unpacked }
 
 pub type ExponentY = float(FloatY) | fraction(Fraction)

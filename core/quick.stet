@@ -7,10 +7,10 @@ part quick_steps
 import ../proofs/arithmetic { powers_are_bounded, product_is_bounded }
 import ../proofs/base_two { exp2_polynomial, is_over_one, log2_of, series_log2, true_log2 }
 import ../proofs/logarithm { ln_of_ratio, ln_slope }
-import ../proofs/true_power { Ratio, compare_power, is_moderate }
+import ../true_power { Ratio, compare_power, is_moderate }
 import ./binary32 { Unpacked, fraction_bits }
-import ./exponent_y { ExponentY, FloatY, Fraction }
 import ./estimate { Estimate }
+import ./exponent_y { ExponentY, FloatY, Fraction }
 import ./rounding { Truncated }
 import ./quick_tables { step_bits, steps }
 import ./words { mul_high }

@@ -5,11 +5,11 @@ part refine_steps
 import big
 import ../proofs/arithmetic { product_is_bounded }
 import ../proofs/logarithm { ln, ln_grows, ln_of_ratio, ln_slope }
-import ../proofs/true_power { Ratio, compare_power, is_moderate, is_within, ln_of_units }
+import ../true_power { Ratio, compare_power, is_moderate, is_within, ln_of_units }
 import ./binary32 { Unpacked, fraction_bits }
-import ./exponent_y { ExponentY }
 import ./estimate { Estimate }
 import ./exact
+import ./exponent_y { ExponentY }
 import ./interval { Interval, is_ceiling, is_floor, is_offset, is_product, is_quotient }
 import ./rounding { Truncated }
 import ./series { grain, last_place, ln_of, nearly_holds, slack }

@@ -13,7 +13,7 @@ import ../proofs/arithmetic { product_is_bounded, times_both }
 import ../proofs/base_two { exp2_polynomial, exp2_term, log2_of, series_log2, true_log2 }
 import ../proofs/logarithm { ln_of_ratio, ln_slope }
 import ../proofs/polynomial { Polynomial, stays_within }
-import ../proofs/true_power { Ratio, compare_power, ratio_of }
+import ../true_power { Ratio, compare_power, ratio_of }
 import ./binary32 { Unpacked, fraction_bits, infinity, smallest_normal }
 import ./rough_tables { curve_places, fine_places, offset_bits, power_places, rows, tables }
 import ./rounding { Rounding }

@@ -1,6 +1,6 @@
 // Rounds a power of any size, and sets its flags.
 
-import ../proofs/true_power { Ratio, compare_power }
+import ../true_power { Ratio, compare_power }
 import ./binary32 { fraction_bits, max_exponent, min_exponent }
 
 // IEEE 754's five rounding directions. The first two differ only in where they send a tie.

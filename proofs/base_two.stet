@@ -5,7 +5,7 @@ import ../core/binary32 { Unpacked }
 import ./arithmetic { powers_are_bounded, product_is_bounded }
 import ./logarithm { ln, ln_grows, ln_of_ratio, ln_slope }
 import ./taylor { Point }
-import ./true_power { Ratio, compare_power, ln_of_units, one }
+import ../true_power { Ratio, compare_power, ln_of_units, one }
 
 // This is log2 e, so that `ln` gives logarithms to base 2. `two_has_log_one` checks its digits.
 pub spec fn grain() -> Int {

@@ -1,33 +1,8 @@
-// What it means for a fraction to be in lowest terms, and what follows from that.
+// Lemmas about greatest common divisors, and about fractions in lowest terms.
 
 import ./arithmetic { power_of_one }
 import ./factors { twos_add, twos_in }
-import ./true_power { Ratio }
-
-// The greatest common divisor, by Euclid's algorithm.
-pub spec fn gcd(a: Int, b: Int) -> Int {
-  decreases b
-  claim if a >= 0 and b >= 0 { result >= 0 and (result == 0) == (a == 0 and b == 0) }
-
-  if b <= 0 { a } else { gcd(b, a.floor_mod(b)) }
-}
-
-// The same fraction in lowest terms, with its sign on top.
-pub spec fn lowest_terms(numerator: Int, denominator: Int) -> Ratio {
-  opaque
-
-  require denominator != 0
-  claim result.top * denominator == numerator * result.bottom
-  claim gcd(result.top.abs(), result.bottom) == 1
-
-  common = gcd(numerator.abs(), denominator.abs())
-  proof gcd_leaves_nothing(numerator.abs(), denominator.abs())
-  size = numerator.abs() / common
-  Ratio {
-    top: if (numerator < 0) == (denominator < 0) { size } else { -size },
-    bottom: denominator.abs() / common,
-  }
-}
+import ../true_power { Ratio, gcd, lowest_terms }
 
 proof fn gcd_scales(a: Int, b: Int, factor: Int) {
   require a >= 0, b >= 0, factor >= 1

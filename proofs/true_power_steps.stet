@@ -2,8 +2,8 @@
 
 part of true_power
 
-// Every power has such a number, so a law about it always says something.
-pub spec fn power_of(x: Int, y: Ratio) -> Int {
+// Finds the number for `power_of`, by counting down from a limit that no power reaches.
+spec fn find_power(x: Int, y: Ratio) -> Int {
   opaque
 
   require x >= 1
