@@ -14,7 +14,8 @@ import ./core/rough
 import ./core/rounding
 import ./core/special
 import ./core/whole
-import ./proved { is_right, is_right_for_fraction }
+import ./proved
+import ./right_answer { is_right, is_right_for_fraction }
 
 // One of :nearest_even, :nearest_away, :toward_zero, :upward and :downward.
 pub type Rounding = rounding.Rounding

@@ -1,4 +1,4 @@
-// What x^y means, in integers alone. The laws in proved.stet are stated in these terms.
+// What x^y means, in integers alone. right_answer.stet says how that's rounded.
 //
 // A number here is a whole count of 2^-225. Every float is one, and so is every boundary, which is
 // a float or the point halfway between two. The parts and the imports only hold lemmas.
