@@ -1,10 +1,11 @@
-// The package's laws, which lead up to crpow.stet's claim that every answer `is_right`. This file
-// is only here for its proofs, and users can't import it.
+// The package's laws, in the terms of right_answer.stet. They lead up to crpow.stet's claim that
+// every answer `is_right`, and say what follows from that. Users can't import this file.
 //
-// A number here is a whole count of 2^-225. That's fine enough for every boundary to be one, with
-// at least one more between each boundary and the next.
+// The laws about whole calls with a float y come first, and then those about single steps of a
+// call. proved_fractions.stet has the laws for a fraction. To judge a law, read its `require` and
+// `claim` lines. What's below them is only its proof, and the lemmas for that are in proofs/.
 
-part proved_fractions, proved_paths, proved_steps
+part proved_fractions, proofs/proved_paths, proofs/proved_steps
 
 import ./core/binary32
 import ./core/careful
@@ -24,15 +25,6 @@ import ./right_answer {
 }
 import ./true_power {
   Ratio, compare_power, gcd, lowest_terms, ratio_of, same_side, signed_value, size_of, value_of,
-}
-
-// A law takes one of these and not a plain Int, which the prover may limit to 64 bits.
-pub spec data Number { units: Int }
-
-spec fn stands_for(truncated: Truncated, number: Int) -> Bool {
-  below = truncated.significand << (225 - 24 + truncated.exponent)
-  above = (truncated.significand + 1) << (225 - 24 + truncated.exponent)
-  if truncated.is_boundary { number == below } else { below < number < above }
 }
 
 // Every way that `pow` has gives the right answer, or none.
@@ -133,7 +125,8 @@ pub proof fn root_of_nine_is_three(answer: Rounded, direction: Rounding) {
   exact_powers_are_kept(nine, half, three, answer, direction)
 }
 
-// The special rules are those cases, and the powers of -1. They give every power its right sign.
+// The special rules are the listed cases, and the powers of -1. They give every power its right
+// sign.
 pub proof fn special_rules_are_listed(x: u32, y: u32) {
   claim special.is_negative(x, y) == (has_minus(x) and is_odd(y))
   claim special.power(x, y)
@@ -144,6 +137,17 @@ pub proof fn special_rules_are_listed(x: u32, y: u32) {
     }
 
   parity_is_right(y & 0x7fff_ffff)
+}
+
+// A count of 2^-225. A law takes one of these and not a plain Int, which the prover may limit to 64
+// bits.
+pub spec data Number { units: Int }
+
+// These are the first 25 bits of the number.
+spec fn stands_for(truncated: Truncated, number: Int) -> Bool {
+  below = truncated.significand << (225 - 24 + truncated.exponent)
+  above = (truncated.significand + 1) << (225 - 24 + truncated.exponent)
+  if truncated.is_boundary { number == below } else { below < number < above }
 }
 
 // Rounding a number's first 25 bits gives the bits and flags that rounding the number itself would.
@@ -224,100 +228,4 @@ spec fn value_at(position: Int) -> Int {
   } else {
     ((1 << 41) + fraction) << (225 - 150 - 18 + field)
   }
-}
-
-// If the rough estimate is right about |x|^y, it's right about the power of a negative x.
-pub proof fn negative_agrees(x: u32, y: u32, number: Number, direction: Rounding) {
-  require every way: Rounding {
-    if rough.power(x & 0x7fff_ffff, y, way) is some(bits) {
-      is_correct(Rounded { bits, inexact: true }, number.units, false, way)
-    }
-  }
-
-  claim if signed.negative_power(x, y, direction) is some(bits) {
-    is_correct(Rounded { bits, inexact: true }, number.units, special.is_negative(x, y), direction)
-  }
-}
-
-// Any answer that core/whole.stet gives for x, x^2, x^3 or x^4 is the true power, rounded once.
-pub proof fn products_are_correct(x: u32, y: u32, number: Number, direction: Rounding) {
-  spec (m, twos) = (significand_of(x), exponent_of(x) - 23)
-
-  require -126 <= exponent_of(x) <= 127
-  require (y == 0x3f80_0000 and is_scaled(number, m, twos))
-    or (y == 0x4000_0000 and is_scaled(number, m * m, 2 * twos))
-    or (y == 0x4040_0000 and is_scaled(number, m * m * m, 3 * twos))
-    or (y == 0x4080_0000 and is_scaled(number, m * m * m * m, 4 * twos))
-
-  claim if whole.power(x, y, direction) is some(answer) {
-    is_correct(answer, number.units, x >= 1 << 31 and y is 0x3f80_0000 | 0x4040_0000, direction)
-  }
-
-  (exponent, sign) = (exponent_of(x), x & 0x8000_0000)
-  prove m == Int(x & 0x7f_ffff) | (1 << 23) and exponent == (Int(x >> 23) & 0xff) - 127
-  if whole.power(x, y, direction) is none { return }
-  if y == 0x3f80_0000 {
-    shift_of_sum(69, 133 + exponent)
-    product_rounds(m << 28, Number { units: m << 69 }, exponent, sign, number, direction)
-  } else if y == 0x4000_0000 {
-    product_rounds(
-      (m * m) << 5,
-      Number { units: (m * m) << 46 },
-      2 * exponent,
-      0,
-      number,
-      direction,
-    )
-  } else if y == 0x4040_0000 {
-    shift_of_sum(23, 133 + 3 * exponent)
-    cube_is_cut_short(m)
-    product_rounds(
-      whole.cube(m),
-      Number { units: (m * m * m) << 23 },
-      3 * exponent,
-      sign,
-      number,
-      direction,
-    )
-  } else {
-    fourth_power_is_cut_short(m)
-    product_rounds(
-      whole.fourth_power(m),
-      Number { units: m * m * m * m },
-      4 * exponent,
-      0,
-      number,
-      direction,
-    )
-  }
-}
-
-// So is any that it gives for 1 / x. If that isn't a whole count, the nearest odd one stands in
-// for it, since no boundary lies between them.
-pub proof fn reciprocal_is_correct(x: u32, number: Number, direction: Rounding) {
-  spec (m, count) = (significand_of(x), number.units)
-
-  require -126 <= exponent_of(x) <= 127
-
-  spec dividend = 1 << (225 + 23 - exponent_of(x))
-
-  require count * m == dividend or (count % 2 == 1 and (count - 1) * m < dividend < (count + 1) * m)
-
-  claim if whole.power(x, 0xbf80_0000, direction) is some(answer) {
-    is_correct(answer, count, x >= 1 << 31, direction)
-  }
-
-  (exponent, sign) = (exponent_of(x), x & 0x8000_0000)
-  if whole.reciprocal(m, exponent) is some(position) {
-    quotient_stands_for(m, exponent, position, number)
-    position_rounds(position, sign, number, direction)
-  }
-}
-
-// A normal float's size is significand_of(x) * 2^(exponent_of(x) - 23).
-spec fn significand_of(x: u32) -> Int { (1 << 23) + Int(x) % (1 << 23) }
-spec fn exponent_of(x: u32) -> Int { Int(x) / (1 << 23) % 256 - 127 }
-
-spec fn is_scaled(number: Number, digits: Int, twos: Int) -> Bool {
-  twos >= -225 and number.units == digits << (225 + twos)
 }

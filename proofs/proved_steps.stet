@@ -128,6 +128,90 @@ proof fn range_stands_for(position: Int, truncated: Truncated, number: Number) {
   mul_monotonic(digits + rough.error, (truncated.significand + 1) << 17, scale)
 }
 
+// Any answer that core/whole.stet gives for x, x^2, x^3 or x^4 is the true power, rounded once.
+proof fn products_are_correct(x: u32, y: u32, number: Number, direction: Rounding) {
+  spec (m, twos) = (significand_of(x), exponent_of(x) - 23)
+
+  require -126 <= exponent_of(x) <= 127
+  require (y == 0x3f80_0000 and is_scaled(number, m, twos))
+    or (y == 0x4000_0000 and is_scaled(number, m * m, 2 * twos))
+    or (y == 0x4040_0000 and is_scaled(number, m * m * m, 3 * twos))
+    or (y == 0x4080_0000 and is_scaled(number, m * m * m * m, 4 * twos))
+
+  claim if whole.power(x, y, direction) is some(answer) {
+    is_correct(answer, number.units, x >= 1 << 31 and y is 0x3f80_0000 | 0x4040_0000, direction)
+  }
+
+  (exponent, sign) = (exponent_of(x), x & 0x8000_0000)
+  prove m == Int(x & 0x7f_ffff) | (1 << 23) and exponent == (Int(x >> 23) & 0xff) - 127
+  if whole.power(x, y, direction) is none { return }
+  if y == 0x3f80_0000 {
+    shift_of_sum(69, 133 + exponent)
+    product_rounds(m << 28, Number { units: m << 69 }, exponent, sign, number, direction)
+  } else if y == 0x4000_0000 {
+    product_rounds(
+      (m * m) << 5,
+      Number { units: (m * m) << 46 },
+      2 * exponent,
+      0,
+      number,
+      direction,
+    )
+  } else if y == 0x4040_0000 {
+    shift_of_sum(23, 133 + 3 * exponent)
+    cube_is_cut_short(m)
+    product_rounds(
+      whole.cube(m),
+      Number { units: (m * m * m) << 23 },
+      3 * exponent,
+      sign,
+      number,
+      direction,
+    )
+  } else {
+    fourth_power_is_cut_short(m)
+    product_rounds(
+      whole.fourth_power(m),
+      Number { units: m * m * m * m },
+      4 * exponent,
+      0,
+      number,
+      direction,
+    )
+  }
+}
+
+// So is any that it gives for 1 / x. If that isn't a whole count, the nearest odd one stands in
+// for it, since no boundary lies between them.
+proof fn reciprocal_is_correct(x: u32, number: Number, direction: Rounding) {
+  spec (m, count) = (significand_of(x), number.units)
+
+  require -126 <= exponent_of(x) <= 127
+
+  spec dividend = 1 << (225 + 23 - exponent_of(x))
+
+  require count * m == dividend or (count % 2 == 1 and (count - 1) * m < dividend < (count + 1) * m)
+
+  claim if whole.power(x, 0xbf80_0000, direction) is some(answer) {
+    is_correct(answer, count, x >= 1 << 31, direction)
+  }
+
+  (exponent, sign) = (exponent_of(x), x & 0x8000_0000)
+  if whole.reciprocal(m, exponent) is some(position) {
+    quotient_stands_for(m, exponent, position, number)
+    position_rounds(position, sign, number, direction)
+  }
+}
+
+// A normal float's size is significand_of(x) * 2^(exponent_of(x) - 23).
+spec fn significand_of(x: u32) -> Int { (1 << 23) + Int(x) % (1 << 23) }
+
+spec fn exponent_of(x: u32) -> Int { Int(x) / (1 << 23) % 256 - 127 }
+
+spec fn is_scaled(number: Number, digits: Int, twos: Int) -> Bool {
+  twos >= -225 and number.units == digits << (225 + twos)
+}
+
 // The first 25 bits of the number at one of core/whole.stet's positions.
 spec fn truncation(position: whole.Position) -> Truncated {
   Truncated {

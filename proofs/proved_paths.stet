@@ -1,4 +1,4 @@
-// Joins each path's own laws and claims to the true power. The laws can be read without this.
+// Joins each path's own claims to the true power. The laws in proved.stet can be read without this.
 
 part of proved
 
@@ -128,6 +128,19 @@ proof fn negative_is_right(x: u32, y: u32, direction: Rounding) {
   }
 
   negative_agrees(x, y, Number { units: true_size(x, float_ratio(y)) }, direction)
+}
+
+// If the rough estimate is right about |x|^y, it's right about the power of a negative x.
+proof fn negative_agrees(x: u32, y: u32, number: Number, direction: Rounding) {
+  require every way: Rounding {
+    if rough.power(x & 0x7fff_ffff, y, way) is some(bits) {
+      is_correct(Rounded { bits, inexact: true }, number.units, false, way)
+    }
+  }
+
+  claim if signed.negative_power(x, y, direction) is some(bits) {
+    is_correct(Rounded { bits, inexact: true }, number.units, special.is_negative(x, y), direction)
+  }
 }
 
 proof fn whole_is_right(x: u32, y: u32, direction: Rounding) {
