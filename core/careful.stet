@@ -24,11 +24,14 @@ pub fn power(x: u32, y: u32, direction: Rounding) -> Rounded {
   claim never panics except [refine.out_of_words, "deep recursion"]
   claim is_answer(result, x, y, direction)
 
+  // This shortcut still pays, since the fast paths leave many ordinary operands. Without it, a
+  // power that's out of range or next to 1 takes about 30% more instructions, and an exact root 10%
+  // more. Those are the rows "any floats" and "exact" of bench/main.stet.
   if not special.is_ordinary(x, y) { return any_power(x, y, direction) }
   truncated_power(x, y).round(false, direction)
 }
 
-// This handles all operands, a little more slowly.
+// The same as `power`, without its shortcut.
 fn any_power(x: u32, y: u32, direction: Rounding) -> Rounded {
   claim is_answer(result, x, y, direction)
 
