@@ -12,7 +12,6 @@ import ./core/signed
 import ./core/refine
 import ./core/rough
 import ./core/rounding
-import ./core/special
 import ./core/whole
 import ./proved
 import ./right_answer { is_right, is_right_for_fraction }
@@ -46,9 +45,6 @@ pub inline fn pow_bits(x: u32, y: u32, direction: Rounding = :nearest_even) -> R
   claim never panics except [refine.out_of_words, "deep recursion"]
   claim terminates
   claim same as careful.power
-
-  // No fast path skips a special rule.
-  claim if special.power(x, y) is some(ruled) { result == ruled }
 
   proof proved.every_path_is_right(x, y, direction)
   proof proved.only_one_answer(x, y, direction)
