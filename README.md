@@ -1,27 +1,64 @@
 # crpow
 
-A Stet package that raises one 32-bit float to the power of another, or of an exact fraction, with correct rounding. The result is the true power rounded once, so it has the same bits on every machine.
+crpow is a Stet package that raises one 32-bit float to the power of another, or of an exact fraction. Its result is the true power, rounded once in the direction that you ask for.
 
-Add it to a program with `stet add PATH/TO/crpow local/crpow`, and then:
+Stet's standard `F32.pow` only promises an error of less than one unit in the last place, and power functions in general differ in that last bit, which spoils any comparison of long model runs. Choose crpow when that bit matters to you:
+
+- There's just one right answer, so you get the same bits on every machine. That the answer is right is proved for all operands.
+- You can round in any of five directions, and flags tell you whether the result is exact, or what went wrong.
+- You can take a power such as 1/3 exactly, though no float has that value.
+- Typical operands take no longer than with the standard power. A few kinds take longer, as "Speed" shows.
+
+**If you call the package from another language, give each thread that calls it a stack of at least 256 KB.** On a small stack nearly every power works, but a rare one that has to be refined stops with "Depth", which in C aborts the process. Your own tests are unlikely to meet one. The hardest known powers were measured to need a thread of 75 KB from C, and 100 KB from Python, on x86-64 Linux. Your own code's stack use adds to that.
+
+## Your first power
+
+You need `stet` on your PATH, and a copy of this folder. In an empty folder, create a program and add the package to it, with the path of your copy in place of `PATH/TO/crpow`:
+
+```sh
+stet new . tool empty
+stet add PATH/TO/crpow local/crpow
+```
+
+Replace what's in src/main.stet with this:
 
 ```stet
 import local/crpow
 
 fn main() {
   three = crpow.pow(9.0, 0.5)
-  Console.print("{three.value()} {three.inexact}")  // 3 false
+  Console.print("{three.value()} {three.inexact}")
 
   below = crpow.pow(2.0, 0.5, :downward)
   above = crpow.pow(2.0, 0.5, :upward)
-  Console.print("{below.bits.hex(8)} {above.bits.hex(8)}")  // 3fb504f3 3fb504f4
+  Console.print("{below.bits.hex(8)} {above.bits.hex(8)}")
 
-  Console.print("{crpow.pow(10.0, 39.0).overflow}")  // true
+  Console.print("{crpow.pow(10.0, 39.0).overflow}")
 
-  Console.print("{crpow.pow_fraction(-125.0, 1, 3).value()}")  // -5
+  Console.print("{crpow.pow_fraction(-125.0, 1, 3).value()}")
 }
 ```
 
-**If you call the package from another language, give each thread that calls it a stack of at least 256 KB.** On a small stack nearly every power works, but a rare one that has to be refined stops with "Depth", which in C aborts the process. Your own tests are unlikely to meet one. The hardest known powers were measured to need a thread of 75 KB from C, and 100 KB from Python, on x86-64 Linux. Your own code's stack use adds to that.
+Then run it:
+
+```sh
+stet run
+```
+
+It prints these lines:
+
+```text
+3 false
+3fb504f3 3fb504f4
+true
+-5
+```
+
+They say that 9^0.5 is exactly 3, that the square root of 2 is between the floats that have those bits, that 10^39 overflows, and that the cube root of -125 is -5.
+
+`stet run` doesn't optimize, so use `stet build` for a program that has to be fast, and `stet release` for one that you ship.
+
+## The calls
 
 `pow(x, y, direction)` takes two `F32`s, and `pow_bits` takes their bits. The direction is `:nearest_even` (the default), `:nearest_away`, `:toward_zero`, `:upward` or `:downward`. Both return:
 
@@ -38,7 +75,7 @@ Neither of the last two flags ever comes with another. Zeros, infinities and qui
 
 A signaling NaN, whose fraction's top bit is clear, always gives a NaN with `invalid`. Only `pow_bits` can be given one. `pow` can only be given the quiet kind, since Stet's `F32` has just one NaN, and `F32.from_bits` turns a signaling one into it.
 
-## Which NaN comes back
+### Which NaN comes back
 
 You can mark a missing point with a NaN's bits, and `pow_bits` and `pow_fraction_bits` pass the mark on. When the result is a NaN, the first row that applies gives its bits, sign included, in every direction:
 
@@ -54,7 +91,7 @@ Use quiet NaNs as marks: `0x7fc00000` to `0x7fffffff`, or `0xffc00000` to `0xfff
 
 An `F32` can't hold a mark, so keep your grid as `u32`s, and read `bits` and not `value()`. Every NaN that `pow` or `pow_fraction` returns is `0x7fc00000`.
 
-## Fractions
+### Fractions
 
 1/3 isn't a float, so `pow(125.0, 1.0 / 3.0)` is 5.0000005. `pow_fraction(x, numerator, denominator, direction)` raises x to exactly that fraction, and rounds once. The numerator and the denominator are any `i32`s, and `pow_fraction_bits` takes x by its bits. The directions, their default, the result and the rules for `inexact`, `overflow` and `underflow` are those of `pow`.
 
@@ -75,7 +112,7 @@ Any result but a NaN is negative just when x has a minus sign and p and q are bo
 
 ## The demo
 
-To see a power in all five directions, build the demo:
+To see a power in all five directions, build and run the demo from this package's folder:
 
     stet build demo/main.stet -o tmp/demo
     tmp/demo -257 3
@@ -90,17 +127,17 @@ Rounding can only change at a float, or halfway between two. Call those points *
 
 Nearly every call ends in one of two fast paths, which are inlined in the caller:
 
-- core/whole.stet works out the powers 1, 2, 3, 4 and -1 as a product or a quotient of integers.
-- core/rough.stet estimates 2^(y log2 x) in fixed point to about 2^-34, from 54 KB of integer tables and two short polynomials. The estimate is accepted if its error range has no boundary in it, which is so 511 times in 512. core/signed.stet uses it for a negative x too, and for every fraction.
+- The powers 1, 2, 3, 4 and -1 are worked out as a product or a quotient of integers.
+- For other powers, the *rough estimate* finds 2^(y log2 x) in fixed point to about 2^-34, from 54 KB of integer tables and two short polynomials. It's accepted if its error range has no boundary in it, which is so 511 times in 512.
 
-The rest go through core/careful.stet, which can answer any call. They include special values, exact roots, results at or past the ends of the normal floats, and any y under 2^-27 or from 2^19 up in size.
+The rest go the careful way, which can answer any call. They include special values, exact roots, results at or past the ends of the normal floats, and any y under 2^-27 or from 2^19 up in size. Unless a special rule gives the answer, that takes these steps:
 
-1. core/quick.stet estimates the power to about 2^-52, from 7 KB of tables and two short series. That estimate has to pass the same test (core/estimate.stet).
-2. Otherwise core/exact.stet tests, with integer roots and powers, whether the power is exactly a boundary.
-3. If it isn't, core/refine.stet estimates again with two 64-bit words, then four, and so on, until the range is clear of boundaries. About one random pair in 14 million gets this far, among those whose power is in range.
-4. core/rounding.stet rounds once, and sets the flags.
+1. The *quick estimate* finds the power to about 2^-52, from 7 KB of tables and two short series. It has to pass the same test as the rough one.
+2. If it doesn't, integer roots and powers test whether the power is exactly a boundary.
+3. If it isn't, the estimate is *refined* with two 64-bit words, then four, and so on, until its range is clear of boundaries. About one random pair in 14 million gets this far, among those whose power is in range.
+4. The power is rounded once, and the flags are set.
 
-A fraction takes the same steps. It gets the rough estimate if its numerator is under 2^13 in size and its value is under 64. If that doesn't settle it, a whole number under 2^24 in size is passed to `pow_bits`, and any other fraction is put in lowest terms (core/exponent_y.stet) for core/careful.stet.
+A fraction takes the same steps. It gets the rough estimate if its numerator is under 2^13 in size and its value is under 64. If that doesn't settle it, a whole number under 2^24 in size is passed to `pow_bits`, and any other fraction is put in lowest terms and goes the careful way.
 
 ## Speed
 
@@ -150,11 +187,13 @@ The proofs take no error bound on trust. These steps of "How it works" are prove
 - Refining with n words settles every power that differs from each boundary by more than 2^-(32n) of that boundary. So the first round settles all but those within 2^-64 of one, and the second all but those within 2^-128.
 - A call never loops for ever, since refining gives up after 2^50 words, with a panic. That takes a power that's within 2^-(2^54) of a boundary and isn't on one. The only other panic is running out of stack.
 
-To judge what "right" means, read `is_right` and the definitions above it in proved.stet, and proofs/true_power.stet. For fractions, also read the top of proved_fractions.stet, and `lowest_terms` in proofs/divisors.stet. They use only integers: x^(n/q) is compared with a number v by comparing x^n with v^q. The other files in proofs/, the files named `*_steps.stet` and proved_paths.stet are only the argument.
+To judge what "right" means, read right_answer.stet and then true_power.stet, which together are the whole definition. They use only integers: x^(n/q) is compared with a number v by comparing x^n with v^q. The four calls claim in crpow.stet that their answers are right, and proved.stet and proved_fractions.stet have the laws. You needn't read the lemmas, which are in proofs/ and the files named `*_steps.stet`, since the prover checks them.
 
 The proofs assume the claims of Stet's standard library and its `big` package, and that memory doesn't run out.
 
-Your own claims can rest on any of the four calls. A program proves part of the package again the first time that it's proved or released, and later runs use the cache. slow/first_release.sh measured these times with no cache, on four cores of a shared Intel Xeon:
+### Proving your own claims
+
+Your own claims can rest on any of the four calls. A program proves part of the package again the first time that it's proved or released, and later runs use the cache. These times were measured with no cache, on four cores of a shared Intel Xeon:
 
 | Job | Time |
 |-|-|
@@ -165,14 +204,22 @@ Your own claims can rest on any of the four calls. A program proves part of the 
 
 ## What's only tested
 
-- **That every call gets an answer before time or memory runs out.** No proof bounds how near a boundary a power can come without being on it, or the stack that `big` uses while refining. The nearest that any search has found is 2^-90.5 away for a float y and 2^-103.6 for a fraction, which is `0x3f7fffff` to the power 67108861/134217724. Both are among the tests (tests/hard_cases.stet). No search has covered all operands.
-- **That a stack of 256 KB is enough.** test/small_stack.sh runs the known hard powers from C on half of that.
-- **That a user's claims are proved, and how long that takes** (slow/first_release.sh).
-- **That the default direction is `:nearest_even`.**
-- **How the demo reads and shows numbers and fractions** (demo/main.tests).
-- **That the fast paths settle most calls.** One that gave up every time would be right, and slow. The times above are only measured.
-- **That the definition of "right" is the usual one,** and that the built code keeps to the proofs.
+- **No proof shows that every call gets an answer before time or memory runs out.** None bounds how near a boundary a power can come without being on it, or the stack that `big` uses while refining. The nearest that any search has found is 2^-90.5 away for a float y and 2^-103.6 for a fraction, which is `0x3f7fffff` to the power 67108861/134217724. Both are among the tests. No search has covered all operands.
+- **A stack of 256 KB is only known to be enough for the known hard powers.** A test runs them from C on half of that.
+- **Proving your own claims has only been tried on sample programs,** which have claims on each of the four calls.
+- **The default direction is only tested** to be `:nearest_even`.
+- **The demo is only tested,** in how it reads and shows numbers and fractions.
+- **No proof says that the fast paths settle most calls.** One that gave up every time would be right, and slow. The times above are only measured.
+- **No proof can show that the definition of "right" is the usual one,** or that the built code keeps to the proofs.
 
-The tests compare whole calls of both kinds with the careful way (tests/against_careful.tests), with a plain model that uses no logarithms (tests/model.tests), and with GNU MPFR in all five directions if it's installed (test/against_mpfr.py). MPFR has no marks or signaling NaNs, so it's no check on the rules for those. test/no_limited_law.sh fails if a law or lemma was proved only for numbers that fit a word, and test/as_a_user.sh releases a new program that uses the package. slow/every_base.stet checks x^0.5, x^2 and x^-1, rounded to nearest, for every positive float. slow/every_logarithm.stet measures each logarithm's error for every significand. slow/against_careful.stet tries every float with twelve float powers and four fractions, and four billion random pairs. Build those programs and the ones in bench/ as you would the demo.
+For that last point, the tests compare whole calls, for floats and for fractions, with three other ways of getting the answer:
 
-Run slow/first_release.sh after any change to a proof, even by `stet prove --prune`. A user's program searches for each proof again, and can miss one that the package finds.
+- GNU MPFR checks an optimized build in all five directions, if it's installed. It has no marks or signaling NaNs, so it's no check on the rules for those, which have examples of their own.
+- A slow and plain model shares no code with the package, and uses no logarithms.
+- The package's own careful way is a check on its fast paths.
+
+Three longer checks are run by hand. The first compares x^0.5, x^2 and x^-1, rounded to nearest, with the processor's answers for every positive float. The second measures each logarithm's error for every significand. The third compares whole calls with the careful way, for every float with twelve float powers and four fractions, and for four billion random pairs.
+
+## Changing the package
+
+CONTRIBUTING.md says where everything is, and what to run after a change.
