@@ -208,7 +208,7 @@ Your own claims can rest on any of the four calls. A program proves part of the 
 - **A stack of 256 KB is only known to be enough for the known hard powers.** A test runs them from C on half of that.
 - **Proving your own claims has only been tried on sample programs,** which have claims on each of the four calls.
 - **The default direction is only tested** to be `:nearest_even`.
-- **The demo is only tested,** in how it reads and shows numbers and fractions.
+- **The demo is only tested,** in how it reads and shows numbers and fractions. The steps of "Your first power" are tested too.
 - **No proof says that the fast paths settle most calls.** One that gave up every time would be right, and slow. The times above are only measured.
 - **No proof can show that the definition of "right" is the usual one,** or that the built code keeps to the proofs.
 
