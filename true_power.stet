@@ -1,7 +1,7 @@
 // What x^y means, in integers alone. right_answer.stet says how that's rounded.
 //
 // A number here is a whole count of 2^-225. Every float is one, and so is every boundary, which is
-// a float or the point halfway between two. The parts and the imports only hold lemmas.
+// a float or the point halfway between two. The parts and the imports are only for proofs.
 
 part proofs/power_bounds, proofs/rational_powers, proofs/true_power_steps
 
